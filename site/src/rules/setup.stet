@@ -1,0 +1,83 @@
+// All that the localizer says about the game and its controllers.
+import json { Json }
+import unicode
+import ./grammar { Form, Gesture, VerbForm }
+
+// An id is never used twice, so a reference to something that was removed finds nothing.
+pub type Id = Int
+
+// `takes` is the case of the verb's object.
+pub data Verb { key id: Id, takes: Form = :accusative, forms: Map<VerbForm, Text> = Map() }
+
+pub data Control { key id: Id, forms: Map<Form, Text> = Map(), verbs: Map<Gesture, Id> = Map() }
+
+// `bindings` gives the control for each action.
+pub data Platform {
+  key id: Id,
+  name: Text,
+  controls: List<Control> = [],
+  bindings: Map<Id, Id> = Map(),
+}
+
+// Something that the player can do. An old button often has several jobs, so `scope` can limit an
+// action to the lines whose identifiers start with it.
+pub data Action { key id: Id, name: Text, old_controls: List<Id> = [], scope: Text = "" }
+
+// The game was written for `source`, and is being ported to each of the `targets`.
+pub data Setup {
+  verbs: List<Verb> = [],
+  source: Platform = Platform { id: 0, name: "Old controller" },
+  targets: List<Platform> = [],
+  actions: List<Action> = [],
+  last_id: Id = 0,
+}
+
+pub Verb is Json
+pub Control is Json
+pub Platform is Json
+pub Action is Json
+pub Setup is Json
+
+pub fn Verb.name(self) -> Text { @forms.get(:command) else "unnamed verb" }
+
+pub fn Control.name(self) -> Text {
+  @forms.get(:nominative) else (@forms.get(:symbol) else "unnamed control")
+}
+
+// Two rows with one name are one button, as far as a player can tell.
+pub fn Control.is_same_button(self, other: Control) -> Bool {
+  @id == other.id or unicode.equals_no_case(@name(), other.name())
+}
+
+pub fn Platform.control(self, id: Id) -> read Control? {
+  @controls.first_where(control => control.id == id)
+}
+
+pub fn Platform.control_for(self, action: Id) -> read Control? {
+  @control(try @bindings.get(action))
+}
+
+pub fn Setup.verb(self, id: Id) -> read Verb? { @verbs.first_where(verb => verb.id == id) }
+
+pub fn Setup.verb_for(self, control: Control, gesture: Gesture) -> read Verb? {
+  @verb(try control.verbs.get(gesture))
+}
+
+pub fn Setup.action(self, id: Id) -> read Action? {
+  @actions.first_where(action => action.id == id)
+}
+
+pub fn Setup.new_id(edit self) -> Id {
+  @last_id += 1
+  @last_id
+}
+
+// Returns the actions that an old control may stand for in a line. Of those whose scope fits the
+// line's identifier, the ones with the longest scope win.
+pub fn Setup.actions_of(self, old_control: Id, line_id: Str) -> List<Id> {
+  fitting = @actions.filter(
+    action => action.old_controls.has(old_control) and line_id.starts_with(action.scope)
+  )
+  longest = fitting.map(action => action.scope.size).max() else return []
+  fitting.filter(action => action.scope.size == longest).map(action => action.id)
+}
