@@ -1,0 +1,47 @@
+// Cuts a line into pieces, once. A rewrite then works a piece at a time and never reads its own
+// output, which is why swapping two buttons can't replace a mention twice.
+import unicode
+import ./placeholders
+
+// A `mark` is one character, such as a comma. A `name` is a control's, and may be several words.
+pub type Kind = word | space | mark | placeholder | name
+
+pub data Piece { text: Text, kind: Kind }
+
+pub spec fn joined(pieces: [Piece]) -> [u8] { pieces.flat_map(piece => piece.text.bytes) }
+
+// Returns a line's words, spaces, marks and placeholders.
+pub fn split(line: Str, symbols: [Text]) -> List<Piece> {
+  // Every byte of the line is in exactly one piece.
+  claim joined(result) == line.bytes
+
+  var pieces = List<Piece>(), rest = line
+  while not rest.is_empty() {
+    (size, kind) = measure_first(rest, symbols)
+    pieces.push(Piece { text: rest[..size], kind })
+    rest = rest[size..]
+  }
+
+  pieces
+}
+
+fn measure_first(text: Str, symbols: [Text]) -> (Int, Kind) {
+  if placeholders.size_at_start(text, symbols) is some(size) { return (size, :placeholder) }
+  (word, _) = unicode.split_prefix_where(text, c => unicode.is_word_char(c) or c == '_')
+  if not word.is_empty() { return (word.size, :word) }
+  (space, _) = unicode.split_prefix_where(text, c => c.is_space())
+  if not space.is_empty() { return (space.size, :space) }
+  (text.first_chars(1).size, :mark)
+}
+
+pub fn placeholders_in(line: Str, symbols: [Text]) -> List<Text> {
+  split(line, symbols).filter(piece => piece.kind == :placeholder).map(piece => piece.text)
+}
+
+// Returns what a piece is compared by. That ignores capitals, how an accent is encoded, and which
+// kind of space was typed.
+pub fn Piece.plain(self) -> Text {
+  if @kind == :space { " " } else { plain(@text) }
+}
+
+pub fn plain(word: Str) -> Text { unicode.lower_simple(unicode.nfc(word)) }

@@ -1,0 +1,97 @@
+// Recognizes what a game fills in or interprets as it runs: variables, markup and escapes.
+
+const name_bytes = ascii_set_where(c => c is 'a'..='z' | 'A'..='Z' | '0'..='9' | '_')
+const letters = ascii_set_where(c => c is 'a'..='z' | 'A'..='Z' | '@')
+const digits = ascii_set("0123456789")
+const printf_options = ascii_set("0123456789$.+-#lh")
+const selector_bytes = ascii_set_where(c => c is 'a'..='z' | '0'..='9' | '=' | '_')
+const spaces = ascii_set(" \n")
+
+// Returns the size of the placeholder that the text starts with, if it does. `symbols` are those of
+// the controls, since "[A]" is a picture of a button, where "[name]" is a variable.
+pub fn size_at_start(text: Str, symbols: [Text]) -> Int? {
+  match try text.get(0) {
+    '{' => choice_opening(text) else balanced_braces(text)
+    '}' => choice_joint(text)
+    '%' => percent_name(text) else printf(text)
+    '$' => dollar_name(text)
+    '<' => tag(text)
+    '[' => bracketed(text, symbols)
+    '&' => entity(text)
+    '\\' => if letters.has(try text.get(1)) { 2 } else { none }
+    else => none
+  }
+}
+
+fn balanced_braces(text: Str) -> Int? {
+  var depth = 0
+  for at, byte in text.bytes {
+    if byte == '{' { depth += 1 }
+    if byte == '}' {
+      depth -= 1
+      if depth == 0 { return at + 1 }
+    }
+  }
+
+  none
+}
+
+// An ICU choice, such as "{n, plural, one {…} other {…}}", has prose in its branches. So only the
+// syntax round them is a placeholder. This is the part before the first branch.
+fn choice_opening(text: Str) -> Int? {
+  (head, some(_)) = text[1..].cut('{') else return none
+  kind = (try head.cut(',').1).trim()
+  if head.has('}') or not (kind.starts_with("plural") or kind.starts_with("select")) { return none }
+  head.size + 2
+}
+
+// This is the part between two branches, or after the last.
+fn choice_joint(text: Str) -> Int {
+  end = text.bytes.skip(text.bytes.skip(text.bytes.skip(1, spaces), selector_bytes), spaces)
+  if text.get(end) is some('{' | '}') { end + 1 } else { 1 }
+}
+
+// Reads "%NAME%", but leaves "%s%d" and "%dx%d" to `printf`.
+fn percent_name(text: Str) -> Int? {
+  end = text.bytes.skip(1, name_bytes)
+  if text.get(end) != '%' { return none }
+  if end > 1 and text.get(end + 1) is some(next) and name_bytes.has(next) { return none }
+  end + 1
+}
+
+// Reads "%s", "%1$d" and "%.2f", and also Qt's "%1" and Python's "%(name)s".
+fn printf(text: Str) -> Int? {
+  start = if text.get(1) == '(' { (try text.find(')')) + 1 } else { 1 }
+  end = text.bytes.skip(start, printf_options)
+  if text.get(end) is some(conversion) and letters.has(conversion) { return end + 1 }
+  number_end = text.bytes.skip(1, digits)
+  if number_end > 1 { number_end } else { none }
+}
+
+// Reads "$name", "$NAME$" and "${name}".
+fn dollar_name(text: Str) -> Int? {
+  if text.get(1) == '{' { return balanced_braces(text) }
+  end = text.bytes.skip(1, name_bytes)
+  if end == 1 { return none }
+  if text.get(end) == '$' { end + 1 } else { end }
+}
+
+fn tag(text: Str) -> Int? {
+  first = try text.get(1)
+  if not (name_bytes.has(first) or first is '/' | '#') { return none }
+  (inside, some(_)) = text[1..].cut('>') else return none
+  if inside.has('<') { none } else { inside.size + 2 }
+}
+
+fn bracketed(text: Str, symbols: [Text]) -> Int? {
+  (inside, some(rest)) = text[1..].cut(']') else return none
+
+  // In "[B]bold[/B]", the B is markup, whatever the controller has.
+  is_button = symbols.has(inside) and not rest.contains("[/{inside}]")
+  if is_button or inside.has('[') { none } else { inside.size + 2 }
+}
+
+fn entity(text: Str) -> Int? {
+  end = text.bytes.skip(if text.get(1) == '#' { 2 } else { 1 }, name_bytes)
+  if end > 2 and text.get(end) == ';' { end + 1 } else { none }
+}
