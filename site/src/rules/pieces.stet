@@ -45,3 +45,11 @@ pub fn Piece.plain(self) -> Text {
 }
 
 pub fn plain(word: Str) -> Text { unicode.lower_simple(unicode.nfc(word)) }
+
+pub fn text_of(pieces: [Piece]) -> Text {
+  claim result.bytes == joined(pieces)
+
+  var text = ""
+  for piece in pieces { text.add(piece.text) }
+  text
+}

@@ -87,7 +87,8 @@ fn bracketed(text: Str, symbols: [Text]) -> Int? {
   (inside, some(rest)) = text[1..].cut(']') else return none
 
   // In "[B]bold[/B]", the B is markup, whatever the controller has.
-  is_button = symbols.has(inside) and not rest.contains("[/{inside}]")
+  is_button =
+    (symbols.has(inside) or symbols.has("[{inside}]")) and not rest.contains("[/{inside}]")
   if is_button or inside.has('[') { none } else { inside.size + 2 }
 }
 
