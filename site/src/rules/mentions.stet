@@ -1,0 +1,89 @@
+// Works out how each name sits in its sentence: which verb comes before it, and whether that's
+// negated.
+import ./lexicon { Lexicon, Sense, VerbSense }
+import ./pieces { Piece }
+
+// `negations` has both answers when it isn't clear whether an earlier "nie" reaches the verb.
+pub data FoundVerb { at: Int, senses: List<VerbSense>, negations: List<Bool> }
+
+// `at` is the name's place among the line's pieces.
+pub data Mention {
+  at: Int,
+  senses: List<Sense>,
+  verb: FoundVerb?,
+  starts_sentence: Bool,
+  may_be_ordinary: Bool,
+}
+
+// A line as it was read, which is the same for every new platform.
+pub data Scan { pieces: List<Piece>, mentions: List<Mention>, verbs: List<FoundVerb> }
+
+// These may come between a verb and its object, as in "naciśnij szybko dwa razy przycisk A".
+const adverbs: List<Text> = [
+  "szybko", "krótko", "długo", "lekko", "mocno", "powoli", "delikatnie", "teraz", "ponownie",
+  "znowu", "jeszcze", "jednocześnie", "dwukrotnie", "trzykrotnie", "wielokrotnie", "raz", "dwa",
+  "trzy", "razy",
+]
+
+pub fn scan(line: Str, lexicon: Lexicon) -> Scan {
+  claim pieces.joined(result.pieces) == line.bytes
+
+  parts = lexicon.join_names(pieces.split(line, lexicon.symbols))
+  var mentions = List<Mention>(), verbs = List<FoundVerb>()
+  for at, piece in parts {
+    if piece.kind == :name { mentions.push(read_mention(parts, at, verbs, lexicon)) }
+    senses = lexicon.verb_senses(piece)
+    if not senses.is_empty() {
+      verbs.push(FoundVerb { at, senses, negations: negations_after(parts[..at]) })
+    }
+  }
+
+  Scan { pieces: parts, mentions, verbs }
+}
+
+fn read_mention(parts: [Piece], at: Int, earlier_verbs: [FoundVerb], lexicon: Lexicon) -> Mention {
+  var verb: FoundVerb? = none
+  if earlier_verbs.last() is some(last) and parts[last.at + 1..at].all(is_filler) { verb = last }
+
+  // A lone letter is as likely to be the one in "plan B" or "A teraz", unless something marks it
+  // out.
+  is_marked = verb is not none or (at > 0 and parts[at - 1].text == "[")
+  Mention {
+    at,
+    senses: lexicon.senses(parts[at].text),
+    verb,
+    starts_sentence: is_sentence_start(parts[..at]),
+    may_be_ordinary: parts[at].text.size == 1 and not is_marked,
+  }
+}
+
+fn is_filler(piece: Piece) -> Bool {
+  match piece.kind {
+    :space => not piece.text.has('\n')
+    :placeholder => piece.text[0] is not '\\' | '}'
+    :mark => piece.text is "[" | "(" | "\"" | "„" | "«" | "*"
+    :word => adverbs.has(piece.plain()) or piece.text.to_int() is not none
+    :name => false
+  }
+}
+
+fn negations_after(before: [Piece]) -> List<Bool> {
+  clause_start = before.find_last_where(ends_clause).map(end => end + 1) else 0
+  words = before[clause_start..].filter(piece => piece.kind == :word).map(piece => piece.plain())
+  if words.last() == "nie" { [true] } else if words.has("nie") { [false, true] } else { [false] }
+}
+
+fn is_sentence_start(before: [Piece]) -> Bool {
+  for piece in reverse before {
+    if ends_sentence(piece) { return true }
+    if piece.kind is :word | :name { return false }
+  }
+
+  true
+}
+
+pub fn ends_sentence(piece: Piece) -> Bool { piece.text is "." | "!" | "?" }
+
+fn ends_clause(piece: Piece) -> Bool {
+  ends_sentence(piece) or piece.text is "," | ";" | ":" | "–" | "—"
+}
