@@ -1,0 +1,167 @@
+// Lists everything that a mention could mean, and what each meaning calls for on a new platform.
+import json { Json }
+import ./capitals
+import ./grammar { Form, Gesture, VerbForm }
+import ./lexicon { Sense }
+import ./mentions { Mention }
+import ./pieces { Piece }
+import ./setup { Control, Id, Platform, Setup }
+
+// The verb whose object a mention is. `gesture` is none if that isn't one of the old control's
+// verbs.
+pub data Governor { gesture: Gesture?, form: VerbForm, is_negated: Bool }
+
+pub data Role { old_control: Id, action: Id?, form: Form, governor: Governor? = none }
+
+pub type Meaning = ordinary_word | button(Role)
+
+// What to write in place of a name, and of its verb if that changes too.
+pub data Wording { name: Text, verb: Text? = none }
+
+// What the localizer has yet to supply.
+pub type Gap =
+  | no_action(old_control: Id)
+  | no_control(action: Id)
+  | no_form(control: Id, form: Form)
+  | no_verb(control: Id, gesture: Gesture)
+  | no_verb_form(verb: Id, form: VerbForm)
+
+pub type Outcome = worded(Wording) | lacking(Gap)
+
+pub data Reading { meaning: Meaning, outcome: Outcome }
+
+pub Governor is Json
+pub Role is Json
+pub Meaning is Json
+pub Wording is Json
+
+// Returns the wording that all the readings call for. If they differ, it's for a person to choose.
+pub fn agreed_wording(readings: [Reading]) -> Wording? {
+  claim if result is some(wording) {
+    readings.size > 0 and every reading in readings { reading.outcome == :worded(wording) }
+  }
+
+  // Nobody is asked when there's nothing to choose between.
+  claim if readings.size > 0
+      and readings[0].outcome is :worded(_)
+      and every reading in readings { reading.outcome == readings[0].outcome } {
+    result is not none
+  }
+
+  first = try readings.first()
+  :worded(wording) = first.outcome else return none
+  if readings.all(reading => reading.outcome == first.outcome) { wording } else { none }
+}
+
+pub fn read_all(
+  mention: Mention,
+  parts: [Piece],
+  line_id: Str,
+  setup: Setup,
+  target: Platform,
+) -> List<Reading> {
+  // A verb rules out the cases that it doesn't take. If it takes none of them, as in "naciśnij
+  // przyciskiem A ikonę", the name isn't its object.
+  is_governed = mention.senses.any(sense => not governors(mention, sense, setup).is_empty())
+
+  var readings = List<Reading>()
+  for sense in mention.senses {
+    possible: List<Governor?> = if is_governed {
+      governors(mention, sense, setup).map(found => some(found))
+    } else {
+      [none]
+    }
+
+    for action in or_none(setup.actions_of(sense.control, line_id)) {
+      for governor in possible {
+        role = Role { old_control: sense.control, action, form: sense.form, governor }
+        outcome = Outcome.worded(
+          fit_to_line(word(role, setup, target), mention, sense, parts)
+        ) catch gap {
+          Outcome.lacking(gap)
+        }
+
+        readings.push(Reading { meaning: :button(role), outcome })
+      }
+    }
+  }
+
+  if mention.may_be_ordinary { readings.push(as_ordinary_word(parts[mention.at].text)) }
+  readings
+}
+
+pub fn as_ordinary_word(found: Str) -> Reading {
+  Reading { meaning: :ordinary_word, outcome: :worded(Wording { name: found }) }
+}
+
+// Returns each way in which the verb before a mention could call for this sense of it.
+fn governors(mention: Mention, sense: Sense, setup: Setup) -> List<Governor> {
+  verb = mention.verb else return []
+  control = setup.source.control(sense.control) else return []
+  var found = List<Governor>()
+  for used in verb.senses {
+    gestures = Gesture.all.filter(gesture => control.verbs.get(gesture) == used.verb)
+    for is_negated in verb.negations {
+      if sense.form != :symbol
+          and sense.form != grammar.object_case(used.takes, used.form, is_negated) {
+        continue
+      }
+
+      for gesture in or_none(gestures) {
+        found.push(Governor { gesture, form: used.form, is_negated })
+      }
+    }
+  }
+
+  found
+}
+
+fn or_none<T: Copy + Owned>(items: [T]) -> List<T?> {
+  if items.is_empty() { [none] } else { items.map(item => some(item)) }
+}
+
+// Words a role for the new platform, or fails with the Gap that prevents it. A new verb brings its
+// own case, so "wychyl prawą gałkę" becomes "porusz myszą".
+fn word(role: Role, setup: Setup, target: Platform) -> Wording {
+  action = role.action else fail Gap.no_action(role.old_control)
+  control = target.control_for(action) else fail Gap.no_control(action)
+  if role.governor is some(governor) and governor.gesture is some(gesture) {
+    verb = setup.verb_for(control, gesture) else fail Gap.no_verb(control.id, gesture)
+    verb_word = verb.forms.get(governor.form) else fail Gap.no_verb_form(verb.id, governor.form)
+    form = if role.form == :symbol {
+      role.form
+    } else {
+      grammar.object_case(verb.takes, governor.form, governor.is_negated)
+    }
+
+    return Wording { name: form_of(control, form), verb: verb_word }
+  }
+
+  Wording { name: form_of(control, role.form) }
+}
+
+fn form_of(control: Control, form: Form) -> Text {
+  control.forms.get(form) else fail Gap.no_form(control.id, form)
+}
+
+// Gives the new words the capitals of the old ones.
+fn fit_to_line(wording: Wording, mention: Mention, sense: Sense, parts: [Piece]) -> Wording {
+  var fitted = Wording { name: wording.name }
+  if sense.form != :symbol {
+    fitted.name = capitals.imitate(
+      wording.name,
+      parts[mention.at].text,
+      sense.spelling,
+      mention.starts_sentence,
+    )
+  }
+
+  if wording.verb is some(new_verb) and mention.verb is some(verb) {
+    old_verb = parts[verb.at]
+    if old_verb.plain() != pieces.plain(new_verb) {
+      fitted.verb = capitals.imitate(pieces.plain(new_verb), old_verb.text, old_verb.plain(), false)
+    }
+  }
+
+  fitted
+}

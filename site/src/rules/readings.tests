@@ -1,0 +1,45 @@
+import ./lexicon { Lexicon }
+import ./sample
+
+fn on_pc(line: Str, setup: Setup = sample.game()) -> List<Reading> {
+  scan = mentions.scan(line, Lexicon(setup))
+  read_all(scan.mentions[0], scan.pieces, "LINE", setup, setup.targets[0])
+}
+
+fn worded(name: Str) -> Outcome { :worded(Wording { name }) }
+
+test "an old form that is two cases can call for two new forms" {
+  readings = on_pc("Przycisk A")
+  expect readings.map(reading => reading.outcome) == [worded("Spacja"), worded("Spację")]
+  expect agreed_wording(readings) is none
+}
+
+test "two cases that are spelled alike on the new control need no choice" {
+  readings = on_pc("Użyj przycisku A")
+  expect readings.size == 2
+  expect agreed_wording(readings) == Wording { name: "spacji" }
+}
+
+test "a verb settles the case of its object" {
+  expect agreed_wording(on_pc("Naciśnij przycisk A")) == Wording { name: "spację" }
+}
+
+test "a new verb brings its own case" {
+  expect agreed_wording(on_pc("Wychyl prawą gałkę")) == Wording { name: "myszą", verb: "Porusz" }
+  expect agreed_wording(on_pc("Nie wychylaj prawej gałki"))
+    == Wording { name: "myszą", verb: "poruszaj" }
+  expect agreed_wording(on_pc("POCIĄGNIJ RT")) == Wording { name: "LPM", verb: "KLIKNIJ" }
+}
+
+test "a name in a case that the verb doesn't take isn't its object" {
+  expect agreed_wording(on_pc("Pociągnij prawym spustem dźwignię"))
+    == Wording { name: "lewym przyciskiem myszy" }
+}
+
+test "a form that wasn't supplied is never made up" {
+  var setup = sample.game()
+  _ = setup.targets[0].controls[0].forms.swap_remove(:instrumental)
+  space_bar = setup.targets[0].controls[0].id
+  expect on_pc("Skacz przyciskiem A", setup: setup)[0].outcome
+    == :lacking(:no_form(space_bar, :instrumental))
+}
