@@ -87,3 +87,6 @@ pub fn ends_sentence(piece: Piece) -> Bool { piece.text is "." | "!" | "?" }
 fn ends_clause(piece: Piece) -> Bool {
   ends_sentence(piece) or piece.text is "," | ";" | ":" | "–" | "—"
 }
+
+// Returns the offset in the line at which a piece starts.
+pub fn Scan.offset_of(self, at: Int) -> Int { @pieces[..at].sum(piece => piece.text.size) }

@@ -1,0 +1,112 @@
+import ./lexicon { Lexicon }
+import ./sample
+
+type Target = pc | playstation | switch
+
+// One line of the sample game, which a test can change and port again.
+data Trial { line: Line, setup: Setup, decisions: Decisions = Decisions {} }
+
+fn trial(text: Str, id: Str = "LINE") -> Trial {
+  Trial { line: Line { id, text }, setup: sample.game() }
+}
+
+fn Trial.scan(self) -> Scan { mentions.scan(@line.text, Lexicon(@setup)) }
+
+fn Trial.to(self, target: Target) -> Ported {
+  port_line(
+    @line,
+    @scan(),
+    @decisions,
+    @setup,
+    @setup.targets[Int(target)],
+    Lexicon(@setup).symbols,
+  )
+}
+
+// Answers the first open question by picking this wording.
+fn Trial.choose(edit self, target: Target, name: Str) {
+  ported = @to(target)
+  for at, slot in ported.slots {
+    if slot.wording() is not none { continue }
+    choice =
+      slot.choices().first_where(offered => offered.wording.name == name) else panic("not offered")
+    @decisions.answers[@scan().offset_of(at)] = choice.meanings
+    return
+  }
+}
+
+test "swapped buttons are each replaced once" {
+  expect trial("Skacz przyciskiem A, unikaj przyciskiem B. [A] [B] [A]").to(:switch).final
+    == "Skacz przyciskiem B, unikaj przyciskiem A. [B] [A] [B]"
+}
+
+test "swapping twice gives back the line" (picks: List<u8>) {
+  phrases = [
+    "Naciśnij przycisk A",
+    "przyciskiem B",
+    "[X]",
+    "PRZYCISKU Y",
+    `{A}`,
+    "<b>",
+    "i",
+    "nie",
+    "%d",
+    ".",
+  ]
+  text = picks.map(pick => phrases[Int(pick) % phrases.size]).join(" ") + " [B]"
+  swapped = trial(text).to(:switch).final else panic("nothing here has to wait")
+  expect swapped != text
+  expect trial(swapped).to(:switch).final == text
+}
+
+test "a line's identifier decides which action a button is" {
+  expect trial("Naciśnij przycisk A").to(:pc).final == "Naciśnij spację"
+  expect trial("Naciśnij przycisk A", id: "MENU_OK").to(:pc).final == "Naciśnij klawisz Enter"
+}
+
+test "placeholders and markup stay where they were" {
+  expect trial(`{hero}, pociągnij %d razy <b>prawy spust</b>!\n`).to(:pc).final
+    == `{hero}, kliknij %d razy <b>lewym przyciskiem myszy</b>!\n`
+}
+
+test "a new word that would add a placeholder makes the line wait" {
+  var line = trial("Skacz przyciskiem A")
+  line.setup.targets[0].controls[0].forms[:instrumental] = "%spacją"
+  expect line.to(:pc).final is none
+}
+
+test "an unclear form waits only on the platforms where it matters" {
+  line = trial("Trzymaj kciuk na przycisku A")
+  expect line.to(:pc).final == "Trzymaj kciuk na spacji"
+  expect line.to(:playstation).final is none
+}
+
+test "one answer holds on every platform" {
+  var line = trial("Kciuk na prawej gałce")
+  expect line.to(:switch).final is none
+  line.choose(:playstation, "prawym drążku")
+  expect line.to(:switch).final == "Kciuk na prawym drążku"
+}
+
+test "an answer doesn't settle more than it was asked" {
+  var line = trial("Przycisk A")
+  line.setup.actions[9].scope = ""
+  line.choose(:switch, "Przycisk B")
+  expect line.to(:switch).final == "Przycisk B"
+  expect line.to(:pc).slots.values()[0].choices().map(choice => choice.wording.name)
+    == ["Spacja", "Spację"]
+}
+
+test "an answer about an action that has gone counts for nothing" {
+  var line = trial("Przycisk A")
+  line.choose(:pc, "Spacja")
+  line.setup.actions.retain(action => action.name != "Jump")
+  expect line.to(:pc).final is none
+  expect line.to(:pc).gaps() is [:no_action(_)]
+}
+
+test "any mention can be declared an ordinary word" {
+  var line = trial("Przycisk A w windzie")
+  line.decisions.answers[0] = [:ordinary_word]
+  expect line.to(:pc).final == "Przycisk A w windzie"
+}

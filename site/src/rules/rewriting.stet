@@ -1,0 +1,78 @@
+// Puts the new words in a line.
+import ./pieces { Piece }
+import ./readings { Meaning, Reading, Role, Wording, agreed_wording }
+
+// A mention on one platform. `open` has those of its readings that the localizer hasn't ruled out.
+pub data Slot { verb_at: Int?, all: List<Reading>, open: List<Reading>, is_answered: Bool }
+
+// One wording to offer the localizer, with every meaning that leads to it.
+pub data Choice { wording: Wording, meanings: List<Meaning> }
+
+// An answer is about what the old text means, so it holds on every platform. One that no longer
+// fits any reading, as after its action was removed, counts for nothing.
+pub fn Slot.new(verb_at: Int?, all: [Reading], answer: [Meaning], found: Str) -> Slot {
+  var open = all.filter(reading => answer.has(reading.meaning))
+  if open.is_empty() and answer == [Meaning.ordinary_word] {
+    open.push(readings.as_ordinary_word(found))
+  }
+
+  if open.is_empty() { return Slot { verb_at, all, open: all, is_answered: false } }
+  Slot { verb_at, all, open, is_answered: true }
+}
+
+pub fn Slot.wording(self) -> Wording? { agreed_wording(@open) }
+
+pub fn Slot.roles(self) -> List<Role> {
+  @open.filter_map(reading => if reading.meaning is :button(role) { some(role) } else { none })
+}
+
+pub fn Slot.choices(self) -> List<Choice> {
+  var by_wording = Map<Wording, List<Meaning>>()
+  for reading in @open {
+    if reading.outcome is :worded(wording) {
+      by_wording.get_or_insert(wording, []).push(reading.meaning)
+    }
+  }
+
+  by_wording.map((wording, meanings) => Choice { wording, meanings })
+}
+
+// Returns the new text of each piece. `slots` has each mention under its piece's place.
+pub fn rewrite(parts: [Piece], slots: Map<Int, Slot>) -> List<Text> {
+  claim result.size == parts.size
+
+  // A mention becomes exactly what its old text calls for, even if that's another old name.
+  claim every at in 0..parts.size {
+    if parts[at].kind == :name and slots.get(at) is some(slot) and slot.wording() is some(wording) {
+      result[at] == wording.name
+    }
+  }
+
+  // Only names and their verbs change, so a placeholder never does.
+  claim every at in 0..parts.size {
+    result[at] == parts[at].text
+      or parts[at].kind == :name
+      or (parts[at].kind == :word and any _, slot in slots { slot.verb_at == at })
+  }
+
+  var texts = List<Text>()
+  for at, piece in parts {
+    replacement: Text? = match piece.kind {
+      :name => slots.get(at)?.wording()?.name
+      :word => new_verb(at, slots)
+      else => none
+    }
+
+    texts.push(replacement else piece.text)
+  }
+
+  texts
+}
+
+fn new_verb(at: Int, slots: Map<Int, Slot>) -> Text? {
+  for _, slot in slots {
+    if slot.verb_at == at { return (try slot.wording()).verb }
+  }
+
+  none
+}
