@@ -1,5 +1,6 @@
 // Ports one line to one platform, and decides whether it's ready or has to wait.
 import json { Json }
+import ./clashes { Clash }
 import ./mentions { Scan }
 import ./pieces { placeholders_in }
 import ./readings { Gap, Meaning }
@@ -16,7 +17,7 @@ pub Line is Json
 pub Decisions is Json
 
 // `draft` has the new text of each piece, and `final` is none while the line waits.
-pub data Ported { slots: Map<Int, Slot>, draft: List<Text>, final: Text? }
+pub data Ported { slots: Map<Int, Slot>, draft: List<Text>, clash: Clash?, final: Text? }
 
 pub fn port_line(
   line: Line,
@@ -38,12 +39,17 @@ pub fn port_line(
     }
   }
 
+  // So does a line in which two buttons have become one.
+  claim if clashes.has_clash(result.slots, target) { result.final is none }
+
   slots = read_slots(line.id, scan, decisions, setup, target)
   draft = rewriting.rewrite(scan.pieces, slots)
   text = draft.join("")
-  is_ready = slots.all((_, slot) => slot.wording() is not none)
+  clash = clashes.in_line(slots, target)
+  is_ready = clash is none
+    and slots.all((_, slot) => slot.wording() is not none)
     and keeps_placeholders(text, line.text, symbols)
-  Ported { slots, draft, final: if is_ready { text } else { none } }
+  Ported { slots, draft, clash, final: if is_ready { text } else { none } }
 }
 
 fn read_slots(

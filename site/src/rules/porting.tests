@@ -110,3 +110,13 @@ test "any mention can be declared an ordinary word" {
   line.decisions.answers[0] = [:ordinary_word]
   expect line.to(:pc).final == "Przycisk A w windzie"
 }
+
+test "a line waits where two of its buttons have become one" {
+  line = trial("Przeładuj przyciskiem X, otwórz przyciskiem Y")
+  expect line.to(:pc).clash is not none and line.to(:pc).final is none
+  expect line.to(:playstation).final == "Przeładuj kwadratem, otwórz trójkątem"
+}
+
+test "naming one button twice is no clash" {
+  expect trial("[X] Przeładuj przyciskiem X").to(:pc).final == "[E] Przeładuj klawiszem E"
+}
