@@ -52,6 +52,8 @@ pub fn decline(name: Str) -> Map<Form, Text>? {
   forms
 }
 
+pub fn is_control_noun(word: Str) -> Bool { nouns.any(cases => cases.words().list().has(word)) }
+
 fn noun_cases(word: Str) -> List<Text>? {
   row = try nouns.first_where(cases => cases.starts_with("{unicode.lower(word)} "))
   row.words().list().map(form => "{form}")

@@ -13,6 +13,7 @@ data Entry { pieces: List<Piece>, is_symbol: Bool, senses: List<Sense> }
 pub type Lexicon {
   pub readonly symbols: List<Text>,
   names: Map<Text, List<Entry>> = Map(),
+  name_words: Set<Text> = Set(),
   verbs: Map<Text, List<VerbSense>> = Map(),
 }
 
@@ -36,6 +37,7 @@ fn Lexicon.add_control(edit self, control: Id, forms: Map<Form, Text>) {
   for form, spelling in forms {
     parts = pieces.split(spelling, @symbols)
     first = (parts.first() else continue).plain()
+    for part in parts { @name_words.add(part.plain()) }
     is_symbol = form == :symbol
     possible: List<Form> = if is_symbol { [form] } else { [form] + copy blanks }
     senses = possible.map(other => Sense { control, form: other, spelling })
@@ -102,4 +104,8 @@ pub fn Lexicon.senses(self, name: Str) -> List<Sense> {
 pub fn Lexicon.verb_senses(self, piece: Piece) -> List<VerbSense> {
   if piece.kind != :word { return [] }
   @verbs.get(piece.plain()) else []
+}
+
+pub fn Lexicon.is_in_a_name(self, piece: Piece) -> Bool {
+  piece.kind == :word and @name_words.has(piece.plain())
 }

@@ -57,7 +57,8 @@ fn read_mention(parts: [Piece], at: Int, earlier_verbs: [FoundVerb], lexicon: Le
   }
 }
 
-fn is_filler(piece: Piece) -> Bool {
+// Whether a piece can stand between a verb and its object.
+pub fn is_filler(piece: Piece) -> Bool {
   match piece.kind {
     :space => not piece.text.has('\n')
     :placeholder => piece.text[0] is not '\\' | '}'

@@ -1,6 +1,8 @@
 // Ports one line to one platform, and decides whether it's ready or has to wait.
 import json { Json }
 import ./clashes { Clash }
+import ./doubts { Doubt, loose_verbs, missed_buttons }
+import ./lexicon { Lexicon }
 import ./mentions { Scan }
 import ./pieces { placeholders_in }
 import ./readings { Gap, Meaning }
@@ -17,7 +19,13 @@ pub Line is Json
 pub Decisions is Json
 
 // `draft` has the new text of each piece, and `final` is none while the line waits.
-pub data Ported { slots: Map<Int, Slot>, draft: List<Text>, clash: Clash?, final: Text? }
+pub data Ported {
+  slots: Map<Int, Slot>,
+  draft: List<Text>,
+  clash: Clash?,
+  doubts: List<Doubt>,
+  final: Text?,
+}
 
 pub fn port_line(
   line: Line,
@@ -25,11 +33,11 @@ pub fn port_line(
   decisions: Decisions,
   setup: Setup,
   target: Platform,
-  symbols: [Text],
+  lexicon: Lexicon,
 ) -> Ported {
   // A finished line has the placeholders of the old one, byte for byte and in order.
   claim if result.final is some(text) {
-    placeholders_in(text, symbols) == placeholders_in(line.text, symbols)
+    placeholders_in(text, lexicon.symbols) == placeholders_in(line.text, lexicon.symbols)
   }
 
   // If a mention could still call for two different things, the line waits.
@@ -46,10 +54,13 @@ pub fn port_line(
   draft = rewriting.rewrite(scan.pieces, slots)
   text = draft.join("")
   clash = clashes.in_line(slots, target)
+  doubtful =
+    missed_buttons(scan.pieces, lexicon) + loose_verbs(scan, slots, draft, line.id, setup, target)
   is_ready = clash is none
+    and doubtful.is_empty()
     and slots.all((_, slot) => slot.wording() is not none)
-    and keeps_placeholders(text, line.text, symbols)
-  Ported { slots, draft, clash, final: if is_ready { text } else { none } }
+    and keeps_placeholders(text, line.text, lexicon.symbols)
+  Ported { slots, draft, clash, doubts: doubtful, final: if is_ready { text } else { none } }
 }
 
 fn read_slots(

@@ -7,20 +7,13 @@ type Target = pc | playstation | switch
 data Trial { line: Line, setup: Setup, decisions: Decisions = Decisions {} }
 
 fn trial(text: Str, id: Str = "LINE") -> Trial {
-  Trial { line: Line { id, text }, setup: sample.game() }
+  Trial { line: Line { id, text }, setup: sample.game }
 }
 
 fn Trial.scan(self) -> Scan { mentions.scan(@line.text, Lexicon(@setup)) }
 
 fn Trial.to(self, target: Target) -> Ported {
-  port_line(
-    @line,
-    @scan(),
-    @decisions,
-    @setup,
-    @setup.targets[Int(target)],
-    Lexicon(@setup).symbols,
-  )
+  port_line(@line, @scan(), @decisions, @setup, @setup.targets[Int(target)], Lexicon(@setup))
 }
 
 // Answers the first open question by picking this wording.
@@ -119,4 +112,43 @@ test "a line waits where two of its buttons have become one" {
 
 test "naming one button twice is no clash" {
   expect trial("[X] Przeładuj przyciskiem X").to(:pc).final == "[E] Przeładuj klawiszem E"
+}
+
+test "a button that isn't listed holds its line back" {
+  ported =
+    trial(each("Kucnij przyciskiem L3", "Naciśnij L3", "Naciśnij [L3]", "NACIŚNIJ L3")).to(:pc)
+  expect ported.doubts == [Doubt.unknown_button("L3")] and ported.final is none
+}
+
+test "half of a name holds its line back" {
+  expect trial("Steruj gałką").to(:pc).doubts == [Doubt.partial_name("gałką")]
+  expect trial("Steruj lewą i prawą gałką").to(:pc).doubts == [Doubt.partial_name("lewą")]
+}
+
+test "a line that names no particular button passes as it is" {
+  text = each(
+    "Naciśnij dowolny przycisk",
+    "NACIŚNIJ I PRZYTRZYMAJ DOWOLNY PRZYCISK",
+    "Naciśnij [JUMP]",
+    "Podaj lewą rękę",
+    "",
+  )
+  expect trial(text).to(:pc).final == text
+}
+
+test "a verb that stands apart matters only where it would change" {
+  line = trial("Naciśnij i przytrzymaj przycisk Widok")
+  expect line.to(:pc).final == "Naciśnij i przytrzymaj klawisz M"
+  expect line.to(:playstation).doubts == [Doubt.loose_verb("Naciśnij", "przycisk Widok")]
+}
+
+test "two names can go on sharing a verb only if it suits both" {
+  expect trial("Pociągnij LT i RT").to(:pc).final == "Kliknij PPM i LPM"
+  expect trial("Wychyl prawą gałkę lub lewą gałkę").to(:pc).doubts
+    == [Doubt.loose_verb("Wychyl", "lewą gałkę")]
+}
+
+test "names that have a verb each don't trouble each other" {
+  expect trial("Wychyl prawą gałkę i wychyl lewą gałkę").to(:pc).final
+    == "Porusz myszą i naciśnij klawisze WASD"
 }

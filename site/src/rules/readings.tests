@@ -1,7 +1,7 @@
 import ./lexicon { Lexicon }
 import ./sample
 
-fn on_pc(line: Str, setup: Setup = sample.game()) -> List<Reading> {
+fn on_pc(line: Str, setup: Setup = sample.game) -> List<Reading> {
   scan = mentions.scan(line, Lexicon(setup))
   read_all(scan.mentions[0], scan.pieces, "LINE", setup, setup.targets[0])
 }
@@ -37,7 +37,7 @@ test "a name in a case that the verb doesn't take isn't its object" {
 }
 
 test "a form that wasn't supplied is never made up" {
-  var setup = sample.game()
+  var setup = sample.game
   _ = setup.targets[0].controls[0].forms.swap_remove(:instrumental)
   space_bar = setup.targets[0].controls[0].id
   expect on_pc("Skacz przyciskiem A", setup: setup)[0].outcome

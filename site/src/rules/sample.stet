@@ -19,7 +19,9 @@ table Job  | label: Str | scope: Str | xbox: Str | pc: Str  | playstation: Str |
   back     | "Back"     | "MENU_"    | "B"       | "Esc"    | "○"              | "B"
 }
 
-pub fn game() -> Setup {
+pub const game = new_game()
+
+fn new_game() -> Setup {
   var setup = presets.new_setup(:xbox)
   for job in Job.all {
     id = setup.new_id()

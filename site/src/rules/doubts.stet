@@ -1,0 +1,110 @@
+// Spots what the rewrite may have got wrong or missed, so that a person reads the line first.
+import ./capitals
+import ./declension
+import ./lexicon { Lexicon }
+import ./mentions { FoundVerb, Mention, Scan }
+import ./pieces { Piece }
+import ./readings { Reading }
+import ./rewriting { Slot }
+import ./setup { Platform, Setup }
+
+// An `unknown_button` is named as in "przycisk L3", and a `partial_name` as in "gałka", which
+// doesn't say which stick. A `loose_verb` stands apart from a name that needs a different verb now.
+pub type Doubt =
+  | unknown_button(label: Text)
+  | partial_name(word: Text)
+  | loose_verb(verb: Text, name: Text)
+
+// Returns the places in a line that look like buttons, but aren't any of the old controls.
+pub fn missed_buttons(parts: [Piece], lexicon: Lexicon) -> List<Doubt> {
+  var doubts = List<Doubt>()
+  for at, piece in parts {
+    if unknown_label(piece, parts[..at], lexicon) is some(label) {
+      doubts.push(:unknown_button(label))
+    } else if is_partial_name(piece, parts[at + 1..], lexicon) {
+      doubts.push(:partial_name(piece.text))
+    }
+  }
+
+  doubts
+}
+
+// A label follows a verb or a word for "button", and has a capital letter.
+fn unknown_label(piece: Piece, before: [Piece], lexicon: Lexicon) -> Text? {
+  label = piece.text.trim_prefix("[").trim_suffix("]")
+  if piece.kind is not :word | :placeholder or not capitals.starts_upper(label) { return none }
+  lead = try before.last_where(earlier => not mentions.is_filler(earlier))
+  if not is_word_for_button(lead) and lexicon.verb_senses(lead).is_empty() { return none }
+
+  // A capital says little in a variable or in a line that's all capitals, unless the word is short.
+  stands_out = piece.kind == :word and capitals.has_lower_case(lead.text)
+  is_short = label.size <= 2 and not is_conjunction(piece)
+  if stands_out or is_short { "{label}" } else { none }
+}
+
+fn is_partial_name(piece: Piece, after: [Piece], lexicon: Lexicon) -> Bool {
+  if not lexicon.is_in_a_name(piece) or is_word_for_button(piece) { return false }
+  if declension.is_control_noun(piece.plain()) { return true }
+
+  // In "lewą i prawą gałkę", the first adjective has no noun of its own.
+  [_, conjunction, _, next, ..] = after else return false
+  piece.text.size > 1 and is_conjunction(conjunction) and next.kind == :name
+}
+
+fn is_word_for_button(piece: Piece) -> Bool {
+  piece.kind == :word
+    and (piece.plain().starts_with("przycisk") or piece.plain().starts_with("klawisz"))
+}
+
+fn is_conjunction(piece: Piece) -> Bool { piece.plain() is "i" | "lub" | "albo" | "oraz" }
+
+// Only the verb right before a name is rewritten. This tries each other verb that might go with the
+// name, as in "pociągnij i przytrzymaj spust", and reports it if the draft would then be different.
+pub fn loose_verbs(
+  scan: Scan,
+  slots: Map<Int, Slot>,
+  draft: [Text],
+  line_id: Str,
+  setup: Setup,
+  target: Platform,
+) -> List<Doubt> {
+  var doubts = List<Doubt>()
+  for mention in scan.mentions {
+    slot = slots.get(mention.at) else panic("every mention has a slot")
+    for verb in scan.verbs {
+      if not may_reach(verb, mention, scan) { continue }
+      supposed =
+        readings.read_all(Mention { ..copy mention, verb }, scan.pieces, line_id, setup, target)
+      old_verb = scan.pieces[verb.at].text
+      if supposed.any(
+        reading => is_own_verb(reading, slot)
+          and not gives(reading, old_verb, draft[verb.at], draft[mention.at])
+      ) {
+        doubts.push(:loose_verb(old_verb, scan.pieces[mention.at].text))
+      }
+    }
+  }
+
+  doubts
+}
+
+fn may_reach(verb: FoundVerb, mention: Mention, scan: Scan) -> Bool {
+  between = scan.pieces[min(verb.at, mention.at)..max(verb.at, mention.at)]
+  if between.any(mentions.ends_sentence) { return false }
+
+  // A verb that has an object can only share it with later names that have no verb of their own.
+  has_object = scan.mentions.any(other => other.verb?.at == verb.at)
+  not has_object or (mention.verb is none and verb.at < mention.at)
+}
+
+// Whether a reading has one of its control's verbs, and an action and a form that are still open.
+fn is_own_verb(reading: Reading, slot: Slot) -> Bool {
+  :button(role) = reading.meaning else return false
+  role.governor?.gesture is not none
+    and slot.roles().any(open => open.action == role.action and open.form == role.form)
+}
+
+fn gives(reading: Reading, old_verb: Str, new_verb: Str, new_name: Str) -> Bool {
+  :worded(wording) = reading.outcome else return false
+  wording.name == new_name and (wording.verb else old_verb) == new_verb
+}
