@@ -5,17 +5,28 @@ import ./doubts { Doubt, loose_verbs, missed_buttons }
 import ./lexicon { Lexicon }
 import ./mentions { Scan }
 import ./pieces { placeholders_in }
-import ./readings { Gap, Meaning }
+import ./readings { Gap, Meaning, Reading }
 import ./rewriting { Slot }
-import ./setup { Platform, Setup }
+import ./setup { Id, Platform, Setup }
 
 pub data Line { id: Text, text: Text }
 
-// What the localizer has decided about a line. An answer is kept under its mention's offset in the
-// text, which doesn't move when the vocabulary changes.
-pub data Decisions { answers: Map<Int, List<Meaning>> = Map() }
+// Where a mention starts in its line. Unlike its place among the pieces, that doesn't move when the
+// vocabulary changes.
+pub type Offset = Int
+
+// Text that the localizer wrote or approved. `basis` is what each mention could mean and called for
+// at the time, so that her text doesn't outlive the mapping that it was written for.
+pub data Approval { text: Text, basis: Map<Offset, List<Reading>> }
+
+// What the localizer has decided about a line. An approval is for one platform.
+pub data Decisions {
+  answers: Map<Offset, List<Meaning>> = Map(),
+  approvals: Map<Id, Approval> = Map(),
+}
 
 pub Line is Json
+pub Approval is Json
 pub Decisions is Json
 
 // `draft` has the new text of each piece, and `final` is none while the line waits.
@@ -24,7 +35,18 @@ pub data Ported {
   draft: List<Text>,
   clash: Clash?,
   doubts: List<Doubt>,
+  is_approved: Bool,
   final: Text?,
+}
+
+pub table Status | label: Str {
+  clash          | "Shared button"
+  question       | "Needs a choice"
+  gap            | "Not mapped"
+  doubt          | "Needs a look"
+  approved       | "Approved"
+  rewritten      | "Rewritten"
+  unchanged      | "Unchanged"
 }
 
 pub fn port_line(
@@ -35,32 +57,67 @@ pub fn port_line(
   target: Platform,
   lexicon: Lexicon,
 ) -> Ported {
-  // A finished line has the placeholders of the old one, byte for byte and in order.
+  // A finished line has the placeholders of the old one, byte for byte and in order, whoever wrote
+  // it.
   claim if result.final is some(text) {
     placeholders_in(text, lexicon.symbols) == placeholders_in(line.text, lexicon.symbols)
   }
 
-  // If a mention could still call for two different things, the line waits.
+  // If a mention could still call for two different things, the line waits for the localizer.
+  spec is_left_to_her = result.final is none or result.is_approved
   claim every _, slot in result.slots {
     every one in slot.open {
-      every other in slot.open { one.outcome == other.outcome or result.final is none }
+      every other in slot.open { one.outcome == other.outcome or is_left_to_her }
     }
   }
 
   // So does a line in which two buttons have become one.
-  claim if clashes.has_clash(result.slots, target) { result.final is none }
+  claim if clashes.has_clash(result.slots, target) { is_left_to_her }
+
+  // A finished line is either her own text, or one pass over the old pieces.
+  claim if result.final is some(text) {
+    if result.is_approved {
+      decisions.approvals.get(target.id)?.text == text
+    } else {
+      text == rewriting.rewrite(scan.pieces, result.slots).join("")
+    }
+  }
 
   slots = read_slots(line.id, scan, decisions, setup, target)
   draft = rewriting.rewrite(scan.pieces, slots)
-  text = draft.join("")
   clash = clashes.in_line(slots, target)
   doubtful =
     missed_buttons(scan.pieces, lexicon) + loose_verbs(scan, slots, draft, line.id, setup, target)
-  is_ready = clash is none
-    and doubtful.is_empty()
-    and slots.all((_, slot) => slot.wording() is not none)
-    and keeps_placeholders(text, line.text, lexicon.symbols)
-  Ported { slots, draft, clash, doubts: doubtful, final: if is_ready { text } else { none } }
+  is_clear =
+    clash is none and doubtful.is_empty() and slots.all((_, slot) => slot.wording() is not none)
+
+  var final: Text? = none, is_approved = false
+  if decisions.approvals.get(target.id) is some(approval) and approval.covers(scan, slots) {
+    final = approval.text
+    is_approved = true
+  } else if is_clear {
+    final = draft.join("")
+  }
+
+  if final is some(text) and not keeps_placeholders(text, line.text, lexicon.symbols) {
+    final = none
+  }
+
+  Ported { slots, draft, clash, doubts: doubtful, is_approved, final }
+}
+
+pub fn Approval.new(text: Str, scan: Scan, slots: Map<Int, Slot>) -> Approval {
+  var basis = Map<Offset, List<Reading>>()
+  for at, slot in slots { basis[scan.offset_of(at)] = slot.open }
+  Approval { text, basis }
+}
+
+// A later answer may narrow what the line could mean, but anything new needs a fresh look.
+fn Approval.covers(self, scan: Scan, slots: Map<Int, Slot>) -> Bool {
+  slots.all((at, slot) => {
+    known = @basis.get(scan.offset_of(at)) else return false
+    slot.open.all(reading => known.has(reading))
+  })
 }
 
 fn read_slots(
@@ -93,4 +150,20 @@ pub fn Ported.gaps(self) -> List<Gap> {
   }
 
   gaps
+}
+
+pub fn Ported.status(self, line: Line) -> Status {
+  if @final is some(text) {
+    return if @is_approved {
+      :approved
+    } else if text == line.text {
+      :unchanged
+    } else {
+      :rewritten
+    }
+  }
+
+  if not @gaps().is_empty() { return :gap }
+  if @clash is not none { return :clash }
+  if @slots.any((_, slot) => slot.wording() is none) { :question } else { :doubt }
 }

@@ -152,3 +152,38 @@ test "names that have a verb each don't trouble each other" {
   expect trial("Wychyl prawą gałkę i wychyl lewą gałkę").to(:pc).final
     == "Porusz myszą i naciśnij klawisze WASD"
 }
+
+fn Trial.approve(edit self, target: Target, text: Str) {
+  approval = Approval(text, @scan(), @to(target).slots)
+  @decisions.approvals[@setup.targets[Int(target)].id] = approval
+}
+
+test "her own wording finishes a line, on its platform alone" {
+  var line = trial("[X] Przeładuj [Y] Otwórz")
+  expect line.to(:pc).status(line.line) == :clash
+  line.approve(:pc, "[E] Przeładuj lub otwórz")
+  expect line.to(:pc).final == "[E] Przeładuj lub otwórz"
+  expect line.to(:pc).status(line.line) == :approved
+  expect line.to(:switch).final == "[Y] Przeładuj [X] Otwórz"
+}
+
+test "her own wording can't lose, change or reorder a placeholder" {
+  var line = trial("[A] %s %d")
+  line.approve(:pc, each("[Spacja] %s", "[Spacja] %s %i", "[Spacja] %d %s", "[Spacja] %s %d %d"))
+  expect line.to(:pc).final is none
+}
+
+test "an approval lapses when its action moves to another control" {
+  var line = trial("Skacz przyciskiem A")
+  line.approve(:pc, "Hop, spacją!")
+  line.setup.targets[0].bindings[line.setup.actions[2].id] =
+    sample.with_symbol(line.setup.targets[0], "Q")
+  expect line.to(:pc).final == "Skacz klawiszem Q"
+}
+
+test "an approval outlasts an answer that's given on another platform" {
+  var line = trial("Kciuk na prawej gałce")
+  line.approve(:switch, "Kciuk na drążku")
+  line.choose(:playstation, "prawym drążku")
+  expect line.to(:switch).final == "Kciuk na drążku"
+}

@@ -34,6 +34,9 @@ pub Governor is Json
 pub Role is Json
 pub Meaning is Json
 pub Wording is Json
+pub Gap is Json
+pub Outcome is Json
+pub Reading is Json
 
 // Returns the wording that all the readings call for. If they differ, it's for a person to choose.
 pub fn agreed_wording(readings: [Reading]) -> Wording? {
