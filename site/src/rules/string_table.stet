@@ -1,0 +1,191 @@
+// Reads a pasted string table, and writes it back with new text and nothing else changed.
+import csv
+import unicode
+import ./porting { Line }
+
+// `quoted` is what a spreadsheet writes. The other two have no quoting, so a quote is just text.
+pub type Layout = quoted(csv.Separator) | plain_tabs | key_value
+
+pub type Unreadable = bad_quotes(line: Int) | too_few_cells(line: Int) | too_many_cells(line: Int)
+
+// `number` counts rows as the layout's writer does, and `line` counts lines as a person does.
+data Row { number: Size, line: Int, cells: List<Text> }
+
+// The identifiers are in the first column. `rows` has the row of each of the `lines`.
+pub type StringTable {
+  text: Text,
+  rows: List<Row>,
+  pub readonly layout: Layout,
+  pub readonly column_names: List<Text>,
+  pub readonly text_column: Size,
+  pub readonly lines: List<Line>,
+}
+
+const id_headings: List<Text> = [
+  "id", "key", "keys", "name", "string_id", "string id", "identifier", "klucz",
+]
+
+// The likeliest come first.
+const text_headings: List<Text> = [
+  "pl", "pl-pl", "pl_pl", "polish", "polish(pl)", "polski", "tekst", "text",
+]
+
+// Fails with an `Unreadable`. Without a `text_column` that the table has, it picks one by its
+// heading.
+pub fn read(text: Str, text_column: Size? = none) -> StringTable {
+  read_as(text, guess_layout(text), text_column)
+}
+
+fn guess_layout(text: Str) -> Layout {
+  first = text.lines().first_where(line => not is_comment(line)) else return :plain_tabs
+  if first.has('\t') {
+    _ = csv.rows(text, '\t') catch _ { return :plain_tabs }
+    return :quoted('\t')
+  }
+
+  (before, after) = first.cut('=')
+  if after is not none and not before.has(',') and not before.has(';') and not before.has('|') {
+    return :key_value
+  }
+
+  :quoted(csv.guess_separator(text))
+}
+
+fn is_comment(line: Str) -> Bool {
+  trimmed = unicode.trim(line)
+  trimmed.is_empty() or trimmed[0] is '#' | ';' | '[' or trimmed.starts_with("//")
+}
+
+fn read_as(text: Str, layout: Layout, chosen_column: Size?) -> StringTable {
+  var rows = if layout is :quoted(separator) {
+    quoted_rows(text, separator)
+  } else {
+    plain_rows(text, layout)
+  }
+
+  rows.retain(row => row.cells.size > 1 or not is_comment(row.cells[0]))
+
+  width = rows.first()?.cells.size else 2
+  has_header = rows.first() is some(first) and id_headings.has(heading(first.cells[0]))
+  column_names = if has_header {
+    rows.remove(0).cells
+  } else {
+    List.filled_by(width, at => "Column {at + 1}")
+  }
+
+  text_column = if chosen_column is some(column) and 0 < column < width {
+    column
+  } else {
+    guess_column(column_names)
+  }
+
+  // A row of the wrong size has lost a separator or gained one, so its text can't be trusted.
+  for row in rows {
+    if row.cells.size <= text_column { fail Unreadable.too_few_cells(row.line) }
+    if row.cells.size > width { fail Unreadable.too_many_cells(row.line) }
+  }
+
+  lines = rows.map(row => Line { id: unicode.trim(row.cells[0]), text: row.cells[text_column] })
+  StringTable { text, rows, layout, column_names, text_column, lines }
+}
+
+fn heading(cell: Str) -> Text { unicode.trim(cell).lower_ascii() }
+
+fn guess_column(names: [Text]) -> Size {
+  for wanted in text_headings {
+    if names.find_where(name => heading(name) == wanted) is some(column) and column > 0 {
+      return column
+    }
+  }
+
+  1
+}
+
+fn quoted_rows(text: Str, separator: csv.Separator) -> List<Row> {
+  var reader = csv.reader(text, separator), rows = List<Row>()
+  loop {
+    has_row = reader.next() catch problem { fail Unreadable.bad_quotes(problem.line) }
+    if not has_row { return rows }
+    rows.push(Row { number: reader.row_number, line: reader.line, cells: copy reader.row })
+  }
+}
+
+fn plain_rows(text: Str, layout: Layout) -> List<Row> {
+  var rows = List<Row>()
+  for number, line in text.split_inclusive('\n') {
+    content = line.trim_suffix("\n").trim_suffix("\r")
+    rows.push(Row { number, line: number + 1, cells: plain_cells(content, layout) })
+  }
+
+  rows
+}
+
+fn plain_cells(line: Str, layout: Layout) -> List<Text> {
+  if layout == :plain_tabs { return line.split('\t').list().map(cell => "{cell}") }
+  (id, some(value)) = line.cut('=') else return ["{line}"]
+  ["{id}", "{value.trim_start()}"]
+}
+
+// Returns the table with a new text for each line, or none if its layout can't hold one of them.
+pub fn StringTable.with_texts(self, texts: [Text]) -> Text? {
+  require texts.size == @lines.size
+
+  // What's written reads back with the same identifiers in the same order, each with its new text.
+  claim if result is some(written) { @reads_back(written, texts) }
+
+  written = if @layout is :quoted(separator) {
+    @write_quoted(texts, separator)
+  } else {
+    @write_plain(texts)
+  }
+
+  if @reads_back(written, texts) { written } else { none }
+}
+
+pub fn StringTable.reads_back(self, written: Str, texts: [Text]) -> Bool {
+  again = read_as(written, @layout, @text_column) catch _ { return false }
+  again.lines.map(line => line.id) == @lines.map(line => line.id)
+    and again.lines.map(line => line.text) == texts
+}
+
+// The game reads this file, so a cell isn't guarded against a spreadsheet's formulas.
+fn StringTable.write_quoted(self, texts: [Text], separator: csv.Separator) -> Text {
+  var changes = List<csv.Change>()
+  for at, row in @rows {
+    if texts[at] != @lines[at].text { changes.push(:set(row.number, @text_column, texts[at])) }
+  }
+
+  csv.with_changes(@text, csv.Writer.for_programs(separator), changes) catch _ {
+    panic("this text has been read once")
+  }
+}
+
+fn StringTable.write_plain(self, texts: [Text]) -> Text {
+  var written = @text.split_inclusive('\n').map(line => "{line}")
+  for at, row in @rows {
+    line = written[row.number]
+    later_cells = row.cells[@text_column + 1..].sum(cell => cell.size + 1)
+    end = line.trim_suffix("\n").trim_suffix("\r").size - later_cells
+    written[row.number] = "{line[..end - @lines[at].text.size]}{texts[at]}{line[end..]}"
+  }
+
+  written.join("")
+}
+
+// Without quoting, a text has to keep to its own line and cell.
+pub fn Layout.can_hold(self, text: Str) -> Bool {
+  is_one_line = not text.has('\n') and not text.has('\r')
+  match self {
+    :quoted(_) => true
+    :plain_tabs => is_one_line and not text.has('\t')
+    :key_value => is_one_line and text.trim_start() == text
+  }
+}
+
+pub fn Layout.file_ending(self) -> Str {
+  match self {
+    :quoted('\t') | :plain_tabs => "tsv"
+    :quoted(_) => "csv"
+    :key_value => "txt"
+  }
+}
