@@ -21,6 +21,8 @@ table Job  | label: Str | scope: Str | xbox: Str | pc: Str  | playstation: Str |
 
 pub const game = new_game()
 
+pub const strings: Str = embed "sample.tsv"
+
 fn new_game() -> Setup {
   var setup = presets.new_setup(:xbox)
   for job in Job.all {

@@ -1,0 +1,48 @@
+// Ports a whole string table to a platform.
+import ./lexicon { Lexicon }
+import ./mentions { Scan }
+import ./pieces { placeholders_in }
+import ./porting { Decisions, Line, Ported }
+import ./setup { Platform, Setup }
+import ./string_table { StringTable }
+
+// Returns a Ported for each line. `scans` has each line's, which all the platforms share.
+pub fn port_all(
+  lines: [Line],
+  scans: [Scan],
+  decisions: Map<Line, Decisions>,
+  setup: Setup,
+  target: Platform,
+  lexicon: Lexicon,
+) -> List<Ported> {
+  require scans.size == lines.size
+  claim result.size == lines.size
+  claim every at in 0..lines.size {
+    if result[at].final is some(text) {
+      placeholders_in(text, lexicon.symbols) == placeholders_in(lines[at].text, lexicon.symbols)
+    }
+  }
+
+  var sheet = List<Ported>()
+  for at, line in lines {
+    decided = decisions.get(line) else Decisions {}
+    sheet.push(porting.port_line(line, scans[at], decided, setup, target, lexicon))
+  }
+
+  sheet
+}
+
+pub fn count_waiting(sheet: [Ported]) -> Int { sheet.count(ported => ported.final is none) }
+
+// Returns a platform's finished table. There's none while a line waits, since leaving that line out
+// would lose its identifier, and leaving it as it was would name the wrong button.
+pub fn finished_table(strings: StringTable, sheet: [Ported]) -> Text? {
+  require sheet.size == strings.lines.size
+  claim every ported in sheet { ported.final is not none or result is none }
+  claim if result is some(written) {
+    strings.reads_back(written, sheet.filter_map(ported => ported.final))
+  }
+
+  if sheet.any(ported => ported.final is none) { return none }
+  strings.with_texts(sheet.filter_map(ported => ported.final))
+}

@@ -1,0 +1,34 @@
+import ./sample
+
+fn port(strings: StringTable, target: Int) -> List<Ported> {
+  lexicon = Lexicon(sample.game)
+  scans = strings.lines.map(line => mentions.scan(line.text, lexicon))
+  port_all(strings.lines, scans, Map(), sample.game, sample.game.targets[target], lexicon)
+}
+
+fn waiting_ids(target: Int) -> List<Text> {
+  strings = string_table.read(sample.strings)
+  var ids = List<Text>()
+  for at, ported in port(strings, target) {
+    if ported.final is none { ids.push(strings.lines[at].id) }
+  }
+
+  ids
+}
+
+test "each of the sample's platforms has its own lines waiting" {
+  expect waiting_ids(0) == ["TUT_LOOT", "HINT_CLIMB", "DLG_BABA_01"]
+  expect waiting_ids(1) == ["TUT_SAFETY", "DLG_BABA_01"]
+  expect waiting_ids(2) == ["TUT_SAFETY", "DLG_BABA_01"]
+}
+
+test "there's no table while a line waits" {
+  strings = string_table.read(sample.strings)
+  expect finished_table(strings, port(strings, 0)) is none
+}
+
+test "an identifier or a note that looks like a mention is left alone" {
+  strings = string_table.read("id,pl,note\nprzycisk A,Skacz przyciskiem A,przycisk A\nRT,Cześć,\n")
+  expect finished_table(strings, port(strings, 0))
+    == "id,pl,note\nprzycisk A,Skacz spacją,przycisk A\nRT,Cześć,\n"
+}
