@@ -1,0 +1,8 @@
+.progress { display: flex; align-items: center; gap: 0.75rem; white-space: nowrap }
+.progress progress { width: 10rem }
+
+.lines { display: grid; gap: 0.75rem; min-width: 0 }
+
+@media screen {
+  .line-table { max-height: max(24rem, 100dvh - 16rem) }
+}

@@ -1,0 +1,98 @@
+// The stage that shows every line before and after, for one platform at a time.
+import fields
+import extra/data_table
+import ../navigation
+import ../rules/porting { Ported }
+import ../rules/sheets
+import ../workspace
+import ./line_text { NewText, OldText, StatusBadge }
+
+data Row { at: Int, id: Text, before: Text, after: Text, status: Text }
+pub Row is fields.Fields
+
+pub view Review() {
+  <div class="toolbar-row">
+    <div class="segmented" role="group" aria-label="Platform">
+      for at, target in workspace.setup.targets {
+        waiting = sheets.count_waiting(workspace.ported.get(at) else continue)
+        <button
+          aria-label={target.name}
+          aria-pressed={at == navigation.target_at}
+          on.click={navigation.choose_target(target.id)}
+        >
+          {target.name}
+          if waiting > 0 { <span class="badge warning">"{waiting}"</span> }
+        </button>
+      }
+    </div>
+    if workspace.ported.get(navigation.target_at) is some(sheet) { <Progress sheet={sheet}/> }
+  </div>
+  if workspace.ported.get(navigation.target_at) is some(sheet) {
+    <Lines sheet={sheet}/>
+  } else {
+    <p class="empty">"There's no platform to port to yet. Add one under Words."</p>
+  }
+}
+
+view Progress(sheet: [Ported]) {
+  live ready = sheet.size - sheets.count_waiting(sheet)
+
+  <label class="progress">
+    <span>"{@ready.with_commas()} of {sheet.size.with_noun("line", "lines")} ready"</span>
+    <progress value={@ready} max={max(sheet.size, 1)}></progress>
+  </label>
+}
+
+fn rows_of(sheet: [Ported]) -> List<Row> {
+  var rows = List<Row>()
+  for at, line in workspace.lines {
+    ported = sheet.get(at) else break
+    after = ported.final else ported.draft.join("")
+    rows.push(Row { at, id: line.id, before: line.text, after, status: ported.status(line).label })
+  }
+
+  rows
+}
+
+view Lines(sheet: [Ported]) {
+  live columns = [
+    data_table.column("id", "Identifier", width: 150),
+    data_table.column(
+      "after",
+      "Before and after",
+      sortable: false,
+      cell_class: "wrap",
+      also_shows: ["before"],
+    ),
+    data_table.column("status", "Status", filter: true, width: 140, cell_class: "card-top"),
+  ]
+  live table = data_table.table(rows_of(sheet), row => "{row.at}", @columns, is_paged: false)
+
+  <section class="lines">
+    <div class="row">
+      <data_table.Search table={@table}/>
+      <data_table.Filter table={@table} field="status"/>
+    </div>
+    <data_table.Table
+      table={@table}
+      label="Lines"
+      id="lines"
+      class="line-table"
+      empty="There are no lines yet. Paste a table under Strings."
+    >
+      view cell(row, field) {
+        ported = sheet.get(row.at) else return
+        line = workspace.lines.get(row.at) else return
+        scan = workspace.scans.get(row.at) else return
+        match field {
+          "id" => <span class="line-id">{row.id}</span>
+          "status" => <StatusBadge status={ported.status(line)}/>
+          else => <div>
+            <OldText pieces={scan.pieces} ported={ported}/>
+            <NewText pieces={scan.pieces} ported={ported}/>
+          </div>
+        }
+      }
+    </data_table.Table>
+  </section>
+}
