@@ -24,6 +24,7 @@
   background: var(--night);
 }
 
+.masthead h1, .masthead p { margin: 0 }
 .masthead h1 { display: flex; align-items: center; gap: 0.6rem; font-size: 1.2rem }
 .masthead h1 svg { width: 1.6rem; height: 1.6rem; color: #ffc764 }
 .masthead p { color: var(--muted-foreground) }

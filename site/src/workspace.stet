@@ -1,13 +1,17 @@
 // The project that's open, and all that follows from it.
 import storage
+import extra/undo { History }
 import ./rules/lexicon { Lexicon }
 import ./rules/mentions
-import ./rules/porting { Line }
+import ./rules/porting { Decisions, Line }
 import ./rules/project { Project, example }
 import ./rules/sheets { port_all }
 import ./rules/string_table { StringTable }
 
-live saved = storage.slot("project", example)
+var history = History<Project>.new(max_steps: 100)
+
+// Undo mustn't erase what another tab has saved.
+live saved = storage.slot("project", example, on.outside_change: @history.clear())
 
 pub live current: Project = @saved.value
 pub live setup = @current.setup
@@ -30,3 +34,27 @@ pub live scans = @lines.map(line => mentions.scan(line.text, @vocabulary))
 pub live ported = @setup.targets.map(
   target => port_all(@lines, @scans, @current.decisions, @setup, target, @vocabulary)
 )
+
+pub live can_undo = @history.can_undo()
+pub live can_redo = @history.can_redo()
+
+// Makes a change as one step of Undo, and saves it.
+pub fn change(make_change: fn(edit Project)) {
+  var next = copy @current
+  @history.change(edit next, make_change)
+  @saved.set(next)
+}
+
+pub fn decide(line: Line, make_change: fn(edit Decisions)) {
+  change(it => make_change(edit it.decisions.get_or_insert(line, Decisions {})))
+}
+
+pub fn step_back() {
+  var next = copy @current
+  if @history.undo(edit next) { @saved.set(next) }
+}
+
+pub fn step_forward() {
+  var next = copy @current
+  if @history.redo(edit next) { @saved.set(next) }
+}

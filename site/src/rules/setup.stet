@@ -63,8 +63,8 @@ pub fn Setup.verb_for(self, control: Control, gesture: Gesture) -> read Verb? {
   @verb(try control.verbs.get(gesture))
 }
 
-pub fn Setup.action(self, id: Id) -> read Action? {
-  @actions.first_where(action => action.id == id)
+pub fn Setup.action_name(self, id: Id) -> Text {
+  @actions.first_where(action => action.id == id)?.name else "a removed action"
 }
 
 pub fn Setup.new_id(edit self) -> Id {

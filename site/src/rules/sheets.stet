@@ -46,3 +46,13 @@ pub fn finished_table(strings: StringTable, sheet: [Ported]) -> Text? {
   if sheet.any(ported => ported.final is none) { return none }
   strings.with_texts(sheet.filter_map(ported => ported.final))
 }
+
+// Returns the first line that waits, looking from `start` and then from the top.
+pub fn next_waiting(sheet: [Ported], start: Int) -> Int? {
+  for step in 0..sheet.size {
+    at = (start + step).floor_mod(sheet.size)
+    if sheet[at].final is none { return at }
+  }
+
+  none
+}

@@ -6,3 +6,16 @@
 @media screen {
   .line-table { max-height: max(24rem, 100dvh - 16rem) }
 }
+
+.desk {
+  display: grid;
+  grid-template-columns: minmax(0, 1fr) minmax(24rem, 36%);
+  align-items: start;
+  gap: 1.5rem;
+  margin-top: 1rem;
+}
+
+@media (max-width: 62rem) {
+  .desk { grid-template-columns: minmax(0, 1fr) }
+  .lines { order: 1 }
+}

@@ -5,6 +5,7 @@ import ../navigation
 import ../rules/porting { Ported }
 import ../rules/sheets
 import ../workspace
+import ./inspector { Inspector }
 import ./line_text { NewText, OldText, StatusBadge }
 
 data Row { at: Int, id: Text, before: Text, after: Text, status: Text }
@@ -28,7 +29,7 @@ pub view Review() {
     if workspace.ported.get(navigation.target_at) is some(sheet) { <Progress sheet={sheet}/> }
   </div>
   if workspace.ported.get(navigation.target_at) is some(sheet) {
-    <Lines sheet={sheet}/>
+    <Desk sheet={sheet}/>
   } else {
     <p class="empty">"There's no platform to port to yet. Add one under Words."</p>
   }
@@ -54,9 +55,12 @@ fn rows_of(sheet: [Ported]) -> List<Row> {
   rows
 }
 
-view Lines(sheet: [Ported]) {
+// The table of lines, and beside it the one that's open.
+view Desk(sheet: [Ported]) {
+  var selected: Int = sheets.next_waiting(sheet, 0) else 0
+  live open_at = min(@selected, sheet.size - 1)
   live columns = [
-    data_table.column("id", "Identifier", width: 150),
+    data_table.column("id", "Identifier", width: 140),
     data_table.column(
       "after",
       "Before and after",
@@ -68,31 +72,52 @@ view Lines(sheet: [Ported]) {
   ]
   live table = data_table.table(rows_of(sheet), row => "{row.at}", @columns, is_paged: false)
 
-  <section class="lines">
-    <div class="row">
-      <data_table.Search table={@table}/>
-      <data_table.Filter table={@table} field="status"/>
-    </div>
-    <data_table.Table
-      table={@table}
-      label="Lines"
-      id="lines"
-      class="line-table"
-      empty="There are no lines yet. Paste a table under Strings."
-    >
-      view cell(row, field) {
-        ported = sheet.get(row.at) else return
-        line = workspace.lines.get(row.at) else return
-        scan = workspace.scans.get(row.at) else return
-        match field {
-          "id" => <span class="line-id">{row.id}</span>
-          "status" => <StatusBadge status={ported.status(line)}/>
-          else => <div>
-            <OldText pieces={scan.pieces} ported={ported}/>
-            <NewText pieces={scan.pieces} ported={ported}/>
-          </div>
+  fn open(at: Int) {
+    @selected = at
+    Window.focus("inspector")
+  }
+
+  <div class="desk">
+    <section class="lines">
+      <div class="row">
+        <data_table.Search table={@table}/>
+        <data_table.Filter table={@table} field="status"/>
+      </div>
+      <data_table.Table
+        table={@table}
+        label="Lines"
+        class="line-table"
+        empty="There are no lines yet. Paste a table under Strings."
+      >
+        view cell(row, field) {
+          if field == "id" {
+            <button
+              class="plain row-link line-id"
+              aria-current={if row.at == @open_at { some("true") } else { none }}
+              on.click={open(row.at)}
+            >
+              if row.id.is_empty() { "(blank)" } else { "{row.id}" }
+            </button>
+          } else if sheet.get(row.at) is some(ported) {
+            <Cell at={row.at} ported={ported} field={field}/>
+          }
         }
-      }
-    </data_table.Table>
-  </section>
+      </data_table.Table>
+    </section>
+    <Inspector sheet={sheet} at={@open_at} on.open={open(value)}/>
+  </div>
+}
+
+view Cell(at: Int, ported: Ported, field: Str) {
+  line = workspace.lines.get(at) else return
+  scan = workspace.scans.get(at) else return
+
+  if field == "status" {
+    <StatusBadge status={ported.status(line)}/>
+  } else {
+    <div>
+      <OldText pieces={scan.pieces} ported={ported}/>
+      <NewText pieces={scan.pieces} ported={ported}/>
+    </div>
+  }
 }

@@ -1,0 +1,46 @@
+// One line as the player would see it, with all that the localizer has to decide about it.
+import icons { Icon }
+import ../navigation
+import ../rules/porting { Ported }
+import ../rules/sheets
+import ../workspace
+import ./line_text { NewText, OldText, StatusBadge }
+import ./mention_card { MentionCard }
+
+pub view Inspector(sheet: [Ported], at: Int, on.open: Int) {
+  ported = sheet.get(at) else return
+  line = workspace.lines.get(at) else return
+  scan = workspace.scans.get(at) else return
+  target = workspace.setup.targets.get(navigation.target_at) else return
+
+  <aside id="inspector" class="stack" tabindex="-1" aria-label="Open line">
+    <header class="row">
+      <h2 class="line-id">{line.id}</h2>
+      <StatusBadge status={ported.status(line)}/>
+      if sheets.next_waiting(sheet, at + 1) is some(next) {
+        <button
+          class="end"
+          class.primary={ported.final is not none}
+          disabled={next == at}
+          on.click={on.open(next)}
+        >
+          "Next waiting" <Icon name={icons.arrow_right}/>
+        </button>
+      }
+    </header>
+    <figure class="dark">
+      <div class="scene">
+        <span class="platform">{target.name}</span>
+        <div class="prompt"><NewText pieces={scan.pieces} ported={ported}/></div>
+      </div>
+      <figcaption>
+        <span class="platform">{workspace.setup.source.name}</span>
+        <OldText pieces={scan.pieces} ported={ported}/>
+      </figcaption>
+    </figure>
+    for place, slot in ported.slots key place {
+      found = scan.pieces.get(place) else continue
+      <MentionCard line={line} offset={scan.offset_of(place)} found={found.text} slot={slot}/>
+    }
+  </aside>
+}

@@ -1,0 +1,70 @@
+// Says how a mention was read, or asks the localizer how to read it.
+import icons { Icon }
+import ../rules/grammar { Form }
+import ../rules/porting { Line, Offset }
+import ../rules/readings { Meaning, Wording }
+import ../rules/rewriting { Slot }
+import ../workspace
+
+pub view MentionCard(line: Line, offset: Offset, found: Str, slot: Slot) {
+  fn answer(meanings: [Meaning]) { workspace.decide(line, it => it.answers[offset] = meanings) }
+
+  fn forget() {
+    workspace.decide(line, it => { _ = it.answers.swap_remove(offset) })
+  }
+
+  <div class="mention" class.asking={slot.wording() is none}>
+    if slot.wording() is some(wording) {
+      <div>
+        <p class="change" lang="pl">
+          {found} <Icon name={icons.move_right}/> <strong>{wording.name}</strong>
+        </p>
+        <small class="muted">{describe(slot.open.map(reading => reading.meaning))}</small>
+      </div>
+    } else {
+      <p class="question">"What does " <strong lang="pl">"„{found}”"</strong> " call for here?"</p>
+      <div class="choices">
+        for at, choice in slot.choices() key at {
+          <button aria-label="Choose {phrase(choice.wording)}" on.click={answer(choice.meanings)}>
+            <strong lang="pl">{phrase(choice.wording)}</strong>
+            <small class="muted">{describe(choice.meanings)}</small>
+          </button>
+        }
+      </div>
+    }
+    if slot.is_answered {
+      <button class="link small" aria-label="Change answer for {found}" on.click={forget()}>
+        "Change answer"
+      </button>
+    } else if slot.open.all(reading => reading.meaning != :ordinary_word) {
+      <button
+        class="link small"
+        aria-label="Not a button: {found}"
+        on.click={answer([:ordinary_word])}
+      >
+        "Not a button"
+      </button>
+    }
+  </div>
+}
+
+fn phrase(wording: Wording) -> Text {
+  if wording.verb is some(verb) { "{verb} {wording.name}" } else { wording.name }
+}
+
+// Returns the actions and cases behind a wording, as in "Jump · Genitive or Locative".
+fn describe(meanings: [Meaning]) -> Text {
+  var actions = List<Text>(), forms = List<Form>()
+  for meaning in meanings {
+    :button(role) = meaning else continue
+    action = workspace.setup.action_name(role.action else continue)
+    if not actions.has(action) { actions.push(action) }
+    if not forms.has(role.form) { forms.push(role.form) }
+  }
+
+  match forms {
+    [] => "Not a button, so it stays"
+    [form] => "{actions.join(" or ")} · {form.label} ({form.question})"
+    else => "{actions.join(" or ")} · {forms.map(form => form.label).join(" or ")}"
+  }
+}
