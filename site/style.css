@@ -34,3 +34,6 @@ main { max-width: 100rem; margin-inline: auto; padding: 0.5rem var(--gutter) 1.5
 .toolbar-row { display: flex; flex-wrap: wrap; align-items: center; justify-content: space-between; gap: 0.75rem }
 .segmented { flex-wrap: wrap }
 .line-id { font-family: var(--font-mono, monospace); font-size: 0.82em }
+
+/* A field that the localizer has yet to fill in. */
+.missing { border-style: dashed; background-color: var(--open-fill) }

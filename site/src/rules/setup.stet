@@ -81,3 +81,15 @@ pub fn Setup.actions_of(self, old_control: Id, line_id: Str) -> List<Id> {
   longest = fitting.map(action => action.scope.size).max() else return []
   fitting.filter(action => action.scope.size == longest).map(action => action.id)
 }
+
+// Changes the source or a target, unless it has been removed.
+pub fn Setup.change_platform(edit self, id: Id, make_change: fn(edit Platform)) {
+  if @source.id == id { make_change(edit @source) }
+  for edit target in @targets {
+    if target.id == id { make_change(edit target) }
+  }
+}
+
+pub fn Platform.bind(edit self, action: Id, control: Id?) {
+  if control is some(id) { @bindings[action] = id } else { _ = @bindings.swap_remove(action) }
+}

@@ -6,6 +6,8 @@ import ../rules/sheets
 import ../workspace
 import ./line_text { NewText, OldText, StatusBadge }
 import ./mention_card { MentionCard }
+import ./own_wording { OwnWording }
+import ./problems { Problems }
 
 pub view Inspector(sheet: [Ported], at: Int, on.open: Int) {
   ported = sheet.get(at) else return
@@ -38,9 +40,20 @@ pub view Inspector(sheet: [Ported], at: Int, on.open: Int) {
         <OldText pieces={scan.pieces} ported={ported}/>
       </figcaption>
     </figure>
+    if not ported.is_approved or ported.final is none {
+      <Problems line={line} ported={ported} target={target}/>
+    }
     for place, slot in ported.slots key place {
+      if ported.is_approved { continue }
       found = scan.pieces.get(place) else continue
       <MentionCard line={line} offset={scan.offset_of(place)} found={found.text} slot={slot}/>
     }
+    <OwnWording
+      key={(line, target.id, ported.draft, ported.final)}
+      line={line}
+      scan={scan}
+      ported={ported}
+      target={target.id}
+    />
   </aside>
 }

@@ -1,0 +1,35 @@
+import test_tabs { css, open_tab }
+import ./helpers { progress, prompt, status }
+
+with test_tabs
+
+test "a shared button can be approved, and the approval withdrawn" {
+  tab = open_tab("/")
+  tab.click("TUT_LOOT")
+  tab.click("Approve as shown")
+  expect status(tab) == "Approved" and progress(tab) == "16 of 18 lines ready"
+  tab.click("Withdraw approval")
+  expect status(tab) == "Shared button"
+  tab.click("HINT_CLIMB")
+  expect not tab.is_visible("Approve as shown")
+}
+
+test "her wording is refused until it has the placeholders" {
+  tab = open_tab("/")
+  tab.click("TUT_SHOOT")
+  tab.click("Reword")
+  tab.type("Your wording", "Strzał: <b>LPM</b>")
+  expect tab.is_visible("Keep exactly these placeholders, in this order: <b> </b> %d")
+  expect tab.is_disabled("Use this wording")
+  tab.type("Your wording", "Strzał: <b>LPM</b> (%d)")
+  tab.click("Use this wording")
+  expect prompt(tab) == "Strzał: <b>LPM</b> (%d)"
+}
+
+test "half-typed wording doesn't follow her to another line or platform" {
+  tab = open_tab("/")
+  tab.click("Reword")
+  tab.type("Your wording", "W połowie")
+  tab.click(each("TUT_JUMP", "Switch"))
+  expect tab.count(css("textarea")) == 0 and not tab.screen().contains("W połowie")
+}

@@ -1,0 +1,30 @@
+import test_tabs { open_tab }
+import ./helpers { prompt, status }
+
+with test_tabs
+
+test "a shared button is mended by moving one of its actions" {
+  tab = open_tab("/")
+  tab.click("TUT_LOOT")
+  expect tab.is_visible(
+    "Reload and Interact now share a button. Move one of them, or reword the line."
+  )
+  tab.type("Reload on PC", "klawisz R")
+  expect prompt(tab) == "Przeładuj kuszę klawiszem R albo otwórz skrzynię klawiszem E."
+  expect status(tab) == "Rewritten"
+}
+
+test "an action with no control holds its line back" {
+  tab = open_tab("/")
+  tab.click("TUT_LOOT")
+  tab.type("Reload on PC", "Choose…")
+  expect status(tab) == "Not mapped" and tab.is_visible("Reload has no control on PC yet.")
+  expect prompt(tab) == "Przeładuj kuszę ??? albo otwórz skrzynię klawiszem E."
+}
+
+test "a line that names one of two rivals gets a note, and doesn't wait" {
+  tab = open_tab("/")
+  tab.click("HUD_WELL")
+  expect tab.is_visible("On PC, Interact shares its button with Reload.")
+  expect status(tab) == "Rewritten"
+}
