@@ -37,3 +37,24 @@ main { max-width: 100rem; margin-inline: auto; padding: 0.5rem var(--gutter) 1.5
 
 /* A field that the localizer has yet to fill in. */
 .missing { border-style: dashed; background-color: var(--open-fill) }
+
+.stage { display: grid; grid-template-columns: minmax(0, 1fr); gap: 1rem; margin: 0; padding-top: 1rem }
+.stage h2, .stage h3 { margin: 0 }
+.stage hgroup p { max-width: 48rem }
+
+.step {
+  display: inline-grid;
+  place-items: center;
+  width: 1.4rem;
+  height: 1.4rem;
+  border-radius: 50%;
+  background: var(--muted);
+  font-size: 0.75rem;
+  font-weight: 700;
+}
+
+[aria-selected="true"] .step { color: var(--primary-foreground); background: var(--primary) }
+
+@media (max-width: 40rem) {
+  .step { display: none }
+}

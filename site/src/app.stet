@@ -1,4 +1,8 @@
 import icons { Icon }
+import widgets/tabs
+import widgets/toasts
+import ./navigation { Stage }
+import ./views/exports { Exports }
 import ./views/review { Review }
 import ./workspace
 
@@ -28,6 +32,28 @@ view Page() {
         </button>
       </div>
     </header>
-    <main><Review/></main>
+    <main><Stages/></main>
+    <toasts.ToastList/>
   </div>
+}
+
+view Stages() {
+  <tabs.Tabs
+    id="stages"
+    class="stages"
+    aria-label="Stages"
+    items={Stage.all}
+    selected={navigation.stage}
+    on.select={navigation.go_to(value)}
+  >
+    view label(stage) {
+      <span class="step" aria-hidden="true">"{Int(stage) + 1}"</span> "{stage.label}"
+    }
+  </tabs.Tabs>
+  <tabs.Panel id="stages" class="stage">
+    match navigation.stage {
+      :review => <Review/>
+      :export => <Exports/>
+    }
+  </tabs.Panel>
 }

@@ -12,7 +12,6 @@
   grid-template-columns: minmax(0, 1fr) minmax(24rem, 36%);
   align-items: start;
   gap: 1.5rem;
-  margin-top: 1rem;
 }
 
 @media (max-width: 62rem) {

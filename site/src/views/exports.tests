@@ -1,0 +1,59 @@
+import test_tabs { css, open_tab }
+
+with test_tabs
+
+test "no table is offered while its lines wait" {
+  tab = open_tab("/")
+  tab.click("Export")
+  expect tab.texts(css(".held"))
+    == ["3 lines wait for you", "2 lines wait for you", "2 lines wait for you"]
+  expect not tab.is_visible("Download strings.playstation.tsv")
+  tab.click("Review PlayStation")
+  expect tab.texts(css("#inspector h2")) == ["TUT_SAFETY"]
+}
+
+test "a finished platform's table is downloaded and copied whole" {
+  tab = open_tab("/")
+  for step in [
+    "PlayStation",
+    "TUT_SAFETY",
+    "Choose prawym drążku",
+    "Next waiting",
+    "Choose B",
+    "Export",
+  ] {
+    tab.click(step)
+  }
+
+  expect tab.texts(css(".tally")) == [
+    "13 rewritten · 0 approved · 3 unchanged",
+    "15 rewritten · 0 approved · 3 unchanged",
+    "13 rewritten · 0 approved · 5 unchanged",
+  ]
+
+  tab.click("Download strings.playstation.tsv")
+  tab.click("Copy the PlayStation table")
+  file = tab.downloads()[0]
+  expect file.name == "strings.playstation.tsv" and tab.copied() == file.text()
+  expect file.text().replace("\t", "|").lines() == [
+    "id|pl",
+    `TUT_SAFETY|Na moście trzymaj kciuk na prawym drążku, {hero}.`,
+    "TUT_LOOK|Wychyl prawy drążek, aby się rozejrzeć.",
+    "TUT_JUMP|Naciśnij krzyżyk, aby przeskoczyć nad strumieniem.",
+    "TUT_COMBO|Skacz krzyżykiem, a uniki rób kółkiem.",
+    "TUT_LOOT|Przeładuj kuszę kwadratem albo otwórz skrzynię trójkątem.",
+    "TUT_SHOOT|Naciśnij <b>przycisk R2</b>, aby strzelić. Bełty: %d.",
+    "TUT_SNEAK|Utopiec śpi. Nie naciskaj krzyżyka!",
+    `TUT_MAP|Po dotknięciu panelu dotykowego zobaczysz mapę: {region}.`,
+    "TUT_WALK|Poruszaj się lewym drążkiem.",
+    "TUT_AIM|Przytrzymaj przycisk L2, aby wycelować.",
+    "HINT_CLIMB|Krzyżyk służy też do wspinaczki.",
+    "HUD_WELL|[△] Zajrzyj do studni",
+    "QTE_STRZYGA|NACIŚNIJ SZYBKO KÓŁKO!",
+    "MENU_START|Naciśnij krzyżyk, aby rozpocząć.",
+    "MENU_FOOTER|[✕] Wybierz  [○] Wróć",
+    `MENU_SAVED|Zapisano grę w miejscu {0}.`,
+    `DLG_BABA_01|No cóż, {hero}. Pora na plan B.`,
+    "DLG_BABA_02|Las pamięta każdego, kto do niego wszedł.",
+  ]
+}
