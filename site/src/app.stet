@@ -4,6 +4,7 @@ import widgets/toasts
 import ./navigation { Stage }
 import ./views/exports { Exports }
 import ./views/review { Review }
+import ./views/strings { Strings }
 import ./workspace
 
 view Page() {
@@ -52,6 +53,7 @@ view Stages() {
   </tabs.Tabs>
   <tabs.Panel id="stages" class="stage">
     match navigation.stage {
+      :strings => <Strings/>
       :review => <Review/>
       :export => <Exports/>
     }

@@ -3,6 +3,7 @@ import ./rules/setup { Id }
 import ./workspace
 
 pub table Stage | label: Str {
+  strings       | "Strings"
   review        | "Review"
   export        | "Export"
 }

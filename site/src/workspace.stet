@@ -6,9 +6,10 @@ import ./rules/mentions
 import ./rules/porting { Decisions, Line }
 import ./rules/project { Project, example }
 import ./rules/sheets { port_all }
-import ./rules/string_table { StringTable }
+import ./rules/string_table { StringTable, Unreadable }
 
 var history = History<Project>.new(max_steps: 100)
+var is_typing = false
 
 // Undo mustn't erase what another tab has saved.
 live saved = storage.slot("project", example, on.outside_change: @history.clear())
@@ -19,12 +20,9 @@ pub live setup = @current.setup
 live strings_text = @current.strings
 live text_column = @current.text_column
 
-pub live strings: StringTable? = some(
-  string_table.read(@strings_text, text_column: @text_column)
-) catch _ {
-  none
-}
-
+live parsed = parse(@strings_text, @text_column)
+pub live strings: StringTable? = @parsed.0
+pub live strings_problem: Unreadable? = @parsed.1
 pub live lines: List<Line> = @strings?.lines else []
 
 pub live vocabulary = Lexicon(@setup)
@@ -38,11 +36,16 @@ pub live ported = @setup.targets.map(
 pub live can_undo = @history.can_undo()
 pub live can_redo = @history.can_redo()
 
+fn parse(text: Str, column: Size?) -> (StringTable?, Unreadable?) {
+  found = string_table.read(text, text_column: column) catch problem { return (none, problem) }
+  (found, none)
+}
+
 // Makes a change as one step of Undo, and saves it.
 pub fn change(make_change: fn(edit Project)) {
   var next = copy @current
   @history.change(edit next, make_change)
-  @saved.set(next)
+  save(next)
 }
 
 pub fn decide(line: Line, make_change: fn(edit Decisions)) {
@@ -51,10 +54,28 @@ pub fn decide(line: Line, make_change: fn(edit Decisions)) {
 
 pub fn step_back() {
   var next = copy @current
-  if @history.undo(edit next) { @saved.set(next) }
+  if @history.undo(edit next) { save(next) }
 }
 
 pub fn step_forward() {
   var next = copy @current
-  if @history.redo(edit next) { @saved.set(next) }
+  if @history.redo(edit next) { save(next) }
+}
+
+// Keys that are typed one after another make a single step of Undo.
+pub fn type_strings(text: Str) {
+  if @is_typing {
+    save(Project { ..@current, strings: text })
+  } else {
+    change(it => it.strings = text)
+  }
+
+  @is_typing = true
+}
+
+pub fn stop_typing() { @is_typing = false }
+
+fn save(next: Project) {
+  @is_typing = false
+  @saved.set(next)
 }

@@ -1,4 +1,4 @@
-import test_tabs { BrowserTab, css }
+import test_tabs { BrowserTab, css, open_tab }
 
 // What the open line's preview says.
 pub fn prompt(tab: BrowserTab) -> Text { tab.texts(css(".prompt")).join("|") }
@@ -6,3 +6,12 @@ pub fn prompt(tab: BrowserTab) -> Text { tab.texts(css(".prompt")).join("|") }
 pub fn status(tab: BrowserTab) -> Text { tab.texts(css("#inspector .badge")).join("|") }
 
 pub fn progress(tab: BrowserTab) -> Text { tab.texts(css(".progress span")).join("|") }
+
+// Opens the sample game with another string table, and goes to the review.
+pub fn open_with(strings: Str) -> BrowserTab {
+  tab = open_tab("/")
+  tab.click("Strings")
+  tab.type("String table", strings)
+  tab.click("Review")
+  tab
+}

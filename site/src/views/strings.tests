@@ -1,0 +1,61 @@
+import test_tabs { css, open_tab }
+import ./helpers { open_with, progress, prompt, status }
+
+with test_tabs
+
+test "a pasted table is counted" {
+  tab = open_with("ONE=[B] %s, [B] %d, <b>RT</b>\nTWO=RT %s\nTHREE=Nic")
+  tab.click("Strings")
+  expect tab.texts(css(".stats dd")) == ["3", "4", "5"]
+  expect tab.texts(css(".list li")) == ["prawy spust 2 lines", "przycisk B 1 line"]
+}
+
+test "a damaged table says where, and nothing is exported from it" {
+  tab = open_with("ONE\tRT\nTWO RT")
+  expect progress(tab) == "0 of 0 lines ready"
+  tab.click("Export")
+  expect tab.count(css(".empty")) == 1 and tab.count(css("article")) == 0
+  tab.click("Strings")
+  expect tab.is_visible("Line 2 has no text after its identifier. Is a separator missing?")
+}
+
+test "the column with the text can be chosen" {
+  tab = open_with("id,source,target\nONE,Fire,Ognia: RT")
+  expect prompt(tab) == "Fire"
+  tab.click("Strings")
+  tab.type("Column with the Polish text", "target")
+  tab.click("Review")
+  expect prompt(tab) == "Ognia: LPM"
+}
+
+test "an answer follows its line into a newer table, unless the text has changed" {
+  tab = open_with("ONE=Przycisk A to skok")
+  tab.click("Choose Spacja")
+  tab.click("Strings")
+  tab.type("String table", "NEW=Nic\nONE=Przycisk A to skok")
+  tab.click("Review")
+  expect progress(tab) == "2 of 2 lines ready"
+  tab.click("Strings")
+  tab.type("String table", "ONE=Przycisk A znajdziesz niżej")
+  tab.click("Review")
+  expect status(tab) == "Needs a choice"
+}
+
+test "a burst of typing is one step of Undo" {
+  tab = open_tab("/")
+  tab.click("Strings")
+  for text in ["A", "A=", "A=x"] { tab.type("String table", text) }
+  tab.click("Undo")
+  expect tab.texts(css(".stats dd"))[0] == "18" and tab.is_disabled("Undo")
+}
+
+test "a dropped file is read only if it's UTF-8" {
+  tab = open_tab("/")
+  tab.click("Strings")
+  tab.add_file("good.txt", "text/plain", "A=żuk".bytes)
+  tab.add_file("bad.txt", "text/plain", [65, 61, 0xbf])
+  tab.drop_files("String table", ["good.txt"])
+  tab.drop_files("String table", ["bad.txt"])
+  expect tab.is_visible("bad.txt isn't UTF-8 text. Save it as UTF-8, and try again.")
+  expect tab.value("String table") == "A=żuk"
+}
