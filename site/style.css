@@ -58,3 +58,7 @@ main { max-width: 100rem; margin-inline: auto; padding: 0.5rem var(--gutter) 1.5
 @media (max-width: 40rem) {
   .step { display: none }
 }
+
+/* A table of fields reads as a table, until a field is pointed at. */
+td .text-cell { width: 100%; min-width: 6rem; field-sizing: content }
+td .text-cell:not(:hover, :focus, .missing) { border-color: var(--border); box-shadow: none }

@@ -2,6 +2,7 @@ import icons { Icon }
 import widgets/tabs
 import widgets/toasts
 import ./navigation { Stage }
+import ./views/actions { Actions }
 import ./views/exports { Exports }
 import ./views/review { Review }
 import ./views/strings { Strings }
@@ -54,6 +55,7 @@ view Stages() {
   <tabs.Panel id="stages" class="stage">
     match navigation.stage {
       :strings => <Strings/>
+      :actions => <Actions/>
       :review => <Review/>
       :export => <Exports/>
     }

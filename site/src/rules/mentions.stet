@@ -2,6 +2,7 @@
 // negated.
 import ./lexicon { Lexicon, Sense, VerbSense }
 import ./pieces { Piece }
+import ./setup { Id }
 
 // `negations` has both answers when it isn't clear whether an earlier "nie" reaches the verb.
 pub data FoundVerb { at: Int, senses: List<VerbSense>, negations: List<Bool> }
@@ -91,3 +92,7 @@ fn ends_clause(piece: Piece) -> Bool {
 
 // Returns the offset in the line at which a piece starts.
 pub fn Scan.offset_of(self, at: Int) -> Int { @pieces[..at].sum(piece => piece.text.size) }
+
+pub fn Scan.names(self, old_control: Id) -> Bool {
+  @mentions.any(mention => mention.senses.any(sense => sense.control == old_control))
+}

@@ -93,3 +93,28 @@ pub fn Setup.change_platform(edit self, id: Id, make_change: fn(edit Platform)) 
 pub fn Platform.bind(edit self, action: Id, control: Id?) {
   if control is some(id) { @bindings[action] = id } else { _ = @bindings.swap_remove(action) }
 }
+
+pub fn Setup.add_action(edit self, old_controls: [Id]) {
+  name = unused_name("New action", @actions.map(action => action.name))
+  id = @new_id()
+  @actions.push(Action { id, name, old_controls })
+}
+
+pub fn Setup.change_action(edit self, id: Id, make_change: fn(edit Action)) {
+  for edit action in @actions {
+    if action.id == id { make_change(edit action) }
+  }
+}
+
+// Returns the name, with a number after it if it's taken.
+pub fn unused_name(wanted: Str, taken: [Text]) -> Text {
+  var name: Text = wanted, number = 1
+  while taken.any(other => unicode.equals_no_case(other, name)) {
+    number += 1
+    name = "{wanted} {number}"
+  }
+
+  name
+}
+
+expect unused_name("PC", ["pc", "PC 2"]) == "PC 3"

@@ -80,9 +80,7 @@ view Findings(strings: StringTable) {
 fn lines_by_control(scans: [Scan], source: Platform) -> List<(Text, Int)> {
   var counts = List<(Text, Int)>()
   for control in source.controls {
-    count = scans.count(
-      scan => scan.mentions.any(mention => mention.senses.any(sense => sense.control == control.id))
-    )
+    count = scans.count(scan => scan.names(control.id))
     if count > 0 { counts.push((control.name(), count)) }
   }
 
