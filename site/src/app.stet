@@ -6,6 +6,7 @@ import ./views/actions { Actions }
 import ./views/exports { Exports }
 import ./views/review { Review }
 import ./views/strings { Strings }
+import ./views/words { Words }
 import ./workspace
 
 view Page() {
@@ -55,6 +56,7 @@ view Stages() {
   <tabs.Panel id="stages" class="stage">
     match navigation.stage {
       :strings => <Strings/>
+      :words => <Words/>
       :actions => <Actions/>
       :review => <Review/>
       :export => <Exports/>

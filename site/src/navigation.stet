@@ -4,6 +4,7 @@ import ./workspace
 
 pub table Stage | label: Str {
   strings       | "Strings"
+  words         | "Words"
   actions       | "Actions"
   review        | "Review"
   export        | "Export"

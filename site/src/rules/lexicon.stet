@@ -1,7 +1,7 @@
 // Finds the old controls' names in a line, and says which forms each could be.
 import ./grammar { Form, VerbForm }
 import ./pieces { Piece }
-import ./setup { Id, Setup }
+import ./setup { Control, Id, Setup }
 
 // `spelling` is the name as the localizer typed it.
 pub data Sense { control: Id, form: Form, spelling: Text }
@@ -20,7 +20,7 @@ pub type Lexicon {
 pub fn Lexicon.new(setup: Setup) -> Lexicon {
   controls = setup.source.controls + setup.targets.flat_map(target => target.controls)
   var lexicon = Lexicon { symbols: controls.filter_map(control => control.forms.get(:symbol)) }
-  for control in setup.source.controls { lexicon.add_control(control.id, control.forms) }
+  for control in setup.source.controls { lexicon.add_control(control) }
   for verb in setup.verbs {
     for form, word in verb.forms {
       lexicon.verbs.get_or_insert(pieces.plain(word), [])
@@ -31,16 +31,16 @@ pub fn Lexicon.new(setup: Setup) -> Lexicon {
   lexicon
 }
 
-fn Lexicon.add_control(edit self, control: Id, forms: Map<Form, Text>) {
+fn Lexicon.add_control(edit self, control: Control) {
   // A case that was left blank might be spelled like any of the others.
-  blanks = Form.all.filter(form => form != :symbol and not forms.has(form))
-  for form, spelling in forms {
+  blanks = control.blank_cases()
+  for form, spelling in control.forms {
     parts = pieces.split(spelling, @symbols)
     first = (parts.first() else continue).plain()
     for part in parts { @name_words.add(part.plain()) }
     is_symbol = form == :symbol
     possible: List<Form> = if is_symbol { [form] } else { [form] + copy blanks }
-    senses = possible.map(other => Sense { control, form: other, spelling })
+    senses = possible.map(other => Sense { control: control.id, form: other, spelling })
     @names.get_or_insert(first, []).push(Entry { pieces: parts, is_symbol, senses })
   }
 }

@@ -44,7 +44,11 @@ pub fn Control.name(self) -> Text {
   @forms.get(:nominative) else (@forms.get(:symbol) else "unnamed control")
 }
 
-// Two rows with one name are one button, as far as a player can tell.
+pub fn Control.blank_cases(self) -> List<Form> {
+  Form.all.filter(form => form != :symbol and not @forms.has(form))
+}
+
+// Two controls with one name are one button, as far as a player can tell.
 pub fn Control.is_same_button(self, other: Control) -> Bool {
   @id == other.id or unicode.equals_no_case(@name(), other.name())
 }
@@ -88,6 +92,21 @@ pub fn Setup.change_platform(edit self, id: Id, make_change: fn(edit Platform)) 
   for edit target in @targets {
     if target.id == id { make_change(edit target) }
   }
+}
+
+pub fn Platform.change_control(edit self, id: Id, make_change: fn(edit Control)) {
+  for edit control in @controls {
+    if control.id == id { make_change(edit control) }
+  }
+}
+
+// A form that's left blank is missing, and is never written as an empty word.
+pub fn Control.set_form(edit self, form: Form, text: Str) {
+  if text.is_empty() { _ = @forms.swap_remove(form) } else { @forms[form] = text }
+}
+
+pub fn Control.set_verb(edit self, gesture: Gesture, verb: Id?) {
+  if verb is some(id) { @verbs[gesture] = id } else { _ = @verbs.swap_remove(gesture) }
 }
 
 pub fn Platform.bind(edit self, action: Id, control: Id?) {

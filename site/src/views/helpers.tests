@@ -15,3 +15,8 @@ pub fn open_with(strings: Str) -> BrowserTab {
   tab.click("Review")
   tab
 }
+
+pub fn fill(tab: BrowserTab, field: Str, text: Str) {
+  tab.type(field, text)
+  tab.press("enter")
+}
