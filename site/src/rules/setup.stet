@@ -113,6 +113,21 @@ pub fn Platform.bind(edit self, action: Id, control: Id?) {
   if control is some(id) { @bindings[action] = id } else { _ = @bindings.swap_remove(action) }
 }
 
+pub fn Setup.add_verb(edit self) {
+  id = @new_id()
+  @verbs.push(Verb { id })
+}
+
+pub fn Setup.change_verb(edit self, id: Id, make_change: fn(edit Verb)) {
+  for edit verb in @verbs {
+    if verb.id == id { make_change(edit verb) }
+  }
+}
+
+pub fn Verb.set_form(edit self, form: VerbForm, word: Str) {
+  if word.is_empty() { _ = @forms.swap_remove(form) } else { @forms[form] = word }
+}
+
 pub fn Setup.add_action(edit self, old_controls: [Id]) {
   name = unused_name("New action", @actions.map(action => action.name))
   id = @new_id()

@@ -37,6 +37,7 @@
 [aria-pressed="true"] .cap { color: var(--night); background: #ffc764; box-shadow: 0 0 1rem #ffc76480; translate: 0 2px }
 
 .field-row { display: grid; grid-template-columns: 1fr 10.5rem; align-items: end; gap: 0.5rem }
+.field-row button { place-self: end stretch }
 
 @media (max-width: 62rem) {
   .halves { grid-template-columns: minmax(0, 1fr) }

@@ -1,4 +1,4 @@
-// The stage in which the localizer supplies each platform's controls.
+// The stage in which the localizer supplies each platform's controls, and their verbs.
 import icons { Icon }
 import unicode
 import widgets/menus
@@ -7,6 +7,7 @@ import ../rules/setup { Id, Platform, unused_name }
 import ../workspace
 import ./control_editor { ControlEditor }
 import ./text_cell { TextCell }
+import ./verbs { Verbs }
 
 pub view Words() {
   var chosen: Id? = none
@@ -48,6 +49,7 @@ pub view Words() {
     </menus.Menu>
   </div>
   <Controller key={@shown.id} platform={@shown}/>
+  <Verbs/>
 }
 
 view Controller(platform: Platform) {
