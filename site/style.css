@@ -62,3 +62,11 @@ main { max-width: 100rem; margin-inline: auto; padding: 0.5rem var(--gutter) 1.5
 /* A table of fields reads as a table, until a field is pointed at. */
 td .text-cell { width: 100%; min-width: 6rem; field-sizing: content }
 td .text-cell:not(:hover, :focus, .missing) { border-color: var(--border); box-shadow: none }
+
+.project-notice p { margin: 0.5rem 0 0 }
+
+/* There's room for it beside the stages. */
+@media (min-width: 62rem) {
+  main { position: relative }
+  .project-notice { position: absolute; z-index: 1; inset-inline-end: var(--gutter) }
+}

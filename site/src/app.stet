@@ -1,9 +1,11 @@
 import icons { Icon }
+import widgets/dialog
 import widgets/tabs
 import widgets/toasts
 import ./navigation { Stage }
 import ./views/actions { Actions }
 import ./views/exports { Exports }
+import ./views/project_menu { ProjectButtons, ProjectNotice }
 import ./views/review { Review }
 import ./views/strings { Strings }
 import ./views/words { Words }
@@ -15,6 +17,7 @@ view Page() {
       <h1><Icon name={icons.gamepad_2}/>"Button Prompt Porter"</h1>
       <p>"Rewrite a game's Polish prompts for a new controller, in the right case."</p>
       <div class="row end">
+        <ProjectButtons/>
         <button
           class="ghost icon"
           aria-label="Undo"
@@ -35,7 +38,11 @@ view Page() {
         </button>
       </div>
     </header>
-    <main><Stages/></main>
+    <main>
+      <div class="project-notice"><ProjectNotice/></div>
+      <Stages/>
+    </main>
+    <dialog.ConfirmDialog/>
     <toasts.ToastList/>
   </div>
 }

@@ -15,6 +15,7 @@ var is_typing = false
 live saved = storage.slot("project", example, on.outside_change: @history.clear())
 
 pub live current: Project = @saved.value
+pub live was_unreadable = @saved.is_unreadable
 pub live setup = @current.setup
 
 live strings_text = @current.strings

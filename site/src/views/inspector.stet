@@ -49,7 +49,7 @@ pub view Inspector(sheet: [Ported], at: Int, on.open: Int) {
       <MentionCard line={line} offset={scan.offset_of(place)} found={found.text} slot={slot}/>
     }
     <OwnWording
-      key={(line, target.id, ported.draft, ported.final)}
+      key={(line, target.id, ported.draft.join(""), ported.final)}
       line={line}
       scan={scan}
       ported={ported}

@@ -1,0 +1,59 @@
+import test_tabs { css, open_tab, role }
+import ./helpers { progress }
+
+with test_tabs
+
+test "a game is ported from nothing, with two buttons swapped" {
+  set_time_limit(120s)
+  tab = open_tab("/")
+  for step in ["Port your own", "From PlayStation", "Review"] { tab.click(step) }
+  expect tab.is_visible("There's no platform to port to yet. Add one under Words.")
+  tab.click("Strings")
+  tab.type("String table", `OK = Naciśnij krzyżyk, {name}, albo wróć kółkiem.`)
+  for step in ["Words", "Add a platform"] { tab.click(step) }
+  tab.click(role(:menuitem, "PlayStation"))
+  for step in ["Actions", "Add an action for krzyżyk", "Add an action for kółko"] {
+    tab.click(step)
+  }
+
+  tab.type("New action on PlayStation", "kółko")
+  tab.type("New action 2 on PlayStation", "krzyżyk")
+  for step in ["Export", "Download strings.playstation.txt"] { tab.click(step) }
+  expect tab.downloads()[0].text() == `OK = Naciśnij kółko, {name}, albo wróć krzyżykiem.`
+}
+
+test "her work is only replaced if she agrees, and a saved copy brings it back" {
+  tab = open_tab("/")
+  for step in ["TUT_LOOT", "Approve as shown", "Save a copy", "New", "The sample game", "Cancel"] {
+    tab.click(step)
+  }
+
+  expect progress(tab) == "16 of 18 lines ready"
+  for step in ["New", "The sample game", "Replace"] { tab.click(step) }
+  expect progress(tab) == "15 of 18 lines ready"
+  tab.add_file("copy.json", "application/json", tab.downloads()[0].body)
+  tab.type(css("input[type=file]"), "copy.json")
+  expect progress(tab) == "16 of 18 lines ready"
+}
+
+test "a file that isn't a project changes nothing" {
+  tab = open_tab("/")
+  tab.add_file("other.json", "application/json", `{}`.bytes)
+  tab.type(css("input[type=file]"), "other.json")
+  expect tab.is_visible("other.json isn't a saved project. A string table opens under Strings.")
+  expect tab.is_disabled("Undo")
+}
+
+test "she's told if her saved project is damaged" {
+  tab = open_tab("/")
+  tab.store(:local, "project", "[")
+  tab.reload()
+  expect tab.is_visible("Your saved project couldn't be read, so this is the sample game.")
+}
+
+test "she can go on working when the browser's storage is full" {
+  tab = open_tab("/")
+  tab.set_storage_full(true)
+  for step in ["TUT_LOOT", "Approve as shown"] { tab.click(step) }
+  expect progress(tab) == "16 of 18 lines ready"
+}
