@@ -92,9 +92,10 @@ pub fn port_line(
     clash is none and doubtful.is_empty() and slots.all((_, slot) => slot.wording() is not none)
 
   var final: Text? = none, is_approved = false
-  if decisions.approvals.get(target.id) is some(approval) and approval.covers(scan, slots) {
-    final = approval.text
-    is_approved = true
+  if decisions.approvals.get(target.id) is some(approval) {
+    // If it has lapsed, the line waits, so that her wording isn't dropped without her knowing.
+    is_approved = approval.covers(scan, slots)
+    if is_approved { final = approval.text }
   } else if is_clear {
     final = draft.join("")
   }

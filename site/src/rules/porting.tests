@@ -178,7 +178,8 @@ test "an approval lapses when its action moves to another control" {
   line.approve(:pc, "Hop, spacją!")
   line.setup.targets[0].bindings[line.setup.actions[2].id] =
     sample.with_symbol(line.setup.targets[0], "Q")
-  expect line.to(:pc).final == "Skacz klawiszem Q"
+  expect line.to(:pc).final is none
+  expect line.to(:pc).draft.join("") == "Skacz klawiszem Q"
 }
 
 test "an approval outlasts an answer that's given on another platform" {

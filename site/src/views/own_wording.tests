@@ -33,3 +33,13 @@ test "half-typed wording doesn't follow her to another line or platform" {
   tab.click(each("TUT_JUMP", "Switch"))
   expect tab.count(css("textarea")) == 0 and not tab.screen().contains("W połowie")
 }
+
+test "an approved line waits again once its mapping has changed" {
+  tab = open_tab("/")
+  for step in ["TUT_LOOT", "Approve as shown", "Actions"] { tab.click(step) }
+  tab.type("Reload on PC", "klawisz R")
+  for step in ["Review", "TUT_LOOT"] { tab.click(step) }
+  expect status(tab) == "Needs a look" and tab.has_text(css("#inspector"), "no longer applies")
+  tab.click("Withdraw approval")
+  expect status(tab) == "Rewritten"
+}
