@@ -1,4 +1,5 @@
 // Spots what the rewrite may have got wrong or missed, so that a person reads the line first.
+import ./agreement
 import ./capitals
 import ./declension
 import ./lexicon { Lexicon }
@@ -10,10 +11,12 @@ import ./setup { Platform, Setup }
 
 // An `unknown_button` is named as in "przycisk L3", and a `partial_name` as in "gałka", which
 // doesn't say which stick. A `loose_verb` stands apart from a name that needs a different verb now.
+// A `stale_adjective` has the old name's gender.
 pub type Doubt =
   | unknown_button(label: Text)
   | partial_name(word: Text)
   | loose_verb(verb: Text, name: Text)
+  | stale_adjective(word: Text)
 
 // Returns the places in a line that look like buttons, but aren't any of the old controls.
 pub fn missed_buttons(parts: [Piece], lexicon: Lexicon) -> List<Doubt> {
@@ -107,4 +110,26 @@ fn is_own_verb(reading: Reading, slot: Slot) -> Bool {
 fn gives(reading: Reading, old_verb: Str, new_verb: Str, new_name: Str) -> Bool {
   :worded(wording) = reading.outcome else return false
   wording.name == new_name and (wording.verb else old_verb) == new_verb
+}
+
+pub fn stale_adjectives(
+  parts: [Piece],
+  slots: Map<Int, Slot>,
+  setup: Setup,
+  target: Platform,
+) -> List<Doubt> {
+  var doubts = List<Doubt>()
+  for at, slot in slots {
+    lead = parts[..at].last_where(piece => not mentions.is_filler(piece)) else continue
+    if slot.verb_at is not none or lead.kind != :word { continue }
+    is_stale = slot.roles().any(role => {
+      old_control = setup.source.control(role.old_control) else return false
+      new_control = target.control_for(role.action else return false) else return false
+      agreement.may_break(lead.plain(), role.form, old_control, new_control)
+    })
+
+    if is_stale { doubts.push(:stale_adjective(lead.text)) }
+  }
+
+  doubts
 }

@@ -1,7 +1,7 @@
 // Ports one line to one platform, and decides whether it's ready or has to wait.
 import json { Json }
 import ./clashes { Clash }
-import ./doubts { Doubt, loose_verbs, missed_buttons }
+import ./doubts { Doubt, loose_verbs, missed_buttons, stale_adjectives }
 import ./lexicon { Lexicon }
 import ./mentions { Scan }
 import ./pieces { placeholders_in }
@@ -86,8 +86,9 @@ pub fn port_line(
   slots = read_slots(line.id, scan, decisions, setup, target)
   draft = rewriting.rewrite(scan.pieces, slots)
   clash = clashes.in_line(slots, target)
-  doubtful =
-    missed_buttons(scan.pieces, lexicon) + loose_verbs(scan, slots, draft, line.id, setup, target)
+  doubtful = missed_buttons(scan.pieces, lexicon)
+    + loose_verbs(scan, slots, draft, line.id, setup, target)
+    + stale_adjectives(scan.pieces, slots, setup, target)
   is_clear =
     clash is none and doubtful.is_empty() and slots.all((_, slot) => slot.wording() is not none)
 

@@ -188,3 +188,11 @@ test "an approval outlasts an answer that's given on another platform" {
   line.choose(:playstation, "prawym drążku")
   expect line.to(:switch).final == "Kciuk na drążku"
 }
+
+test "an adjective holds its line back where the new name has another gender" {
+  line = trial("Skacz zielonym przyciskiem A")
+  expect line.to(:pc).doubts == [Doubt.stale_adjective("zielonym")]
+  expect line.to(:playstation).final == "Skacz zielonym krzyżykiem"
+  expect trial("Steruj samą <b>lewą gałką</b>").to(:switch).doubts
+    == [Doubt.stale_adjective("samą")]
+}
