@@ -1,5 +1,4 @@
 // Ready-made Polish vocabulary for the usual controllers, which the localizer can then change.
-import ./declension
 import ./grammar { Form, Gesture, VerbForm }
 import ./setup { Control, Platform, Setup, Verb }
 
@@ -97,12 +96,7 @@ pub fn new_platform(edit setup: Setup, preset: Preset) -> Platform {
 // Returns a control with the usual verbs, and with all of its cases if its noun is a known one.
 pub fn new_control(edit setup: Setup, name: Str) -> Control {
   var control = Control { id: setup.new_id() }
-  if declension.decline(name) is some(forms) {
-    control.forms = forms
-  } else {
-    control.forms[:nominative] = name
-  }
-
+  control.set_form(:nominative, name)
   give_verb(edit control, :press, :press, setup)
   give_verb(edit control, :hold, :hold, setup)
   give_verb(edit control, :release, :release, setup)

@@ -1,6 +1,8 @@
 // All that the localizer says about the game and its controllers.
 import json { Json }
 import unicode
+import ./capitals
+import ./declension
 import ./grammar { Form, Gesture, VerbForm }
 
 // An id is never used twice, so a reference to something that was removed finds nothing.
@@ -102,7 +104,25 @@ pub fn Platform.change_control(edit self, id: Id, make_change: fn(edit Control))
 
 // A form that's left blank is missing, and is never written as an empty word.
 pub fn Control.set_form(edit self, form: Form, text: Str) {
+  if form == :nominative { @suggest_forms(text) }
   if text.is_empty() { _ = @forms.swap_remove(form) } else { @forms[form] = text }
+}
+
+// The forms that followed from the old name follow the new one, and any others stay as they are.
+fn Control.suggest_forms(edit self, new_name: Str) {
+  before = suggested_forms(@forms.get(:nominative) else "")
+  after = suggested_forms(new_name)
+  for form in Form.all {
+    if @forms.get(form) != before.get(form) { continue }
+    if after.get(form) is some(text) { @forms[form] = text } else { _ = @forms.swap_remove(form) }
+  }
+}
+
+// A label at the end of a name, as in "klawisz Tab", also serves as its symbol.
+fn suggested_forms(name: Str) -> Map<Form, Text> {
+  var forms = declension.decline(name) else Map<Form, Text>()
+  if name.cut_last(' ').1 is some(label) and capitals.starts_upper(label) { forms[:symbol] = label }
+  forms
 }
 
 pub fn Control.set_verb(edit self, gesture: Gesture, verb: Id?) {

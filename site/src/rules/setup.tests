@@ -18,3 +18,14 @@ test "actions whose scopes tie are all possible" {
 }
 
 test "a button has no action outside its scopes" { expect game.actions_of(12, "TUT_1").is_empty() }
+
+test "a new name brings its own forms, apart from those that were typed" {
+  var control = Control { id: 1 }
+  control.set_form(:nominative, "klawisz E")
+  control.set_form(:dative, "własna forma")
+  control.set_form(:nominative, "klawisz Tab")
+  expect control.forms.get(:instrumental) == "klawiszem Tab" and control.forms.get(:symbol) == "Tab"
+  expect control.forms.get(:dative) == "własna forma"
+  control.set_form(:nominative, "wajcha")
+  expect control.forms.values().sorted() == ["wajcha", "własna forma"]
+}
