@@ -1,6 +1,8 @@
 // Works out how each name sits in its sentence: which verb comes before it, and whether that's
 // negated.
+import ./doubts { Doubt }
 import ./lexicon { Lexicon, Sense, VerbSense }
+import ./near_misses
 import ./pieces { Piece }
 import ./setup { Id }
 
@@ -17,14 +19,12 @@ pub data Mention {
 }
 
 // A line as it was read, which is the same for every new platform.
-pub data Scan { pieces: List<Piece>, mentions: List<Mention>, verbs: List<FoundVerb> }
-
-// These may come between a verb and its object, as in "naciśnij szybko dwa razy przycisk A".
-const adverbs: List<Text> = [
-  "szybko", "krótko", "długo", "lekko", "mocno", "powoli", "delikatnie", "teraz", "ponownie",
-  "znowu", "jeszcze", "jednocześnie", "dwukrotnie", "trzykrotnie", "wielokrotnie", "raz", "dwa",
-  "trzy", "razy",
-]
+pub data Scan {
+  pieces: List<Piece>,
+  mentions: List<Mention>,
+  verbs: List<FoundVerb>,
+  doubts: List<Doubt>,
+}
 
 pub fn scan(line: Str, lexicon: Lexicon) -> Scan {
   claim pieces.joined(result.pieces) == line.bytes
@@ -39,12 +39,15 @@ pub fn scan(line: Str, lexicon: Lexicon) -> Scan {
     }
   }
 
-  Scan { pieces: parts, mentions, verbs }
+  doubts = near_misses.find(parts, lexicon)
+  Scan { pieces: parts, mentions, verbs, doubts }
 }
 
 fn read_mention(parts: [Piece], at: Int, earlier_verbs: [FoundVerb], lexicon: Lexicon) -> Mention {
   var verb: FoundVerb? = none
-  if earlier_verbs.last() is some(last) and parts[last.at + 1..at].all(is_filler) { verb = last }
+  if earlier_verbs.last() is some(last) and parts[last.at + 1..at].all(piece => piece.is_filler()) {
+    verb = last
+  }
 
   // A lone letter is as likely to be the one in "plan B" or "A teraz", unless something marks it
   // out.
@@ -55,17 +58,6 @@ fn read_mention(parts: [Piece], at: Int, earlier_verbs: [FoundVerb], lexicon: Le
     verb,
     starts_sentence: is_sentence_start(parts[..at]),
     may_be_ordinary: parts[at].text.size == 1 and not is_marked,
-  }
-}
-
-// Whether a piece can stand between a verb and its object.
-pub fn is_filler(piece: Piece) -> Bool {
-  match piece.kind {
-    :space => not piece.text.has('\n')
-    :placeholder => piece.text[0] is not '\\' | '}'
-    :mark => piece.text is "[" | "(" | "\"" | "„" | "«" | "*"
-    :word => adverbs.has(piece.plain()) or piece.text.to_int() is not none
-    :name => false
   }
 }
 

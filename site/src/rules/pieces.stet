@@ -53,3 +53,21 @@ pub fn text_of(pieces: [Piece]) -> Text {
   for piece in pieces { text.add(piece.text) }
   text
 }
+
+// These may come between a verb and its object, as in "naciśnij szybko dwa razy przycisk A".
+const adverbs: List<Text> = [
+  "szybko", "krótko", "długo", "lekko", "mocno", "powoli", "delikatnie", "teraz", "ponownie",
+  "znowu", "jeszcze", "jednocześnie", "dwukrotnie", "trzykrotnie", "wielokrotnie", "raz", "dwa",
+  "trzy", "razy",
+]
+
+// Whether a piece can stand between a verb and its object.
+pub fn Piece.is_filler(self) -> Bool {
+  match @kind {
+    :space => not @text.has('\n')
+    :placeholder => @text[0] is not '\\' | '}'
+    :mark => @text is "[" | "(" | "\"" | "„" | "«" | "*"
+    :word => adverbs.has(@plain()) or @text.to_int() is not none
+    :name => false
+  }
+}

@@ -1,7 +1,7 @@
 // Ports one line to one platform, and decides whether it's ready or has to wait.
 import json { Json }
 import ./clashes { Clash }
-import ./doubts { Doubt, loose_verbs, missed_buttons, stale_adjectives }
+import ./doubts { Doubt, loose_verbs, stale_adjectives }
 import ./lexicon { Lexicon }
 import ./mentions { Scan }
 import ./pieces { placeholders_in }
@@ -86,7 +86,7 @@ pub fn port_line(
   slots = read_slots(line.id, scan, decisions, setup, target)
   draft = rewriting.rewrite(scan.pieces, slots)
   clash = clashes.in_line(slots, target)
-  doubtful = missed_buttons(scan.pieces, lexicon)
+  doubtful = scan.doubts
     + loose_verbs(scan, slots, draft, line.id, setup, target)
     + stale_adjectives(scan.pieces, slots, setup, target)
   is_clear =

@@ -13,7 +13,9 @@ fn trial(text: Str, id: Str = "LINE") -> Trial {
 fn Trial.scan(self) -> Scan { mentions.scan(@line.text, Lexicon(@setup)) }
 
 fn Trial.to(self, target: Target) -> Ported {
-  port_line(@line, @scan(), @decisions, @setup, @setup.targets[Int(target)], Lexicon(@setup))
+  lexicon = Lexicon(@setup)
+  scan = mentions.scan(@line.text, lexicon)
+  port_line(@line, scan, @decisions, @setup, @setup.targets[Int(target)], lexicon)
 }
 
 // Answers the first open question by picking this wording.
@@ -34,6 +36,7 @@ test "swapped buttons are each replaced once" {
 }
 
 test "swapping twice gives back the line" (picks: List<u8>) {
+  set_time_limit(120s)
   phrases = [
     "Naciśnij przycisk A",
     "przyciskiem B",

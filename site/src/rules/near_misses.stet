@@ -1,0 +1,48 @@
+// Finds what looks like a button, but isn't any of the old controls, and so wouldn't be rewritten.
+import ./capitals
+import ./declension
+import ./doubts { Doubt }
+import ./lexicon { Lexicon }
+import ./pieces { Piece }
+
+pub fn find(parts: [Piece], lexicon: Lexicon) -> List<Doubt> {
+  var doubts = List<Doubt>()
+  for at, piece in parts {
+    if unknown_label(piece, parts[..at], lexicon) is some(label) {
+      doubts.push(:unknown_button(label))
+    } else if is_partial_name(piece, parts[at + 1..], lexicon) {
+      doubts.push(:partial_name(piece.text))
+    }
+  }
+
+  doubts
+}
+
+// A label follows a verb or a word for "button", and has a capital letter.
+fn unknown_label(piece: Piece, before: [Piece], lexicon: Lexicon) -> Text? {
+  label = piece.text.trim_prefix("[").trim_suffix("]")
+  if piece.kind is not :word | :placeholder or not capitals.starts_upper(label) { return none }
+  lead = try before.last_where(earlier => not earlier.is_filler())
+  if not is_word_for_button(lead) and lexicon.verb_senses(lead).is_empty() { return none }
+
+  // A capital says little in a variable or in a line that's all capitals, unless the word is short.
+  stands_out = piece.kind == :word and capitals.has_lower_case(lead.text)
+  is_short = label.size <= 2 and not is_conjunction(piece)
+  if stands_out or is_short { "{label}" } else { none }
+}
+
+fn is_partial_name(piece: Piece, after: [Piece], lexicon: Lexicon) -> Bool {
+  if not lexicon.is_in_a_name(piece) or is_word_for_button(piece) { return false }
+  if declension.is_control_noun(piece.plain()) { return true }
+
+  // In "lewą i prawą gałkę", the first adjective has no noun of its own.
+  [_, conjunction, _, next, ..] = after else return false
+  piece.text.size > 1 and is_conjunction(conjunction) and next.kind == :name
+}
+
+fn is_word_for_button(piece: Piece) -> Bool {
+  piece.kind == :word
+    and (piece.plain().starts_with("przycisk") or piece.plain().starts_with("klawisz"))
+}
+
+fn is_conjunction(piece: Piece) -> Bool { piece.plain() is "i" | "lub" | "albo" | "oraz" }
