@@ -6,7 +6,7 @@ import ./setup { Action, Id, Platform, Setup }
 // Two actions that a line names.
 pub data Clash { first: Id, second: Id }
 
-pub fn share_a_button(first: Id, second: Id, target: Platform) -> Bool {
+fn share_a_button(first: Id, second: Id, target: Platform) -> Bool {
   claim if target.bindings.get(first) == target.bindings.get(second)
       and target.control_for(first) is not none {
     result
@@ -17,7 +17,16 @@ pub fn share_a_button(first: Id, second: Id, target: Platform) -> Bool {
   one.is_same_button(other)
 }
 
-pub fn clash_between(one: Role, other: Role, target: Platform) -> Clash? {
+fn clash_between(one: Role, other: Role, target: Platform) -> Clash? {
+  // Two old controls whose actions are bound to one new control are always caught.
+  claim if one.old_control != other.old_control
+      and one.action is some(a)
+      and other.action is some(b)
+      and target.control_for(a) is not none
+      and target.bindings.get(a) == target.bindings.get(b) {
+    result is not none
+  }
+
   (first, second) = (try one.action, try other.action)
   if one.old_control == other.old_control or not share_a_button(first, second, target) {
     return none

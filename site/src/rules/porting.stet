@@ -63,6 +63,9 @@ pub fn port_line(
     placeholders_in(text, lexicon.symbols) == placeholders_in(line.text, lexicon.symbols)
   }
 
+  // No mention that was found is passed over.
+  claim every mention in scan.mentions { result.slots.has(mention.at) }
+
   // If a mention could still call for two different things, the line waits for the localizer.
   spec is_left_to_her = result.final is none or result.is_approved
   claim every _, slot in result.slots {

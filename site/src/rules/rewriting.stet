@@ -11,6 +11,14 @@ pub data Choice { wording: Wording, meanings: List<Meaning> }
 // An answer is about what the old text means, so it holds on every platform. One that no longer
 // fits any reading, as after its action was removed, counts for nothing.
 pub fn Slot.new(verb_at: Int?, all: [Reading], answer: [Meaning], found: Str) -> Slot {
+  // Only her answer rules a reading out.
+  claim if answer.is_empty() { result.open == all and not result.is_answered }
+  claim if result.is_answered {
+    every reading in result.open { answer.has(reading.meaning) }
+  } else {
+    result.open == all
+  }
+
   var open = all.filter(reading => answer.has(reading.meaning))
   if open.is_empty() and answer == [Meaning.ordinary_word] {
     open.push(readings.as_ordinary_word(found))
