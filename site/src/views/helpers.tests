@@ -11,7 +11,8 @@ pub fn progress(tab: BrowserTab) -> Text { tab.texts(css(".progress span")).join
 pub fn open_with(strings: Str) -> BrowserTab {
   tab = open_tab("/")
   tab.click("Strings")
-  tab.type("String table", strings)
+  tab.type("String table", "")
+  tab.paste("String table", strings)
   tab.click("Review")
   tab
 }

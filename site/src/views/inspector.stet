@@ -1,6 +1,7 @@
 // One line as the player would see it, with all that the localizer has to decide about it.
 import icons { Icon }
 import ../navigation
+import ../rules/pieces { Piece }
 import ../rules/porting { Ported }
 import ../rules/sheets
 import ../workspace
@@ -28,18 +29,13 @@ pub view Inspector(sheet: [Ported], at: Int, on.open: Int) {
         >
           "Next waiting" <Icon name={icons.arrow_right}/>
         </button>
+      } else {
+        <button class="end primary" on.click={navigation.go_to(:export)}>
+          "Ready to export" <Icon name={icons.arrow_right}/>
+        </button>
       }
     </header>
-    <figure class="dark">
-      <div class="scene">
-        <span class="platform">{target.name}</span>
-        <div class="prompt"><NewText pieces={scan.pieces} ported={ported}/></div>
-      </div>
-      <figcaption>
-        <span class="platform">{workspace.setup.source.name}</span>
-        <OldText pieces={scan.pieces} ported={ported}/>
-      </figcaption>
-    </figure>
+    <Preview pieces={scan.pieces} ported={ported} platform={target.name}/>
     if not ported.is_approved or ported.final is none {
       <Problems line={line} ported={ported} target={target}/>
     }
@@ -56,4 +52,17 @@ pub view Inspector(sheet: [Ported], at: Int, on.open: Int) {
       target={target.id}
     />
   </aside>
+}
+
+view Preview(pieces: [Piece], ported: Ported, platform: Str) {
+  <figure class="dark">
+    <div class="scene">
+      <span class="platform">{platform}</span>
+      <div class="prompt"><NewText pieces={pieces} ported={ported}/></div>
+    </div>
+    <figcaption>
+      <span class="platform">{workspace.setup.source.name}</span>
+      <OldText pieces={pieces} ported={ported}/>
+    </figcaption>
+  </figure>
 }

@@ -21,6 +21,8 @@ pub view MentionCard(line: Line, offset: Offset, found: Str, slot: Slot) {
         </p>
         <small class="muted">{describe(slot.open.map(reading => reading.meaning))}</small>
       </div>
+    } else if slot.choices().is_empty() {
+      <p class="question"><strong lang="pl">"„{found}”"</strong> " has no new wording yet."</p>
     } else {
       <p class="question">"What does " <strong lang="pl">"„{found}”"</strong> " call for here?"</p>
       <div class="choices">

@@ -8,6 +8,9 @@ import ../workspace
 import ./inspector { Inspector }
 import ./line_text { NewText, OldText, StatusBadge }
 
+// A jump leaves this many pixels above its row, which clears the table's header.
+const jump_margin = 150.0
+
 data Row { at: Int, id: Text, before: Text, after: Text, status: Text }
 pub Row is fields.Fields
 
@@ -28,7 +31,9 @@ pub view Review() {
     </div>
     if workspace.ported.get(navigation.target_at) is some(sheet) { <Progress sheet={sheet}/> }
   </div>
-  if workspace.ported.get(navigation.target_at) is some(sheet) {
+  if workspace.strings is none {
+    <p class="empty">"The string table can't be read. See why under Strings."</p>
+  } else if workspace.ported.get(navigation.target_at) is some(sheet) {
     <Desk sheet={sheet}/>
   } else {
     <p class="empty">"There's no platform to port to yet. Add one under Words."</p>
@@ -77,6 +82,11 @@ view Desk(sheet: [Ported]) {
     Window.focus("inspector")
   }
 
+  fn jump_to(at: Int) {
+    Window.scroll_to_row("lines", "{at}", -jump_margin)
+    open(at)
+  }
+
   <div class="desk">
     <section class="lines">
       <div class="row">
@@ -86,6 +96,7 @@ view Desk(sheet: [Ported]) {
       <data_table.Table
         table={@table}
         label="Lines"
+        id="lines"
         class="line-table"
         empty="There are no lines yet. Paste a table under Strings."
       >
@@ -104,7 +115,7 @@ view Desk(sheet: [Ported]) {
         }
       </data_table.Table>
     </section>
-    <Inspector sheet={sheet} at={@open_at} on.open={open(value)}/>
+    <Inspector sheet={sheet} at={@open_at} on.open={jump_to(value)}/>
   </div>
 }
 

@@ -13,6 +13,7 @@ test "a pasted table is counted" {
 test "a damaged table says where, and nothing is exported from it" {
   tab = open_with("ONE\tRT\nTWO RT")
   expect progress(tab) == "0 of 0 lines ready"
+  expect tab.is_visible("The string table can't be read. See why under Strings.")
   tab.click("Export")
   expect tab.count(css(".empty")) == 1 and tab.count(css("article")) == 0
   tab.click("Strings")
