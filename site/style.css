@@ -57,6 +57,7 @@ main { max-width: 100rem; margin-inline: auto; padding: 0.5rem var(--gutter) 1.5
 
 @media (max-width: 40rem) {
   .step { display: none }
+  .masthead .row { --gap: 0; margin-inline: -0.6rem }
 }
 
 /* A table of fields reads as a table, until a field is pointed at. */

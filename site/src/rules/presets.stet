@@ -37,7 +37,7 @@ fn entries(preset: Preset) -> List<Entry> {
     :xbox => labeled("przycisk", "A B X Y LB RB") + [
       entry("lewy spust", "LT", verb: :pull), entry("prawy spust", "RT", verb: :pull),
       entry("lewa gałka", "LS", verb: :tilt), entry("prawa gałka", "RS", verb: :tilt),
-      entry("przycisk Widok", "⧉"), entry("przycisk Menu", "☰"),
+      entry("przycisk Widok", "❐"), entry("przycisk Menu", "☰"),
     ]
     :playstation => [
       entry("krzyżyk", "✕"),
@@ -60,7 +60,7 @@ fn entries(preset: Preset) -> List<Entry> {
       entry("klawisze WASD", "WASD"),
     ] + labeled("klawisz", "E R Q M Shift Enter Esc")
     :touch => [
-      entry("ikona skoku", "⤒", verb: :touch), entry("ikona ataku", "⚔", verb: :touch),
+      entry("ikona skoku", "↑", verb: :touch), entry("ikona ataku", "⚔", verb: :touch),
       entry("lewy drążek", "◐", verb: :move), entry("prawy drążek", "◑", verb: :move),
     ]
     :custom => []

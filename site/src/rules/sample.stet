@@ -14,7 +14,7 @@ table Job  | label: Str | scope: Str | xbox: Str | pc: Str  | playstation: Str |
   interact | "Interact" | ""         | "Y"       | "E"      | "△"              | "X"
   aim      | "Aim"      | ""         | "LT"      | "PPM"    | "L2"             | "ZL"
   shoot    | "Shoot"    | ""         | "RT"      | "LPM"    | "R2"             | "ZR"
-  map      | "Map"      | ""         | "⧉"       | "M"      | "▭"              | "⊖"
+  map      | "Map"      | ""         | "❐"       | "M"      | "▭"              | "⊖"
   confirm  | "Confirm"  | "MENU_"    | "A"       | "Enter"  | "✕"              | "A"
   back     | "Back"     | "MENU_"    | "B"       | "Esc"    | "○"              | "B"
 }

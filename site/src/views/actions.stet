@@ -44,8 +44,8 @@ fn add(old_controls: [Id]) {
 // A target's column is named by its id.
 fn columns(setup: Setup) -> List<Column> {
   var all: List<Column> = [
-    data_table.column("old", "Was on {setup.source.name}", has_data: false),
-    data_table.column("scope", "In identifiers starting", has_data: false),
+    data_table.column("old", "Was on {setup.source.name}", width: 230, has_data: false),
+    data_table.column("scope", "ID starts with", has_data: false),
     data_table.column("name", "Action", has_data: false),
   ]
   for target in setup.targets {

@@ -2,7 +2,10 @@
 article { min-width: 0 }
 
 pre, .held { height: 22rem; margin: 0; border-radius: 0.6rem }
-pre { overflow: auto; font-size: 0.75rem; tab-size: 14 }
+pre { overflow: auto; font-size: 0.75rem; tab-size: 14; white-space: pre-wrap }
+
+/* A long line wraps under its text, and not under its identifier. */
+pre span { display: block; padding-left: 14ch; text-indent: -14ch }
 
 .held {
   display: grid;

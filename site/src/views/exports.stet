@@ -44,7 +44,9 @@ view PlatformCard(target: Platform, strings: StringTable, sheet: [Ported]) {
   <article class="card stack">
     <hgroup><h3>{target.name}</h3><p class="tally">{tally(strings.lines, sheet)}</p></hgroup>
     if @finished is some(text) {
-      <pre lang="pl" tabindex="0">{opening_lines(text)}</pre>
+      <pre lang="pl" tabindex="0">
+        for at, line in opening_lines(text) key at { <span>{line}</span> }
+      </pre>
       <div class="row">
         <button
           class="primary"
@@ -76,9 +78,14 @@ fn tally(lines: [Line], sheet: [Ported]) -> Text {
 
 const lines_previewed = 40
 
-fn opening_lines(text: Str) -> Text {
-  lines = text.lines()
-  if lines.size <= lines_previewed { text } else { lines[..lines_previewed].join("\n") + "\n…" }
+fn opening_lines(text: Str) -> List<Str> {
+  var lines = text.lines()
+  if lines.size > lines_previewed {
+    lines.truncate(lines_previewed)
+    lines.push("…")
+  }
+
+  lines
 }
 
 action copy_table(text: Text) {

@@ -15,6 +15,6 @@ p { margin: 0 }
 .change { display: flex; flex-wrap: wrap; align-items: center; gap: 0.5rem }
 
 .choices { display: grid; grid-template-columns: repeat(auto-fit, minmax(11rem, 1fr)); gap: 0.5rem; width: 100% }
-.choices button { flex-direction: column; gap: 0.1rem; height: auto; padding: 0.6rem; background: var(--card); white-space: normal }
+.choices button { flex-direction: column; justify-content: start; gap: 0.1rem; height: auto; padding: 0.6rem; background: var(--card); white-space: normal }
 .choices button:hover { border-color: var(--primary) }
 .choices strong { font-size: 1.05rem }

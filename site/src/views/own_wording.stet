@@ -9,9 +9,8 @@ import ../workspace
 pub view OwnWording(line: Line, scan: Scan, ported: Ported, target: Id) {
   var is_editing = false
   live draft = ported.draft.join("")
-  live can_approve = ported.final is none
-    and ported.slots.all((_, slot) => slot.wording() is not none)
-    and objection(@draft, line) is none
+  live is_drafted = ported.slots.all((_, slot) => slot.wording() is not none)
+  live can_approve = ported.final is none and @is_drafted and objection(@draft, line) is none
 
   fn approve(text: Str) {
     @is_editing = false
@@ -23,6 +22,9 @@ pub view OwnWording(line: Line, scan: Scan, ported: Ported, target: Id) {
   }
 
   if @is_editing {
+    if not @is_drafted and ported.final is none {
+      <small class="warning">"A mention that isn't settled still has its old name below."</small>
+    }
     <Editor
       line={line}
       start={ported.final else @draft}

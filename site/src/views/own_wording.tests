@@ -12,6 +12,8 @@ test "a shared button can be approved, and the approval withdrawn" {
   expect status(tab) == "Shared button"
   tab.click("HINT_CLIMB")
   expect not tab.is_visible("Approve as shown")
+  tab.click("Reword")
+  expect tab.is_visible("A mention that isn't settled still has its old name below.")
 }
 
 test "her wording is refused until it has the placeholders" {

@@ -37,7 +37,7 @@ pub view Verbs() {
 
 fn columns() -> List<Column> {
   var all = VerbForm.all.map(form => data_table.column(form.name, form.label, has_data: false))
-  all.push(data_table.column("takes", "Takes the", has_data: false))
+  all.push(data_table.column("takes", "Takes the", width: 140, has_data: false))
   all.push(data_table.actions_column("Remove"))
   all
 }
