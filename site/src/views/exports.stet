@@ -2,6 +2,7 @@
 import browser
 import icons { Icon }
 import unicode
+import extra/code_view
 import widgets/toasts
 import ../navigation
 import ../rules/porting { Line, Ported, Status }
@@ -44,9 +45,7 @@ view PlatformCard(target: Platform, strings: StringTable, sheet: [Ported]) {
   <article class="card stack">
     <hgroup><h3>{target.name}</h3><p class="tally">{tally(strings.lines, sheet)}</p></hgroup>
     if @finished is some(text) {
-      <pre lang="pl" tabindex="0">
-        for at, line in opening_lines(text) key at { <span>{line}</span> }
-      </pre>
+      <div class="file" lang="pl"><code_view.Lines text={text} wrap={true}/></div>
       <div class="row">
         <button
           class="primary"
@@ -74,18 +73,6 @@ fn tally(lines: [Line], sheet: [Ported]) -> Text {
   for at, ported in sheet { counts.get_or_insert(ported.status(lines[at]), 0) += 1 }
   finished = [Status.rewritten, :approved, :unchanged]
   finished.map(status => "{(counts.get(status) else 0).with_commas()} {status.name}").join(" · ")
-}
-
-const lines_previewed = 40
-
-fn opening_lines(text: Str) -> List<Str> {
-  var lines = text.lines()
-  if lines.size > lines_previewed {
-    lines.truncate(lines_previewed)
-    lines.push("…")
-  }
-
-  lines
 }
 
 action copy_table(text: Text) {

@@ -31,6 +31,7 @@ test "a finished platform's table is downloaded and copied whole" {
     "13 rewritten · 0 approved · 5 unchanged",
   ]
 
+  expect tab.texts(css(".file"))[0].contains("Skacz krzyżykiem, a uniki rób kółkiem.")
   tab.click("Download strings.playstation.tsv")
   tab.click("Copy the PlayStation table")
   file = tab.downloads()[0]
