@@ -6,13 +6,16 @@ import ./readings { Reading }
 import ./rewriting { Slot }
 import ./setup { Platform, Setup }
 
-// An `unknown_button` is named as in "przycisk L3", and a `partial_name` as in "gałka", which
-// doesn't say which stick. A `loose_verb` stands apart from a name that needs a different verb now.
-// A `stale_adjective` has the old name's gender.
 pub type Doubt =
+  // As in "przycisk L3", if that isn't one of the old controls.
   | unknown_button(label: Text)
+  // As in "gałka", which doesn't say which stick.
   | partial_name(word: Text)
+  // A name is inside a placeholder, where it can't be changed.
+  | hidden_name(placeholder: Text)
+  // A verb stands apart from a name that needs a different verb now.
   | loose_verb(verb: Text, name: Text)
+  // An adjective has the old name's gender.
   | stale_adjective(word: Text)
 
 // Only the verb right before a name is rewritten. This tries each other verb that might go with the
@@ -28,6 +31,7 @@ pub fn loose_verbs(
   var doubts = List<Doubt>()
   for mention in scan.mentions {
     slot = slots.get(mention.at) else panic("every mention has a slot")
+    if slot.wording() is none { continue }
     for verb in scan.verbs {
       if not may_reach(verb, mention, scan) { continue }
       supposed =

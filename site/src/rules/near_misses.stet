@@ -12,6 +12,8 @@ pub fn find(parts: [Piece], lexicon: Lexicon) -> List<Doubt> {
       doubts.push(:unknown_button(label))
     } else if is_partial_name(piece, parts[at + 1..], lexicon) {
       doubts.push(:partial_name(piece.text))
+    } else if hides_a_name(piece, lexicon) {
+      doubts.push(:hidden_name(piece.text))
     }
   }
 
@@ -38,6 +40,13 @@ fn is_partial_name(piece: Piece, after: [Piece], lexicon: Lexicon) -> Bool {
   // In "lewą i prawą gałkę", the first adjective has no noun of its own.
   [_, conjunction, _, next, ..] = after else return false
   piece.text.size > 1 and is_conjunction(conjunction) and next.kind == :name
+}
+
+// A variable may well be called "{kwadrat}", but "<Naciśnij kwadrat>" is likelier to be a prompt.
+fn hides_a_name(piece: Piece, lexicon: Lexicon) -> Bool {
+  if piece.kind != :placeholder or not piece.text.has(' ') { return false }
+  inside = lexicon.join_names(pieces.split(piece.text[1..], lexicon.symbols))
+  inside.any(part => part.kind == :name)
 }
 
 fn is_word_for_button(piece: Piece) -> Bool {

@@ -14,6 +14,9 @@ test "the usual engines' placeholders are each one piece" {
     `{a:{b}}`,
     `${hp}`,
     "$hp",
+    "$imię",
+    "%kółko%",
+    "[img width=16]",
     "$HERO$",
     "%s",
     "%1$d",

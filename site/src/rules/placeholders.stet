@@ -1,4 +1,5 @@
 // Recognizes what a game fills in or interprets as it runs: variables, markup and escapes.
+import unicode
 
 const name_bytes = ascii_set_where(c => c is 'a'..='z' | 'A'..='Z' | '0'..='9' | '_')
 const letters = ascii_set_where(c => c is 'a'..='z' | 'A'..='Z' | '@')
@@ -51,9 +52,14 @@ fn choice_joint(text: Str) -> Int {
   if text.get(end) is some('{' | '}') { end + 1 } else { 1 }
 }
 
+// Returns where the name after a sign ends. It may be Polish, as in "$imię".
+fn name_end(text: Str) -> Int {
+  1 + unicode.split_prefix_where(text[1..], c => unicode.is_word_char(c) or c == '_').0.size
+}
+
 // Reads "%NAME%", but leaves "%s%d" and "%dx%d" to `printf`.
 fn percent_name(text: Str) -> Int? {
-  end = text.bytes.skip(1, name_bytes)
+  end = name_end(text)
   if text.get(end) != '%' { return none }
   if end > 1 and text.get(end + 1) is some(next) and name_bytes.has(next) { return none }
   end + 1
@@ -71,7 +77,7 @@ fn printf(text: Str) -> Int? {
 // Reads "$name", "$NAME$" and "${name}".
 fn dollar_name(text: Str) -> Int? {
   if text.get(1) == '{' { return balanced_braces(text) }
-  end = text.bytes.skip(1, name_bytes)
+  end = name_end(text)
   if end == 1 { return none }
   if text.get(end) == '$' { end + 1 } else { end }
 }
@@ -89,7 +95,8 @@ fn bracketed(text: Str, symbols: [Text]) -> Int? {
   // In "[B]bold[/B]", the B is markup, whatever the controller has.
   is_button =
     (symbols.has(inside) or symbols.has("[{inside}]")) and not rest.contains("[/{inside}]")
-  if is_button or inside.has('[') { none } else { inside.size + 2 }
+  is_prose = inside.has(' ') and not inside.has('=')
+  if is_button or is_prose or inside.has('[') { none } else { inside.size + 2 }
 }
 
 fn entity(text: Str) -> Int? {

@@ -199,3 +199,13 @@ test "an adjective holds its line back where the new name has another gender" {
   expect trial("Steruj samą <b>lewą gałką</b>").to(:switch).doubts
     == [Doubt.stale_adjective("samą")]
 }
+
+test "a prompt in square brackets is rewritten, and one that looks like a tag is held back" {
+  expect trial("[Wciśnij przycisk A, aby pominąć]").to(:pc).final == "[Wciśnij spację, aby pominąć]"
+  tag = each("<Naciśnij przycisk A>", `<sprite name="RT">`)
+  expect trial(tag).to(:pc).doubts == [Doubt.hidden_name(tag)]
+}
+
+test "a verb isn't doubted before its name has been settled" {
+  expect trial("Naciśnij przycisk <b>A</b>").to(:pc).doubts.is_empty()
+}

@@ -14,6 +14,7 @@ pub table Preset | label: Str {
 // The words are in the order of `VerbForm`.
 table UsualVerb | takes: Form   | words: Str {
   press         | :accusative   | "naciśnij naciskaj nacisnąć naciskać naciśniesz naciskając naciśnięcie naciśnięciu"
+  push          | :accusative   | "wciśnij wciskaj wcisnąć wciskać wciśniesz wciskając wciśnięcie wciśnięciu"
   hold          | :accusative   | "przytrzymaj trzymaj przytrzymać trzymać przytrzymasz trzymając przytrzymanie przytrzymaniu"
   release       | :accusative   | "puść puszczaj puścić puszczać puścisz puszczając puszczenie puszczeniu"
   pull          | :accusative   | "pociągnij pociągaj pociągnąć pociągać pociągniesz pociągając pociągnięcie pociągnięciu"

@@ -66,7 +66,7 @@ fn read_as(text: Str, layout: Layout, chosen_column: Size?) -> StringTable {
   rows.retain(row => row.cells.size > 1 or not is_comment(row.cells[0]))
 
   width = rows.first()?.cells.size else 2
-  has_header = rows.first() is some(first) and id_headings.has(heading(first.cells[0]))
+  has_header = rows.first() is some(first) and is_header(first.cells)
   column_names = if has_header {
     rows.remove(0).cells
   } else {
@@ -87,6 +87,10 @@ fn read_as(text: Str, layout: Layout, chosen_column: Size?) -> StringTable {
 
   lines = rows.map(row => Line { id: unicode.trim(row.cells[0]), text: row.cells[text_column] })
   StringTable { text, rows, layout, column_names, text_column, lines }
+}
+
+fn is_header(cells: [Text]) -> Bool {
+  id_headings.has(heading(cells[0])) or cells.any(cell => text_headings.has(heading(cell)))
 }
 
 fn heading(cell: Str) -> Text { unicode.trim(cell).lower_ascii() }

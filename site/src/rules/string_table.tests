@@ -5,6 +5,7 @@ test "tabs, commas, semicolons and key=value are all read" {
     "ONE\tTak, tak\nTWO\tNie",
     "id,text\r\nONE,\"Tak, tak\"\r\nTWO,Nie\r\n",
     "\u{feff}Key;en;PL\nONE;Yes;Tak, tak\n\nTWO;No;Nie",
+    "Term|English|Polish\nONE|Yes|Tak, tak\nTWO|No|Nie",
     "# Menu\n[main]\nONE = Tak, tak\r\nTWO=Nie",
   )
   expect lines_of(text) == ["ONE:Tak, tak", "TWO:Nie"]

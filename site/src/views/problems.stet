@@ -92,6 +92,8 @@ fn explain_doubt(doubt: Doubt) -> Text {
     :unknown_button(label) => "„{label}” looks like a button, but isn't one of the old controls. Add it under Words, or approve the line."
     :partial_name(word) => "„{word}” is only part of a control's name, so it hasn't been rewritten."
     :stale_adjective(word) => "„{word}” may have to change, since the new name has another gender."
+    :hidden_name(placeholder) =>
+      "{placeholder} names a control, but it's a placeholder, so it stays as it is."
     :loose_verb(verb, name) =>
       "„{verb}” may go with „{name}”, whose new control needs another verb or case."
   }
