@@ -1,4 +1,5 @@
 import test_tabs { css, open_tab, role }
+import ../rules/sample
 import ./helpers { open_with, prompt, status }
 
 with test_tabs
@@ -48,4 +49,14 @@ test "an action keeps its name if that's left blank" {
   tab.type("Name of Jump", "  ")
   tab.press("enter")
   expect tab.value("Name of Jump") == "Jump"
+}
+
+test "each action shows its old control and its new ones" {
+  tab = open_tab("/")
+  tab.click("Actions")
+  expect tab.texts(css(".chip"))[2].starts_with("przycisk A")
+  for at, symbol in ["Spacja", "✕", "B"] {
+    target = sample.game.targets[at]
+    expect tab.value("Jump on {target.name}") == "{sample.with_symbol(target, symbol)}"
+  }
 }

@@ -56,3 +56,15 @@ test "two tabs keep each other's answers, and neither can undo the other's" {
   expect progress(first) == "17 of 18 lines ready" and progress(second) == "17 of 18 lines ready"
   expect first.is_disabled("Undo") and not second.is_disabled("Undo")
 }
+
+test "the open line names its platforms, marks what changed and says why" {
+  tab = open_tab("/")
+  tab.click("TUT_SHOOT")
+  expect tab.texts(css(".platform")).map(name => name.upper_ascii()) == ["PC", "XBOX"]
+  expect tab.texts(css("figcaption mark")) == ["Pociągnij", "prawy spust"]
+  expect tab.texts(css(".prompt mark")) == ["Kliknij", "lewym przyciskiem myszy"]
+  expect tab.texts(css(".prompt code")) == ["<b>", "</b>", "%d"]
+  expect tab.texts(css(".change strong")) == ["lewym przyciskiem myszy"]
+  expect tab.texts(css(".mention small"))
+    == ["Shoot · Accusative (kogo? co?)", "„Kliknij” sets the new case."]
+}

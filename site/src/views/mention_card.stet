@@ -20,6 +20,9 @@ pub view MentionCard(line: Line, offset: Offset, found: Str, slot: Slot) {
           {found} <Icon name={icons.move_right}/> <strong>{wording.name}</strong>
         </p>
         <small class="muted">{describe(slot.open.map(reading => reading.meaning))}</small>
+        if wording.verb is some(verb) and slot.roles().any(role => role.form != :symbol) {
+          <p><small class="muted">"„{verb}” sets the new case."</small></p>
+        }
       </div>
     } else if slot.choices().is_empty() {
       <p class="question"><strong lang="pl">"„{found}”"</strong> " has no new wording yet."</p>

@@ -1,5 +1,5 @@
 import test_tabs { css, open_tab }
-import ./helpers { progress, prompt, status }
+import ./helpers { open_with, progress, prompt, status }
 
 with test_tabs
 
@@ -44,4 +44,13 @@ test "an approved line waits again once its mapping has changed" {
   expect status(tab) == "Needs a look" and tab.has_text(css("#inspector"), "no longer applies")
   tab.click("Withdraw approval")
   expect status(tab) == "Rewritten"
+}
+
+test "wording that's blank, or that would break the table, is refused" {
+  tab = open_with("ONE=Skacz przyciskiem A")
+  tab.click("Reword")
+  expect not tab.is_disabled("Use this wording")
+  tab.type("Your wording", "")
+  tab.paste("Your wording", each(" ", "Skacz\nTWO=spacją"))
+  expect tab.is_disabled("Use this wording")
 }

@@ -40,3 +40,10 @@ test "each platform has its own words, and the search finds old text too" {
   expect tab.texts(css("td .new-text")) == ["Skacz przyciskiem B, a uniki rób przyciskiem A."]
   expect tab.texts(css("td .badge")) == ["Rewritten"]
 }
+
+test "the lines can be filtered by their status" {
+  tab = open_tab("/")
+  tab.click("Filter by Status")
+  tab.click("Needs a choice")
+  expect tab.texts(css("td .line-id")) == ["HINT_CLIMB", "DLG_BABA_01"]
+}
