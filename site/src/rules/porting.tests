@@ -1,34 +1,5 @@
-import ./lexicon { Lexicon }
+import ./helpers { trial }
 import ./sample
-
-type Target = pc | playstation | switch
-
-// One line of the sample game, which a test can change and port again.
-data Trial { line: Line, setup: Setup, decisions: Decisions = Decisions {} }
-
-fn trial(text: Str, id: Str = "LINE") -> Trial {
-  Trial { line: Line { id, text }, setup: sample.game }
-}
-
-fn Trial.scan(self) -> Scan { mentions.scan(@line.text, Lexicon(@setup)) }
-
-fn Trial.to(self, target: Target) -> Ported {
-  lexicon = Lexicon(@setup)
-  scan = mentions.scan(@line.text, lexicon)
-  port_line(@line, scan, @decisions, @setup, @setup.targets[Int(target)], lexicon)
-}
-
-// Answers the first open question by picking this wording.
-fn Trial.choose(edit self, target: Target, name: Str) {
-  ported = @to(target)
-  for at, slot in ported.slots {
-    if slot.wording() is not none { continue }
-    choice =
-      slot.choices().first_where(offered => offered.wording.name == name) else panic("not offered")
-    @decisions.answers[@scan().offset_of(at)] = choice.meanings
-    return
-  }
-}
 
 test "swapped buttons are each replaced once" {
   expect trial("Skacz przyciskiem A, unikaj przyciskiem B. [A] [B] [A]").to(:switch).final
@@ -154,11 +125,6 @@ test "two names can go on sharing a verb only if it suits both" {
 test "names that have a verb each don't trouble each other" {
   expect trial("Wychyl prawą gałkę i wychyl lewą gałkę").to(:pc).final
     == "Porusz myszą i naciśnij klawisze WASD"
-}
-
-fn Trial.approve(edit self, target: Target, text: Str) {
-  approval = Approval(text, @scan(), @to(target).slots)
-  @decisions.approvals[@setup.targets[Int(target)].id] = approval
 }
 
 test "her own wording finishes a line, on its platform alone" {

@@ -1,0 +1,39 @@
+import ./lexicon { Lexicon }
+import ./mentions { Scan }
+import ./porting { Approval, Decisions, Line, Ported, port_line }
+import ./sample
+import ./setup { Setup }
+
+pub type Target = pc | playstation | switch
+
+// One line of the sample game, which a test can change and port again.
+pub data Trial { line: Line, setup: Setup, decisions: Decisions = Decisions {} }
+
+pub fn trial(text: Str, id: Str = "LINE") -> Trial {
+  Trial { line: Line { id, text }, setup: sample.game }
+}
+
+pub fn Trial.scan(self) -> Scan { mentions.scan(@line.text, Lexicon(@setup)) }
+
+pub fn Trial.to(self, target: Target) -> Ported {
+  lexicon = Lexicon(@setup)
+  scan = mentions.scan(@line.text, lexicon)
+  port_line(@line, scan, @decisions, @setup, @setup.targets[Int(target)], lexicon)
+}
+
+// Answers the first open question by picking this wording.
+pub fn Trial.choose(edit self, target: Target, name: Str) {
+  ported = @to(target)
+  for at, slot in ported.slots {
+    if slot.wording() is not none { continue }
+    choice =
+      slot.choices().first_where(offered => offered.wording.name == name) else panic("not offered")
+    @decisions.answers[@scan().offset_of(at)] = choice.meanings
+    return
+  }
+}
+
+pub fn Trial.approve(edit self, target: Target, text: Str) {
+  approval = Approval(text, @scan(), @to(target).slots)
+  @decisions.approvals[@setup.targets[Int(target)].id] = approval
+}
