@@ -37,3 +37,8 @@ pub fn Trial.approve(edit self, target: Target, text: Str) {
   approval = Approval(text, @scan(), @to(target).slots)
   @decisions.approvals[@setup.targets[Int(target)].id] = approval
 }
+
+// The platforms on which the line shows "Needs a look".
+pub fn Trial.doubted_on(self) -> List<Target> {
+  Target.all.filter(target => @to(target).status(@line) == :doubt)
+}
