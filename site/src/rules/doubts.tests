@@ -1,4 +1,6 @@
-import ./helpers { Target, trial }
+import ./grammar { Form, VerbForm }
+import ./helpers { Capitals, Markup, Target, old_name, trial }
+import ./sample
 
 test "a stick that's pressed waits on every platform" {
   expect trial(each("Wciśnij lewą gałkę, aby biec.", "Wciśnij LS, aby biec.")).doubted_on()
@@ -10,4 +12,62 @@ test "a stick that's tilted is ready, and so is a trigger that's pressed" {
     == "Wychyl lewy drążek, aby iść."
   expect trial("Wciśnij prawy spust, aby strzelić.").to(:playstation).final
     == "Wciśnij przycisk R2, aby strzelić."
+}
+
+table DrawnVerb | command: Str  | presses: Bool {
+  press         | "naciśnij"    | true
+  push          | "wciśnij"     | true
+  click         | "kliknij"     | true
+  tilt          | "wychyl"      | false
+  hold          | "przytrzymaj" | false
+}
+
+table DrawnControl | symbol: Str | is_stick: Bool {
+  left_stick       | "LS"        | true
+  right_stick      | "RS"        | true
+  trigger          | "RT"        | false
+}
+
+// What stands between a verb and a name, and whether the name is still that verb's object.
+table Link               | text: Str                     | keeps_object: Bool {
+  nothing                | " "                           | true
+  adverbs                | " szybko 2 razy "             | true
+  second_verb            | " i przytrzymaj "             | true
+  first_object           | " przycisk LB lub "           | true
+  chord                  | " [LB] + "                    | true
+  list                   | " LB, RB albo "               | true
+  next_verb              | " przycisk LB i przytrzymaj " | false
+  variable_and_next_verb | ` {key} i przytrzymaj `       | false
+  next_clause            | " LB, "                       | false
+  next_sentence          | ". "                          | false
+}
+
+test "a name waits just if it's a stick's, and the object of a verb that presses" (
+  verb: DrawnVerb,
+  verb_form: VerbForm,
+  is_negated: Bool,
+  link: Link,
+  control: DrawnControl,
+  is_symbol: Bool,
+  markup: Markup,
+  capitals: Capitals,
+) {
+  set_time_limit(120s)
+  listed = sample.game.verbs.first_where(known => known.name() == verb.command)
+  verb_word = listed?.forms.get(verb_form) else panic("the sample lists it")
+  form = if is_symbol {
+    Form.symbol
+  } else {
+    grammar.object_case(:accusative, verb_form, is_negated)
+  }
+
+  name = markup.round(old_name(control.symbol, form))
+  line =
+    trial(capitals.apply("{if is_negated { "Nie " } else { "" }}{verb_word}{link.text}{name}."))
+  must_wait = verb.presses and control.is_stick and link.keeps_object
+  for target in Target.all {
+    ported = line.to(target)
+    expect ported.doubts.any(doubt => doubt is not :loose_verb(_, _)) == must_wait
+    expect ported.final is none or not must_wait
+  }
 }

@@ -1,3 +1,5 @@
+import unicode
+import ./grammar { Form }
 import ./lexicon { Lexicon }
 import ./mentions { Scan }
 import ./porting { Approval, Decisions, Line, Ported, port_line }
@@ -41,4 +43,26 @@ pub fn Trial.approve(edit self, target: Target, text: Str) {
 // The platforms on which the line shows "Needs a look".
 pub fn Trial.doubted_on(self) -> List<Target> {
   Target.all.filter(target => @to(target).status(@line) == :doubt)
+}
+
+// Ways to set a word off, none of which changes what its line means.
+pub table Markup | opening: Str | closing: Str {
+  bare | "" | ""
+  bold | "<b>" | "</b>"
+  colored | "[color=red]<i>" | "</i>[/color]"
+  quoted | "„" | "”"
+}
+
+pub fn Markup.round(self, words: Str) -> Text { "{@opening}{words}{@closing}" }
+
+pub type Capitals = as_typed | upper
+
+pub fn Capitals.apply(self, text: Str) -> Text {
+  if self == :upper { unicode.upper(text) } else { text }
+}
+
+// Returns a form of the sample game's old control that has this symbol.
+pub fn old_name(symbol: Str, form: Form) -> Text {
+  source = sample.game.source
+  source.control(sample.with_symbol(source, symbol))?.forms.get(form) else panic("it has every form")
 }
