@@ -53,6 +53,18 @@ The rules are in `site/src/rules`, and `stet prove` checks their claims.
 
 The Polish grammar, the rules below and all that the page draws are only tested, by `stet test`.
 
+## Lines that need a look
+
+The page doesn't guess the wording of these lines. Each shows **Needs a look**, unless it waits for
+another reason too, and quotes the word at fault, until the localizer approves or rewords it.
+Capitals don't matter to any of these rules.
+
+- **A stick that's pressed.** A stick is an old control whose Press verb is "wychyl". If its name or
+  symbol is the object of any listed form of "naciśnij", "wciśnij" or "kliknij", the line waits on
+  every platform. That includes "naciśnij i przytrzymaj LS", "wciśnij LB + LS" and "wciśnij przycisk
+  LS". It misses a stick that comes before its verb, right after a comma or after an adjective, and
+  any other verb, such as "przyciśnij".
+
 ## Other things that you'll notice
 
 - An answer about a mention holds on every platform. An approval holds on one, and the line waits

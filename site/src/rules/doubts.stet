@@ -13,6 +13,8 @@ pub type Doubt =
   | partial_name(word: Text)
   // A name is inside a placeholder, where it can't be changed.
   | hidden_name(placeholder: Text)
+  // As in "wciśnij lewą gałkę", which is another button than tilting it.
+  | pressed_stick(verb: Text, name: Text)
   // A verb stands apart from a name that needs a different verb now.
   | loose_verb(verb: Text, name: Text)
   // An adjective has the old name's gender.

@@ -71,3 +71,27 @@ test "a name waits just if it's a stick's, and the object of a verb that presses
     expect ported.final is none or not must_wait
   }
 }
+
+test "a stick is pressed whichever case kliknij takes, and however it's set off" {
+  text = each(
+    "Kliknij lewą gałką.",
+    "Kliknij lewą gałkę.",
+    "wciśnij ls",
+    "Wciśnij przycisk LS.",
+    "<b>Naciśnij</b>, <b>przytrzymaj</b> i puść lewą\u{a0}gałkę.",
+  )
+  expect trial(text).doubted_on() == Target.all
+}
+
+test "a stick that does the pressing isn't pressed" {
+  expect trial("Naciśnij lewą gałką dźwignię.").to(:switch).final
+    == "Naciśnij lewym drążkiem dźwignię."
+}
+
+test "it's the Press verb that makes a control a stick" {
+  var line = trial("Wciśnij RT lub LS")
+  (trigger, stick) = (copy line.setup.source.controls[7], copy line.setup.source.controls[8])
+  line.setup.source.controls[7].verbs = stick.verbs
+  line.setup.source.controls[8].verbs = trigger.verbs
+  expect line.scan().doubts == [Doubt.pressed_stick("Wciśnij", "RT")]
+}

@@ -12,6 +12,9 @@ data Entry { pieces: List<Piece>, is_symbol: Bool, senses: List<Sense> }
 // The vocabulary, arranged for looking up. A name is listed under its first piece.
 pub type Lexicon {
   pub readonly symbols: List<Text>,
+  pub readonly sticks: List<Id> = [],
+  pub readonly stick_symbols: List<Text> = [],
+  pub readonly pressing_verbs: List<Id> = [],
   names: Map<Text, List<Entry>> = Map(),
   name_words: Set<Text> = Set(),
   verbs: Map<Text, List<VerbSense>> = Map(),
@@ -20,8 +23,19 @@ pub type Lexicon {
 pub fn Lexicon.new(setup: Setup) -> Lexicon {
   controls = setup.source.controls + setup.targets.flat_map(target => target.controls)
   var lexicon = Lexicon { symbols: controls.filter_map(control => control.forms.get(:symbol)) }
-  for control in setup.source.controls { lexicon.add_control(control) }
+  for control in setup.source.controls {
+    lexicon.add_control(control)
+    if setup.verb_for(control, :press) is some(verb) and pieces.plain(verb.name()) == "wychyl" {
+      lexicon.sticks.push(control.id)
+      if control.forms.get(:symbol) is some(symbol) { lexicon.stick_symbols.push(pieces.plain(symbol)) }
+    }
+  }
+
   for verb in setup.verbs {
+    if pieces.plain(verb.name()) is "naciśnij" | "wciśnij" | "kliknij" {
+      lexicon.pressing_verbs.push(verb.id)
+    }
+
     for form, word in verb.forms {
       lexicon.verbs.get_or_insert(pieces.plain(word), [])
         .push(VerbSense { verb: verb.id, form, takes: verb.takes })

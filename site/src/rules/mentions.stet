@@ -5,6 +5,7 @@ import ./lexicon { Lexicon, Sense, VerbSense }
 import ./near_misses
 import ./pieces { Piece }
 import ./setup { Id }
+import ./sticks
 
 // `negations` has both answers when it isn't clear whether an earlier "nie" reaches the verb.
 pub data FoundVerb { at: Int, senses: List<VerbSense>, negations: List<Bool> }
@@ -39,7 +40,7 @@ pub fn scan(line: Str, lexicon: Lexicon) -> Scan {
     }
   }
 
-  doubts = near_misses.find(parts, lexicon)
+  doubts = near_misses.find(parts, lexicon) + sticks.find_pressed(parts, verbs, lexicon)
   Scan { pieces: parts, mentions, verbs, doubts }
 }
 

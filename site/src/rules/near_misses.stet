@@ -49,9 +49,9 @@ fn hides_a_name(piece: Piece, lexicon: Lexicon) -> Bool {
   inside.any(part => part.kind == :name)
 }
 
-fn is_word_for_button(piece: Piece) -> Bool {
+pub fn is_word_for_button(piece: Piece) -> Bool {
   piece.kind == :word
     and (piece.plain().starts_with("przycisk") or piece.plain().starts_with("klawisz"))
 }
 
-fn is_conjunction(piece: Piece) -> Bool { piece.plain() is "i" | "lub" | "albo" | "oraz" }
+pub fn is_conjunction(piece: Piece) -> Bool { piece.plain() is "i" | "lub" | "albo" | "oraz" }

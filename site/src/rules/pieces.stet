@@ -71,3 +71,5 @@ pub fn Piece.is_filler(self) -> Bool {
     :name => false
   }
 }
+
+pub fn Piece.is_closing_mark(self) -> Bool { @text is "]" | ")" | "”" | "»" }

@@ -94,6 +94,7 @@ fn explain_doubt(doubt: Doubt) -> Text {
     :stale_adjective(word) => "„{word}” may have to change, since the new name has another gender."
     :hidden_name(placeholder) =>
       "{placeholder} names a control, but it's a placeholder, so it stays as it is."
+    :pressed_stick(verb, name) => "„{verb}” with „{name}” means clicking the stick in, which is a different button from tilting it."
     :loose_verb(verb, name) =>
       "„{verb}” may go with „{name}”, whose new control needs another verb or case."
   }

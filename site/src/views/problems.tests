@@ -1,5 +1,5 @@
-import test_tabs { open_tab }
-import ./helpers { prompt, status }
+import test_tabs { css, open_tab }
+import ./helpers { open_with, prompt, status }
 
 with test_tabs
 
@@ -27,4 +27,17 @@ test "a line that names one of two rivals gets a note, and doesn't wait" {
   tab.click("HUD_WELL")
   expect tab.is_visible("On PC, Interact shares its button with Reload.")
   expect status(tab) == "Rewritten"
+}
+
+test "a pressed stick is exported only on the platform where she has reworded it" {
+  tab = open_with("TUT_RUN=Wciśnij lewą gałkę, aby biec.")
+  expect status(tab) == "Needs a look" and prompt(tab) == "Wciśnij klawisze WASD, aby biec."
+  expect tab.is_visible(
+    "„Wciśnij” with „lewą gałkę” means clicking the stick in, which is a different button from tilting it."
+  )
+  tab.click("Reword")
+  tab.type("Your wording", "Naciśnij klawisz Shift, aby biec.")
+  for step in ["Use this wording", "Export", "Download strings.pc.txt"] { tab.click(step) }
+  expect tab.downloads()[0].text() == "TUT_RUN=Naciśnij klawisz Shift, aby biec."
+  expect tab.texts(css(".held")) == ["1 line waits for you", "1 line waits for you"]
 }

@@ -1,0 +1,66 @@
+// Clicking a stick in is another button than tilting it, though both go by the stick's name. An
+// action only says what tilting becomes, so a line that presses a stick needs a person.
+import ./doubts { Doubt }
+import ./grammar { Form }
+import ./lexicon { Lexicon }
+import ./mentions { FoundVerb }
+import ./near_misses { is_conjunction, is_word_for_button }
+import ./pieces { Piece }
+
+pub fn find_pressed(parts: [Piece], verbs: [FoundVerb], lexicon: Lexicon) -> List<Doubt> {
+  var doubts = List<Doubt>()
+  for verb in verbs {
+    sense = verb.senses.first_where(used => lexicon.pressing_verbs.has(used.verb)) else continue
+    for object in objects(past_paired_verbs(parts[verb.at + 1..], lexicon)) {
+      if is_stick(object, sense.takes, lexicon) {
+        doubts.push(:pressed_stick(parts[verb.at].text, object.text))
+      }
+    }
+  }
+
+  doubts
+}
+
+// In "naciśnij i przytrzymaj LS", the first verb's object comes after the second verb.
+fn past_paired_verbs(after: [Piece], lexicon: Lexicon) -> [Piece] {
+  var start = 0, is_joined = false
+  for at, piece in after {
+    if is_joined and not lexicon.verb_senses(piece).is_empty() {
+      start = at + 1
+      is_joined = false
+    } else if joins(piece) or piece.text == "," {
+      is_joined = true
+    } else if not piece.is_filler() or (may_show_a_button(piece) and not is_joined) {
+      break
+    }
+  }
+
+  after[start..]
+}
+
+// Returns each piece that stands where a verb's object would, as both do in "wciśnij LB + LS". A
+// comma may start a new clause, so what comes right after one doesn't count.
+fn objects(after: [Piece]) -> List<Piece> {
+  var found = List<Piece>(), is_expected = true
+  for piece in after {
+    if piece.is_filler() or piece.is_closing_mark() or is_word_for_button(piece) { continue }
+    if is_expected { found.push(piece) }
+    is_expected = joins(piece)
+    if not is_expected and piece.kind != :name and piece.text != "," { break }
+  }
+
+  found
+}
+
+// Whether a piece names a stick, in a case that an object can have. "Kliknij" is listed with the
+// instrumental, for a mouse, but it takes the usual cases too.
+fn is_stick(piece: Piece, verb_takes: Form, lexicon: Lexicon) -> Bool {
+  if lexicon.stick_symbols.has(piece.plain()) { return true }
+  piece.kind == :name and lexicon.senses(piece.text).any(sense => lexicon.sticks.has(sense.control)
+    and (sense.form is :accusative | :genitive or sense.form == verb_takes))
+}
+
+fn joins(piece: Piece) -> Bool { is_conjunction(piece) or piece.text is "+" | "/" }
+
+// The game may draw a button for any placeholder but a closing tag, as in "naciśnij {key}".
+fn may_show_a_button(piece: Piece) -> Bool { piece.kind == :placeholder and piece.text.get(1) != '/' }
