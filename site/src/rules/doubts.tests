@@ -95,3 +95,13 @@ test "it's the Press verb that makes a control a stick" {
   line.setup.source.controls[8].verbs = trigger.verbs
   expect line.scan().doubts == [Doubt.pressed_stick("Wciśnij", "RT")]
 }
+
+test "a control that isn't listed waits on every platform" {
+  text = each("Wychyl lewy drążek, aby iść.", "Użyj krzyżaka, aby wybrać broń.", "UŻYJ KRZYŻAKA!")
+  expect trial(text).doubted_on() == Target.all
+}
+
+test "a variable may be named after a control" {
+  line = trial(`Wynik: {krzyżak}`)
+  expect line.to(each(Target.all)).status(line.line) == :unchanged
+}
