@@ -1,5 +1,7 @@
+import ./declension
 import ./grammar { Form, VerbForm }
 import ./helpers { Capitals, Markup, Target, old_name, trial }
+import ./presets { Preset }
 import ./sample
 
 test "a stick that's pressed waits on every platform" {
@@ -104,4 +106,44 @@ test "a control that isn't listed waits on every platform" {
 test "a variable may be named after a control" {
   line = trial(`Wynik: {krzyżak}`)
   expect line.to(each(Target.all)).status(line.line) == :unchanged
+}
+
+table ControlNoun | singular: Str | plurals: Str {
+  stick           | "drążek"      | "drążki drążków drążkom drążkami drążkach"
+  knob            | "gałka"       | "gałki gałek gałkom gałkami gałkach"
+  pad             | "krzyżak"     | "krzyżaki krzyżaków krzyżakom krzyżakami krzyżakach"
+  trigger         | "spust"       | "spusty spustów spustom spustami spustach"
+  bumper          | "bumper"      | "bumpery bumperów bumperom bumperami bumperach"
+}
+
+table Setting        | before: Str           | after: Str  | is_own_word: Bool {
+  alone              | ""                    | ""          | true
+  sentence           | "Teraz "              | ", szybko!" | true
+  bold               | "<b>"                 | "</b>"      | true
+  branch             | `{n, plural, other {` | `}}`        | true
+  angled_prompt      | "<Teraz "             | ">"         | true
+  variable           | `{`                   | `}`         | false
+  formatted_variable | `{`                   | `, number}` | false
+  dollar_variable    | "$"                   | ""          | false
+  bracketed_variable | "["                   | "]"         | false
+  longer_word        | ""                    | "oszenie"   | false
+}
+
+test "a control's noun waits in every case, whichever controls are listed" (
+  noun: ControlNoun,
+  old_controller: Preset,
+  setting: Setting,
+  capitals: Capitals,
+  target: Target,
+) {
+  set_time_limit(120s)
+  var line = trial("")
+  line.setup.source = presets.new_platform(edit line.setup, old_controller)
+  singulars = declension.decline(noun.singular) else panic("it's a known noun")
+  for word in "{singulars.values().join(" ")} {noun.plurals}".words() {
+    line.line.text = capitals.apply("{setting.before}{word}{setting.after}")
+    ported = line.to(target)
+    expect ported.status(line.line) == if setting.is_own_word { :doubt } else { :unchanged }
+    expect ported.draft.join("").contains(capitals.apply(word))
+  }
 }
