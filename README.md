@@ -64,6 +64,10 @@ Capitals don't matter to any of these rules.
   every platform. That includes "naciśnij i przytrzymaj LS", "wciśnij LB + LS" and "wciśnij przycisk
   LS". It misses a stick that comes before its verb, right after a comma or after an adjective, and
   any other verb, such as "przyciśnij".
+- **An unlisted control.** Any case of "drążek", "gałka", "krzyżak", "spust" or "bumper", singular
+  or plural, that isn't part of a found name makes the line wait on every platform, whichever
+  controls the old platform lists. A variable such as `{krzyżak}` doesn't count, but a tag of several
+  words does, such as `<Użyj krzyżaka>`. It misses other nouns, such as "joystick" and "D-pad".
 
 ## Other things that you'll notice
 

@@ -11,6 +11,8 @@ pub type Doubt =
   | unknown_button(label: Text)
   // As in "gałka", which doesn't say which stick.
   | partial_name(word: Text)
+  // As in "krzyżak", if no old control is called that.
+  | unlisted_control(word: Text)
   // A name is inside a placeholder, where it can't be changed.
   | hidden_name(placeholder: Text)
   // As in "wciśnij lewą gałkę", which is another button than tilting it.

@@ -140,10 +140,10 @@ test "a control's noun waits in every case, whichever controls are listed" (
   var line = trial("")
   line.setup.source = presets.new_platform(edit line.setup, old_controller)
   singulars = declension.decline(noun.singular) else panic("it's a known noun")
-  for word in "{singulars.values().join(" ")} {noun.plurals}".words() {
-    line.line.text = capitals.apply("{setting.before}{word}{setting.after}")
+  for word in capitals.apply("{singulars.values().join(" ")} {noun.plurals}").words() {
+    line.line.text = "{setting.before}{word}{setting.after}"
     ported = line.to(target)
     expect ported.status(line.line) == if setting.is_own_word { :doubt } else { :unchanged }
-    expect ported.draft.join("").contains(capitals.apply(word))
+    expect ported.draft.join("").contains(word)
   }
 }

@@ -5,6 +5,15 @@ import ./doubts { Doubt }
 import ./lexicon { Lexicon }
 import ./pieces { Piece }
 
+// Every case of the nouns that mean a control even if the old platform lists none by that name.
+const controller_words: Set<Text> = Set.of([
+  "drążek drążka drążkowi drążkiem drążku drążki drążków drążkom drążkami drążkach",
+  "gałka gałki gałce gałkę gałką gałko gałek gałkom gałkami gałkach",
+  "krzyżak krzyżaka krzyżakowi krzyżakiem krzyżaku krzyżaki krzyżaków krzyżakom krzyżakami krzyżakach",
+  "spust spustu spustowi spustem spuście spusty spustów spustom spustami spustach",
+  "bumper bumpera bumperowi bumperem bumperze bumpery bumperów bumperom bumperami bumperach",
+].flat_map(cases => cases.words().list().map(word => "{word}")))
+
 pub fn find(parts: [Piece], lexicon: Lexicon) -> List<Doubt> {
   var doubts = List<Doubt>()
   for at, piece in parts {
@@ -12,6 +21,8 @@ pub fn find(parts: [Piece], lexicon: Lexicon) -> List<Doubt> {
       doubts.push(:unknown_button(label))
     } else if is_partial_name(piece, parts[at + 1..], lexicon) {
       doubts.push(:partial_name(piece.text))
+    } else if is_controller_word(piece) {
+      doubts.push(:unlisted_control(piece.text))
     } else if hides_a_name(piece, lexicon) {
       doubts.push(:hidden_name(piece.text))
     }
@@ -46,7 +57,12 @@ fn is_partial_name(piece: Piece, after: [Piece], lexicon: Lexicon) -> Bool {
 fn hides_a_name(piece: Piece, lexicon: Lexicon) -> Bool {
   if piece.kind != :placeholder or not piece.text.has(' ') { return false }
   inside = lexicon.join_names(pieces.split(piece.text[1..], lexicon.symbols))
-  inside.any(part => part.kind == :name)
+  is_tag = piece.text[0] is '<' | '['
+  inside.any(part => part.kind == :name or (is_tag and is_controller_word(part)))
+}
+
+fn is_controller_word(piece: Piece) -> Bool {
+  piece.kind == :word and controller_words.has(piece.plain())
 }
 
 pub fn is_word_for_button(piece: Piece) -> Bool {

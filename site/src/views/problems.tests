@@ -41,3 +41,14 @@ test "a pressed stick is exported only on the platform where she has reworded it
   expect tab.downloads()[0].text() == "TUT_RUN=Naciśnij klawisz Shift, aby biec."
   expect tab.texts(css(".held")) == ["1 line waits for you", "1 line waits for you"]
 }
+
+test "a line about an unlisted control is exported as it stands once she approves it" {
+  tab = open_with("TUT_WEAPON=Użyj krzyżaka, aby wybrać broń.")
+  expect status(tab) == "Needs a look"
+  expect tab.is_visible(
+    "„krzyżaka” seems to name a control that isn't listed, so it hasn't been rewritten."
+  )
+  for step in ["Approve as shown", "Export", "Download strings.pc.txt"] { tab.click(step) }
+  expect tab.downloads()[0].text() == "TUT_WEAPON=Użyj krzyżaka, aby wybrać broń."
+  expect tab.count(css(".held")) == 2
+}
