@@ -1,4 +1,5 @@
-import ./helpers { Target, trial }
+import ./doubts { Doubt }
+import ./helpers { Capitals, Markup, Target, Trial, trial }
 
 test "an adjective after a name holds its line back" {
   text = each(
@@ -20,4 +21,66 @@ test "a neuter name has another gender than a masculine one" {
   expect line.doubted_on() == [Target.playstation]
   expect line.to(:pc).final == "Znajdź czerwony klawisz Shift."
   expect line.to(:switch).final == "Znajdź czerwony przycisk A."
+}
+
+// A name of each gender, and an adjective that agrees with it, in the order of `Form`.
+table Noun  | words: Str      | adjectives: Str {
+  masculine | "przycisk Z"    | "nowy nowego nowemu nowy nowym nowym"
+  feminine  | "lewa strzałka" | "nowa nowej nowej nową nową nowej"
+  neuter    | "kółko"         | "nowe nowego nowemu nowe nowym nowym"
+  plural    | "klawisze IJKL" | "nowe nowych nowym nowe nowymi nowych"
+}
+
+// The sample game, with Jump going from one name to the other on PC.
+fn renaming(old_noun: Noun, new_noun: Noun) -> Trial {
+  var line = trial("")
+  line.setup.source.controls[0].set_form(:nominative, old_noun.words)
+  line.setup.targets[0].controls[0].set_form(:nominative, new_noun.words)
+  line
+}
+
+fn old_form(line: Trial, form: Form) -> Text {
+  line.setup.source.controls[0].forms.get(form) else panic("it's a known noun")
+}
+
+type Case = Form where it != :symbol
+
+table Separator | text: Str    | parts_them: Bool {
+  space         | " "          | false
+  tag           | " <size=2> " | false
+  adverb        | " lekko "    | false
+  comma         | ", "         | true
+  full_stop     | ". "         | true
+  other_word    | " oraz "     | true
+}
+
+test "an adjective on either side of a name waits just where the gender changes" (
+  form: Case,
+  is_after: Bool,
+  separator: Separator,
+  markup: Markup,
+  capitals: Capitals,
+) {
+  set_time_limit(120s)
+  for old_noun in Noun.all {
+    for new_noun in Noun.all {
+      var line = renaming(old_noun, new_noun)
+      name = markup.round(old_form(line, form))
+      adjective = old_noun.adjectives.words().list()[Int(form)]
+      line.line.text = capitals.apply(
+        if is_after {
+          "{name}{separator.text}{adjective}"
+        } else {
+          "{adjective}{separator.text}{name}"
+        }
+      )
+      ported = line.to(:pc)
+      if old_noun == new_noun or separator.parts_them {
+        expect ported.doubts.is_empty()
+      } else {
+        expect ported.doubts == [Doubt.stale_adjective(capitals.apply(adjective))]
+        expect ported.final is none
+      }
+    }
+  }
 }
