@@ -68,6 +68,12 @@ Capitals don't matter to any of these rules.
   or plural, that isn't part of a found name makes the line wait on every platform, whichever
   controls the old platform lists. A variable such as `{krzyżak}` doesn't count, but a tag of several
   words does, such as `<Użyj krzyżaka>`. It misses other nouns, such as "joystick" and "D-pad".
+- **An adjective.** Where the new name has another gender, the line waits if the word right before
+  or after the name ends like an adjective of the old gender and case. Masculine, feminine, neuter
+  and plural are four genders. Tags, variables, numbers and adverbs such as "lekko" don't part the
+  two, but a comma or the end of a sentence does. The prepositions "we" and "na" after a name don't
+  count. It misses an adjective that's further off ("Przycisk A jest zablokowany"), is beside a
+  symbol or has a rarer ending ("duży"), and it holds some good lines ("Naciśnij przycisk A drugi raz").
 
 ## Other things that you'll notice
 
@@ -78,9 +84,9 @@ Capitals don't matter to any of these rules.
   they tie and need different words, the line waits.
 - A line also waits for a missing form, verb, action or control, and for a lone letter such as the
   one in "plan B". So does one that seems to have an unlisted button, half a name, a name inside a
-  placeholder, a verb that stands apart, or an adjective of the old gender.
-- Those last checks go by patterns, and miss things, so read the preview. "Przycisk A jest
-  zablokowany" keeps its masculine ending, and a "kwadrat" that's just a square needs **Not a button**.
+  placeholder, or a verb that stands apart.
+- Those last checks go by patterns, and miss things, so read the preview. A "kwadrat" that's just a
+  square needs **Not a button**.
 - Placeholders are `{name}`, `%s`, `%NAME%`, `$name`, `<tags>`, `[tags]`, `\n`, `&nbsp;` and the
   syntax of an ICU plural or select. `[A]` is a button if a control has that symbol, and brackets
   round several words are prose.

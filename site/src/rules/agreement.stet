@@ -4,32 +4,36 @@ import ./grammar { Form }
 import ./pieces
 import ./setup { Control }
 
-// Neuter nouns go with the masculine ones, whose adjectives end alike in most cases.
-type Gender = masculine | feminine | plural
+type Gender = masculine | feminine | neuter | plural
 
+// Masculine and neuter adjectives end alike in most cases, so they share their rows.
 table endings(gender: Gender, form: Form) -> Str {
-  _          | :symbol                      => ""
-  :masculine | :nominative or :accusative   => "ny wy ty ły ki gi ten sam ne we"
-  :masculine | :genitive                    => "ego"
-  :masculine | :dative                      => "emu"
-  :masculine | _                            => "ym im"
-  :feminine  | :nominative                  => "na wa ta sama"
-  :feminine  | :accusative or :instrumental => "ą tę"
-  :feminine  | _                            => "ej"
-  :plural    | _                            => "ne we te ych ich ym ymi imi"
+  _                     | :symbol                      => ""
+  :masculine or :neuter | :nominative or :accusative   => "ny wy ty ły ki gi ten sam ne we"
+  :masculine or :neuter | :genitive                    => "ego"
+  :masculine or :neuter | :dative                      => "emu"
+  :masculine or :neuter | _                            => "ym im"
+  :feminine             | :nominative                  => "na wa ta sama"
+  :feminine             | :accusative or :instrumental => "ą tę"
+  :feminine             | _                            => "ej"
+  :plural               | _                            => "ne we te ych ich ym ymi imi"
 }
 
-// The instrumental gives the gender away: "krzyżykiem", "lewą gałką", "klawiszami".
+// The instrumental gives most genders away: "krzyżykiem", "lewą gałką", "klawiszami". It takes the
+// nominative to tell "kółko" from "krzyżyk".
 fn gender_of(control: Control) -> Gender? {
-  first_word = pieces.plain((try control.forms.get(:instrumental)).cut(' ').0)
-  if first_word.ends_with("ą") {
-    :feminine
-  } else if first_word.ends_with("mi") {
-    :plural
+  instrumental = first_word(try control.forms.get(:instrumental))
+  if instrumental.ends_with("ą") { return :feminine }
+  if instrumental.ends_with("mi") { return :plural }
+  nominative = first_word(control.name())
+  if ["o", "e", "ę", "um"].any(ending => nominative.ends_with(ending)) {
+    :neuter
   } else {
     :masculine
   }
 }
+
+fn first_word(name: Str) -> Text { pieces.plain(name.cut(' ').0) }
 
 // Whether a word seems to agree with the old control, when the new one has another gender.
 pub fn may_break(word: Str, form: Form, old_control: Control, new_control: Control) -> Bool {

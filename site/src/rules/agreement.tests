@@ -84,3 +84,10 @@ test "an adjective on either side of a name waits just where the gender changes"
     }
   }
 }
+
+test "a preposition after a name isn't taken for an adjective" {
+  expect trial("Naciśnij przycisk A we właściwej chwili.").to(:pc).final
+    == "Naciśnij spację we właściwej chwili."
+  expect trial("Lewa gałka na nic się nie zda.").to(:switch).final
+    == "Lewy drążek na nic się nie zda."
+}

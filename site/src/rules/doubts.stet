@@ -74,24 +74,31 @@ fn gives(reading: Reading, old_verb: Str, new_verb: Str, new_name: Str) -> Bool 
   wording.name == new_name and (wording.verb else old_verb) == new_verb
 }
 
-pub fn stale_adjectives(
-  parts: [Piece],
-  slots: Map<Int, Slot>,
-  setup: Setup,
-  target: Platform,
-) -> List<Doubt> {
+pub fn stale_adjectives(scan: Scan, slots: Map<Int, Slot>, setup: Setup, target: Platform) -> List<Doubt> {
   var doubts = List<Doubt>()
   for at, slot in slots {
-    lead = parts[..at].last_where(piece => not piece.is_filler()) else continue
-    if slot.verb_at is not none or lead.kind != :word { continue }
-    is_stale = slot.roles().any(role => {
-      old_control = setup.source.control(role.old_control) else return false
-      new_control = target.control_for(role.action else return false) else return false
-      agreement.may_break(lead.plain(), role.form, old_control, new_control)
-    })
+    for word in possible_adjectives(scan, at) {
+      is_stale = slot.roles().any(role => {
+        old_control = setup.source.control(role.old_control) else return false
+        new_control = target.control_for(role.action else return false) else return false
+        agreement.may_break(word.plain(), role.form, old_control, new_control)
+      })
 
-    if is_stale { doubts.push(:stale_adjective(lead.text)) }
+      if is_stale { doubts.push(:stale_adjective(word.text)) }
+    }
   }
 
   doubts
+}
+
+// Returns the words on each side of a name, unless they're known to be something else.
+fn possible_adjectives(scan: Scan, name_at: Int) -> List<Piece> {
+  var words = List<Piece>()
+  for at in pieces.words_beside(scan.pieces, name_at) {
+    // These prepositions are spelled like endings, as in "przycisk A we właściwej chwili".
+    starts_phrase = at > name_at and scan.pieces[at].plain() is "we" | "na"
+    if not starts_phrase and scan.verbs.all(verb => verb.at != at) { words.push(scan.pieces[at]) }
+  }
+
+  words
 }

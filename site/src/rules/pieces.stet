@@ -73,3 +73,14 @@ pub fn Piece.is_filler(self) -> Bool {
 }
 
 pub fn Piece.is_closing_mark(self) -> Bool { @text is "]" | ")" | "”" | "»" }
+
+// Returns the places of the words right before and after a piece, looking past fillers and the
+// marks that enclose it. Any other mark, such as a comma, leaves that side with no word.
+pub fn words_beside(parts: [Piece], at: Int) -> List<Int> {
+  before = parts[..at].find_last_where(piece => not piece.is_filler())
+  gap = parts[at + 1..].find_where(piece => not piece.is_filler() and not piece.is_closing_mark())
+  var places = List<Int>()
+  if before is some(place) { places.push(place) }
+  if gap is some(size) { places.push(at + 1 + size) }
+  places.filter(place => parts[place].kind == :word)
+}

@@ -91,7 +91,7 @@ pub fn port_line(
   clash = clashes.in_line(slots, target)
   doubtful = scan.doubts
     + loose_verbs(scan, slots, draft, line.id, setup, target)
-    + stale_adjectives(scan.pieces, slots, setup, target)
+    + stale_adjectives(scan, slots, setup, target)
   is_clear =
     clash is none and doubtful.is_empty() and slots.all((_, slot) => slot.wording() is not none)
 
