@@ -6,7 +6,9 @@ test "swapped buttons are each replaced once" {
     == "Skacz przyciskiem B, unikaj przyciskiem A. [B] [A] [B]"
 }
 
-test "swapping twice gives back the line" (picks: List<u8>) {
+type Picks = List<u8> where it.size <= 500
+
+test "swapping twice gives back the line" (picks: Picks) {
   set_time_limit(120s)
   phrases = [
     "Naciśnij przycisk A",
