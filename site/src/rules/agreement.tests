@@ -91,3 +91,14 @@ test "a preposition after a name isn't taken for an adjective" {
   expect trial("Lewa gałka na nic się nie zda.").to(:switch).final
     == "Lewy drążek na nic się nie zda."
 }
+
+test "a pronoun holds its line back where the name's gender changes" {
+  text = each("Naciśnij przycisk A i przytrzymaj go.", "Przytrzymaj przycisk A, a potem go puść.")
+  expect trial(text).doubted_on() == [Target.pc]
+  expect trial("Naciśnij przycisk B i przytrzymaj go.").doubted_on() == [Target.playstation]
+}
+
+test "a pronoun beside a verb that isn't listed is about something else" {
+  expect trial("Naciśnij przycisk A, aby go przeskoczyć.").to(:pc).final
+    == "Naciśnij spację, aby go przeskoczyć."
+}
