@@ -23,12 +23,12 @@ test "a neuter name has another gender than a masculine one" {
   expect line.to(:switch).final == "Znajdź czerwony przycisk A."
 }
 
-// A name of each gender, and an adjective that agrees with it, in the order of `Form`.
-table Noun  | words: Str      | adjectives: Str {
-  masculine | "przycisk Z"    | "nowy nowego nowemu nowy nowym nowym"
-  feminine  | "lewa strzałka" | "nowa nowej nowej nową nową nowej"
-  neuter    | "kółko"         | "nowe nowego nowemu nowe nowym nowym"
-  plural    | "klawisze IJKL" | "nowe nowych nowym nowe nowymi nowych"
+// A name of each gender, its pronoun, and an adjective that agrees with it, in the order of `Form`.
+table Noun  | words: Str      | pronoun: Str | adjectives: Str {
+  masculine | "przycisk Z"    | "go"         | "nowy nowego nowemu nowy nowym nowym"
+  feminine  | "lewa strzałka" | "ją"         | "nowa nowej nowej nową nową nowej"
+  neuter    | "kółko"         | "je"         | "nowe nowego nowemu nowe nowym nowym"
+  plural    | "klawisze IJKL" | "je"         | "nowe nowych nowym nowe nowymi nowych"
 }
 
 // The sample game, with Jump going from one name to the other on PC.
@@ -101,4 +101,35 @@ test "a pronoun holds its line back where the name's gender changes" {
 test "a pronoun beside a verb that isn't listed is about something else" {
   expect trial("Naciśnij przycisk A, aby go przeskoczyć.").to(:pc).final
     == "Naciśnij spację, aby go przeskoczyć."
+}
+
+// Where a pronoun stands, and whether it then follows the name in its sentence, beside a listed
+// verb.
+table Frame     | text: Str                                        | may_mean_name: Bool {
+  after_verb    | "Naciśnij NAME i przytrzymaj PRONOUN."           | true
+  before_verb   | "Przytrzymaj NAME, a potem PRONOUN puść."        | true
+  past_adverb   | "Przytrzymaj NAME; możesz PRONOUN szybko puścić" | true
+  other_verb    | "Naciśnij NAME, aby PRONOUN przeskoczyć."        | false
+  past_comma    | "Naciśnij NAME, omiń PRONOUN, puść."             | false
+  next_sentence | "Naciśnij NAME! Przytrzymaj PRONOUN."            | false
+  earlier       | "Puść PRONOUN i naciśnij NAME."                  | false
+}
+
+test "a later pronoun beside a verb waits just if it has the old gender and the new name doesn't" (
+  frame: Frame,
+  old_noun: Noun,
+  markup: Markup,
+  capitals: Capitals,
+) {
+  set_time_limit(120s)
+  for new_noun in Noun.all {
+    var line = renaming(old_noun, new_noun)
+    named = frame.text.replace("NAME", old_form(line, :accusative))
+    for pronoun in ["go", "ją", "je"] {
+      line.line.text = capitals.apply(named.replace("PRONOUN", markup.round(pronoun)))
+      must_wait = frame.may_mean_name and pronoun == old_noun.pronoun and new_noun != old_noun
+      expect line.to(:pc).status(line.line)
+        == if must_wait { :doubt } else if new_noun == old_noun { :unchanged } else { :rewritten }
+    }
+  }
 }
