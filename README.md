@@ -38,6 +38,8 @@ The brief leaves these open, and this is what the page does for now.
   lose its identifier, and leaving it as it was would name the wrong button.
 - **Does a shared button hold back every line about either action?** No, only a line that names
   both. The others get a note, and the Actions stage marks the pair.
+- **Does the rule about pronouns cover a symbol?** Yes, by the gender of its control's name, since
+  "Wychyl LS i przytrzymaj ją" would otherwise keep its "ją".
 
 ## The rules that it keeps
 
@@ -74,6 +76,15 @@ Capitals don't matter to any of these rules.
   two, but a comma or the end of a sentence does. The prepositions "we" and "na" after a name don't
   count. It misses an adjective that's further off ("Przycisk A jest zablokowany"), is beside a
   symbol or has a rarer ending ("duży"), and it holds some good lines ("Naciśnij przycisk A drugi raz").
+- **A pronoun.** Where the new name has another gender, the line waits if "go", "ją" or "je" of the
+  old gender stands right before or after a listed verb, later in the same sentence. "Go" is
+  masculine, and also neuter where the verb takes the genitive ("nie puszczaj go"). "Ją" is feminine,
+  and "je" neuter or plural. It misses other pronouns ("nie puszczaj jej"), a verb that isn't listed,
+  and whatever follows a full stop, even that of "np."
+
+A name's gender is guessed from how its first word ends in the instrumental and the nominative, so a
+foreign name such as "Escape" can be misjudged. Adjectives aren't checked while the old control's
+instrumental is blank.
 
 ## Other things that you'll notice
 

@@ -1,3 +1,4 @@
+import unicode
 import ./doubts { Doubt }
 import ./helpers { Capitals, Markup, Target, Trial, trial }
 
@@ -128,8 +129,33 @@ test "a later pronoun beside a verb waits just if it has the old gender and the 
     for pronoun in ["go", "ją", "je"] {
       line.line.text = capitals.apply(named.replace("PRONOUN", markup.round(pronoun)))
       must_wait = frame.may_mean_name and pronoun == old_noun.pronoun and new_noun != old_noun
-      expect line.to(:pc).status(line.line)
-        == if must_wait { :doubt } else if new_noun == old_noun { :unchanged } else { :rewritten }
+      ported = line.to(:pc)
+
+      // In capitals, a word of two letters after a verb is also taken for a button's label.
+      others = ported.doubts.filter(doubt => doubt != :unknown_button(unicode.upper(pronoun)))
+      expected: List<Doubt> = if must_wait { [:stale_pronoun(capitals.apply(pronoun))] } else { [] }
+      expect others == expected
+      expect (ported.final is none) == not ported.doubts.is_empty()
     }
   }
+}
+
+test "go stands for a neuter name after a verb that takes the genitive" {
+  var line = renaming(:neuter, :feminine)
+  line.line.text = "Naciśnij kółko i nie puszczaj go."
+  expect line.to(:pc).doubts == [Doubt.stale_pronoun("go")]
+}
+
+test "a pronoun may stand for a symbol" {
+  expect trial("Wychyl LS i przytrzymaj ją.").doubted_on() == Target.all
+}
+
+test "a pronoun that follows two names is reported once" {
+  expect trial("Wychyl lewą gałkę lub prawą gałkę i puść ją.").to(:switch).doubts == [Doubt.stale_pronoun("ją")]
+}
+
+test "a pronoun is checked even if the old name's forms don't give its gender" {
+  var line = trial("Naciśnij przycisk A i przytrzymaj go.")
+  line.setup.source.controls[0].set_form(:instrumental, "")
+  expect line.doubted_on() == [Target.pc]
 }

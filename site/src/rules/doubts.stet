@@ -1,10 +1,11 @@
 // Spots what the rewrite may have got wrong or missed, so that a person reads the line first.
 import ./agreement
+import ./grammar { Form }
 import ./mentions { FoundVerb, Mention, Scan }
 import ./pieces { Piece }
 import ./readings { Reading }
 import ./rewriting { Slot }
-import ./setup { Platform, Setup }
+import ./setup { Control, Platform, Setup }
 
 pub type Doubt =
   // As in "przycisk L3", if that isn't one of the old controls.
@@ -21,6 +22,8 @@ pub type Doubt =
   | loose_verb(verb: Text, name: Text)
   // An adjective has the old name's gender.
   | stale_adjective(word: Text)
+  // So has a pronoun.
+  | stale_pronoun(word: Text)
 
 // Only the verb right before a name is rewritten. This tries each other verb that might go with the
 // name, as in "pociągnij i przytrzymaj spust", and reports it if the draft would then be different.
@@ -78,10 +81,8 @@ pub fn stale_adjectives(scan: Scan, slots: Map<Int, Slot>, setup: Setup, target:
   var doubts = List<Doubt>()
   for at, slot in slots {
     for word in possible_adjectives(scan, at) {
-      is_stale = slot.roles().any(role => {
-        old_control = setup.source.control(role.old_control) else return false
-        new_control = target.control_for(role.action else return false) else return false
-        agreement.may_break(word.plain(), role.form, old_control, new_control)
+      is_stale = any_renaming(slot, setup, target, (form, old_control, new_control) => {
+        agreement.may_break_adjective(word.plain(), form, old_control, new_control)
       })
 
       if is_stale { doubts.push(:stale_adjective(word.text)) }
@@ -101,4 +102,49 @@ fn possible_adjectives(scan: Scan, name_at: Int) -> List<Piece> {
   }
 
   words
+}
+
+pub fn stale_pronouns(scan: Scan, slots: Map<Int, Slot>, setup: Setup, target: Platform) -> List<Doubt> {
+  var doubts = List<Doubt>()
+  for name_at, slot in slots {
+    // Most prompts have no verb after the name, and so need no search.
+    if scan.verbs.all(verb => verb.at < name_at) { continue }
+    for at in name_at + 1..scan.pieces.size {
+      piece = scan.pieces[at]
+      if mentions.ends_sentence(piece) { break }
+      if piece.kind != :word or not agreement.is_pronoun(piece.plain()) { continue }
+      cases = cases_as_object(scan, at)
+      is_stale = any_renaming(slot, setup, target, (_, old_control, new_control) => {
+        cases.any(form => agreement.may_break_pronoun(piece.plain(), form, old_control, new_control))
+      })
+
+      doubt = Doubt.stale_pronoun(piece.text)
+      if is_stale and not doubts.has(doubt) { doubts.push(doubt) }
+    }
+  }
+
+  doubts
+}
+
+// Returns each case that a listed verb right beside a word may call for.
+fn cases_as_object(scan: Scan, at: Int) -> List<Form> {
+  beside = pieces.words_beside(scan.pieces, at)
+  var cases = List<Form>()
+  for verb in scan.verbs {
+    if not beside.has(verb.at) { continue }
+    for sense in verb.senses {
+      for is_negated in verb.negations { cases.push(grammar.object_case(sense.takes, sense.form, is_negated)) }
+    }
+  }
+
+  cases
+}
+
+// Tests the form, the old control and the new one, of each reading that's still open.
+fn any_renaming(slot: Slot, setup: Setup, target: Platform, passes: fn(Form, Control, Control) -> Bool) -> Bool {
+  slot.roles().any(role => {
+    old_control = setup.source.control(role.old_control) else return false
+    new_control = target.control_for(role.action else return false) else return false
+    passes(role.form, old_control, new_control)
+  })
 }

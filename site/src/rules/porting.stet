@@ -1,7 +1,7 @@
 // Ports one line to one platform, and decides whether it's ready or has to wait.
 import json { Json }
 import ./clashes { Clash }
-import ./doubts { Doubt, loose_verbs, stale_adjectives }
+import ./doubts { Doubt, loose_verbs, stale_adjectives, stale_pronouns }
 import ./lexicon { Lexicon }
 import ./mentions { Scan }
 import ./pieces { placeholders_in }
@@ -92,6 +92,7 @@ pub fn port_line(
   doubtful = scan.doubts
     + loose_verbs(scan, slots, draft, line.id, setup, target)
     + stale_adjectives(scan, slots, setup, target)
+    + stale_pronouns(scan, slots, setup, target)
   is_clear =
     clash is none and doubtful.is_empty() and slots.all((_, slot) => slot.wording() is not none)
 

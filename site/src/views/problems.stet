@@ -94,6 +94,8 @@ fn explain_doubt(doubt: Doubt) -> Text {
     :unlisted_control(word) =>
       "„{word}” seems to name a control that isn't listed, so it hasn't been rewritten."
     :stale_adjective(word) => "„{word}” may have to change, since the new name has another gender."
+    :stale_pronoun(word) =>
+      "„{word}” may stand for the old name, and the new one has another gender."
     :hidden_name(placeholder) =>
       "{placeholder} names a control, but it's a placeholder, so it stays as it is."
     :pressed_stick(verb, name) => "„{verb}” with „{name}” means clicking the stick in, which is a different button from tilting it."

@@ -52,3 +52,22 @@ test "a line about an unlisted control is exported as it stands once she approve
   expect tab.downloads()[0].text() == "TUT_WEAPON=Użyj krzyżaka, aby wybrać broń."
   expect tab.count(css(".held")) == 2
 }
+
+test "an adjective and a pronoun are quoted, on the platform where the gender changes" {
+  tab = open_with("TUT_JUMP=Trzymaj przycisk A wciśnięty, a potem go puść.")
+  expect status(tab) == "Needs a look"
+    and prompt(tab) == "Trzymaj spację wciśnięty, a potem go puść."
+  expect tab.texts(css("#inspector .alert")) == [
+    "„wciśnięty” may have to change, since the new name has another gender.",
+    "„go” may stand for the old name, and the new one has another gender.",
+  ]
+  tab.click("PlayStation")
+  expect status(tab) == "Rewritten" and tab.count(css("#inspector .alert")) == 0
+}
+
+test "a line that waits for a choice says so first, and needs a look once that's made" {
+  tab = open_with("TUT_JUMP=Znajdź przycisk A i przytrzymaj go.")
+  expect status(tab) == "Needs a choice"
+  tab.click("Choose spację")
+  expect status(tab) == "Needs a look"
+}
