@@ -177,3 +177,19 @@ test "a prompt in square brackets is rewritten, and one that looks like a tag is
 test "a verb isn't doubted before its name has been settled" {
   expect trial("Naciśnij przycisk <b>A</b>").to(:pc).doubts.is_empty()
 }
+
+test "a saved answer and approval still hold, on a line that would need a look" {
+  var line = trial("Znajdź przycisk A i przytrzymaj go.")
+  jump = `{"button":{"old_control":11,"action":25,"form":"accusative"}}`
+  saved = `{"answers":[[8,[JUMP]]],"approvals":[[34,{"text":"Znajdź spację i przytrzymaj ją.",`
+    + `"basis":[[8,[{"meaning":JUMP,"outcome":{"worded":{"name":"spację"}}}]]]}]]}`
+  line.decisions = json.decode<Decisions>(saved.replace("JUMP", jump))
+  expect line.to(:pc).final == "Znajdź spację i przytrzymaj ją."
+  expect line.to(:pc).draft.join("") == "Znajdź spację i przytrzymaj go."
+}
+
+test "calling a pressed stick an ordinary word doesn't finish its line" {
+  var line = trial("Kliknij LS")
+  line.decisions.answers[8] = [:ordinary_word]
+  expect line.to(:pc).draft.join("") == "Kliknij LS" and line.to(:pc).final is none
+}
