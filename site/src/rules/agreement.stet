@@ -36,7 +36,12 @@ fn gender_of(control: Control) -> Gender? {
 fn first_word(name: Str) -> Text { pieces.plain(name.cut(' ').0) }
 
 // Whether a word seems to agree with the old control, when the new one has another gender.
-pub fn may_break_adjective(word: Str, form: Form, old_control: Control, new_control: Control) -> Bool {
+pub fn may_break_adjective(
+  word: Str,
+  form: Form,
+  old_control: Control,
+  new_control: Control,
+) -> Bool {
   gender = gender_of(old_control) else return false
   gender_of(new_control) != gender
     and endings(gender, form).words().list().any(ending => word.ends_with(ending))
@@ -44,19 +49,28 @@ pub fn may_break_adjective(word: Str, form: Form, old_control: Control, new_cont
 
 // `form` is the case that the pronoun's verb calls for: "puść je", but "nie puszczaj go".
 table is_pronoun_of(word: Str, gender: Gender, form: Form) -> Bool {
-  "go" | :masculine | _ => true
-  "go" | :neuter | :genitive => true
-  "ją" | :feminine | _ => true
-  "je" | :neuter or :plural | _ => true
-  _ | _ | _ => false
+  "go" | :masculine         | _         => true
+  "go" | :neuter            | :genitive => true
+  "ją" | :feminine          | _         => true
+  "je" | :neuter or :plural | _         => true
+  _    | _                  | _         => false
 }
 
-pub fn is_pronoun(word: Str) -> Bool { Gender.all.any(gender => is_pronoun_of(word, gender, :accusative)) }
+pub fn is_pronoun(word: Str) -> Bool {
+  Gender.all.any(gender => is_pronoun_of(word, gender, :accusative))
+}
 
 // Whether a word is a pronoun of the old control's gender, when the new one has another. If the old
 // control's forms don't give its gender, it may have any.
-pub fn may_break_pronoun(word: Str, form: Form, old_control: Control, new_control: Control) -> Bool {
-  Gender.all.any(gender => is_pronoun_of(word, gender, form)
-    and (gender_of(old_control) else gender) == gender
-    and gender_of(new_control) != gender)
+pub fn may_break_pronoun(
+  word: Str,
+  form: Form,
+  old_control: Control,
+  new_control: Control,
+) -> Bool {
+  Gender.all.any(
+    gender => is_pronoun_of(word, gender, form)
+      and (gender_of(old_control) else gender) == gender
+      and gender_of(new_control) != gender
+  )
 }

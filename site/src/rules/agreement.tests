@@ -151,7 +151,8 @@ test "a pronoun may stand for a symbol" {
 }
 
 test "a pronoun that follows two names is reported once" {
-  expect trial("Wychyl lewą gałkę lub prawą gałkę i puść ją.").to(:switch).doubts == [Doubt.stale_pronoun("ją")]
+  expect trial("Wychyl lewą gałkę lub prawą gałkę i puść ją.").to(:switch).doubts
+    == [Doubt.stale_pronoun("ją")]
 }
 
 test "a pronoun is checked even if the old name's forms don't give its gender" {

@@ -77,7 +77,12 @@ fn gives(reading: Reading, old_verb: Str, new_verb: Str, new_name: Str) -> Bool 
   wording.name == new_name and (wording.verb else old_verb) == new_verb
 }
 
-pub fn stale_adjectives(scan: Scan, slots: Map<Int, Slot>, setup: Setup, target: Platform) -> List<Doubt> {
+pub fn stale_adjectives(
+  scan: Scan,
+  slots: Map<Int, Slot>,
+  setup: Setup,
+  target: Platform,
+) -> List<Doubt> {
   var doubts = List<Doubt>()
   for at, slot in slots {
     for word in possible_adjectives(scan, at) {
@@ -104,7 +109,12 @@ fn possible_adjectives(scan: Scan, name_at: Int) -> List<Piece> {
   words
 }
 
-pub fn stale_pronouns(scan: Scan, slots: Map<Int, Slot>, setup: Setup, target: Platform) -> List<Doubt> {
+pub fn stale_pronouns(
+  scan: Scan,
+  slots: Map<Int, Slot>,
+  setup: Setup,
+  target: Platform,
+) -> List<Doubt> {
   var doubts = List<Doubt>()
   for name_at, slot in slots {
     // Most prompts have no verb after the name, and so need no search.
@@ -115,7 +125,9 @@ pub fn stale_pronouns(scan: Scan, slots: Map<Int, Slot>, setup: Setup, target: P
       if piece.kind != :word or not agreement.is_pronoun(piece.plain()) { continue }
       cases = cases_as_object(scan, at)
       is_stale = any_renaming(slot, setup, target, (_, old_control, new_control) => {
-        cases.any(form => agreement.may_break_pronoun(piece.plain(), form, old_control, new_control))
+        cases.any(
+          form => agreement.may_break_pronoun(piece.plain(), form, old_control, new_control)
+        )
       })
 
       doubt = Doubt.stale_pronoun(piece.text)
@@ -133,7 +145,9 @@ fn cases_as_object(scan: Scan, at: Int) -> List<Form> {
   for verb in scan.verbs {
     if not beside.has(verb.at) { continue }
     for sense in verb.senses {
-      for is_negated in verb.negations { cases.push(grammar.object_case(sense.takes, sense.form, is_negated)) }
+      for is_negated in verb.negations {
+        cases.push(grammar.object_case(sense.takes, sense.form, is_negated))
+      }
     }
   }
 
@@ -141,7 +155,12 @@ fn cases_as_object(scan: Scan, at: Int) -> List<Form> {
 }
 
 // Tests the form, the old control and the new one, of each reading that's still open.
-fn any_renaming(slot: Slot, setup: Setup, target: Platform, passes: fn(Form, Control, Control) -> Bool) -> Bool {
+fn any_renaming(
+  slot: Slot,
+  setup: Setup,
+  target: Platform,
+  passes: fn(Form, Control, Control) -> Bool,
+) -> Bool {
   slot.roles().any(role => {
     old_control = setup.source.control(role.old_control) else return false
     new_control = target.control_for(role.action else return false) else return false

@@ -46,11 +46,11 @@ pub fn Trial.doubted_on(self) -> List<Target> {
 }
 
 // Ways to set a word off, none of which changes what its line means.
-pub table Markup | opening: Str | closing: Str {
-  bare | "" | ""
-  bold | "<b>" | "</b>"
-  colored | "[color=red]<i>" | "</i>[/color]"
-  quoted | "„" | "”"
+pub table Markup | opening: Str     | closing: Str {
+  bare           | ""               | ""
+  bold           | "<b>"            | "</b>"
+  colored        | "[color=red]<i>" | "</i>[/color]"
+  quoted         | "„"              | "”"
 }
 
 pub fn Markup.round(self, words: Str) -> Text { "{@opening}{words}{@closing}" }
@@ -64,5 +64,6 @@ pub fn Capitals.apply(self, text: Str) -> Text {
 // Returns a form of the sample game's old control that has this symbol.
 pub fn old_name(symbol: Str, form: Form) -> Text {
   source = sample.game.source
-  source.control(sample.with_symbol(source, symbol))?.forms.get(form) else panic("it has every form")
+  source.control(sample.with_symbol(source, symbol))?.forms.get(form)
+    else panic("it has every form")
 }

@@ -27,7 +27,9 @@ pub fn Lexicon.new(setup: Setup) -> Lexicon {
     lexicon.add_control(control)
     if setup.verb_for(control, :press) is some(verb) and pieces.plain(verb.name()) == "wychyl" {
       lexicon.sticks.push(control.id)
-      if control.forms.get(:symbol) is some(symbol) { lexicon.stick_symbols.push(pieces.plain(symbol)) }
+      if control.forms.get(:symbol) is some(symbol) {
+        lexicon.stick_symbols.push(pieces.plain(symbol))
+      }
     }
   }
 

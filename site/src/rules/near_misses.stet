@@ -6,13 +6,15 @@ import ./lexicon { Lexicon }
 import ./pieces { Piece }
 
 // Every case of the nouns that mean a control even if the old platform lists none by that name.
-const controller_words: Set<Text> = Set.of([
-  "drążek drążka drążkowi drążkiem drążku drążki drążków drążkom drążkami drążkach",
-  "gałka gałki gałce gałkę gałką gałko gałek gałkom gałkami gałkach",
-  "krzyżak krzyżaka krzyżakowi krzyżakiem krzyżaku krzyżaki krzyżaków krzyżakom krzyżakami krzyżakach",
-  "spust spustu spustowi spustem spuście spusty spustów spustom spustami spustach",
-  "bumper bumpera bumperowi bumperem bumperze bumpery bumperów bumperom bumperami bumperach",
-].flat_map(cases => cases.words().list().map(word => "{word}")))
+const controller_words: Set<Text> = Set.of(
+  [
+    "drążek drążka drążkowi drążkiem drążku drążki drążków drążkom drążkami drążkach",
+    "gałka gałki gałce gałkę gałką gałko gałek gałkom gałkami gałkach",
+    "krzyżak krzyżaka krzyżakowi krzyżakiem krzyżaku krzyżaki krzyżaków krzyżakom krzyżakami krzyżakach",
+    "spust spustu spustowi spustem spuście spusty spustów spustom spustami spustach",
+    "bumper bumpera bumperowi bumperem bumperze bumpery bumperów bumperom bumperami bumperach",
+  ].flat_map(cases => cases.words().list().map(word => "{word}"))
+)
 
 pub fn find(parts: [Piece], lexicon: Lexicon) -> List<Doubt> {
   var doubts = List<Doubt>()

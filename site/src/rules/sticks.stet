@@ -56,11 +56,16 @@ fn objects(after: [Piece]) -> List<Piece> {
 // instrumental, for a mouse, but it takes the usual cases too.
 fn is_stick(piece: Piece, verb_takes: Form, lexicon: Lexicon) -> Bool {
   if lexicon.stick_symbols.has(piece.plain()) { return true }
-  piece.kind == :name and lexicon.senses(piece.text).any(sense => lexicon.sticks.has(sense.control)
-    and (sense.form is :accusative | :genitive or sense.form == verb_takes))
+  piece.kind == :name
+    and lexicon.senses(piece.text).any(
+      sense => lexicon.sticks.has(sense.control)
+        and (sense.form is :accusative | :genitive or sense.form == verb_takes)
+    )
 }
 
 fn joins(piece: Piece) -> Bool { is_conjunction(piece) or piece.text is "+" | "/" }
 
 // The game may draw a button for any placeholder but a closing tag, as in "naciśnij {key}".
-fn may_show_a_button(piece: Piece) -> Bool { piece.kind == :placeholder and piece.text.get(1) != '/' }
+fn may_show_a_button(piece: Piece) -> Bool {
+  piece.kind == :placeholder and piece.text.get(1) != '/'
+}
