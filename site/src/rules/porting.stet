@@ -77,6 +77,14 @@ pub fn port_line(
   // So does a line in which two buttons have become one.
   claim if clashes.has_clash(result.slots, target) { is_left_to_her }
 
+  // And so does a line with any doubt. Those of the old line hold it back on every platform.
+  claim is_left_to_her or (result.doubts.is_empty() and scan.doubts.is_empty())
+  claim is_left_to_her or stale_adjectives(scan, result.slots, setup, target).is_empty()
+  claim is_left_to_her or stale_pronouns(scan, result.slots, setup, target).is_empty()
+
+  // A doubt changes no words: with or without one, the draft is the same pass over the old pieces.
+  claim result.draft == rewriting.rewrite(scan.pieces, result.slots)
+
   // A finished line is either her own text, or one pass over the old pieces.
   claim if result.final is some(text) {
     if result.is_approved {

@@ -23,6 +23,13 @@ pub fn port_all(
     }
   }
 
+  // No line with a doubt is finished, and so exported, unless she has approved or reworded it.
+  claim every at in 0..lines.size {
+    if result[at].final is not none and not result[at].is_approved {
+      result[at].doubts.is_empty() and scans[at].doubts.is_empty()
+    }
+  }
+
   var sheet = List<Ported>()
   for at, line in lines {
     decided = decisions.get(line) else Decisions {}
