@@ -160,3 +160,7 @@ test "a pronoun is checked even if the old name's forms don't give its gender" {
   line.setup.source.controls[0].set_form(:instrumental, "")
   expect line.doubted_on() == [Target.pc]
 }
+
+test "a decimal point doesn't end the sentence before a pronoun" {
+  expect trial("Naciśnij przycisk A na 1.5 s i puść go.").doubted_on() == [Target.pc]
+}

@@ -90,6 +90,11 @@ test "a stick that does the pressing isn't pressed" {
     == "Naciśnij lewym drążkiem dźwignię."
 }
 
+test "a verb in an earlier clause doesn't press the stick" {
+  expect trial("Zamiast naciskać, wychyl lewą gałkę.").to(:switch).final
+    == "Zamiast naciskać, wychyl lewy drążek."
+}
+
 test "it's the Press verb that makes a control a stick" {
   var line = trial("Wciśnij RT lub LS")
   (trigger, stick) = (copy line.setup.source.controls[7], copy line.setup.source.controls[8])
