@@ -60,13 +60,14 @@ The Polish grammar, the rules below and all that the page draws are only tested,
 
 The page doesn't guess the wording of these lines. Each shows **Needs a look**, unless it waits for
 another reason too, and quotes the word at fault, until the localizer approves or rewords it.
-Capitals don't matter to any of these rules.
+Capitals don't matter to any of these rules, though "PUŚĆ GO" also waits everywhere, since GO looks
+like a button's label.
 
 - **A stick that's pressed.** A stick is an old control whose Press verb is "wychyl". If its name or
   symbol is the object of any listed form of "naciśnij", "wciśnij" or "kliknij", the line waits on
   every platform. That includes "naciśnij i przytrzymaj LS", "wciśnij LB + LS" and "wciśnij przycisk
-  LS". It misses a stick that comes before its verb, right after a comma or after an adjective, and
-  any other verb, such as "przyciśnij".
+  LS", and **Not a button** doesn't release it. It misses other verbs ("przyciśnij"), and a stick
+  that comes before its verb, right after a comma or a colon, or past other words ("wciśnij też LS").
 - **An unlisted control.** Any case of "drążek", "gałka", "krzyżak", "spust" or "bumper", singular
   or plural, that isn't part of a found name makes the line wait on every platform, whichever
   controls the old platform lists. A variable such as `{krzyżak}` doesn't count, but a tag of several
@@ -80,8 +81,9 @@ Capitals don't matter to any of these rules.
 - **A pronoun.** Where the new name has another gender, the line waits if "go", "ją" or "je" of the
   old gender stands right before or after a listed verb, later in the same sentence. "Go" is
   masculine, and also neuter where the verb takes the genitive ("nie puszczaj go"). "Ją" is feminine,
-  and "je" neuter or plural. It misses other pronouns ("nie puszczaj jej"), a verb that isn't listed,
-  and whatever follows a full stop, even that of "np."
+  and "je" neuter or plural. Tags and adverbs may stand between, as for an adjective. It misses other
+  pronouns ("nie puszczaj jej"), a verb that isn't listed, and whatever follows an abbreviation's
+  full stop, as in "np."
 
 A name's gender is guessed from how its first word ends in the instrumental and the nominative, so a
 foreign name such as "Escape" can be misjudged. Adjectives aren't checked while the old control's

@@ -121,7 +121,8 @@ pub fn stale_pronouns(
     if scan.verbs.all(verb => verb.at < name_at) { continue }
     for at in name_at + 1..scan.pieces.size {
       piece = scan.pieces[at]
-      if mentions.ends_sentence(piece) { break }
+      is_decimal_point = piece.text == "." and scan.pieces.get(at + 1)?.text[0].is_digit() == true
+      if mentions.ends_sentence(piece) and not is_decimal_point { break }
       if piece.kind != :word or not agreement.is_pronoun(piece.plain()) { continue }
       cases = cases_as_object(scan, at)
       is_stale = any_renaming(slot, setup, target, (_, old_control, new_control) => {

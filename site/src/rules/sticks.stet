@@ -21,16 +21,18 @@ pub fn find_pressed(parts: [Piece], verbs: [FoundVerb], lexicon: Lexicon) -> Lis
   doubts
 }
 
-// In "naciśnij i przytrzymaj LS", the first verb's object comes after the second verb.
+// In "naciśnij i przytrzymaj LS", the first verb's object comes after the second verb. A comma
+// alone doesn't pair two verbs, but it may be part of a longer list of them.
 fn past_paired_verbs(after: [Piece], lexicon: Lexicon) -> [Piece] {
-  var start = 0, is_joined = false
+  var start = 0, is_joined = false, is_in_list = false
   for at, piece in after {
-    if is_joined and not lexicon.verb_senses(piece).is_empty() {
-      start = at + 1
-      is_joined = false
+    if is_in_list and not lexicon.verb_senses(piece).is_empty() {
+      if is_joined { start = at + 1 }
+      is_in_list = false
     } else if joins(piece) or piece.text == "," {
-      is_joined = true
-    } else if not piece.is_filler() or (may_show_a_button(piece) and not is_joined) {
+      is_in_list = true
+      is_joined = joins(piece)
+    } else if not piece.is_filler() or (may_show_a_button(piece) and not is_in_list) {
       break
     }
   }
