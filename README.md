@@ -52,7 +52,7 @@ The rules are in `site/src/rules`, and `stet prove` checks their claims.
 | Identifiers survive exactly. | This is checked on every call: a table is only exported if it reads back with the same identifiers, in order, each with its finished text. | Reading a table, that the check passes, and that the rest of the file stays byte for byte. |
 | An unclear form waits. | If two open readings of a mention call for different words, its line isn't finished without the localizer's approval. Only her answer closes a reading. No table is exported while a line waits. | Listing a mention's readings, and that a clear line doesn't wait. |
 | A shared button is caught. | If a line mentions two old controls whose actions are bound to one new control, it isn't finished without her approval. | Finding each mention's action, and the notes about a pair elsewhere. |
-| A line that needs a look is held back, and its words aren't changed. | Once a check has found a doubt, the line isn't finished unless she has approved or reworded it. Its draft is the same one pass, doubt or no doubt. | That the checks find just the lines that the next section describes. |
+| A line that needs a look is held back, and its words aren't changed. | Once a check has found a doubt, the line isn't finished unless she has approved or reworded it. With or without a doubt, its draft is that one pass. | That the checks find just the lines that the next section describes, and that each mention still calls for the same words. |
 
 The Polish grammar, the rules below and all that the page draws are only tested, by `stet test`.
 
