@@ -126,11 +126,14 @@ pub fn Approval.new(text: Str, scan: Scan, slots: Map<Int, Slot>) -> Approval {
   Approval { text, basis }
 }
 
-// A later answer may narrow what the line could mean, but anything new needs a fresh look.
+// A later answer may narrow what the line could mean, but any other change needs a fresh look. That
+// includes a reading that has gone, since it may be the very one that she wrote for.
 fn Approval.covers(self, scan: Scan, slots: Map<Int, Slot>) -> Bool {
+  if @basis.size != slots.size { return false }
   slots.all((at, slot) => {
     known = @basis.get(scan.offset_of(at)) else return false
     slot.open.all(reading => known.has(reading))
+      and known.all(reading => slot.all.has(reading) or slot.open.has(reading))
   })
 }
 

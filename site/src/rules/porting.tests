@@ -153,6 +153,31 @@ test "an approval lapses when its action moves to another control" {
   expect line.to(:pc).draft.join("") == "Skacz klawiszem Q"
 }
 
+test "an approval lapses when its button loses one of two actions" {
+  var line = trial("Naciśnij przycisk A")
+  line.setup.actions[9].scope = ""
+  line.approve(:pc, "Naciśnij spację")
+  expect line.to(:pc).final == "Naciśnij spację"
+  line.setup.actions.retain(action => action.name != "Jump")
+  expect line.to(:pc).final is none
+  expect line.to(:pc).draft.join("") == "Naciśnij klawisz Enter"
+}
+
+test "an approval lapses when its line loses a mention" {
+  var line = trial("Skacz przyciskiem A")
+  line.approve(:pc, "Hop, spacją!")
+  line.setup.source.controls.retain(control => control.name() != "przycisk A")
+  expect line.to(:pc).final is none
+}
+
+test "an approval lapses when its line gains a mention" {
+  var line = trial("Użyj krzyżaka")
+  line.approve(:pc, "Użyj krzyżaka")
+  expect line.to(:pc).final == "Użyj krzyżaka"
+  line.setup.source.controls[0].set_form(:nominative, "krzyżak")
+  expect line.to(:pc).final is none
+}
+
 test "an approval outlasts an answer that's given on another platform" {
   var line = trial("Kciuk na prawej gałce")
   line.approve(:switch, "Kciuk na drążku")
