@@ -58,7 +58,9 @@ pub fn loose_verbs(
 
 fn may_reach(verb: FoundVerb, mention: Mention, scan: Scan) -> Bool {
   between = scan.pieces[min(verb.at, mention.at)..max(verb.at, mention.at)]
-  if between.any(mentions.ends_sentence) { return false }
+  for at, piece in between {
+    if mentions.ends_sentence(piece) and not pieces.is_decimal_mark(between, at) { return false }
+  }
 
   // A verb that has an object can only share it with later names that have no verb of their own.
   has_object = scan.mentions.any(other => other.verb?.at == verb.at)
@@ -121,8 +123,7 @@ pub fn stale_pronouns(
     if scan.verbs.all(verb => verb.at < name_at) { continue }
     for at in name_at + 1..scan.pieces.size {
       piece = scan.pieces[at]
-      is_decimal_point = piece.text == "." and scan.pieces.get(at + 1)?.text[0].is_digit() == true
-      if mentions.ends_sentence(piece) and not is_decimal_point { break }
+      if mentions.ends_sentence(piece) and not pieces.is_decimal_mark(scan.pieces, at) { break }
       if piece.kind != :word or not agreement.is_pronoun(piece.plain()) { continue }
       cases = cases_as_object(scan, at)
       is_stale = any_renaming(slot, setup, target, (_, old_control, new_control) => {

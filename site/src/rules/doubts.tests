@@ -152,3 +152,33 @@ test "a control's noun waits in every case, whichever controls are listed" (
     expect ported.draft.join("").contains(word)
   }
 }
+
+// Where a verb stands apart from a name, and whether it may still go with it.
+table Apart     | text: Str                           | reaches: Bool {
+  paired        | "VERB i przytrzymaj NAME"           | true
+  past_words    | "VERB na 2 s NAME"                  | true
+  past_decimal  | "VERB na 1.5 s NAME"                | true
+  after_name    | "NAME VERB"                         | true
+  next_sentence | "VERB linę. Przytrzymaj NAME"       | false
+  own_object    | "VERB LB, a potem przytrzymaj NAME" | false
+}
+
+test "a verb that stands apart waits just where it may go with a name that needs another" {
+  apart = each(Apart.all)
+  (verb, name, changes_on_pc) =
+    each(("pociągnij", "prawy spust", true), ("pociągnij", "RT", true), ("naciśnij", "[A]", false))
+  var line = trial(apart.text.replace("VERB", verb).replace("NAME", name))
+  line.setup.actions[4].old_controls.push(sample.with_symbol(line.setup.source, "LB"))
+  ported = line.to(:pc)
+  if apart.reaches and changes_on_pc {
+    expect ported.doubts == [Doubt.loose_verb(verb, name)] and ported.final is none
+  } else {
+    expect ported.final is not none
+  }
+}
+
+test "a decimal number doesn't part a verb from its negation" {
+  number = each("2", "1.5", "1,5")
+  expect trial("Nie musisz przez {number} s pociągać prawego spustu").to(:pc).final
+    == "Nie musisz przez {number} s klikać lewym przyciskiem myszy"
+}

@@ -63,7 +63,14 @@ fn read_mention(parts: [Piece], at: Int, earlier_verbs: [FoundVerb], lexicon: Le
 }
 
 fn negations_after(before: [Piece]) -> List<Bool> {
-  clause_start = before.find_last_where(ends_clause).map(end => end + 1) else 0
+  var clause_start = 0
+  for at, piece in reverse before {
+    if ends_clause(piece) and not pieces.is_decimal_mark(before, at) {
+      clause_start = at + 1
+      break
+    }
+  }
+
   words = before[clause_start..].filter(piece => piece.kind == :word).map(piece => piece.plain())
   if words.last() == "nie" { [true] } else if words.has("nie") { [false, true] } else { [false] }
 }

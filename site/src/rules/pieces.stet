@@ -74,6 +74,11 @@ pub fn Piece.is_filler(self) -> Bool {
 
 pub fn Piece.is_closing_mark(self) -> Bool { @text is "]" | ")" | "”" | "»" }
 
+// The mark in "1.5" or "1,5" ends neither a sentence nor a clause.
+pub fn is_decimal_mark(parts: [Piece], at: Int) -> Bool {
+  parts[at].text is "." | "," and parts.get(at + 1)?.text[0].is_digit() == true
+}
+
 // Returns the places of the words right before and after a piece, looking past fillers and the
 // marks that enclose it. Any other mark, such as a comma, leaves that side with no word.
 pub fn words_beside(parts: [Piece], at: Int) -> List<Int> {
