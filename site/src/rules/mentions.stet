@@ -20,15 +20,35 @@ pub data Mention {
 }
 
 // A line as it was read, which is the same for every new platform.
-pub data Scan {
-  pieces: List<Piece>,
-  mentions: List<Mention>,
-  verbs: List<FoundVerb>,
-  doubts: List<Doubt>,
+pub type Scan {
+  pub readonly pieces: List<Piece>,
+  pub readonly mentions: List<Mention>,
+  pub readonly verbs: List<FoundVerb>,
+  pub readonly doubts: List<Doubt>,
 }
+  // Each name has exactly one mention, and nothing else has any.
+  claim every at, piece in @pieces {
+    if piece.kind == :name {
+      any mention in @mentions { mention.at == at }
+    }
+  }
+  claim every mention in @mentions { @pieces.get(mention.at)?.kind == :name }
+  claim every later in 0..@mentions.size {
+    every earlier in 0..later { @mentions[earlier].at < @mentions[later].at }
+  }
 
 pub fn scan(line: Str, lexicon: Lexicon) -> Scan {
   claim pieces.joined(result.pieces) == line.bytes
+
+  // A mention has every sense that its name has.
+  claim every mention in result.mentions {
+    mention.senses == lexicon.senses(result.pieces[mention.at].text)
+  }
+
+  // No doubt about the old line is left out.
+  claim result.doubts
+    == near_misses.find(result.pieces, lexicon)
+      + sticks.find_pressed(result.pieces, result.verbs, lexicon)
 
   parts = lexicon.join_names(pieces.split(line, lexicon.symbols))
   var mentions = List<Mention>(), verbs = List<FoundVerb>()
