@@ -21,6 +21,13 @@ pub type Lexicon {
 }
 
 pub fn Lexicon.new(setup: Setup) -> Lexicon {
+  // Every form of every old control is looked for.
+  claim every control in setup.source.controls {
+    every form, spelling in control.forms {
+      result.lists(Sense { control: control.id, form, spelling })
+    }
+  }
+
   controls = setup.source.controls + setup.targets.flat_map(target => target.controls)
   var lexicon = Lexicon { symbols: controls.filter_map(control => control.forms.get(:symbol)) }
   for control in setup.source.controls {
@@ -47,17 +54,66 @@ pub fn Lexicon.new(setup: Setup) -> Lexicon {
   lexicon
 }
 
+pub spec fn Lexicon.lists(self, sense: Sense) -> Bool { is_listed(sense, @names, @symbols) }
+
+spec fn is_listed(sense: Sense, names: Map<Text, List<Entry>>, symbols: [Text]) -> Bool {
+  opaque
+  parts = pieces.split(sense.spelling, symbols)
+  first = parts.first() else return true
+  entries = names.get(first.plain()) else return false
+  any entry in entries { entry.pieces == parts and entry.senses.has(sense) }
+}
+
 fn Lexicon.add_control(edit self, control: Control) {
+  claim @symbols == old @symbols
+  claim every sense: Sense {
+    if (old self).lists(sense) { @lists(sense) }
+  }
+
+  claim every form, spelling in control.forms {
+    @lists(Sense { control: control.id, form, spelling })
+  }
+
   // A case that was left blank might be spelled like any of the others.
   blanks = control.blank_cases()
   for form, spelling in control.forms {
-    parts = pieces.split(spelling, @symbols)
-    first = (parts.first() else continue).plain()
-    for part in parts { @name_words.add(part.plain()) }
     is_symbol = form == :symbol
     possible: List<Form> = if is_symbol { [form] } else { [form] + copy blanks }
-    senses = possible.map(other => Sense { control: control.id, form: other, spelling })
-    @names.get_or_insert(first, []).push(Entry { pieces: parts, is_symbol, senses })
+    @add_spelling(control.id, spelling, possible, is_symbol)
+  }
+}
+
+fn Lexicon.add_spelling(edit self, control: Id, spelling: Text, forms: [Form], is_symbol: Bool) {
+  claim @symbols == old @symbols
+  claim every sense: Sense {
+    if (old self).lists(sense) { @lists(sense) }
+  }
+
+  claim every form in forms { @lists(Sense { control, form, spelling }) }
+
+  parts = pieces.split(spelling, @symbols)
+  first = (parts.first() else return).plain()
+  for part in parts { @name_words.add(part.plain()) }
+  senses = forms.map(form => Sense { control, form, spelling })
+  @names.get_or_insert(first, []).push(Entry { pieces: parts, is_symbol, senses })
+}
+
+// Whether a run of pieces spells one of the listed names.
+pub spec fn Lexicon.is_name(self, run: [Piece]) -> Bool {
+  opaque
+  first = run.first() else return false
+  entries = @names.get(first.plain()) else return false
+  any entry in entries { entry.pieces.size == run.size and entry.starts(run) }
+}
+
+// Whether no name can be spelled from the pieces that aren't already names.
+pub spec fn Lexicon.has_found_all(self, parts: [Piece]) -> Bool {
+  every to in 0..=parts.size {
+    every from in 0..to {
+      if @is_name(parts[from..to]) {
+        any at in from..to { parts[at].kind == :name }
+      }
+    }
   }
 }
 
@@ -67,15 +123,46 @@ pub fn Lexicon.join_names(self, parts: [Piece]) -> List<Piece> {
   // No text is lost, and none is in two names.
   claim pieces.joined(result) == pieces.joined(parts)
 
+  // No old name is passed over.
+  claim @has_found_all(result)
+
+  // No placeholder becomes part of a name, where it would be replaced.
+  claim result.filter(piece => piece.kind == :placeholder)
+    == parts.filter(piece => piece.kind == :placeholder)
+
   var found = List<Piece>(), at = 0
+
+  // This many pieces have been copied since the last name, and no name starts at any of them.
+  spec var copied = 0
   while at < parts.size {
+    invariant 0 <= copied <= at <= parts.size and copied <= found.size
+    invariant found[found.size - copied..] == parts[at - copied..at]
+    invariant copied == found.size or found[found.size - copied - 1].kind == :name
+    invariant every from in at - copied..at {
+      every to in from + 1..=parts.size { not @is_name(parts[from..to]) }
+    }
+
+    invariant @has_found_all(found)
+    invariant pieces.joined(found) == pieces.joined(parts[..at])
+    invariant found.filter(piece => piece.kind == :placeholder)
+      == parts[..at].filter(piece => piece.kind == :placeholder)
+
     size = @longest_name(parts[at..])
     if size == 0 {
+      prove every to in at + 1..=parts.size { not @is_name(parts[at..to]) } by {
+        prove parts[at..to] == parts[at..][..to - at]
+      }
+
       found.push(parts[at])
       at += 1
+      spec copied += 1
+      prove every from in found.size - copied..found.size { not @is_name(found[from..]) } by {
+        prove found[from..] == parts[at - (found.size - from)..at]
+      }
     } else {
       found.push(Piece { text: pieces.text_of(parts[at..at + size]), kind: :name })
       at += size
+      spec copied = 0
     }
   }
 
@@ -83,6 +170,9 @@ pub fn Lexicon.join_names(self, parts: [Piece]) -> List<Piece> {
 }
 
 fn Lexicon.longest_name(self, parts: [Piece]) -> Size {
+  claim every size in result + 1..=parts.size { not @is_name(parts[..size]) }
+  claim result <= parts.size and every piece in parts[..result] { piece.kind != :placeholder }
+
   entries = @names.get(parts[0].plain()) else return 0
   var longest: Size = 0
   for entry in entries {
@@ -93,6 +183,12 @@ fn Lexicon.longest_name(self, parts: [Piece]) -> Size {
 }
 
 fn Entry.starts(self, parts: [Piece]) -> Bool {
+  // A name matches where it's written just as she typed it. Other capitals, spaces and accents are
+  // only tested.
+  claim if @pieces.is_prefix_of(parts) and every piece in @pieces { piece.kind != :placeholder } {
+    result
+  }
+
   if parts.size < @pieces.size { return false }
   for at, wanted in @pieces {
     part = parts[at]
@@ -107,6 +203,16 @@ fn Entry.starts(self, parts: [Piece]) -> Bool {
 }
 
 pub fn Lexicon.senses(self, name: Str) -> List<Sense> {
+  // A spelling that several forms or controls share has the senses of them all.
+  spec run = pieces.split(name, @symbols)
+  claim if run.first() is some(first) and @names.get(first.plain()) is some(listed) {
+    every entry in listed {
+      if entry.pieces.size == run.size and entry.starts(run) {
+        every sense in entry.senses { result.has(sense) }
+      }
+    }
+  }
+
   parts = pieces.split(name, @symbols)
   entries = @names.get(parts[0].plain()) else return []
   var senses = List<Sense>()

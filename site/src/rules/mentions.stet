@@ -39,6 +39,7 @@ pub type Scan {
 
 pub fn scan(line: Str, lexicon: Lexicon) -> Scan {
   claim pieces.joined(result.pieces) == line.bytes
+  claim lexicon.has_found_all(result.pieces)
 
   // A mention has every sense that its name has.
   claim every mention in result.mentions {
