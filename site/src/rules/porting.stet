@@ -5,6 +5,7 @@ import ./doubts { Doubt, loose_verbs, stale_adjectives, stale_pronouns }
 import ./lexicon { Lexicon }
 import ./mentions { Scan }
 import ./pieces { placeholders_in }
+import ./promises
 import ./readings { Gap, Meaning, Reading }
 import ./rewriting { Slot }
 import ./setup { Id, Platform, Setup }
@@ -65,6 +66,9 @@ pub fn port_line(
 
   // No mention that was found is passed over.
   claim every mention in scan.mentions { result.slots.has(mention.at) }
+
+  // Nor is any reading that her answer leaves open.
+  claim promises.has_every_reading(result.slots, line.id, scan, decisions, setup, target)
 
   // If a mention could still call for two different things, the line waits for the localizer.
   spec is_left_to_her = result.final is none or result.is_approved
@@ -144,6 +148,8 @@ fn read_slots(
   setup: Setup,
   target: Platform,
 ) -> Map<Int, Slot> {
+  claim promises.has_every_reading(result, line_id, scan, decisions, setup, target)
+
   var slots = Map<Int, Slot>()
   for mention in scan.mentions {
     all = readings.read_all(mention, scan.pieces, line_id, setup, target)

@@ -8,10 +8,28 @@ pub data Slot { verb_at: Int?, all: List<Reading>, open: List<Reading>, is_answe
 // One wording to offer the localizer, with every meaning that leads to it.
 pub data Choice { wording: Wording, meanings: List<Meaning> }
 
+// Whether a slot has every reading that her answer leaves open, and none that she didn't mean.
+pub spec fn Slot.follows(self, all: [Reading], answer: [Meaning], found: Str) -> Bool {
+  is_ordinary = answer == [Meaning.ordinary_word]
+  fits = is_ordinary or any reading in all { answer.has(reading.meaning) }
+  keeps = every reading in all {
+    @open.has(reading) == (answer.has(reading.meaning) or not fits)
+  }
+
+  adds_none = every reading in @open {
+    all.has(reading) or (is_ordinary and reading == readings.as_ordinary_word(found))
+  }
+
+  @all == all and keeps and adds_none
+}
+
 // An answer is about what the old text means, so it holds on every platform. One that no longer
 // fits any reading, as after its action was removed, counts for nothing.
 pub fn Slot.new(verb_at: Int?, all: [Reading], answer: [Meaning], found: Str) -> Slot {
+  claim result.verb_at == verb_at
+
   // Only her answer rules a reading out.
+  claim result.follows(all, answer, found)
   claim if answer.is_empty() { result.open == all and not result.is_answered }
   claim if result.is_answered {
     every reading in result.open { answer.has(reading.meaning) }
