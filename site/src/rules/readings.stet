@@ -56,6 +56,13 @@ pub fn agreed_wording(readings: [Reading]) -> Wording? {
   if readings.all(reading => reading.outcome == first.outcome) { wording } else { none }
 }
 
+spec fn has_reading(readings: [Reading], sense: Sense, action: Id?) -> Bool {
+  any reading in readings {
+    reading.meaning is :button(role)
+      and (role.old_control, role.form, role.action) == (sense.control, sense.form, action)
+  }
+}
+
 pub fn read_all(
   mention: Mention,
   parts: [Piece],
@@ -63,6 +70,18 @@ pub fn read_all(
   setup: Setup,
   target: Platform,
 ) -> List<Reading> {
+  // Each sense has a reading for each of its actions, unless a verb takes some other case.
+  claim every sense in mention.senses {
+    if mention.verb is none or governors(mention, sense, setup).size > 0 {
+      every action in or_none(setup.actions_of(sense.control, line_id)) {
+        has_reading(result, sense, action)
+      }
+    }
+  }
+
+  // A lone letter may also be no button at all.
+  claim if mention.may_be_ordinary { result.has(as_ordinary_word(parts[mention.at].text)) }
+
   // A verb rules out the cases that it doesn't take. If it takes none of them, as in "naciśnij
   // przyciskiem A ikonę", the name isn't its object.
   is_governed = mention.senses.any(sense => not governors(mention, sense, setup).is_empty())
@@ -78,19 +97,32 @@ pub fn read_all(
     for action in or_none(setup.actions_of(sense.control, line_id)) {
       for governor in possible {
         role = Role { old_control: sense.control, action, form: sense.form, governor }
-        outcome = Outcome.worded(
-          fit_to_line(word(role, setup, target), mention, sense, parts)
-        ) catch gap {
-          Outcome.lacking(gap)
-        }
-
-        readings.push(Reading { meaning: :button(role), outcome })
+        readings.push(read_as(role, mention, sense, parts, setup, target))
       }
     }
   }
 
   if mention.may_be_ordinary { readings.push(as_ordinary_word(parts[mention.at].text)) }
   readings
+}
+
+fn read_as(
+  role: Role,
+  mention: Mention,
+  sense: Sense,
+  parts: [Piece],
+  setup: Setup,
+  target: Platform,
+) -> Reading {
+  claim result.meaning == :button(role)
+
+  outcome = Outcome.worded(
+    fit_to_line(word(role, setup, target), mention, sense, parts)
+  ) catch gap {
+    Outcome.lacking(gap)
+  }
+
+  Reading { meaning: :button(role), outcome }
 }
 
 pub fn as_ordinary_word(found: Str) -> Reading {
@@ -126,6 +158,14 @@ fn or_none<T: Copy + Owned>(items: [T]) -> List<T?> {
 // Words a role for the new platform, or fails with the Gap that prevents it. A new verb brings its
 // own case, so "wychyl prawą gałkę" becomes "porusz myszą".
 fn word(role: Role, setup: Setup, target: Platform) -> Wording {
+  // The new name is a form that she gave to the action's new control, and only a verb changes its
+  // case.
+  claim if succeeds {
+    role.action is some(meant) and target.control_for(meant) is some(bound) and any form: Form {
+      bound.forms.get(form) == result.name and (form == role.form or role.governor is not none)
+    }
+  }
+
   action = role.action else fail Gap.no_action(role.old_control)
   control = target.control_for(action) else fail Gap.no_control(action)
   if role.governor is some(governor) and governor.gesture is some(gesture) {
