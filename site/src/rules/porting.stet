@@ -86,6 +86,9 @@ pub fn port_line(
   claim is_left_to_her or stale_adjectives(scan, result.slots, setup, target).is_empty()
   claim is_left_to_her or stale_pronouns(scan, result.slots, setup, target).is_empty()
 
+  // Those rules give way to her approval, but not once it has lapsed.
+  claim promises.heeds_approval(result, scan, decisions.approvals.get(target.id))
+
   // A doubt changes no words: with or without one, the draft is the same pass over the old pieces.
   claim result.draft == rewriting.rewrite(scan.pieces, result.slots)
 
@@ -125,6 +128,13 @@ pub fn port_line(
 }
 
 pub fn Approval.new(text: Str, scan: Scan, slots: Map<Int, Slot>) -> Approval {
+  // It records just what was open, so that nothing else can pass for what she saw.
+  claim result.text == text
+  claim every at, _ in slots { result.basis.has(scan.offset_of(at)) }
+  claim every offset, known in result.basis {
+    any at, slot in slots { scan.offset_of(at) == offset and known == slot.open }
+  }
+
   var basis = Map<Offset, List<Reading>>()
   for at, slot in slots { basis[scan.offset_of(at)] = slot.open }
   Approval { text, basis }
@@ -133,6 +143,8 @@ pub fn Approval.new(text: Str, scan: Scan, slots: Map<Int, Slot>) -> Approval {
 // A later answer may narrow what the line could mean, but any other change needs a fresh look. That
 // includes a reading that has gone, since it may be the very one that she wrote for.
 fn Approval.covers(self, scan: Scan, slots: Map<Int, Slot>) -> Bool {
+  claim result == promises.is_current(self, scan, slots)
+
   if @basis.size != slots.size { return false }
   slots.all((at, slot) => {
     known = @basis.get(scan.offset_of(at)) else return false

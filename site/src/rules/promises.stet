@@ -1,6 +1,6 @@
 // What the localizer is promised about each ported line. Only claims use these, and none is built.
 import ./mentions { Mention, Scan }
-import ./porting { Decisions }
+import ./porting { Approval, Decisions, Ported }
 import ./readings
 import ./rewriting { Slot }
 import ./setup { Platform, Setup }
@@ -40,4 +40,24 @@ spec fn is_slot_of(
 ) -> Bool {
   answer = decisions.answers.get(scan.offset_of(mention.at)) else []
   slot.verb_at == mention.verb?.at and slot.follows(all, answer, scan.pieces[mention.at].text)
+}
+
+// A line is approved just while its approval is current. After that it waits, even if it's clear.
+pub spec fn heeds_approval(ported: Ported, scan: Scan, approval: Approval?) -> Bool {
+  given = approval else return not ported.is_approved
+  if is_current(given, scan, ported.slots) {
+    ported.is_approved and (ported.final is none or ported.final == given.text)
+  } else {
+    not ported.is_approved and ported.final is none
+  }
+}
+
+// No mention has come or gone since she approved, each open reading is one that she saw, and each
+// that she saw is still there, though her answer may have closed it.
+pub spec fn is_current(approval: Approval, scan: Scan, slots: Map<Int, Slot>) -> Bool {
+  approval.basis.size == slots.size and every at, slot in slots {
+    approval.basis.get(scan.offset_of(at)) is some(seen)
+      and (every reading in slot.open { seen.has(reading) })
+      and every reading in seen { slot.open.has(reading) or slot.all.has(reading) }
+  }
 }
