@@ -83,6 +83,8 @@ pub fn port_line(
 
   // And so does a line with any doubt. Those of the old line hold it back on every platform.
   claim is_left_to_her or (result.doubts.is_empty() and scan.doubts.is_empty())
+  claim is_left_to_her
+    or loose_verbs(scan, result.slots, result.draft, line.id, setup, target).is_empty()
   claim is_left_to_her or stale_adjectives(scan, result.slots, setup, target).is_empty()
   claim is_left_to_her or stale_pronouns(scan, result.slots, setup, target).is_empty()
 
