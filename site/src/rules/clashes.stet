@@ -27,6 +27,15 @@ fn clash_between(one: Role, other: Role, target: Platform) -> Clash? {
     result is not none
   }
 
+  // Nothing else is, unless two new controls have one name.
+  claim if result is some(clash) {
+    one.old_control != other.old_control
+      and (one.action, other.action) == (some(clash.first), some(clash.second))
+      and target.control_for(clash.first) is some(a)
+      and target.control_for(clash.second) is some(b)
+      and a.is_same_button(b)
+  }
+
   (first, second) = (try one.action, try other.action)
   if one.old_control == other.old_control or not share_a_button(first, second, target) {
     return none

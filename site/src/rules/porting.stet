@@ -91,6 +91,17 @@ pub fn port_line(
   // Those rules give way to her approval, but not once it has lapsed.
   claim promises.heeds_approval(result, scan, decisions.approvals.get(target.id))
 
+  // A line doesn't wait for any other reason.
+  claim result.final is not none
+    or promises.has_reason_to_wait(
+      result,
+      line,
+      decisions.approvals.get(target.id),
+      target,
+      lexicon.symbols,
+    )
+  claim result.doubts == promises.doubts_about(result, line.id, scan, setup, target)
+
   // A doubt changes no words: with or without one, the draft is the same pass over the old pieces.
   claim result.draft == rewriting.rewrite(scan.pieces, result.slots)
 
@@ -190,6 +201,9 @@ pub fn Ported.gaps(self) -> List<Gap> {
 }
 
 pub fn Ported.status(self, line: Line) -> Status {
+  // A line's badge says that it's ready just if it is.
+  claim (result is :approved | :rewritten | :unchanged) == (@final is not none)
+
   if @final is some(text) {
     return if @is_approved {
       :approved

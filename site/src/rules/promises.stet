@@ -1,6 +1,9 @@
 // What the localizer is promised about each ported line. Only claims use these, and none is built.
+import ./clashes
+import ./doubts { Doubt }
 import ./mentions { Mention, Scan }
-import ./porting { Approval, Decisions, Ported }
+import ./pieces { placeholders_in }
+import ./porting { Approval, Decisions, Line, Ported }
 import ./readings
 import ./rewriting { Slot }
 import ./setup { Platform, Setup }
@@ -60,4 +63,36 @@ pub spec fn is_current(approval: Approval, scan: Scan, slots: Map<Int, Slot>) ->
       and (every reading in slot.open { seen.has(reading) })
       and every reading in seen { slot.open.has(reading) or slot.all.has(reading) }
   }
+}
+
+// All that the checks find, in the old line and in the new one.
+pub spec fn doubts_about(
+  ported: Ported,
+  line_id: Str,
+  scan: Scan,
+  setup: Setup,
+  target: Platform,
+) -> [Doubt] {
+  scan.doubts
+    + doubts.loose_verbs(scan, ported.slots, ported.draft, line_id, setup, target)
+    + doubts.stale_adjectives(scan, ported.slots, setup, target)
+    + doubts.stale_pronouns(scan, ported.slots, setup, target)
+}
+
+pub spec fn has_reason_to_wait(
+  ported: Ported,
+  line: Line,
+  approval: Approval?,
+  target: Platform,
+  symbols: [Text],
+) -> Bool {
+  wanted = placeholders_in(line.text, symbols)
+  if approval is some(given) {
+    return not ported.is_approved or placeholders_in(given.text, symbols) != wanted
+  }
+
+  clashes.has_clash(ported.slots, target)
+    or not ported.doubts.is_empty()
+    or (any _, slot in ported.slots { slot.wording() is none })
+    or placeholders_in(ported.draft.join(""), symbols) != wanted
 }

@@ -49,6 +49,10 @@ pub fn Slot.new(verb_at: Int?, all: [Reading], answer: [Meaning], found: Str) ->
 pub fn Slot.wording(self) -> Wording? { agreed_wording(@open) }
 
 pub fn Slot.roles(self) -> List<Role> {
+  claim every reading in @open {
+    if reading.meaning is :button(role) { result.has(role) }
+  }
+
   @open.filter_map(reading => if reading.meaning is :button(role) { some(role) } else { none })
 }
 
@@ -79,6 +83,17 @@ pub fn rewrite(parts: [Piece], slots: Map<Int, Slot>) -> List<Text> {
     result[at] == parts[at].text
       or parts[at].kind == :name
       or (parts[at].kind == :word and any _, slot in slots { slot.verb_at == at })
+  }
+
+  // And what changes becomes just what a settled mention calls for.
+  claim every at in 0..parts.size {
+    if result[at] != parts[at].text {
+      if parts[at].kind == :name {
+        slots.get(at)?.wording()?.name == result[at]
+      } else {
+        any _, slot in slots { slot.verb_at == at and slot.wording()?.verb == result[at] }
+      }
+    }
   }
 
   var texts = List<Text>()
