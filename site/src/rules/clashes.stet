@@ -1,4 +1,5 @@
 // Finds actions that had a button each, and now share one.
+import ./promises
 import ./readings { Role }
 import ./rewriting { Slot }
 import ./setup { Action, Id, Platform, Setup }
@@ -61,6 +62,7 @@ spec fn slots_clash(roles: [Role], later_roles: [Role], target: Platform) -> Boo
 // Returns the first pair of mentions in a line that named two buttons, and would now name one.
 pub fn in_line(slots: Map<Int, Slot>, target: Platform) -> Clash? {
   claim (result is not none) == has_clash(slots, target)
+  claim result is not none or promises.keeps_buttons_apart(slots, target)
 
   for at, slot in slots {
     for later_at, later in slots {

@@ -78,7 +78,10 @@ pub fn port_line(
     }
   }
 
+  claim is_left_to_her or promises.has_only_clear_names(result, scan)
+
   // So does a line in which two buttons have become one.
+  claim is_left_to_her or promises.keeps_buttons_apart(result.slots, target)
   claim if clashes.has_clash(result.slots, target) { is_left_to_her }
 
   // And so does a line with any doubt. Those of the old line hold it back on every platform.

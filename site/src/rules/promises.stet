@@ -4,7 +4,7 @@ import ./doubts { Doubt }
 import ./mentions { Mention, Scan }
 import ./pieces { placeholders_in }
 import ./porting { Approval, Decisions, Line, Ported }
-import ./readings
+import ./readings { Meaning, Reading }
 import ./rewriting { Slot }
 import ./setup { Platform, Setup }
 
@@ -37,7 +37,7 @@ pub spec fn has_every_reading(
 spec fn is_slot_of(
   slot: Slot,
   mention: Mention,
-  all: [readings.Reading],
+  all: [Reading],
   scan: Scan,
   decisions: Decisions,
 ) -> Bool {
@@ -94,5 +94,49 @@ pub spec fn has_reason_to_wait(
   clashes.has_clash(ported.slots, target)
     or not ported.doubts.is_empty()
     or (any _, slot in ported.slots { slot.wording() is none })
-    or placeholders_in(ported.draft.join(""), symbols) != wanted
+    or placeholders_in(draft_text(ported), symbols) != wanted
+}
+
+// This isn't a spec function, since what those join has no limit, and can't be passed to code.
+fn draft_text(ported: Ported) -> Text { ported.draft.join("") }
+
+// Each name has a reading, and has become what every open reading of it calls for.
+pub spec fn has_only_clear_names(ported: Ported, scan: Scan) -> Bool {
+  every at, piece in scan.pieces {
+    if piece.kind == :name {
+      ported.slots.get(at) is some(slot) and slot.open.size > 0 and every reading in slot.open {
+        reading.outcome == slot.open[0].outcome
+          and reading.outcome is :worded(wording)
+          and ported.draft.get(at) == wording.name
+      }
+    }
+  }
+}
+
+// No two mentions that could be of different old controls have come to be of one new control.
+pub spec fn keeps_buttons_apart(slots: Map<Int, Slot>, target: Platform) -> Bool {
+  every at, slot in slots {
+    every later_at, later in slots {
+      every one in slot.open {
+        every other in later.open {
+          at >= later_at or not have_merged(one.meaning, other.meaning, target)
+        }
+      }
+    }
+  }
+}
+
+spec fn have_merged(one: Meaning, other: Meaning, target: Platform) -> Bool {
+  one is :button(first)
+    and other is :button(second)
+    and first.old_control != second.old_control
+    and first.action is some(a)
+    and second.action is some(b)
+    and target.control_for(a) is not none
+    and target.bindings.get(a) == target.bindings.get(b)
+}
+
+pub spec fn is_one_pass(ported: Ported, scan: Scan) -> Bool {
+  ported.draft == rewriting.rewrite(scan.pieces, ported.slots)
+    and ported.final == ported.draft.join("")
 }

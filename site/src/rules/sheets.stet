@@ -3,6 +3,7 @@ import ./lexicon { Lexicon }
 import ./mentions { Scan }
 import ./pieces { placeholders_in }
 import ./porting { Decisions, Line, Ported }
+import ./promises
 import ./setup { Platform, Setup }
 import ./string_table { StringTable }
 
@@ -28,6 +29,45 @@ pub fn port_all(
     if result[at].final is not none and not result[at].is_approved {
       result[at].doubts.is_empty() and scans[at].doubts.is_empty()
     }
+  }
+
+  // Each line follows its own answers, and its own approval for this platform.
+  claim every at, line in lines {
+    promises.has_every_reading(
+      result[at].slots,
+      line.id,
+      scans[at],
+      decisions.get(line) else Decisions {},
+      setup,
+      target,
+    )
+  }
+
+  claim every at, line in lines {
+    promises.heeds_approval(result[at], scans[at], decisions.get(line)?.approvals.get(target.id))
+  }
+
+  // A line that's finished without her has no unclear form, no shared button and no doubt of any
+  // kind, and is one pass over the old line's pieces.
+  claim every at, line in lines {
+    if result[at].final is not none and not result[at].is_approved {
+      promises.has_only_clear_names(result[at], scans[at])
+        and promises.keeps_buttons_apart(result[at].slots, target)
+        and promises.doubts_about(result[at], line.id, scans[at], setup, target).is_empty()
+        and promises.is_one_pass(result[at], scans[at])
+    }
+  }
+
+  // And no line waits without a reason.
+  claim every at, line in lines {
+    result[at].final is not none
+      or promises.has_reason_to_wait(
+        result[at],
+        line,
+        decisions.get(line)?.approvals.get(target.id),
+        target,
+        lexicon.symbols,
+      )
   }
 
   var sheet = List<Ported>()
