@@ -57,6 +57,14 @@ test "one answer holds on every platform" {
   expect line.to(:switch).final == "Kciuk na prawym drążku"
 }
 
+test "each of two like mentions has its own answer" {
+  var line = trial("Przycisk A to skok, więc znajdź przycisk A")
+  line.choose(:pc, "Spacja")
+  expect line.to(:pc).final is none
+  line.choose(:pc, "spację")
+  expect line.to(:pc).final == "Spacja to skok, więc znajdź spację"
+}
+
 test "an answer doesn't settle more than it was asked" {
   var line = trial("Przycisk A")
   line.setup.actions[9].scope = ""
