@@ -53,3 +53,51 @@ test "a text that a layout can hold is always written" (picks: List<u8>) {
 test "a text that would add a row is never written" {
   expect read("A=x").with_texts(["x\nB=y"]) is none
 }
+
+table Style  | top: Str            | joint: Str | after: Str {
+  commas     | "id,pl,note"        | ","        | `,"a, ""b"""`
+  semicolons | "\u{feff}Key;en;PL" | ";Yes;"    | ""
+  tabs       | "id\tpl\tnote"      | "\t"       | "\t"
+  plain_tabs | "id\tpl\t5\" ekran" | "\t"       | "\tż"
+  key_value  | "[main]\nFIRST=Nic" | " =  "     | ""
+}
+
+table OddId | text: Str {
+  padded    | " 007 "
+  name      | "przycisk A"
+  variable  | `{żółw}.%s`
+  formula   | "+1e3"
+  heading   | "id"
+}
+
+table OddText | text: Str {
+  empty       | ""
+  like_an_id  | "przycisk A"
+  equation    | "a=b "
+  polish      | `Żółć\n{0}`
+}
+
+data DrawnRow { id: OddId, before: OddText, after: OddText, is_crlf: Bool, follows_blank: Bool }
+
+fn table_of(style: Style, rows: [DrawnRow], pick: fn(DrawnRow) -> OddText) -> Text {
+  var text: Text = style.top
+  for row in rows {
+    line_end = if row.is_crlf { "\r\n" } else { "\n" }
+    if row.follows_blank { text.add(line_end) }
+    text.add("{line_end}{row.id.text}{style.joint}{pick(row).text}{style.after}")
+  }
+
+  text
+}
+
+test "in any layout, the export is the same table with the new texts" (
+  style: Style,
+  rows: List<DrawnRow>,
+  ends_in_newline: Bool,
+) {
+  end = if ends_in_newline { "\n" } else { "" }
+  strings = read(table_of(style, rows, row => row.before) + end)
+  var texts = rows.map(row => "{row.after.text}")
+  if style == :key_value { texts.insert(0, "Nic") }
+  expect strings.with_texts(texts) == table_of(style, rows, row => row.after) + end
+}
