@@ -9,6 +9,8 @@ article { min-width: 0 }
   place-content: center;
   justify-items: center;
   gap: 0.75rem;
+  padding: 1rem;
+  text-align: center;
   color: var(--open-text);
   background: var(--open-fill);
   font-size: 1.25rem;

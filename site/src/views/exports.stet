@@ -61,11 +61,26 @@ view PlatformCard(target: Platform, strings: StringTable, sheet: [Ported]) {
     } else {
       <div class="held">
         <Icon name={icons.hourglass}/>
-        <span>"{sheets.count_waiting(sheet).with_noun("line waits", "lines wait")} for you"</span>
+        <span>{why_held(strings, sheet)}</span>
       </div>
       <div class="row"><button on.click={review()}>"Review {target.name}"</button></div>
     }
   </article>
+}
+
+fn why_held(strings: StringTable, sheet: [Ported]) -> Text {
+  waiting = sheets.count_waiting(sheet)
+  if waiting > 0 {
+    return "{waiting.with_noun("line waits", "lines wait")} for you"
+  }
+
+  for at, ported in sheet {
+    if ported.final is some(text) and not strings.layout.can_hold(text) {
+      return "This table has no quoting, so it can't hold the new text of {strings.lines[at].id}"
+    }
+  }
+
+  "The new table wouldn't read back with the same lines"
 }
 
 fn tally(lines: [Line], sheet: [Ported]) -> Text {

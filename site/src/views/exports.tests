@@ -1,4 +1,5 @@
 import test_tabs { css, open_tab }
+import ./helpers { open_with }
 
 with test_tabs
 
@@ -57,4 +58,29 @@ test "a finished platform's table is downloaded and copied whole" {
     `DLG_BABA_01|No cóż, {hero}. Pora na plan B.`,
     "DLG_BABA_02|Las pamięta każdego, kto do niego wszedł.",
   ]
+}
+
+test "wording that a newer table can't hold is named, and not exported" {
+  tab = open_with("id,pl\nONE,Nic\nTWO,Skacz przyciskiem A")
+  for step in ["TWO", "Reword"] { tab.click(step) }
+  tab.type("Your wording", " Skacz spacją")
+  for step in ["Use this wording", "Export", "Download strings.pc.csv", "Strings"] {
+    tab.click(step)
+  }
+
+  expect tab.downloads()[0].text().contains(" Skacz spacją")
+  tab.type("String table", "")
+  tab.paste("String table", "ONE=Nic\nTWO=Skacz przyciskiem A")
+  tab.click("Export")
+  expect tab.texts(css(".held"))
+    == ["This table has no quoting, so it can't hold the new text of TWO"]
+  expect not tab.is_visible("Download strings.pc.txt")
+}
+
+test "a table isn't exported if its first line would become a header" {
+  tab = open_with("ONE\tSkacz przyciskiem A")
+  tab.click("Reword")
+  tab.type("Your wording", "Tekst")
+  for step in ["Use this wording", "Export"] { tab.click(step) }
+  expect tab.texts(css(".held")) == ["The new table wouldn't read back with the same lines"]
 }
