@@ -66,7 +66,7 @@ fn read_as(text: Str, layout: Layout, chosen_column: Size?) -> StringTable {
   rows.retain(row => row.cells.size > 1 or not is_comment(row.cells[0]))
 
   width = rows.first()?.cells.size else 2
-  has_header = rows.first() is some(first) and is_header(first.cells)
+  has_header = layout != :key_value and rows.first() is some(first) and is_header(first.cells)
   column_names = if has_header {
     rows.remove(0).cells
   } else {
