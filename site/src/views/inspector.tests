@@ -1,5 +1,5 @@
 import test_tabs { css, open_tab, wait }
-import ./helpers { progress, prompt, status }
+import ./helpers { open_with, progress, prompt, status }
 
 with test_tabs
 
@@ -67,4 +67,33 @@ test "the open line names its platforms, marks what changed and says why" {
   expect tab.texts(css(".change strong")) == ["lewym przyciskiem myszy"]
   expect tab.texts(css(".mention small"))
     == ["Shoot · Accusative (kogo? co?)", "„Kliknij” sets the new case."]
+}
+
+test "changing one answer leaves the line's other answers alone" {
+  tab = open_with("ONE=Przycisk A to skok, więc znajdź przycisk A")
+  for step in ["Choose Spacja", "Choose spację", "Change answer for Przycisk A"] { tab.click(step) }
+  expect prompt(tab) == "Spacja / Spację to skok, więc znajdź spację"
+}
+
+test "a decision doesn't reach a line with just the same text, or just the same identifier" {
+  tab = open_with("ONE=Przycisk A\nTWO=Przycisk A\nTWO=Przycisk A!")
+  for step in ["Next waiting", "Choose Spacja"] { tab.click(step) }
+  expect tab.texts(css("td .new-text")) == ["Spacja / Spację", "Spacja", "Spacja / Spację!"]
+}
+
+test "a choice shows its verb if that changes too" {
+  tab = open_with("ONE=Naciśnij przycisk A")
+  tab.click("Actions")
+  tab.type("Identifiers for Confirm", "")
+  tab.type("Confirm on PC", "lewy przycisk myszy")
+  tab.click("Review")
+  expect tab.texts(css(".choices strong")) == ["spację", "Kliknij lewym przyciskiem myszy"]
+  tab.click("Choose Kliknij lewym przyciskiem myszy")
+  expect prompt(tab) == "Kliknij lewym przyciskiem myszy"
+}
+
+test "a mention that needs no choice still names each case that it could be" {
+  tab = open_tab("/")
+  tab.click("TUT_SAFETY")
+  expect tab.texts(css(".mention small")) == ["Look · Dative or Locative"]
 }

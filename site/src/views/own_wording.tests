@@ -54,3 +54,49 @@ test "wording that's blank, or that would break the table, is refused" {
   tab.paste("Your wording", each(" ", "Skacz\nTWO=spacją"))
   expect tab.is_disabled("Use this wording")
 }
+
+test "each refusal says why, in a table that could hold any text" {
+  (wording, reason) = each(
+    (" ", "The line can't be empty."),
+    ("Skacz %s", "The old line has no placeholders, so this one can't have any."),
+  )
+  tab = open_with("ONE,Skacz przyciskiem A")
+  tab.click("Reword")
+  tab.type("Your wording", wording)
+  expect tab.texts(css("form .danger")) == [reason] and tab.is_disabled("Use this wording")
+}
+
+test "the draft is approved, and withdrawn, just on the platform that's under review" {
+  tab = open_with("ONE=Wciśnij lewą gałkę")
+  for step in ["Approve as shown", "Switch", "Approve as shown"] { tab.click(step) }
+  expect status(tab) == "Approved"
+  for step in ["PC", "Withdraw approval", "Export", "Download strings.switch.txt"] {
+    tab.click(step)
+  }
+
+  expect tab.downloads()[0].text() == "ONE=Wciśnij lewy drążek"
+  expect tab.texts(css(".tally")) == [
+    "0 rewritten · 0 approved · 0 unchanged",
+    "0 rewritten · 0 approved · 0 unchanged",
+    "0 rewritten · 1 approved · 0 unchanged",
+  ]
+}
+
+test "an approved line shows no more warnings or questions" {
+  tab = open_tab("/")
+  expect tab.count(css("#inspector .alert")) == 1 and tab.count(css(".mention")) == 2
+  tab.click("Approve as shown")
+  expect tab.count(css("#inspector .alert")) == 0 and tab.count(css(".mention")) == 0
+}
+
+test "her wording can be searched for, and is what she starts from next time" {
+  tab = open_tab("/")
+  for step in ["TUT_WALK", "Reword"] { tab.click(step) }
+  expect tab.value("Your wording") == "Poruszaj się klawiszami WASD."
+  tab.type("Your wording", "Marsz: WASD")
+  tab.click("Use this wording")
+  tab.type("Search", "Marsz")
+  tab.click("Reword")
+  expect tab.texts(css("td .new-text")) == ["Marsz: WASD"]
+  expect tab.value("Your wording") == "Marsz: WASD"
+}
