@@ -84,3 +84,10 @@ test "a table isn't exported if its first line would become a header" {
   for step in ["Use this wording", "Export"] { tab.click(step) }
   expect tab.texts(css(".held")) == ["The new table wouldn't read back with the same lines"]
 }
+
+test "a platform that waits leads to its own review" {
+  platform = each("PC", "PlayStation", "Switch")
+  tab = open_tab("/")
+  for step in ["Export", "Review {platform}"] { tab.click(step) }
+  expect tab.name_of(css(".segmented [aria-pressed=true]")) == platform
+}

@@ -1,5 +1,5 @@
 import test_tabs { css, open_tab }
-import ./helpers { open_with, prompt, status }
+import ./helpers { fill, open_with, prompt, status }
 
 with test_tabs
 
@@ -70,4 +70,31 @@ test "a line that waits for a choice says so first, and needs a look once that's
   expect status(tab) == "Needs a choice"
   tab.click("Choose spację")
   expect status(tab) == "Needs a look"
+}
+
+test "the second action of a shared button can be unbound, and bound again, from its line" {
+  tab = open_tab("/")
+  tab.type("Interact on PC", "Choose…")
+  expect status(tab) == "Not mapped"
+  tab.type("Interact on PC", "klawisz Q")
+  expect prompt(tab) == "Przeładuj kuszę klawiszem E albo otwórz skrzynię klawiszem Q."
+}
+
+test "half a name, a name in a placeholder and a verb that stands apart are each quoted" {
+  tab = open_with("ONE=Steruj gałką. <Naciśnij LB> Pociągnij i przytrzymaj RT.")
+  expect tab.texts(css("#inspector .alert")) == [
+    "„gałką” is only part of a control's name, so it hasn't been rewritten.",
+    "<Naciśnij LB> names a control, but it's a placeholder, so it stays as it is.",
+    "„Pociągnij” may go with „RT”, whose new control needs another verb or case.",
+  ]
+}
+
+test "a draft that has gained a placeholder says so, and can't be approved" {
+  tab = open_with("ONE=Skacz przyciskiem A")
+  for step in ["Words", "PC"] { tab.click(step) }
+  fill(tab, "Instrumental", "%spacją")
+  tab.click("Review")
+  expect tab.texts(css("#inspector .alert"))
+    == ["A new word looks like a placeholder, and a line can't gain one. Change it under Words."]
+  expect status(tab) == "Needs a look" and not tab.is_visible("Approve as shown")
 }

@@ -47,3 +47,12 @@ test "the lines can be filtered by their status" {
   tab.click("Needs a choice")
   expect tab.texts(css("td .line-id")) == ["HINT_CLIMB", "DLG_BABA_01"]
 }
+
+test "the badges' colors and the bar tell waiting lines from ready ones" {
+  tab = open_tab("/")
+  expect tab.texts(css("td .badge.danger")) == ["Shared button"]
+  expect tab.texts(css("td .badge.warning")) == ["Needs a choice", "Needs a choice"]
+  expect tab.count(css("td .badge.success")) == 13
+  expect tab.attribute(css("progress"), "value") == "15"
+  expect tab.attribute(css("progress"), "max") == "18"
+}

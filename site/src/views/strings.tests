@@ -60,3 +60,13 @@ test "a dropped file is read only if it's UTF-8" {
   expect tab.is_visible("bad.txt isn't UTF-8 text. Save it as UTF-8, and try again.")
   expect tab.value("String table") == "A=żuk"
 }
+
+test "an opened file picks its own column, and is exported with its mark and line ends" {
+  tab = open_with("id,source,target\nONE,Fire,Ognia: RT")
+  tab.click("Strings")
+  tab.type("Column with the Polish text", "target")
+  tab.add_file("game.csv", "text/csv", "\u{feff}id;pl;en\r\nONE;Ognia: RT;Fire: RT\r\n".bytes)
+  tab.type(css("main input[type=file]"), "game.csv")
+  for step in ["Export", "Download strings.pc.csv"] { tab.click(step) }
+  expect tab.downloads()[0].body == "\u{feff}id;pl;en\r\nONE;Ognia: LPM;Fire: RT\r\n".bytes
+}
