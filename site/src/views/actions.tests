@@ -60,3 +60,9 @@ test "each action shows its old control and its new ones" {
     expect tab.value("Jump on {target.name}") == "{sample.with_symbol(target, symbol)}"
   }
 }
+
+test "each action shows which identifiers it's for" {
+  tab = open_tab("/")
+  tab.click("Actions")
+  expect tab.value("Identifiers for Jump") == "" and tab.value("Identifiers for Confirm") == "MENU_"
+}

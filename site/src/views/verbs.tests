@@ -28,3 +28,11 @@ test "a form of several words is refused" {
   expect tab.is_visible("A verb's form has to be a single word.")
   expect tab.value("Command of kliknij") == "kliknij"
 }
+
+test "each verb shows its own forms and case" {
+  tab = open_tab("/")
+  tab.click("Words")
+  expect tab.value("Infinitive of kliknij") == "kliknąć"
+  expect tab.value("Case after kliknij") == "instrumental"
+  expect tab.value("Case after dotknij") == "genitive"
+}

@@ -67,3 +67,21 @@ test "a new platform starts with nothing bound, and can be removed while it's un
   for step in ["Words", "PC 2", "Remove the platform", "Review"] { tab.click(step) }
   expect progress(tab) == "2 of 2 lines ready"
 }
+
+test "each gesture has its own verb, and shows it with the case that it takes" {
+  tab = open_with("ONE=Naciśnij przycisk A. Przytrzymaj przycisk A.")
+  for step in ["Words", "PC"] { tab.click(step) }
+  expect tab.texts(css(".cap"))[..3] == ["Spacja", "Mysz", "LPM"]
+  tab.type("Verb for hold", "dotknij")
+  expect tab.texts(css(".gestures small")) == ["naciśnij spację", "dotknij spacji", "puść spację"]
+  tab.click("Review")
+  expect prompt(tab) == "Naciśnij spację. Dotknij spacji."
+}
+
+test "a platform can't take another's name, or go without one" {
+  tab = open_with("ONE=Skacz przyciskiem A")
+  for step in ["Words", "Switch"] { tab.click(step) }
+  for name in ["pc", " "] { fill(tab, "Platform's name", name) }
+  for step in ["Export", "Download strings.pc-2.txt"] { tab.click(step) }
+  expect tab.downloads()[0].text() == "ONE=Skacz przyciskiem B"
+}
