@@ -112,7 +112,11 @@ fn ends_clause(piece: Piece) -> Bool {
 }
 
 // Returns the offset in the line at which a piece starts.
-pub fn Scan.offset_of(self, at: Int) -> Int { @pieces[..at].sum(piece => piece.text.size) }
+pub fn Scan.offset_of(self, at: Int) -> Int {
+  claim result == pieces.joined(@pieces[..at]).size
+
+  @pieces[..at].sum(piece => piece.text.size)
+}
 
 pub fn Scan.names(self, old_control: Id) -> Bool {
   @mentions.any(mention => mention.senses.any(sense => sense.control == old_control))

@@ -65,6 +65,14 @@ test "each of two like mentions has its own answer" {
   expect line.to(:pc).final == "Spacja to skok, więc znajdź spację"
 }
 
+test "an answer stays with its mention when an earlier name comes or goes" {
+  var line = trial("Skacz przyciskiem B albo znajdź przycisk A")
+  line.choose(:pc, "spację")
+  expect line.decisions.answers.keys() == ["Skacz przyciskiem B albo znajdź ".size]
+  line.setup.source.controls.retain(control => control.name() != "przycisk B")
+  expect line.to(:pc).draft.join("") == "Skacz przyciskiem B albo znajdź spację"
+}
+
 test "an answer doesn't settle more than it was asked" {
   var line = trial("Przycisk A")
   line.setup.actions[9].scope = ""

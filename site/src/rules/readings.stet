@@ -56,13 +56,6 @@ pub fn agreed_wording(readings: [Reading]) -> Wording? {
   if readings.all(reading => reading.outcome == first.outcome) { wording } else { none }
 }
 
-spec fn has_reading(readings: [Reading], sense: Sense, action: Id?) -> Bool {
-  any reading in readings {
-    reading.meaning is :button(role)
-      and (role.old_control, role.form, role.action) == (sense.control, sense.form, action)
-  }
-}
-
 pub fn read_all(
   mention: Mention,
   parts: [Piece],
@@ -70,12 +63,11 @@ pub fn read_all(
   setup: Setup,
   target: Platform,
 ) -> List<Reading> {
-  // Each sense has a reading for each of its actions, unless a verb takes some other case.
+  // Each sense is read in each of its roles.
+  spec has_governor = any sense in mention.senses { governors(mention, sense, setup).size > 0 }
   claim every sense in mention.senses {
-    if mention.verb is none or governors(mention, sense, setup).size > 0 {
-      every action in or_none(setup.actions_of(sense.control, line_id)) {
-        has_reading(result, sense, action)
-      }
+    every role in roles_of(mention, sense, has_governor, line_id, setup) {
+      any reading in result { reading.meaning == :button(role) }
     }
   }
 
@@ -88,22 +80,45 @@ pub fn read_all(
 
   var readings = List<Reading>()
   for sense in mention.senses {
-    possible: List<Governor?> = if is_governed {
-      governors(mention, sense, setup).map(found => some(found))
-    } else {
-      [none]
-    }
-
-    for action in or_none(setup.actions_of(sense.control, line_id)) {
-      for governor in possible {
-        role = Role { old_control: sense.control, action, form: sense.form, governor }
-        readings.push(read_as(role, mention, sense, parts, setup, target))
-      }
+    for role in roles_of(mention, sense, is_governed, line_id, setup) {
+      readings.push(read_as(role, mention, sense, parts, setup, target))
     }
   }
 
   if mention.may_be_ordinary { readings.push(as_ordinary_word(parts[mention.at].text)) }
   readings
+}
+
+fn roles_of(
+  mention: Mention,
+  sense: Sense,
+  is_governed: Bool,
+  line_id: Str,
+  setup: Setup,
+) -> List<Role> {
+  // There's one for each action, and each way in which the verb could call for this sense.
+  claim every action in or_none(setup.actions_of(sense.control, line_id)) {
+    plain = Role { old_control: sense.control, action, form: sense.form }
+    if is_governed {
+      every governor in governors(mention, sense, setup) { result.has(Role { ..plain, governor }) }
+    } else {
+      result.has(plain)
+    }
+  }
+
+  possible: List<Governor?> = if is_governed {
+    governors(mention, sense, setup).map(found => some(found))
+  } else {
+    [none]
+  }
+
+  or_none(setup.actions_of(sense.control, line_id))
+    .flat_map(action => possible.map(governor => Role {
+      old_control: sense.control,
+      action,
+      form: sense.form,
+      governor,
+    }))
 }
 
 fn read_as(
@@ -131,6 +146,8 @@ pub fn as_ordinary_word(found: Str) -> Reading {
 
 // Returns each way in which the verb before a mention could call for this sense of it.
 fn governors(mention: Mention, sense: Sense, setup: Setup) -> List<Governor> {
+  claim mention.verb is not none or result.is_empty()
+
   verb = mention.verb else return []
   control = setup.source.control(sense.control) else return []
   var found = List<Governor>()

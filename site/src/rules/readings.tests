@@ -43,3 +43,20 @@ test "a form that wasn't supplied is never made up" {
   expect on_pc("Skacz przyciskiem A", setup: setup)[0].outcome
     == :lacking(:no_form(space_bar, :instrumental))
 }
+
+test "a verb that serves two gestures is read as each" {
+  var setup = sample.game
+  setup.source.controls[0].verbs[:hold] = setup.source.controls[0].verbs[:press]
+  expect on_pc("Naciśnij przycisk A", setup: setup).map(reading => reading.outcome)
+    == [worded("spację"), :worded(Wording { name: "spację", verb: "Przytrzymaj" })]
+}
+
+test "a word that is two forms of its verb is read as each" {
+  var setup = sample.game
+  setup.change_verb(
+    setup.source.controls[7].verbs[:press],
+    it => it.set_form(:ongoing_command, "pociągnij"),
+  )
+  expect on_pc("Pociągnij RT", setup: setup).map(reading => reading.outcome)
+    == ["Kliknij", "Klikaj"].map(verb => Outcome.worded(Wording { name: "LPM", verb }))
+}
