@@ -182,3 +182,20 @@ test "a decimal number doesn't part a verb from its negation" {
   expect trial("Nie musisz przez {number} s pociągać prawego spustu").to(:pc).final
     == "Nie musisz przez {number} s klikać lewym przyciskiem myszy"
 }
+
+test "a verb that stands apart waits if the new control has no verb for it" {
+  var line = trial("Naciśnij i przytrzymaj przycisk A")
+  line.setup.targets[0].controls[0].set_verb(:press, none)
+  expect line.doubted_on() == [Target.pc]
+}
+
+test "a shared verb waits if it has come to take another case" {
+  ported = trial("Pociągnij lewy spust i prawy spust").to(:pc)
+  expect ported.draft.join("") == "Kliknij prawym przyciskiem myszy i lewy przycisk myszy"
+  expect ported.doubts == [Doubt.loose_verb("Pociągnij", "prawy spust")]
+}
+
+test "a verb with an object doesn't reach back to an earlier name" {
+  expect trial("LS to ruch, a teraz wychyl prawą gałkę").to(:pc).final
+    == "WASD to ruch, a teraz porusz myszą"
+}

@@ -34,3 +34,13 @@ test "a spelling could also be any case that was left blank" {
   expect Lexicon(game).senses("przyciskiem A").map(sense => sense.form)
     == [Form.instrumental, :dative]
 }
+
+test "a name wins over a shorter one that starts it, whichever is listed first" {
+  var game = presets.new_setup(:xbox)
+  game.source.controls[each(0, 11)].set_form(:nominative, "przycisk")
+  lexicon = Lexicon(game)
+  expect lexicon.join_names(pieces.split("przycisk X", lexicon.symbols))
+    == [Piece { text: "przycisk X", kind: :name }]
+}
+
+test "a symbol is found only with its own capitals" { expect names_in("rt, Rt, RT") == ["RT"] }

@@ -29,3 +29,8 @@ test "a lone letter may not be a button" {
 test "a letter after a verb or in brackets is a button" {
   expect not first_mention(each("Naciśnij A", "[A] Skok", "Strzał: RT")).may_be_ordinary
 }
+
+test "a name starts a sentence after the end of another, but not after a comma" {
+  expect first_mention("Uwaga! <b>RT</b>").starts_sentence
+  expect not first_mention("Uwaga, RT").starts_sentence
+}

@@ -106,3 +106,10 @@ test "in any layout, the export is the same table with the new texts" (
   if style == :key_value { texts.insert(0, "Nic") }
   expect strings.with_texts(texts) == table_of(style, rows, row => row.after) + end
 }
+
+test "the check before an export refuses any other identifiers or texts" {
+  strings = read("A=x\nB=y")
+  expect strings.reads_back("A=new\nB=y", ["new", "y"])
+  damaged = each("a=new\nB=y", "B=new\nA=y", "A=x\nB=y", "A=new", "A=new\nB", "A=new\nB=y\nC=z")
+  expect not strings.reads_back(damaged, ["new", "y"])
+}
