@@ -43,18 +43,30 @@ The brief leaves these open, and this is what the page does for now.
 
 ## The rules that it keeps
 
-The rules are in `site/src/rules`, and `stet prove` checks their claims.
+The rules are in `site/src/rules`, and `stet prove` checks their claims. The page gets its lines from
+`port_all` in `sheets.stet`, so start reading there. `promises.stet` defines what its claims say.
 
 | Rule | Proved | Only tested |
 |-|-|-|
-| A swap never replaces a mention twice. | A line is cut into pieces with no byte lost or repeated. Unless the localizer approved it, a finished line is one pass over those pieces, in which each settled name becomes its wording and only names and their verbs change. | Which pieces are names, and which words each calls for. |
-| Placeholders survive exactly. | That pass never changes a placeholder's piece. Each finished line, hand-written ones too, is also checked on every call for the old line's placeholders, in order. | What counts as a placeholder. |
-| Identifiers survive exactly. | This is checked on every call: a table is only exported if it reads back with the same identifiers, in order, each with its finished text. | Reading a table, that the check passes, and that the rest of the file stays byte for byte. |
-| An unclear form waits. | If two open readings of a mention call for different words, its line isn't finished without the localizer's approval. Only her answer closes a reading. No table is exported while a line waits. | Listing a mention's readings, and that a clear line doesn't wait. |
-| A shared button is caught. | If a line mentions two old controls whose actions are bound to one new control, it isn't finished without her approval. | Finding each mention's action, and the notes about a pair elsewhere. |
-| A line that needs a look is held back, and its words aren't changed. | Once a check has found a doubt, the line isn't finished unless she has approved or reworded it. With or without a doubt, its draft is that one pass. | That the checks find just the lines that the next section describes, and that each mention still calls for the same words. |
+| No old name is passed over. | Every form of every old control is looked for, and once a line is read, none is left among its other pieces. Each name has one mention. | Cutting a line into words, and finding a name whose capitals, spaces or accents aren't as she typed them. |
+| A swap never replaces a mention twice. | A line is cut into pieces with no byte lost or repeated. Unless the localizer approved it, a finished line is one pass over those pieces. Every name becomes its wording, and nothing else changes but a name's verb, to the one that it calls for. | Which case, verb and capitals a name calls for, and that a verb does change. |
+| Placeholders survive exactly. | No placeholder becomes part of a name, and that pass never changes one. Each finished line, hand-written ones too, is also checked on every call for the old line's placeholders, in order. | What counts as a placeholder. |
+| Identifiers survive exactly. | This is checked on every call: a table is only exported if it reads back with the same identifiers, in order, each with its finished text. | Reading a table, that the check passes a good table and refuses a bad one, and that the rest of the file stays byte for byte, such as the spaces round an identifier. |
+| An unclear form waits. | A name with no verb before it has a reading for each form that's spelled that way, with each of its actions. Only her answer about that mention, in that line, closes one. If two open readings call for different words, the line isn't finished without her approval. No table is exported while a line waits. | Which forms a verb rules out, which actions fit a line, and that a blank case may be spelled like any other. |
+| A shared button is caught. | If a line mentions two old controls whose actions are bound to one new control, it isn't finished without her approval. | Finding each mention's action, two new controls with one name, and the notes about a pair elsewhere. |
+| A line that needs a look is held back, and its words aren't changed. | Once any check has found a doubt, including a verb that stands apart, the line isn't finished unless she has approved or reworded it. With or without a doubt, its draft is that one pass. | That the checks find just the lines that are described below, and that each mention still calls for the same words. |
+| A lapsed approval finishes nothing. | Only a line's own approval for that platform counts. It lapses if the line gains or loses a mention, a reading that she didn't see is open, or one that she saw has gone other than by her answer. The line then waits, even if it's clear. | That a new approval holds. |
+| A line doesn't wait for nothing. | It waits only for a mention that isn't settled, a shared button, a doubt, a lapsed approval or a changed placeholder. | That a clear line has none of those. |
 
-The Polish grammar, the rules below and all that the page draws are only tested, by `stet test`.
+Whole lines are also tested against a plain model, under drawn bindings, and whole tables in each layout.
+
+### Where the proofs stop
+
+- They cover calls that return. Nothing proves that the rules never panic.
+- They end at `port_all` and `finished_table`. It's only tested that the page gives those each line's
+  own scan, saves a decision under the right line and platform, and draws and downloads what they return.
+- The Polish grammar and the rules below are only tested, by `stet test`.
+- Nothing checks what her own wording says, beyond its placeholders.
 
 ## Lines that need a look
 
@@ -93,7 +105,8 @@ instrumental is blank.
 
 - An answer about a mention holds on every platform. An approval holds on one, and the line waits
   again if what its mentions call for changes. Both follow a line into a newer table, as long as
-  its identifier and text are the same.
+  its identifier and text are the same. An approval doesn't lapse for a new doubt alone, as when a
+  verb that stands apart is changed.
 - If an old button has several actions, the one with the longest matching "ID starts with" wins. If
   they tie and need different words, the line waits.
 - A line also waits for a missing form, verb, action or control, and for a lone letter such as the
@@ -106,6 +119,8 @@ instrumental is blank.
   round several words are prose.
 - The identifiers are in the first column, and a file has to be UTF-8. A row with no text cell, or
   with more cells than the first row, stops the table from being read.
+- The first row is a header, and isn't ported, if it starts with a word such as "id", "key" or "name",
+  or has a cell such as "pl" or "text". Lines of `key=value` have no header.
 - With 10,000 lines and three platforms, we measured about a second for each paste or edit of the
   table, and a third of one for an answer.
 
