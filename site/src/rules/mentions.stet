@@ -40,6 +40,8 @@ pub type Scan {
 pub fn scan(line: Str, lexicon: Lexicon) -> Scan {
   claim pieces.joined(result.pieces) == line.bytes
   claim lexicon.has_found_all(result.pieces)
+  claim result.pieces.filter(piece => piece.kind == :placeholder)
+    == pieces.split(line, lexicon.symbols).filter(piece => piece.kind == :placeholder)
 
   // A mention has every sense that its name has.
   claim every mention in result.mentions {

@@ -1,4 +1,4 @@
-// What the localizer is promised about each ported line. Only claims use these, and none is built.
+// What the localizer is promised about each ported line. Only claims use these.
 import ./clashes
 import ./doubts { Doubt }
 import ./mentions { Mention, Scan }

@@ -169,6 +169,9 @@ fn governors(mention: Mention, sense: Sense, setup: Setup) -> List<Governor> {
 }
 
 fn or_none<T: Copy + Owned>(items: [T]) -> List<T?> {
+  claim result.size == max(items.size, 1)
+  claim every at, item in items { identical(result[at], some(item)) }
+
   if items.is_empty() { [none] } else { items.map(item => some(item)) }
 }
 
