@@ -48,7 +48,7 @@ The rules are in `site/src/rules`, and `stet prove` checks their claims. The pag
 
 | Rule | Proved | Only tested |
 |-|-|-|
-| No old name is passed over. | Every form of every old control is looked for, and once a line is read, none is left among its other pieces. Each name has one mention. | Cutting a line into words, and finding a name whose capitals, spaces or accents aren't as she typed them. |
+| No old name is passed over. | Every form of every old control is looked for, and once a line is read, none is left unfound outside a placeholder. Each name has one mention. | Cutting a line into words, and finding a name whose capitals, spaces or accents aren't as she typed them. |
 | A swap never replaces a mention twice. | A line is cut into pieces with no byte lost or repeated. Unless the localizer approved it, a finished line is one pass over those pieces. Every name becomes its wording, and nothing else changes but a name's verb, to the one that it calls for. | Which case, verb and capitals a name calls for, and that a verb does change. |
 | Placeholders survive exactly. | No placeholder becomes part of a name, and that pass never changes one. Each finished line, hand-written ones too, is also checked on every call for the old line's placeholders, in order. | What counts as a placeholder. |
 | Identifiers survive exactly. | This is checked on every call: a table is only exported if it reads back with the same identifiers, in order, each with its finished text. | Reading a table, that the check passes a good table and refuses a bad one, and that the rest of the file stays byte for byte, such as the spaces round an identifier. |
@@ -59,6 +59,8 @@ The rules are in `site/src/rules`, and `stet prove` checks their claims. The pag
 | A line doesn't wait for nothing. | It waits only for a mention that isn't settled, a shared button, a doubt, a lapsed approval or a changed placeholder. | That a clear line has none of those. |
 
 Whole lines are also tested against a plain model, under drawn bindings, and whole tables in each layout.
+The page's tests have been run against 40 planted mistakes. They caught 7 at first, and catch all 40
+with the tests that were then added, so other mistakes in what the page draws may still get past them.
 
 ### Where the proofs stop
 
