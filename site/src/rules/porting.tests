@@ -234,3 +234,14 @@ test "calling a pressed stick an ordinary word doesn't finish its line" {
   line.decisions.answers[8] = [:ordinary_word]
   expect line.to(:pc).draft.join("") == "Kliknij LS" and line.to(:pc).final is none
 }
+
+test "every branch of an ICU select is ported, and its selectors stay" {
+  expect trial(`{g, select, Male {[A]} Female {[A]} other {[A]}}`).to(:pc).final
+    == `{g, select, Male {[Spacja]} Female {[Spacja]} other {[Spacja]}}`
+  expect trial(`{side, select, none {[A]} RT {[A]}}`).to(:pc).draft.join("")
+    == `{side, select, none {[Spacja]} RT {[Spacja]}}`
+}
+
+test "a variable with a dotted name stays as it is" {
+  expect trial("Klawisz: %input.RT%").to(:pc).final == "Klawisz: %input.RT%"
+}
