@@ -58,3 +58,43 @@ test "any run of awkward characters can be split" (picks: List<u8>) {
   line = picks.map(pick => signs[Int(pick) % signs.size]).join("")
   expect split(line, ["A"]).map(piece => piece.text).join("") == line
 }
+
+table Selector | text: Str {
+  keyword      | "other"
+  number       | "=0"
+  capitalized  | "Female"
+  camel_case   | "rightHand"
+  symbol       | "RT"
+  hyphenated   | "non-binary"
+  polish       | "żeński"
+}
+
+table Padding | text: Str {
+  nothing     | ""
+  space       | " "
+  indented    | "\r\n\t"
+  escaped     | `\n\t `
+}
+
+data Branch { before: Padding, selector: Selector, after: Padding }
+
+test "however an ICU choice is laid out, its prose is just what's in its branches" (
+  first: Branch,
+  others: List<Branch>,
+  last: Padding,
+) {
+  branches = ([first] + others).map(
+    branch => "{branch.before.text}{branch.selector.text}{branch.after.text}\{Skok %d.\}"
+  )
+  parts = split("\{n, select,{branches.join("")}{last.text}\} \{hero\}!", [])
+  expect text_of(parts.filter(piece => piece.kind != :placeholder))
+    == "Skok .".repeat(branches.size) + " !"
+}
+
+test "a variable between percent signs is one piece, however many parts its name has" (
+  picks: List<u8>,
+) {
+  parts = [".RT", "-A", ":żółw", "_2"]
+  variable = "%input{picks.map(pick => parts[Int(pick) % parts.size]).join("")}%"
+  expect found("Masz {variable}, {variable}.") == [copy variable, variable]
+}
