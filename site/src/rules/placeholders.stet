@@ -5,8 +5,7 @@ const name_bytes = ascii_set_where(c => c is 'a'..='z' | 'A'..='Z' | '0'..='9' |
 const letters = ascii_set_where(c => c is 'a'..='z' | 'A'..='Z' | '@')
 const digits = ascii_set("0123456789")
 const printf_options = ascii_set("0123456789$.+-#lh")
-const selector_bytes = ascii_set_where(c => c is 'a'..='z' | '0'..='9' | '=' | '_')
-const spaces = ascii_set(" \n")
+const braces = ascii_set(`{}`)
 
 // Returns the size of the placeholder that the text starts with, if it does. `symbols` are those of
 // the controls, since "[A]" is a picture of a button, where "[name]" is a variable.
@@ -46,10 +45,12 @@ fn choice_opening(text: Str) -> Int? {
   head.size + 2
 }
 
-// This is the part between two branches, or after the last.
+// This is the part between two branches, which has one selector, or after the last, which has none.
 fn choice_joint(text: Str) -> Int {
-  end = text.bytes.skip(text.bytes.skip(text.bytes.skip(1, spaces), selector_bytes), spaces)
-  if text.get(end) is some('{' | '}') { end + 1 } else { 1 }
+  size = text[1..].bytes.find_in(braces) else return 1
+  selectors = text[1..size + 1].replace(`\n`, " ").replace(`\t`, " ").words().list().size
+  expected = if text[size + 1] == '{' { 1 } else { 0 }
+  if selectors == expected { size + 2 } else { 1 }
 }
 
 // Returns where the name after a sign ends. It may be Polish, as in "$imię".
@@ -57,9 +58,13 @@ fn name_end(text: Str) -> Int {
   1 + unicode.split_prefix_where(text[1..], c => unicode.is_word_char(c) or c == '_').0.size
 }
 
-// Reads "%NAME%", but leaves "%s%d" and "%dx%d" to `printf`.
+// Reads "%NAME%" and "%input.jump%", but leaves "%s%d" and "%dx%d" to `printf`.
 fn percent_name(text: Str) -> Int? {
-  end = name_end(text)
+  var end = name_end(text)
+  while end > 1 and text.get(end) is some('.' | '-' | ':') and name_end(text[end..]) > 1 {
+    end += name_end(text[end..])
+  }
+
   if text.get(end) != '%' { return none }
   if end > 1 and text.get(end + 1) is some(next) and name_bytes.has(next) { return none }
   end + 1
