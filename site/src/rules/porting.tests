@@ -245,3 +245,15 @@ test "every branch of an ICU select is ported, and its selectors stay" {
 test "a variable with a dotted name stays as it is" {
   expect trial("Klawisz: %input.RT%").to(:pc).final == "Klawisz: %input.RT%"
 }
+
+test "buttons that share a pair of brackets are ported" {
+  expect trial("[LT/RT] Zmień zakładkę").to(:playstation).final == "[L2/R2] Zmień zakładkę"
+  expect trial("Naciśnij [A+B]").to(:pc).final == "Naciśnij [Spacja+Shift]"
+}
+
+test "a word that opens a remark in brackets isn't taken for a button" {
+  var line = trial("[A co z nagrodą?]")
+  expect line.to(:pc).final is none
+  line.choose(:pc, "A")
+  expect line.to(:pc).final == "[A co z nagrodą?]"
+}
