@@ -1,6 +1,8 @@
 import ./presets
 
-fn first_mention(line: Str) -> Mention { scan(line, Lexicon(presets.new_setup(:xbox))).mentions[0] }
+fn scanned(line: Str) -> Scan { scan(line, Lexicon(presets.new_setup(:xbox))) }
+
+fn first_mention(line: Str) -> Mention { scanned(line).mentions[0] }
 
 test "a verb reaches its object past adverbs, counts and markup" {
   line = each(
@@ -33,4 +35,49 @@ test "a letter after a verb or in brackets is a button" {
 test "a name starts a sentence after the end of another, but not after a comma" {
   expect first_mention("Uwaga! <b>RT</b>").starts_sentence
   expect not first_mention("Uwaga, RT").starts_sentence
+}
+
+table Joiner | text: Str {
+  plus       | "+"
+  slash      | "/"
+  spaced     | " + "
+  unbroken   | "\u{a0}/\u{a0}"
+}
+
+table Key     | text: Str {
+  letter      | "A"
+  two_letters | "RT"
+  picture     | "☰"
+  name        | "przycisk\u{a0}B"
+}
+
+test "in brackets, any list of buttons is found, and none may be an ordinary word" (
+  first: Key,
+  others: List<(Joiner, Key)>,
+) {
+  list = others.map(((joiner, key)) => "{joiner.text}{key.text}").join("")
+  found = scanned("[{first.text}{list}] Dalej")
+  expect found.mentions.map(mention => found.pieces[mention.at].text)
+    == ["{first.text}"] + others.map(((_, key)) => "{key.text}")
+  expect found.mentions.all(mention => not mention.may_be_ordinary)
+}
+
+test "a button beside an unknown one in brackets is never passed over in silence" (
+  key: Key,
+  joiner: Joiner,
+  is_first: Bool,
+) {
+  (left, right) = if is_first { (key.text, "L3") } else { ("L3", key.text) }
+  found = scanned("[{left}{joiner.text}{right}] Dalej")
+  expect found.mentions.size + found.doubts.size > 0
+}
+
+test "a lone letter among other words may be one of them, in brackets or not" {
+  (opening, closing) = each(("", ""), ("[", "]"), ("[<i>", "</i>]"), ("(", ")"), ("[RT] [", "]"))
+  words = each("A niech to!", "A, to ty", "Czas na plan B")
+  expect scanned("{opening}{words}{closing}").mentions.last()?.may_be_ordinary == true
+}
+
+test "a closing tag or a path isn't a list of buttons" {
+  expect scanned(each("[B]Uwaga[/B]", "[img=icons/RT]", "[input/RT]")).mentions.is_empty()
 }
