@@ -75,7 +75,7 @@ fn read_mention(parts: [Piece], at: Int, earlier_verbs: [FoundVerb], lexicon: Le
 
   // A lone letter is as likely to be the one in "plan B" or "A teraz", unless something marks it
   // out.
-  is_marked = verb is not none or (at > 0 and parts[at - 1].text == "[")
+  is_marked = verb is not none or is_among_bracketed_names(parts, at)
   Mention {
     at,
     senses: lexicon.senses(parts[at].text),
@@ -83,6 +83,16 @@ fn read_mention(parts: [Piece], at: Int, earlier_verbs: [FoundVerb], lexicon: Le
     starts_sentence: is_sentence_start(parts[..at]),
     may_be_ordinary: parts[at].text.size == 1 and not is_marked,
   }
+}
+
+// As in "[A]" and "[A + B]", but not in "[A niech to!]".
+fn is_among_bracketed_names(parts: [Piece], at: Int) -> Bool {
+  parts[..at].last_where(ends_list_of_names)?.text == "["
+    and parts[at..].first_where(ends_list_of_names)?.text == "]"
+}
+
+fn ends_list_of_names(piece: Piece) -> Bool {
+  piece.kind is not :name | :space and piece.text is not "+" | "/"
 }
 
 fn negations_after(before: [Piece]) -> List<Bool> {

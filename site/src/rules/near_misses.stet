@@ -4,6 +4,7 @@ import ./declension
 import ./doubts { Doubt }
 import ./lexicon { Lexicon }
 import ./pieces { Piece }
+import ./placeholders
 
 // Every case of the nouns that mean a control even if the old platform lists none by that name.
 const controller_words: Set<Text> = Set.of(
@@ -57,10 +58,17 @@ fn is_partial_name(piece: Piece, after: [Piece], lexicon: Lexicon) -> Bool {
 
 // A variable may well be called "{kwadrat}", but "<Naciśnij kwadrat>" is likelier to be a prompt.
 fn hides_a_name(piece: Piece, lexicon: Lexicon) -> Bool {
-  if piece.kind != :placeholder or not piece.text.has(' ') { return false }
+  if piece.kind != :placeholder { return false }
+  if not placeholders.has_space(piece.text) and not may_list_buttons(piece.text) { return false }
   inside = lexicon.join_names(pieces.split(piece.text[1..], lexicon.symbols))
   is_tag = piece.text[0] is '<' | '['
   inside.any(part => part.kind == :name or (is_tag and is_controller_word(part)))
+}
+
+// As "[L3+A]" does, though a closing tag such as "[/B]" doesn't.
+fn may_list_buttons(placeholder: Str) -> Bool {
+  inside = placeholder.strip_prefix("[") else return false
+  inside.has('+') or inside.trim_prefix("/").has('/')
 }
 
 fn is_controller_word(piece: Piece) -> Bool {

@@ -98,11 +98,19 @@ fn bracketed(text: Str, symbols: [Text]) -> Int? {
   (inside, some(rest)) = text[1..].cut(']') else return none
 
   // In "[B]bold[/B]", the B is markup, whatever the controller has.
-  is_button =
-    (symbols.has(inside) or symbols.has("[{inside}]")) and not rest.contains("[/{inside}]")
-  is_prose = inside.has(' ') and not inside.has('=')
+  is_button = shows_buttons(inside, symbols) and not rest.contains("[/{inside}]")
+  is_prose = has_space(inside) and not inside.has('=')
   if is_button or is_prose or inside.has('[') { none } else { inside.size + 2 }
 }
+
+// Brackets may hold one symbol, or several, as in "[LT+RT]" and "[LB/RB]".
+fn shows_buttons(inside: Str, symbols: [Text]) -> Bool {
+  symbols.has(inside)
+    or symbols.has("[{inside}]")
+    or inside.replace("+", "/").split('/').list().all(part => symbols.has(part))
+}
+
+pub fn has_space(text: Str) -> Bool { text.char_list().any(c => c.is_space()) }
 
 fn entity(text: Str) -> Int? {
   end = text.bytes.skip(if text.get(1) == '#' { 2 } else { 1 }, name_bytes)
