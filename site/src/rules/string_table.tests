@@ -113,3 +113,17 @@ test "the check before an export refuses any other identifiers or texts" {
   damaged = each("a=new\nB=y", "B=new\nA=y", "A=x\nB=y", "A=new", "A=new\nB", "A=new\nB=y\nC=z")
   expect not strings.reads_back(damaged, ["new", "y"])
 }
+
+test "commas in the text don't hide a table's semicolons" {
+  expect lines_of("ONE;Naciśnij A, aby skoczyć, i biegnij\nTWO;Naciśnij B, aby uciec")
+    == ["ONE:Naciśnij A, aby skoczyć, i biegnij", "TWO:Naciśnij B, aby uciec"]
+}
+
+test "key=value lines may be lined up with tabs" {
+  expect lines_of("ONE\t\t= Naciśnij A\nANOTHER\t=\tNaciśnij B")
+    == ["ONE:Naciśnij A", "ANOTHER:Naciśnij B"]
+}
+
+test "every identifier may start as a comment does" {
+  expect lines_of("# Menu\n#STR_1,Naciśnij A") == ["#STR_1:Naciśnij A"]
+}
