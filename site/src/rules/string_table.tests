@@ -127,3 +127,44 @@ test "key=value lines may be lined up with tabs" {
 test "every identifier may start as a comment does" {
   expect lines_of("# Menu\n#STR_1,Naciśnij A") == ["#STR_1:Naciśnij A"]
 }
+
+table Joint | text: Str | own_sign: Str {
+  comma     | ","       | ","
+  semicolon | ";"       | ";"
+  bar       | "|"       | "|"
+  tab       | "\t"      | "\t"
+  equals    | "="       | ""
+  lined_up  | "\t\t= "  | ""
+}
+
+table Prefix | text: Str {
+  nothing    | ""
+  hash       | "#"
+}
+
+type Signs = List<u8> where it.size <= 6
+
+test "whatever signs are in its texts, a table with no header is cut after its identifiers" (
+  joint: Joint,
+  prefix: Prefix,
+  is_quoted: Bool,
+  rows: List<Signs>,
+) {
+  signs = [", ", ",", "; ", " | ", "=", "1,5"]
+  var source = "", wanted = List<Text>()
+  for number, picks in rows {
+    text = "Skok{picks.map(pick => signs[Int(pick) % signs.size]).join("i")}."
+    has_quotes = not joint.own_sign.is_empty() and (is_quoted or text.contains(joint.own_sign))
+    cell = if has_quotes { "\"{text}\"" } else { "{text}" }
+    source.add("{prefix.text}LINE_{number}{joint.text}{cell}\n")
+    wanted.push("{prefix.text}LINE_{number}:{text}")
+  }
+
+  expect lines_of(source) == wanted
+}
+
+test "a cell of a table of tabs may start with an equals sign, or have a comma" {
+  expect lines_of("TITLE\t=== MENU ===\nONE\tNic") == ["TITLE:=== MENU ===", "ONE:Nic"]
+  expect lines_of("Yes, sir\tTak jest") == ["Yes, sir:Tak jest"]
+  expect lines_of("\"Yes, sir\";Tak jest") == ["Yes, sir:Tak jest"]
+}
