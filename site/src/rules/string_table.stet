@@ -21,6 +21,8 @@ pub type StringTable {
   pub readonly lines: List<Line>,
 }
 
+const separators = ascii_set("\t,;|=")
+
 const id_headings: List<Text> = [
   "id", "key", "keys", "name", "string_id", "string id", "identifier", "klucz",
 ]
@@ -36,19 +38,37 @@ pub fn read(text: Str, text_column: Size? = none) -> StringTable {
   read_as(text, guess_layout(text), text_column)
 }
 
+// It goes by what ends the first identifier, since the texts may have any sign in them.
 fn guess_layout(text: Str) -> Layout {
-  first = text.lines().first_where(line => not is_comment(line)) else return :plain_tabs
-  if first.has('\t') {
+  var rows = text.lines().filter(line => not is_comment(line))
+
+  // An identifier may start as a comment does, as in "#STR_JUMP".
+  if rows.is_empty() {
+    rows = text.lines().filter(line => sign_after_id(line) is not none)
+  }
+
+  first = rows.first() else return :plain_tabs
+
+  // A spreadsheet's first cell may have other signs in it, but tabs may also line up "=" signs.
+  if first.has('\t') and not rows.all(row => sign_after_id(row) == '=') {
     _ = csv.rows(text, '\t') catch _ { return :plain_tabs }
     return :quoted('\t')
   }
 
-  (before, after) = first.cut('=')
-  if after is not none and not before.has(',') and not before.has(';') and not before.has('|') {
-    return :key_value
+  match sign_after_id(first) {
+    some('=') => :key_value
+    some(';') => :quoted(';')
+    some('|') => :quoted('|')
+    else => :quoted(',')
   }
+}
 
-  :quoted(csv.guess_separator(text))
+// Returns a row's first separator, past any quotes round its identifier and tabs before an "=".
+fn sign_after_id(row: Str) -> u8? {
+  trimmed = unicode.trim(row)
+  rest = if trimmed.starts_with("\"") { trimmed[1..].cut('"').1 else trimmed } else { trimmed }
+  at = try rest.bytes.find_in(separators)
+  if rest[at..].trim_start().starts_with("=") { '=' } else { rest[at] }
 }
 
 fn is_comment(line: Str) -> Bool {
