@@ -70,3 +70,9 @@ test "an opened file picks its own column, and is exported with its mark and lin
   for step in ["Export", "Download strings.pc.csv"] { tab.click(step) }
   expect tab.downloads()[0].body == "\u{feff}id;pl;en\r\nONE;Ognia: LPM;Fire: RT\r\n".bytes
 }
+
+test "a first line that names a button is ported, though it starts as a header would" {
+  tab = open_with("KEY,Weź klucz przyciskiem X\nDOOR,Otwórz drzwi")
+  for step in ["Export", "Download strings.pc.csv"] { tab.click(step) }
+  expect tab.downloads()[0].text() == "KEY,Weź klucz klawiszem E\nDOOR,Otwórz drzwi"
+}
