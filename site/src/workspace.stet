@@ -5,7 +5,7 @@ import ./rules/lexicon { Lexicon }
 import ./rules/mentions
 import ./rules/porting { Decisions, Line }
 import ./rules/project { Project, example }
-import ./rules/sheets { port_all }
+import ./rules/sheets { port_all, read_strings }
 import ./rules/string_table { StringTable, Unreadable }
 
 var history = History<Project>.new(max_steps: 100)
@@ -21,7 +21,7 @@ pub live setup = @current.setup
 live strings_text = @current.strings
 live text_column = @current.text_column
 
-live parsed = parse(@strings_text, @text_column)
+live parsed = parse(@strings_text, @text_column, @vocabulary)
 pub live strings: StringTable? = @parsed.0
 pub live strings_problem: Unreadable? = @parsed.1
 pub live lines: List<Line> = @strings?.lines else []
@@ -37,8 +37,8 @@ pub live ported = @setup.targets.map(
 pub live can_undo = @history.can_undo()
 pub live can_redo = @history.can_redo()
 
-fn parse(text: Str, column: Size?) -> (StringTable?, Unreadable?) {
-  found = string_table.read(text, text_column: column) catch problem { return (none, problem) }
+fn parse(text: Str, column: Size?, lexicon: Lexicon) -> (StringTable?, Unreadable?) {
+  found = read_strings(text, column, lexicon) catch problem { return (none, problem) }
   (found, none)
 }
 

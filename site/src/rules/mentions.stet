@@ -130,6 +130,9 @@ pub fn Scan.offset_of(self, at: Int) -> Int {
   @pieces[..at].sum(piece => piece.text.size)
 }
 
+// Whether the line has a button in it, or seems to.
+pub fn Scan.is_prompt(self) -> Bool { not @mentions.is_empty() or not @doubts.is_empty() }
+
 pub fn Scan.names(self, old_control: Id) -> Bool {
   @mentions.any(mention => mention.senses.any(sense => sense.control == old_control))
 }

@@ -7,6 +7,16 @@ import ./promises
 import ./setup { Platform, Setup }
 import ./string_table { StringTable }
 
+// Fails with an `Unreadable`.
+pub fn read_strings(text: Str, text_column: Size?, lexicon: Lexicon) -> StringTable {
+  // No prompt is passed over as a header.
+  claim if succeeds and result.header_text() is some(heading) {
+    not mentions.scan(heading, lexicon).is_prompt()
+  }
+
+  string_table.read(text, text_column: text_column)
+}
+
 // Returns a Ported for each line. `scans` has each line's, which all the platforms share.
 pub fn port_all(
   lines: [Line],

@@ -32,3 +32,21 @@ test "an identifier or a note that looks like a mention is left alone" {
   expect finished_table(strings, port(strings, 0))
     == "id,pl,note\nprzycisk A,Skacz spacją,przycisk A\nRT,Cześć,\n"
 }
+
+test "a first row that may be a header is ported just if it names a button" {
+  (first_cells, column) = each(("KEY", 1), ("Name", 1), ("id", 1), ("ONE,Text", 2))
+  (text, wanted) = each(
+    ("Skacz przyciskiem A", some("Skacz spacją")),
+    ("RT", some("LPM")),
+    ("Source Text", some("Source Text")),
+    ("Użyj krzyżaka", none),
+  )
+  strings = read_strings("{first_cells},{text}\n", column, Lexicon(sample.game))
+  expect strings.lines.is_empty() == (text == "Source Text")
+  expect finished_table(strings, port(strings, 0)) == wanted.map(new => "{first_cells},{new}\n")
+}
+
+test "another language's heading may be spelled like a button" {
+  strings = read_strings("id,LT,PL\nONE,RT,RT", none, Lexicon(sample.game))
+  expect finished_table(strings, port(strings, 0)) == "id,LT,PL\nONE,RT,LPM"
+}

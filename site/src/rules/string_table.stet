@@ -14,6 +14,7 @@ data Row { number: Size, line: Int, cells: List<Text> }
 // The identifiers are in the first column. `rows` has the row of each of the `lines`.
 pub type StringTable {
   text: Text,
+  header: Row?,
   rows: List<Row>,
   pub readonly layout: Layout,
   pub readonly column_names: List<Text>,
@@ -87,11 +88,8 @@ fn read_as(text: Str, layout: Layout, chosen_column: Size?) -> StringTable {
 
   width = rows.first()?.cells.size else 2
   has_header = layout != :key_value and rows.first() is some(first) and is_header(first.cells)
-  column_names = if has_header {
-    rows.remove(0).cells
-  } else {
-    List.filled_by(width, at => "Column {at + 1}")
-  }
+  header = if has_header { some(rows.remove(0)) } else { none }
+  column_names = header?.cells else List.filled_by(width, at => "Column {at + 1}")
 
   text_column = if chosen_column is some(column) and 0 < column < width {
     column
@@ -106,8 +104,11 @@ fn read_as(text: Str, layout: Layout, chosen_column: Size?) -> StringTable {
   }
 
   lines = rows.map(row => Line { id: unicode.trim(row.cells[0]), text: row.cells[text_column] })
-  StringTable { text, rows, layout, column_names, text_column, lines }
+  StringTable { text, header, rows, layout, column_names, text_column, lines }
 }
+
+// Returns the header's cell in the text column, which isn't ported.
+pub fn StringTable.header_text(self) -> Text? { (try @header).cells.get(@text_column) }
 
 fn is_header(cells: [Text]) -> Bool {
   id_headings.has(heading(cells[0])) or cells.any(cell => text_headings.has(heading(cell)))
