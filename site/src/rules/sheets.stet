@@ -14,7 +14,12 @@ pub fn read_strings(text: Str, text_column: Size?, lexicon: Lexicon) -> StringTa
     not mentions.scan(heading, lexicon).is_prompt()
   }
 
-  string_table.read(text, text_column: text_column)
+  var strings = string_table.read(text, text_column: text_column)
+  if strings.header_text() is some(heading) and mentions.scan(heading, lexicon).is_prompt() {
+    strings.port_header()
+  }
+
+  strings
 }
 
 // Returns a Ported for each line. `scans` has each line's, which all the platforms share.

@@ -15,6 +15,7 @@ data Row { number: Size, line: Int, cells: List<Text> }
 pub type StringTable {
   text: Text,
   header: Row?,
+  has_ported_header: Bool = false,
   rows: List<Row>,
   pub readonly layout: Layout,
   pub readonly column_names: List<Text>,
@@ -103,8 +104,22 @@ fn read_as(text: Str, layout: Layout, chosen_column: Size?) -> StringTable {
     if row.cells.size > width { fail Unreadable.too_many_cells(row.line) }
   }
 
-  lines = rows.map(row => Line { id: unicode.trim(row.cells[0]), text: row.cells[text_column] })
+  lines = rows.map(row => row.to_line(text_column))
   StringTable { text, header, rows, layout, column_names, text_column, lines }
+}
+
+fn Row.to_line(self, text_column: Size) -> Line {
+  Line { id: unicode.trim(@cells[0]), text: @cells[text_column] }
+}
+
+// Makes a line of a first row that only looked like a header.
+pub fn StringTable.port_header(edit self) {
+  claim @header_text() is none
+
+  row = @header.take() else return
+  @lines.insert(0, row.to_line(@text_column))
+  @rows.insert(0, row)
+  @has_ported_header = true
 }
 
 // Returns the header's cell in the text column, which isn't ported.
@@ -168,7 +183,8 @@ pub fn StringTable.with_texts(self, texts: [Text]) -> Text? {
 }
 
 pub fn StringTable.reads_back(self, written: Str, texts: [Text]) -> Bool {
-  again = read_as(written, @layout, @text_column) catch _ { return false }
+  var again = read_as(written, @layout, @text_column) catch _ { return false }
+  if @has_ported_header { again.port_header() }
   again.lines.map(line => line.id) == @lines.map(line => line.id)
     and again.lines.map(line => line.text) == texts
 }
