@@ -76,3 +76,13 @@ test "a first line that names a button is ported, though it starts as a header w
   for step in ["Export", "Download strings.pc.csv"] { tab.click(step) }
   expect tab.downloads()[0].text() == "KEY,Weź klucz klawiszem E\nDOOR,Otwórz drzwi"
 }
+
+test "a column that was chosen for one table isn't ported in place of another's Polish" {
+  tab = open_with("id,source,target\nONE,Fire,Ognia: RT")
+  tab.click("Strings")
+  tab.type("Column with the Polish text", "target")
+  tab.type("String table", "")
+  tab.paste("String table", "id,pl,note\nONE,Ognia: RT,krótko")
+  for step in ["Export", "Download strings.pc.csv"] { tab.click(step) }
+  expect tab.downloads()[0].text() == "id,pl,note\nONE,Ognia: LPM,krótko"
+}
