@@ -86,3 +86,23 @@ test "a column that was chosen for one table isn't ported in place of another's 
   for step in ["Export", "Download strings.pc.csv"] { tab.click(step) }
   expect tab.downloads()[0].text() == "id,pl,note\nONE,Ognia: LPM,krótko"
 }
+
+test "in a newer table, her choice of column goes by its heading" {
+  set_time_limit(120s)
+  tab = open_with("id,source,target\nONE,Fire,Ognia: RT")
+  tab.click("Strings")
+  tab.type("Column with the Polish text", "target")
+  tab.reload()
+  for table in [
+    "id,source,target\nONE,Fire,Strzał: RT",
+    "id,target,source\nONE,Strzał: RT,Fire",
+    "id,source,pl,target\nONE,Fire,Ognia: RT,Strzał: RT",
+    "id,en,de,pl\nONE,Fire,Feuer,Strzał: RT",
+    "ONE,Strzał: RT,krótko",
+  ] {
+    tab.click("Strings")
+    tab.type("String table", table)
+    tab.click("Review")
+    expect prompt(tab) == "Strzał: LPM"
+  }
+}
