@@ -20,8 +20,9 @@ pub live setup = @current.setup
 
 live strings_text = @current.strings
 live text_column = @current.text_column
+live text_heading = @current.text_heading
 
-live parsed = parse(@strings_text, @text_column, @vocabulary)
+live parsed = parse(@strings_text, @text_column, @text_heading, @vocabulary)
 pub live strings: StringTable? = @parsed.0
 pub live strings_problem: Unreadable? = @parsed.1
 pub live lines: List<Line> = @strings?.lines else []
@@ -37,8 +38,8 @@ pub live ported = @setup.targets.map(
 pub live can_undo = @history.can_undo()
 pub live can_redo = @history.can_redo()
 
-fn parse(text: Str, column: Size?, lexicon: Lexicon) -> (StringTable?, Unreadable?) {
-  found = read_strings(text, column, lexicon) catch problem { return (none, problem) }
+fn parse(text: Str, column: Size?, heading: Text?, lexicon: Lexicon) -> (StringTable?, Unreadable?) {
+  found = read_strings(text, column, heading, lexicon) catch problem { return (none, problem) }
   (found, none)
 }
 

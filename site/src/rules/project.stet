@@ -9,6 +9,7 @@ import ./setup { Setup }
 pub data Project {
   strings: Text,
   text_column: Size? = none,
+  text_heading: Text? = none,
   setup: Setup,
   decisions: Map<Line, Decisions> = Map(),
 }

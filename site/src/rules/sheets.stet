@@ -8,13 +8,18 @@ import ./setup { Platform, Setup }
 import ./string_table { StringTable }
 
 // Fails with an `Unreadable`.
-pub fn read_strings(text: Str, text_column: Size?, lexicon: Lexicon) -> StringTable {
+pub fn read_strings(
+  text: Str,
+  text_column: Size?,
+  text_heading: Text?,
+  lexicon: Lexicon,
+) -> StringTable {
   // No prompt is passed over as a header.
   claim if succeeds and result.header_text() is some(heading) {
     not mentions.scan(heading, lexicon).is_prompt()
   }
 
-  var strings = string_table.read(text, text_column: text_column)
+  var strings = string_table.read(text, text_column: text_column, text_heading: text_heading)
   if strings.header_text() is some(heading) and mentions.scan(heading, lexicon).is_prompt() {
     strings.port_header()
   }

@@ -41,12 +41,12 @@ test "a first row that may be a header is ported just if it names a button" {
     ("Source Text", some("Source Text")),
     ("Użyj krzyżaka", none),
   )
-  strings = read_strings("{first_cells},{text}\n", column, Lexicon(sample.game))
+  strings = read_strings("{first_cells},{text}\n", column, none, Lexicon(sample.game))
   expect strings.lines.is_empty() == (text == "Source Text")
   expect finished_table(strings, port(strings, 0)) == wanted.map(new => "{first_cells},{new}\n")
 }
 
 test "another language's heading may be spelled like a button" {
-  strings = read_strings("id,LT,PL\nONE,RT,RT", none, Lexicon(sample.game))
+  strings = read_strings("id,LT,PL\nONE,RT,RT", none, none, Lexicon(sample.game))
   expect finished_table(strings, port(strings, 0)) == "id,LT,PL\nONE,RT,LPM"
 }

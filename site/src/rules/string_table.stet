@@ -34,10 +34,10 @@ const text_headings: List<Text> = [
   "pl", "pl-pl", "pl_pl", "polish", "polish(pl)", "polski", "tekst", "text",
 ]
 
-// Fails with an `Unreadable`. Without a `text_column` that the table has, it picks one by its
-// heading.
-pub fn read(text: Str, text_column: Size? = none) -> StringTable {
-  read_as(text, guess_layout(text), text_column)
+// Fails with an `Unreadable`. A `text_column` may have been chosen in an earlier table, where it
+// had the `text_heading`. If this table has no such column, the likeliest is picked.
+pub fn read(text: Str, text_column: Size? = none, text_heading: Text? = none) -> StringTable {
+  read_as(text, guess_layout(text), text_column, text_heading)
 }
 
 // It goes by what ends the first identifier, since the texts may have any sign in them.
@@ -78,7 +78,7 @@ fn is_comment(line: Str) -> Bool {
   trimmed.is_empty() or trimmed[0] is '#' | ';' | '[' or trimmed.starts_with("//")
 }
 
-fn read_as(text: Str, layout: Layout, chosen_column: Size?) -> StringTable {
+fn read_as(text: Str, layout: Layout, chosen_column: Size?, chosen_heading: Text?) -> StringTable {
   var rows = if layout is :quoted(separator) {
     quoted_rows(text, separator)
   } else {
@@ -92,7 +92,8 @@ fn read_as(text: Str, layout: Layout, chosen_column: Size?) -> StringTable {
   header = if has_header { some(rows.remove(0)) } else { none }
   column_names = header?.cells else List.filled_by(width, at => "Column {at + 1}")
 
-  text_column = if chosen_column is some(column) and 0 < column < width {
+  wanted = follow_column(chosen_column, chosen_heading, column_names)
+  text_column = if wanted is some(column) and 0 < column < width {
     column
   } else {
     guess_column(column_names)
@@ -130,6 +131,12 @@ fn is_header(cells: [Text]) -> Bool {
 }
 
 fn heading(cell: Str) -> Text { unicode.trim(cell).lower_ascii() }
+
+// Returns where a chosen column is now.
+fn follow_column(column: Size?, old_name: Text?, names: [Text]) -> Size? {
+  name = old_name else return column
+  if names.get(try column) == name { column } else { names.find(name) }
+}
 
 fn guess_column(names: [Text]) -> Size {
   for wanted in text_headings {
@@ -183,7 +190,7 @@ pub fn StringTable.with_texts(self, texts: [Text]) -> Text? {
 }
 
 pub fn StringTable.reads_back(self, written: Str, texts: [Text]) -> Bool {
-  var again = read_as(written, @layout, @text_column) catch _ { return false }
+  var again = read_as(written, @layout, @text_column, none) catch _ { return false }
   if @has_ported_header { again.port_header() }
   again.lines.map(line => line.id) == @lines.map(line => line.id)
     and again.lines.map(line => line.text) == texts

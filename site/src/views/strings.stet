@@ -42,14 +42,18 @@ view Findings(strings: StringTable) {
   live placeholders =
     workspace.scans.sum(scan => scan.pieces.count(piece => piece.kind == :placeholder))
 
+  fn choose_column(at: Size) {
+    workspace.change(it => {
+      it.text_column = at
+      it.text_heading = strings.column_names[at]
+    })
+  }
+
   <div class="stack">
     if strings.column_names.size > 2 {
       <label>
         "Column with the Polish text"
-        <select
-          value={strings.text_column}
-          on.change={workspace.change(it => it.text_column = value)}
-        >
+        <select value={strings.text_column} on.change={choose_column(value)}>
           for at in 1..strings.column_names.size {
             <option value="{at}">{strings.column_names[at]}</option>
           }
@@ -112,5 +116,6 @@ action open_table(file: File) {
   workspace.change(it => {
     it.strings = text
     it.text_column = none
+    it.text_heading = none
   })
 }
