@@ -15,6 +15,15 @@ pub fn trial(text: Str, id: Str = "LINE") -> Trial {
   Trial { line: Line { id, text }, setup: sample.game }
 }
 
+// The same game, as if it had been written for PC.
+pub fn pc_trial(text: Str) -> Trial {
+  var line = trial(text)
+  pc = sample.game.targets[Int(Target.pc)]
+  line.setup.source = pc
+  for edit action in line.setup.actions { action.old_controls = [pc.bindings[action.id]] }
+  line
+}
+
 pub fn Trial.scan(self) -> Scan { mentions.scan(@line.text, Lexicon(@setup)) }
 
 pub fn Trial.to(self, target: Target) -> Ported {

@@ -1,4 +1,4 @@
-import ./helpers { trial }
+import ./helpers { pc_trial, trial }
 import ./sample
 
 test "swapped buttons are each replaced once" {
@@ -256,4 +256,15 @@ test "a word that opens a remark in brackets isn't taken for a button" {
   expect line.to(:pc).final is none
   line.choose(:pc, "A")
   expect line.to(:pc).final == "[A co z nagrodą?]"
+}
+
+test "a key is found in a line of capitals" {
+  expect pc_trial("PRZYTRZYMAJ SHIFT, ABY BIEC").to(:switch).final == "PRZYTRZYMAJ A, ABY BIEC"
+}
+
+test "with no verb, a key in capitals may be a variable or a word, so she's asked" {
+  var line = pc_trial("[SHIFT] Unik")
+  expect line.to(:switch).status(line.line) == :question
+  line.choose(:switch, "A")
+  expect line.to(:switch).final == "[A] Unik"
 }
