@@ -1,4 +1,5 @@
-import ./presets
+import unicode
+import ./presets { Preset }
 
 fn xbox() -> Lexicon { Lexicon(presets.new_setup(:xbox)) }
 
@@ -44,3 +45,19 @@ test "a name wins over a shorter one that starts it, whichever is listed first" 
 }
 
 test "a symbol is found only with its own capitals" { expect names_in("rt, Rt, RT") == ["RT"] }
+
+test "every form of every control is found in capitals too, bare or in brackets" {
+  var game = presets.new_setup(each(Preset.all))
+  arrow = presets.new_control(edit game, "strzałka w górę")
+  game.source.controls.push(arrow)
+  lexicon = Lexicon(game)
+  for control in game.source.controls {
+    for form, spelling in control.forms {
+      name = unicode.upper(spelling)
+      line = if form == :symbol { "TERAZ [{name}]!" } else { "TERAZ {name}!" }
+      found = lexicon.join_names(pieces.split(line, lexicon.symbols))
+      expect found.has(Piece { text: name, kind: :name })
+      expect lexicon.senses(name).has(Sense { control: control.id, form, spelling })
+    }
+  }
+}
