@@ -1,7 +1,8 @@
 // Finds the old controls' names in a line, and says which forms each could be.
+import unicode
 import ./grammar { Form, VerbForm }
 import ./pieces { Piece }
-import ./setup { Control, Id, Setup }
+import ./setup { Control, Id, Platform, Setup }
 
 // `spelling` is the name as the localizer typed it.
 pub data Sense { control: Id, form: Form, spelling: Text }
@@ -28,8 +29,7 @@ pub fn Lexicon.new(setup: Setup) -> Lexicon {
     }
   }
 
-  controls = setup.source.controls + setup.targets.flat_map(target => target.controls)
-  var lexicon = Lexicon { symbols: controls.filter_map(control => control.forms.get(:symbol)) }
+  var lexicon = Lexicon { symbols: all_symbols(setup) }
   for control in setup.source.controls {
     lexicon.add_control(control)
     if setup.verb_for(control, :press) is some(verb) and pieces.plain(verb.name()) == "wychyl" {
@@ -52,6 +52,18 @@ pub fn Lexicon.new(setup: Setup) -> Lexicon {
   }
 
   lexicon
+}
+
+// Returns every platform's symbols, and the old ones in capitals too.
+fn all_symbols(setup: Setup) -> List<Text> {
+  old_symbols = symbols_of(setup.source)
+  old_symbols
+    + old_symbols.map(symbol => unicode.upper(symbol))
+    + setup.targets.flat_map(symbols_of)
+}
+
+fn symbols_of(platform: Platform) -> List<Text> {
+  platform.controls.filter_map(control => control.forms.get(:symbol))
 }
 
 pub spec fn Lexicon.lists(self, sense: Sense) -> Bool { is_listed(sense, @names, @symbols) }
@@ -194,9 +206,11 @@ fn Entry.starts(self, parts: [Piece]) -> Bool {
     part = parts[at]
     if part.kind == :placeholder or part.plain() != wanted.plain() { return false }
 
-    // Capitals matter in a symbol or a single letter, since "a" is a Polish word.
+    // A symbol or a single letter has to be as typed or all capitals, since "a" is a Polish word.
     is_exact = wanted.kind == :word and (@is_symbol or wanted.text.char_count() == 1)
-    if is_exact and part.text != wanted.text { return false }
+    if is_exact and part.text != wanted.text and part.text != unicode.upper(wanted.text) {
+      return false
+    }
   }
 
   true

@@ -73,16 +73,23 @@ fn read_mention(parts: [Piece], at: Int, earlier_verbs: [FoundVerb], lexicon: Le
     verb = last
   }
 
+  senses = lexicon.senses(parts[at].text)
+  may_be_ordinary = could_be_ordinary(parts, at, senses, verb is not none)
+  Mention { at, senses, verb, starts_sentence: is_sentence_start(parts[..at]), may_be_ordinary }
+}
+
+fn could_be_ordinary(parts: [Piece], at: Int, senses: [Sense], has_verb: Bool) -> Bool {
+  text = parts[at].text
+  is_bracketed = is_among_bracketed_names(parts, at)
+
+  // If she typed "Start", then "START" may be just a word, and "[START]" may be a variable.
+  if senses.any(sense => sense.form == :symbol and sense.spelling != text) {
+    return is_bracketed or not has_verb
+  }
+
   // A lone letter is as likely to be the one in "plan B" or "A teraz", unless something marks it
   // out.
-  is_marked = verb is not none or is_among_bracketed_names(parts, at)
-  Mention {
-    at,
-    senses: lexicon.senses(parts[at].text),
-    verb,
-    starts_sentence: is_sentence_start(parts[..at]),
-    may_be_ordinary: parts[at].text.size == 1 and not is_marked,
-  }
+  text.size == 1 and not has_verb and not is_bracketed
 }
 
 // As in "[A]" and "[A + B]", but not in "[A niech to!]".

@@ -71,7 +71,7 @@ pub fn read_all(
     }
   }
 
-  // A lone letter may also be no button at all.
+  // A lone letter, say, may also be no button at all.
   claim if mention.may_be_ordinary { result.has(as_ordinary_word(parts[mention.at].text)) }
 
   // A verb rules out the cases that it doesn't take. If it takes none of them, as in "naciśnij
