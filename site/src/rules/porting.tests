@@ -268,3 +268,11 @@ test "with no verb, a key in capitals may be a variable or a word, so she's aske
   line.choose(:switch, "A")
   expect line.to(:switch).final == "[A] Unik"
 }
+
+test "a verb changes with its name, in whichever case a writer puts its object" {
+  expect pc_trial("Kliknij lewy przycisk myszy, aby strzelić.").to(:playstation).final
+    == "Naciśnij przycisk R2, aby strzelić."
+  expect pc_trial("Kliknij i przytrzymaj lewy przycisk myszy.").to(:playstation).final is none
+  expect trial("Nie wolno, pod żadnym pozorem, pociągać prawego spustu.").to(:pc).final
+    == "Nie wolno, pod żadnym pozorem, klikać lewym przyciskiem myszy."
+}
