@@ -1,3 +1,5 @@
+import ./grammar { Form, VerbForm }
+import ./helpers { pc_trial, trial }
 import ./lexicon { Lexicon }
 import ./sample
 
@@ -59,4 +61,33 @@ test "a word that is two forms of its verb is read as each" {
   )
   expect on_pc("Pociągnij RT", setup: setup).map(reading => reading.outcome)
     == ["Kliknij", "Klikaj"].map(verb => Outcome.worded(Wording { name: "LPM", verb }))
+}
+
+table Negation | before: Str             | is_negated: Bool | needs_infinitive: Bool {
+  absent       | ""                      | false            | false
+  adjacent     | "nie "                  | true             | false
+  earlier      | "Nie wolno "            | true             | true
+  past_commas  | "Nie wolno, pamiętaj, " | true             | true
+}
+
+test "a control's own verb goes with it, if it's in the verb's case or in an object's usual one" (
+  negation: Negation,
+  verb_form: VerbForm,
+  has_usual_case: Bool,
+) {
+  set_time_limit(120s)
+  form = if negation.needs_infinitive { VerbForm.ongoing_infinitive } else { verb_form }
+
+  // The mouse, its left button and the right trigger, none of whose verbs PlayStation has for them.
+  for (game, at) in [(pc_trial(""), 1), (pc_trial(""), 2), (trial(""), 7)] {
+    var line = copy game
+    control = game.setup.source.controls[at]
+    verb = game.setup.verb_for(control, :press) else panic("a preset has every verb")
+    takes = if has_usual_case { Form.accusative } else { verb.takes }
+    name = control.forms[grammar.object_case(takes, form, negation.is_negated)]
+    line.line.text = "{negation.before}{verb.forms[form]} {name}."
+    for reading in line.to(:playstation).slots.values()[0].open {
+      expect reading.outcome is :worded(wording) and wording.verb is not none
+    }
+  }
 }
