@@ -41,6 +41,14 @@ pub fn object_case(usual: Form, verb_form: VerbForm, is_negated: Bool) -> Form {
   if usual == :accusative and (is_negated or verb_form.is_noun) { :genitive } else { usual }
 }
 
+// Whether a name in this form can be a verb's object. People write "kliknij lewy przycisk" as well
+// as "kliknij lewym przyciskiem", so any verb may also take the accusative.
+pub fn can_be_object(form: Form, usual: Form, verb_form: VerbForm, is_negated: Bool) -> Bool {
+  form == :symbol
+    or form == object_case(usual, verb_form, is_negated)
+    or form == object_case(:accusative, verb_form, is_negated)
+}
+
 expect object_case(:accusative, :command, false) == :accusative
 expect object_case(:accusative, :ongoing_command, true) == :genitive
 expect object_case(:accusative, :noun_after, false) == :genitive

@@ -59,7 +59,7 @@ pub fn scan(line: Str, lexicon: Lexicon) -> Scan {
     if piece.kind == :name { mentions.push(read_mention(parts, at, verbs, lexicon)) }
     senses = lexicon.verb_senses(piece)
     if not senses.is_empty() {
-      verbs.push(FoundVerb { at, senses, negations: negations_after(parts[..at]) })
+      verbs.push(FoundVerb { at, senses, negations: negations_after(parts[..at], senses) })
     }
   }
 
@@ -102,17 +102,27 @@ fn ends_list_of_names(piece: Piece) -> Bool {
   piece.kind is not :name | :space and piece.text is not "+" | "/"
 }
 
-fn negations_after(before: [Piece]) -> List<Bool> {
-  var clause_start = 0
+fn negations_after(before: [Piece], senses: [VerbSense]) -> List<Bool> {
+  clause = words_since(before, ends_clause)
+  if clause.last() == "nie" { return [true] }
+
+  // Only an infinitive can be negated from past a comma, as in "nie wolno, pamiętaj, naciskać".
+  is_infinitive = senses.any(sense => sense.form is :infinitive | :ongoing_infinitive)
+  in_reach = if is_infinitive { words_since(before, ends_sentence) } else { clause }
+  if in_reach.has("nie") { [false, true] } else { [false] }
+}
+
+// Returns the words that follow the last break.
+fn words_since(before: [Piece], is_break: fn(Piece) -> Bool) -> List<Text> {
+  var start = 0
   for at, piece in reverse before {
-    if ends_clause(piece) and not pieces.is_decimal_mark(before, at) {
-      clause_start = at + 1
+    if is_break(piece) and not pieces.is_decimal_mark(before, at) {
+      start = at + 1
       break
     }
   }
 
-  words = before[clause_start..].filter(piece => piece.kind == :word).map(piece => piece.plain())
-  if words.last() == "nie" { [true] } else if words.has("nie") { [false, true] } else { [false] }
+  before[start..].filter(piece => piece.kind == :word).map(piece => piece.plain())
 }
 
 fn is_sentence_start(before: [Piece]) -> Bool {

@@ -154,11 +154,7 @@ fn governors(mention: Mention, sense: Sense, setup: Setup) -> List<Governor> {
   for used in verb.senses {
     gestures = Gesture.all.filter(gesture => control.verbs.get(gesture) == used.verb)
     for is_negated in verb.negations {
-      if sense.form != :symbol
-          and sense.form != grammar.object_case(used.takes, used.form, is_negated) {
-        continue
-      }
-
+      if not grammar.can_be_object(sense.form, used.takes, used.form, is_negated) { continue }
       for gesture in or_none(gestures) {
         found.push(Governor { gesture, form: used.form, is_negated })
       }
