@@ -199,3 +199,13 @@ test "a verb with an object doesn't reach back to an earlier name" {
   expect trial("LS to ruch, a teraz wychyl prawą gałkę").to(:pc).final
     == "WASD to ruch, a teraz porusz myszą"
 }
+
+test "a stick is pressed wherever it stands in its verb's clause" {
+  text = each(
+    "Wciśnij też LS, aby biec.",
+    "Wciśnij na chwilę lewą gałkę, aby biec.",
+    "Aby biec, wciśnij: LS",
+    "Lewą gałkę wciśnij, aby biec.",
+  )
+  expect trial(text).doubted_on() == Target.all
+}
