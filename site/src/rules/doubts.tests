@@ -209,3 +209,35 @@ test "a stick is pressed wherever it stands in its verb's clause" {
   )
   expect trial(text).doubted_on() == Target.all
 }
+
+// Where a verb that presses stands apart from a stick, and whether the stick may be its object.
+table Order        | text: Str                         | is_object: Bool {
+  past_a_word      | "VERB także NAME"                 | true
+  past_a_phrase    | "VERB na 1,5 s NAME"              | true
+  past_a_colon     | "VERB: NAME"                      | true
+  past_paired_verb | "VERB i przytrzymaj też NAME"     | true
+  before           | "NAME teraz VERB"                 | true
+  before_a_colon   | "NAME: VERB"                      | true
+  next_clause      | "VERB coś, a NAME zostaw"         | false
+  next_sentence    | "VERB coś. Zostaw NAME"           | false
+  joined_clause    | "VERB coś i zostaw NAME"          | false
+  earlier_clause   | "Zostaw NAME i VERB coś"          | false
+  other_object     | "VERB RT przez NAME"              | false
+  own_verb_later   | "VERB coś wychylając NAME"        | false
+  own_verb_earlier | "Wychylając NAME szybko VERB coś" | false
+}
+
+test "a stick that stands apart waits just if it may be the object of a verb that presses" (
+  verb: DrawnVerb,
+  order: Order,
+  control: DrawnControl,
+  is_symbol: Bool,
+  markup: Markup,
+  capitals: Capitals,
+) {
+  set_time_limit(120s)
+  name = markup.round(old_name(control.symbol, if is_symbol { :symbol } else { :accusative }))
+  line = trial(capitals.apply(order.text.replace("VERB", verb.command).replace("NAME", name)))
+  must_wait = verb.presses and control.is_stick and order.is_object
+  expect line.scan().doubts.any(doubt => doubt is :pressed_stick(_, _)) == must_wait
+}
