@@ -3,15 +3,21 @@
 import ./doubts { Doubt }
 import ./grammar { Form }
 import ./lexicon { Lexicon }
-import ./mentions { FoundVerb }
+import ./mentions { FoundVerb, ends_sentence }
 import ./near_misses { is_conjunction, is_word_for_button }
-import ./pieces { Piece }
+import ./pieces { Piece, is_decimal_mark }
 
 pub fn find_pressed(parts: [Piece], verbs: [FoundVerb], lexicon: Lexicon) -> List<Doubt> {
   var doubts = List<Doubt>()
   for verb in verbs {
     sense = verb.senses.first_where(used => lexicon.pressing_verbs.has(used.verb)) else continue
-    for object in objects(past_paired_verbs(parts[verb.at + 1..], lexicon)) {
+    after = past_paired_verbs(parts[verb.at + 1..], lexicon)
+    var candidates = objects(after)
+    if candidates.all(piece => piece.kind != :name) {
+      candidates.append(loose_names(parts, verb.at, parts.size - after.size, lexicon))
+    }
+
+    for object in candidates {
       if is_stick(object, sense.takes, lexicon) {
         doubts.push(:pressed_stick(parts[verb.at].text, object.text))
       }
@@ -52,6 +58,34 @@ fn objects(after: [Piece]) -> List<Piece> {
   }
 
   found
+}
+
+// Returns the names that have no verb of their own, in the clause round `from..to`. Any of them may
+// be its verb's object, as in "wciśnij też LS" and "lewą gałkę wciśnij".
+fn loose_names(parts: [Piece], from: Int, to: Int, lexicon: Lexicon) -> List<Piece> {
+  var start = from, end = to
+  while start > 0 and not parts_clauses(parts, start - 1) { start -= 1 }
+  while end < parts.size and not parts_clauses(parts, end) { end += 1 }
+
+  var names = List<Piece>()
+  for at in start..end {
+    if parts[at].kind != :name { continue }
+    lead = parts[..at].last_where(piece => not piece.is_filler())
+    has_verb = lead is some(word) and not lexicon.verb_senses(word).is_empty()
+    if not has_verb { names.push(parts[at]) }
+  }
+
+  names
+}
+
+fn parts_clauses(parts: [Piece], at: Int) -> Bool {
+  piece = parts[at]
+  match piece.kind {
+    :mark => (ends_sentence(piece) or piece.text is "," | ";") and not is_decimal_mark(parts, at)
+    :word => is_conjunction(piece)
+    :space | :placeholder => not piece.is_filler()
+    :name => false
+  }
 }
 
 // Whether a piece names a stick, in a case that an object can have. "Kliknij" is listed with the
