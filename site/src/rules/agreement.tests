@@ -1,6 +1,6 @@
 import unicode
 import ./doubts { Doubt }
-import ./helpers { Capitals, Markup, Target, Trial, trial }
+import ./helpers { Capitals, Markup, Target, Trial, pc_trial, trial }
 
 test "an adjective after a name holds its line back" {
   text = each(
@@ -163,4 +163,18 @@ test "a pronoun is checked even if the old name's forms don't give its gender" {
 
 test "a decimal point doesn't end the sentence before a pronoun" {
   expect trial("Naciśnij przycisk A na 1.5 s i puść go.").doubted_on() == [Target.pc]
+}
+
+test "a preposition that the new name would need another form of holds its line back" {
+  expect trial("Połącz bieg z przyciskiem A.").doubted_on() == [Target.pc]
+  expect pc_trial("Połącz bieg ze spacją.").doubted_on() == [Target.playstation, :switch]
+}
+
+test "a singular subject that becomes plural holds its line back" {
+  expect trial("Lewa gałka służy do chodzenia.").doubted_on() == [Target.pc]
+}
+
+test "a name that becomes its verb's object holds its line back, if the verb has one already" {
+  expect pc_trial("Kliknij prawym przyciskiem myszy ikonę, aby ją wybrać.").doubted_on()
+    == [Target.playstation, :switch]
 }
