@@ -35,6 +35,11 @@ fn gender_of(control: Control) -> Gender? {
 
 fn first_word(name: Str) -> Text { pieces.plain(name.cut(' ').0) }
 
+// Whether one of two names is plural, and the other isn't.
+pub fn changes_number(old_control: Control, new_control: Control) -> Bool {
+  (gender_of(old_control) == :plural) != (gender_of(new_control) == :plural)
+}
+
 // Whether a word seems to agree with the old control, when the new one has another gender.
 pub fn may_break_adjective(
   word: Str,

@@ -3,7 +3,7 @@ import ./agreement
 import ./grammar { Form }
 import ./mentions { FoundVerb, Mention, Scan }
 import ./pieces { Piece }
-import ./readings { Reading }
+import ./readings { Reading, Role }
 import ./rewriting { Slot }
 import ./setup { Control, Platform, Setup }
 
@@ -24,6 +24,12 @@ pub type Doubt =
   | stale_adjective(word: Text)
   // So has a pronoun.
   | stale_pronoun(word: Text)
+  // As in "z spacji", which has to be "ze spacji".
+  | stale_preposition(word: Text)
+  // A word may be the verb of a name that's plural on just one of the two platforms.
+  | stale_number(word: Text)
+  // A word may be the object of a verb that now takes the name as its object.
+  | second_object(word: Text)
 
 // Only the verb right before a name is rewritten. This tries each other verb that might go with the
 // name, as in "pociągnij i przytrzymaj spust", and reports it if the draft would then be different.
@@ -88,8 +94,8 @@ pub fn stale_adjectives(
   var doubts = List<Doubt>()
   for at, slot in slots {
     for word in possible_adjectives(scan, at) {
-      is_stale = any_renaming(slot, setup, target, (form, old_control, new_control) => {
-        agreement.may_break_adjective(word.plain(), form, old_control, new_control)
+      is_stale = any_renaming(slot, setup, target, (role, old_control, new_control) => {
+        agreement.may_break_adjective(word.plain(), role.form, old_control, new_control)
       })
 
       if is_stale { doubts.push(:stale_adjective(word.text)) }
@@ -156,16 +162,16 @@ fn cases_as_object(scan: Scan, at: Int) -> List<Form> {
   cases
 }
 
-// Tests the form, the old control and the new one, of each reading that's still open.
-fn any_renaming(
+// Tests the role, the old control and the new one, of each reading that's still open.
+pub fn any_renaming(
   slot: Slot,
   setup: Setup,
   target: Platform,
-  passes: fn(Form, Control, Control) -> Bool,
+  passes: fn(Role, Control, Control) -> Bool,
 ) -> Bool {
   slot.roles().any(role => {
     old_control = setup.source.control(role.old_control) else return false
     new_control = target.control_for(role.action else return false) else return false
-    passes(role.form, old_control, new_control)
+    passes(role, old_control, new_control)
   })
 }

@@ -4,6 +4,7 @@ import ./clashes { Clash }
 import ./doubts { Doubt, loose_verbs, stale_adjectives, stale_pronouns }
 import ./lexicon { Lexicon }
 import ./mentions { Scan }
+import ./neighbors
 import ./pieces { placeholders_in }
 import ./promises
 import ./readings { Gap, Meaning, Reading }
@@ -90,6 +91,7 @@ pub fn port_line(
     or loose_verbs(scan, result.slots, result.draft, line.id, setup, target).is_empty()
   claim is_left_to_her or stale_adjectives(scan, result.slots, setup, target).is_empty()
   claim is_left_to_her or stale_pronouns(scan, result.slots, setup, target).is_empty()
+  claim is_left_to_her or neighbors.find(scan, result.slots, setup, target).is_empty()
 
   // Those rules give way to her approval, but not once it has lapsed.
   claim promises.heeds_approval(result, scan, decisions.approvals.get(target.id))
@@ -124,6 +126,7 @@ pub fn port_line(
     + loose_verbs(scan, slots, draft, line.id, setup, target)
     + stale_adjectives(scan, slots, setup, target)
     + stale_pronouns(scan, slots, setup, target)
+    + neighbors.find(scan, slots, setup, target)
   is_clear =
     clash is none and doubtful.is_empty() and slots.all((_, slot) => slot.wording() is not none)
 

@@ -2,6 +2,7 @@
 import ./clashes
 import ./doubts { Doubt }
 import ./mentions { Mention, Scan }
+import ./neighbors
 import ./pieces { placeholders_in }
 import ./porting { Approval, Decisions, Line, Ported }
 import ./readings { Meaning, Reading }
@@ -77,6 +78,7 @@ pub spec fn doubts_about(
     + doubts.loose_verbs(scan, ported.slots, ported.draft, line_id, setup, target)
     + doubts.stale_adjectives(scan, ported.slots, setup, target)
     + doubts.stale_pronouns(scan, ported.slots, setup, target)
+    + neighbors.find(scan, ported.slots, setup, target)
 }
 
 pub spec fn has_reason_to_wait(

@@ -96,6 +96,11 @@ fn explain_doubt(doubt: Doubt) -> Text {
     :stale_adjective(word) => "„{word}” may have to change, since the new name has another gender."
     :stale_pronoun(word) =>
       "„{word}” may stand for the old name, and the new one has another gender."
+    :stale_preposition(word) =>
+      "„{word}” may need its other form before the new name, as in „z przycisku” and „ze spacji”."
+    :stale_number(word) => "„{word}” may have to change, since only one of the two names is plural."
+    :second_object(word) =>
+      "„{word}” may be the verb's object, and the new verb takes the button as its object."
     :hidden_name(placeholder) =>
       "{placeholder} names a control, but it's a placeholder, so it stays as it is."
     :pressed_stick(verb, name) => "„{verb}” with „{name}” means clicking the stick in, which is a different button from tilting it."

@@ -98,3 +98,13 @@ test "a draft that has gained a placeholder says so, and can't be approved" {
     == ["A new word looks like a placeholder, and a line can't gain one. Change it under Words."]
   expect status(tab) == "Needs a look" and not tab.is_visible("Approve as shown")
 }
+
+test "a preposition, a subject's verb and a second object are each quoted" {
+  tab = open_with("ONE=Lewa gałka działa z przyciskiem A.")
+  expect tab.texts(css("#inspector .alert")) == [
+    "„działa” may have to change, since only one of the two names is plural.",
+    "„z” may need its other form before the new name, as in „z przycisku” and „ze spacji”.",
+  ]
+  expect explain_doubt(:second_object("wroga"))
+    == "„wroga” may be the verb's object, and the new verb takes the button as its object."
+}
