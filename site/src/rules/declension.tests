@@ -15,3 +15,7 @@ test "an adjective agrees with its noun, on either side of it" {
 test "nothing is suggested for a name without a known noun" {
   expect decline(each("", "lewy", "wajcha", "duży przycisk")) is none
 }
+
+test "an adjective that it can't decline isn't left in the nominative" {
+  expect decline(each("klawisze kierunkowe", "spust adaptacyjny", "klawisz funkcyjny F1")) is none
+}
