@@ -1,6 +1,7 @@
 // Suggests the six cases of a control's name, to save typing. It only knows the nouns listed here,
 // and offers nothing for any other, since a wrong form would end up in the game.
 import unicode
+import ./capitals
 import ./grammar { Form }
 
 // Each row has the cases in the order of `Form`.
@@ -38,8 +39,10 @@ pub fn decline(name: Str) -> Map<Form, Text>? {
   words = name.words().list()
   noun_at = try words.find_where(word => adjective_cases(word) is none)
   var declined = words[..noun_at].filter_map(adjective_cases)
-  declined.push(try noun_cases(words[noun_at]))
+  noun = try noun_cases(words[noun_at])
+  declined.push(noun)
   for word in words[noun_at + 1..] { declined.push(adjective_cases(word) else break) }
+  if words.get(declined.size) is some(next) and may_be_adjective(next, noun) { return none }
 
   var forms = Map<Form, Text>()
   for form in Form.all {
@@ -53,6 +56,15 @@ pub fn decline(name: Str) -> Map<Form, Text>? {
 }
 
 pub fn is_control_noun(word: Str) -> Bool { nouns.any(cases => cases.words().list().has(word)) }
+
+// Whether a word ends as this noun's adjective would. A label, a short word such as "na", or a
+// known noun such as "myszy" isn't one.
+fn may_be_adjective(word: Str, noun: [Text]) -> Bool {
+  if capitals.starts_upper(word) or word.char_count() < 3 or is_control_noun(word) { return false }
+  if noun[Int(Form.instrumental)].ends_with("ą") { return word.ends_with("a") }
+  if noun[0].ends_with("o") or noun[0].ends_with("e") { return word.ends_with("e") }
+  word.ends_with("y") or word.ends_with("i")
+}
 
 fn noun_cases(word: Str) -> List<Text>? {
   row = try nouns.first_where(cases => cases.starts_with("{unicode.lower(word)} "))
