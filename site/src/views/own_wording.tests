@@ -100,3 +100,11 @@ test "her wording can be searched for, and is what she starts from next time" {
   expect tab.texts(css("td .new-text")) == ["Marsz: WASD"]
   expect tab.value("Your wording") == "Marsz: WASD"
 }
+
+test "half-typed wording outlasts an answer about its line" {
+  tab = open_with("ONE=Przycisk A to skok")
+  tab.click("Reword")
+  tab.type("Your wording", "Skaczesz zawsze")
+  tab.click("Choose Spacja")
+  expect tab.count(css("textarea")) == 1 and tab.value("Your wording") == "Skaczesz zawsze"
+}
