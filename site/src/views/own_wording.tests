@@ -108,3 +108,25 @@ test "half-typed wording outlasts an answer about its line" {
   tab.click("Choose Spacja")
   expect tab.count(css("textarea")) == 1 and tab.value("Your wording") == "Skaczesz zawsze"
 }
+
+test "whatever changes her line while she rewords it, her text stays and she's told" {
+  set_time_limit(120s)
+  tab = open_with("ONE=Przycisk X przeładowuje, a [Y] otwiera, jak przycisk A")
+  notice = "The line has changed since you began to type. Check your wording against it."
+  tab.click("Reword")
+  tab.type("Reload on PC", "klawisz Q")
+  tab.click("Undo")
+  expect tab.value("Your wording") == "Klawisz E przeładowuje, a [E] otwiera, jak przycisk A"
+  tab.type("Your wording", "Mój tekst")
+  expect not tab.is_visible(notice)
+  match each("answer", "move", "no button", "redo") {
+    "answer" => tab.click("Choose spacja")
+    "move" => tab.type("Reload on PC", "klawisz R")
+    "no button" => tab.click("Not a button: Przycisk X")
+    else => tab.click("Redo")
+  }
+
+  expect tab.value("Your wording") == "Mój tekst" and tab.is_visible(notice)
+  tab.click("Use this wording")
+  expect prompt(tab) == "Mój tekst"
+}
