@@ -45,7 +45,7 @@ pub view Inspector(sheet: [Ported], at: Int, on.open: Int) {
       <MentionCard line={line} offset={scan.offset_of(place)} found={found.text} slot={slot}/>
     }
     <OwnWording
-      key={(line, target.id, ported.draft.join(""), ported.final)}
+      key={(line, target.id)}
       line={line}
       scan={scan}
       ported={ported}

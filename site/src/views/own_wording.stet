@@ -44,12 +44,28 @@ pub view OwnWording(line: Line, scan: Scan, ported: Ported, target: Id) {
   }
 }
 
+// The field follows `start` until she types, and after that her text is never replaced.
 view Editor(line: Line, start: Str, on.save: Text, on.close) {
-  var text: Text = start
+  var typed: Text? = none
+  var typed_over: Text = start
+  live text: Text = @typed else start
   live problem = objection(@text, line)
 
+  fn keep(wording: Str) {
+    if @typed is none { @typed_over = start }
+    @typed = wording
+  }
+
   <form on.submit={if @problem is none { on.save(@text) }} on.keydown.escape={on.close()}>
-    <label>"Your wording" <textarea lang="pl" autofocus value={edit @text}></textarea></label>
+    <label>
+      "Your wording"
+      <textarea lang="pl" autofocus value={@text} on.input={keep(value)}></textarea>
+    </label>
+    if @typed is not none and @typed_over != start {
+      <p class="alert warning" role="status">
+        "The line has changed since you began to type. Check your wording against it."
+      </p>
+    }
     if @problem is some(problem) { <p class="danger" role="alert">{problem}</p> }
     <footer>
       <button class="primary" disabled={@problem is not none}>"Use this wording"</button>
