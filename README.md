@@ -41,6 +41,20 @@ The brief leaves these open, and this is what the page does for now.
 - **Does the rule about pronouns cover a symbol?** Yes, by the gender of its control's name, since
   "Wychyl LS i przytrzymaj ją" would otherwise keep its "ją".
 
+Each of these can give a wrong line that's marked ready, and is the owner's to decide.
+
+- **Is `<A>`, `<sprite=A>` or `[Widok]` a button?** No, it's a placeholder, and stays without a
+  warning. Holding such lines would also hold every game's own tags.
+- **Should the checks of gender reach further?** They don't, so "Lewy drążek jest zablokowana" and
+  "Wychyl lewy drążek i nie puszczaj jej" are ready. A wider check would hold more good lines.
+- **Are "joystick", "D-pad" and "przyciśnij" to be known too?** Only if she lists the first two as
+  controls. "Przyciśnij lewą gałkę" is ported as if the stick were tilted.
+- **Should an approval lapse when a verb that stands apart changes?** It doesn't, so her "Kliknij i
+  przytrzymaj LPM" stays approved after that button has been given another verb.
+- **Should the page warn of buttons in text that it doesn't port?** It doesn't. That's any other
+  column, the rest of a text after an unquoted comma in a CSV with no header, and a continued line
+  that starts as a comment does, such as "[A] Skok".
+
 ## The rules that it keeps
 
 The rules are in `site/src/rules`, and `stet prove` checks their claims. The page gets its lines from
@@ -48,9 +62,9 @@ The rules are in `site/src/rules`, and `stet prove` checks their claims. The pag
 
 | Rule | Proved | Only tested |
 |-|-|-|
-| No old name is passed over. | Every form of every old control is looked for, and once a line is read, none is left unfound outside a placeholder. Each name has one mention. | Cutting a line into words, and finding a name whose capitals, spaces or accents aren't as she typed them. |
+| No old name is passed over. | Every form of every old control is looked for, and once a line is read, none is left unfound outside a placeholder. Each name has one mention. A header's text has no name in it. | Which rows and column are read, cutting a line into words, and finding a name whose capitals, spaces or accents aren't as she typed them. |
 | A swap never replaces a mention twice. | A line is cut into pieces with no byte lost or repeated. Unless the localizer approved it, a finished line is one pass over those pieces. Every name becomes its wording, and nothing else changes but a name's verb, to the one that it calls for. | Which case, verb and capitals a name calls for, and that a verb does change. |
-| Placeholders survive exactly. | No placeholder becomes part of a name, and that pass never changes one. Each finished line, hand-written ones too, is also checked on every call for the old line's placeholders, in order. | What counts as a placeholder. |
+| Placeholders survive exactly. | No placeholder becomes part of a name, and that pass never changes one. Each finished line, hand-written ones too, is also checked on every call for the old line's placeholders, in order. | What counts as a placeholder. One that isn't recognized is prose, and isn't protected. |
 | Identifiers survive exactly. | This is checked on every call: a table is only exported if it reads back with the same identifiers, in order, each with its finished text. | Reading a table, that the check passes a good table and refuses a bad one, and that the rest of the file stays byte for byte, such as the spaces round an identifier. |
 | An unclear form waits. | A name with no verb before it has a reading for each form that's spelled that way, with each of its actions. Only her answer about that mention, in that line, closes one. If two open readings call for different words, the line isn't finished without her approval. No table is exported while a line waits. | Which forms a verb rules out, which actions fit a line, and that a blank case may be spelled like any other. |
 | A shared button is caught. | If a line mentions two old controls whose actions are bound to one new control, it isn't finished without her approval. | Finding each mention's action, two new controls with one name, and the notes about a pair elsewhere. |
@@ -80,8 +94,9 @@ like a button's label.
 - **A stick that's pressed.** A stick is an old control whose Press verb is "wychyl". If its name or
   symbol is the object of any listed form of "naciśnij", "wciśnij" or "kliknij", the line waits on
   every platform. That includes "naciśnij i przytrzymaj LS", "wciśnij LB + LS" and "wciśnij przycisk
-  LS", and **Not a button** doesn't release it. It misses other verbs ("przyciśnij"), and a stick
-  that comes before its verb, right after a comma or a colon, or past other words ("wciśnij też LS").
+  LS", and **Not a button** doesn't release it. If no name follows the verb, a stick anywhere in its
+  clause counts, as in "wciśnij też LS". It misses other verbs ("przyciśnij"), a stick right after a
+  comma, and a second object that's past other words ("wciśnij LB oraz też LS").
 - **An unlisted control.** Any case of "drążek", "gałka", "krzyżak", "spust" or "bumper", singular
   or plural, that isn't part of a found name makes the line wait on every platform, whichever
   controls the old platform lists. A variable such as `{krzyżak}` doesn't count, but a tag of several
@@ -98,6 +113,13 @@ like a button's label.
   and "je" neuter or plural. Tags and adverbs may stand between, as for an adjective. It misses other
   pronouns ("nie puszczaj jej"), a verb that isn't listed, and whatever follows an abbreviation's
   full stop, as in "np."
+- **A preposition.** The line waits if "z", "ze", "w" or "we" stands right before a new name that
+  needs the other form, as in "z spacji". A symbol isn't checked.
+- **A subject.** Where just one of the two names is plural, and the name may be a nominative, the
+  line waits if any word but "to", "oto" or a conjunction stands beside it: "Klawisze WASD służy…".
+- **A second object.** Where a verb that takes the instrumental becomes one that doesn't, the line
+  waits if a word follows the name, other than a listed verb or a usual preposition or conjunction.
+  So "Kliknij lewym przyciskiem myszy wroga" waits, but not "… na wroga".
 
 A name's gender is guessed from how its first word ends in the instrumental and the nominative, so a
 foreign name such as "Escape" can be misjudged. Adjectives aren't checked while the old control's
@@ -107,24 +129,30 @@ instrumental is blank.
 
 - An answer about a mention holds on every platform. An approval holds on one, and the line waits
   again if what its mentions call for changes. Both follow a line into a newer table, as long as
-  its identifier and text are the same. An approval doesn't lapse for a new doubt alone, as when a
-  verb that stands apart is changed.
+  its identifier and text are the same. An approval doesn't lapse for a new doubt alone.
+- Any verb may take the accusative as well as its own case, as in "Kliknij lewy przycisk myszy".
+- Cases are suggested only for a name whose noun and adjectives the page knows.
 - If an old button has several actions, the one with the longest matching "ID starts with" wins. If
   they tie and need different words, the line waits.
 - A line also waits for a missing form, verb, action or control, and for a lone letter such as the
   one in "plan B". So does one that seems to have an unlisted button, half a name, a name inside a
-  placeholder, or a verb that stands apart.
+  placeholder, or a verb that stands apart. A symbol such as "Shift" is also found as "SHIFT", which
+  waits if it's in brackets or has no verb before it.
 - Those last checks go by patterns, and miss things, so read the preview. A "kwadrat" that's just a
   square needs **Not a button**.
 - Placeholders are `{name}`, `%s`, `%NAME%`, `$name`, `<tags>`, `[tags]`, `\n`, `&nbsp;` and the
-  syntax of an ICU plural or select. `[A]` is a button if a control has that symbol, and brackets
-  round several words are prose.
+  syntax of an ICU plural or select. `[A]` and `[LT+RT]` are buttons if controls have those symbols,
+  and brackets round several words are prose. `[B]` is a tag if a `[/B]` follows it.
 - The identifiers are in the first column, and a file has to be UTF-8. A row with no text cell, or
-  with more cells than the first row, stops the table from being read.
+  with more cells than the first row, stops the table from being read. The sign that ends the first
+  identifier is the separator, unless that row has a tab.
+- A column that she has chosen is found by its heading in a table that's pasted later. An opened
+  file picks its own, and keeps its line ends until it's edited in the page, which makes them LF.
 - The first row is a header, and isn't ported, if it starts with a word such as "id", "key" or "name",
-  or has a cell such as "pl" or "text". Lines of `key=value` have no header.
-- With 10,000 lines and three platforms, we measured about a second for each paste or edit of the
-  table, and a third of one for an answer.
+  or has a cell such as "pl" or "text". It's ported all the same if its text names a button. Lines of
+  `key=value` have no header.
+- With 10,000 lines like the sample's and three platforms, we measured about 1.6 seconds for each
+  paste or edit of the table, and one for an answer.
 
 ## Stet's parts
 
