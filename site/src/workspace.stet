@@ -38,7 +38,12 @@ pub live ported = @setup.targets.map(
 pub live can_undo = @history.can_undo()
 pub live can_redo = @history.can_redo()
 
-fn parse(text: Str, column: Size?, heading: Text?, lexicon: Lexicon) -> (StringTable?, Unreadable?) {
+fn parse(
+  text: Str,
+  column: Size?,
+  heading: Text?,
+  lexicon: Lexicon,
+) -> (StringTable?, Unreadable?) {
   found = read_strings(text, column, heading, lexicon) catch problem { return (none, problem) }
   (found, none)
 }

@@ -44,13 +44,7 @@ pub view Inspector(sheet: [Ported], at: Int, on.open: Int) {
       found = scan.pieces.get(place) else continue
       <MentionCard line={line} offset={scan.offset_of(place)} found={found.text} slot={slot}/>
     }
-    <OwnWording
-      key={(line, target.id)}
-      line={line}
-      scan={scan}
-      ported={ported}
-      target={target.id}
-    />
+    <OwnWording key={(line, target.id)} line={line} scan={scan} ported={ported} target={target.id}/>
   </aside>
 }
 
