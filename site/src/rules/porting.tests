@@ -276,3 +276,10 @@ test "a verb changes with its name, in whichever case a writer puts its object" 
   expect trial("Nie wolno, pod żadnym pozorem, pociągać prawego spustu.").to(:pc).final
     == "Nie wolno, pod żadnym pozorem, klikać lewym przyciskiem myszy."
 }
+
+test "a button before bold text is ported" {
+  line = trial("[B] Unik [B]teraz[/B]", id: "TUT_DODGE")
+  expect line.to(:pc).final == "[Shift] Unik [B]teraz[/B]"
+  expect line.to(:playstation).final == "[○] Unik [B]teraz[/B]"
+  expect line.to(:switch).final == "[A] Unik [B]teraz[/B]"
+}
