@@ -98,3 +98,21 @@ test "a variable between percent signs is one piece, however many parts its name
   variable = "%input{picks.map(pick => parts[Int(pick) % parts.size]).join("")}%"
   expect found("Masz {variable}, {variable}.") == [copy variable, variable]
 }
+
+table Stretch | text: Str                  | tags: Str {
+  button      | "[B] Unik "                | ""
+  bold        | "[B]teraz[/B] "            | "[B] [/B]"
+  twice_bold  | "[B]już [B]teraz[/B][/B] " | "[B] [B] [/B] [/B]"
+  bold_button | "[B][A][/B] "              | "[B] [/B]"
+  small_bold  | "[b][B][/b] "              | "[b] [/b]"
+  italic      | "[i][B] Unik[/i] "         | "[i] [/i]"
+  angled      | "<B>[B]</B> "              | "<B> </B>"
+  with_value  | "[B=2]teraz[/B] "          | "[B=2] [/B]"
+}
+
+test "in any run of buttons and tagged text, the placeholders are just the tags" (
+  stretches: List<Stretch>,
+) {
+  expect found(stretches.map(stretch => stretch.text).join(""))
+    == stretches.flat_map(stretch => stretch.tags.words().list().map(tag => "{tag}"))
+}
