@@ -30,6 +30,8 @@ pub type Doubt =
   | stale_number(word: Text)
   // A word may be the object of a verb that now takes the name as its object.
   | second_object(word: Text)
+  // As in "[B][A][/B]", where a new "[B]" would take the bold text's closing tag.
+  | new_tag(symbol: Text)
 
 // Only the verb right before a name is rewritten. This tries each other verb that might go with the
 // name, as in "pociągnij i przytrzymaj spust", and reports it if the draft would then be different.

@@ -1,10 +1,11 @@
-// Spots a word beside a name that suited the old name, and doesn't suit the new one. Adjectives and
-// pronouns are in `doubts`.
+// Spots what stands beside a name that suited the old name, and doesn't suit the new one.
+// Adjectives and pronouns are in `doubts`.
 import ./agreement
 import ./doubts { Doubt, any_renaming }
 import ./mentions { Scan }
 import ./near_misses { is_conjunction }
 import ./pieces { Piece }
+import ./placeholders
 import ./rewriting { Slot }
 import ./setup { Platform, Setup }
 
@@ -28,9 +29,19 @@ pub fn find(scan: Scan, slots: Map<Int, Slot>, setup: Setup, target: Platform) -
         found.push(:second_object(word.text))
       }
     }
+
+    if slot.wording() is some(wording) and becomes_tag(scan.pieces, name_at, wording.name) {
+      found.push(:new_tag(wording.name))
+    }
   }
 
   found
+}
+
+fn becomes_tag(parts: [Piece], at: Int, new_name: Str) -> Bool {
+  if parts[..at].last()?.text != "[" or parts.get(at + 1)?.text != "]" { return false }
+  later = parts[at..].filter(piece => piece.kind == :placeholder).map(piece => piece.text)
+  placeholders.is_closed("[{new_name}]", later)
 }
 
 // It's "z przycisku", but "ze spacji". A symbol isn't said as it's spelled, so it isn't checked.

@@ -283,3 +283,10 @@ test "a button before bold text is ported" {
   expect line.to(:playstation).final == "[○] Unik [B]teraz[/B]"
   expect line.to(:switch).final == "[A] Unik [B]teraz[/B]"
 }
+
+test "a new symbol waits just where it would take another's closing tag" {
+  line = trial("[B]Naciśnij [A][/B]")
+  expect line.to(:switch).doubts == [Doubt.new_tag("B")] and line.to(:switch).final is none
+  expect line.to(:playstation).final == "[B]Naciśnij [✕][/B]"
+  expect trial("[A] Skok [B]teraz[/B]").to(:switch).final == "[B] Skok [B]teraz[/B]"
+}

@@ -101,6 +101,7 @@ fn explain_doubt(doubt: Doubt) -> Text {
     :stale_number(word) => "„{word}” may have to change, since only one of the two names is plural."
     :second_object(word) =>
       "„{word}” may be the verb's object, and the new verb takes the button as its object."
+    :new_tag(symbol) => "[{symbol}] would be read as a tag here, since [/{symbol}] follows it."
     :hidden_name(placeholder) =>
       "{placeholder} names a control, but it's a placeholder, so it stays as it is."
     :pressed_stick(verb, name) => "„{verb}” with „{name}” means clicking the stick in, which is a different button from tilting it."

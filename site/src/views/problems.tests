@@ -108,3 +108,10 @@ test "a preposition, a subject's verb and a second object are each quoted" {
   expect explain_doubt(:second_object("wroga"))
     == "„wroga” may be the verb's object, and the new verb takes the button as its object."
 }
+
+test "a new symbol that would be read as a tag is quoted" {
+  tab = open_with("ONE=[B]Naciśnij [A][/B]")
+  tab.click("Switch")
+  expect tab.texts(css("#inspector .alert"))
+    == ["[B] would be read as a tag here, since [/B] follows it."]
+}
