@@ -241,3 +241,24 @@ test "a stick that stands apart waits just if it may be the object of a verb tha
   must_wait = verb.presses and control.is_stick and order.is_object
   expect line.scan().doubts.any(doubt => doubt is :pressed_stick(_, _)) == must_wait
 }
+
+test "a picture of a button waits on every platform" {
+  text = each(
+    "Naciśnij <A>, aby skoczyć.",
+    "Naciśnij <sprite=A>.",
+    `Naciśnij <sprite name="xbox_a">.`,
+    `Naciśnij <img src="xbox_rt.png"/>.`,
+    "Naciśnij [Widok].",
+  )
+  expect trial(text, id: "TUT_JUMP").doubted_on() == Target.all
+}
+
+test "a game's other tags and variables aren't pictures" {
+  line = trial(
+    each(`<b>Uwaga</b>, [name]! Masz {A} <sprite name="coin">.`, "[B]Uwaga[/B]"),
+    id: "TUT_COIN",
+  )
+  expect line.to(each(Target.all)).status(line.line) == :unchanged
+  expect trial("Naciśnij [A], aby skoczyć.", id: "TUT_JUMP").to(:switch).final
+    == "Naciśnij [B], aby skoczyć."
+}

@@ -115,3 +115,20 @@ test "a new symbol that would be read as a tag is quoted" {
   expect tab.texts(css("#inspector .alert"))
     == ["[B] would be read as a tag here, since [/B] follows it."]
 }
+
+test "a picture of a button is exported only on the platform where she has approved it" {
+  tab = open_with("TUT_JUMP=Naciśnij <A>, aby skoczyć.")
+  tab.click("Switch")
+  expect status(tab) == "Needs a look"
+  expect tab.texts(css("#inspector .alert"))
+    == ["<A> names a control, but it's a placeholder, so it stays as it is."]
+  tab.click("Reword")
+  tab.type("Your wording", "Naciśnij <B>, aby skoczyć.")
+  expect tab.is_visible("Keep exactly these placeholders, in this order: <A>")
+  for step in ["Cancel", "Approve as shown", "Export", "Download strings.switch.txt"] {
+    tab.click(step)
+  }
+
+  expect tab.downloads()[0].text() == "TUT_JUMP=Naciśnij <A>, aby skoczyć."
+  expect tab.texts(css(".held")) == ["1 line waits for you", "1 line waits for you"]
+}
