@@ -14,7 +14,7 @@ pub type Doubt =
   | partial_name(word: Text)
   // As in "krzyżak", if no old control is called that.
   | unlisted_control(word: Text)
-  // A name is inside a placeholder, where it can't be changed.
+  // A placeholder has a name inside it, or is a picture of a button, and can't be changed.
   | hidden_name(placeholder: Text)
   // As in "wciśnij lewą gałkę", which is another button than tilting it.
   | pressed_stick(verb: Text, name: Text)

@@ -1,6 +1,7 @@
 // Finds the old controls' names in a line, and says which forms each could be.
 import unicode
 import ./grammar { Form, VerbForm }
+import ./pictures
 import ./pieces { Piece }
 import ./setup { Control, Id, Platform, Setup }
 
@@ -13,6 +14,7 @@ data Entry { pieces: List<Piece>, is_symbol: Bool, senses: List<Sense> }
 // The vocabulary, arranged for looking up. A name is listed under its first piece.
 pub type Lexicon {
   pub readonly symbols: List<Text>,
+  pub readonly picture_labels: Set<Text>,
   pub readonly sticks: List<Id> = [],
   pub readonly stick_symbols: List<Text> = [],
   pub readonly pressing_verbs: List<Id> = [],
@@ -29,7 +31,8 @@ pub fn Lexicon.new(setup: Setup) -> Lexicon {
     }
   }
 
-  var lexicon = Lexicon { symbols: all_symbols(setup) }
+  var lexicon = 
+    Lexicon { symbols: all_symbols(setup), picture_labels: pictures.labels_of(setup.source) }
   for control in setup.source.controls {
     lexicon.add_control(control)
     if setup.verb_for(control, :press) is some(verb) and pieces.plain(verb.name()) == "wychyl" {

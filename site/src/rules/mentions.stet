@@ -3,6 +3,7 @@
 import ./doubts { Doubt }
 import ./lexicon { Lexicon, Sense, VerbSense }
 import ./near_misses
+import ./pictures
 import ./pieces { Piece }
 import ./setup { Id }
 import ./sticks
@@ -52,6 +53,13 @@ pub fn scan(line: Str, lexicon: Lexicon) -> Scan {
   claim result.doubts
     == near_misses.find(result.pieces, lexicon)
       + sticks.find_pressed(result.pieces, result.verbs, lexicon)
+
+  // So a line with a picture has a doubt, and that holds it back.
+  claim every at in 0..result.pieces.size {
+    if pictures.is_picture(result.pieces, at, lexicon.picture_labels) {
+      not result.doubts.is_empty()
+    }
+  }
 
   parts = lexicon.join_names(pieces.split(line, lexicon.symbols))
   var mentions = List<Mention>(), verbs = List<FoundVerb>()

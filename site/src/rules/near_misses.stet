@@ -3,6 +3,7 @@ import ./capitals
 import ./declension
 import ./doubts { Doubt }
 import ./lexicon { Lexicon }
+import ./pictures { is_picture }
 import ./pieces { Piece }
 import ./placeholders
 
@@ -18,9 +19,16 @@ const controller_words: Set<Text> = Set.of(
 )
 
 pub fn find(parts: [Piece], lexicon: Lexicon) -> List<Doubt> {
+  // Every picture is quoted.
+  claim every at, piece in parts {
+    if is_picture(parts, at, lexicon.picture_labels) { result.has(:hidden_name(piece.text)) }
+  }
+
   var doubts = List<Doubt>()
   for at, piece in parts {
-    if unknown_label(piece, parts[..at], lexicon) is some(label) {
+    if is_picture(parts, at, lexicon.picture_labels) {
+      doubts.push(:hidden_name(piece.text))
+    } else if unknown_label(piece, parts[..at], lexicon) is some(label) {
       doubts.push(:unknown_button(label))
     } else if is_partial_name(piece, parts[at + 1..], lexicon) {
       doubts.push(:partial_name(piece.text))

@@ -22,10 +22,17 @@ test "swapping twice gives back the line" (picks: Picks) {
     "%d",
     ".",
   ]
-  text = picks.map(pick => phrases[Int(pick) % phrases.size]).join(" ") + " [B]"
+  drawn = picks.map(pick => phrases[Int(pick) % phrases.size]).join(" ")
+  text = "{drawn} [B]{"</b>".repeat(drawn.count("<b>"))}"
   swapped = trial(text).to(:switch).final else panic("nothing here has to wait")
   expect swapped != text
   expect trial(swapped).to(:switch).final == text
+}
+
+test "a bold tag that's never closed may be a picture of B, so its swapped line waits" {
+  ported = trial("<b> [B]").to(:switch)
+  expect ported.doubts == [Doubt.hidden_name("<b>")] and ported.final is none
+  expect ported.draft.join("") == "<b> [A]"
 }
 
 test "a line's identifier decides which action a button is" {

@@ -50,3 +50,8 @@ test "another language's heading may be spelled like a button" {
   strings = read_strings("id,LT,PL\nONE,RT,RT", none, none, Lexicon(sample.game))
   expect finished_table(strings, port(strings, 0)) == "id,LT,PL\nONE,RT,LPM"
 }
+
+test "a first row with a picture isn't passed over as a header" {
+  strings = read_strings("KEY,Naciśnij <A>\nTWO,Nic", none, none, Lexicon(sample.game))
+  expect strings.lines.size == 2 and finished_table(strings, port(strings, 2)) is none
+}

@@ -1,0 +1,40 @@
+// A game may draw a button from a tag, as in "<sprite=A>". That's a placeholder and stays as it is,
+// so its line needs a person.
+import unicode
+import ./pieces { Piece, plain }
+import ./placeholders
+import ./setup { Platform }
+
+// Returns what a tag may call these controls: each one's symbol, and the word after "przycisk".
+pub fn labels_of(platform: Platform) -> Set<Text> {
+  var labels = Set<Text>()
+  for control in platform.controls {
+    if control.forms.get(:symbol) is some(symbol) { labels.add(plain(symbol)) }
+    words = runs(control.name())
+    for at in 1..words.size {
+      if words[at - 1] == "przycisk" { labels.add(words[at]) }
+    }
+  }
+
+  labels
+}
+
+// Whether a piece is a tag that's never closed, and has one of the labels in it.
+pub fn is_picture(parts: [Piece], at: Int, labels: Set<Text>) -> Bool {
+  tag = parts[at]
+  if not is_tag(tag) or tag.text[1] == '/' { return false }
+  runs(tag.text).any(run => labels.has(run))
+    and not placeholders.is_closed(
+      tag.plain(),
+      parts[at + 1..].filter(is_tag).map(later => later.plain()),
+    )
+}
+
+fn is_tag(piece: Piece) -> Bool { piece.kind == :placeholder and piece.text[0] is '<' | '[' }
+
+// Returns each whole run of letters and digits, in lower case.
+fn runs(text: Str) -> List<Text> {
+  unicode.split_where(text, c => not unicode.is_word_char(c))
+    .filter(run => not run.is_empty())
+    .map(plain)
+}
