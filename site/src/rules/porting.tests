@@ -1,4 +1,4 @@
-import ./helpers { pc_trial, trial }
+import ./helpers { Target, pc_trial, trial }
 import ./sample
 
 test "swapped buttons are each replaced once" {
@@ -296,4 +296,12 @@ test "a new symbol waits just where it would take another's closing tag" {
   expect line.to(:switch).doubts == [Doubt.new_tag("B")] and line.to(:switch).final is none
   expect line.to(:playstation).final == "[B]Naciśnij [✕][/B]"
   expect trial("[A] Skok [B]teraz[/B]").to(:switch).final == "[B] Skok [B]teraz[/B]"
+}
+
+test "a name with an escaped space in it waits, and other escapes are left alone" {
+  target = each(Target.all)
+  text = each(`Naciśnij przycisk\u00a0A.`, `Pociągnij prawy\u00a0spust.`)
+  expect trial(text, id: "TUT_JUMP").to(target).final is none
+  coins = trial(`Masz 5\u00a0monet.`, id: "TUT_COIN")
+  expect coins.to(target).status(coins.line) == :unchanged
 }
