@@ -116,3 +116,18 @@ test "in any run of buttons and tagged text, the placeholders are just the tags"
   expect found(stretches.map(stretch => stretch.text).join(""))
     == stretches.flat_map(stretch => stretch.tags.words().list().map(tag => "{tag}"))
 }
+
+test "a backslash, u and four hex digits are one placeholder, whatever follows" (
+  code: u16,
+  is_upper: Bool,
+) {
+  digits = Int(code).hex(4)
+  escape = `\u` + if is_upper { digits.upper_ascii() } else { digits }
+  after = each("A", "0", "żółw")
+  expect split("x{escape}{after}", ["A"]).map(piece => piece.text) == ["x", escape, after]
+}
+
+test "any other escape is of one letter" {
+  (text, escape) = each((`\u00a`, `\u`), (`\u00aż`, `\u`), (`\u+0a0`, `\u`), (`\n00a0`, `\n`))
+  expect found(text) == [escape]
+}

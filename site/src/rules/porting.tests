@@ -305,3 +305,42 @@ test "a name with an escaped space in it waits, and other escapes are left alone
   coins = trial(`Masz 5\u00a0monet.`, id: "TUT_COIN")
   expect coins.to(target).status(coins.line) == :unchanged
 }
+
+table Prompt       | text: Str {
+  verb_and_name    | "Naciśnij przycisk A, aby skoczyć."
+  verb_and_symbol  | "Nie pociągaj teraz RT"
+  two_nouns        | "Wychyl prawą gałkę"
+  unknown_button   | "Kucnij przyciskiem L3"
+  unlisted_control | "Użyj teraz krzyżaka"
+  pressed_stick    | "Wciśnij LS, aby biec."
+  adjective        | "Skacz zielonym przyciskiem A"
+  preposition      | "Skacz z przyciskiem A"
+}
+
+test "whichever of its spaces are escaped, a line is ported as it is with entities" (
+  prompt: Prompt,
+  gaps: [Bool; 4],
+  target: Target,
+) {
+  set_time_limit(120s)
+  var text = ""
+  for at, word in prompt.text.words().list() {
+    if at > 0 {
+      text.add(if gaps[at - 1] { "&nbsp;" } else { " " })
+    }
+
+    text.add(word)
+  }
+
+  escape = each(`\u00a0`, `\u202F`)
+  wanted = trial(text).to(target)
+  ported = trial(text.replace("&nbsp;", escape)).to(target)
+  expect ported.final == wanted.final?.replace("&nbsp;", escape)
+  expect ported.doubts == wanted.doubts
+}
+
+test "an escape parts a verb from a name just if its character would" {
+  (escape, character) = each((`\u000a`, "\n"), (`\u2026`, "…"), (`\u201e`, "„"), (`\u0009`, "\t"))
+  expect trial("Puść{escape}przycisk A").to(:pc).final?.replace(escape, character)
+    == trial("Puść{character}przycisk A").to(:pc).final
+}
