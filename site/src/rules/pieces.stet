@@ -65,12 +65,16 @@ const adverbs: List<Text> = [
 pub fn Piece.is_filler(self) -> Bool {
   match @kind {
     :space => not @text.has('\n')
+    :placeholder if placeholders.escaped_char(@text) is some(c) =>
+      (c.is_space() and c != '\n') or is_opening_mark("{c}")
     :placeholder => @text[0] is not '\\' | '}'
-    :mark => @text is "[" | "(" | "\"" | "„" | "«" | "*"
+    :mark => is_opening_mark(@text)
     :word => adverbs.has(@plain()) or @text.to_int() is not none
     :name => false
   }
 }
+
+fn is_opening_mark(text: Str) -> Bool { text is "[" | "(" | "\"" | "„" | "«" | "*" }
 
 pub fn Piece.is_closing_mark(self) -> Bool { @text is "]" | ")" | "”" | "»" }
 

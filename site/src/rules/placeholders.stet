@@ -18,7 +18,7 @@ pub fn size_at_start(text: Str, symbols: [Text]) -> Int? {
     '<' => tag(text)
     '[' => bracketed(text, symbols)
     '&' => entity(text)
-    '\\' => if letters.has(try text.get(1)) { 2 } else { none }
+    '\\' => escape(text)
     else => none
   }
 }
@@ -137,6 +137,16 @@ fn shows_buttons(inside: Str, symbols: [Text]) -> Bool {
 }
 
 pub fn has_space(text: Str) -> Bool { text.char_list().any(c => c.is_space()) }
+
+fn escape(text: Str) -> Int? {
+  if escaped_code(text) is not none { return 6 }
+  if letters.has(try text.get(1)) { 2 } else { none }
+}
+
+// Reads the number in an escape such as "\u00a0", if the text starts with one.
+fn escaped_code(text: Str) -> Int? { (try (try text.strip_prefix(`\u`)).slice(0, 4)).parse_digits(16) }
+
+pub fn escaped_char(text: Str) -> Char? { Char.of(u32(try escaped_code(text))) }
 
 fn entity(text: Str) -> Int? {
   end = text.bytes.skip(if text.get(1) == '#' { 2 } else { 1 }, name_bytes)
