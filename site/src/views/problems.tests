@@ -132,3 +132,19 @@ test "a picture of a button is exported only on the platform where she has appro
   expect tab.downloads()[0].text() == "TUT_JUMP=Naciśnij <A>, aby skoczyć."
   expect tab.texts(css(".held")) == ["1 line waits for you", "1 line waits for you"]
 }
+
+test "a name with a line break in it waits, and she can put the break back" {
+  tab = open_with("id,pl\nTUT_JUMP,\"Naciśnij przycisk\nA, aby skoczyć.\"")
+  for platform in ["Switch", "PlayStation", "PC"] {
+    tab.click(platform)
+    expect status(tab) == "Needs a look"
+  }
+
+  expect tab.texts(css("#inspector .alert"))
+    == ["„przycisk A” has a line break in it, and the new name has none."]
+  tab.click("Reword")
+  tab.type("Your wording", "Naciśnij\nspację, aby skoczyć.")
+  for step in ["Use this wording", "Export", "Download strings.pc.csv"] { tab.click(step) }
+  expect tab.downloads()[0].text() == "id,pl\nTUT_JUMP,\"Naciśnij\nspację, aby skoczyć.\""
+  expect tab.count(css(".held")) == 2
+}
