@@ -331,3 +331,37 @@ test "a tag is closed only by one of its own name and brackets, that follows it"
   text = each("<B> Unik <b>teraz</b>", "</b><B>", "<B>[/B]", "<B></br>", "<Bold><B></>")
   expect trial(text).scan().doubts == [Doubt.hidden_name("<B>")]
 }
+
+table Break      | text: Str {
+  lf             | "\n"
+  crlf           | "\r\n"
+  cr             | "\r"
+  padded         | " \n\t"
+  vertical_tab   | "\u{b}"
+  line_separator | "\u{2028}"
+}
+
+test "a line break holds its line back if it's inside a name, and otherwise survives" (
+  line_break: Break,
+  capitals: Capitals,
+  target: Target,
+) {
+  set_time_limit(120s)
+  (text, is_inside) = each(
+    ("Skacz przyciskiem|A.", true),
+    ("Strzelaj <b>prawym|spustem</b>.", true),
+    ("Skacz|przyciskiem A.", false),
+    ("Skacz przyciskiem A|teraz.", false),
+  )
+  line = trial(capitals.apply(text).replace("|", line_break.text))
+  ported = line.to(target)
+  if is_inside {
+    expect ported.status(line.line) == :doubt
+  } else {
+    expect ported.final?.contains(line_break.text) == true
+  }
+}
+
+test "a tab or a no-break space inside a name is no line break" {
+  expect trial("Skacz przyciskiem{each("\t", "\u{a0}", "  ")}A").to(:pc).final == "Skacz spacją"
+}

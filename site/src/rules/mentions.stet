@@ -61,6 +61,11 @@ pub fn scan(line: Str, lexicon: Lexicon) -> Scan {
     }
   }
 
+  // So has a line that would lose a line break with one of its names.
+  claim every piece in result.pieces {
+    if piece.kind == :name and piece.text.has('\n') { not result.doubts.is_empty() }
+  }
+
   parts = lexicon.join_names(pieces.split(line, lexicon.symbols))
   var mentions = List<Mention>(), verbs = List<FoundVerb>()
   for at, piece in parts {
