@@ -16,6 +16,8 @@ pub type Doubt =
   | unlisted_control(word: Text)
   // A placeholder has a name inside it, or is a picture of a button, and can't be changed.
   | hidden_name(placeholder: Text)
+  // A name has a line break between its words.
+  | broken_name(name: Text)
   // As in "wciśnij lewą gałkę", which is another button than tilting it.
   | pressed_stick(verb: Text, name: Text)
   // A verb stands apart from a name that needs a different verb now.

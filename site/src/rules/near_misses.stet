@@ -1,4 +1,5 @@
 // Finds what looks like a button, but isn't any of the old controls, and so wouldn't be rewritten.
+// It also finds a name that would be, at the cost of a line break.
 import ./capitals
 import ./declension
 import ./doubts { Doubt }
@@ -24,10 +25,17 @@ pub fn find(parts: [Piece], lexicon: Lexicon) -> List<Doubt> {
     if is_picture(parts, at, lexicon.picture_labels) { result.has(:hidden_name(piece.text)) }
   }
 
+  // So is every name with a line break.
+  claim every piece in parts {
+    if piece.kind == :name and piece.text.has('\n') { result.has(:broken_name(piece.text)) }
+  }
+
   var doubts = List<Doubt>()
   for at, piece in parts {
     if is_picture(parts, at, lexicon.picture_labels) {
       doubts.push(:hidden_name(piece.text))
+    } else if piece.kind == :name and has_line_break(piece.text) {
+      doubts.push(:broken_name(piece.text))
     } else if unknown_label(piece, parts[..at], lexicon) is some(label) {
       doubts.push(:unknown_button(label))
     } else if is_partial_name(piece, parts[at + 1..], lexicon) {
@@ -40,6 +48,10 @@ pub fn find(parts: [Piece], lexicon: Lexicon) -> List<Doubt> {
   }
 
   doubts
+}
+
+fn has_line_break(text: Str) -> Bool {
+  text.has('\n') or text.char_list().any(c => c is '\r' | '\u{b}' | '\u{c}' | '\u{85}' | '\u{2028}' | '\u{2029}')
 }
 
 // A label follows a verb or a word for "button", and has a capital letter.

@@ -1,4 +1,5 @@
 // Says why a line waits, with the remedy at hand where there's a quick one.
+import unicode
 import ../rules/clashes { Clash }
 import ../rules/doubts { Doubt }
 import ../rules/porting { Line, Ported }
@@ -104,6 +105,8 @@ fn explain_doubt(doubt: Doubt) -> Text {
     :new_tag(symbol) => "[{symbol}] would be read as a tag here, since [/{symbol}] follows it."
     :hidden_name(placeholder) =>
       "{placeholder} names a control, but it's a placeholder, so it stays as it is."
+    :broken_name(name) =>
+      "„{unicode.words(name).join(" ")}” has a line break in it, and the new name has none."
     :pressed_stick(verb, name) => "„{verb}” with „{name}” means clicking the stick in, which is a different button from tilting it."
     :loose_verb(verb, name) =>
       "„{verb}” may go with „{name}”, whose new control needs another verb or case."
