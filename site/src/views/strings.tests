@@ -106,3 +106,16 @@ test "in a newer table, her choice of column goes by its heading" {
     expect prompt(tab) == "Strzał: LPM"
   }
 }
+
+test "a continued line that starts with a button stops the table from being read" {
+  tab = open_with("TUT_HELP=Sterowanie:\n[A] Skok")
+  tab.click("Strings")
+  expect tab.is_visible("Line 2 has no text after its identifier. Is a separator missing?")
+}
+
+test "a section's heading isn't a line, and is exported as it was" {
+  tab = open_with("[menu] ; główne\n[A]\nTUT_B=Naciśnij przycisk B.")
+  expect progress(tab) == "1 of 1 line ready"
+  for step in ["Export", "Download strings.playstation.txt"] { tab.click(step) }
+  expect tab.downloads()[0].text() == "[menu] ; główne\n[A]\nTUT_B=Naciśnij kółko."
+}
