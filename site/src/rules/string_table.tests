@@ -168,3 +168,48 @@ test "a cell of a table of tabs may start with an equals sign, or have a comma" 
   expect lines_of("Yes, sir\tTak jest") == ["Yes, sir:Tak jest"]
   expect lines_of("\"Yes, sir\";Tak jest") == ["Yes, sir:Tak jest"]
 }
+
+table Brackets | text: Str {
+  button       | "[A]"
+  indented     | "  [menu główne]"
+  doubled      | "[[poziom]]"
+  indexed      | "[poziom[0].menu]"
+}
+
+table Remainder | text: Str            | is_prose: Bool {
+  nothing       | ""                   | false
+  spaces        | " \u{a0}"            | false
+  hash          | " # główne"          | false
+  slashes       | "// [A] Skok"        | false
+  words         | " Skok"              | true
+  touching      | "Skok"               | true
+  second_button | " [B]"               | true
+  chord         | "+[B] Unik # szybko" | true
+  mark          | ":"                  | true
+}
+
+test "in any layout, a row in brackets is skipped just if at most a comment follows them" (
+  style: Style,
+  brackets: Brackets,
+  remainder: Remainder,
+  is_first: Bool,
+) {
+  rest = "{style.top.trim_prefix("\u{feff}")}\nONE{style.joint}Nic{style.after}"
+  row = "{brackets.text}{remainder.text}"
+  text = if is_first { "{row}\r\n{rest}" } else { "{rest}\n{row}" }
+  if remainder.is_prose {
+    _ = read(text) catch problem {
+      expect problem == :too_few_cells(if is_first { 1 } else { rest.lines().size + 1 })
+      return
+    }
+
+    panic("the row was passed over")
+  } else {
+    expect lines_of(text) == lines_of(rest)
+  }
+}
+
+test "an identifier may start with brackets" {
+  expect lines_of("[menu]OK=Tak; nie\nONE=Nic") == ["[menu]OK:Tak; nie", "ONE:Nic"]
+  expect lines_of("[menu] a, b=Tak\nONE=Nic") == ["[menu] a, b:Tak", "ONE:Nic"]
+}
