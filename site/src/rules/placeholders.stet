@@ -23,11 +23,14 @@ pub fn size_at_start(text: Str, symbols: [Text]) -> Int? {
   }
 }
 
-fn balanced_braces(text: Str) -> Int? {
+fn balanced_braces(text: Str) -> Int? { balanced(text, '{', '}') }
+
+// Returns where the first pair of these signs ends, past any that are inside it.
+pub fn balanced(text: Str, opening: u8, closing: u8) -> Int? {
   var depth = 0
   for at, byte in text.bytes {
-    if byte == '{' { depth += 1 }
-    if byte == '}' {
+    if byte == opening { depth += 1 }
+    if byte == closing {
       depth -= 1
       if depth == 0 { return at + 1 }
     }

@@ -1,6 +1,7 @@
 // Reads a pasted string table, and writes it back with new text and nothing else changed.
 import csv
 import unicode
+import ./placeholders
 import ./porting { Line }
 
 // `quoted` is what a spreadsheet writes. The other two have no quoting, so a quote is just text.
@@ -42,7 +43,7 @@ pub fn read(text: Str, text_column: Size? = none, text_heading: Text? = none) ->
 
 // It goes by what ends the first identifier, since the texts may have any sign in them.
 fn guess_layout(text: Str) -> Layout {
-  var rows = text.lines().filter(line => not is_comment(line))
+  var rows = text.lines().filter(line => not is_comment(line) and not opens_with_bracket(line))
 
   // An identifier may start as a comment does, as in "#STR_JUMP".
   if rows.is_empty() {
@@ -73,9 +74,19 @@ fn sign_after_id(row: Str) -> u8? {
   if rest[at..].trim_start().starts_with("=") { '=' } else { rest[at] }
 }
 
+// A blank line counts too.
 fn is_comment(line: Str) -> Bool {
   trimmed = unicode.trim(line)
-  trimmed.is_empty() or trimmed[0] is '#' | ';' | '[' or trimmed.starts_with("//")
+  trimmed.is_empty() or trimmed[0] is '#' | ';' or trimmed.starts_with("//")
+}
+
+fn opens_with_bracket(line: Str) -> Bool { unicode.trim(line).starts_with("[") }
+
+// "[menu] ; główne" heads a section, but "[A] Skok" is text that has lost its identifier.
+fn heads_section(line: Str) -> Bool {
+  if not opens_with_bracket(line) { return false }
+  end = placeholders.balanced(line, '[', ']') else line.size
+  is_comment(line[end..])
 }
 
 fn read_as(text: Str, layout: Layout, chosen_column: Size?, chosen_heading: Text?) -> StringTable {
@@ -85,7 +96,9 @@ fn read_as(text: Str, layout: Layout, chosen_column: Size?, chosen_heading: Text
     plain_rows(text, layout)
   }
 
-  rows.retain(row => row.cells.size > 1 or not is_comment(row.cells[0]))
+  rows.retain(
+    row => row.cells.size > 1 or not (is_comment(row.cells[0]) or heads_section(row.cells[0]))
+  )
 
   width = rows.first()?.cells.size else 2
   has_header = layout != :key_value and rows.first() is some(first) and is_header(first.cells)
