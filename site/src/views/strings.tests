@@ -119,3 +119,17 @@ test "a section's heading isn't a line, and is exported as it was" {
   for step in ["Export", "Download strings.playstation.txt"] { tab.click(step) }
   expect tab.downloads()[0].text() == "[menu] ; główne\n[A]\nTUT_B=Naciśnij kółko."
 }
+
+test "a row that's added in the page leaves the file's line ends, and ends as they do" {
+  tab = open_tab("/")
+  tab.click("Strings")
+  file = "id,pl\r\nTUT_A,Naciśnij przycisk A.\r\nTUT_B,\"Raz\nDwa\"\r\n"
+  tab.add_file("game.csv", "text/csv", file.bytes)
+  tab.type(css("main input[type=file]"), "game.csv")
+  tab.press_in("String table", "ctrl+end")
+  tab.paste("String table", "TUT_C,Trzy")
+  tab.press("enter")
+  for step in ["Export", "Download strings.playstation.csv"] { tab.click(step) }
+  expect tab.downloads()[0].body
+    == "id,pl\r\nTUT_A,Naciśnij krzyżyk.\r\nTUT_B,\"Raz\nDwa\"\r\nTUT_C,Trzy\r\n".bytes
+}
