@@ -133,3 +133,38 @@ test "a row that's added in the page leaves the file's line ends, and ends as th
   expect tab.downloads()[0].body
     == "id,pl\r\nTUT_A,Naciśnij krzyżyk.\r\nTUT_B,\"Raz\nDwa\"\r\nTUT_C,Trzy\r\n".bytes
 }
+
+// Keys that she presses at the start of the second row, and the bytes that they change.
+table Keys      | pressed: Str        | before: Str | after: Str {
+  typing        | "end x y"           | "Nic"       | "Nicxy"
+  new_row       | "end enter n , x"   | "Nic\n"     | "Nic\nn,x\r\n"
+  removed_row   | "shift+down delete" | "ONE,Nic\n" | ""
+  break_in_cell | "down end enter x"  | "Raz\r\n"   | "Raz\r\nx\n"
+  undone        | "ctrl+a x ctrl+z"   | "Nic"       | "Nic"
+}
+
+test "whatever she does in the field, the rest of her file keeps its bytes" {
+  set_time_limit(120s)
+  keys = each(Keys.all)
+  file = "\u{feff}id,pl\r\nONE,Nic\nTWO,\"Raz\r\nDwa\rTrzy\"\r\nEND,Koniec\n"
+  tab = open_tab("/")
+  tab.click("Strings")
+  tab.add_file("game.csv", "text/csv", file.bytes)
+  tab.type(css("main input[type=file]"), "game.csv")
+  tab.focus("String table")
+  for key in "ctrl+home down {keys.pressed}".words() { tab.press(key) }
+  for step in ["Export", "Download strings.pc.csv"] { tab.click(step) }
+  expect tab.downloads()[0].body == file.replace(keys.before, keys.after).bytes
+}
+
+test "rewording a line leaves the line breaks that it had" {
+  tab = open_tab("/")
+  tab.click("Strings")
+  tab.add_file("game.csv", "text/csv", "id,pl\r\nONE,\"Raz\r\nDwa\"\r\n".bytes)
+  tab.type(css("main input[type=file]"), "game.csv")
+  for step in ["Review", "Reword"] { tab.click(step) }
+  tab.focus("Your wording")
+  for key in ["ctrl+home", "x", "y"] { tab.press(key) }
+  for step in ["Use this wording", "Export", "Download strings.pc.csv"] { tab.click(step) }
+  expect tab.downloads()[0].body == "id,pl\r\nONE,\"xyRaz\r\nDwa\"\r\n".bytes
+}
