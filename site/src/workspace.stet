@@ -9,7 +9,9 @@ import ./rules/sheets { port_all, read_strings }
 import ./rules/string_table { StringTable, Unreadable }
 
 var history = History<Project>.new(max_steps: 100)
-var is_typing = false
+
+// The table as it was when she began to type, while she still is.
+var typed_over: Text? = none
 
 // Undo mustn't erase what another tab has saved.
 live saved = storage.slot("project", example, on.outside_change: @history.clear())
@@ -70,19 +72,21 @@ pub fn step_forward() {
 }
 
 // Keys that are typed one after another make a single step of Undo.
-pub fn type_strings(text: Str) {
-  if @is_typing {
+pub fn type_strings(typed: Str) {
+  at_first: Text = copy (@typed_over else @current.strings)
+  text = string_table.after_edit(typed, @current.strings, at_first)
+  if @typed_over is not none {
     save(Project { ..@current, strings: text })
   } else {
     change(it => it.strings = text)
   }
 
-  @is_typing = true
+  @typed_over = at_first
 }
 
-pub fn stop_typing() { @is_typing = false }
+pub fn stop_typing() { @typed_over = none }
 
 fn save(next: Project) {
-  @is_typing = false
+  @typed_over = none
   @saved.set(next)
 }

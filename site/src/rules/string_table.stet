@@ -1,6 +1,7 @@
 // Reads a pasted string table, and writes it back with new text and nothing else changed.
 import csv
 import unicode
+import ./line_ends
 import ./placeholders
 import ./porting { Line }
 
@@ -231,6 +232,35 @@ fn StringTable.write_plain(self, texts: [Text]) -> Text {
   }
 
   written.join("")
+}
+
+// Returns a table's text after an edit in a field. `at_first` is its text when she began to type.
+pub fn after_edit(typed: Str, before: Str, at_first: Str) -> Text {
+  if not before.has('\r') and not at_first.has('\r') { return typed }
+  in_cells = breaks_in_cells(line_ends.as_shown(typed))
+  line_ends.restore(typed, before, at_first, at => not in_cells.has(at))
+}
+
+// Returns the lines that end inside a quoted cell. A table that she's typing may not be readable
+// yet, so this doesn't go by its rows.
+fn breaks_in_cells(text: Str) -> Set<Int> {
+  var found = Set<Int>(), line = 0, is_quoted = false, may_open = true
+  :quoted(separator) = guess_layout(text) else return found
+  for byte in text.trim_prefix("\u{feff}").bytes {
+    if byte == '"' and (is_quoted or may_open) {
+      is_quoted = not is_quoted
+      may_open = true
+      continue
+    }
+
+    may_open = byte == separator or byte == '\n'
+    if byte == '\n' {
+      if is_quoted { found.add(line) }
+      line += 1
+    }
+  }
+
+  found
 }
 
 // Without quoting, a text has to keep to its own line and cell.

@@ -1,5 +1,6 @@
 // Lets the localizer approve a line as it's drafted, or word it herself.
 import icons { Icon }
+import ../rules/line_ends
 import ../rules/mentions { Scan }
 import ../rules/pieces
 import ../rules/porting { Approval, Line, Ported }
@@ -53,13 +54,18 @@ view Editor(line: Line, start: Str, on.save: Text, on.close) {
 
   fn keep(wording: Str) {
     if @typed is none { @typed_over = start }
-    @typed = wording
+    @typed = line_ends.restore(wording, @text, @typed_over, _ => false)
   }
 
   <form on.submit={if @problem is none { on.save(@text) }} on.keydown.escape={on.close()}>
     <label>
       "Your wording"
-      <textarea lang="pl" autofocus value={@text} on.input={keep(value)}></textarea>
+      <textarea
+        lang="pl"
+        autofocus
+        value={line_ends.as_shown(@text)}
+        on.input={keep(value)}
+      ></textarea>
     </label>
     if @typed is not none and @typed_over != start {
       <p class="alert warning" role="status">

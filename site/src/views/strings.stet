@@ -2,6 +2,7 @@
 import icons { Icon }
 import uploads
 import widgets/toasts
+import ../rules/line_ends
 import ../rules/mentions { Scan }
 import ../rules/setup { Platform }
 import ../rules/string_table { StringTable, Unreadable }
@@ -25,7 +26,7 @@ pub view Strings() {
       lang="pl"
       spellcheck="false"
       placeholder="TUT_JUMP=Naciśnij przycisk A, aby skoczyć."
-      value={workspace.current.strings}
+      value={line_ends.as_shown(workspace.current.strings)}
       on.input={workspace.type_strings(value)}
       on.blur={workspace.stop_typing()}
       on.drop={if event.files.first() is some(file) { open_table(file) }}

@@ -1,0 +1,85 @@
+import ./string_table { after_edit }
+
+table End | text: Str {
+  lf      | "\n"
+  crlf    | "\r\n"
+}
+
+type Change = keep | retype | remove | add_before
+
+data DrawnRow { end: End, break_in_cell: End?, change: Change }
+
+fn cells(number: Int, row: DrawnRow, word: Str) -> Text {
+  cell_end = row.break_in_cell else return "ROW_{number},{word}"
+  "ROW_{number},\"Raz {number}{cell_end.text}\"\"{word}\"\" {number}\""
+}
+
+test "after each edit of a table, what she didn't edit has its bytes, and new rows end as the first" (
+  first: End,
+  rows: List<DrawnRow>,
+) {
+  top = "\u{feff}\"id\nkey\",pl{first.text}"
+  var written = List.filled_by(rows.size, at => "{cells(at, rows[at], "Dwa")}{rows[at].end.text}")
+  at_first = top + written.join("")
+  var text = copy at_first
+  for at, row in rows {
+    match row.change {
+      :keep => continue
+      :retype => written[at] = "{cells(at, row, "Trzy")}{row.end.text}"
+      :remove => written[at] = ""
+      :add_before => written[at] = "NEW_{at},\"Raz\nDwa\"{first.text}{written[at]}"
+    }
+
+    wanted = top + written.join("")
+    text = after_edit(as_shown(wanted), text, at_first)
+    expect text == wanted
+  }
+}
+
+fn drawn_text(picks: [u8]) -> Text {
+  signs = ["\r", "\n", "\r\n", "\"", ",", "\t", "=", "ż"]
+  picks.map(pick => signs[Int(pick) % signs.size]).join("")
+}
+
+test "whatever the text was, the field goes on showing just what she typed" (
+  at_first: List<u8>,
+  before: List<u8>,
+  after: List<u8>,
+) {
+  typed = as_shown(drawn_text(after))
+  expect as_shown(after_edit(typed, drawn_text(before), drawn_text(at_first))) == typed
+}
+
+test "any text that's left alone, or cut and pasted back, has the same bytes" (picks: List<u8>) {
+  text = drawn_text(picks)
+  expect after_edit(as_shown(text), each(copy text, ""), text) == text
+}
+
+fn edited(before: Str, typed: Str) -> Text { after_edit(typed, before, before) }
+
+test "edits in two places at once leave the rows between them" {
+  expect edited("A,x\r\nB,\"y\r\ny\"\nC,z\n", "A,xx\nB,\"y\ny\"\nC,z\nD,w\n")
+    == "A,xx\r\nB,\"y\r\ny\"\nC,z\nD,w\r\n"
+}
+
+test "a last row that had no end gets the first row's" {
+  expect edited("A=x\r\nB=y", "A=x\nB=y\nC=z") == "A=x\r\nB=y\r\nC=z"
+  expect edited("A=x\nB=y\r\nC=z", "A=x\nB=y\nC=z\n") == "A=x\nB=y\r\nC=z\n"
+}
+
+test "a quote that opens no cell doesn't change how a new row ends" {
+  row = each("A=\"Stój", "A\t\"Stój", "A,5\" ekran")
+  expect edited("{row}\r\n", "{row}\nB\n") == "{row}\r\nB\r\n"
+}
+
+test "a break in a cell that she hasn't closed yet is LF" {
+  expect edited("A,x\r\nB,\"Raz", "A,x\nB,\"Raz\n") == "A,x\r\nB,\"Raz\n"
+}
+
+test "another table that's pasted into the emptied field has LF" {
+  expect after_edit("B=y\nC=z\n", "", "A=x\r\n") == "B=y\nC=z\n"
+}
+
+test "a new row doesn't end as a blank line did, in a cell that she has removed" {
+  expect after_edit("A,x\n\n", "A,x\r\n", "A,x\r\nB,\"Raz\n\nDwa\"\r\n") == "A,x\r\n\r\n"
+}
