@@ -1,4 +1,4 @@
-import test_tabs { css, open_tab }
+import test_tabs { BrowserTab, css, open_tab }
 import ./helpers { open_with }
 
 with test_tabs
@@ -90,4 +90,41 @@ test "a platform that waits leads to its own review" {
   tab = open_tab("/")
   for step in ["Export", "Review {platform}"] { tab.click(step) }
   expect tab.name_of(css(".segmented [aria-pressed=true]")) == platform
+}
+
+fn warnings(tab: BrowserTab) -> List<Text> {
+  tab.click("Strings")
+  under_strings = tab.texts(css(".other-columns li"))
+  tab.click("Export")
+  expect tab.texts(css(".other-columns li")) == under_strings
+  under_strings
+}
+
+test "text after an unquoted comma is warned of, and the tables can still be downloaded" {
+  tab = open_with(
+    "TUT_A,Aby skoczyć, naciśnij przycisk A.\nTUT_B,Aby zrobić unik, naciśnij przycisk B."
+  )
+  expect warnings(tab) == ["Column 3: 2 rows, starting with TUT_A"]
+  for platform in ["pc", "playstation", "switch"] { tab.click("Download strings.{platform}.csv") }
+  expect tab.downloads().size == 3
+}
+
+test "the same texts in quotes are ported, with no warning" {
+  tab = open_with(
+    "TUT_A,\"Aby skoczyć, naciśnij przycisk A.\"\nTUT_B,\"Aby zrobić unik, naciśnij przycisk B.\""
+  )
+  expect warnings(tab).is_empty() and tab.count(css(".alert")) == 0
+  tab.click("Download strings.playstation.csv")
+  expect tab.downloads()[0].text()
+    == "TUT_A,\"Aby skoczyć, naciśnij krzyżyk.\"\nTUT_B,\"Aby zrobić unik, naciśnij kółko.\""
+}
+
+test "a column of Polish is warned of until she chooses it" {
+  tab = open_with("Key,Source,Translation\nTUT_A,Press RT,Pociągnij prawy spust.")
+  expect warnings(tab) == ["Translation: 1 row, starting with TUT_A"]
+  tab.click("Strings")
+  tab.type("Column with the Polish text", "Translation")
+  expect warnings(tab).is_empty()
+  tab.click("Download strings.playstation.csv")
+  expect tab.downloads()[0].text() == "Key,Source,Translation\nTUT_A,Press RT,Naciśnij przycisk R2."
 }
