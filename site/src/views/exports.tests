@@ -1,4 +1,6 @@
 import test_tabs { BrowserTab, css, open_tab }
+import ../rules/grammar { Form }
+import ../rules/helpers as rule_helpers { old_name }
 import ./helpers { open_with }
 
 with test_tabs
@@ -127,4 +129,17 @@ test "a column of Polish is warned of until she chooses it" {
   expect warnings(tab).is_empty()
   tab.click("Download strings.playstation.csv")
   expect tab.downloads()[0].text() == "Key,Source,Translation\nTUT_A,Press RT,Naciśnij przycisk R2."
+}
+
+test "each other column is warned of for just its rows that have a name, in whichever case" {
+  var rows: List<Text> = ["id,en,pl,,notes,empty", "przycisk A,Press RT or [A],przyciskiem A,,,"]
+  for form in Form.all {
+    name = old_name("LS", form)
+    rows.push("{form.name},{old_name("RT", :symbol)},Nic,{unicode.upper(name)},{name} i {name}")
+  }
+
+  rows.insert(2, "SHORT,Nothing,Nic")
+  rows.insert(2, "NOTE,,Nic,gałka,przycisk Widok")
+  expect warnings(open_with(rows.join("\n")))
+    == ["Column 4: 6 rows, starting with nominative", "notes: 7 rows, starting with NOTE"]
 }
