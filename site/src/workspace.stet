@@ -3,6 +3,7 @@ import storage
 import extra/undo { History }
 import ./rules/lexicon { Lexicon }
 import ./rules/mentions
+import ./rules/other_columns { Warning }
 import ./rules/porting { Decisions, Line }
 import ./rules/project { Project, example }
 import ./rules/sheets { port_all, read_strings }
@@ -31,6 +32,9 @@ pub live lines: List<Line> = @strings?.lines else []
 
 pub live vocabulary = Lexicon(@setup)
 pub live scans = @lines.map(line => mentions.scan(line.text, @vocabulary))
+
+pub live column_warnings: List<Warning> =
+  if @strings is some(table) { other_columns.find(table, @vocabulary) } else { [] }
 
 // Each target's lines, in the order of `setup.targets`.
 pub live ported = @setup.targets.map(

@@ -240,6 +240,11 @@ pub fn Lexicon.senses(self, name: Str) -> List<Sense> {
   senses
 }
 
+// Returns each word that starts a name in one of its cases, as it's compared.
+pub fn Lexicon.first_words(self) -> List<Text> {
+  @names.keys().filter(word => @names[word].any(entry => not entry.is_symbol))
+}
+
 pub fn Lexicon.verb_senses(self, piece: Piece) -> List<VerbSense> {
   if piece.kind != :word { return [] }
   @verbs.get(piece.plain()) else []

@@ -104,7 +104,7 @@ fn read_as(text: Str, layout: Layout, chosen_column: Size?, chosen_heading: Text
   width = rows.first()?.cells.size else 2
   has_header = layout != :key_value and rows.first() is some(first) and is_header(first.cells)
   header = if has_header { some(rows.remove(0)) } else { none }
-  column_names = header?.cells else List.filled_by(width, at => "Column {at + 1}")
+  column_names = header?.cells else List.filled_by(width, unnamed_column)
 
   wanted = follow_column(chosen_column, chosen_heading, column_names)
   text_column = if wanted is some(column) and 0 < column < width {
@@ -123,6 +123,8 @@ fn read_as(text: Str, layout: Layout, chosen_column: Size?, chosen_heading: Text
   StringTable { text, header, rows, layout, column_names, text_column, lines }
 }
 
+pub fn unnamed_column(at: Int) -> Text { "Column {at + 1}" }
+
 fn Row.to_line(self, text_column: Size) -> Line {
   Line { id: unicode.trim(@cells[0]), text: @cells[text_column] }
 }
@@ -139,6 +141,18 @@ pub fn StringTable.port_header(edit self) {
 
 // Returns the header's cell in the text column, which isn't ported.
 pub fn StringTable.header_text(self) -> Text? { (try @header).cells.get(@text_column) }
+
+// Returns a column's cells, each with its row's identifier. The header's is among them, since that
+// may be a line that only looked like a header.
+pub fn StringTable.cells_in(self, column: Size) -> List<Line> {
+  var cells = List<Line>()
+  if @header is some(row) { cells.push(row.to_line(column)) }
+  for row in @rows {
+    if column < row.cells.size { cells.push(row.to_line(column)) }
+  }
+
+  cells
+}
 
 fn is_header(cells: [Text]) -> Bool {
   id_headings.has(heading(cells[0])) or cells.any(cell => text_headings.has(heading(cell)))

@@ -10,6 +10,7 @@ import ../rules/setup { Platform }
 import ../rules/sheets
 import ../rules/string_table { StringTable }
 import ../workspace
+import ./column_warning { ColumnWarning }
 
 pub view Exports() {
   <hgroup>
@@ -18,6 +19,7 @@ pub view Exports() {
       "Each is the table that you pasted, with only its text changed. It's ready once none of its lines is waiting."
     </p>
   </hgroup>
+  <ColumnWarning/>
   if workspace.strings is some(strings) and strings.lines.size > 0 and workspace.ported.size > 0 {
     <div class="platforms">
       for at, target in workspace.setup.targets {

@@ -7,6 +7,7 @@ import ../rules/mentions { Scan }
 import ../rules/setup { Platform }
 import ../rules/string_table { StringTable, Unreadable }
 import ../workspace
+import ./column_warning { ColumnWarning }
 
 pub view Strings() {
   <div class="toolbar-row">
@@ -51,6 +52,7 @@ view Findings(strings: StringTable) {
   }
 
   <div class="stack">
+    <ColumnWarning/>
     if strings.column_names.size > 2 {
       <label>
         "Column with the Polish text"

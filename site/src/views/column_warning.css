@@ -1,0 +1,3 @@
+.alert { display: grid; gap: 0.4rem; overflow-wrap: anywhere }
+p, ul { margin: 0 }
+li { font-weight: 600 }
