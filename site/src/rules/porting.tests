@@ -344,3 +344,13 @@ test "an escape parts a verb from a name just if its character would" {
   expect trial("Puść{escape}przycisk A").to(:pc).final?.replace(escape, character)
     == trial("Puść{character}przycisk A").to(:pc).final
 }
+
+test "a saved approval still holds, on a line with a picture and a line break in a name" {
+  var line = trial("Skacz przyciskiem\nA lub <A>")
+  jump = `{"button":{"old_control":11,"action":25,"form":"instrumental"}}`
+  saved = `{"answers":[],"approvals":[[34,{"text":"Skacz\nspacją lub <A>",`
+    + `"basis":[[6,[{"meaning":JUMP,"outcome":{"worded":{"name":"spacją"}}}]]]}]]}`
+  line.decisions = json.decode<Decisions>(saved.replace("JUMP", jump))
+  expect line.to(:pc).final == "Skacz\nspacją lub <A>"
+  expect line.doubted_on() == [Target.playstation, :switch]
+}
