@@ -33,8 +33,11 @@ pub live lines: List<Line> = @strings?.lines else []
 pub live vocabulary = Lexicon(@setup)
 pub live scans = @lines.map(line => mentions.scan(line.text, @vocabulary))
 
-pub live column_warnings: List<Warning> =
-  if @strings is some(table) { other_columns.find(table, @vocabulary) } else { [] }
+pub live column_warnings: List<Warning> = if @strings is some(table) {
+  other_columns.find(table, @vocabulary)
+} else {
+  []
+}
 
 // Each target's lines, in the order of `setup.targets`.
 pub live ported = @setup.targets.map(

@@ -31,8 +31,11 @@ pub fn Lexicon.new(setup: Setup) -> Lexicon {
     }
   }
 
-  var lexicon = 
-    Lexicon { symbols: all_symbols(setup), picture_labels: pictures.labels_of(setup.source) }
+  var lexicon = Lexicon {
+    symbols: all_symbols(setup),
+    picture_labels: pictures.labels_of(setup.source),
+  }
+
   for control in setup.source.controls {
     lexicon.add_control(control)
     if setup.verb_for(control, :press) is some(verb) and pieces.plain(verb.name()) == "wychyl" {

@@ -1,5 +1,5 @@
 // Finds what looks like a button, but isn't any of the old controls, and so wouldn't be rewritten.
-// It also finds a name that would be, at the cost of a line break.
+// It also finds a name that can't be rewritten without losing a line break.
 import ./capitals
 import ./declension
 import ./doubts { Doubt }
@@ -51,7 +51,8 @@ pub fn find(parts: [Piece], lexicon: Lexicon) -> List<Doubt> {
 }
 
 fn has_line_break(text: Str) -> Bool {
-  text.has('\n') or text.char_list().any(c => c is '\r' | '\u{b}' | '\u{c}' | '\u{85}' | '\u{2028}' | '\u{2029}')
+  text.has('\n')
+    or text.char_list().any(c => c is '\r' | '\u{b}' | '\u{c}' | '\u{85}' | '\u{2028}' | '\u{2029}')
 }
 
 // A label follows a verb or a word for "button", and has a capital letter.

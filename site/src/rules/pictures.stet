@@ -34,7 +34,8 @@ fn is_tag(piece: Piece) -> Bool { piece.kind == :placeholder and piece.text[0] i
 
 // Returns each whole run of letters and digits, in lower case.
 fn runs(text: Str) -> List<Text> {
-  unicode.split_where(text, c => not unicode.is_word_char(c))
+  unicode
+    .split_where(text, c => not unicode.is_word_char(c))
     .filter(run => not run.is_empty())
     .map(plain)
 }

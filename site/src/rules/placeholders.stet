@@ -147,7 +147,9 @@ fn escape(text: Str) -> Int? {
 }
 
 // Reads the number in an escape such as "\u00a0", if the text starts with one.
-fn escaped_code(text: Str) -> Int? { (try (try text.strip_prefix(`\u`)).slice(0, 4)).parse_digits(16) }
+fn escaped_code(text: Str) -> Int? {
+  (try (try text.strip_prefix(`\u`)).slice(0, 4)).parse_digits(16)
+}
 
 pub fn escaped_char(text: Str) -> Char? { Char.of(u32(try escaped_code(text))) }
 

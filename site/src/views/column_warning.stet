@@ -11,7 +11,9 @@ pub view ColumnWarning() {
           <li>{describe(warning)}</li>
         }
       </ul>
-      <p>"Choose the Polish column under Strings, or put quotes round a text that has a separator in it."</p>
+      <p>
+        "Choose the Polish column under Strings, or put quotes round a text that has a separator in it."
+      </p>
     </div>
   }
 }
