@@ -28,33 +28,6 @@ Run `stet run --watch`, and open the address that it prints. The page starts on 
 
 Your work is kept in the browser, and **Save a copy** puts it in a file.
 
-## Open questions
-
-The brief leaves these open, and this is what the page does for now.
-
-- **May a verb settle a form?** Yes, if it's a listed verb and the name is its object, so "Naciśnij
-  przycisk A" doesn't wait. A preposition or the word order never settles one.
-- **What's exported while a line waits?** Nothing, for that platform. Leaving the line out would
-  lose its identifier, and leaving it as it was would name the wrong button.
-- **Does a shared button hold back every line about either action?** No, only a line that names
-  both. The others get a note, and the Actions stage marks the pair.
-- **Does the rule about pronouns cover a symbol?** Yes, by the gender of its control's name, since
-  "Wychyl LS i przytrzymaj ją" would otherwise keep its "ją".
-
-Each of these can give a wrong line that's marked ready, and is the owner's to decide.
-
-- **Is `<A>`, `<sprite=A>` or `[Widok]` a button?** No, it's a placeholder, and stays without a
-  warning. Holding such lines would also hold every game's own tags.
-- **Should the checks of gender reach further?** They don't, so "Lewy drążek jest zablokowana" and
-  "Wychyl lewy drążek i nie puszczaj jej" are ready. A wider check would hold more good lines.
-- **Are "joystick", "D-pad" and "przyciśnij" to be known too?** Only if she lists the first two as
-  controls. "Przyciśnij lewą gałkę" is ported as if the stick were tilted.
-- **Should an approval lapse when a verb that stands apart changes?** It doesn't, so her "Kliknij i
-  przytrzymaj LPM" stays approved after that button has been given another verb.
-- **Should the page warn of buttons in text that it doesn't port?** It doesn't. That's any other
-  column, the rest of a text after an unquoted comma in a CSV with no header, and a continued line
-  that starts as a comment does, such as "[A] Skok".
-
 ## The rules that it keeps
 
 The rules are in `site/src/rules`, and `stet prove` checks their claims. The page gets its lines from
@@ -65,10 +38,13 @@ The rules are in `site/src/rules`, and `stet prove` checks their claims. The pag
 | No old name is passed over. | Every form of every old control is looked for, and once a line is read, none is left unfound outside a placeholder. Each name has one mention. A header's text has no name in it. | Which rows and column are read, cutting a line into words, and finding a name whose capitals, spaces or accents aren't as she typed them. |
 | A swap never replaces a mention twice. | A line is cut into pieces with no byte lost or repeated. Unless the localizer approved it, a finished line is one pass over those pieces. Every name becomes its wording, and nothing else changes but a name's verb, to the one that it calls for. | Which case, verb and capitals a name calls for, and that a verb does change. |
 | Placeholders survive exactly. | No placeholder becomes part of a name, and that pass never changes one. Each finished line, hand-written ones too, is also checked on every call for the old line's placeholders, in order. | What counts as a placeholder. One that isn't recognized is prose, and isn't protected. |
-| Identifiers survive exactly. | This is checked on every call: a table is only exported if it reads back with the same identifiers, in order, each with its finished text. | Reading a table, that the check passes a good table and refuses a bad one, and that the rest of the file stays byte for byte, such as the spaces round an identifier. |
+| Identifiers survive exactly. | This is checked on every call: a table is only exported if it reads back with the same identifiers, in order, each with its finished text. | Reading a table, that the check passes a good table and refuses a bad one, and that the spaces round an identifier stay. |
 | An unclear form waits. | A name with no verb before it has a reading for each form that's spelled that way, with each of its actions. Only her answer about that mention, in that line, closes one. If two open readings call for different words, the line isn't finished without her approval. No table is exported while a line waits. | Which forms a verb rules out, which actions fit a line, and that a blank case may be spelled like any other. |
 | A shared button is caught. | If a line mentions two old controls whose actions are bound to one new control, it isn't finished without her approval. | Finding each mention's action, two new controls with one name, and the notes about a pair elsewhere. |
 | A line that needs a look is held back, and its words aren't changed. | Once any check has found a doubt, including a verb that stands apart, the line isn't finished unless she has approved or reworded it. With or without a doubt, its draft is that one pass. | That the checks find just the lines that are described below, and that each mention still calls for the same words. |
+| A line with a picture isn't exported until she has approved or reworded it. | Each picture that's found is a doubt that quotes it, and so holds its line back on every platform. So is each name with an LF in it. | Which placeholders are pictures, and the other kinds of line break. |
+| Outside the ported texts and her own edits, an export is her table byte for byte. | Nothing. | Writing each layout back, and keeping the line ends of a table that she edits in the page. |
+| A prompt in another column is warned of. | Nothing. | All of it. |
 | A lapsed approval finishes nothing. | Only a line's own approval for that platform counts. It lapses if the line gains or loses a mention, a reading that she didn't see is open, or one that she saw has gone other than by her answer. The line then waits, even if it's clear. | That a new approval holds. |
 | A line doesn't wait for nothing. | It waits only for a mention that isn't settled, a shared button, a doubt, a lapsed approval or a changed placeholder. | That a clear line has none of those. |
 
@@ -84,13 +60,31 @@ with the tests that were then added, so other mistakes in what the page draws ma
 - The Polish grammar and the rules below are only tested, by `stet test`.
 - Nothing checks what her own wording says, beyond its placeholders.
 
+## When a line waits
+
+- A listed verb settles the form of a name that's its object, so "Naciśnij przycisk A" doesn't wait.
+  A preposition or the word order never settles one.
+- While a line waits, nothing is exported for that platform. Leaving the line out would lose its
+  identifier, and leaving it as it was would name the wrong button.
+- A shared button holds back only a line that names both actions. The others get a note, and the
+  Actions stage marks the pair.
+
 ## Lines that need a look
 
 The page doesn't guess the wording of these lines. Each shows **Needs a look**, unless it waits for
 another reason too, and quotes the word at fault, until the localizer approves or rewords it.
 Capitals don't matter to any of these rules, though "PUŚĆ GO" also waits everywhere, since GO looks
-like a button's label.
+like a button's label. What each rule misses is a limit that the owner has accepted.
 
+- **A picture of a button.** A placeholder in angle or square brackets is a picture if no closing tag
+  in its line closes it, and some whole run of letters and digits in it is an old control's symbol,
+  or the word after "przycisk" in its name. So `<A>`, `<sprite name="xbox_a">` and `[Widok]` wait on
+  every platform, and so does a `<b>` that's never closed. A closing tag and a variable in braces are
+  never pictures. A picture is still a placeholder, so her wording has to keep it. The rule misses
+  other labels, as in `<sprite=12>` and `<ButtonA>`.
+- **A line break inside a name.** The line waits on every platform, since the new name has no break.
+- **A symbol that would become a tag.** `[B]Naciśnij [A][/B]` waits where A becomes B, since the new
+  `[B]` would take the closing tag.
 - **A stick that's pressed.** A stick is an old control whose Press verb is "wychyl". If its name or
   symbol is the object of any listed form of "naciśnij", "wciśnij" or "kliknij", the line waits on
   every platform. That includes "naciśnij i przytrzymaj LS", "wciśnij LB + LS" and "wciśnij przycisk
@@ -100,7 +94,8 @@ like a button's label.
 - **An unlisted control.** Any case of "drążek", "gałka", "krzyżak", "spust" or "bumper", singular
   or plural, that isn't part of a found name makes the line wait on every platform, whichever
   controls the old platform lists. A variable such as `{krzyżak}` doesn't count, but a tag of several
-  words does, such as `<Użyj krzyżaka>`. It misses other nouns, such as "joystick" and "D-pad".
+  words does, such as `<Użyj krzyżaka>`. It misses other nouns, such as "joystick" and "D-pad",
+  unless she lists them as controls.
 - **An adjective.** Where the new name has another gender, the line waits if the word right before
   or after the name ends like an adjective of the old gender and case. Masculine, feminine, neuter
   and plural are four genders. Tags, variables, numbers and adverbs such as "lekko" don't part the
@@ -110,7 +105,8 @@ like a button's label.
 - **A pronoun.** Where the new name has another gender, the line waits if "go", "ją" or "je" of the
   old gender stands right before or after a listed verb, later in the same sentence. "Go" is
   masculine, and also neuter where the verb takes the genitive ("nie puszczaj go"). "Ją" is feminine,
-  and "je" neuter or plural. Tags and adverbs may stand between, as for an adjective. It misses other
+  and "je" neuter or plural. Tags and adverbs may stand between, as for an adjective. A symbol has
+  the gender of its control's name, so "Wychyl LS i przytrzymaj ją" is checked too. It misses other
   pronouns ("nie puszczaj jej"), a verb that isn't listed, and whatever follows an abbreviation's
   full stop, as in "np."
 - **A preposition.** The line waits if "z", "ze", "w" or "we" stands right before a new name that
@@ -129,7 +125,8 @@ instrumental is blank.
 
 - An answer about a mention holds on every platform. An approval holds on one, and the line waits
   again if what its mentions call for changes. Both follow a line into a newer table, as long as
-  its identifier and text are the same. An approval doesn't lapse for a new doubt alone.
+  its identifier and text are the same. An approval doesn't lapse for a new doubt, or for a verb
+  that stands apart, since her wording still names the right button.
 - Any verb may take the accusative as well as its own case, as in "Kliknij lewy przycisk myszy".
 - Cases are suggested only for a name whose noun and adjectives the page knows.
 - If an old button has several actions, the one with the longest matching "ID starts with" wins. If
@@ -140,19 +137,32 @@ instrumental is blank.
   waits if it's in brackets or has no verb before it.
 - Those last checks go by patterns, and miss things, so read the preview. A "kwadrat" that's just a
   square needs **Not a button**.
-- Placeholders are `{name}`, `%s`, `%NAME%`, `$name`, `<tags>`, `[tags]`, `\n`, `&nbsp;` and the
-  syntax of an ICU plural or select. `[A]` and `[LT+RT]` are buttons if controls have those symbols,
-  and brackets round several words are prose. `[B]` is a tag if a `[/B]` follows it.
+- Placeholders are `{name}`, `%s`, `%NAME%`, `$name`, `<tags>`, `[tags]`, `\n`, `\u00a0`, `&nbsp;`
+  and the syntax of an ICU plural or select. `[A]` and `[LT+RT]` are buttons if controls have those
+  symbols, and brackets round several words are prose. A name with a placeholder for its space, as
+  in `przycisk\u00a0A`, is read a word at a time, so its lone letter or half a name waits.
+- A closing tag closes only the nearest open one of its name before it, so the first `[B]` in
+  `[B] Unik [B]teraz[/B]` is a button. `</>` has no name, and closes nothing.
 - The identifiers are in the first column, and a file has to be UTF-8. A row with no text cell, or
   with more cells than the first row, stops the table from being read. The sign that ends the first
   identifier is the separator, unless that row has a tab.
+- A row with no separator is skipped if it's a comment, or is in square brackets with at most a
+  comment after them, as `[menu] ; główne` is. `[A] Skok` stops the table from being read.
+- If an old control's name, in any of its six cases, is in a column that's neither the identifiers
+  nor the ported one, Strings and Export give that column's heading, the number of such rows and
+  the first one's identifier. A symbol alone doesn't count, and the header's own row does. The
+  warning doesn't hold the export back.
 - A column that she has chosen is found by its heading in a table that's pasted later. An opened
-  file picks its own, and keeps its line ends until it's edited in the page, which makes them LF.
+  file picks its own.
+- An edit in the page leaves the other line ends as they were. An added row ends as the first row
+  does, and a break that she adds inside a quoted cell is LF. The browser doesn't pass on the line
+  ends of pasted text, so open a file to keep its CRLF.
 - The first row is a header, and isn't ported, if it starts with a word such as "id", "key" or "name",
   or has a cell such as "pl" or "text". It's ported all the same if its text names a button. Lines of
   `key=value` have no header.
 - With 10,000 lines like the sample's and three platforms, we measured about 1.6 seconds for each
-  paste or edit of the table, and one for an answer.
+  paste or edit of the table, and one for an answer. Searching five more columns for names adds
+  about a third to an edit.
 
 ## Stet's parts
 
