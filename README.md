@@ -74,7 +74,8 @@ with the tests that were then added, so other mistakes in what the page draws ma
 The page doesn't guess the wording of these lines. Each shows **Needs a look**, unless it waits for
 another reason too, and quotes the word at fault, until the localizer approves or rewords it.
 Capitals don't matter to any of these rules, though "PUŚĆ GO" also waits everywhere, since GO looks
-like a button's label. What each rule misses is a limit that the owner has accepted.
+like a button's label. The checks of gender and of a pressed stick, and the lists of nouns and
+verbs, are meant to reach no further than this says.
 
 - **A picture of a button.** A placeholder in angle or square brackets is a picture if no closing tag
   in its line closes it, and some whole run of letters and digits in it is an old control's symbol,
