@@ -63,11 +63,48 @@ with the tests that were then added, so other mistakes in what the page draws ma
 ## When a line waits
 
 - A listed verb settles the form of a name that's its object, so "Naciśnij przycisk A" doesn't wait.
-  A preposition or the word order never settles one.
+  A preposition or another word settles one only if she has made it a lead-in.
 - While a line waits, nothing is exported for that platform. Leaving the line out would lose its
   identifier, and leaving it as it was would name the wrong button.
 - A shared button holds back only a line that names both actions. The others get a note, and the
   Actions stage marks the pair.
+
+## Teaching it a game's wording
+
+She can add, edit and remove three kinds of entry under Words. They're saved with the project, work
+with Undo, and hold on every platform and in later tables. No project starts with lead-ins or
+phrases, and one that was saved before there were entries opens with none of the three kinds.
+
+**Other names.** An old control may have other names, each with six cases. Every rule treats them as
+that control's own, so the longest name wins, and two names of one control are never a shared
+button. Gender and number come from the name that was found, and for a symbol from the main name.
+Where Xbox is the old platform of the sample or a new project, its sticks come with "lewy drążek",
+"lewy drążek analogowy" and "lewa gałka analogowa", and the same for the right.
+
+**Lead-ins.** A lead-in is one or more words and a case, such as "za pomocą" and genitive. It meets a
+name that comes right after it, past whatever may stand between a verb and its object, and rules out
+that name's other cases.
+
+- If several meet a name, only those with the most words count. If their cases differ, none applies.
+- It doesn't apply to a symbol, to a listed verb's object, or to a name that can't be in its case.
+- It never chooses between actions, and its own words don't change. If the readings that are left
+  call for different words, the line waits.
+
+**Ordinary phrases.** An ordinary phrase is one or more words, such as "oś Y", with an optional "ID
+starts with". In lines whose identifier fits, a mention that's wholly inside the phrase is **Not a
+button**. It doesn't apply to a mention that's in square brackets, is right after a lead-in's words,
+or comes anywhere after a listed verb in its sentence.
+
+Lead-ins and phrases match whole words in any capitals, with only spaces between them. A blank one
+does nothing. Neither applies to a mention that she has answered herself. Each acts as her answer
+would, on doubts, shared buttons and approvals too. So an approval holds when one narrows its
+readings, and lapses if a change opens a reading that she didn't see.
+
+**In Review,** once she has chosen a case or **Not a button**, the page offers to remember it. It
+proposes the word before the name as a lead-in, or the mention as a phrase, and says how many other
+mentions that would apply to. She can change the proposal first. A mention that an entry settled
+shows which entry, and she can still answer otherwise for that line. Under Words, each lead-in and
+phrase shows how many mentions it applies to, and leads her to those lines.
 
 ## Lines that need a look
 
