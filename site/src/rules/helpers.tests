@@ -4,7 +4,7 @@ import ./lexicon { Lexicon }
 import ./mentions { Scan }
 import ./porting { Approval, Decisions, Line, Ported, port_line }
 import ./sample
-import ./setup { Setup }
+import ./setup { OtherName, Setup }
 
 pub type Target = pc | playstation | switch
 
@@ -22,6 +22,12 @@ pub fn pc_trial(text: Str) -> Trial {
   line.setup.source = pc
   for edit action in line.setup.actions { action.old_controls = [pc.bindings[action.id]] }
   line
+}
+
+// Gives another name to the old control that has this symbol.
+pub fn Trial.add_name(edit self, symbol: Str, name: Str) {
+  id = sample.with_symbol(@setup.source, symbol)
+  @setup.source.change_control(id, control => control.other_names.push(OtherName(name)))
 }
 
 pub fn Trial.scan(self) -> Scan { mentions.scan(@line.text, Lexicon(@setup)) }

@@ -3,10 +3,11 @@ import unicode
 import ./grammar { Form, VerbForm }
 import ./pictures
 import ./pieces { Piece }
-import ./setup { Control, Id, Platform, Setup }
+import ./setup { Control, Id, Platform, Setup, blank_cases }
 
-// `spelling` is the name as the localizer typed it.
-pub data Sense { control: Id, form: Form, spelling: Text }
+// `spelling` is the name as the localizer typed it. `other_name` is its place among the control's
+// other names, and is none for the main name and the symbol.
+pub data Sense { control: Id, form: Form, spelling: Text, other_name: Int? = none }
 pub data VerbSense { verb: Id, form: VerbForm, takes: Form }
 
 data Entry { pieces: List<Piece>, is_symbol: Bool, senses: List<Sense> }
@@ -28,6 +29,15 @@ pub fn Lexicon.new(setup: Setup) -> Lexicon {
   claim every control in setup.source.controls {
     every form, spelling in control.forms {
       result.lists(Sense { control: control.id, form, spelling })
+    }
+  }
+
+  // So is every form of each of its other names, as that control's own.
+  claim every control in setup.source.controls {
+    every at, other in control.other_names {
+      every form, spelling in other.forms {
+        result.lists(Sense { control: control.id, form, spelling, other_name: at })
+      }
     }
   }
 
@@ -92,27 +102,52 @@ fn Lexicon.add_control(edit self, control: Control) {
     @lists(Sense { control: control.id, form, spelling })
   }
 
-  // A case that was left blank might be spelled like any of the others.
-  blanks = control.blank_cases()
-  for form, spelling in control.forms {
-    is_symbol = form == :symbol
-    possible: List<Form> = if is_symbol { [form] } else { [form] + copy blanks }
-    @add_spelling(control.id, spelling, possible, is_symbol)
+  claim every at, other in control.other_names {
+    every form, spelling in other.forms {
+      @lists(Sense { control: control.id, form, spelling, other_name: at })
+    }
   }
+
+  @add_name(control.id, none, control.forms)
+  for at, other in control.other_names { @add_name(control.id, at, other.forms) }
 }
 
-fn Lexicon.add_spelling(edit self, control: Id, spelling: Text, forms: [Form], is_symbol: Bool) {
+fn Lexicon.add_name(edit self, control: Id, other_name: Int?, forms: Map<Form, Text>) {
   claim @symbols == old @symbols
   claim every sense: Sense {
     if (old self).lists(sense) { @lists(sense) }
   }
 
-  claim every form in forms { @lists(Sense { control, form, spelling }) }
+  claim every form, spelling in forms { @lists(Sense { control, form, spelling, other_name }) }
+
+  // A case that was left blank might be spelled like any of the others.
+  blanks = blank_cases(forms)
+  for form, spelling in forms {
+    is_symbol = form == :symbol
+    possible: List<Form> = if is_symbol { [form] } else { [form] + copy blanks }
+    @add_spelling(control, other_name, spelling, possible, is_symbol)
+  }
+}
+
+fn Lexicon.add_spelling(
+  edit self,
+  control: Id,
+  other_name: Int?,
+  spelling: Text,
+  forms: [Form],
+  is_symbol: Bool,
+) {
+  claim @symbols == old @symbols
+  claim every sense: Sense {
+    if (old self).lists(sense) { @lists(sense) }
+  }
+
+  claim every form in forms { @lists(Sense { control, form, spelling, other_name }) }
 
   parts = pieces.split(spelling, @symbols)
   first = (parts.first() else return).plain()
   for part in parts { @name_words.add(part.plain()) }
-  senses = forms.map(form => Sense { control, form, spelling })
+  senses = forms.map(form => Sense { control, form, spelling, other_name })
   @names.get_or_insert(first, []).push(Entry { pieces: parts, is_symbol, senses })
 }
 

@@ -1,4 +1,5 @@
 import unicode
+import ./helpers { Target, trial }
 import ./presets { Preset }
 
 fn xbox() -> Lexicon { Lexicon(presets.new_setup(:xbox)) }
@@ -60,4 +61,40 @@ test "every form of every control is found in capitals too, bare or in brackets"
       expect lexicon.senses(name).has(Sense { control: control.id, form, spelling })
     }
   }
+}
+
+test "an other name is its control's own, and wins over the symbol inside it" {
+  var line = trial("Naciśnij przycisk RT.")
+  line.add_name("RT", "przycisk RT")
+  expect line.to(:pc).final == "Naciśnij lewy przycisk myszy."
+  line.line.text = "POCIĄGNIJ PRZYCISK RT, czyli strzelaj prawym spustem."
+  expect line.to(:pc).final
+    == "KLIKNIJ LEWYM PRZYCISKIEM MYSZY, czyli strzelaj lewym przyciskiem myszy."
+}
+
+test "an other name that's a new control's name is still replaced just once" {
+  var line = trial("Skacz kółkiem, unikaj krzyżykiem albo przyciskiem B.")
+  line.add_name("A", "kółko")
+  line.add_name("B", "krzyżyk")
+  expect line.to(:playstation).final == "Skacz krzyżykiem, unikaj kółkiem albo kółkiem."
+}
+
+test "an other name's blank cases are its own" {
+  var line = trial("")
+  line.add_name("LS", "joystick")
+  expect Lexicon(line.setup).senses("joystick").size == 6
+  expect Lexicon(line.setup).senses("lewą gałką").map(sense => sense.form) == [Form.instrumental]
+}
+
+test "a name that two controls have is left to her" {
+  var line = trial("Steruj drążkiem.")
+  for symbol in ["LS", "RS"] { line.add_name(symbol, "drążek") }
+  expect line.to(each(Target.all)).status(line.line) == :question
+}
+
+test "the word after przycisk in an other name makes a tag a picture" {
+  var line = trial("Naciśnij <sprite=start>.")
+  expect line.doubted_on().is_empty()
+  line.add_name("☰", "przycisk Start")
+  expect line.doubted_on() == Target.all
 }

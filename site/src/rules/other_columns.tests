@@ -1,5 +1,5 @@
 import ./grammar { Form }
-import ./helpers { Capitals, Markup, old_name, pc_trial }
+import ./helpers { Capitals, Markup, old_name, pc_trial, trial }
 import ./sample
 import ./sheets { read_strings }
 
@@ -71,4 +71,12 @@ test "a first row that passes for a header is warned of too" {
 
 test "a table with no other column has no warning" {
   expect warned(each("", "id,pl", "ONE=x, przycisk A", "przycisk A\tprzycisk A")).is_empty()
+}
+
+test "an other name is warned of too" {
+  table = "id,pl,note\nONE,x,Strzelaj przyciskiem RT"
+  var game = trial("")
+  expect warned(table, lexicon: Lexicon(game.setup)).is_empty()
+  game.add_name("RT", "przycisk RT")
+  expect warned(table, lexicon: Lexicon(game.setup)) == [("note", ["ONE"])]
 }

@@ -5,14 +5,17 @@ import ./pieces { Piece, plain }
 import ./placeholders
 import ./setup { Platform }
 
-// Returns what a tag may call these controls: each one's symbol, and the word after "przycisk".
+// Returns what a tag may call these controls: each one's symbol, and the word after "przycisk" in
+// any of its names.
 pub fn labels_of(platform: Platform) -> Set<Text> {
   var labels = Set<Text>()
   for control in platform.controls {
     if control.forms.get(:symbol) is some(symbol) { labels.add(plain(symbol)) }
-    words = runs(control.name())
-    for at in 1..words.size {
-      if words[at - 1] == "przycisk" { labels.add(words[at]) }
+    for name in control.names() {
+      words = runs(name)
+      for at in 1..words.size {
+        if words[at - 1] == "przycisk" { labels.add(words[at]) }
+      }
     }
   }
 

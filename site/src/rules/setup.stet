@@ -11,7 +11,15 @@ pub type Id = Int
 // `takes` is the case of the verb's object.
 pub data Verb { key id: Id, takes: Form = :accusative, forms: Map<VerbForm, Text> = Map() }
 
-pub data Control { key id: Id, forms: Map<Form, Text> = Map(), verbs: Map<Gesture, Id> = Map() }
+// Something else that the game calls an old control. It has six cases, and no symbol.
+pub data OtherName { forms: Map<Form, Text> = Map() }
+
+pub data Control {
+  key id: Id,
+  forms: Map<Form, Text> = Map(),
+  verbs: Map<Gesture, Id> = Map(),
+  other_names: List<OtherName> = [],
+}
 
 // `bindings` gives the control for each action.
 pub data Platform {
@@ -35,6 +43,7 @@ pub data Setup {
 }
 
 pub Verb is Json
+pub OtherName is Json
 pub Control is Json
 pub Platform is Json
 pub Action is Json
@@ -46,8 +55,13 @@ pub fn Control.name(self) -> Text {
   @forms.get(:nominative) else (@forms.get(:symbol) else "unnamed control")
 }
 
-pub fn Control.blank_cases(self) -> List<Form> {
-  Form.all.filter(form => form != :symbol and not @forms.has(form))
+pub fn OtherName.name(self) -> Text { @forms.get(:nominative) else "unnamed" }
+
+// Returns the main name, and then the others.
+pub fn Control.names(self) -> List<Text> { [@name()] + @other_names.map(other => other.name()) }
+
+pub fn blank_cases(forms: Map<Form, Text>) -> List<Form> {
+  Form.all.filter(form => form != :symbol and not forms.has(form))
 }
 
 // Two controls with one name are one button, as far as a player can tell.
@@ -102,19 +116,32 @@ pub fn Platform.change_control(edit self, id: Id, make_change: fn(edit Control))
   }
 }
 
+pub fn Control.set_form(edit self, form: Form, text: Str) { write_form(edit @forms, form, text) }
+
+pub fn OtherName.new(name: Str) -> OtherName {
+  var other = OtherName {}
+  other.set_form(:nominative, name)
+  other
+}
+
+pub fn OtherName.set_form(edit self, form: Form, text: Str) {
+  write_form(edit @forms, form, text)
+  _ = @forms.swap_remove(:symbol)
+}
+
 // A form that's left blank is missing, and is never written as an empty word.
-pub fn Control.set_form(edit self, form: Form, text: Str) {
-  if form == :nominative { @suggest_forms(text) }
-  if text.is_empty() { _ = @forms.swap_remove(form) } else { @forms[form] = text }
+fn write_form(edit forms: Map<Form, Text>, form: Form, text: Str) {
+  if form == :nominative { suggest_forms(edit forms, text) }
+  if text.is_empty() { _ = forms.swap_remove(form) } else { forms[form] = text }
 }
 
 // The forms that followed from the old name follow the new one, and any others stay as they are.
-fn Control.suggest_forms(edit self, new_name: Str) {
-  before = suggested_forms(@forms.get(:nominative) else "")
+fn suggest_forms(edit forms: Map<Form, Text>, new_name: Str) {
+  before = suggested_forms(forms.get(:nominative) else "")
   after = suggested_forms(new_name)
   for form in Form.all {
-    if @forms.get(form) != before.get(form) { continue }
-    if after.get(form) is some(text) { @forms[form] = text } else { _ = @forms.swap_remove(form) }
+    if forms.get(form) != before.get(form) { continue }
+    if after.get(form) is some(text) { forms[form] = text } else { _ = forms.swap_remove(form) }
   }
 }
 

@@ -29,3 +29,11 @@ test "a new name brings its own forms, apart from those that were typed" {
   control.set_form(:nominative, "wajcha")
   expect control.forms.values().sorted() == ["wajcha", "własna forma"]
 }
+
+test "an other name gets its cases as a main one does, but no symbol" {
+  var other = OtherName("przycisk RT")
+  other.set_form(:dative, "własna forma")
+  other.set_form(:nominative, "spust R2")
+  expect Form.all.map(form => other.forms.get(form) else "")
+    == ["spust R2", "spustu R2", "własna forma", "spust R2", "spustem R2", "spuście R2", ""]
+}

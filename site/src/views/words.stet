@@ -3,7 +3,7 @@ import icons { Icon }
 import unicode
 import widgets/menus
 import ../rules/presets { Preset }
-import ../rules/setup { Id, Platform, unused_name }
+import ../rules/setup { Id, Platform, blank_cases, unused_name }
 import ../workspace
 import ./control_editor { ControlEditor }
 import ./text_cell { TextCell }
@@ -70,10 +70,9 @@ view Controller(platform: Platform) {
           >
             <span class="cap">{control.forms.get(:symbol) else "·"}</span>
             <span lang="pl">{control.name()}</span>
-            if control.blank_cases().size > 0 {
-              <small class="warning">
-                {control.blank_cases().size.with_noun("case missing", "cases missing")}
-              </small>
+            missing = blank_cases(control.forms).size
+            if missing > 0 {
+              <small class="warning">{missing.with_noun("case missing", "cases missing")}</small>
             }
           </button>
         }
