@@ -1,6 +1,7 @@
 import unicode
 import ./doubts { Doubt }
 import ./helpers { Capitals, Markup, Target, Trial, pc_trial, trial }
+import ./setup { OtherName }
 
 test "an adjective after a name holds its line back" {
   text = each(
@@ -177,4 +178,36 @@ test "a singular subject that becomes plural holds its line back" {
 test "a name that becomes its verb's object holds its line back, if the verb has one already" {
   expect pc_trial("Kliknij prawym przyciskiem myszy ikonę, aby ją wybrać.").doubted_on()
     == [Target.playstation, :switch]
+}
+
+table Agreeing | text: Str                   | form: Form {
+  adjective    | "Steruj ADJECTIVE NAME."    | :instrumental
+  pronoun      | "Puść NAME i puść PRONOUN." | :accusative
+  subject      | "NAME służy do skakania."   | :nominative
+}
+
+test "the words round an other name are checked as if it were the main one" (
+  frame: Agreeing,
+  main_noun: Noun,
+  found_noun: Noun,
+) {
+  set_time_limit(120s)
+  if main_noun == found_noun { return }
+  for new_noun in Noun.all {
+    var as_main = renaming(found_noun, new_noun), as_other = renaming(main_noun, new_noun)
+    as_other.setup.source.controls[0].other_names = [OtherName(found_noun.words)]
+    text = frame.text
+      .replace("NAME", old_form(as_main, frame.form))
+      .replace("ADJECTIVE", found_noun.adjectives.words().list()[Int(frame.form)])
+      .replace("PRONOUN", found_noun.pronoun)
+    as_main.line.text = text
+    as_other.line.text = text
+    expect as_other.to(:pc) == as_main.to(:pc)
+  }
+}
+
+test "a symbol has the gender of its control's main name" {
+  var line = trial("Naciśnij A i przytrzymaj go.")
+  line.add_name("A", "dolna strzałka")
+  expect line.doubted_on() == [Target.pc]
 }

@@ -1,6 +1,7 @@
 // Spots what the rewrite may have got wrong or missed, so that a person reads the line first.
 import ./agreement
 import ./grammar { Form }
+import ./lexicon { Sense }
 import ./mentions { FoundVerb, Mention, Scan }
 import ./pieces { Piece }
 import ./readings { Reading, Role }
@@ -98,9 +99,15 @@ pub fn stale_adjectives(
   var doubts = List<Doubt>()
   for at, slot in slots {
     for word in possible_adjectives(scan, at) {
-      is_stale = any_renaming(slot, setup, target, (role, old_control, new_control) => {
-        agreement.may_break_adjective(word.plain(), role.form, old_control, new_control)
-      })
+      is_stale = any_renaming(
+        scan.senses_at(at),
+        slot,
+        setup,
+        target,
+        (role, old_control, new_control) => {
+          agreement.may_break_adjective(word.plain(), role.form, old_control, new_control)
+        },
+      )
 
       if is_stale { doubts.push(:stale_adjective(word.text)) }
     }
@@ -136,11 +143,17 @@ pub fn stale_pronouns(
       if mentions.ends_sentence(piece) and not pieces.is_decimal_mark(scan.pieces, at) { break }
       if piece.kind != :word or not agreement.is_pronoun(piece.plain()) { continue }
       cases = cases_as_object(scan, at)
-      is_stale = any_renaming(slot, setup, target, (_, old_control, new_control) => {
-        cases.any(
-          form => agreement.may_break_pronoun(piece.plain(), form, old_control, new_control)
-        )
-      })
+      is_stale = any_renaming(
+        scan.senses_at(name_at),
+        slot,
+        setup,
+        target,
+        (_, old_control, new_control) => {
+          cases.any(
+            form => agreement.may_break_pronoun(piece.plain(), form, old_control, new_control)
+          )
+        },
+      )
 
       doubt = Doubt.stale_pronoun(piece.text)
       if is_stale and not doubts.has(doubt) { doubts.push(doubt) }
@@ -166,8 +179,10 @@ fn cases_as_object(scan: Scan, at: Int) -> List<Form> {
   cases
 }
 
-// Tests the role, the old control and the new one, of each reading that's still open.
+// Tests the role, the old control and the new one, of each reading that's still open. The old
+// control goes by the name that was found, since that's what the line's other words agree with.
 pub fn any_renaming(
+  senses: [Sense],
   slot: Slot,
   setup: Setup,
   target: Platform,
@@ -176,6 +191,10 @@ pub fn any_renaming(
   slot.roles().any(role => {
     old_control = setup.source.control(role.old_control) else return false
     new_control = target.control_for(role.action else return false) else return false
-    passes(role, old_control, new_control)
+    senses.any(sense => {
+      if sense.control != role.old_control or sense.form != role.form { return false }
+      other_name = sense.other_name else return passes(role, old_control, new_control)
+      passes(role, old_control.called(other_name), new_control)
+    })
   })
 }

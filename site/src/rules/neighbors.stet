@@ -2,6 +2,7 @@
 // Adjectives and pronouns are in `doubts`.
 import ./agreement
 import ./doubts { Doubt, any_renaming }
+import ./lexicon { Sense }
 import ./mentions { Scan }
 import ./near_misses { is_conjunction }
 import ./pieces { Piece }
@@ -19,13 +20,16 @@ const linking_words: List<Text> = [
 pub fn find(scan: Scan, slots: Map<Int, Slot>, setup: Setup, target: Platform) -> List<Doubt> {
   var found = List<Doubt>()
   for name_at, slot in slots {
+    senses = scan.senses_at(name_at)
     for at in pieces.words_beside(scan.pieces, name_at) {
       word = scan.pieces[at]
       if at < name_at and is_stale_preposition(word, slot) {
         found.push(:stale_preposition(word.text))
-      } else if may_be_stale_verb(word, slot, setup, target) {
+      } else if may_be_stale_verb(word, senses, slot, setup, target) {
         found.push(:stale_number(word.text))
-      } else if at > name_at and becomes_object(slot, setup, target) and may_be_object(scan, at) {
+      } else if at > name_at
+          and becomes_object(senses, slot, setup, target)
+          and may_be_object(scan, at) {
         found.push(:second_object(word.text))
       }
     }
@@ -67,8 +71,14 @@ fn starts_cluster(name: Str, starts: [Text]) -> Bool {
 
 // "Lewa gałka służy" can't become "klawisze WASD służy". The page doesn't know the game's verbs, so
 // nearly any word may be one.
-fn may_be_stale_verb(word: Piece, slot: Slot, setup: Setup, target: Platform) -> Bool {
-  any_renaming(slot, setup, target, (role, old_control, new_control) => {
+fn may_be_stale_verb(
+  word: Piece,
+  senses: [Sense],
+  slot: Slot,
+  setup: Setup,
+  target: Platform,
+) -> Bool {
+  any_renaming(senses, slot, setup, target, (role, old_control, new_control) => {
     role.form == :nominative
       and agreement.changes_number(old_control, new_control)
       and not is_conjunction(word)
@@ -86,8 +96,8 @@ fn may_be_object(scan: Scan, at: Int) -> Bool {
 
 // In "kliknij lewym przyciskiem myszy wroga", the name only says what to click with. "Naciśnij"
 // takes it as its object, and then has no room for the enemy.
-fn becomes_object(slot: Slot, setup: Setup, target: Platform) -> Bool {
-  any_renaming(slot, setup, target, (role, old_control, new_control) => {
+fn becomes_object(senses: [Sense], slot: Slot, setup: Setup, target: Platform) -> Bool {
+  any_renaming(senses, slot, setup, target, (role, old_control, new_control) => {
     gesture = role.governor?.gesture else return false
     role.form is :instrumental | :symbol
       and setup.verb_for(old_control, gesture)?.takes == :instrumental
