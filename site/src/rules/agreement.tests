@@ -1,6 +1,6 @@
 import unicode
 import ./doubts { Doubt }
-import ./helpers { Capitals, Markup, Target, Trial, pc_trial, trial }
+import ./helpers { Capitals, Markup, Target, Trial, main_names_trial, pc_trial, trial }
 import ./setup { OtherName }
 
 test "an adjective after a name holds its line back" {
@@ -9,7 +9,7 @@ test "an adjective after a name holds its line back" {
     "Użyj <b>lewej gałki</b> analogowej, aby iść.",
     "Wychyl lewą gałkę analogową, aby iść.",
   )
-  expect trial(text).doubted_on() == Target.all
+  expect main_names_trial(text).doubted_on() == Target.all
 }
 
 test "an adverb after a name doesn't, nor a word past a comma" {

@@ -1,6 +1,6 @@
 import ./declension
 import ./grammar { Form, VerbForm }
-import ./helpers { Capitals, Markup, Target, old_name, trial }
+import ./helpers { Capitals, Markup, Target, main_names_trial, old_name, trial }
 import ./presets { Preset }
 import ./sample
 
@@ -105,7 +105,7 @@ test "it's the Press verb that makes a control a stick" {
 
 test "a control that isn't listed waits on every platform" {
   text = each("Wychyl lewy drążek, aby iść.", "Użyj krzyżaka, aby wybrać broń.", "UŻYJ KRZYŻAKA!")
-  expect trial(text).doubted_on() == Target.all
+  expect main_names_trial(text).doubted_on() == Target.all
 }
 
 test "a variable may be named after a control" {

@@ -15,6 +15,13 @@ pub fn trial(text: Str, id: Str = "LINE") -> Trial {
   Trial { line: Line { id, text }, setup: sample.game }
 }
 
+// The same game, with only the main name of each control.
+pub fn main_names_trial(text: Str) -> Trial {
+  var line = trial(text)
+  for edit control in line.setup.source.controls { control.other_names.clear() }
+  line
+}
+
 // The same game, as if it had been written for PC.
 pub fn pc_trial(text: Str) -> Trial {
   var line = trial(text)

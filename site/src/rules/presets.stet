@@ -1,6 +1,6 @@
 // Ready-made Polish vocabulary for the usual controllers, which the localizer can then change.
 import ./grammar { Form, Gesture, VerbForm }
-import ./setup { Control, Platform, Setup, Verb }
+import ./setup { Control, OtherName, Platform, Setup, Verb }
 
 pub table Preset | label: Str {
   xbox           | "Xbox"
@@ -68,6 +68,13 @@ fn entries(preset: Preset) -> List<Entry> {
   }
 }
 
+// What else a game may call a control. Only the old platform needs these.
+table other_names(preset: Preset, name: Str) -> List<Text> {
+  :xbox | "lewa gałka"  => ["lewy drążek", "lewy drążek analogowy", "lewa gałka analogowa"]
+  :xbox | "prawa gałka" => ["prawy drążek", "prawy drążek analogowy", "prawa gałka analogowa"]
+  _     | _             => []
+}
+
 // Returns a setup with the usual verbs, for a game that was written for this controller.
 pub fn new_setup(source: Preset) -> Setup {
   var setup = Setup {}
@@ -79,6 +86,10 @@ pub fn new_setup(source: Preset) -> Setup {
   }
 
   setup.source = new_platform(edit setup, source)
+  for edit control in setup.source.controls {
+    control.other_names = other_names(source, control.name()).map(name => OtherName(name))
+  }
+
   setup
 }
 
