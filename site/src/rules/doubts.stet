@@ -194,7 +194,7 @@ pub fn any_renaming(
     senses.any(sense => {
       if sense.control != role.old_control or sense.form != role.form { return false }
       other_name = sense.other_name else return passes(role, old_control, new_control)
-      passes(role, old_control.called(other_name), new_control)
+      passes(role, old_control.under_name(other_name), new_control)
     })
   })
 }

@@ -13,6 +13,8 @@ pub table Form | label: Str     | question: Str {
   symbol       | "Symbol"       | "skrót"
 }
 
+pub const cases: List<Form> = Form.all.filter(form => form != :symbol)
+
 pub table VerbForm   | label: Str           | is_noun: Bool {
   command            | "Command"            | false
   ongoing_command    | "Ongoing command"    | false

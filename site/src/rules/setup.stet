@@ -60,13 +60,17 @@ pub fn OtherName.name(self) -> Text { @forms.get(:nominative) else "unnamed" }
 // Returns the main name, and then the others.
 pub fn Control.names(self) -> List<Text> { [@name()] + @other_names.map(other => other.name()) }
 
+pub fn Control.is_called(self, name: Str) -> Bool {
+  @names().any(known => unicode.equals_no_case(known, name))
+}
+
 // Returns the control as if this other name were its main one.
-pub fn Control.called(self, other_name: Int) -> Control {
+pub fn Control.under_name(self, other_name: Int) -> Control {
   Control { id: @id, forms: @other_names[other_name].forms, verbs: @verbs, other_names: [] }
 }
 
 pub fn blank_cases(forms: Map<Form, Text>) -> List<Form> {
-  Form.all.filter(form => form != :symbol and not forms.has(form))
+  grammar.cases.filter(form => not forms.has(form))
 }
 
 // Two controls with one name are one button, as far as a player can tell.

@@ -13,6 +13,11 @@ h3 { font-size: 1.25rem }
   border-top: 1px solid var(--border);
 }
 
+.other-names { --gap: 0.5rem; padding-top: 1rem; border-top: 1px solid var(--border) }
+.other-names h4 { margin: 0 }
+.other-names form label { flex: 1 }
+.other-names form button { align-self: end }
+
 @media (max-width: 40rem) {
   .forms { grid-template-columns: 6rem minmax(0, 1fr) }
   .forms small, .example { display: none }

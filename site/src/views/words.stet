@@ -5,7 +5,7 @@ import widgets/menus
 import ../rules/presets { Preset }
 import ../rules/setup { Id, Platform, blank_cases, unused_name }
 import ../workspace
-import ./control_editor { ControlEditor }
+import ./control_editor { ControlEditor, MissingCases }
 import ./text_cell { TextCell }
 import ./verbs { Verbs }
 
@@ -70,10 +70,8 @@ view Controller(platform: Platform) {
           >
             <span class="cap">{control.forms.get(:symbol) else "·"}</span>
             <span lang="pl">{control.name()}</span>
-            missing = blank_cases(control.forms).size
-            if missing > 0 {
-              <small class="warning">{missing.with_noun("case missing", "cases missing")}</small>
-            }
+            in_others = control.other_names.sum(other => blank_cases(other.forms).size)
+            <MissingCases count={blank_cases(control.forms).size + in_others}/>
           </button>
         }
       </div>
@@ -89,7 +87,7 @@ view Controller(platform: Platform) {
 view AddControl(platform: Platform, on.add: Id) {
   var typed = ""
   live name: Text = unicode.trim(@typed)
-  live is_taken = platform.controls.any(control => unicode.equals_no_case(control.name(), @name))
+  live is_taken = platform.controls.any(control => control.is_called(@name))
 
   fn add() {
     new_name = copy @name
