@@ -1,5 +1,6 @@
 import unicode
 import ./doubts { Doubt }
+import ./grammar { Case }
 import ./helpers { Capitals, Markup, Target, Trial, main_names_trial, pc_trial, trial }
 import ./setup { OtherName }
 
@@ -44,8 +45,6 @@ fn renaming(old_noun: Noun, new_noun: Noun) -> Trial {
 fn old_form(line: Trial, form: Form) -> Text {
   line.setup.source.controls[0].forms.get(form) else panic("it's a known noun")
 }
-
-type Case = Form where it != :symbol
 
 table Separator | text: Str    | parts_them: Bool {
   space         | " "          | false

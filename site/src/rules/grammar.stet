@@ -13,6 +13,8 @@ pub table Form | label: Str     | question: Str {
   symbol       | "Symbol"       | "skrót"
 }
 
+pub type Case = Form where it != :symbol
+
 pub const cases: List<Form> = Form.all.filter(form => form != :symbol)
 
 pub table VerbForm   | label: Str           | is_noun: Bool {

@@ -1,5 +1,6 @@
 // Finds the old controls' names in a line, and says which forms each could be.
 import unicode
+import ./glossary { Glossary }
 import ./grammar { Form, VerbForm }
 import ./pictures
 import ./pieces { Piece }
@@ -16,6 +17,7 @@ data Entry { pieces: List<Piece>, is_symbol: Bool, senses: List<Sense> }
 pub type Lexicon {
   pub readonly symbols: List<Text>,
   pub readonly picture_labels: Set<Text>,
+  pub readonly glossary: Glossary,
   pub readonly sticks: List<Id> = [],
   pub readonly stick_symbols: List<Text> = [],
   pub readonly pressing_verbs: List<Id> = [],
@@ -44,6 +46,7 @@ pub fn Lexicon.new(setup: Setup) -> Lexicon {
   var lexicon = Lexicon {
     symbols: all_symbols(setup),
     picture_labels: pictures.labels_of(setup.source),
+    glossary: Glossary(setup, all_symbols(setup)),
   }
 
   for control in setup.source.controls {

@@ -50,7 +50,7 @@ pub fn find(parts: [Piece], lexicon: Lexicon) -> List<Doubt> {
   doubts
 }
 
-fn has_line_break(text: Str) -> Bool {
+pub fn has_line_break(text: Str) -> Bool {
   text.has('\n')
     or text.char_list().any(c => c is '\r' | '\u{b}' | '\u{c}' | '\u{85}' | '\u{2028}' | '\u{2029}')
 }

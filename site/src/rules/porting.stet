@@ -68,8 +68,8 @@ pub fn port_line(
   // No mention that was found is passed over.
   claim every mention in scan.mentions { result.slots.has(mention.at) }
 
-  // Nor is any reading that her answer leaves open.
-  claim promises.has_every_reading(result.slots, line.id, scan, decisions, setup, target)
+  // Nor is any reading that her answer, or else her entries, leave open.
+  claim promises.has_every_reading(result.slots, line.id, scan, decisions, setup, target, lexicon)
 
   // If a mention could still call for two different things, the line waits for the localizer.
   spec is_left_to_her = result.final is none or result.is_approved
@@ -119,7 +119,7 @@ pub fn port_line(
     }
   }
 
-  slots = read_slots(line.id, scan, decisions, setup, target)
+  slots = read_slots(line.id, scan, decisions, setup, target, lexicon)
   draft = rewriting.rewrite(scan.pieces, slots)
   clash = clashes.in_line(slots, target)
   doubtful = scan.doubts
@@ -159,8 +159,8 @@ pub fn Approval.new(text: Str, scan: Scan, slots: Map<Int, Slot>) -> Approval {
   Approval { text, basis }
 }
 
-// A later answer may narrow what the line could mean, but any other change needs a fresh look. That
-// includes a reading that has gone, since it may be the very one that she wrote for.
+// A later answer or entry may narrow what the line could mean, but any other change needs a fresh
+// look. That includes a reading that has gone, since it may be the very one that she wrote for.
 fn Approval.covers(self, scan: Scan, slots: Map<Int, Slot>) -> Bool {
   claim result == promises.is_current(self, scan, slots)
 
@@ -178,14 +178,19 @@ fn read_slots(
   decisions: Decisions,
   setup: Setup,
   target: Platform,
+  lexicon: Lexicon,
 ) -> Map<Int, Slot> {
-  claim promises.has_every_reading(result, line_id, scan, decisions, setup, target)
+  claim promises.has_every_reading(result, line_id, scan, decisions, setup, target, lexicon)
 
   var slots = Map<Int, Slot>()
   for mention in scan.mentions {
     all = readings.read_all(mention, scan.pieces, line_id, setup, target)
     answer = decisions.answers.get(scan.offset_of(mention.at)) else []
-    slots[mention.at] = Slot(mention.verb?.at, all, answer, scan.pieces[mention.at].text)
+    slots[mention.at] = if lexicon.glossary.ruling(mention, scan, answer, setup) is some(ruling) {
+      Slot.ruled(mention.verb?.at, all, ruling)
+    } else {
+      Slot(mention.verb?.at, all, answer, scan.pieces[mention.at].text)
+    }
   }
 
   slots

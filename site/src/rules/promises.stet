@@ -1,6 +1,7 @@
 // What the localizer is promised about each ported line. Only claims use these.
 import ./clashes
 import ./doubts { Doubt }
+import ./lexicon { Lexicon }
 import ./mentions { Mention, Scan }
 import ./neighbors
 import ./pieces { placeholders_in }
@@ -17,6 +18,7 @@ pub spec fn has_every_reading(
   decisions: Decisions,
   setup: Setup,
   target: Platform,
+  lexicon: Lexicon,
 ) -> Bool {
   has_each = every mention in scan.mentions {
     slots.get(mention.at) is some(slot)
@@ -26,6 +28,8 @@ pub spec fn has_every_reading(
         readings.read_all(mention, scan.pieces, line_id, setup, target),
         scan,
         decisions,
+        setup,
+        lexicon,
       )
   }
 
@@ -34,16 +38,24 @@ pub spec fn has_every_reading(
   }
 }
 
-// A slot follows her answer about its own mention.
+// A slot follows her answer about its own mention. Only if there's none may it follow an entry.
 spec fn is_slot_of(
   slot: Slot,
   mention: Mention,
   all: [Reading],
   scan: Scan,
   decisions: Decisions,
+  setup: Setup,
+  lexicon: Lexicon,
 ) -> Bool {
   answer = decisions.answers.get(scan.offset_of(mention.at)) else []
-  slot.verb_at == mention.verb?.at and slot.follows(all, answer, scan.pieces[mention.at].text)
+  found = scan.pieces[mention.at].text
+  slot.verb_at == mention.verb?.at
+    and if answer.is_empty() and lexicon.glossary.ruling(mention, scan, [], setup) is some(ruling) {
+      slot.obeys(all, ruling)
+    } else {
+      slot.follows(all, answer, found)
+    }
 }
 
 // A line is approved just while its approval is current. After that it waits, even if it's clear.
@@ -57,7 +69,7 @@ pub spec fn heeds_approval(ported: Ported, scan: Scan, approval: Approval?) -> B
 }
 
 // No mention has come or gone since she approved, each open reading is one that she saw, and each
-// that she saw is still there, though her answer may have closed it.
+// that she saw is still there, though her answer or an entry may have closed it.
 pub spec fn is_current(approval: Approval, scan: Scan, slots: Map<Int, Slot>) -> Bool {
   approval.basis.size == slots.size and every at, slot in slots {
     approval.basis.get(scan.offset_of(at)) is some(seen)

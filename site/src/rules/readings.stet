@@ -74,9 +74,7 @@ pub fn read_all(
   // A lone letter, say, may also be no button at all.
   claim if mention.may_be_ordinary { result.has(as_ordinary_word(parts[mention.at].text)) }
 
-  // A verb rules out the cases that it doesn't take. If it takes none of them, as in "naciśnij
-  // przyciskiem A ikonę", the name isn't its object.
-  is_governed = mention.senses.any(sense => not governors(mention, sense, setup).is_empty())
+  is_governed = is_object(mention, setup)
 
   var readings = List<Reading>()
   for sense in mention.senses {
@@ -87,6 +85,12 @@ pub fn read_all(
 
   if mention.may_be_ordinary { readings.push(as_ordinary_word(parts[mention.at].text)) }
   readings
+}
+
+// A verb rules out the cases that it doesn't take. If it takes none of them, as in "naciśnij
+// przyciskiem A ikonę", the name isn't its object.
+pub fn is_object(mention: Mention, setup: Setup) -> Bool {
+  mention.senses.any(sense => not governors(mention, sense, setup).is_empty())
 }
 
 fn roles_of(

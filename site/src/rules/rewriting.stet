@@ -1,9 +1,18 @@
 // Puts the new words in a line.
+import ./glossary { Ruling }
+import ./grammar { Case }
 import ./pieces { Piece }
 import ./readings { Meaning, Reading, Role, Wording, agreed_wording }
 
-// A mention on one platform. `open` has those of its readings that the localizer hasn't ruled out.
-pub data Slot { verb_at: Int?, all: List<Reading>, open: List<Reading>, is_answered: Bool }
+// A mention on one platform. `open` has those of its readings that the localizer hasn't ruled out,
+// by her own answer or by the entries in `ruling`.
+pub data Slot {
+  verb_at: Int?,
+  all: List<Reading>,
+  open: List<Reading>,
+  is_answered: Bool,
+  ruling: Ruling? = none,
+}
 
 // One wording to offer the localizer, with every meaning that leads to it.
 pub data Choice { wording: Wording, meanings: List<Meaning> }
@@ -44,6 +53,40 @@ pub fn Slot.new(verb_at: Int?, all: [Reading], answer: [Meaning], found: Str) ->
 
   if open.is_empty() { return Slot { verb_at, all, open: all, is_answered: false } }
   Slot { verb_at, all, open, is_answered: true }
+}
+
+// Whether a slot has just the readings that a ruling leaves open.
+pub spec fn Slot.obeys(self, all: [Reading], ruling: Ruling) -> Bool {
+  is_as_ruled = match ruling.verdict {
+    :in_case(form) => (every reading in @open { all.has(reading) }) and every reading in all {
+      is_ruled_out = reading.meaning is :button(role)
+        and role.form != form
+        and role.form != :symbol
+        and any other in all { other.meaning == :button(Role { ..role, form }) }
+      @open.has(reading) == not is_ruled_out
+    }
+  }
+
+  @all == all and is_as_ruled
+}
+
+pub fn Slot.ruled(verb_at: Int?, all: [Reading], ruling: Ruling) -> Slot {
+  claim result.verb_at == verb_at and result.obeys(all, ruling)
+
+  open = match ruling.verdict {
+    :in_case(form) => all.filter(reading => not is_other_case(reading, form, all))
+  }
+
+  Slot { verb_at, all, open, is_answered: false, ruling }
+}
+
+// Two controls may share a spelling. One that can't be in this case keeps all of its own, or the
+// lead-in would choose between their actions.
+fn is_other_case(reading: Reading, form: Case, all: [Reading]) -> Bool {
+  :button(role) = reading.meaning else return false
+  role.form != form
+    and role.form != :symbol
+    and all.any(other => other.meaning == :button(Role { ..role, form }))
 }
 
 pub fn Slot.wording(self) -> Wording? { agreed_wording(@open) }

@@ -3,7 +3,7 @@ import json { Json }
 import unicode
 import ./capitals
 import ./declension
-import ./grammar { Form, Gesture, VerbForm }
+import ./grammar { Case, Form, Gesture, VerbForm }
 
 // An id is never used twice, so a reference to something that was removed finds nothing.
 pub type Id = Int
@@ -33,12 +33,16 @@ pub data Platform {
 // action to the lines whose identifiers start with it.
 pub data Action { key id: Id, name: Text, old_controls: List<Id> = [], scope: Text = "" }
 
+// Words that put the name after them in one case, as "za pomocą" does.
+pub data LeadIn { key id: Id, words: Text = "", form: Case = :genitive }
+
 // The game was written for `source`, and is being ported to each of the `targets`.
 pub data Setup {
   verbs: List<Verb> = [],
   source: Platform = Platform { id: 0, name: "Old controller" },
   targets: List<Platform> = [],
   actions: List<Action> = [],
+  lead_ins: List<LeadIn> = [],
   last_id: Id = 0,
 }
 
@@ -47,6 +51,7 @@ pub OtherName is Json
 pub Control is Json
 pub Platform is Json
 pub Action is Json
+pub LeadIn is Json
 pub Setup is Json
 
 pub fn Verb.name(self) -> Text { @forms.get(:command) else "unnamed verb" }
@@ -194,6 +199,11 @@ pub fn Setup.change_action(edit self, id: Id, make_change: fn(edit Action)) {
   for edit action in @actions {
     if action.id == id { make_change(edit action) }
   }
+}
+
+pub fn Setup.add_lead_in(edit self, words: Str, form: Case) {
+  id = @new_id()
+  @lead_ins.push(LeadIn { id, words, form })
 }
 
 // Returns the name, with a number after it if it's taken.

@@ -60,6 +60,7 @@ pub fn port_all(
       decisions.get(line) else Decisions {},
       setup,
       target,
+      lexicon,
     )
   }
 

@@ -1,0 +1,99 @@
+// Finds the entry that answers for a mention, where the localizer hasn't answered herself.
+import unicode
+import ./grammar { Case }
+import ./mentions { Mention, Scan }
+import ./near_misses { has_line_break }
+import ./pieces { Piece }
+import ./readings { Meaning }
+import ./setup { Id, Setup }
+
+pub type Verdict = in_case(Case)
+
+// What applies to a mention, which is the same on every platform. Several entries may say it.
+pub data Ruling { verdict: Verdict, entries: List<Id> }
+
+// A `Key` is one piece of an entry or a line, as it's compared.
+type Key = Text
+
+data KeyedLeadIn { id: Id, keys: List<Key>, word_count: Int, form: Case }
+
+// The entries, arranged for looking up. A lead-in is listed under its last piece.
+pub type Glossary { symbols: List<Text>, lead_ins: Map<Key, List<KeyedLeadIn>> = Map() }
+
+pub fn Glossary.new(setup: Setup, symbols: [Text]) -> Glossary {
+  var glossary = Glossary { symbols }
+  for lead_in in setup.lead_ins {
+    keys = glossary.keys_of(lead_in.words)
+    last = keys.last() else continue
+    word_count = keys.count(key => key == " ") + 1
+    glossary.lead_ins.get_or_insert(last, [])
+      .push(KeyedLeadIn { id: lead_in.id, keys: copy keys, word_count, form: lead_in.form })
+  }
+
+  glossary
+}
+
+// `answer` is her own, and is empty if she hasn't given one.
+pub fn Glossary.ruling(
+  self,
+  mention: Mention,
+  scan: Scan,
+  answer: [Meaning],
+  setup: Setup,
+) -> Ruling? {
+  // No entry applies to a mention that she has answered, even if that answer no longer fits.
+  claim answer.is_empty() or result is none
+
+  // A lead-in never applies to a verb's object, or to a name that can't be in its case.
+  claim if result?.verdict is some(:in_case(form)) {
+    not readings.is_object(mention, setup) and any sense in mention.senses { sense.form == form }
+  }
+
+  if not answer.is_empty() { return none }
+  met = @lead_ins_meeting(scan.pieces[..mention.at])
+  most = try met.map(lead_in => lead_in.word_count).max()
+  longest = met.filter(lead_in => lead_in.word_count == most)
+  form = longest[0].form
+  applies = longest.all(lead_in => lead_in.form == form)
+    and mention.senses.any(sense => sense.form == form)
+    and not readings.is_object(mention, setup)
+  if not applies { return none }
+  Ruling { verdict: :in_case(form), entries: longest.map(lead_in => lead_in.id) }
+}
+
+// Returns the lead-ins that meet a name, given the pieces before it.
+fn Glossary.lead_ins_meeting(self, before: [Piece]) -> List<KeyedLeadIn> {
+  var met = List<KeyedLeadIn>()
+  if @lead_ins.is_empty() { return met }
+
+  // A lead-in may itself end in a word that it could reach past, such as "teraz".
+  for at, piece in reverse before {
+    if piece.kind != :space and @lead_ins.get(@keys_in([piece]).last() else "") is some(listed) {
+      for lead_in in listed {
+        if @ends_with(before[..at + 1], lead_in.keys) and not met.has(lead_in) { met.push(lead_in) }
+      }
+    }
+
+    if not piece.is_filler() { break }
+  }
+
+  met
+}
+
+fn Glossary.ends_with(self, parts: [Piece], keys: [Key]) -> Bool {
+  @keys_in(parts.last_items(keys.size)).ends_with(keys)
+}
+
+fn Glossary.keys_of(self, words: Str) -> List<Key> {
+  pieces.split(unicode.trim(words), @symbols).map(key_of)
+}
+
+// A name is cut up again, since an entry may have some or all of its words.
+fn Glossary.keys_in(self, parts: [Piece]) -> List<Key> {
+  parts.flat_map(piece => if piece.kind == :name { @keys_of(piece.text) } else { [key_of(piece)] })
+}
+
+// A line break isn't one of the spaces that may stand between an entry's words.
+fn key_of(piece: Piece) -> Key {
+  if piece.kind == :space and has_line_break(piece.text) { "\n" } else { piece.plain() }
+}
