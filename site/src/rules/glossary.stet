@@ -7,7 +7,7 @@ import ./pieces { Piece }
 import ./readings { Meaning }
 import ./setup { Id, Setup }
 
-pub type Verdict = in_case(Case)
+pub type Verdict = in_case(Case) | ordinary
 
 // What applies to a mention, which is the same on every platform. Several entries may say it.
 pub data Ruling { verdict: Verdict, entries: List<Id> }
@@ -17,8 +17,16 @@ type Key = Text
 
 data KeyedLeadIn { id: Id, keys: List<Key>, word_count: Int, form: Case }
 
-// The entries, arranged for looking up. A lead-in is listed under its last piece.
-pub type Glossary { symbols: List<Text>, lead_ins: Map<Key, List<KeyedLeadIn>> = Map() }
+// A phrase, cut in two where a name in it might start.
+data KeyedPhrase { id: Id, before: List<Key>, rest: List<Key>, scope: Text }
+
+// The entries, arranged for looking up. A lead-in is listed under its last piece, and a phrase
+// under each of its pieces.
+pub type Glossary {
+  symbols: List<Text>,
+  lead_ins: Map<Key, List<KeyedLeadIn>> = Map(),
+  phrases: Map<Key, List<KeyedPhrase>> = Map(),
+}
 
 pub fn Glossary.new(setup: Setup, symbols: [Text]) -> Glossary {
   var glossary = Glossary { symbols }
@@ -30,6 +38,18 @@ pub fn Glossary.new(setup: Setup, symbols: [Text]) -> Glossary {
       .push(KeyedLeadIn { id: lead_in.id, keys: copy keys, word_count, form: lead_in.form })
   }
 
+  for phrase in setup.phrases {
+    keys = glossary.keys_of(phrase.words)
+    for at, key in keys {
+      glossary.phrases.get_or_insert(key, []).push(KeyedPhrase {
+        id: phrase.id,
+        before: keys[..at],
+        rest: keys[at..],
+        scope: phrase.scope,
+      })
+    }
+  }
+
   glossary
 }
 
@@ -38,6 +58,7 @@ pub fn Glossary.ruling(
   self,
   mention: Mention,
   scan: Scan,
+  line_id: Str,
   answer: [Meaning],
   setup: Setup,
 ) -> Ruling? {
@@ -51,6 +72,18 @@ pub fn Glossary.ruling(
 
   if not answer.is_empty() { return none }
   met = @lead_ins_meeting(scan.pieces[..mention.at])
+  if not met.is_empty() { return by_lead_ins(met, mention, setup) }
+  round = @phrases_round(scan.pieces, mention.at, line_id)
+  if round.is_empty()
+      or is_in_brackets(scan.pieces, mention.at)
+      or follows_a_verb(scan, mention.at) {
+    return none
+  }
+
+  Ruling { verdict: :ordinary, entries: round }
+}
+
+fn by_lead_ins(met: [KeyedLeadIn], mention: Mention, setup: Setup) -> Ruling? {
   most = try met.map(lead_in => lead_in.word_count).max()
   longest = met.filter(lead_in => lead_in.word_count == most)
   form = longest[0].form
@@ -78,6 +111,50 @@ fn Glossary.lead_ins_meeting(self, before: [Piece]) -> List<KeyedLeadIn> {
   }
 
   met
+}
+
+// Returns the phrases that a name is wholly inside, of those that fit its line.
+fn Glossary.phrases_round(self, parts: [Piece], at: Int, line_id: Str) -> List<Id> {
+  var found = List<Id>()
+  if @phrases.is_empty() { return found }
+  name = @keys_of(parts[at].text)
+  listed = @phrases.get(name.first() else return found) else return found
+  for phrase in listed {
+    is_round = line_id.starts_with(phrase.scope)
+      and phrase.rest.starts_with(name)
+      and @starts_with(parts[at + 1..], phrase.rest[name.size..])
+      and @ends_with(parts[..at], phrase.before)
+    if is_round and not found.has(phrase.id) { found.push(phrase.id) }
+  }
+
+  found
+}
+
+// Any pair of square brackets counts, whatever else is in it.
+fn is_in_brackets(parts: [Piece], at: Int) -> Bool {
+  var depth = 0
+  for piece in parts[..at] {
+    if piece.text == "[" { depth += 1 }
+    if piece.text == "]" and depth > 0 { depth -= 1 }
+  }
+
+  depth > 0 and parts[at..].any(piece => piece.text == "]")
+}
+
+fn follows_a_verb(scan: Scan, at: Int) -> Bool {
+  verb = scan.verbs.last_where(found => found.at < at) else return false
+  for between in verb.at..at {
+    if mentions.ends_sentence(scan.pieces[between])
+        and not pieces.is_decimal_mark(scan.pieces, between) {
+      return false
+    }
+  }
+
+  true
+}
+
+fn Glossary.starts_with(self, parts: [Piece], keys: [Key]) -> Bool {
+  @keys_in(parts.first_items(keys.size)).starts_with(keys)
 }
 
 fn Glossary.ends_with(self, parts: [Piece], keys: [Key]) -> Bool {

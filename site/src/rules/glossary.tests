@@ -144,3 +144,176 @@ test "a lead-in has only spaces inside it, and reaches a name as a verb does" (
   expect forms.size == if inside.joins_words and after.reaches_name { 1 } else { 2 }
   expect forms[0] == :genitive
 }
+
+// The phrases "A", for dialogue, and "oś Y", with the lead-in "użyj".
+fn phrased(text: Str, id: Str = "DLG_1") -> Trial {
+  var line = led(text, ["użyj"])
+  line.line.id = id
+  line.setup.add_phrase("A", "DLG_")
+  line.setup.add_phrase("oś Y", "")
+  line
+}
+
+test "a phrase frees a mention in the lines whose identifier fits" {
+  text = "A teraz naciśnij przycisk B."
+  expect phrased(text).to(:switch).final == "A teraz naciśnij przycisk A."
+  expect status(phrased(text, id: each("TUT_1", "dlg_1", "X_DLG_1")), :switch) == :question
+  expect status(phrased("Odwróć oś Y", id: each("TUT_1", "DLG_2")), :switch) == :unchanged
+  expect status(phrased("Odwróć oś X"), :switch) == :question
+}
+
+test "a phrase doesn't free a longer name, or a symbol in brackets" {
+  expect phrased("Skacz przyciskiem A.").to(:switch).final == "Skacz przyciskiem B."
+  expect phrased("[A] Dalej").to(:switch).final == "[B] Dalej"
+}
+
+// Where a lone A stands, and whether the phrase "A" then applies to it.
+table Place        | text: Str                | is_freed: Bool {
+  alone            | "A"                      | true
+  before_a_verb    | "A teraz puść linę"      | true
+  next_sentence    | "Puść linę. A potem?"    | true
+  after_a_verb     | "Naciśnij B lub A."      | false
+  next_clause      | "Puść linę, A potem"     | false
+  past_a_decimal   | "Puść za 1.5 s A"        | false
+  after_a_lead_in  | "Użyj A."                | false
+  in_its_reach     | "Użyj teraz <b>A</b>."   | false
+  out_of_its_reach | "Użyj planu A."          | true
+  bracketed_prose  | "[No i co? A niech to!]" | false
+  nested           | "[ [RT] i A ]"           | false
+  between_brackets | "[RT] A potem [LT]"      | true
+  between_tags     | "[i]A[/i] potem"         | true
+  unclosed_bracket | "[ A potem"              | true
+}
+
+test "a phrase stops at brackets, a lead-in's words and an earlier verb" {
+  place = each(Place.all)
+  line = phrased(place.text)
+  last = line.scan().pieces.find_last_where(piece => piece.text == "A") else panic("each has one")
+  slot = line.to(:switch).slots[last]
+  expect (slot.wording()?.name == "A") == place.is_freed
+  expect (slot.open == slot.all) == not place.is_freed
+}
+
+test "a phrase frees each name that's wholly inside it, and no other" {
+  (words, wanted) = each(
+    ("plan a i PRZYCISK b", some("Plan A i przycisk B znikły")),
+    ("A i przycisk", some("Plan A i przycisk A znikły")),
+    ("plan A i przycisk B znikł", none),
+    ("lan A", none),
+    ("B znikły", none),
+    ("", none),
+  )
+  var line = trial("Plan A i przycisk B znikły")
+  line.setup.add_phrase(words, "")
+  expect line.to(:switch).final == wanted
+}
+
+test "a phrase has only spaces inside it" (inside: Between, in_entry: Capitals) {
+  var line = trial("Odwróć oś{inside.text}Y")
+  line.setup.add_phrase(in_entry.apply("oś Y"), "")
+  expect status(line, :switch) == if inside.joins_words { :unchanged } else { :question }
+}
+
+test "her own answer outranks a phrase" {
+  var line = trial("Odwróć oś Y")
+  line.choose(:switch, "X")
+  line.setup.add_phrase("oś Y", "")
+  expect line.to(:switch).final == "Odwróć oś X"
+}
+
+test "a phrase releases a shared button, but not a pressed stick" {
+  var line = trial("Oś X i oś Y")
+  expect status(line, :pc) == :clash
+  for words in ["oś X", "oś Y", "lewą gałkę"] { line.setup.add_phrase(words, "") }
+  expect status(line, :pc) == :unchanged
+  line.line.text = "Lewą gałkę wciśnij"
+  expect line.doubted_on() == Target.all
+}
+
+test "an approval outlasts a phrase only if she saw that the name might be no button" {
+  (text, words, holds) = each(("Oś Y", "oś Y", true), ("Oto przycisk Y", "przycisk Y", false))
+  var line = trial(text)
+  line.approve(:switch, "Moje słowa")
+  line.setup.add_phrase(words, "")
+  expect (line.to(:switch).final is not none) == holds
+  line.approve(:switch, "Nowe słowa")
+  line.setup.phrases.clear()
+  expect line.to(:switch).final is none
+}
+
+// The model builds a line from sentences whose parts it knows, and gives each mention the answer
+// that the rules call for. So it needs none of the code that matches an entry.
+table Opening | words: Str  | is_verb: Bool {
+  nothing     | ""          | false
+  noun        | "pomocą"    | false
+  preposition | "za pomocą" | false
+  adverb      | "teraz"     | false
+  verb        | "naciskać"  | true
+}
+
+table Named  | text: Str        | cases: List<Form> {
+  button     | "przycisku X"    | [:genitive, :locative]
+  rival      | "przycisk Y"     | [:nominative, :accusative]
+  stick      | "prawej gałce"   | [:dative, :locative]
+  other_name | "lewym drążkiem" | [:instrumental]
+  letter     | "A"              | []
+}
+
+data Sentence { opening: Opening, named: Named, markup: Markup, is_answered: Bool }
+type Sentences = List<Sentence> where it.size <= 3
+type LeadIns = List<(Opening, Case)> where it.size <= 4
+type Phrases = List<Named> where it.size <= 2
+
+// Returns which of a mention's meanings she would choose, or none if no entry applies.
+fn model_answer(
+  meanings: [Meaning],
+  sentence: Sentence,
+  lead_ins: LeadIns,
+  phrases: Phrases,
+) -> List<Meaning>? {
+  whole = lead_ins.filter(entry => entry.0 != :nothing and entry.0 == sentence.opening)
+  shorter = lead_ins.filter(entry => entry.0 == :noun and sentence.opening == :preposition)
+  met = (if whole.is_empty() { shorter } else { whole }).map(entry => entry.1)
+  if met.is_empty() {
+    if not phrases.has(sentence.named) or sentence.opening.is_verb { return none }
+    return [Meaning.ordinary_word]
+  }
+
+  is_object = sentence.opening.is_verb and sentence.named.cases.has(:accusative)
+  if is_object or met.any(form => form != met[0]) or not sentence.named.cases.has(met[0]) {
+    return none
+  }
+
+  meanings.filter(meaning => meaning is :button(role) and role.form == met[0])
+}
+
+test "with any entries, a line is ported as if she had given each of their answers herself" (
+  sentences: Sentences,
+  lead_ins: LeadIns,
+  phrases: Phrases,
+  target: Target,
+) {
+  set_time_limit(120s)
+  text =
+    sentences.map(part => "{part.opening.words} {part.markup.round(part.named.text)}.").join(" ")
+  var taught = trial(text), answered = trial(text)
+  for (opening, form) in lead_ins { taught.setup.add_lead_in(opening.words, form) }
+  for named in phrases { taught.setup.add_phrase(named.text, "") }
+
+  scan = answered.scan()
+  slots = answered.to(target).slots
+  for at, sentence in sentences {
+    place = scan.mentions[at].at
+    meanings = slots[place].all.map(reading => reading.meaning)
+    if sentence.is_answered {
+      taught.decisions.answers[scan.offset_of(place)] = meanings.last_items(1)
+      answered.decisions.answers[scan.offset_of(place)] = meanings.last_items(1)
+    } else if model_answer(meanings, sentence, lead_ins, phrases) is some(answer) {
+      answered.decisions.answers[scan.offset_of(place)] = answer
+    }
+  }
+
+  (got, wanted) = (taught.to(target), answered.to(target))
+  expect got.slots.values().map(slot => slot.open) == wanted.slots.values().map(slot => slot.open)
+  expect (got.final, got.clash, got.doubts) == (wanted.final, wanted.clash, wanted.doubts)
+}

@@ -186,10 +186,12 @@ fn read_slots(
   for mention in scan.mentions {
     all = readings.read_all(mention, scan.pieces, line_id, setup, target)
     answer = decisions.answers.get(scan.offset_of(mention.at)) else []
-    slots[mention.at] = if lexicon.glossary.ruling(mention, scan, answer, setup) is some(ruling) {
-      Slot.ruled(mention.verb?.at, all, ruling)
+    found = scan.pieces[mention.at].text
+    slots[mention.at] = if lexicon.glossary.ruling(mention, scan, line_id, answer, setup)
+        is some(ruling) {
+      Slot.ruled(mention.verb?.at, all, ruling, found)
     } else {
-      Slot(mention.verb?.at, all, answer, scan.pieces[mention.at].text)
+      Slot(mention.verb?.at, all, answer, found)
     }
   }
 

@@ -26,6 +26,7 @@ pub spec fn has_every_reading(
         slot,
         mention,
         readings.read_all(mention, scan.pieces, line_id, setup, target),
+        line_id,
         scan,
         decisions,
         setup,
@@ -43,6 +44,7 @@ spec fn is_slot_of(
   slot: Slot,
   mention: Mention,
   all: [Reading],
+  line_id: Str,
   scan: Scan,
   decisions: Decisions,
   setup: Setup,
@@ -51,11 +53,12 @@ spec fn is_slot_of(
   answer = decisions.answers.get(scan.offset_of(mention.at)) else []
   found = scan.pieces[mention.at].text
   slot.verb_at == mention.verb?.at
-    and if answer.is_empty() and lexicon.glossary.ruling(mention, scan, [], setup) is some(ruling) {
-      slot.obeys(all, ruling)
-    } else {
-      slot.follows(all, answer, found)
-    }
+    and if answer.is_empty()
+        and lexicon.glossary.ruling(mention, scan, line_id, [], setup) is some(ruling) {
+          slot.obeys(all, ruling, found)
+        } else {
+          slot.follows(all, answer, found)
+        }
 }
 
 // A line is approved just while its approval is current. After that it waits, even if it's clear.

@@ -56,8 +56,9 @@ pub fn Slot.new(verb_at: Int?, all: [Reading], answer: [Meaning], found: Str) ->
 }
 
 // Whether a slot has just the readings that a ruling leaves open.
-pub spec fn Slot.obeys(self, all: [Reading], ruling: Ruling) -> Bool {
+pub spec fn Slot.obeys(self, all: [Reading], ruling: Ruling, found: Str) -> Bool {
   is_as_ruled = match ruling.verdict {
+    :ordinary => @open == [readings.as_ordinary_word(found)]
     :in_case(form) => (every reading in @open { all.has(reading) }) and every reading in all {
       is_ruled_out = reading.meaning is :button(role)
         and role.form != form
@@ -70,10 +71,11 @@ pub spec fn Slot.obeys(self, all: [Reading], ruling: Ruling) -> Bool {
   @all == all and is_as_ruled
 }
 
-pub fn Slot.ruled(verb_at: Int?, all: [Reading], ruling: Ruling) -> Slot {
-  claim result.verb_at == verb_at and result.obeys(all, ruling)
+pub fn Slot.ruled(verb_at: Int?, all: [Reading], ruling: Ruling, found: Str) -> Slot {
+  claim result.verb_at == verb_at and result.obeys(all, ruling, found)
 
-  open = match ruling.verdict {
+  open: List<Reading> = match ruling.verdict {
+    :ordinary => [readings.as_ordinary_word(found)]
     :in_case(form) => all.filter(reading => not is_other_case(reading, form, all))
   }
 

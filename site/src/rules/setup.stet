@@ -36,6 +36,9 @@ pub data Action { key id: Id, name: Text, old_controls: List<Id> = [], scope: Te
 // Words that put the name after them in one case, as "za pomocą" does.
 pub data LeadIn { key id: Id, words: Text = "", form: Case = :genitive }
 
+// Words in which a name is no button, as in "oś Y". `scope` is as for an action.
+pub data Phrase { key id: Id, words: Text = "", scope: Text = "" }
+
 // The game was written for `source`, and is being ported to each of the `targets`.
 pub data Setup {
   verbs: List<Verb> = [],
@@ -43,6 +46,7 @@ pub data Setup {
   targets: List<Platform> = [],
   actions: List<Action> = [],
   lead_ins: List<LeadIn> = [],
+  phrases: List<Phrase> = [],
   last_id: Id = 0,
 }
 
@@ -52,6 +56,7 @@ pub Control is Json
 pub Platform is Json
 pub Action is Json
 pub LeadIn is Json
+pub Phrase is Json
 pub Setup is Json
 
 pub fn Verb.name(self) -> Text { @forms.get(:command) else "unnamed verb" }
@@ -204,6 +209,11 @@ pub fn Setup.change_action(edit self, id: Id, make_change: fn(edit Action)) {
 pub fn Setup.add_lead_in(edit self, words: Str, form: Case) {
   id = @new_id()
   @lead_ins.push(LeadIn { id, words, form })
+}
+
+pub fn Setup.add_phrase(edit self, words: Str, scope: Str) {
+  id = @new_id()
+  @phrases.push(Phrase { id, words, scope })
 }
 
 // Returns the name, with a number after it if it's taken.
