@@ -6,7 +6,7 @@ import ./rules/mentions
 import ./rules/other_columns { Warning }
 import ./rules/porting { Decisions, Line }
 import ./rules/project { Project, example }
-import ./rules/sheets { port_all, read_strings }
+import ./rules/sheets { port_all, read_strings, uses_of_entries }
 import ./rules/string_table { StringTable, Unreadable }
 
 var history = History<Project>.new(max_steps: 100)
@@ -43,6 +43,9 @@ pub live column_warnings: List<Warning> = if @strings is some(table) {
 pub live ported = @setup.targets.map(
   target => port_all(@lines, @scans, @current.decisions, @setup, target, @vocabulary)
 )
+
+pub live entry_uses =
+  uses_of_entries(@lines, @scans, @current.decisions, @setup, @vocabulary.glossary)
 
 pub live can_undo = @history.can_undo()
 pub live can_redo = @history.can_redo()

@@ -216,6 +216,23 @@ pub fn Setup.add_phrase(edit self, words: Str, scope: Str) {
   @phrases.push(Phrase { id, words, scope })
 }
 
+pub fn Setup.change_lead_in(edit self, id: Id, make_change: fn(edit LeadIn)) {
+  for edit lead_in in @lead_ins {
+    if lead_in.id == id { make_change(edit lead_in) }
+  }
+}
+
+pub fn Setup.change_phrase(edit self, id: Id, make_change: fn(edit Phrase)) {
+  for edit phrase in @phrases {
+    if phrase.id == id { make_change(edit phrase) }
+  }
+}
+
+pub fn Setup.remove_entry(edit self, id: Id) {
+  @lead_ins.retain(lead_in => lead_in.id != id)
+  @phrases.retain(phrase => phrase.id != id)
+}
+
 // Returns the name, with a number after it if it's taken.
 pub fn unused_name(wanted: Str, taken: [Text]) -> Text {
   var name: Text = wanted, number = 1

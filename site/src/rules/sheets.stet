@@ -1,10 +1,11 @@
 // Ports a whole string table to a platform.
+import ./glossary { Glossary }
 import ./lexicon { Lexicon }
 import ./mentions { Scan }
 import ./pieces { placeholders_in }
 import ./porting { Decisions, Line, Ported }
 import ./promises
-import ./setup { Platform, Setup }
+import ./setup { Id, Platform, Setup }
 import ./string_table { StringTable }
 
 // Fails with an `Unreadable`.
@@ -98,6 +99,29 @@ pub fn port_all(
   }
 
   sheet
+}
+
+// Returns, under each lead-in and phrase, the line of each mention that it applies to.
+pub fn uses_of_entries(
+  lines: [Line],
+  scans: [Scan],
+  decisions: Map<Line, Decisions>,
+  setup: Setup,
+  glossary: Glossary,
+) -> Map<Id, List<Int>> {
+  require scans.size == lines.size
+
+  var uses = Map<Id, List<Int>>()
+  for at, line in lines {
+    scan = scans[at]
+    for mention in scan.mentions {
+      answer = decisions.get(line)?.answers.get(scan.offset_of(mention.at)) else []
+      ruling = glossary.ruling(mention, scan, line.id, answer, setup) else continue
+      for entry in ruling.entries { uses.get_or_insert(entry, []).push(at) }
+    }
+  }
+
+  uses
 }
 
 pub fn count_waiting(sheet: [Ported]) -> Int { sheet.count(ported => ported.final is none) }

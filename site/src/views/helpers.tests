@@ -21,3 +21,19 @@ pub fn fill(tab: BrowserTab, field: Str, text: Str) {
   tab.type(field, text)
   tab.press("enter")
 }
+
+// These two go to Words, and stay there.
+pub fn add_lead_in(tab: BrowserTab, words: Str, form: Str) {
+  for step in ["Words", "Add a lead-in"] { tab.click(step) }
+  tab.type("Case of the lead-in „”", form)
+  fill(tab, "Words of the lead-in „”", words)
+}
+
+pub fn add_phrase(tab: BrowserTab, words: Str, scope: Str) {
+  for step in ["Words", "Add a phrase"] { tab.click(step) }
+  fill(tab, "Identifiers for the phrase „”", scope)
+  fill(tab, "Words of the phrase „”", words)
+}
+
+// How many mentions each lead-in and phrase applies to, as Words shows it.
+pub fn uses(tab: BrowserTab) -> List<Text> { tab.texts(css(".uses")) }

@@ -6,6 +6,7 @@ import ../rules/presets { Preset }
 import ../rules/setup { Id, Platform, blank_cases, unused_name }
 import ../workspace
 import ./control_editor { ControlEditor, MissingCases }
+import ./entries { Entries }
 import ./text_cell { TextCell }
 import ./verbs { Verbs }
 
@@ -49,6 +50,7 @@ pub view Words() {
     </menus.Menu>
   </div>
   <Controller key={@shown.id} platform={@shown}/>
+  <Entries/>
   <Verbs/>
 }
 
