@@ -228,6 +228,10 @@ pub fn Setup.change_phrase(edit self, id: Id, make_change: fn(edit Phrase)) {
   }
 }
 
+pub fn Setup.has_entry(self, id: Id) -> Bool {
+  @lead_ins.any(lead_in => lead_in.id == id) or @phrases.any(phrase => phrase.id == id)
+}
+
 pub fn Setup.remove_entry(edit self, id: Id) {
   @lead_ins.retain(lead_in => lead_in.id != id)
   @phrases.retain(phrase => phrase.id != id)

@@ -2,8 +2,9 @@
 import fields
 import icons { Icon }
 import extra/data_table { Column }
-import ../rules/grammar { Case, Form, cases }
-import ../rules/setup { Id, LeadIn, Phrase }
+import ../navigation
+import ../rules/grammar { Case, cases }
+import ../rules/setup { Id, LeadIn, Phrase, Setup }
 import ../workspace
 import ./text_cell { TextCell }
 
@@ -145,7 +146,7 @@ view Cell(id: Id, kind: Str, words: Str, field: Str, on.reword: Text) {
       text={words}
       on.save={on.reword(value)}
     />
-    "uses" => <Uses id={id}/>
+    "uses" => <Uses id={id} name={@name}/>
     else => <button
       class="ghost icon"
       aria-label="Remove {@name}"
@@ -156,8 +157,29 @@ view Cell(id: Id, kind: Str, words: Str, field: Str, on.reword: Text) {
   }
 }
 
-view Uses(id: Id) {
+view Uses(id: Id, name: Str) {
   live count = workspace.entry_uses.get(id)?.size else 0
+  live mentions = @count.with_noun("mention", "mentions")
 
-  <span class="uses">{@count.with_noun("mention", "mentions")}</span>
+  if @count == 0 {
+    <span class="uses muted">{@mentions}</span>
+  } else {
+    <button
+      class="uses link"
+      aria-label="Check {@mentions} of {name}"
+      on.click={navigation.check_entry(id)}
+    >
+      {@mentions}
+    </button>
+  }
+}
+
+pub fn describe_entry(id: Id, setup: Setup) -> Text {
+  if setup.lead_ins.first_where(lead_in => lead_in.id == id) is some(found) {
+    return "the lead-in „{found.words}” ({found.form.name})"
+  }
+
+  phrase = setup.phrases.first_where(listed => listed.id == id) else return "a removed entry"
+  lines = if phrase.scope.is_empty() { "all lines" } else { phrase.scope[..] }
+  "the phrase „{phrase.words}” (for {lines})"
 }

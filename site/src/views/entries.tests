@@ -59,3 +59,25 @@ test "lead-ins that are outranked or at odds count nothing" {
   add_lead_in(tab, "za pomocą", "locative")
   expect uses(tab) == ["0 mentions", "0 mentions", "0 mentions"]
 }
+
+test "an entry leads her to just its lines, until she asks for all or leaves" {
+  set_time_limit(120s)
+  tab = open_with(
+    "ONE=Plan B\nTWO=Oś Y, oś Y\nTHREE=Użyj przycisku B\nFOUR=Odwróć oś Y\nFIVE=[oś Y]"
+  )
+  add_lead_in(tab, "użyj", "genitive")
+  add_phrase(tab, "oś Y", "")
+  tab.click("Check 3 mentions of the phrase „oś Y”")
+  expect tab.texts(css("td .line-id")) == ["TWO", "FOUR"]
+  expect tab.texts(css("#inspector h2")) == ["TWO"]
+  expect tab.is_visible("These are the lines that the phrase „oś Y” (for all lines) applies to.")
+  match each("all", "leave", "undo") {
+    "all" => tab.click("Show all lines")
+    "leave" => for step in ["Words", "Review"] { tab.click(step) }
+    else => for _ in 0..2 { tab.click("Undo") }
+  }
+
+  expect tab.count(css("td .line-id")) == 5 and tab.count(css(".checked-entry")) == 0
+  for step in ["Words", "Check 1 mention of the lead-in „użyj”", "Switch"] { tab.click(step) }
+  expect tab.texts(css("td .line-id")) == ["THREE"]
+}

@@ -3,6 +3,8 @@
 
 .lines { display: grid; gap: 0.75rem; min-width: 0 }
 
+.checked-entry { display: flex; flex-wrap: wrap; justify-content: space-between; gap: 0.25rem 1rem; margin: 0 }
+
 @media screen {
   .line-table { max-height: max(24rem, 100dvh - 16rem) }
 }

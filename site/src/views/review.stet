@@ -5,6 +5,7 @@ import ../navigation
 import ../rules/porting { Ported }
 import ../rules/sheets
 import ../workspace
+import ./entries { describe_entry }
 import ./inspector { Inspector }
 import ./line_text { NewText, OldText, StatusBadge }
 
@@ -49,9 +50,11 @@ view Progress(sheet: [Ported]) {
   </label>
 }
 
-fn rows_of(sheet: [Ported]) -> List<Row> {
+// `only` has the lines to show, unless it's all of them.
+fn rows_of(sheet: [Ported], only: Set<Int>?) -> List<Row> {
   var rows = List<Row>()
   for at, line in workspace.lines {
+    if only?.has(at) == false { continue }
     ported = sheet.get(at) else break
     after = ported.final else ported.draft.join("")
     rows.push(Row { at, id: line.id, before: line.text, after, status: ported.status(line).label })
@@ -62,7 +65,9 @@ fn rows_of(sheet: [Ported]) -> List<Row> {
 
 // The table of lines, and beside it the one that's open.
 view Desk(sheet: [Ported]) {
-  var selected: Int = sheets.next_waiting(sheet, 0) else 0
+  live entry_lines =
+    navigation.checked_entry.map(id => workspace.entry_uses.get(id) else List<Int>())
+  var selected: Int = @entry_lines?.first() else (sheets.next_waiting(sheet, 0) else 0)
   live open_at = min(@selected, sheet.size - 1)
   live columns = [
     data_table.column("id", "Identifier", width: 140),
@@ -75,7 +80,8 @@ view Desk(sheet: [Ported]) {
     ),
     data_table.column("status", "Status", filter: true, width: 140, cell_class: "card-top"),
   ]
-  live table = data_table.table(rows_of(sheet), row => "{row.at}", @columns, is_paged: false)
+  live rows = rows_of(sheet, @entry_lines.map(lines => Set.of(lines)))
+  live table = data_table.table(@rows, row => "{row.at}", @columns, is_paged: false)
 
   fn open(at: Int) {
     @selected = at
@@ -89,6 +95,12 @@ view Desk(sheet: [Ported]) {
 
   <div class="desk">
     <section class="lines">
+      if navigation.checked_entry is some(id) {
+        <p class="alert checked-entry" role="status">
+          <span>"These are the lines that {describe_entry(id, workspace.setup)} applies to."</span>
+          <button class="link" on.click={navigation.go_to(:review)}>"Show all lines"</button>
+        </p>
+      }
       <div class="row">
         <data_table.Search table={@table}/>
         <data_table.Filter table={@table} field="status"/>
@@ -98,7 +110,13 @@ view Desk(sheet: [Ported]) {
         label="Lines"
         id="lines"
         class="line-table"
-        empty="There are no lines yet. Paste a table under Strings."
+        empty={
+          if @entry_lines is none {
+            "There are no lines yet. Paste a table under Strings."
+          } else {
+            "It applies to none now."
+          }
+        }
       >
         view cell(row, field) {
           if field == "id" {
