@@ -101,9 +101,20 @@ pub fn Slot.roles(self) -> List<Role> {
   @open.filter_map(reading => if reading.meaning is :button(role) { some(role) } else { none })
 }
 
-pub fn Slot.choices(self) -> List<Choice> {
+pub fn Slot.choices(self) -> List<Choice> { choices_among(@open) }
+
+// Returns what she could choose in place of what's open.
+pub fn Slot.other_choices(self) -> List<Choice> {
+  choices_among(@all.filter(reading => not @open.has(reading)))
+}
+
+pub fn Slot.button_meanings(self) -> List<Meaning> {
+  @all.map(reading => reading.meaning).filter(meaning => meaning != :ordinary_word)
+}
+
+fn choices_among(offered: [Reading]) -> List<Choice> {
   var by_wording = Map<Wording, List<Meaning>>()
-  for reading in @open {
+  for reading in offered {
     if reading.outcome is :worded(wording) {
       by_wording.get_or_insert(wording, []).push(reading.meaning)
     }

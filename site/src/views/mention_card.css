@@ -12,6 +12,7 @@
 .asking { border-color: transparent; background: var(--open-fill) }
 p { margin: 0 }
 .question { color: var(--open-text) }
+.ruling { display: flex; align-items: center; gap: 0.5rem; width: 100% }
 .change { display: flex; flex-wrap: wrap; align-items: center; gap: 0.5rem }
 
 .choices { display: grid; grid-template-columns: repeat(auto-fit, minmax(11rem, 1fr)); gap: 0.5rem; width: 100% }

@@ -3,8 +3,9 @@ import icons { Icon }
 import ../rules/grammar { Form }
 import ../rules/porting { Line, Offset }
 import ../rules/readings { Meaning, Wording }
-import ../rules/rewriting { Slot }
+import ../rules/rewriting { Choice, Slot }
 import ../workspace
+import ./entries { describe_entry }
 
 pub view MentionCard(line: Line, offset: Offset, found: Str, slot: Slot) {
   fn answer(meanings: [Meaning]) { workspace.decide(line, it => it.answers[offset] = meanings) }
@@ -28,18 +29,19 @@ pub view MentionCard(line: Line, offset: Offset, found: Str, slot: Slot) {
       <p class="question"><strong lang="pl">"„{found}”"</strong> " has no new wording yet."</p>
     } else {
       <p class="question">"What does " <strong lang="pl">"„{found}”"</strong> " call for here?"</p>
-      <div class="choices">
-        for at, choice in slot.choices() key at {
-          <button aria-label="Choose {phrase(choice.wording)}" on.click={answer(choice.meanings)}>
-            <strong lang="pl">{phrase(choice.wording)}</strong>
-            <small class="muted">{describe(choice.meanings)}</small>
-          </button>
-        }
-      </div>
+      <Choices choices={slot.choices()} on.choose={answer(value)}/>
     }
     if slot.is_answered {
       <button class="link small" aria-label="Change answer for {found}" on.click={forget()}>
         "Change answer"
+      </button>
+    } else if slot.ruling?.verdict is some(:ordinary) {
+      <button
+        class="link small"
+        aria-label="It's a button: {found}"
+        on.click={answer(slot.button_meanings())}
+      >
+        "It's a button"
       </button>
     } else if slot.open.all(reading => reading.meaning != :ordinary_word) {
       <button
@@ -48,6 +50,25 @@ pub view MentionCard(line: Line, offset: Offset, found: Str, slot: Slot) {
         on.click={answer([:ordinary_word])}
       >
         "Not a button"
+      </button>
+    }
+    if slot.ruling is some(ruling) {
+      entries = ruling.entries.map(id => describe_entry(id, workspace.setup))
+      <p class="ruling"><Icon name={icons.book_open}/>"Follows {entries.join(" and ")}."</p>
+      if ruling.verdict is :in_case(_) and not slot.other_choices().is_empty() {
+        <small class="muted">"Or, for just this line:"</small>
+        <Choices choices={slot.other_choices()} on.choose={answer(value)}/>
+      }
+    }
+  </div>
+}
+
+view Choices(choices: [Choice], on.choose: List<Meaning>) {
+  <div class="choices">
+    for at, choice in choices key at {
+      <button aria-label="Choose {phrase(choice.wording)}" on.click={on.choose(choice.meanings)}>
+        <strong lang="pl">{phrase(choice.wording)}</strong>
+        <small class="muted">{describe(choice.meanings)}</small>
       </button>
     }
   </div>

@@ -1,5 +1,5 @@
 import test_tabs { css, open_tab }
-import ./helpers { open_with, progress, prompt, status }
+import ./helpers { add_lead_in, open_with, progress, prompt, status }
 
 with test_tabs
 
@@ -129,4 +129,19 @@ test "whatever changes her line while she rewords it, her text stays and she's t
   expect tab.value("Your wording") == "Mój tekst" and tab.is_visible(notice)
   tab.click("Use this wording")
   expect prompt(tab) == "Mój tekst"
+}
+
+test "her wording outlasts a new lead-in, but not the loss of one that it was written under" {
+  set_time_limit(120s)
+  tab = open_with("TUT_1=Użyj przycisku B.\nTUT_2=Użyj przycisku X.")
+  for step in ["PlayStation", "Reword"] { tab.click(step) }
+  tab.type("Your wording", "Zrób unik kółkiem.")
+  tab.click("Use this wording")
+  add_lead_in(tab, "użyj", "genitive")
+  for step in ["Review", "TUT_2", "Reword"] { tab.click(step) }
+  tab.type("Your wording", "Przeładuj kwadratem.")
+  tab.click("Use this wording")
+  expect tab.texts(css("td .badge")) == ["Approved", "Approved"]
+  for step in ["Words", "Remove the lead-in „użyj”", "Review"] { tab.click(step) }
+  expect tab.texts(css("td .badge")) == ["Approved", "Needs a choice"]
 }
