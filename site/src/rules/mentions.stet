@@ -160,11 +160,12 @@ pub fn Scan.offset_of(self, at: Int) -> Int {
   @pieces[..at].sum(piece => piece.text.size)
 }
 
-// Returns the senses of the name that's at this place among the pieces.
-pub fn Scan.senses_at(self, at: Int) -> [Sense] {
-  mention = @mentions.first_where(found => found.at == at) else panic("each name has a mention")
-  mention.senses
+// `at` is the place of a name among the pieces.
+pub fn Scan.mention_at(self, at: Int) -> read Mention {
+  @mentions.first_where(found => found.at == at) else panic("each name has a mention")
 }
+
+pub fn Scan.senses_at(self, at: Int) -> [Sense] { @mention_at(at).senses }
 
 // Whether the line has a button in it, or seems to.
 pub fn Scan.is_prompt(self) -> Bool { not @mentions.is_empty() or not @doubts.is_empty() }

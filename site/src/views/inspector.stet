@@ -3,10 +3,12 @@ import icons { Icon }
 import ../navigation
 import ../rules/pieces { Piece }
 import ../rules/porting { Ported }
+import ../rules/proposals { propose }
 import ../rules/sheets
 import ../workspace
 import ./line_text { NewText, OldText, StatusBadge }
 import ./mention_card { MentionCard }
+import ./offer { Offer }
 import ./own_wording { OwnWording }
 import ./problems { Problems }
 
@@ -43,6 +45,9 @@ pub view Inspector(sheet: [Ported], at: Int, on.open: Int) {
       if ported.is_approved { continue }
       found = scan.pieces.get(place) else continue
       <MentionCard line={line} offset={scan.offset_of(place)} found={found.text} slot={slot}/>
+      if propose(slot, place, scan, line.id, workspace.setup, workspace.vocabulary) is some(proposal) {
+        <Offer key={(line, proposal)} proposed={proposal}/>
+      }
     }
     <OwnWording key={(line, target.id)} line={line} scan={scan} ported={ported} target={target.id}/>
   </aside>
