@@ -1,5 +1,5 @@
 import test_tabs { css, open_tab, role }
-import ./helpers { progress }
+import ./helpers { add_lead_in, add_phrase, open_with, progress, uses }
 
 with test_tabs
 
@@ -56,4 +56,58 @@ test "she can go on working when the browser's storage is full" {
   tab.set_storage_full(true)
   for step in ["TUT_LOOT", "Approve as shown"] { tab.click(step) }
   expect progress(tab) == "16 of 18 lines ready"
+}
+
+test "a project with all three kinds of entry exports the same tables once it's opened again" {
+  set_time_limit(120s)
+  tab = open_with("TUT_1=Użyj przycisku RT i użyj przycisku B.\nDLG_1=A teraz?")
+  add_lead_in(tab, "użyj", "genitive")
+  add_phrase(tab, "A", "DLG_")
+  tab.click("prawy spust")
+  tab.type("What else the game calls it", "przycisk RT")
+  for step in ["Add the name", "Save a copy"] { tab.click(step) }
+  if each(true, false) {
+    tab.reload()
+  } else {
+    for step in ["New", "The sample game", "Replace"] { tab.click(step) }
+    tab.add_file("copy.json", "application/json", tab.downloads()[0].body)
+    tab.type(css("input[type=file]"), "copy.json")
+  }
+
+  tab.click("Export")
+  for (platform, wanted) in [
+    ("pc", "lewego przycisku myszy i użyj klawisza Shift"),
+    ("playstation", "przycisku R2 i użyj kółka"),
+    ("switch", "przycisku ZR i użyj przycisku A"),
+  ] {
+    tab.click("Download strings.{platform}.txt")
+    expect tab.downloads().last()?.text() == "TUT_1=Użyj {wanted}.\nDLG_1=A teraz?"
+  }
+}
+
+// "Save a copy" wrote this before the page had entries.
+const earlier_project: Str = embed "earlier_project.json"
+
+test "a project from before there were entries opens with none, and with every line as it was" {
+  set_time_limit(120s)
+  tab = open_tab("/")
+  if each(true, false) {
+    tab.store(:local, "project", earlier_project)
+    tab.reload()
+  } else {
+    tab.add_file("earlier.json", "application/json", earlier_project.bytes)
+    tab.type(css("input[type=file]"), "earlier.json")
+  }
+
+  expect tab.texts(css("td .badge"))
+    == ["Rewritten", "Approved", "Needs a look", "Needs a choice", "Unchanged"]
+  expect tab.texts(css("td .new-text")) == [
+    "Użyj kółka.",
+    "Rusz lewym drążkiem.",
+    "Użyj lewego drążka.",
+    "Użyj kwadratu / kwadracie.",
+    "A teraz?",
+  ]
+  for step in ["Words", "lewa gałka"] { tab.click(step) }
+  expect uses(tab).is_empty() and tab.count(css(".other-names [aria-expanded]")) == 0
 }
