@@ -161,14 +161,15 @@ view Uses(id: Id, name: Str) {
   live count = workspace.entry_uses.get(id)?.size else 0
   live mentions = @count.with_noun("mention", "mentions")
 
+  fn check() {
+    navigation.check_entry(id)
+    Window.focus("inspector")
+  }
+
   if @count == 0 {
     <span class="uses muted">{@mentions}</span>
   } else {
-    <button
-      class="uses link"
-      aria-label="Check {@mentions} of {name}"
-      on.click={navigation.check_entry(id)}
-    >
+    <button class="uses link" aria-label="Check {@mentions} of {name}" on.click={check()}>
       {@mentions}
     </button>
   }

@@ -69,7 +69,7 @@ test "an entry leads her to just its lines, until she asks for all or leaves" {
   add_phrase(tab, "oś Y", "")
   tab.click("Check 3 mentions of the phrase „oś Y”")
   expect tab.texts(css("td .line-id")) == ["TWO", "FOUR"]
-  expect tab.texts(css("#inspector h2")) == ["TWO"]
+  expect tab.texts(css("#inspector h2")) == ["TWO"] and tab.is_focused(css("#inspector"))
   expect tab.is_visible("These are the lines that the phrase „oś Y” (for all lines) applies to.")
   match each("all", "leave", "undo") {
     "all" => tab.click("Show all lines")

@@ -17,5 +17,6 @@ p { margin: 0 }
 
 .choices { display: grid; grid-template-columns: repeat(auto-fit, minmax(11rem, 1fr)); gap: 0.5rem; width: 100% }
 .choices button { flex-direction: column; justify-content: start; gap: 0.1rem; height: auto; padding: 0.6rem; background: var(--card); white-space: normal }
+.mention:not(.asking) .choices button:not(:hover) { border: 1px solid var(--border) }
 .choices button:hover { border-color: var(--primary) }
 .choices strong { font-size: 1.05rem }

@@ -16,7 +16,7 @@ pub view Offer(proposed: Proposal) {
   fn remember() {
     agreed = copy @draft
     workspace.change(it => agreed.add_to(edit it.setup))
-    toasts.show("Remembered. You can change it under Words.")
+    toasts.show("Remembered under Words.")
   }
 
   <form class="offer" on.submit={remember()}>
