@@ -11,7 +11,10 @@ import ./setup { Control, Id, Platform, Setup, blank_cases }
 pub data Sense { control: Id, form: Form, spelling: Text, other_name: Int? = none }
 pub data VerbSense { verb: Id, form: VerbForm, takes: Form }
 
-data Entry { pieces: List<Piece>, is_symbol: Bool, senses: List<Sense> }
+// Many names start with one word, so `last` has the last piece as it's compared, to tell them apart
+// quickly.
+type Entry { pieces: List<Piece>, last: Text, is_symbol: Bool, senses: List<Sense> }
+  claim @pieces.size > 0 and @last == @pieces[@pieces.size - 1].plain()
 
 // The vocabulary, arranged for looking up. A name is listed under its first piece.
 pub type Lexicon {
@@ -151,7 +154,8 @@ fn Lexicon.add_spelling(
   first = (parts.first() else return).plain()
   for part in parts { @name_words.add(part.plain()) }
   senses = forms.map(form => Sense { control, form, spelling, other_name })
-  @names.get_or_insert(first, []).push(Entry { pieces: parts, is_symbol, senses })
+  last = parts[parts.size - 1].plain()
+  @names.get_or_insert(first, []).push(Entry { pieces: parts, last, is_symbol, senses })
 }
 
 // Whether a run of pieces spells one of the listed names.
@@ -230,13 +234,27 @@ fn Lexicon.longest_name(self, parts: [Piece]) -> Size {
   claim result <= parts.size and every piece in parts[..result] { piece.kind != :placeholder }
 
   entries = @names.get(parts[0].plain()) else return 0
+  plains = plains_for(entries, parts)
   var longest: Size = 0
   for entry in entries {
-    if entry.starts(parts) { longest = max(longest, entry.pieces.size) }
+    if entry.may_start(plains) and entry.starts(parts) { longest = max(longest, entry.pieces.size) }
   }
 
   longest
 }
+
+// Returns as many of the pieces as these names could take up, as they're compared.
+fn plains_for(entries: [Entry], parts: [Piece]) -> List<Text> {
+  claim every entry in entries {
+    if entry.starts(parts) { entry.may_start(result) }
+  }
+
+  var most = 0
+  for entry in entries { most = max(most, entry.pieces.size) }
+  parts.first_items(most).map(part => part.plain())
+}
+
+fn Entry.may_start(self, plains: [Text]) -> Bool { plains.get(@pieces.size - 1) == @last }
 
 fn Entry.starts(self, parts: [Piece]) -> Bool {
   // A name matches where it's written just as she typed it. Other capitals, spaces and accents are
@@ -273,9 +291,12 @@ pub fn Lexicon.senses(self, name: Str) -> List<Sense> {
 
   parts = pieces.split(name, @symbols)
   entries = @names.get(parts[0].plain()) else return []
+  plains = plains_for(entries, parts)
   var senses = List<Sense>()
   for entry in entries {
-    if entry.pieces.size == parts.size and entry.starts(parts) { senses.extend(entry.senses) }
+    if entry.pieces.size == parts.size and entry.may_start(plains) and entry.starts(parts) {
+      senses.extend(entry.senses)
+    }
   }
 
   senses
