@@ -15,8 +15,11 @@ var chosen_target: Id? = none
 var chosen_entry: Id? = none
 
 // The lead-in or phrase whose lines she has come to Review to check, unless it has gone.
-pub live checked_entry: Id? =
-  if @chosen_entry is some(id) and workspace.setup.has_entry(id) { id } else { none }
+pub live checked_entry: Id? = if @chosen_entry is some(id) and workspace.setup.has_entry(id) {
+  id
+} else {
+  none
+}
 
 // The place of the platform that's being reviewed, which is the first if the chosen one has gone.
 pub live target_at =

@@ -250,7 +250,11 @@ fn plains_for(entries: [Entry], parts: [Piece]) -> List<Text> {
   }
 
   var most = 0
-  for entry in entries { most = max(most, entry.pieces.size) }
+  for at, entry in entries {
+    invariant every earlier in entries[..at] { earlier.pieces.size <= most }
+    most = max(most, entry.pieces.size)
+  }
+
   parts.first_items(most).map(part => part.plain())
 }
 

@@ -74,6 +74,19 @@ pub spec fn Slot.obeys(self, all: [Reading], ruling: Ruling, found: Str) -> Bool
 pub fn Slot.ruled(verb_at: Int?, all: [Reading], ruling: Ruling, found: Str) -> Slot {
   claim result.verb_at == verb_at and result.obeys(all, ruling, found)
 
+  // A lead-in never makes a reading up, takes a name for no button, or chooses between actions.
+  claim if ruling.verdict is :in_case(_) {
+    (every reading in result.open { all.has(reading) }) and every reading in all {
+      if reading.meaning is :button(role) {
+        any kept in result.open {
+          kept.meaning is :button(other)
+            and other.old_control == role.old_control
+            and other.action == role.action
+        }
+      }
+    }
+  }
+
   open: List<Reading> = match ruling.verdict {
     :ordinary => [readings.as_ordinary_word(found)]
     :in_case(form) => all.filter(reading => not is_other_case(reading, form, all))

@@ -45,7 +45,8 @@ pub view Inspector(sheet: [Ported], at: Int, on.open: Int) {
       if ported.is_approved { continue }
       found = scan.pieces.get(place) else continue
       <MentionCard line={line} offset={scan.offset_of(place)} found={found.text} slot={slot}/>
-      if propose(slot, place, scan, line.id, workspace.setup, workspace.vocabulary) is some(proposal) {
+      if propose(slot, place, scan, line.id, workspace.setup, workspace.vocabulary)
+          is some(proposal) {
         <Offer key={(line, proposal)} proposed={proposal}/>
       }
     }
