@@ -167,6 +167,17 @@ test "a phrase doesn't free a longer name, or a symbol in brackets" {
   expect phrased("[A] Dalej").to(:switch).final == "[B] Dalej"
 }
 
+test "a letter after a listed verb or a lead-in still waits" {
+  expect status(phrased(each("Naciśnij B lub A.", "Użyj A.")), :switch) == :question
+}
+
+test "a phrase frees a letter that markup has cut from its noun, unless that noun is a lead-in" {
+  var line = phrased("Skacz przyciskiem <b>A</b>.")
+  expect status(line, :switch) == :unchanged
+  line.setup.add_lead_in("przyciskiem", :instrumental)
+  expect status(line, :switch) == :question
+}
+
 // Where a lone A stands, and whether the phrase "A" then applies to it.
 table Place        | text: Str                | is_freed: Bool {
   alone            | "A"                      | true

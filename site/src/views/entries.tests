@@ -1,4 +1,6 @@
+import json
 import test_tabs { BrowserTab, css, open_tab }
+import ../rules/project { example }
 import ./helpers { add_lead_in, add_phrase, fill, open_with, uses }
 
 with test_tabs
@@ -80,4 +82,17 @@ test "an entry leads her to just its lines, until she asks for all or leaves" {
   expect tab.count(css("td .line-id")) == 5 and tab.count(css(".checked-entry")) == 0
   for step in ["Words", "Check 1 mention of the lead-in „użyj”", "Switch"] { tab.click(step) }
   expect tab.texts(css("td .line-id")) == ["THREE"]
+}
+
+test "she can add to a long list of entries, on a phone too" {
+  set_time_limit(120s)
+  var game = copy example
+  for number in 0..50 { game.setup.add_lead_in("słowo {number}", :genitive) }
+  game.setup.add_phrase("plan B", "")
+  tab = open_tab("/")
+  tab.store(:local, "project", json.encode(game))
+  tab.resize(each(390, 1300), 800)
+  add_lead_in(tab, "na", "locative")
+  expect tab.is_visible("Check 1 mention of the lead-in „na”")
+  expect not tab.overflows_horizontally(css("html"))
 }
