@@ -20,7 +20,8 @@ Run `stet run --watch`, and open the address that it prints. The page starts on 
 
 1. **Strings.** Paste or open the table: spreadsheet cells, CSV or `key=value` lines.
 2. **Words.** Add the new platforms, and give each control its six cases, its symbol and its verbs.
-   The usual controllers come filled in. Check them against your platform's own glossary.
+   The usual controllers come filled in. Check them against your platform's own glossary. The
+   game's other names, lead-ins and ordinary phrases go here too.
 3. **Actions.** Map old controls to actions, and actions to each platform's controls.
 4. **Review.** Read each line before and after. For one that waits, choose a form, move an action,
    approve it or reword it.
@@ -35,21 +36,23 @@ The rules are in `site/src/rules`, and `stet prove` checks their claims. The pag
 
 | Rule | Proved | Only tested |
 |-|-|-|
-| No old name is passed over. | Every form of every old control is looked for, and once a line is read, none is left unfound outside a placeholder. Each name has one mention. A header's text has no name in it. | Which rows and column are read, cutting a line into words, and finding a name whose capitals, spaces or accents aren't as she typed them. |
+| No old name is passed over. | Every form of every old control, and of each of its other names, is looked for, and once a line is read, none is left unfound outside a placeholder. Each name has one mention. A header's text has no name in it. | Which rows and column are read, cutting a line into words, and finding a name whose capitals, spaces or accents aren't as she typed them. |
 | A swap never replaces a mention twice. | A line is cut into pieces with no byte lost or repeated. Unless the localizer approved it, a finished line is one pass over those pieces. Every name becomes its wording, and nothing else changes but a name's verb, to the one that it calls for. | Which case, verb and capitals a name calls for, and that a verb does change. |
 | Placeholders survive exactly. | No placeholder becomes part of a name, and that pass never changes one. Each finished line, hand-written ones too, is also checked on every call for the old line's placeholders, in order. | What counts as a placeholder. One that isn't recognized is prose, and isn't protected. |
 | Identifiers survive exactly. | This is checked on every call: a table is only exported if it reads back with the same identifiers, in order, each with its finished text. | Reading a table, that the check passes a good table and refuses a bad one, and that the spaces round an identifier stay. |
-| An unclear form waits. | A name with no verb before it has a reading for each form that's spelled that way, with each of its actions. Only her answer about that mention, in that line, closes one. If two open readings call for different words, the line isn't finished without her approval. No table is exported while a line waits. | Which forms a verb rules out, which actions fit a line, and that a blank case may be spelled like any other. |
+| An unclear form waits. | A name with no verb before it has a reading for each form that's spelled that way, with each of its actions. Only her answer about that mention, in that line, closes one, or a lead-in or a phrase if she has given none. If two open readings call for different words, the line isn't finished without her approval. No table is exported while a line waits. | Which forms a verb rules out, which actions fit a line, and that a blank case may be spelled like any other. |
+| An entry never overrides her answer, or gives a name a case that it can't be in. | No lead-in or phrase touches a mention that she has answered. A lead-in applies only to a name that can be in its case and isn't a verb's object. It adds no reading, closes just those of the name's other cases, and leaves one for each action. | Which entries meet a mention and which of them count, the exceptions for a phrase, the counts, and what the page proposes. |
 | A shared button is caught. | If a line mentions two old controls whose actions are bound to one new control, it isn't finished without her approval. | Finding each mention's action, two new controls with one name, and the notes about a pair elsewhere. |
 | A line that needs a look is held back, and its words aren't changed. | Once any check has found a doubt, including a verb that stands apart, the line isn't finished unless she has approved or reworded it. With or without a doubt, its draft is that one pass. | That the checks find just the lines that are described below, and that each mention still calls for the same words. |
 | A line with a picture isn't exported until she has approved or reworded it. | Each picture that's found is a doubt that quotes it, and so holds its line back on every platform. So is each name with an LF in it. | Which placeholders are pictures, and the other kinds of line break. |
 | Outside the ported texts and her own edits, an export is her table byte for byte. | Nothing. | Writing each layout back, and keeping the line ends of a table that she edits in the page. |
 | A prompt in another column is warned of. | Nothing. | All of it. |
-| A lapsed approval finishes nothing. | Only a line's own approval for that platform counts. It lapses if the line gains or loses a mention, a reading that she didn't see is open, or one that she saw has gone other than by her answer. The line then waits, even if it's clear. | That a new approval holds. |
+| A lapsed approval finishes nothing. | Only a line's own approval for that platform counts. It lapses if the line gains or loses a mention, a reading that she didn't see is open, or one that she saw has gone other than by her answer or an entry. The line then waits, even if it's clear. | That a new approval holds. |
 | A line doesn't wait for nothing. | It waits only for a mention that isn't settled, a shared button, a doubt, a lapsed approval or a changed placeholder. | That a clear line has none of those. |
 
 Whole lines are also tested against a plain model, under drawn bindings, and whole tables in each layout.
-The page's tests have been run against 40 planted mistakes. They caught 7 at first, and catch all 40
+Lines with drawn entries are tested against the same lines with her answers in their place.
+Before there were entries, the page's tests were run against 40 planted mistakes. They caught 7 at first, and catch all 40
 with the tests that were then added, so other mistakes in what the page draws may still get past them.
 
 ### Where the proofs stop
@@ -106,6 +109,24 @@ mentions that would apply to. She can change the proposal first. A mention that 
 shows which entry, and she can still answer otherwise for that line. Under Words, each lead-in and
 phrase shows how many mentions it applies to, and leads her to those lines.
 
+Where those rules left room, the page does this:
+
+- A line break or a tag between an entry's words stops it from matching.
+- A mention counts as answered until she changes or replaces her answer, even if that no longer fits
+  because its action has gone. The line then asks her again.
+- "In square brackets" includes prose, as in `[A niech to!]`. "Right after a lead-in's words" reaches
+  as far as the lead-in would, as in "Użyj teraz A".
+- If two controls share a spelling, a lead-in narrows only one that can be in its case.
+- A count includes approved lines, and names that had only the lead-in's case anyway. An approved
+  line doesn't show its mentions, or their entries.
+- The proposed word is the one before any adverbs. Nothing is offered if no word leads to the name,
+  if she chose only an action or the case of a verb's object, or if her entries already say the same.
+
+**An open question.** A phrase of one letter also frees that letter where markup has cut it from its
+noun. With "A" for DLG_, `Skacz przyciskiem <b>A</b>.` in a dialogue is ready with its old button,
+and so is `Skacz przyciskiem&nbsp;A.` Should a word for "button" stop a phrase, as a lead-in does?
+Until then, she can make "przyciskiem" a lead-in, or check the phrase's lines from Words.
+
 ## Lines that need a look
 
 The page doesn't guess the wording of these lines. Each shows **Needs a look**, unless it waits for
@@ -116,7 +137,7 @@ verbs, are meant to reach no further than this says.
 
 - **A picture of a button.** A placeholder in angle or square brackets is a picture if no closing tag
   in its line closes it, and some whole run of letters and digits in it is an old control's symbol,
-  or the word after "przycisk" in its name. So `<A>`, `<sprite name="xbox_a">` and `[Widok]` wait on
+  or the word after "przycisk" in one of its names. So `<A>`, `<sprite name="xbox_a">` and `[Widok]` wait on
   every platform, and so does a `<b>` that's never closed. A closing tag and a variable in braces are
   never pictures. A picture is still a placeholder, so her wording has to keep it. The rule misses
   other labels, as in `<sprite=12>` and `<ButtonA>`.
@@ -144,7 +165,7 @@ verbs, are meant to reach no further than this says.
   old gender stands right before or after a listed verb, later in the same sentence. "Go" is
   masculine, and also neuter where the verb takes the genitive ("nie puszczaj go"). "Ją" is feminine,
   and "je" neuter or plural. Tags and adverbs may stand between, as for an adjective. A symbol has
-  the gender of its control's name, so "Wychyl LS i przytrzymaj ją" is checked too. It misses other
+  the gender of its control's main name, so "Wychyl LS i przytrzymaj ją" is checked too. It misses other
   pronouns ("nie puszczaj jej"), a verb that isn't listed, and whatever follows an abbreviation's
   full stop, as in "np."
 - **A preposition.** The line waits if "z", "ze", "w" or "we" stands right before a new name that
@@ -156,7 +177,7 @@ verbs, are meant to reach no further than this says.
   So "Kliknij lewym przyciskiem myszy wroga" waits, but not "… na wroga".
 
 A name's gender is guessed from how its first word ends in the instrumental and the nominative, so a
-foreign name such as "Escape" can be misjudged. Adjectives aren't checked while the old control's
+foreign name such as "Escape" can be misjudged. Adjectives aren't checked while the old name's
 instrumental is blank.
 
 ## Other things that you'll notice
@@ -178,7 +199,8 @@ instrumental is blank.
 - Placeholders are `{name}`, `%s`, `%NAME%`, `$name`, `<tags>`, `[tags]`, `\n`, `\u00a0`, `&nbsp;`
   and the syntax of an ICU plural or select. `[A]` and `[LT+RT]` are buttons if controls have those
   symbols, and brackets round several words are prose. A name with a placeholder for its space, as
-  in `przycisk\u00a0A`, is read a word at a time, so its lone letter or half a name waits.
+  in `przycisk\u00a0A`, is read a word at a time, so its lone letter or half a name waits, unless
+  a phrase frees it.
 - A closing tag closes only the nearest open one of its name before it, so the first `[B]` in
   `[B] Unik [B]teraz[/B]` is a button. `</>` has no name, and closes nothing.
 - The identifiers are in the first column, and a file has to be UTF-8. A row with no text cell, or
@@ -201,6 +223,9 @@ instrumental is blank.
 - With 10,000 lines like the sample's and three platforms, we measured about 1.6 seconds for each
   paste or edit of the table, and one for an answer. Searching five more columns for names adds
   about a third to an edit.
+- Fifty entries left an edit of that table about as fast, and added up to two fifths to an answer.
+  With any lead-in or phrase, a change under Words also reads the lines again for its counts, which
+  takes about half as long as an edit.
 
 ## Stet's parts
 
@@ -213,4 +238,5 @@ uploads and icons. It leaves these:
 - **uploads' DropZone** also takes pasted files, and cells that are copied from a spreadsheet may
   come with a picture of themselves.
 - **panes** fill a parent of fixed height, and the open line has to grow with its questions.
+- **data_table** isn't used for other names, since six long forms don't fit across a control's card.
 - **tooltips** and **shortcuts** would serve only Undo and Redo.
