@@ -236,7 +236,11 @@ fn Lexicon.longest_name(self, parts: [Piece]) -> Size {
   entries = @names.get(parts[0].plain()) else return 0
   plains = plains_for(entries, parts)
   var longest: Size = 0
-  for entry in entries {
+  for at, entry in entries {
+    invariant every earlier in entries[..at] {
+      if earlier.starts(parts) { earlier.pieces.size <= longest }
+    }
+
     if entry.may_start(plains) and entry.starts(parts) { longest = max(longest, entry.pieces.size) }
   }
 
@@ -252,6 +256,7 @@ fn plains_for(entries: [Entry], parts: [Piece]) -> List<Text> {
   var most = 0
   for at, entry in entries {
     invariant every earlier in entries[..at] { earlier.pieces.size <= most }
+
     most = max(most, entry.pieces.size)
   }
 
