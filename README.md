@@ -21,7 +21,7 @@ Run `stet run --watch`, and open the address that it prints. The page starts on 
 1. **Strings.** Paste or open the table: spreadsheet cells, CSV or `key=value` lines.
 2. **Words.** Add the new platforms, and give each control its six cases, its symbol and its verbs.
    The usual controllers come filled in. Check them against your platform's own glossary. The
-   game's other names, lead-ins and ordinary phrases go here too.
+   game's pictures of buttons, other names, lead-ins and ordinary phrases go here too.
 3. **Actions.** Map old controls to actions, and actions to each platform's controls.
 4. **Review.** Read each line before and after. For one that waits, choose a form, move an action,
    approve it or reword it.
@@ -98,6 +98,12 @@ starts with". In lines whose identifier fits, a mention that's wholly inside the
 button**. It doesn't apply to a mention that's in square brackets, is right after a lead-in's words,
 or comes anywhere after a listed verb in its sentence.
 
+Nor does a phrase apply to a mention that comes anywhere in its sentence after a form of "przycisk"
+or "klawisz" (six cases, singular or plural), unless that word is inside the phrase. The word counts
+also where it's part of another name. So with the phrase "A", `Skacz przyciskiem <b>A</b>.` and
+`Skacz przyciskiem B lub A.` wait. This is meant to reach no further, so that phrase still frees
+`A – Dalej`, which is then ready with its old button.
+
 Lead-ins and phrases match whole words in any capitals, with only spaces between them. A blank one
 does nothing. Neither applies to a mention that she has answered herself. Each acts as her answer
 would, on doubts, shared buttons and approvals too. So an approval holds when one narrows its
@@ -112,6 +118,8 @@ phrase shows how many mentions it applies to, and leads her to those lines.
 Where those rules left room, the page does this:
 
 - A line break or a tag between an entry's words stops it from matching.
+- "Inside the phrase" means the words that match round this mention. A "przycisk" in another phrase,
+  or in an earlier match of the same one, still stops it.
 - A mention counts as answered until she changes or replaces her answer, even if that no longer fits
   because its action has gone. The line then asks her again.
 - "In square brackets" includes prose, as in `[A niech to!]`. "Right after a lead-in's words" reaches
@@ -122,10 +130,24 @@ Where those rules left room, the page does this:
 - The proposed word is the one before any adverbs. Nothing is offered if no word leads to the name,
   if she chose only an action or the case of a verb's object, or if her entries already say the same.
 
-**An open question.** A phrase of one letter also frees that letter where markup has cut it from its
-noun. With "A" for DLG_, `Skacz przyciskiem <b>A</b>.` in a dialogue is ready with its old button,
-and so is `Skacz przyciskiem&nbsp;A.` Should a word for "button" stop a phrase, as a lead-in does?
-Until then, she can make "przyciskiem" a lead-in, or check the phrase's lines from Words.
+## Pictures of buttons
+
+Each control, old or new, may have a **Picture** under Words: the text that the game's lines draw it
+with, such as `<sprite name="xbox_a">`. It's saved with the project and works with Undo. Every
+control starts with none, in earlier projects too.
+
+- An old control's picture, exactly as she typed it, is a mention of that control. It's treated as
+  the control's symbol in square brackets is, for actions, verbs, shared buttons, doubts and
+  approvals. So no lead-in or phrase applies to it, and in another column it isn't warned of.
+- It becomes the new control's picture, exactly as typed, whatever the line's capitals. If that
+  control has none, the line is **Not mapped**, and says which picture is missing.
+- A name or a symbol never becomes a picture.
+- Her own wording may add or drop a listed picture, of any platform, as it may a name.
+- A picture that she hasn't listed is a placeholder. It stays as it is, and may need a look.
+- No line is ready with the wrong one of her listed pictures, unless she has approved or reworded
+  it, or has said that it's no button.
+- With no listed pictures and no phrases, a project exports just what it did before there were
+  pictures.
 
 ## Lines that need a look
 
@@ -135,12 +157,12 @@ Capitals don't matter to any of these rules, though "PUŚĆ GO" also waits every
 like a button's label. The checks of gender and of a pressed stick, and the lists of nouns and
 verbs, are meant to reach no further than this says.
 
-- **A picture of a button.** A placeholder in angle or square brackets is a picture if no closing tag
+- **An unlisted picture.** A placeholder in angle or square brackets is a picture if no closing tag
   in its line closes it, and some whole run of letters and digits in it is an old control's symbol,
   or the word after "przycisk" in one of its names. So `<A>`, `<sprite name="xbox_a">` and `[Widok]` wait on
   every platform, and so does a `<b>` that's never closed. A closing tag and a variable in braces are
-  never pictures. A picture is still a placeholder, so her wording has to keep it. The rule misses
-  other labels, as in `<sprite=12>` and `<ButtonA>`.
+  never pictures. Until she lists it, it's a placeholder, so her wording has to keep it. The rule
+  misses other labels, as in `<sprite=12>` and `<ButtonA>`.
 - **A line break inside a name.** The line waits on every platform, since the new name has no break.
 - **A symbol that would become a tag.** `[B]Naciśnij [A][/B]` waits where A becomes B, since the new
   `[B]` would take the closing tag.
