@@ -20,6 +20,15 @@ data KeyedLeadIn { id: Id, keys: List<Key>, word_count: Int, form: Case }
 // A phrase, cut in two where a name in it might start.
 data KeyedPhrase { id: Id, before: List<Key>, rest: List<Key>, scope: Text }
 
+// Every case of "przycisk" and "klawisz". Other words with those stems, such as "przyciskać", don't
+// count.
+const button_words: Set<Key> = Set.of(
+  [
+    "przycisk przycisku przyciskowi przyciskiem przyciski przycisków przyciskom przyciskami przyciskach",
+    "klawisz klawisza klawiszowi klawiszem klawiszu klawisze klawiszy klawiszów klawiszom klawiszami klawiszach",
+  ].flat_map(cases => cases.words().list().map(word => "{word}"))
+)
+
 // The entries, arranged for looking up. A lead-in is listed under its last piece, and a phrase
 // under each of its pieces.
 pub type Glossary {
@@ -113,7 +122,8 @@ fn Glossary.lead_ins_meeting(self, before: [Piece]) -> List<KeyedLeadIn> {
   met
 }
 
-// Returns the phrases that a name is wholly inside, of those that fit its line.
+// Returns the phrases that a name is wholly inside, of those that fit its line and have no word for
+// "button" before them.
 fn Glossary.phrases_round(self, parts: [Piece], at: Int, line_id: Str) -> List<Id> {
   var found = List<Id>()
   if @phrases.is_empty() { return found }
@@ -124,10 +134,19 @@ fn Glossary.phrases_round(self, parts: [Piece], at: Int, line_id: Str) -> List<I
       and phrase.rest.starts_with(name)
       and @starts_with(parts[at + 1..], phrase.rest[name.size..])
       and @ends_with(parts[..at], phrase.before)
+      and not @follows_a_button_word(parts, at, phrase)
     if is_round and not found.has(phrase.id) { found.push(phrase.id) }
   }
 
   found
+}
+
+fn Glossary.follows_a_button_word(self, parts: [Piece], at: Int, phrase: KeyedPhrase) -> Bool {
+  earlier = @keys_in(parts[sentence_start(parts, at)..at])
+
+  // The phrase may have begun in an earlier sentence.
+  outside = max(earlier.size - phrase.before.size, 0)
+  earlier[..outside].any(key => button_words.has(key))
 }
 
 // Any pair of square brackets counts, whatever else is in it.
@@ -143,14 +162,17 @@ fn is_in_brackets(parts: [Piece], at: Int) -> Bool {
 
 fn follows_a_verb(scan: Scan, at: Int) -> Bool {
   verb = scan.verbs.last_where(found => found.at < at) else return false
-  for between in verb.at..at {
-    if mentions.ends_sentence(scan.pieces[between])
-        and not pieces.is_decimal_mark(scan.pieces, between) {
-      return false
+  verb.at >= sentence_start(scan.pieces, at)
+}
+
+fn sentence_start(parts: [Piece], at: Int) -> Int {
+  for earlier in reverse 0..at {
+    if mentions.ends_sentence(parts[earlier]) and not pieces.is_decimal_mark(parts, earlier) {
+      return earlier + 1
     }
   }
 
-  true
+  0
 }
 
 fn Glossary.starts_with(self, parts: [Piece], keys: [Key]) -> Bool {

@@ -171,11 +171,63 @@ test "a letter after a listed verb or a lead-in still waits" {
   expect status(phrased(each("Naciśnij B lub A.", "Użyj A.")), :switch) == :question
 }
 
-test "a phrase frees a letter that markup has cut from its noun, unless that noun is a lead-in" {
-  var line = phrased("Skacz przyciskiem <b>A</b>.")
-  expect status(line, :switch) == :unchanged
-  line.setup.add_lead_in("przyciskiem", :instrumental)
-  expect status(line, :switch) == :question
+// The phrases "A", for dialogue, and "przycisk Y w windzie", with no lead-in.
+fn in_dialogue(text: Str) -> Trial {
+  var line = trial(text, id: "DLG_1")
+  line.setup.add_phrase("A", "DLG_")
+  line.setup.add_phrase("przycisk Y w windzie", "")
+  line
+}
+
+test "a letter waits after a word for button, even one that's part of another name" {
+  text = each(
+    "Skacz przyciskiem <b>A</b>.",
+    "Skacz przyciskiem&nbsp;A.",
+    "Użyj klawisza A.",
+    "Skacz przyciskiem B lub A.",
+  )
+  expect status(in_dialogue(text), each(Target.all)) == :question
+}
+
+test "a word for button doesn't stop a phrase that it's inside, after, or a sentence away from" {
+  text = each(
+    "Widzisz ten przycisk? A teraz idź.",
+    "A gdzie ten klawisz?",
+    "Przycisk Y w windzie nie działa.",
+    "A – Dalej",
+  )
+  expect status(in_dialogue(text), each(Target.all)) == :unchanged
+}
+
+test "every case of przycisk and klawisz stops a phrase, and no other word does" {
+  set_time_limit(120s)
+  (stem, endings, stops) = each(
+    ("przycisk", "|u|owi|iem|i|ów|om|ami|ach", true),
+    ("klawisz", "|a|owi|em|u|e|y|ów|om|ami|ach", true),
+    ("przycisk", "a|ać|aj|owy|_1", false),
+    ("klawisz", "owy|owiec", false),
+    ("", `guzik|klawiatura|{przycisk}|nieprzycisk`, false),
+  )
+  capitals = each(Capitals.all)
+  for ending in endings.split('|') {
+    line = in_dialogue(capitals.apply("Oto {stem}{ending}, za 1.5 s A"))
+    expect status(line, :switch) == if stops { :question } else { :unchanged }
+  }
+}
+
+test "only a word for button that's inside this very phrase is let off" {
+  (text, words, is_freed) = each(
+    ("Ten klawisz to A", "klawisz to A", true),
+    ("Ten klawisz to A", "to A", false),
+    ("Przycisk czy klawisz to A", "klawisz to A", false),
+    ("Skacz przyciskiem B lub A", "przyciskiem B lub A", true),
+    ("Skacz przyciskiem B lub A", "B lub A", false),
+    ("Zły klawisz. No i A", "klawisz. No i A", true),
+    ("Przycisk Y w windzie, no i A", "no i A", false),
+  )
+  var line = in_dialogue(text)
+  line.setup.phrases[0].words = words
+  expect (line.to(:switch).draft.last() == "A" and line.to(:switch).final is not none) == is_freed
 }
 
 // Where a lone A stands, and whether the phrase "A" then applies to it.
@@ -255,6 +307,7 @@ test "an approval outlasts a phrase only if she saw that the name might be no bu
 // The model builds a line from sentences whose parts it knows, and gives each mention the answer
 // that the rules call for. So it needs none of the code that matches an entry.
 table Opening | words: Str  | is_verb: Bool {
+  button_word | "klawiszem" | false
   nothing     | ""          | false
   noun        | "pomocą"    | false
   preposition | "za pomocą" | false
@@ -286,7 +339,8 @@ fn model_answer(
   shorter = lead_ins.filter(entry => entry.0 == :noun and sentence.opening == :preposition)
   met = (if whole.is_empty() { shorter } else { whole }).map(entry => entry.1)
   if met.is_empty() {
-    if not phrases.has(sentence.named) or sentence.opening.is_verb { return none }
+    is_stopped = sentence.opening.is_verb or sentence.opening == :button_word
+    if not phrases.has(sentence.named) or is_stopped { return none }
     return [Meaning.ordinary_word]
   }
 
