@@ -3,7 +3,7 @@ import unicode
 import ./grammar { Case }
 import ./mentions { Mention, Scan }
 import ./near_misses { has_line_break }
-import ./pieces { Piece }
+import ./pieces { Piece, Signs }
 import ./readings { Meaning }
 import ./setup { Id, Setup }
 
@@ -32,13 +32,13 @@ const button_words: Set<Key> = Set.of(
 // The entries, arranged for looking up. A lead-in is listed under its last piece, and a phrase
 // under each of its pieces.
 pub type Glossary {
-  symbols: List<Text>,
+  signs: Signs,
   lead_ins: Map<Key, List<KeyedLeadIn>> = Map(),
   phrases: Map<Key, List<KeyedPhrase>> = Map(),
 }
 
-pub fn Glossary.new(setup: Setup, symbols: [Text]) -> Glossary {
-  var glossary = Glossary { symbols }
+pub fn Glossary.new(setup: Setup, signs: Signs) -> Glossary {
+  var glossary = Glossary { signs }
   for lead_in in setup.lead_ins {
     keys = glossary.keys_of(lead_in.words)
     last = keys.last() else continue
@@ -184,7 +184,7 @@ fn Glossary.ends_with(self, parts: [Piece], keys: [Key]) -> Bool {
 }
 
 fn Glossary.keys_of(self, words: Str) -> List<Key> {
-  pieces.split(unicode.trim(words), @symbols).map(key_of)
+  pieces.split(unicode.trim(words), @signs).map(key_of)
 }
 
 // A name is cut up again, since an entry may have some or all of its words.

@@ -3,7 +3,7 @@ import unicode
 import ./glossary { Glossary }
 import ./grammar { Form, VerbForm }
 import ./pictures
-import ./pieces { Piece }
+import ./pieces { Piece, Signs }
 import ./setup { Control, Id, Platform, Setup, blank_cases }
 
 // `spelling` is the name as the localizer typed it. `other_name` is its place among the control's
@@ -18,7 +18,7 @@ type Entry { pieces: List<Piece>, last: Text, is_symbol: Bool, senses: List<Sens
 
 // The vocabulary, arranged for looking up. A name is listed under its first piece.
 pub type Lexicon {
-  pub readonly symbols: List<Text>,
+  pub readonly signs: Signs,
   pub readonly picture_labels: Set<Text>,
   pub readonly glossary: Glossary,
   pub readonly sticks: List<Id> = [],
@@ -47,9 +47,9 @@ pub fn Lexicon.new(setup: Setup) -> Lexicon {
   }
 
   var lexicon = Lexicon {
-    symbols: all_symbols(setup),
+    signs: signs_of(setup),
     picture_labels: pictures.labels_of(setup.source),
-    glossary: Glossary(setup, all_symbols(setup)),
+    glossary: Glossary(setup, signs_of(setup)),
   }
 
   for control in setup.source.controls {
@@ -76,6 +76,8 @@ pub fn Lexicon.new(setup: Setup) -> Lexicon {
   lexicon
 }
 
+fn signs_of(setup: Setup) -> Signs { Signs { symbols: all_symbols(setup) } }
+
 // Returns every platform's symbols, and the old ones in capitals too.
 fn all_symbols(setup: Setup) -> List<Text> {
   old_symbols = symbols_of(setup.source)
@@ -88,18 +90,18 @@ fn symbols_of(platform: Platform) -> List<Text> {
   platform.controls.filter_map(control => control.forms.get(:symbol))
 }
 
-pub spec fn Lexicon.lists(self, sense: Sense) -> Bool { is_listed(sense, @names, @symbols) }
+pub spec fn Lexicon.lists(self, sense: Sense) -> Bool { is_listed(sense, @names, @signs) }
 
-spec fn is_listed(sense: Sense, names: Map<Text, List<Entry>>, symbols: [Text]) -> Bool {
+spec fn is_listed(sense: Sense, names: Map<Text, List<Entry>>, signs: Signs) -> Bool {
   opaque
-  parts = pieces.split(sense.spelling, symbols)
+  parts = pieces.split(sense.spelling, signs)
   first = parts.first() else return true
   entries = names.get(first.plain()) else return false
   any entry in entries { entry.pieces == parts and entry.senses.has(sense) }
 }
 
 fn Lexicon.add_control(edit self, control: Control) {
-  claim @symbols == old @symbols
+  claim @signs == old @signs
   claim every sense: Sense {
     if (old self).lists(sense) { @lists(sense) }
   }
@@ -119,7 +121,7 @@ fn Lexicon.add_control(edit self, control: Control) {
 }
 
 fn Lexicon.add_name(edit self, control: Id, other_name: Int?, forms: Map<Form, Text>) {
-  claim @symbols == old @symbols
+  claim @signs == old @signs
   claim every sense: Sense {
     if (old self).lists(sense) { @lists(sense) }
   }
@@ -143,14 +145,14 @@ fn Lexicon.add_spelling(
   forms: [Form],
   is_symbol: Bool,
 ) {
-  claim @symbols == old @symbols
+  claim @signs == old @signs
   claim every sense: Sense {
     if (old self).lists(sense) { @lists(sense) }
   }
 
   claim every form in forms { @lists(Sense { control, form, spelling, other_name }) }
 
-  parts = pieces.split(spelling, @symbols)
+  parts = pieces.split(spelling, @signs)
   first = (parts.first() else return).plain()
   for part in parts { @name_words.add(part.plain()) }
   senses = forms.map(form => Sense { control, form, spelling, other_name })
@@ -289,7 +291,7 @@ fn Entry.starts(self, parts: [Piece]) -> Bool {
 
 pub fn Lexicon.senses(self, name: Str) -> List<Sense> {
   // A spelling that several forms or controls share has the senses of them all.
-  spec run = pieces.split(name, @symbols)
+  spec run = pieces.split(name, @signs)
   claim if run.first() is some(first) and @names.get(first.plain()) is some(listed) {
     every entry in listed {
       if entry.pieces.size == run.size and entry.starts(run) {
@@ -298,7 +300,7 @@ pub fn Lexicon.senses(self, name: Str) -> List<Sense> {
     }
   }
 
-  parts = pieces.split(name, @symbols)
+  parts = pieces.split(name, @signs)
   entries = @names.get(parts[0].plain()) else return []
   plains = plains_for(entries, parts)
   var senses = List<Sense>()

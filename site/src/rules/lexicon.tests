@@ -6,7 +6,7 @@ fn xbox() -> Lexicon { Lexicon(presets.new_setup(:xbox)) }
 
 fn names_in(line: Str) -> List<Text> {
   lexicon = xbox()
-  found = lexicon.join_names(pieces.split(line, lexicon.symbols))
+  found = lexicon.join_names(pieces.split(line, lexicon.signs))
   found.filter(piece => piece.kind == :name).map(piece => piece.text)
 }
 
@@ -41,7 +41,7 @@ test "a name wins over a shorter one that starts it, whichever is listed first" 
   var game = presets.new_setup(:xbox)
   game.source.controls[each(0, 11)].set_form(:nominative, "przycisk")
   lexicon = Lexicon(game)
-  expect lexicon.join_names(pieces.split("przycisk X", lexicon.symbols))
+  expect lexicon.join_names(pieces.split("przycisk X", lexicon.signs))
     == [Piece { text: "przycisk X", kind: :name }]
 }
 
@@ -56,7 +56,7 @@ test "every form of every control is found in capitals too, bare or in brackets"
     for form, spelling in control.forms {
       name = unicode.upper(spelling)
       line = if form == :symbol { "TERAZ [{name}]!" } else { "TERAZ {name}!" }
-      found = lexicon.join_names(pieces.split(line, lexicon.symbols))
+      found = lexicon.join_names(pieces.split(line, lexicon.signs))
       expect found.has(Piece { text: name, kind: :name })
       expect lexicon.senses(name).has(Sense { control: control.id, form, spelling })
     }

@@ -42,7 +42,7 @@ pub fn scan(line: Str, lexicon: Lexicon) -> Scan {
   claim pieces.joined(result.pieces) == line.bytes
   claim lexicon.has_found_all(result.pieces)
   claim result.pieces.filter(piece => piece.kind == :placeholder)
-    == pieces.split(line, lexicon.symbols).filter(piece => piece.kind == :placeholder)
+    == pieces.split(line, lexicon.signs).filter(piece => piece.kind == :placeholder)
 
   // A mention has every sense that its name has.
   claim every mention in result.mentions {
@@ -66,7 +66,7 @@ pub fn scan(line: Str, lexicon: Lexicon) -> Scan {
     if piece.kind == :name and piece.text.has('\n') { not result.doubts.is_empty() }
   }
 
-  parts = lexicon.join_names(pieces.split(line, lexicon.symbols))
+  parts = lexicon.join_names(pieces.split(line, lexicon.signs))
   var mentions = List<Mention>(), verbs = List<FoundVerb>()
   for at, piece in parts {
     if piece.kind == :name { mentions.push(read_mention(parts, at, verbs, lexicon)) }

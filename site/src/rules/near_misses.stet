@@ -81,7 +81,7 @@ fn is_partial_name(piece: Piece, after: [Piece], lexicon: Lexicon) -> Bool {
 fn hides_a_name(piece: Piece, lexicon: Lexicon) -> Bool {
   if piece.kind != :placeholder { return false }
   if not placeholders.has_space(piece.text) and not may_list_buttons(piece.text) { return false }
-  inside = lexicon.join_names(pieces.split(piece.text[1..], lexicon.symbols))
+  inside = lexicon.join_names(pieces.split(piece.text[1..], lexicon.signs))
   is_tag = piece.text[0] is '<' | '['
   inside.any(part => part.kind == :name or (is_tag and is_controller_word(part)))
 }

@@ -35,13 +35,13 @@ fn has_any(cell: Str, words: [Text]) -> Bool {
 // "przycisk <b>A</b>" and "<Naciśnij przycisk A>".
 fn has_name(cell: Str, lexicon: Lexicon) -> Bool {
   var prose = "", hidden = ""
-  for piece in pieces.split(cell, lexicon.symbols) {
+  for piece in pieces.split(cell, lexicon.signs) {
     is_placeholder = piece.kind == :placeholder
     prose.add(if is_placeholder { " " } else { piece.text[..] })
     if is_placeholder and placeholders.has_space(piece.text) { hidden.add(", {piece.text[1..]}") }
   }
 
-  lexicon.join_names(pieces.split(prose + hidden, lexicon.symbols)).any(
+  lexicon.join_names(pieces.split(prose + hidden, lexicon.signs)).any(
     piece => piece.kind == :name and lexicon.senses(piece.text).any(sense => sense.form != :symbol)
   )
 }

@@ -8,16 +8,19 @@ pub type Kind = word | space | mark | placeholder | name
 
 pub data Piece { text: Text, kind: Kind }
 
+// What she has listed that decides how a line is cut.
+pub data Signs { symbols: List<Text> }
+
 pub spec fn joined(pieces: [Piece]) -> [u8] { pieces.flat_map(piece => piece.text.bytes) }
 
 // Returns a line's words, spaces, marks and placeholders.
-pub fn split(line: Str, symbols: [Text]) -> List<Piece> {
+pub fn split(line: Str, signs: Signs) -> List<Piece> {
   // Every byte of the line is in exactly one piece.
   claim joined(result) == line.bytes
 
   var pieces = List<Piece>(), rest = line
   while not rest.is_empty() {
-    (size, kind) = measure_first(rest, symbols)
+    (size, kind) = measure_first(rest, signs)
     pieces.push(Piece { text: rest[..size], kind })
     rest = rest[size..]
   }
@@ -25,8 +28,8 @@ pub fn split(line: Str, symbols: [Text]) -> List<Piece> {
   pieces
 }
 
-fn measure_first(text: Str, symbols: [Text]) -> (Int, Kind) {
-  if placeholders.size_at_start(text, symbols) is some(size) { return (size, :placeholder) }
+fn measure_first(text: Str, signs: Signs) -> (Int, Kind) {
+  if placeholders.size_at_start(text, signs.symbols) is some(size) { return (size, :placeholder) }
   (word, _) = unicode.split_prefix_where(text, c => unicode.is_word_char(c) or c == '_')
   if not word.is_empty() { return (word.size, :word) }
   (space, _) = unicode.split_prefix_where(text, c => c.is_space())
@@ -34,8 +37,8 @@ fn measure_first(text: Str, symbols: [Text]) -> (Int, Kind) {
   (text.first_chars(1).size, :mark)
 }
 
-pub fn placeholders_in(line: Str, symbols: [Text]) -> List<Text> {
-  split(line, symbols).filter(piece => piece.kind == :placeholder).map(piece => piece.text)
+pub fn placeholders_in(line: Str, signs: Signs) -> List<Text> {
+  split(line, signs).filter(piece => piece.kind == :placeholder).map(piece => piece.text)
 }
 
 // Returns what a piece is compared by. That ignores capitals, how an accent is encoded, and which

@@ -1,7 +1,7 @@
-fn found(line: Str) -> List<Text> { placeholders_in(line, ["A", "B"]) }
+fn found(line: Str) -> List<Text> { placeholders_in(line, Signs { symbols: ["A", "B"] }) }
 
 test "a line is cut into words, spaces, marks and placeholders" {
-  pieces = split(`Użyj  {item}, [A]!`, ["A"])
+  pieces = split(`Użyj  {item}, [A]!`, Signs { symbols: ["A"] })
   expect pieces.map(piece => piece.text) == ["Użyj", "  ", `{item}`, ",", " ", "[", "A", "]", "!"]
   expect pieces[..4].map(piece => piece.kind) == [Kind.word, :space, :placeholder, :mark]
 }
@@ -56,7 +56,7 @@ test "the branches of an ICU choice are prose" {
 test "any run of awkward characters can be split" (picks: List<u8>) {
   signs = `{ } % $ < > [ ] & ; \ ( ) # , ż A s 1 plural`.words().list()
   line = picks.map(pick => signs[Int(pick) % signs.size]).join("")
-  expect split(line, ["A"]).map(piece => piece.text).join("") == line
+  expect split(line, Signs { symbols: ["A"] }).map(piece => piece.text).join("") == line
 }
 
 table Selector | text: Str {
@@ -86,7 +86,7 @@ test "however an ICU choice is laid out, its prose is just what's in its branche
   branches = ([first] + others).map(
     branch => "{branch.before.text}{branch.selector.text}{branch.after.text}\{Skok %d.\}"
   )
-  parts = split("\{n, select,{branches.join("")}{last.text}\} \{hero\}!", [])
+  parts = split("\{n, select,{branches.join("")}{last.text}\} \{hero\}!", Signs { symbols: [] })
   expect text_of(parts.filter(piece => piece.kind != :placeholder))
     == "Skok .".repeat(branches.size) + " !"
 }
@@ -124,7 +124,8 @@ test "a backslash, u and four hex digits are one placeholder, whatever follows" 
   digits = Int(code).hex(4)
   escape = `\u` + if is_upper { digits.upper_ascii() } else { digits }
   after = each("A", "0", "żółw")
-  expect split("x{escape}{after}", ["A"]).map(piece => piece.text) == ["x", escape, after]
+  expect split("x{escape}{after}", Signs { symbols: ["A"] }).map(piece => piece.text)
+    == ["x", escape, after]
 }
 
 test "any other escape is of one letter" {

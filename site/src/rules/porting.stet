@@ -5,7 +5,7 @@ import ./doubts { Doubt, loose_verbs, stale_adjectives, stale_pronouns }
 import ./lexicon { Lexicon }
 import ./mentions { Scan }
 import ./neighbors
-import ./pieces { placeholders_in }
+import ./pieces { Signs, placeholders_in }
 import ./promises
 import ./readings { Gap, Meaning, Reading }
 import ./rewriting { Slot }
@@ -62,7 +62,7 @@ pub fn port_line(
   // A finished line has the placeholders of the old one, byte for byte and in order, whoever wrote
   // it.
   claim if result.final is some(text) {
-    placeholders_in(text, lexicon.symbols) == placeholders_in(line.text, lexicon.symbols)
+    placeholders_in(text, lexicon.signs) == placeholders_in(line.text, lexicon.signs)
   }
 
   // No mention that was found is passed over.
@@ -103,7 +103,7 @@ pub fn port_line(
       line,
       decisions.approvals.get(target.id),
       target,
-      lexicon.symbols,
+      lexicon.signs,
     )
   claim result.doubts == promises.doubts_about(result, line.id, scan, setup, target)
 
@@ -139,9 +139,7 @@ pub fn port_line(
     final = draft.join("")
   }
 
-  if final is some(text) and not keeps_placeholders(text, line.text, lexicon.symbols) {
-    final = none
-  }
+  if final is some(text) and not keeps_placeholders(text, line.text, lexicon.signs) { final = none }
 
   Ported { slots, draft, clash, doubts: doubtful, is_approved, final }
 }
@@ -198,8 +196,8 @@ fn read_slots(
   slots
 }
 
-pub fn keeps_placeholders(text: Str, old_text: Str, symbols: [Text]) -> Bool {
-  text == old_text or placeholders_in(text, symbols) == placeholders_in(old_text, symbols)
+pub fn keeps_placeholders(text: Str, old_text: Str, signs: Signs) -> Bool {
+  text == old_text or placeholders_in(text, signs) == placeholders_in(old_text, signs)
 }
 
 pub fn Ported.gaps(self) -> List<Gap> {

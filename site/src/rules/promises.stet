@@ -4,7 +4,7 @@ import ./doubts { Doubt }
 import ./lexicon { Lexicon }
 import ./mentions { Mention, Scan }
 import ./neighbors
-import ./pieces { placeholders_in }
+import ./pieces { Signs, placeholders_in }
 import ./porting { Approval, Decisions, Line, Ported }
 import ./readings { Meaning, Reading }
 import ./rewriting { Slot }
@@ -101,17 +101,17 @@ pub spec fn has_reason_to_wait(
   line: Line,
   approval: Approval?,
   target: Platform,
-  symbols: [Text],
+  signs: Signs,
 ) -> Bool {
-  wanted = placeholders_in(line.text, symbols)
+  wanted = placeholders_in(line.text, signs)
   if approval is some(given) {
-    return not ported.is_approved or placeholders_in(given.text, symbols) != wanted
+    return not ported.is_approved or placeholders_in(given.text, signs) != wanted
   }
 
   clashes.has_clash(ported.slots, target)
     or not ported.doubts.is_empty()
     or (any _, slot in ported.slots { slot.wording() is none })
-    or placeholders_in(draft_text(ported), symbols) != wanted
+    or placeholders_in(draft_text(ported), signs) != wanted
 }
 
 // This isn't a spec function, since what those join has no limit, and can't be passed to code.

@@ -4,7 +4,7 @@ import ./glossary { Glossary, Verdict }
 import ./grammar { Case }
 import ./lexicon { Lexicon }
 import ./mentions { Scan }
-import ./pieces { Piece }
+import ./pieces { Piece, Signs }
 import ./porting { Decisions, Line }
 import ./rewriting { Slot }
 import ./setup { Setup }
@@ -88,12 +88,12 @@ pub fn Proposal.count_uses(
   scans: [Scan],
   decisions: Map<Line, Decisions>,
   setup: Setup,
-  symbols: [Text],
+  signs: Signs,
 ) -> Int {
   require scans.size == lines.size
 
   var taught = copy setup
   @add_to(edit taught)
-  uses = sheets.uses_of_entries(lines, scans, decisions, taught, Glossary(taught, symbols))
+  uses = sheets.uses_of_entries(lines, scans, decisions, taught, Glossary(taught, signs))
   uses.get(taught.last_id)?.size else 0
 }

@@ -41,7 +41,7 @@ pub fn port_all(
   claim result.size == lines.size
   claim every at in 0..lines.size {
     if result[at].final is some(text) {
-      placeholders_in(text, lexicon.symbols) == placeholders_in(lines[at].text, lexicon.symbols)
+      placeholders_in(text, lexicon.signs) == placeholders_in(lines[at].text, lexicon.signs)
     }
   }
 
@@ -88,7 +88,7 @@ pub fn port_all(
         line,
         decisions.get(line)?.approvals.get(target.id),
         target,
-        lexicon.symbols,
+        lexicon.signs,
       )
   }
 

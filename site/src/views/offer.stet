@@ -10,7 +10,7 @@ pub view Offer(proposed: Proposal) {
   live is_listed = @draft.is_listed(workspace.setup)
   live count = @draft.count_uses(
     workspace.lines, workspace.scans, workspace.current.decisions, workspace.setup,
-    workspace.vocabulary.symbols,
+    workspace.vocabulary.signs,
   )
 
   fn remember() {

@@ -81,10 +81,10 @@ view Editor(line: Line, start: Str, on.save: Text, on.close) {
 }
 
 fn objection(text: Str, line: Line) -> Text? {
-  symbols = workspace.vocabulary.symbols
+  signs = workspace.vocabulary.signs
   if text.is_blank() { return "The line can't be empty." }
-  if not porting.keeps_placeholders(text, line.text, symbols) {
-    wanted = pieces.placeholders_in(line.text, symbols)
+  if not porting.keeps_placeholders(text, line.text, signs) {
+    wanted = pieces.placeholders_in(line.text, signs)
     if wanted.is_empty() {
       return "The old line has no placeholders, so this one can't have any."
     }

@@ -28,11 +28,7 @@ pub view Problems(line: Line, ported: Ported, target: Platform) {
     </div>
   }
   for at, doubt in ported.doubts key at { <p class="alert warning">{explain_doubt(doubt)}</p> }
-  if not porting.keeps_placeholders(
-    ported.draft.join(""),
-    line.text,
-    workspace.vocabulary.symbols,
-  ) {
+  if not porting.keeps_placeholders(ported.draft.join(""), line.text, workspace.vocabulary.signs) {
     <p class="alert danger">
       "A new word looks like a placeholder, and a line can't gain one. Change it under Words."
     </p>
