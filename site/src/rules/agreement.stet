@@ -8,7 +8,7 @@ type Gender = masculine | feminine | neuter | plural
 
 // Masculine and neuter adjectives end alike in most cases, so they share their rows.
 table endings(gender: Gender, form: Form) -> Str {
-  _                     | :symbol                      => ""
+  _                     | :symbol or :picture          => ""
   :masculine or :neuter | :nominative or :accusative   => "ny wy ty ły ki gi ten sam ne we"
   :masculine or :neuter | :genitive                    => "ego"
   :masculine or :neuter | :dative                      => "emu"

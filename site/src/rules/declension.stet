@@ -46,7 +46,7 @@ pub fn decline(name: Str) -> Map<Form, Text>? {
 
   var forms = Map<Form, Text>()
   for form in Form.all {
-    if form == :symbol { continue }
+    if not form.is_case() { continue }
     var parts = declined.map(cases => cases[Int(form)])
     for word in words[declined.size..] { parts.push(word) }
     forms[form] = parts.join(" ")

@@ -1,8 +1,8 @@
 // The little Polish grammar that a button prompt needs.
 import json { Json }
 
-// The ways to write a control: its name in six cases, or its symbol, which never changes. Nobody
-// addresses a button, so there's no vocative.
+// The ways to write a control: its name in six cases, or its symbol or its picture, which never
+// change. Nobody addresses a button, so there's no vocative.
 pub table Form | label: Str     | question: Str {
   nominative   | "Nominative"   | "kto? co?"
   genitive     | "Genitive"     | "kogo? czego?"
@@ -11,11 +11,14 @@ pub table Form | label: Str     | question: Str {
   instrumental | "Instrumental" | "kim? czym?"
   locative     | "Locative"     | "o kim? o czym?"
   symbol       | "Symbol"       | "skrót"
+  picture      | "Picture"      | "obrazek"
 }
 
-pub type Case = Form where it != :symbol
+pub fn Form.is_case(self) -> Bool { self is not :symbol | :picture }
 
-pub const cases: List<Form> = Form.all.filter(form => form != :symbol)
+pub type Case = Form where it.is_case()
+
+pub const cases: List<Form> = Form.all.filter(form => form.is_case())
 
 pub table VerbForm   | label: Str           | is_noun: Bool {
   command            | "Command"            | false
@@ -48,7 +51,7 @@ pub fn object_case(usual: Form, verb_form: VerbForm, is_negated: Bool) -> Form {
 // Whether a name in this form can be a verb's object. People write "kliknij lewy przycisk" as well
 // as "kliknij lewym przyciskiem", so any verb may also take the accusative.
 pub fn can_be_object(form: Form, usual: Form, verb_form: VerbForm, is_negated: Bool) -> Bool {
-  form == :symbol
+  not form.is_case()
     or form == object_case(usual, verb_form, is_negated)
     or form == object_case(:accusative, verb_form, is_negated)
 }

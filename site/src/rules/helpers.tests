@@ -31,6 +31,47 @@ pub fn pc_trial(text: Str) -> Trial {
   line
 }
 
+// The same game, with a picture for every control, such as "<sprite=11>".
+pub const drawn_game = with_every_picture(sample.game)
+
+fn with_every_picture(take game: Setup) -> Setup {
+  for edit control in game.source.controls { control.set_form(:picture, "<sprite={control.id}>") }
+  for edit target in game.targets {
+    for edit control in target.controls { control.set_form(:picture, "<sprite={control.id}>") }
+  }
+
+  game
+}
+
+// Gives a picture to the control that has this symbol, on a new platform or else the old one.
+pub fn Trial.list(edit self, target: Target?, symbol: Str, picture: Str) {
+  edit platform = if target is some(chosen) { @setup.targets[Int(chosen)] } else { @setup.source }
+  id = sample.with_symbol(platform, symbol)
+  platform.change_control(id, control => control.set_form(:picture, picture))
+}
+
+pub fn sprite(name: Str) -> Text { "<sprite name=\"{name}\">" }
+
+// A tutorial's line, in a game that has pictures for a few controls, and none on Switch.
+pub fn pictured(text: Str, id: Str = "TUT_1") -> Trial {
+  var line = trial(text, id: id)
+  for symbol in ["A", "X", "Y", "RS"] {
+    line.list(none, symbol, sprite("xbox_{symbol.lower_ascii()}"))
+  }
+
+  for (symbol, name) in [
+    ("Spacja", "key_space"), ("Enter", "key_enter"), ("E", "key_e"), ("Mysz", "mouse"),
+  ] {
+    line.list(Target.pc, symbol, sprite(name))
+  }
+
+  for (symbol, name) in [("✕", "ps_cross"), ("□", "ps_square"), ("△", "ps_triangle")] {
+    line.list(Target.playstation, symbol, sprite(name))
+  }
+
+  line
+}
+
 // Gives another name to the old control that has this symbol.
 pub fn Trial.add_name(edit self, symbol: Str, name: Str) {
   id = sample.with_symbol(@setup.source, symbol)
@@ -85,7 +126,7 @@ pub fn Capitals.apply(self, text: Str) -> Text {
 
 // Returns a form of the sample game's old control that has this symbol.
 pub fn old_name(symbol: Str, form: Form) -> Text {
-  source = sample.game.source
+  source = drawn_game.source
   source.control(sample.with_symbol(source, symbol))?.forms.get(form)
     else panic("it has every form")
 }

@@ -7,12 +7,12 @@ import ./pieces { Piece, Signs }
 import ./setup { Control, Id, Platform, Setup, blank_cases }
 
 // `spelling` is the name as the localizer typed it. `other_name` is its place among the control's
-// other names, and is none for the main name and the symbol.
+// other names, and is none for the main name, the symbol and the picture.
 pub data Sense { control: Id, form: Form, spelling: Text, other_name: Int? = none }
 pub data VerbSense { verb: Id, form: VerbForm, takes: Form }
 
 // Many names start with one word, so `last` has the last piece as it's compared, to tell them apart
-// quickly.
+// quickly. A picture counts as a symbol here.
 type Entry { pieces: List<Piece>, last: Text, is_symbol: Bool, senses: List<Sense> }
   claim @pieces.size > 0 and @last == @pieces[@pieces.size - 1].plain()
 
@@ -76,18 +76,24 @@ pub fn Lexicon.new(setup: Setup) -> Lexicon {
   lexicon
 }
 
-fn signs_of(setup: Setup) -> Signs { Signs { symbols: all_symbols(setup) } }
+fn signs_of(setup: Setup) -> Signs {
+  Signs {
+    symbols: all_symbols(setup),
+    pictures: written_as(:picture, setup.source)
+      + setup.targets.flat_map(target => written_as(:picture, target)),
+  }
+}
 
 // Returns every platform's symbols, and the old ones in capitals too.
 fn all_symbols(setup: Setup) -> List<Text> {
-  old_symbols = symbols_of(setup.source)
+  old_symbols = written_as(:symbol, setup.source)
   old_symbols
     + old_symbols.map(symbol => unicode.upper(symbol))
-    + setup.targets.flat_map(symbols_of)
+    + setup.targets.flat_map(target => written_as(:symbol, target))
 }
 
-fn symbols_of(platform: Platform) -> List<Text> {
-  platform.controls.filter_map(control => control.forms.get(:symbol))
+fn written_as(form: Form, platform: Platform) -> List<Text> {
+  platform.controls.filter_map(control => control.forms.get(form))
 }
 
 pub spec fn Lexicon.lists(self, sense: Sense) -> Bool { is_listed(sense, @names, @signs) }
@@ -131,7 +137,7 @@ fn Lexicon.add_name(edit self, control: Id, other_name: Int?, forms: Map<Form, T
   // A case that was left blank might be spelled like any of the others.
   blanks = blank_cases(forms)
   for form, spelling in forms {
-    is_symbol = form == :symbol
+    is_symbol = not form.is_case()
     possible: List<Form> = if is_symbol { [form] } else { [form] + copy blanks }
     @add_spelling(control, other_name, spelling, possible, is_symbol)
   }
@@ -278,6 +284,7 @@ fn Entry.starts(self, parts: [Piece]) -> Bool {
   for at, wanted in @pieces {
     part = parts[at]
     if part.kind == :placeholder or part.plain() != wanted.plain() { return false }
+    if (part.kind == :picture or wanted.kind == :picture) and part != wanted { return false }
 
     // A symbol or a single letter has to be as typed or all capitals, since "a" is a Polish word.
     is_exact = wanted.kind == :word and (@is_symbol or wanted.text.char_count() == 1)

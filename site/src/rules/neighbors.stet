@@ -48,7 +48,8 @@ fn becomes_tag(parts: [Piece], at: Int, new_name: Str) -> Bool {
   placeholders.is_closed("[{new_name}]", later)
 }
 
-// It's "z przycisku", but "ze spacji". A symbol isn't said as it's spelled, so it isn't checked.
+// It's "z przycisku", but "ze spacji". A symbol or a picture isn't said as it's spelled, so it
+// isn't checked.
 fn is_stale_preposition(word: Piece, slot: Slot) -> Bool {
   preposition = word.plain()
   starts: List<Text> = match preposition {
@@ -57,7 +58,7 @@ fn is_stale_preposition(word: Piece, slot: Slot) -> Bool {
     else => return false
   }
 
-  if slot.roles().all(role => role.form == :symbol) { return false }
+  if slot.roles().all(role => not role.form.is_case()) { return false }
   name = pieces.plain(slot.wording()?.name else return false)
   starts_cluster(name, starts) != preposition.ends_with("e")
 }
@@ -99,7 +100,7 @@ fn may_be_object(scan: Scan, at: Int) -> Bool {
 fn becomes_object(senses: [Sense], slot: Slot, setup: Setup, target: Platform) -> Bool {
   any_renaming(senses, slot, setup, target, (role, old_control, new_control) => {
     gesture = role.governor?.gesture else return false
-    role.form is :instrumental | :symbol
+    role.form is :instrumental | :symbol | :picture
       and setup.verb_for(old_control, gesture)?.takes == :instrumental
       and setup.verb_for(new_control, gesture)?.takes != :instrumental
   })

@@ -31,17 +31,17 @@ fn has_any(cell: Str, words: [Text]) -> Bool {
   words.any(word => plain.contains(word))
 }
 
-// A symbol doesn't count, since other languages have those too. Markup doesn't hide a name, as in
-// "przycisk <b>A</b>" and "<Naciśnij przycisk A>".
+// A symbol or a picture doesn't count, since other languages have those too. Markup doesn't hide a
+// name, as in "przycisk <b>A</b>" and "<Naciśnij przycisk A>".
 fn has_name(cell: Str, lexicon: Lexicon) -> Bool {
   var prose = "", hidden = ""
   for piece in pieces.split(cell, lexicon.signs) {
-    is_placeholder = piece.kind == :placeholder
-    prose.add(if is_placeholder { " " } else { piece.text[..] })
-    if is_placeholder and placeholders.has_space(piece.text) { hidden.add(", {piece.text[1..]}") }
+    is_markup = piece.is_markup()
+    prose.add(if is_markup { " " } else { piece.text[..] })
+    if is_markup and placeholders.has_space(piece.text) { hidden.add(", {piece.text[1..]}") }
   }
 
   lexicon.join_names(pieces.split(prose + hidden, lexicon.signs)).any(
-    piece => piece.kind == :name and lexicon.senses(piece.text).any(sense => sense.form != :symbol)
+    piece => piece.kind == :name and lexicon.senses(piece.text).any(sense => sense.form.is_case())
   )
 }

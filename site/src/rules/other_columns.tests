@@ -1,5 +1,5 @@
 import ./grammar { Form }
-import ./helpers { Capitals, Markup, old_name, pc_trial, trial }
+import ./helpers { Capitals, Markup, drawn_game, old_name, pc_trial, trial }
 import ./sample
 import ./sheets { read_strings }
 
@@ -44,13 +44,13 @@ test "the warnings have just the rows with a name in a column that isn't ported"
     text.add("\nprzycisk A {number}")
     for at, cell in row {
       text.add(",\"{cell.text()}\"")
-      if at != polish and cell is :mention(_, form, _, _, _) and form != :symbol {
+      if at != polish and cell is :mention(_, form, _, _, _) and form is not :symbol | :picture {
         ids[at].push("przycisk A {number}")
       }
     }
   }
 
-  expect warned(text)
+  expect warned(text, lexicon: Lexicon(each(sample.game, drawn_game)))
     == List.filled_by(3, at => (headings[at], ids[at])).filter(column => not column.1.is_empty())
 }
 

@@ -4,16 +4,18 @@ import unicode
 import ./placeholders
 
 // A `mark` is one character, such as a comma. A `name` is a control's, and may be several words.
-pub type Kind = word | space | mark | placeholder | name
+// A `picture` is one that she has listed. An old control's then becomes a `name`, as its symbol
+// does.
+pub type Kind = word | space | mark | placeholder | picture | name
 
 pub data Piece { text: Text, kind: Kind }
 
-// What she has listed that decides how a line is cut.
-pub data Signs { symbols: List<Text> }
+// What she has listed, on any platform, that decides how a line is cut.
+pub data Signs { symbols: List<Text>, pictures: List<Text> = [] }
 
 pub spec fn joined(pieces: [Piece]) -> [u8] { pieces.flat_map(piece => piece.text.bytes) }
 
-// Returns a line's words, spaces, marks and placeholders.
+// Returns a line's words, spaces, marks, placeholders and listed pictures.
 pub fn split(line: Str, signs: Signs) -> List<Piece> {
   // Every byte of the line is in exactly one piece.
   claim joined(result) == line.bytes
@@ -29,7 +31,20 @@ pub fn split(line: Str, signs: Signs) -> List<Piece> {
 }
 
 fn measure_first(text: Str, signs: Signs) -> (Int, Kind) {
-  if placeholders.size_at_start(text, signs.symbols) is some(size) { return (size, :placeholder) }
+  (size, kind) = measure_unlisted(text, signs.symbols)
+  if kind is :word | :space { return (size, kind) }
+
+  // The longest wins, so the picture "$PAD_L" isn't found in "$PAD_LT".
+  var longest = 0
+  for picture in signs.pictures {
+    if picture.size > longest and text.starts_with(picture) { longest = picture.size }
+  }
+
+  if longest >= size { (longest, :picture) } else { (size, kind) }
+}
+
+fn measure_unlisted(text: Str, symbols: [Text]) -> (Int, Kind) {
+  if placeholders.size_at_start(text, symbols) is some(size) { return (size, :placeholder) }
   (word, _) = unicode.split_prefix_where(text, c => unicode.is_word_char(c) or c == '_')
   if not word.is_empty() { return (word.size, :word) }
   (space, _) = unicode.split_prefix_where(text, c => c.is_space())
@@ -57,6 +72,8 @@ pub fn text_of(pieces: [Piece]) -> Text {
   text
 }
 
+pub fn Piece.is_markup(self) -> Bool { @kind is :placeholder | :picture }
+
 // These may come between a verb and its object, as in "naciśnij szybko dwa razy przycisk A".
 const adverbs: List<Text> = [
   "szybko", "krótko", "długo", "lekko", "mocno", "powoli", "delikatnie", "teraz", "ponownie",
@@ -71,6 +88,7 @@ pub fn Piece.is_filler(self) -> Bool {
     :placeholder if placeholders.escaped_char(@text) is some(c) =>
       (c.is_space() and c != '\n') or is_opening_mark("{c}")
     :placeholder => @text[0] is not '\\' | '}'
+    :picture => true
     :mark => is_opening_mark(@text)
     :word => adverbs.has(@plain()) or @text.to_int() is not none
     :name => false

@@ -1,9 +1,9 @@
 import ./helpers { Target, trial }
 
-test "every ready-made control has all of its forms and verbs" {
+test "every ready-made control has all of its forms and verbs, but no picture" {
   setup = new_setup(Preset.all[each(0..Preset.all.size)])
   for control in setup.source.controls {
-    expect control.forms.size == Form.all.size
+    expect control.forms.size == Form.all.size - 1 and not control.forms.has(:picture)
     expect Gesture.all.all(
       gesture => setup.verb_for(control, gesture)?.forms.size == VerbForm.all.size
     )

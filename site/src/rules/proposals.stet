@@ -41,7 +41,7 @@ fn verdict_of(slot: Slot) -> Verdict? {
   first = chosen.first() else return Verdict.ordinary
   closes_a_case = slot.all.any(
     reading => reading.meaning is :button(role)
-      and role.form != :symbol
+      and role.form.is_case()
       and chosen.all(kept => kept.form != role.form)
   )
   if not closes_a_case or first.governor is not none { return none }

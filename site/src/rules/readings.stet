@@ -191,10 +191,10 @@ fn word(role: Role, setup: Setup, target: Platform) -> Wording {
   if role.governor is some(governor) and governor.gesture is some(gesture) {
     verb = setup.verb_for(control, gesture) else fail Gap.no_verb(control.id, gesture)
     verb_word = verb.forms.get(governor.form) else fail Gap.no_verb_form(verb.id, governor.form)
-    form = if role.form == :symbol {
-      role.form
-    } else {
+    form = if role.form.is_case() {
       grammar.object_case(verb.takes, governor.form, governor.is_negated)
+    } else {
+      role.form
     }
 
     return Wording { name: form_of(control, form), verb: verb_word }
@@ -210,7 +210,7 @@ fn form_of(control: Control, form: Form) -> Text {
 // Gives the new words the capitals of the old ones.
 fn fit_to_line(wording: Wording, mention: Mention, sense: Sense, parts: [Piece]) -> Wording {
   var fitted = Wording { name: wording.name }
-  if sense.form != :symbol {
+  if sense.form.is_case() {
     fitted.name = capitals.imitate(
       wording.name,
       parts[mention.at].text,

@@ -62,7 +62,7 @@ pub spec fn Slot.obeys(self, all: [Reading], ruling: Ruling, found: Str) -> Bool
     :in_case(form) => (every reading in @open { all.has(reading) }) and every reading in all {
       is_ruled_out = reading.meaning is :button(role)
         and role.form != form
-        and role.form != :symbol
+        and role.form.is_case()
         and any other in all { other.meaning == :button(Role { ..role, form }) }
       @open.has(reading) == not is_ruled_out
     }
@@ -100,7 +100,7 @@ pub fn Slot.ruled(verb_at: Int?, all: [Reading], ruling: Ruling, found: Str) -> 
 fn is_other_case(reading: Reading, form: Case, all: [Reading]) -> Bool {
   :button(role) = reading.meaning else return false
   role.form != form
-    and role.form != :symbol
+    and role.form.is_case()
     and all.any(other => other.meaning == :button(Role { ..role, form }))
 }
 

@@ -1,14 +1,14 @@
 // Compares whole lines with a plain model. It builds each line from phrases whose meaning it knows,
 // so it needs none of the code that finds names, cases or placeholders.
 import ./grammar { Form, Gesture, VerbForm }
-import ./helpers { Markup, Target, trial }
+import ./helpers { Markup, Target, drawn_game, trial }
 import ./sample
 import ./setup { Control }
 
 data Lead { gesture: Gesture, form: VerbForm, is_negated: Bool }
 
 // A name stands in some form by itself, or is the object of its own verb.
-type Usage = alone(Form) | object(Lead) | symbol_object(Lead)
+type Usage = alone(Form) | object(Lead) | symbol_object(Lead) | picture_object(Lead)
 
 // The places of Walk, Look, Jump, Dodge and Shoot among the sample's actions.
 type Job = Int where it is 0 | 1 | 2 | 3 | 7
@@ -28,7 +28,7 @@ fn spell(phrase: Phrase, usage: Usage, control: Control) -> Text {
   var before = "", form = Form.symbol
   match usage {
     :alone(given) => form = given
-    :object(lead) | :symbol_object(lead) => {
+    :object(lead) | :symbol_object(lead) | :picture_object(lead) => {
       verb = sample.game.verb_for(control, lead.gesture) else panic("a preset has every verb")
       before = "{if lead.is_negated { "nie " } else { "" }}{verb.forms[lead.form]} "
       is_genitive =
@@ -36,6 +36,8 @@ fn spell(phrase: Phrase, usage: Usage, control: Control) -> Text {
       if usage is :object(_) {
         form = if is_genitive { :genitive } else { verb.takes }
       }
+
+      if usage is :picture_object(_) { form = :picture }
     }
   }
 
@@ -62,12 +64,16 @@ test "under any bindings, a line is ported phrase by phrase, or waits for a form
 ) {
   set_time_limit(120s)
   var line = trial("")
-  controls = sample.game.targets[Int(target)].controls
+  if phrases.any(phrase => phrase.usage is :alone(:picture) | :picture_object(_)) {
+    line.setup = drawn_game
+  }
+
+  controls = drawn_game.targets[Int(target)].controls
   var old_texts = List<Text>(), new_texts = List<Text>(), must_wait = false
   var job_on = Map<Int, Job>()
   for phrase in phrases {
     action = sample.game.actions[phrase.job]
-    old_control = sample.game.source.control(action.old_controls[0]) else panic("it's listed")
+    old_control = drawn_game.source.control(action.old_controls[0]) else panic("it's listed")
     new_control = controls[Int(picks[phrase.job]) % controls.size]
     line.setup.targets[Int(target)].bindings[action.id] = new_control.id
     if job_on.get_or_insert(new_control.id, phrase.job) != phrase.job { must_wait = true }

@@ -35,5 +35,5 @@ test "an other name gets its cases as a main one does, but no symbol" {
   other.set_form(:dative, "własna forma")
   other.set_form(:nominative, "spust R2")
   expect Form.all.map(form => other.forms.get(form) else "")
-    == ["spust R2", "spustu R2", "własna forma", "spust R2", "spustem R2", "spuście R2", ""]
+    == ["spust R2", "spustu R2", "własna forma", "spust R2", "spustem R2", "spuście R2", "", ""]
 }

@@ -83,7 +83,7 @@ fn parts_clauses(parts: [Piece], at: Int) -> Bool {
   match piece.kind {
     :mark => (ends_sentence(piece) or piece.text is "," | ";") and not is_decimal_mark(parts, at)
     :word => is_conjunction(piece)
-    :space | :placeholder => not piece.is_filler()
+    :space | :placeholder | :picture => not piece.is_filler()
     :name => false
   }
 }
@@ -95,7 +95,7 @@ fn is_stick(piece: Piece, verb_takes: Form, lexicon: Lexicon) -> Bool {
   piece.kind == :name
     and lexicon.senses(piece.text).any(
       sense => lexicon.sticks.has(sense.control)
-        and (sense.form is :accusative | :genitive or sense.form == verb_takes)
+        and (sense.form is :accusative | :genitive | :picture or sense.form == verb_takes)
     )
 }
 
@@ -103,5 +103,5 @@ fn joins(piece: Piece) -> Bool { is_conjunction(piece) or piece.text is "+" | "/
 
 // The game may draw a button for any placeholder but a closing tag, as in "naciśnij {key}".
 fn may_show_a_button(piece: Piece) -> Bool {
-  piece.kind == :placeholder and piece.text.get(1) != '/'
+  piece.is_markup() and piece.text.get(1) != '/'
 }

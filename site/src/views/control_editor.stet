@@ -15,6 +15,7 @@ table example(form: Form) -> (Str, Str) {
   :instrumental => ("Steruj ", ".")
   :locative     => ("Pamiętaj o ", ".")
   :symbol       => ("[", "] Dalej")
+  :picture      => ("", " Dalej")
 }
 
 pub view ControlEditor(platform: Id, control: Control) {

@@ -6,7 +6,7 @@ pub view OldText(pieces: [Piece], ported: Ported) {
   <span class="line-text old-text" lang="pl">
     for at, piece in pieces key at {
       match piece.kind {
-        :placeholder => <code>{piece.text}</code>
+        :placeholder | :picture => <code>{piece.text}</code>
         :name => <mark>{piece.text}</mark>
         :word if ported.draft.get(at) != piece.text => <mark>{piece.text}</mark>
         else => "{piece.text}"
@@ -23,7 +23,7 @@ pub view NewText(pieces: [Piece], ported: Ported) {
       for at, piece in pieces key at {
         drafted = ported.draft.get(at) else continue
         match piece.kind {
-          :placeholder => <code>{drafted}</code>
+          :placeholder | :picture => <code>{drafted}</code>
           :name if ported.slots.get(at)?.wording() is none => <mark class="open">
             {open_options(ported, at)}
           </mark>

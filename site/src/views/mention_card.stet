@@ -21,7 +21,7 @@ pub view MentionCard(line: Line, offset: Offset, found: Str, slot: Slot) {
           {found} <Icon name={icons.move_right}/> <strong>{wording.name}</strong>
         </p>
         <small class="muted">{describe(slot.open.map(reading => reading.meaning))}</small>
-        if wording.verb is some(verb) and slot.roles().any(role => role.form != :symbol) {
+        if wording.verb is some(verb) and slot.roles().any(role => role.form.is_case()) {
           <p><small class="muted">"„{verb}” sets the new case."</small></p>
         }
       </div>
