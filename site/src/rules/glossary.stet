@@ -79,7 +79,10 @@ pub fn Glossary.ruling(
     not readings.is_object(mention, setup) and any sense in mention.senses { sense.form == form }
   }
 
-  if not answer.is_empty() { return none }
+  // Only she can say that a picture is no button.
+  claim result is none or every sense in mention.senses { sense.form != :picture }
+
+  if not answer.is_empty() or mention.is_picture() { return none }
   met = @lead_ins_meeting(scan.pieces[..mention.at])
   if not met.is_empty() { return by_lead_ins(met, mention, setup) }
   round = @phrases_round(scan.pieces, mention.at, line_id)

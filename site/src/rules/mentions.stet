@@ -20,6 +20,8 @@ pub data Mention {
   may_be_ordinary: Bool,
 }
 
+pub fn Mention.is_picture(self) -> Bool { @senses.any(sense => sense.form == :picture) }
+
 // A line as it was read, which is the same for every new platform.
 pub type Scan {
   pub readonly pieces: List<Piece>,
@@ -56,9 +58,7 @@ pub fn scan(line: Str, lexicon: Lexicon) -> Scan {
 
   // So a line with a picture has a doubt, and that holds it back.
   claim every at in 0..result.pieces.size {
-    if pictures.is_picture(result.pieces, at, lexicon.picture_labels) {
-      not result.doubts.is_empty()
-    }
+    if pictures.is_picture(result.pieces, at, lexicon) { not result.doubts.is_empty() }
   }
 
   // So has a line that would lose a line break with one of its names.

@@ -22,7 +22,7 @@ const controller_words: Set<Text> = Set.of(
 pub fn find(parts: [Piece], lexicon: Lexicon) -> List<Doubt> {
   // Every picture is quoted.
   claim every at, piece in parts {
-    if is_picture(parts, at, lexicon.picture_labels) { result.has(:hidden_name(piece.text)) }
+    if is_picture(parts, at, lexicon) { result.has(:hidden_name(piece.text)) }
   }
 
   // So is every name with a line break.
@@ -32,7 +32,7 @@ pub fn find(parts: [Piece], lexicon: Lexicon) -> List<Doubt> {
 
   var doubts = List<Doubt>()
   for at, piece in parts {
-    if is_picture(parts, at, lexicon.picture_labels) {
+    if is_picture(parts, at, lexicon) {
       doubts.push(:hidden_name(piece.text))
     } else if piece.kind == :name and has_line_break(piece.text) {
       doubts.push(:broken_name(piece.text))
@@ -74,7 +74,7 @@ fn is_partial_name(piece: Piece, after: [Piece], lexicon: Lexicon) -> Bool {
 
   // In "lewą i prawą gałkę", the first adjective has no noun of its own.
   [_, conjunction, _, next, ..] = after else return false
-  piece.text.size > 1 and is_conjunction(conjunction) and next.kind == :name
+  piece.text.size > 1 and is_conjunction(conjunction) and next.kind == :name and not lexicon.signs.pictures.has(next.text)
 }
 
 // A variable may well be called "{kwadrat}", but "<Naciśnij kwadrat>" is likelier to be a prompt.

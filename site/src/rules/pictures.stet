@@ -1,6 +1,7 @@
-// A game may draw a button from a tag, as in "<sprite=A>". That's a placeholder and stays as it is,
-// so its line needs a person.
+// A game may draw a button from a tag, as in "<sprite=A>". Unless she has listed it, that's a
+// placeholder and stays as it is, so its line needs a person.
 import unicode
+import ./lexicon { Lexicon }
 import ./pieces { Piece, plain }
 import ./placeholders
 import ./setup { Platform }
@@ -22,14 +23,16 @@ pub fn labels_of(platform: Platform) -> Set<Text> {
   labels
 }
 
-// Whether a piece is a tag that's never closed, and has one of the labels in it.
-pub fn is_picture(parts: [Piece], at: Int, labels: Set<Text>) -> Bool {
+// Whether a piece is an unlisted tag that's never closed, and has an old control's label in it.
+pub fn is_picture(parts: [Piece], at: Int, lexicon: Lexicon) -> Bool {
   tag = parts[at]
   if not is_tag(tag) or tag.text[1] == '/' { return false }
-  runs(tag.text).any(run => labels.has(run))
+  runs(tag.text).any(run => lexicon.picture_labels.has(run))
     and not placeholders.is_closed(
       tag.plain(),
-      parts[at + 1..].filter(is_tag).map(later => later.plain()),
+      parts[at + 1..]
+        .filter(later => is_tag(later) or lexicon.signs.pictures.has(later.text))
+        .map(later => later.plain()),
     )
 }
 

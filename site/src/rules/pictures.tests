@@ -1,7 +1,12 @@
-import ./helpers { Target, Trial, pictured, sprite, trial }
+import ./doubts { Doubt }
+import ./grammar { Form }
+import ./helpers { Target, Trial, drawn_game, old_name, pc_trial, pictured, sprite, trial }
+import ./lexicon { Lexicon }
 import ./porting { Status }
+import ./proposals { propose }
 import ./readings { Gap }
 import ./sample
+import ./setup { Platform }
 
 fn status(line: Trial, target: Target) -> Status { line.to(target).status(line.line) }
 
@@ -92,4 +97,113 @@ test "an approval lapses when the picture that it was given for changes" {
   (platform, symbol) = each((none, "A"), (some(Target.pc), "Spacja"))
   line.list(platform, symbol, "<sprite=1>")
   expect line.to(:pc).final is none
+}
+
+// Words that some rule looks for, round a button that's written as "@".
+const frames: List<Text> = [
+  "@",
+  "Naciśnij @",
+  "NIE POCIĄGAJ @",
+  "wychyl <b>@</b>",
+  "wciśnij przycisk @",
+  "wciśnij też @",
+  "kliknij @ wroga",
+  "naciśnij i przytrzymaj @",
+  "@ i przytrzymaj ją",
+  "@ i puść go",
+  "zielony @ służy",
+  "z @",
+  "użyj @",
+  "w lewą i @",
+  "naciśnij @ Skok",
+  "@ + LS",
+  "@ lub przycisk Y",
+  "[@]",
+  "[Naciśnij @, aby pominąć]",
+  "[LT+@]",
+  "(@)",
+  "„@”",
+  "A @",
+  `{n, plural, other {@}}`,
+]
+
+type Frame = Int where 0 <= it < 24
+type Joint = Int where 0 <= it < 4
+
+// The place of a control that has an action, among the old ones.
+type Button = Int where 0 <= it < 11 and it is not 4 | 5
+
+type Clauses = List<(Frame, Button, Joint)> where it.size <= 3
+
+// Returns the text with each of a platform's pictures as its symbol in square brackets.
+fn as_symbols(text: Str, platform: Platform) -> Text {
+  var written: Text = text
+  for control in platform.controls {
+    written = written.replace(control.forms[:picture], "[{control.forms[:symbol]}]")
+  }
+
+  written
+}
+
+fn expect_same_as_symbols(text: Str, target: Target) {
+  var line = Trial { ..trial(text), setup: drawn_game }
+  line.setup.add_lead_in("użyj", :genitive)
+  for control in drawn_game.source.controls {
+    for form in [Form.symbol, :picture] {
+      line.setup.add_phrase("zielony {control.forms[form]}", "")
+    }
+  }
+
+  got = line.to(target)
+  line.line.text = as_symbols(text, drawn_game.source)
+  wanted = line.to(target)
+  platform = drawn_game.targets[Int(target)]
+  expect got.final.map(final => as_symbols(final, platform)) == wanted.final
+  expect as_symbols(got.draft.join(""), platform) == wanted.draft.join("")
+  expect (got.clash, got.doubts.size) == (wanted.clash, wanted.doubts.size)
+}
+
+test "in each frame, a picture is treated as its symbol in square brackets is" {
+  set_time_limit(120s)
+  frame = each(frames)
+  target = each(Target.all)
+  for symbol in ["A", "RT", "RS"] {
+    expect_same_as_symbols(frame.replace("@", old_name(symbol, :picture)), target)
+  }
+}
+
+test "so is each picture in a line of several" (clauses: Clauses, target: Target) {
+  set_time_limit(120s)
+  var text = ""
+  for (frame, button, joint) in clauses {
+    text.add(frames[frame].replace("@", drawn_game.source.controls[button].forms[:picture]))
+    text.add([" ", ", ", ". ", " i "][joint])
+  }
+
+  expect_same_as_symbols(text, target)
+}
+
+test "angle brackets round a picture's tag aren't a tag themselves, so it's ported" {
+  expect pictured(`<Puść <sprite name="xbox_a">>`).to(:pc).final
+    == `<Puść <sprite name="key_space">>`
+}
+
+test "a picture from a PC game takes a second object as its symbol does" {
+  var line = pc_trial("Kliknij <lmb> wroga")
+  line.list(none, "LPM", "<lmb>")
+  line.list(Target.playstation, "R2", "<r2>")
+  expect line.to(:playstation).doubts == [Doubt.second_object("wroga")]
+}
+
+test "only she can say that a picture is no button, and no phrase is offered for it" {
+  var line = pictured(`<sprite name="xbox_a"> to logo`)
+  line.decisions.answers[0] = [:ordinary_word]
+  expect status(line, each(Target.all)) == :unchanged
+  slot = line.to(:pc).slots[0]
+  expect propose(slot, 0, line.scan(), line.line.id, line.setup, Lexicon(line.setup)) is none
+}
+
+test "a listed picture still takes its own closing tag, so an unlisted one before it waits" {
+  line = pictured(`<sprite name="xbox_b"> <sprite name="xbox_a"></sprite>`)
+  expect line.to(:pc).doubts == [Doubt.hidden_name(sprite("xbox_b"))]
 }

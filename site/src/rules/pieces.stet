@@ -40,12 +40,28 @@ fn measure_first(text: Str, signs: Signs) -> (Int, Kind) {
     if picture.size > longest and text.starts_with(picture) { longest = picture.size }
   }
 
-  if longest >= size { (longest, :picture) } else { (size, kind) }
+  if longest >= size { return (longest, :picture) }
+
+  // Brackets round a picture are prose, as they are round "[A]".
+  is_prose = text[0] == '[' and signs.pictures.any(picture => has_picture(text[..size], picture))
+  if is_prose { (1, :mark) } else { (size, kind) }
 }
+
+// Whether a picture is anywhere in a text, other than as the start of a longer variable's name.
+pub fn has_picture(text: Str, picture: Str) -> Bool {
+  if not text.contains(picture) { return false }
+  may_run_on = picture.char_list().last().map(is_in_word) == true
+  not may_run_on
+    or text.split_text(picture)
+      .list()[1..]
+      .any(after => not after.first_chars(1).char_list().any(is_in_word))
+}
+
+fn is_in_word(c: Char) -> Bool { unicode.is_word_char(c) or c == '_' }
 
 fn measure_unlisted(text: Str, symbols: [Text]) -> (Int, Kind) {
   if placeholders.size_at_start(text, symbols) is some(size) { return (size, :placeholder) }
-  (word, _) = unicode.split_prefix_where(text, c => unicode.is_word_char(c) or c == '_')
+  (word, _) = unicode.split_prefix_where(text, is_in_word)
   if not word.is_empty() { return (word.size, :word) }
   (space, _) = unicode.split_prefix_where(text, c => c.is_space())
   if not space.is_empty() { return (space.size, :space) }

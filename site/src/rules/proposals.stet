@@ -13,7 +13,8 @@ import ./sheets
 // A lead-in, or else a phrase with its scope.
 pub data Proposal { verdict: Verdict, words: Text, scope: Text = "" }
 
-// There's none if her entries already say what she answered, or if no word leads to the name.
+// There's none if her entries already say what she answered, if no word leads to the name, or for a
+// picture, which no entry applies to.
 pub fn propose(
   slot: Slot,
   at: Int,
@@ -23,7 +24,9 @@ pub fn propose(
   lexicon: Lexicon,
 ) -> Proposal? {
   verdict = try verdict_of(slot)
-  ruling = lexicon.glossary.ruling(scan.mention_at(at), scan, line_id, [], setup)
+  mention = scan.mention_at(at)
+  if mention.is_picture() { return none }
+  ruling = lexicon.glossary.ruling(mention, scan, line_id, [], setup)
   if ruling?.verdict == verdict { return none }
   words = match verdict {
     :ordinary => unicode.words(scan.pieces[at].text).join(" ")
