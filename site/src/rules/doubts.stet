@@ -17,6 +17,12 @@ pub type Doubt =
   | unlisted_control(word: Text)
   // A placeholder has a name inside it, or is a picture of a button, and can't be changed.
   | hidden_name(placeholder: Text)
+  // A listed picture is a new control's and no old one's, so it stands for no known action.
+  | new_picture(picture: Text)
+  // A listed picture is inside a placeholder, or runs into one, and can't be changed.
+  | buried_picture(picture: Text)
+  // A new name or symbol reads as a picture, or a new picture runs into the text beside it.
+  | misread_picture
   // A name has a line break between its words.
   | broken_name(name: Text)
   // As in "wciśnij lewą gałkę", which is another button than tilting it.

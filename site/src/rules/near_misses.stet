@@ -25,15 +25,22 @@ pub fn find(parts: [Piece], lexicon: Lexicon) -> List<Doubt> {
     if is_picture(parts, at, lexicon) { result.has(:hidden_name(piece.text)) }
   }
 
+  // So is every listed picture that isn't an old control's.
+  claim every piece in parts {
+    if piece.kind == :picture { result.has(:new_picture(piece.text)) }
+  }
+
   // So is every name with a line break.
   claim every piece in parts {
     if piece.kind == :name and piece.text.has('\n') { result.has(:broken_name(piece.text)) }
   }
 
-  var doubts = List<Doubt>()
+  var doubts = pictures.buried(parts, lexicon.signs)
   for at, piece in parts {
     if is_picture(parts, at, lexicon) {
       doubts.push(:hidden_name(piece.text))
+    } else if piece.kind == :picture {
+      doubts.push(:new_picture(piece.text))
     } else if piece.kind == :name and has_line_break(piece.text) {
       doubts.push(:broken_name(piece.text))
     } else if unknown_label(piece, parts[..at], lexicon) is some(label) {
@@ -74,7 +81,7 @@ fn is_partial_name(piece: Piece, after: [Piece], lexicon: Lexicon) -> Bool {
 
   // In "lewą i prawą gałkę", the first adjective has no noun of its own.
   [_, conjunction, _, next, ..] = after else return false
-  piece.text.size > 1 and is_conjunction(conjunction) and next.kind == :name and not lexicon.signs.pictures.has(next.text)
+  piece.text.size > 1 and is_conjunction(conjunction) and next.kind == :name and not lexicon.signs.is_picture(next)
 }
 
 // A variable may well be called "{kwadrat}", but "<Naciśnij kwadrat>" is likelier to be a prompt.

@@ -1,8 +1,10 @@
 // A game may draw a button from a tag, as in "<sprite=A>". Unless she has listed it, that's a
-// placeholder and stays as it is, so its line needs a person.
+// placeholder and stays as it is, so its line needs a person. So does a listed picture that can't
+// be ported.
 import unicode
+import ./doubts { Doubt }
 import ./lexicon { Lexicon }
-import ./pieces { Piece, plain }
+import ./pieces { Piece, Signs, plain }
 import ./placeholders
 import ./setup { Platform }
 
@@ -31,12 +33,37 @@ pub fn is_picture(parts: [Piece], at: Int, lexicon: Lexicon) -> Bool {
     and not placeholders.is_closed(
       tag.plain(),
       parts[at + 1..]
-        .filter(later => is_tag(later) or lexicon.signs.pictures.has(later.text))
+        .filter(later => is_tag(later) or lexicon.signs.is_picture(later))
         .map(later => later.plain()),
     )
 }
 
 fn is_tag(piece: Piece) -> Bool { piece.kind == :placeholder and piece.text[0] is '<' | '[' }
+
+// Finds the listed pictures that a placeholder has taken some or all of, as in
+// "{hint:<sprite=12>}".
+pub fn buried(parts: [Piece], signs: Signs) -> List<Doubt> {
+  var doubts = List<Doubt>()
+  if signs.pictures.is_empty() or parts.all(piece => piece.kind != :placeholder) { return doubts }
+  rest = parts.map(piece => if signs.is_picture(piece) { "\n" } else { piece.text }).join("")
+  for picture in signs.pictures {
+    doubt = Doubt.buried_picture(picture)
+    if pieces.has_picture(rest, picture) and not doubts.has(doubt) { doubts.push(doubt) }
+  }
+
+  doubts
+}
+
+// A draft has to read back with a picture for each of the old line's, and no others.
+pub fn misread(parts: [Piece], draft: [Text], signs: Signs) -> List<Doubt> {
+  if signs.pictures.is_empty() { return [] }
+  var wanted = List<Text>()
+  for at, piece in parts {
+    if signs.is_picture(piece) { wanted.push(draft[at]) }
+  }
+
+  if pieces.pictures_in(draft.join(""), signs) == wanted { [] } else { [:misread_picture] }
+}
 
 // Returns each whole run of letters and digits, in lower case.
 fn runs(text: Str) -> List<Text> {

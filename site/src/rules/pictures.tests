@@ -207,3 +207,97 @@ test "a listed picture still takes its own closing tag, so an unlisted one befor
   line = pictured(`<sprite name="xbox_b"> <sprite name="xbox_a"></sprite>`)
   expect line.to(:pc).doubts == [Doubt.hidden_name(sprite("xbox_b"))]
 }
+
+test "a new control's picture in an old line waits on every platform, and she may replace it" {
+  var line = pictured(`Naciśnij <sprite name="ps_cross">.`)
+  expect line.doubted_on() == Target.all
+  expect line.to(:pc).doubts == [Doubt.new_picture(sprite("ps_cross"))]
+  line.approve(:pc, `Naciśnij <sprite name="key_space">.`)
+  expect status(line, :pc) == :approved
+}
+
+test "a picture that a placeholder has taken stays as it is, and waits" {
+  (picture, text) = each(
+    ("<sprite=12>", `{hint:<sprite=12>} Cel`),
+    (`{PAD}`, `<icon={PAD}> Cel`),
+    (`{PAD}`, `${PAD} Cel`),
+    ("%PAD%", "Cel 10%%PAD%"),
+    ("$PAD", "$PAD$PAD"),
+  )
+  var line = pictured(text)
+  (platform, symbol) = each((none, "LT"), (some(Target.pc), "Q"))
+  line.list(platform, symbol, picture)
+  expect line.doubted_on() == Target.all
+  expect line.to(:pc).doubts == [Doubt.buried_picture(picture)]
+    and line.to(:pc).draft.join("") == text
+}
+
+test "a longer variable that starts like a picture is another one" {
+  var line = pictured(each("Masz $PAD_LT.", "Masz [$PAD_L2]."))
+  line.list(none, "LT", "$PAD_L")
+  expect line.scan().pieces == trial(line.line.text).scan().pieces
+  expect status(line, :pc) == :unchanged
+}
+
+test "a name or a symbol that's spelled like a listed picture waits" {
+  (text, form, spelling, picture) = each(
+    ("Skacz przyciskiem A", Form.instrumental, "<key>", "<key>"),
+    ("[A] Skok", Form.symbol, "<key>", "<key>"),
+    ("[A] Skok", Form.symbol, "F", "[F]"),
+  )
+  var line = pictured(text)
+  line.list(Target.pc, "Q", picture)
+  line.setup.targets[0].controls[0].set_form(form, spelling)
+  expect line.to(:pc).doubts == [Doubt.misread_picture] and line.to(:pc).final is none
+}
+
+test "a new picture that would run into the text after it waits" {
+  var line = pictured(`<sprite name="xbox_a">2`)
+  line.list(Target.pc, "Spacja", "$KEY")
+  line.list(Target.pc, "Q", "$KEY2")
+  expect line.to(:pc).doubts == [Doubt.misread_picture] and line.to(:pc).final is none
+}
+
+test "a picture in square brackets is still found once a control has that symbol" {
+  var line = pictured("[F] Skok")
+  line.list(none, "A", "[F]")
+  line.setup.targets[0].controls[8].set_form(:symbol, "F")
+  expect line.to(:pc).final == `<sprite name="key_space"> Skok`
+}
+
+test "a picture that two old controls have is left to her" {
+  var line = pictured(`<sprite name="xbox_a"> Dalej`)
+  line.list(none, "X", sprite("xbox_a"))
+  expect status(line, :pc) == :question
+}
+
+type Scraps = List<(u8, Bool)> where it.size <= 8
+
+test "whatever stands round them, a ready line has just the new pictures of the old line's" (
+  scraps: Scraps,
+) {
+  set_time_limit(120s)
+  signs = ["[", "]", "<", ">", `{`, `}`, "%", "$", "\\", "&", "=", " ", "x", "<b>", "</b>", "Puść "]
+  pictures = ["<i=1>", `{PAD}`, "[pad]", "%PAD%", "<j=2>"]
+  var line = trial(""), wanted = List<Int>()
+  for at, symbol in ["A", "B", "X", "Y"] {
+    line.list(none, symbol, pictures[at])
+    line.list(Target.switch, symbol, pictures[at + 1])
+  }
+
+  // Switch swaps A with B, and X with Y. The last picture is no old control's.
+  for (pick, is_picture) in scraps {
+    line.line.text.add(if is_picture { pictures[Int(pick) % 5] } else { signs[Int(pick) % 16] })
+    if is_picture { wanted.push([2, 1, 4, 3, -1][Int(pick) % 5]) }
+  }
+
+  ready = line.to(:switch).final else return
+  var found = List<Int>()
+  for offset in 0..ready.size {
+    if pictures.find_where(picture => ready.bytes[offset..].starts_with(picture)) is some(at) {
+      found.push(at)
+    }
+  }
+
+  expect found == wanted
+}

@@ -15,6 +15,11 @@ pub data Signs { symbols: List<Text>, pictures: List<Text> = [] }
 
 pub spec fn joined(pieces: [Piece]) -> [u8] { pieces.flat_map(piece => piece.text.bytes) }
 
+// An old control's picture is still one once it has become a name.
+pub fn Signs.is_picture(self, piece: Piece) -> Bool {
+  piece.kind is :picture | :name and @pictures.has(piece.text)
+}
+
 // Returns a line's words, spaces, marks, placeholders and listed pictures.
 pub fn split(line: Str, signs: Signs) -> List<Piece> {
   // Every byte of the line is in exactly one piece.
@@ -70,6 +75,10 @@ fn measure_unlisted(text: Str, symbols: [Text]) -> (Int, Kind) {
 
 pub fn placeholders_in(line: Str, signs: Signs) -> List<Text> {
   split(line, signs).filter(piece => piece.kind == :placeholder).map(piece => piece.text)
+}
+
+pub fn pictures_in(line: Str, signs: Signs) -> List<Text> {
+  split(line, signs).filter(piece => piece.kind == :picture).map(piece => piece.text)
 }
 
 // Returns what a piece is compared by. That ignores capitals, how an accent is encoded, and which

@@ -5,6 +5,7 @@ import ./doubts { Doubt, loose_verbs, stale_adjectives, stale_pronouns }
 import ./lexicon { Lexicon }
 import ./mentions { Scan }
 import ./neighbors
+import ./pictures
 import ./pieces { Signs, placeholders_in }
 import ./promises
 import ./readings { Gap, Meaning, Reading }
@@ -105,7 +106,7 @@ pub fn port_line(
       target,
       lexicon.signs,
     )
-  claim result.doubts == promises.doubts_about(result, line.id, scan, setup, target)
+  claim result.doubts == promises.doubts_about(result, line.id, scan, setup, target, lexicon.signs)
 
   // A doubt changes no words: with or without one, the draft is the same pass over the old pieces.
   claim result.draft == rewriting.rewrite(scan.pieces, result.slots)
@@ -127,6 +128,7 @@ pub fn port_line(
     + stale_adjectives(scan, slots, setup, target)
     + stale_pronouns(scan, slots, setup, target)
     + neighbors.find(scan, slots, setup, target)
+    + pictures.misread(scan.pieces, draft, lexicon.signs)
   is_clear =
     clash is none and doubtful.is_empty() and slots.all((_, slot) => slot.wording() is not none)
 

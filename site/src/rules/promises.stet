@@ -4,6 +4,7 @@ import ./doubts { Doubt }
 import ./lexicon { Lexicon }
 import ./mentions { Mention, Scan }
 import ./neighbors
+import ./pictures
 import ./pieces { Signs, placeholders_in }
 import ./porting { Approval, Decisions, Line, Ported }
 import ./readings { Meaning, Reading }
@@ -88,12 +89,14 @@ pub spec fn doubts_about(
   scan: Scan,
   setup: Setup,
   target: Platform,
+  signs: Signs,
 ) -> [Doubt] {
   scan.doubts
     + doubts.loose_verbs(scan, ported.slots, ported.draft, line_id, setup, target)
     + doubts.stale_adjectives(scan, ported.slots, setup, target)
     + doubts.stale_pronouns(scan, ported.slots, setup, target)
     + neighbors.find(scan, ported.slots, setup, target)
+    + pictures.misread(scan.pieces, ported.draft, signs)
 }
 
 pub spec fn has_reason_to_wait(

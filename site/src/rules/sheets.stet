@@ -75,7 +75,8 @@ pub fn port_all(
     if result[at].final is not none and not result[at].is_approved {
       promises.has_only_clear_names(result[at], scans[at])
         and promises.keeps_buttons_apart(result[at].slots, target)
-        and promises.doubts_about(result[at], line.id, scans[at], setup, target).is_empty()
+        and promises.doubts_about(result[at], line.id, scans[at], setup, target, lexicon.signs)
+          .is_empty()
         and promises.is_one_pass(result[at], scans[at])
     }
   }

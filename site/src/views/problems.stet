@@ -101,6 +101,10 @@ fn explain_doubt(doubt: Doubt) -> Text {
     :new_tag(symbol) => "[{symbol}] would be read as a tag here, since [/{symbol}] follows it."
     :hidden_name(placeholder) =>
       "{placeholder} names a control, but it's a placeholder, so it stays as it is."
+    :new_picture(picture) =>
+      "{picture} is a new control's picture, and no old one's, so it stays as it is."
+    :buried_picture(picture) => "{picture} is part of a placeholder here, so it stays as it is."
+    :misread_picture => "A new name or symbol would be read as a picture, or a new picture would run into the text beside it."
     :broken_name(name) =>
       "„{unicode.words(name).join(" ")}” has a line break in it, and the new name has none."
     :pressed_stick(verb, name) => "„{verb}” with „{name}” means clicking the stick in, which is a different button from tilting it."
