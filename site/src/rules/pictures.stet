@@ -6,7 +6,51 @@ import ./doubts { Doubt }
 import ./lexicon { Lexicon }
 import ./pieces { Piece, Signs, plain }
 import ./placeholders
-import ./setup { Platform }
+import ./setup { Id, Platform }
+
+// Why a text can't be a control's picture.
+pub type Refusal = taken(control_name: Text) | symbol | not_markup
+
+// A blank text is no picture, and is never refused.
+pub fn refusal(picture: Str, control: Id, platform: Platform, symbols: [Text]) -> Refusal? {
+  if picture.is_empty() { return none }
+  if platform.controls.first_where(
+    other => other.id != control and other.forms.get(:picture) == picture
+  ) is some(owner) {
+    return Refusal.taken(owner.name())
+  }
+
+  parts = pieces.split(picture, Signs { symbols })
+  inside = picture.trim_prefix("[").trim_suffix("]")
+  if symbols.has(picture) or symbols.has(inside) { return Refusal.symbol }
+  is_usable = match parts {
+    [only] => can_draw(only)
+    else => is_tag(parts[0])
+      and is_tag(parts[parts.size - 1])
+      and parts.all(part => part.kind != :placeholder or is_tag(part))
+  }
+
+  if is_usable { none } else { Refusal.not_markup }
+}
+
+// A variable that's filled in by its place, such as "%s" or "{0}", isn't always the same button.
+// Nor is a space, a closing tag or the syntax of a plural.
+fn can_draw(piece: Piece) -> Bool {
+  text = piece.text
+  if piece.kind == :mark {
+    return text.char_list().all(c => unicode.category(c) == :private_use)
+  }
+
+  if piece.kind != :placeholder { return false }
+  match text[0] {
+    '<' | '[' => text[1] != '/'
+    '{' => text.ends_with("}") and text[1] is not '0'..='9' | '}' | ':'
+    '$' => not text[1].is_digit()
+    '%' => text.size > 2 and text.ends_with("%")
+    '\\' => placeholders.escaped_char(text)?.is_space() == false
+    else => text.starts_with("&#")
+  }
+}
 
 // Returns what a tag may call these controls: each one's symbol, and the word after "przycisk" in
 // any of its names.

@@ -301,3 +301,66 @@ test "whatever stands round them, a ready line has just the new pictures of the 
 
   expect found == wanted
 }
+
+fn refusal_for_a(picture: Str) -> Refusal? {
+  game = pictured("").setup
+  refusal(picture, game.source.controls[0].id, game.source, Lexicon(game).signs.symbols)
+}
+
+test "each kind of picture is accepted, and is ported to each other kind" {
+  set_time_limit(120s)
+  kinds: List<Text> = [
+    `<img src="a.png"/>`,
+    "[pad_a]",
+    `{BUTTON_A}`,
+    "%PAD_A%",
+    "$pad_a",
+    "$PAD$",
+    `\uE001`,
+    "&#xE001;",
+    "\u{e001}",
+    "[img]res://A.png[/img]",
+    "<font=pad>A</font>",
+  ]
+  old_picture = each(kinds)
+  expect refusal_for_a(old_picture) is none
+  for new_picture in kinds {
+    var line = trial("NACIŚNIJ {old_picture}, %s.")
+    line.list(none, "A", old_picture)
+    line.list(Target.pc, "Spacja", new_picture)
+    expect line.to(:pc).final == "NACIŚNIJ {new_picture}, %s."
+  }
+}
+
+test "prose, broken markup and a variable that goes by its place are refused" {
+  text = each(
+    "xbox_a",
+    "przycisk A",
+    ",",
+    "„",
+    `<sprite name="a"`,
+    "<a> Skok",
+    "[dwa słowa]",
+    "[LT+RT]",
+    "</b>",
+    "%s",
+    "%%",
+    "%1",
+    "$1",
+    `{0}`,
+    `{}`,
+    `}`,
+    `{n, plural, one {`,
+    `\n`,
+    `\u00a0`,
+    "&nbsp;",
+    "<b>%s</b>",
+  )
+  expect refusal_for_a(text) == Refusal.not_markup
+}
+
+test "a symbol or another control's picture is refused, but not its own, another platform's or none" {
+  expect refusal_for_a(each("A", "[A]", "[Spacja]", "✕")) == Refusal.symbol
+  expect refusal_for_a(sprite("xbox_x")) == Refusal.taken("przycisk X")
+  for text in [sprite("xbox_a"), sprite("key_e"), ""] { expect refusal_for_a(text) is none }
+}

@@ -3,7 +3,8 @@
 import icons { Icon }
 import unicode
 import ../rules/grammar { Form, Gesture, cases }
-import ../rules/setup { Control, Id, OtherName, blank_cases }
+import ../rules/pictures { Refusal }
+import ../rules/setup { Control, Id, OtherName, Platform, blank_cases }
 import ../workspace
 import ./text_cell { TextCell }
 
@@ -18,20 +19,32 @@ table example(form: Form) -> (Str, Str) {
   :picture      => ("", " Dalej")
 }
 
-pub view ControlEditor(platform: Id, control: Control) {
+pub view ControlEditor(platform: Platform, control: Control) {
+  var objection: Text? = none
+
   fn change(make_change: fn(edit Control)) {
     workspace.change(
       it => it.setup.change_platform(
-        platform,
+        platform.id,
         changed => changed.change_control(control.id, make_change),
       )
     )
   }
 
+  fn save(form: Form, text: Str) {
+    @objection = none
+    symbols = workspace.vocabulary.signs.symbols
+    if form == :picture and pictures.refusal(text, control.id, platform, symbols) is some(refusal) {
+      @objection = "„{text}” wasn't saved as the picture. {explain(refusal)}"
+    } else {
+      change(it => it.set_form(form, text))
+    }
+  }
+
   fn remove() {
     workspace.change(
       it => it.setup.change_platform(
-        platform,
+        platform.id,
         changed => changed.controls.retain(other => other.id != control.id),
       )
     )
@@ -42,12 +55,8 @@ pub view ControlEditor(platform: Id, control: Control) {
       <h3 lang="pl">{control.name()}</h3>
       <button class="ghost end" on.click={remove()}>"Remove the control"</button>
     </div>
-    <Forms
-      id="form"
-      shown={Form.all}
-      forms={control.forms}
-      on.save={change(it => it.set_form(value.0, value.1))}
-    />
+    <Forms id="form" shown={Form.all} forms={control.forms} on.save={save(value.0, value.1)}/>
+    if @objection is some(reason) { <p class="alert danger" role="alert">{reason}</p> }
     <div class="gestures">
       for gesture in Gesture.all {
         verb = workspace.setup.verb_for(control, gesture)
@@ -69,10 +78,18 @@ pub view ControlEditor(platform: Id, control: Control) {
         </label>
       }
     </div>
-    if platform == workspace.setup.source.id {
+    if platform.id == workspace.setup.source.id {
       <OtherNames control={control}/>
     }
   </article>
+}
+
+fn explain(refusal: Refusal) -> Text {
+  match refusal {
+    :taken(name) => "„{name}” already has it."
+    :symbol => "It's a control's symbol, and is ported as one."
+    :not_markup => `The page can find only whole tags, a named variable or one character of an icon font, such as <sprite=12>, [img]a.png[/img] or {BUTTON_A}.`
+  }
 }
 
 // `whose` ends each field's label, to tell it from the same field of another name.
@@ -93,7 +110,8 @@ view Forms(
         id="{id}-{form.name}"
         aria-label="{form.label}{whose}"
         lang="pl"
-        class.missing={text.is_empty()}
+        class.missing={text.is_empty() and form != :picture}
+        placeholder={if form == :picture { some("optional") } else { none }}
         text={text}
         on.save={on.save((form, value))}
       />

@@ -1,5 +1,5 @@
 import test_tabs { BrowserTab, css, open_tab }
-import ./helpers { fill, open_with, prompt, status }
+import ./helpers { fill, list_picture, open_with, prompt, status }
 
 with test_tabs
 
@@ -51,4 +51,44 @@ test "an other name can't be added again, and only an old control has any" {
   expect tab.is_disabled("Already its name") and tab.is_disabled("Already listed")
   tab.click("PC")
   expect tab.count(css(".other-names")) == 0
+}
+
+test "a line says which picture is missing, is ready once she gives it, and waits again after Undo" {
+  set_time_limit(120s)
+  tab = open_with(`TUT_1=Naciśnij <sprite name="xbox_a">, aby skoczyć.`)
+  list_picture(tab, "Xbox (old)", "przycisk A", `<sprite name="xbox_a">`)
+  for step in ["Review", "Switch"] { tab.click(step) }
+  expect status(tab) == "Not mapped"
+  expect tab.is_visible("„przycisk B” has no picture yet. Add it under Words.")
+  list_picture(tab, "Switch", "przycisk B", "<sprite=41>")
+  tab.click("Review")
+  expect status(tab) == "Rewritten" and prompt(tab) == "Naciśnij <sprite=41>, aby skoczyć."
+  expect tab.has_text(css(".mention"), "Jump · Picture")
+  tab.click("Undo")
+  expect status(tab) == "Not mapped"
+}
+
+test "a picture is optional, and one that can't be used is refused with the reason" {
+  set_time_limit(120s)
+  tab = open_tab("/")
+  tab.click("Words")
+  expect tab.value("Picture") == "" and tab.count(css(".missing")) == 0
+  list_picture(tab, "Xbox (old)", "przycisk B", "<b_pad>")
+  list_picture(tab, "Xbox (old)", "przycisk A", "<a_pad>")
+  for (text, reason) in [
+    ("<b_pad>", "„przycisk B” already has it."),
+    ("[A]", "It's a control's symbol"),
+    ("xbox_a", "The page can find only whole tags"),
+  ] {
+    fill(tab, "Picture", text)
+    expect tab.has_text(css("article .alert"), "„{text}” wasn't saved as the picture. {reason}")
+    expect tab.value("Picture") == "<a_pad>"
+  }
+
+  fill(tab, "Nominative", "przycisk Z")
+  expect tab.value("Picture") == "<a_pad>" and tab.count(css("article .alert")) == 0
+  fill(tab, "Picture", "")
+  tab.reload()
+  tab.click("Words")
+  expect tab.value("Picture") == ""
 }

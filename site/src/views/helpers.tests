@@ -37,3 +37,9 @@ pub fn add_phrase(tab: BrowserTab, words: Str, scope: Str) {
 
 // How many mentions each lead-in and phrase applies to, as Words shows it.
 pub fn uses(tab: BrowserTab) -> List<Text> { tab.texts(css(".uses")) }
+
+// This goes to Words too. `platform` is its button's label there.
+pub fn list_picture(tab: BrowserTab, platform: Str, control: Str, picture: Str) {
+  for step in ["Words", platform, control] { tab.click(step) }
+  fill(tab, "Picture", picture)
+}

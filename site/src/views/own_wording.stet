@@ -85,11 +85,12 @@ fn objection(text: Str, line: Line) -> Text? {
   if text.is_blank() { return "The line can't be empty." }
   if not porting.keeps_placeholders(text, line.text, signs) {
     wanted = pieces.placeholders_in(line.text, signs)
+    hint = if signs.pictures.is_empty() { "" } else { "Only listed pictures may come or go. " }
     if wanted.is_empty() {
-      return "The old line has no placeholders, so this one can't have any."
+      return "{hint}The old line has no placeholders, so this one can't have any."
     }
 
-    return "Keep exactly these placeholders, in this order: {wanted.join(" ")}"
+    return "{hint}Keep exactly these placeholders, in this order: {wanted.join(" ")}"
   }
 
   if workspace.strings?.layout.can_hold(text) == false {

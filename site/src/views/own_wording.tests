@@ -1,5 +1,5 @@
 import test_tabs { css, open_tab }
-import ./helpers { add_lead_in, open_with, progress, prompt, status }
+import ./helpers { add_lead_in, list_picture, open_with, progress, prompt, status }
 
 with test_tabs
 
@@ -144,4 +144,22 @@ test "her wording outlasts a new lead-in, but not the loss of one that it was wr
   expect tab.texts(css("td .badge")) == ["Approved", "Approved"]
   for step in ["Words", "Remove the lead-in „użyj”", "Review"] { tab.click(step) }
   expect tab.texts(css("td .badge")) == ["Approved", "Needs a choice"]
+}
+
+test "she can reword two pictures as one, though not as an unlisted one, and it's exported so" {
+  set_time_limit(120s)
+  tab = open_with(`TUT_1=Naciśnij <sprite name="xbox_x"> lub <sprite name="xbox_y">.`)
+  list_picture(tab, "Xbox (old)", "przycisk X", `<sprite name="xbox_x">`)
+  list_picture(tab, "Xbox (old)", "przycisk Y", `<sprite name="xbox_y">`)
+  list_picture(tab, "PC", "klawisz E", `<sprite name="key_e">`)
+  for step in ["Review", "Reword"] { tab.click(step) }
+  expect status(tab) == "Shared button"
+  tab.type("Your wording", `Naciśnij <sprite name="key_q">.`)
+  expect tab.is_disabled("Use this wording")
+  expect tab.has_text(css("#inspector form"), "Only listed pictures may come or go.")
+  tab.type("Your wording", `Naciśnij <sprite name="key_e">.`)
+  tab.click("Use this wording")
+  expect status(tab) == "Approved"
+  for step in ["Export", "Download strings.pc.txt"] { tab.click(step) }
+  expect tab.downloads()[0].text() == `TUT_1=Naciśnij <sprite name="key_e">.`
 }

@@ -81,7 +81,7 @@ view Controller(platform: Platform) {
       <PlatformName platform={platform}/>
     </div>
     if @open is some(control) {
-      <ControlEditor key={control.id} platform={platform.id} control={control}/>
+      <ControlEditor key={control.id} platform={platform} control={control}/>
     }
   </div>
 }
