@@ -80,3 +80,10 @@ test "an other name is warned of too" {
   game.add_name("RT", "przycisk RT")
   expect warned(table, lexicon: Lexicon(game.setup)) == [("note", ["ONE"])]
 }
+
+test "a listed picture in another column is passed over, as any tag is" {
+  lexicon = Lexicon(drawn_game)
+  picture = old_name("A", :picture)
+  expect warned("ONE,x,Ten przycisk: {picture}", lexicon: lexicon).is_empty()
+  expect warned("ONE,x,przycisk {picture} A", lexicon: lexicon) == [("Column 3", ["ONE"])]
+}

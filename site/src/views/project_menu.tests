@@ -1,5 +1,5 @@
 import test_tabs { css, open_tab, role }
-import ./helpers { add_lead_in, add_phrase, open_with, progress, uses }
+import ./helpers { add_lead_in, add_phrase, list_picture, open_with, progress, uses }
 
 with test_tabs
 
@@ -110,4 +110,49 @@ test "a project from before there were entries opens with none, and with every l
   ]
   for step in ["Words", "lewa gałka"] { tab.click(step) }
   expect uses(tab).is_empty() and tab.count(css(".other-names [aria-expanded]")) == 0
+}
+
+test "a project with pictures exports the same table once it's opened again" {
+  set_time_limit(120s)
+  tab = open_with("id,pl\nTUT_1,Naciśnij <sprite=1>.")
+  list_picture(tab, "Xbox (old)", "przycisk A", "<sprite=1>")
+  list_picture(tab, "PlayStation", "krzyżyk", `<sprite name="ps_cross">`)
+  for step in ["Save a copy", "Export", "Download strings.playstation.csv"] { tab.click(step) }
+  wanted = "id,pl\n" + `TUT_1,"Naciśnij <sprite name=""ps_cross"">."`
+  expect tab.downloads()[1].text() == wanted
+  if each(true, false) {
+    tab.reload()
+  } else {
+    for step in ["New", "The sample game", "Replace"] { tab.click(step) }
+    tab.add_file("copy.json", "application/json", tab.downloads()[0].body)
+    tab.type(css("input[type=file]"), "copy.json")
+  }
+
+  for step in ["Export", "Download strings.playstation.csv"] { tab.click(step) }
+  expect tab.downloads().last()?.text() == wanted
+}
+
+// The build before there were pictures wrote this.
+const project_before_pictures: Str = embed "project_before_pictures.json"
+
+test "a project from before there were pictures opens with none, and with her decisions and entries" {
+  set_time_limit(120s)
+  tab = open_tab("/")
+  if each(true, false) {
+    tab.store(:local, "project", project_before_pictures)
+    tab.reload()
+  } else {
+    tab.add_file("earlier.json", "application/json", project_before_pictures.bytes)
+    tab.type(css("input[type=file]"), "earlier.json")
+  }
+
+  expect tab.texts(css("td .badge")) == ["Rewritten", "Approved", "Rewritten", "Unchanged"]
+  expect tab.texts(css("td .new-text")) == [
+    "Użyj kwadratu.",
+    `Wciśnij <sprite name="xbox_a"> albo kółko.`,
+    "Za pomocą kółka.",
+    "A teraz?",
+  ]
+  tab.click("Words")
+  expect uses(tab) == ["1 mention", "1 mention"] and tab.value("Picture") == ""
 }
