@@ -1,5 +1,5 @@
 import test_tabs { css, open_tab, wait }
-import ./views/helpers { open_with, progress }
+import ./views/helpers { list_picture, open_with, progress }
 
 with test_tabs
 
@@ -30,4 +30,20 @@ test "random use of any stage breaks nothing" {
   tab = open_tab("/")
   tab.click(each("Strings", "Words", "Actions", "Review"))
   tab.run_random_steps(40)
+}
+
+test "a long picture fits a phone, in Review and when it's refused" {
+  set_time_limit(120s)
+  picture = "<sprite=Assets_Interface_Controllers_Xbox_Buttons_Large_0001>"
+  tab = open_with("TUT_1=Naciśnij {picture}")
+  tab.resize(390, 800)
+  list_picture(tab, "Xbox (old)", "przycisk A", picture)
+  list_picture(tab, "Xbox (old)", "przycisk B", picture)
+  expect not tab.overflows_horizontally(css("html"))
+  list_picture(tab, "PC", "spacja", picture)
+  tab.click("Review")
+  for platform in ["PC", "Switch"] {
+    tab.click(platform)
+    expect not tab.overflows_horizontally(css("html"))
+  }
 }

@@ -2,7 +2,7 @@ h3 { font-size: 1.25rem }
 
 .forms { display: grid; grid-template-columns: auto 1fr 1.2fr; align-items: center; gap: 0.5rem 1rem }
 .forms small { font-weight: 400 }
-.example { overflow-wrap: anywhere }
+.example, .alert { overflow-wrap: anywhere }
 .example strong { color: var(--name-text) }
 
 .gestures {

@@ -1,5 +1,5 @@
-aside { --gap: 0.75rem; outline: none }
-h2 { font-size: 0.95rem; overflow-wrap: anywhere }
+aside { --gap: 0.75rem; outline: none; overflow-wrap: anywhere }
+h2 { font-size: 0.95rem }
 
 figure { margin: 0; overflow: hidden; border-radius: 0.75rem; background: var(--night) }
 figcaption { display: flex; align-items: baseline; gap: 0.75rem; padding: 0.6rem 1rem }
