@@ -56,9 +56,14 @@ pub fn scan(line: Str, lexicon: Lexicon) -> Scan {
     == near_misses.find(result.pieces, lexicon)
       + sticks.find_pressed(result.pieces, result.verbs, lexicon)
 
-  // So a line with a picture has a doubt, and that holds it back.
+  // So a line with an unlisted picture has a doubt, and that holds it back.
   claim every at in 0..result.pieces.size {
     if pictures.is_picture(result.pieces, at, lexicon) { not result.doubts.is_empty() }
+  }
+
+  // So has a line with a listed picture that hasn't become a mention.
+  claim every piece in result.pieces {
+    if piece.kind == :picture { not result.doubts.is_empty() }
   }
 
   // So has a line that would lose a line break with one of its names.

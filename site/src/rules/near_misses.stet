@@ -20,7 +20,7 @@ const controller_words: Set<Text> = Set.of(
 )
 
 pub fn find(parts: [Piece], lexicon: Lexicon) -> List<Doubt> {
-  // Every picture is quoted.
+  // Every unlisted picture is quoted.
   claim every at, piece in parts {
     if is_picture(parts, at, lexicon) { result.has(:hidden_name(piece.text)) }
   }
@@ -81,7 +81,10 @@ fn is_partial_name(piece: Piece, after: [Piece], lexicon: Lexicon) -> Bool {
 
   // In "lewą i prawą gałkę", the first adjective has no noun of its own.
   [_, conjunction, _, next, ..] = after else return false
-  piece.text.size > 1 and is_conjunction(conjunction) and next.kind == :name and not lexicon.signs.is_picture(next)
+  piece.text.size > 1
+    and is_conjunction(conjunction)
+    and next.kind == :name
+    and not lexicon.signs.is_picture(next)
 }
 
 // A variable may well be called "{kwadrat}", but "<Naciśnij kwadrat>" is likelier to be a prompt.

@@ -25,6 +25,11 @@ pub fn split(line: Str, signs: Signs) -> List<Piece> {
   // Every byte of the line is in exactly one piece.
   claim joined(result) == line.bytes
 
+  // Only what she has listed, byte for byte, is a picture, and so may leave a line.
+  claim every piece in result {
+    if piece.kind == :picture { signs.pictures.has(piece.text) }
+  }
+
   var pieces = List<Piece>(), rest = line
   while not rest.is_empty() {
     (size, kind) = measure_first(rest, signs)
@@ -36,16 +41,23 @@ pub fn split(line: Str, signs: Signs) -> List<Piece> {
 }
 
 fn measure_first(text: Str, signs: Signs) -> (Int, Kind) {
+  claim if result.1 == :picture {
+    any picture in signs.pictures { picture.size == result.0 and text.starts_with(picture) }
+  }
+
   (size, kind) = measure_unlisted(text, signs.symbols)
   if kind is :word | :space { return (size, kind) }
 
   // The longest wins, so the picture "$PAD_L" isn't found in "$PAD_LT".
   var longest = 0
   for picture in signs.pictures {
+    invariant longest == 0
+      or any found in signs.pictures { found.size == longest and text.starts_with(found) }
+
     if picture.size > longest and text.starts_with(picture) { longest = picture.size }
   }
 
-  if longest >= size { return (longest, :picture) }
+  if longest > 0 and longest >= size { return (longest, :picture) }
 
   // Brackets round a picture are prose, as they are round "[A]".
   is_prose = text[0] == '[' and signs.pictures.any(picture => has_picture(text[..size], picture))
@@ -65,6 +77,8 @@ pub fn has_picture(text: Str, picture: Str) -> Bool {
 fn is_in_word(c: Char) -> Bool { unicode.is_word_char(c) or c == '_' }
 
 fn measure_unlisted(text: Str, symbols: [Text]) -> (Int, Kind) {
+  claim result.1 != :picture
+
   if placeholders.size_at_start(text, symbols) is some(size) { return (size, :placeholder) }
   (word, _) = unicode.split_prefix_where(text, is_in_word)
   if not word.is_empty() { return (word.size, :word) }

@@ -82,7 +82,10 @@ pub fn port_line(
 
   claim is_left_to_her or promises.has_only_clear_names(result, scan)
 
-  // So does a line in which two buttons have become one.
+  // Nor is it finished without her with a picture that isn't its action's new one.
+  claim is_left_to_her or promises.has_right_pictures(result, target)
+
+  // A line also waits if two buttons have become one.
   claim is_left_to_her or promises.keeps_buttons_apart(result.slots, target)
   claim if clashes.has_clash(result.slots, target) { is_left_to_her }
 

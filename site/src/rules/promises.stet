@@ -7,7 +7,7 @@ import ./neighbors
 import ./pictures
 import ./pieces { Signs, placeholders_in }
 import ./porting { Approval, Decisions, Line, Ported }
-import ./readings { Meaning, Reading }
+import ./readings { Meaning, Reading, Role }
 import ./rewriting { Slot }
 import ./setup { Platform, Setup }
 
@@ -128,6 +128,28 @@ pub spec fn has_only_clear_names(ported: Ported, scan: Scan) -> Bool {
         reading.outcome == slot.open[0].outcome
           and reading.outcome is :worded(wording)
           and ported.draft.get(at) == wording.name
+      }
+    }
+  }
+}
+
+// A picture calls for just the one that she gave to its action's new control.
+pub spec fn calls_for_its_picture(reading: Reading, target: Platform) -> Bool {
+  :button(role) = reading.meaning else return true
+  :worded(wording) = reading.outcome else return true
+  role.form != :picture or is_picture_of(wording.name, role, target)
+}
+
+spec fn is_picture_of(text: Str, role: Role, target: Platform) -> Bool {
+  role.action is some(meant) and target.control_for(meant)?.forms.get(:picture) == text
+}
+
+// Each mention that may still be a picture has become the picture of its action's new control.
+pub spec fn has_right_pictures(ported: Ported, target: Platform) -> Bool {
+  every at, slot in ported.slots {
+    every reading in slot.open {
+      if reading.meaning is :button(role) and role.form == :picture {
+        ported.draft.get(at) is some(text) and is_picture_of(text, role, target)
       }
     }
   }

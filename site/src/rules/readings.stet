@@ -5,6 +5,7 @@ import ./grammar { Form, Gesture, VerbForm }
 import ./lexicon { Sense }
 import ./mentions { Mention }
 import ./pieces { Piece }
+import ./promises
 import ./setup { Control, Id, Platform, Setup }
 
 // The verb whose object a mention is. `gesture` is none if that isn't one of the old control's
@@ -74,10 +75,19 @@ pub fn read_all(
   // A lone letter, say, may also be no button at all.
   claim if mention.may_be_ordinary { result.has(as_ordinary_word(parts[mention.at].text)) }
 
+  claim every reading in result { promises.calls_for_its_picture(reading, target) }
+
   is_governed = is_object(mention, setup)
 
   var readings = List<Reading>()
-  for sense in mention.senses {
+  for at, sense in mention.senses {
+    invariant every reading in readings { promises.calls_for_its_picture(reading, target) }
+    invariant every earlier in mention.senses[..at] {
+      every role in roles_of(mention, earlier, is_governed, line_id, setup) {
+        any reading in readings { reading.meaning == :button(role) }
+      }
+    }
+
     for role in roles_of(mention, sense, is_governed, line_id, setup) {
       readings.push(read_as(role, mention, sense, parts, setup, target))
     }
@@ -100,6 +110,8 @@ fn roles_of(
   line_id: Str,
   setup: Setup,
 ) -> List<Role> {
+  claim every role in result { role.form == sense.form }
+
   // There's one for each action, and each way in which the verb could call for this sense.
   claim every action in or_none(setup.actions_of(sense.control, line_id)) {
     plain = Role { old_control: sense.control, action, form: sense.form }
@@ -134,6 +146,7 @@ fn read_as(
   target: Platform,
 ) -> Reading {
   claim result.meaning == :button(role)
+  claim role.form != sense.form or promises.calls_for_its_picture(result, target)
 
   outcome = Outcome.worded(
     fit_to_line(word(role, setup, target), mention, sense, parts)

@@ -81,6 +81,13 @@ pub fn port_all(
     }
   }
 
+  // Nor has it a picture that isn't its action's new one.
+  claim every ported in result {
+    if ported.final is not none and not ported.is_approved {
+      promises.has_right_pictures(ported, target)
+    }
+  }
+
   // And no line waits without a reason.
   claim every at, line in lines {
     result[at].final is not none

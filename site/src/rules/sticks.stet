@@ -102,6 +102,4 @@ fn is_stick(piece: Piece, verb_takes: Form, lexicon: Lexicon) -> Bool {
 fn joins(piece: Piece) -> Bool { is_conjunction(piece) or piece.text is "+" | "/" }
 
 // The game may draw a button for any placeholder but a closing tag, as in "naciśnij {key}".
-fn may_show_a_button(piece: Piece) -> Bool {
-  piece.is_markup() and piece.text.get(1) != '/'
-}
+fn may_show_a_button(piece: Piece) -> Bool { piece.is_markup() and piece.text.get(1) != '/' }
