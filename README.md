@@ -36,21 +36,23 @@ The rules are in `site/src/rules`, and `stet prove` checks their claims. The pag
 
 | Rule | Proved | Only tested |
 |-|-|-|
-| No old name is passed over. | Every form of every old control, and of each of its other names, is looked for, and once a line is read, none is left unfound outside a placeholder. Each name has one mention. A header's text has no name in it. | Which rows and column are read, cutting a line into words, and finding a name whose capitals, spaces or accents aren't as she typed them. |
+| No old name is passed over. | Every form of every old control (its picture is one), and of each of its other names, is looked for, and once a line is read, none is left unfound outside a placeholder. Each name has one mention. A header's text has no name in it. | Which rows and column are read, cutting a line into words, and finding a name whose capitals, spaces or accents aren't as she typed them. |
 | A swap never replaces a mention twice. | A line is cut into pieces with no byte lost or repeated. Unless the localizer approved it, a finished line is one pass over those pieces. Every name becomes its wording, and nothing else changes but a name's verb, to the one that it calls for. | Which case, verb and capitals a name calls for, and that a verb does change. |
-| Placeholders survive exactly. | No placeholder becomes part of a name, and that pass never changes one. Each finished line, hand-written ones too, is also checked on every call for the old line's placeholders, in order. | What counts as a placeholder. One that isn't recognized is prose, and isn't protected. |
+| Placeholders survive exactly. | Only a text that she has listed, byte for byte, is read as a picture in place of a placeholder. No placeholder becomes part of a name, and that pass never changes one. Each finished line, hand-written ones too, is also checked on every call for the old line's placeholders, in order. | What counts as a placeholder. One that isn't recognized is prose, and isn't protected. |
 | Identifiers survive exactly. | This is checked on every call: a table is only exported if it reads back with the same identifiers, in order, each with its finished text. | Reading a table, that the check passes a good table and refuses a bad one, and that the spaces round an identifier stay. |
 | An unclear form waits. | A name with no verb before it has a reading for each form that's spelled that way, with each of its actions. Only her answer about that mention, in that line, closes one, or a lead-in or a phrase if she has given none. If two open readings call for different words, the line isn't finished without her approval. No table is exported while a line waits. | Which forms a verb rules out, which actions fit a line, and that a blank case may be spelled like any other. |
-| An entry never overrides her answer, or gives a name a case that it can't be in. | No lead-in or phrase touches a mention that she has answered. A lead-in applies only to a name that can be in its case and isn't a verb's object. It adds no reading, closes just those of the name's other cases, and leaves one for each action. | Which entries meet a mention and which of them count, the exceptions for a phrase, the counts, and what the page proposes. |
+| An entry never overrides her answer, or gives a name a case that it can't be in. | No lead-in or phrase touches a mention that she has answered. A lead-in applies only to a name that can be in its case and isn't a verb's object. It adds no reading, closes just those of the name's other cases, and leaves one for each action. | Which entries meet a mention and which of them count, the exceptions for a phrase (a word for "button" among them), the counts, and what the page proposes. |
 | A shared button is caught. | If a line mentions two old controls whose actions are bound to one new control, it isn't finished without her approval. | Finding each mention's action, two new controls with one name, and the notes about a pair elsewhere. |
 | A line that needs a look is held back, and its words aren't changed. | Once any check has found a doubt, including a verb that stands apart, the line isn't finished unless she has approved or reworded it. With or without a doubt, its draft is that one pass. | That the checks find just the lines that are described below, and that each mention still calls for the same words. |
-| A line with a picture isn't exported until she has approved or reworded it. | Each picture that's found is a doubt that quotes it, and so holds its line back on every platform. So is each name with an LF in it. | Which placeholders are pictures, and the other kinds of line break. |
+| No line is ready with the wrong listed picture. | In a line that's ready without her approval, each mention that's read as a picture has become exactly the picture of its action's new control, and each listed picture that was found is part of a mention. No lead-in or phrase touches a picture. It's also checked on every call that the draft reads back with just those pictures, so that no name or symbol becomes one. | Finding the pictures in a line, whose each is and which actions fit, finding one inside a placeholder, the check of the draft itself, and which pictures are refused. |
+| A line with an unlisted picture isn't exported until she has approved or reworded it. | Each such picture that's found is a doubt that quotes it, and so holds its line back on every platform. So is each name with an LF in it. | Which placeholders are pictures, and the other kinds of line break. |
 | Outside the ported texts and her own edits, an export is her table byte for byte. | Nothing. | Writing each layout back, and keeping the line ends of a table that she edits in the page. |
 | A prompt in another column is warned of. | Nothing. | All of it. |
 | A lapsed approval finishes nothing. | Only a line's own approval for that platform counts. It lapses if the line gains or loses a mention, a reading that she didn't see is open, or one that she saw has gone other than by her answer or an entry. The line then waits, even if it's clear. | That a new approval holds. |
 | A line doesn't wait for nothing. | It waits only for a mention that isn't settled, a shared button, a doubt, a lapsed approval or a changed placeholder. | That a clear line has none of those. |
 
 Whole lines are also tested against a plain model, under drawn bindings, and whole tables in each layout.
+Lines with pictures are tested against the same lines with symbols in square brackets.
 Lines with drawn entries are tested against the same lines with her answers in their place.
 Before there were entries, the page's tests were run against 40 planted mistakes. They caught 7 at first, and catch all 40
 with the tests that were then added, so other mistakes in what the page draws may still get past them.
@@ -61,7 +63,7 @@ with the tests that were then added, so other mistakes in what the page draws ma
 - They end at `port_all` and `finished_table`. It's only tested that the page gives those each line's
   own scan, saves a decision under the right line and platform, and draws and downloads what they return.
 - The Polish grammar and the rules below are only tested, by `stet test`.
-- Nothing checks what her own wording says, beyond its placeholders.
+- Nothing checks what her own wording says, beyond its placeholders. It may have any listed picture.
 
 ## When a line waits
 
@@ -128,7 +130,8 @@ Where those rules left room, the page does this:
 - A count includes approved lines, and names that had only the lead-in's case anyway. An approved
   line doesn't show its mentions, or their entries.
 - The proposed word is the one before any adverbs. Nothing is offered if no word leads to the name,
-  if she chose only an action or the case of a verb's object, or if her entries already say the same.
+  if she chose only an action or the case of a verb's object, if her entries already say the same,
+  or for a picture.
 
 ## Pictures of buttons
 
@@ -148,6 +151,22 @@ control starts with none, in earlier projects too.
   it, or has said that it's no button.
 - With no listed pictures and no phrases, a project exports just what it did before there were
   pictures.
+
+Where those rules left room, the page does this:
+
+- A picture may be a tag, text from one tag to another (`[img]a.png[/img]`), a named variable
+  (`{BUTTON_A}`, `%PAD_A%`, `$pad_a`), a character's code (`\uE001`, `&#xE001;`) or one private-use
+  character of an icon font. Anything else is refused with the reason, such as a bare word, `%s` or
+  `{0}`. So is a control's symbol, bare or in brackets, and a picture that another control of the
+  same platform has.
+- The longest wins, so `$PAD_L` isn't found in `$PAD_LT`. Square brackets round a listed picture are
+  prose, so `[Naciśnij <sprite=12>]` is ported.
+- A line needs a look on every platform if it has a new control's picture that's no old control's,
+  since that stands for no known action. So does one with a listed picture inside a placeholder, as
+  in `{hint:<sprite=12>}`, which her wording has to keep.
+- A line needs a look where a new name or symbol is spelled like a listed picture, or a new picture
+  would run into the text beside it.
+- If her wording has a picture that she added, the line waits again once that's no longer listed.
 
 ## Lines that need a look
 
@@ -219,10 +238,10 @@ instrumental is blank.
 - Those last checks go by patterns, and miss things, so read the preview. A "kwadrat" that's just a
   square needs **Not a button**.
 - Placeholders are `{name}`, `%s`, `%NAME%`, `$name`, `<tags>`, `[tags]`, `\n`, `\u00a0`, `&nbsp;`
-  and the syntax of an ICU plural or select. `[A]` and `[LT+RT]` are buttons if controls have those
-  symbols, and brackets round several words are prose. A name with a placeholder for its space, as
-  in `przycisk\u00a0A`, is read a word at a time, so its lone letter or half a name waits, unless
-  a phrase frees it.
+  and the syntax of an ICU plural or select, unless she has listed one as a picture. `[A]` and
+  `[LT+RT]` are buttons if controls have those symbols, and brackets round several words are prose.
+  A name with a placeholder for its space, as in `przycisk\u00a0A`, is read a word at a time, so its
+  lone letter or half a name waits, unless a phrase frees it.
 - A closing tag closes only the nearest open one of its name before it, so the first `[B]` in
   `[B] Unik [B]teraz[/B]` is a button. `</>` has no name, and closes nothing.
 - The identifiers are in the first column, and a file has to be UTF-8. A row with no text cell, or
@@ -248,6 +267,7 @@ instrumental is blank.
 - Fifty entries left an edit of that table about as fast, and added up to two fifths to an answer.
   With any lead-in or phrase, a change under Words also reads the lines again for its counts, which
   takes about half as long as an edit.
+- With a picture for every control, opening that table took about a quarter longer.
 
 ## Stet's parts
 
