@@ -34,22 +34,26 @@ Your work is kept in the browser, and **Save a copy** puts it in a file.
 The rules are in `site/src/rules`, and `stet prove` checks their claims. The page gets its lines from
 `port_all` in `sheets.stet`, so start reading there. `promises.stet` defines what its claims say.
 
+A *mention* is a place where a line has an old control's name, symbol or listed picture. A *reading*
+is one thing that it could mean: an action and a form, or no button. A line is *ready* when it can
+be exported, and until then it *waits*. The localizer's *approval* includes her own rewording.
+
 | Rule | Proved | Only tested |
 |-|-|-|
-| No old name is passed over. | Every form of every old control (its picture is one), and of each of its other names, is looked for, and once a line is read, none is left unfound outside a placeholder. Each name has one mention. A header's text has no name in it. | Which rows and column are read, cutting a line into words, and finding a name whose capitals, spaces or accents aren't as she typed them. |
-| A swap never replaces a mention twice. | A line is cut into pieces with no byte lost or repeated. Unless the localizer approved it, a finished line is one pass over those pieces. Every name becomes its wording, and nothing else changes but a name's verb, to the one that it calls for. | Which case, verb and capitals a name calls for, and that a verb does change. |
-| Placeholders survive exactly. | Only a text that she has listed, byte for byte, is read as a picture in place of a placeholder. No placeholder becomes part of a name, and that pass never changes one. Each finished line, hand-written ones too, is also checked on every call for the old line's placeholders, in order. | What counts as a placeholder. One that isn't recognized is prose, and isn't protected. |
-| Identifiers survive exactly. | This is checked on every call: a table is only exported if it reads back with the same identifiers, in order, each with its finished text. | Reading a table, that the check passes a good table and refuses a bad one, and that the spaces round an identifier stay. |
-| An unclear form waits. | A name with no verb before it has a reading for each form that's spelled that way, with each of its actions. Only her answer about that mention, in that line, closes one, or a lead-in or a phrase if she has given none. If two open readings call for different words, the line isn't finished without her approval. No table is exported while a line waits. | Which forms a verb rules out, which actions fit a line, and that a blank case may be spelled like any other. |
-| An entry never overrides her answer, or gives a name a case that it can't be in. | No lead-in or phrase touches a mention that she has answered. A lead-in applies only to a name that can be in its case and isn't a verb's object. It adds no reading, closes just those of the name's other cases, and leaves one for each action. | Which entries meet a mention and which of them count, the exceptions for a phrase (a word for "button" among them), the counts, and what the page proposes. |
-| A shared button is caught. | If a line mentions two old controls whose actions are bound to one new control, it isn't finished without her approval. | Finding each mention's action, two new controls with one name, and the notes about a pair elsewhere. |
-| A line that needs a look is held back, and its words aren't changed. | Once any check has found a doubt, including a verb that stands apart, the line isn't finished unless she has approved or reworded it. With or without a doubt, its draft is that one pass. | That the checks find just the lines that are described below, and that each mention still calls for the same words. |
-| No line is ready with the wrong listed picture. | In a line that's ready without her approval, each mention that's read as a picture has become exactly the picture of its action's new control, and each listed picture that was found is part of a mention. No lead-in or phrase touches a picture. It's also checked on every call that the draft reads back with just those pictures, so that no name or symbol becomes one. | Finding the pictures in a line, whose each is and which actions fit, finding one inside a placeholder, the check of the draft itself, and which pictures are refused. |
-| A line with an unlisted picture isn't exported until she has approved or reworded it. | Each such picture that's found is a doubt that quotes it, and so holds its line back on every platform. So is each name with an LF in it. | Which placeholders are pictures, and the other kinds of line break. |
+| No old name is passed over. | Every form of every old control is looked for, including its picture and its other names. Each one that stands as whole words outside a placeholder, just as she typed it, is part of a mention. A row is only skipped as a header if no name is found in its text. | Which rows and column are read, where a word starts and ends, and finding a name with other capitals, spaces or accents. |
+| A swap never replaces a mention twice. | A line that's ready without her approval is the old line with each mention replaced once. Nothing else changes but a mention's verb. | That a verb changes when it should. |
+| Placeholders survive exactly. | Porting never changes a placeholder. Every ready line, her own wording too, is also checked on every call for the old line's placeholders, in order. | What counts as a placeholder. Anything else is prose, and isn't protected. That includes a tag in square brackets with a listed picture in it. |
+| Identifiers survive exactly. | This is checked on every call: a table is only exported if the page reads it back with the same identifiers, in order, each with its new text. | That the page reads a table as the game does, that the check passes a good table and refuses a bad one, and that the spaces round an identifier stay. |
+| An unclear form waits. | A name with no verb before it has a reading for each form that's spelled that way, with each of its actions. Only her answer about that mention, a lead-in or a phrase rules one out. If those that are left call for different words, the line isn't ready without her approval. No table is exported while a line waits. | Which forms a verb rules out, and that a blank case may be spelled like any other. |
+| A lead-in or a phrase never overrides her answer, or gives a name a case that it can't be in. | Neither touches a mention that she has answered, or a picture. A lead-in applies only to a name that can be in its case and isn't a verb's object. It rules out just that name's other cases, and never chooses between actions. | Which of them apply to a mention, the exceptions for a phrase (a word for "button" among them), the counts, and what the page proposes. |
+| A shared button is caught. | If a line mentions two old controls whose actions are bound to one new control, it isn't ready without her approval. A mention doesn't count once she or a phrase has said that it's no button. | Two new controls with one name, and the notes about a pair in different lines. Two with just the same symbol aren't caught. |
+| A line that needs a look is held back. | Once a check has found something, the line isn't ready without her approval. Its draft is still the old line with each settled mention replaced once. A name with an LF in it always needs a look. | That the checks find the other lines under "Lines that need a look", including other kinds of line break, and no more. |
+| No line is ready with the wrong listed picture. | In a line that's ready without her approval, each listed picture that was found is part of a mention, and each mention that's read as a picture has become exactly the picture of its action's new control. One that she has called no button stays as it is. That no name or symbol becomes a picture is checked on every call. | Finding the pictures in a line, inside a placeholder too, and whose each is. Also that last check itself, and which pictures are refused. |
+| An unlisted picture holds its line back, if the page recognizes it. | Once it's recognized, its line waits for her approval on every platform. | Recognizing it, which takes an old control's label in a tag. `<sprite=12>` has none, and is exported as it is, with no warning. |
 | Outside the ported texts and her own edits, an export is her table byte for byte. | Nothing. | Writing each layout back, and keeping the line ends of a table that she edits in the page. |
-| A prompt in another column is warned of. | Nothing. | All of it. |
-| A lapsed approval finishes nothing. | Only a line's own approval for that platform counts. It lapses if the line gains or loses a mention, a reading that she didn't see is open, or one that she saw has gone other than by her answer or an entry. The line then waits, even if it's clear. | That a new approval holds. |
-| A line doesn't wait for nothing. | It waits only for a mention that isn't settled, a shared button, a doubt, a lapsed approval or a changed placeholder. | That a clear line has none of those. |
+| A control's name in another column is warned of. | Nothing. | All of it. A symbol or a picture there isn't warned of. |
+| An approval that's out of date doesn't count. | Only a line's own approval for that platform counts. It lapses if the line gains or loses a mention, or a mention may now call for words or an action that she didn't see. It also lapses if a reading that she saw has gone, other than by her answer, a lead-in or a phrase. The line then waits, even if nothing else is wrong with it. | That a new approval holds. |
+| A line waits only for a reason. | It waits only for a mention that isn't settled, a shared button, something that needs a look, a lapsed approval or a changed placeholder. | That a good line has none of those. |
 
 Whole lines are also tested against a plain model, under drawn bindings, and whole tables in each layout.
 Lines with pictures are tested against the same lines with symbols in square brackets.
@@ -59,11 +63,16 @@ with the tests that were then added, so other mistakes in what the page draws ma
 
 ### Where the proofs stop
 
+- They start from the lines and mentions that the page found. A prompt that it misses may be exported
+  as it was, with no warning. REVIEWS.md has examples.
+- That a mention gets the right action is only tested. So is that a name gets the right new words:
+  its control, case, verb and capitals.
 - They cover calls that return. Nothing proves that the rules never panic.
 - They end at `port_all` and `finished_table`. It's only tested that the page gives those each line's
   own scan, saves a decision under the right line and platform, and draws and downloads what they return.
 - The Polish grammar and the rules below are only tested, by `stet test`.
-- Nothing checks what her own wording says, beyond its placeholders. It may have any listed picture.
+- Nothing checks what her own wording says, beyond its placeholders. It may have any listed picture,
+  and a picture that she added stays even if she later gives it to another control.
 
 ## When a line waits
 
