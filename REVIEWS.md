@@ -106,3 +106,121 @@ README.md names or allows most of these. I saw each one, and each could put a wr
 - **Prose that's taken for a tag can't be reworded.** `Gdy zdrowie <50%, naciśnij przycisk A -> leczenie`
   needs a look, but her wording has to keep all from `<` to `>`. Short of editing the table, she can
   only approve the old button.
+
+## 2027-01-08, at eb5789e
+
+The code is the same as in the review above, so its bugs are still open, and I don't repeat them. I
+tried the page in Chromium, and looked where that review didn't: line breaks and markup in and round
+a name, rows that have lost their identifier, repeated rows, opened files with other line ends and
+encodings, suggested forms and lead-ins, and new games from PlayStation and PC. I found seven bugs.
+
+These went right: negation, verbal nouns, ICU choices, the quotes and spaces round a ported cell, Undo
+and Redo of typing, an empty table, **Next waiting** during a search, and double clicks. So did pasting
+over 10,000 CRLF rows, and saving, opening and exporting a copy of a 6 MB project that didn't fit in
+storage. Each of those took under two seconds, and nothing panicked.
+
+### Bugs, worst first
+
+Each gives a wrong table that can be downloaded, with no warning. They use the sample game, and a line
+with no identifier here was pasted after `TUT_1=`. Each `\n` is typed as two characters.
+
+**7. A prompt that's read as an identifier is exported with its old button.** List
+`<sprite name="xbox_a">` for the old przycisk A, and any picture for PC's spacja. Paste this:
+
+```
+TUT_1=Sterowanie:
+<sprite name="xbox_a"> Skok
+```
+
+- Right: the table is refused, as it is with `[A] Skok` on the second row. Or else she's warned. The
+  ticket says that no line is ready with the wrong one of her listed pictures.
+- Seen: the second row is Unchanged, with the identifier `<sprite name`, and all three downloads have
+  the Xbox picture. It needs no stray quote, unlike bug 1, and no picture either. The second row may be
+  `[A] <color=red>Skok</color>`, or in a CSV `Naciśnij przycisk A, aby skoczyć.` A whole sheet whose
+  columns are `pl` and then `id` is also exported as it was.
+
+**8. Two rows with one identifier and one text can't be answered apart.** Under Actions, clear Confirm's
+"ID starts with", so that A may be Jump or Confirm. Paste this, and on PC choose "klawisz Enter" for the
+first line:
+
+```
+[menu]
+hint=Naciśnij przycisk A.
+[gra]
+hint=Naciśnij przycisk A.
+```
+
+- Right: the second line still waits, and she can give it "spację". Or else the page says that the rows
+  are linked. Sections are allowed, and it's usual for two of them to have the same key.
+- Seen: both are Rewritten with "klawisz Enter". Changing the second to "spację" changes the first too.
+  Rewording one such row also rewords and approves the other, though README.md says that only a line's
+  own approval counts.
+
+**9. A line break hides a pressed stick.** Paste `Wciśnij\nlewą gałkę, aby biec.` A real break in a
+quoted cell does the same.
+
+- Right: it needs a look on every platform, as it does with a space or `<br>`. The stick is the verb's
+  object, and a break that fits a text box isn't among the misses that README.md lists.
+- Seen: it's ready as `Wciśnij\nklawisze WASD, aby biec.` on PC. A break hides an adjective and a pronoun
+  too: PlayStation gets `Znajdź czerwony\nkółko.`, and PC gets `Naciśnij spację i przytrzymaj\ngo.`
+
+**10. "Przycisk Widok" is missed when something parts its two words.** Paste
+`Naciśnij przycisk\nWidok, aby otworzyć mapę.`, `NACIŚNIJ PRZYCISK <b>WIDOK</b>` or
+`NACIŚNIJ PRZYCISK&nbsp;WIDOK`.
+
+- Right: each waits, as `Naciśnij przycisk <b>Widok</b>.` does. README.md says that half a name waits
+  where a placeholder stands for its space.
+- Seen: each is Unchanged on all three platforms, none of which has that button. So are
+  `NACIŚNIJ PRZYCISK\u00a0MENU`, `Naciśnij przycisk “Widok”.` and `Naciśnij przycisk 'Widok'.`
+
+**11. Of two controls that share a noun, only one is ported.** Paste `Naciśnij lewy lub <b>prawy spust</b>.`
+or `Przytrzymaj lewy + prawy spust.`
+
+- Right: each needs a look for half a name, as `Naciśnij lewy lub prawy spust.` does.
+- Seen: they're Rewritten, as `Naciśnij lewy lub <b>lewy przycisk myszy</b>.` on PC and
+  `Przytrzymaj lewy + przycisk R2.` on PlayStation. Likewise PC gets `Steruj klawiszami WASD, a celuj prawą.`
+  from `Steruj lewą gałką, a celuj prawą.`, and `Naciśnij klawisz M lub Menu.` from
+  `Naciśnij przycisk Widok lub Menu.`
+
+**12. The file name in an unlisted picture is rewritten.** With no pictures listed, paste
+`Naciśnij [img]res://pad/RT.png[/img], aby strzelić.` or `Naciśnij [img]A.png[/img], aby skoczyć.`
+
+- Right: the picture stays as it is, or the line waits. README.md gives `[img]a.png[/img]` as a kind of
+  picture, and says that an unlisted one "is a placeholder. It stays as it is".
+- Seen: they're Rewritten, with `res://pad/LPM.png` on PC and `[img]✕.png[/img]` on PlayStation. She never
+  named those files. The ticket also says that an unlisted picture "is treated as it is now", so the
+  owner may prefer to correct README.md.
+
+**13. A file whose rows end in a lone CR has its identifiers rewritten.** Open a file with the rows
+`TUT_1=Witaj`, `MENU_1=Naciśnij przycisk A.` and `HUD.RT=Strzał`, each ended by a CR alone.
+
+- Right: it's three lines, as the field shows, and MENU_1 gets Confirm's Enter. Or else it's refused.
+  SPEC.md says that identifiers survive exactly.
+- Seen: it's one line, and PC's download has `MENU_1=Naciśnij spację.` and `HUD.LPM=Strzał`. A CSV with
+  those line ends is refused for "a quote that's out of place", though it has no quote.
+
+### For the owner to decide
+
+I saw each of these, and each could put a wrong line in a game.
+
+- **The page may propose the wrong case for a lead-in.** In a game from PC, she chooses "przycisku B" on
+  Switch for `Trzymaj kciuk na spacji.`, which is genitive or locative. The page offers "na" as genitive.
+  If she agrees, another line is ready on PlayStation as `Oprzyj kciuk na krzyżyka.`
+- **Choosing a case also fixes the action.** She chooses the genitive for `Użyj przycisku B.`, and later
+  gives B a second action in those lines. Other lines with B then ask which, but this one doesn't.
+- **A rewording may outlast a renamed control.** She rewords a line whose new picture is missing as
+  `Naciśnij klawisz E.`, and then renames that control "klawisz F". The line is still exported with E.
+- **An ordinary word that's a control's name is replaced with no question.** From PlayStation,
+  `Biegasz w kółko.` is ready as `Biegasz w klawisz Shift.` From PC, `Nazwa nie może kończyć się spacją.`
+  ends in "krzyżykiem".
+- **A click of the mouse becomes the stick that replaces it.** From PC, `Kliknij myszą, aby strzelić.` is
+  ready as `Kliknij prawym drążkiem, aby strzelić.` `Kliknij lewym przyciskiem, aby strzelić.` is Unchanged.
+- **An unlisted button isn't caught in brackets, in capitals or after another button.** `[L3] Sprint` and
+  `NACIŚNIJ START` are Unchanged, and `Naciśnij RT + L3.` is ready as `Naciśnij LPM + L3.` From
+  PlayStation, `[X] Skok` and `Naciśnij ×.` are Unchanged.
+- **Polish letters that are written as codes hide a name or a verb,** as in a Java .properties file.
+  `Wychyl praw\u0105 ga\u0142k\u0119.` is Unchanged, and `Wci\u015bnij LS.` is ready with WASD.
+- **A suggested symbol is only the name's last word.** With "klawisz Caps Lock" for Jump, `[A] Skok` is
+  ready as `[Lock] Skok`, unless she notices that under Words.
+- **A row of headings that the page doesn't know.** Under `Key,Id,English (en),Polish (pl)` it ports the
+  column Id. If the Polish has only symbols, as in `Naciśnij [A]`, nothing warns her.
