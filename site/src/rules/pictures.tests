@@ -364,3 +364,32 @@ test "a symbol or another control's picture is refused, but not its own, another
   expect refusal_for_a(sprite("xbox_x")) == Refusal.taken("przycisk X")
   for text in [sprite("xbox_a"), sprite("key_e"), ""] { expect refusal_for_a(text) is none }
 }
+
+test "a picture that is or holds a variable is refused, on any platform" {
+  text = each(
+    `{name}`,
+    `{BUTTON_A}`,
+    "%PAD_A%",
+    "$pad_a",
+    `<sprite={0}>`,
+    "<sprite=%d>",
+    `<sprite name="{icon}">`,
+  )
+  platform = each(sample.game.source, sample.game.targets[0])
+  symbols = Lexicon(sample.game).signs.symbols
+  expect refusal(text, platform.controls[0].id, platform, symbols) is not none
+}
+
+test "a variable that was saved as a picture stays in its line" {
+  var line = trial(`Witaj, {name}!`)
+  line.list(none, "A", `{name}`)
+  line.list(Target.pc, "Spacja", "<sprite=1>")
+  expect line.to(each(Target.all)).final == `Witaj, {name}!`
+}
+
+test "a rewording that dropped a variable waits, though that was saved as a picture" {
+  var line = trial(`Naciśnij przycisk B, {hero}.`)
+  line.list(Target.switch, "B", `{hero}`)
+  line.approve(:pc, "Naciśnij klawisz Shift.")
+  expect line.to(:pc).final is none
+}
