@@ -393,3 +393,63 @@ test "a rewording that dropped a variable waits, though that was saved as a pict
   line.approve(:pc, "Naciśnij klawisz Shift.")
   expect line.to(:pc).final is none
 }
+
+table Variable | text: Str {
+  braces       | `{name}`
+  numbered     | `{0}`
+  percents     | "%PAD%"
+  printf       | "%d"
+  dollar       | "$pad"
+  templated    | `${hp}`
+}
+
+table Holder | text: Str {
+  bare       | "@"
+  tag        | "<sprite=@>"
+  attribute  | `<sprite name="@">`
+  squared    | "[icon:@]"
+  tag_pair   | "[img]@.png[/img]"
+}
+
+data Held { variable: Variable, holder: Holder }
+
+fn Held.text(self) -> Text { @holder.text.replace("@", @variable.text) }
+
+type HeldList = List<Held> where 1 <= it.size <= 3
+
+test "whichever of a line's variables were saved as pictures, it's ported as if they weren't" (
+  held: HeldList,
+  owners: [(Target?, Button); 3],
+  target: Target,
+) {
+  set_time_limit(120s)
+  text = "Naciśnij {old_name("A", :picture)}: {held.map(one => one.text()).join(", ")}"
+  var line = Trial { ..trial(text), setup: drawn_game }, blank = copy line
+  for at, one in held {
+    (platform, button) = owners[at]
+    listed = if platform is some(new) { drawn_game.targets[Int(new)] } else { drawn_game.source }
+    symbol = listed.controls[button].forms[:symbol]
+    line.list(platform, symbol, one.text())
+    blank.list(platform, symbol, "")
+  }
+
+  expect line.to(target) == blank.to(target)
+}
+
+test "whatever is saved as a picture, her wording is ready just if it has the same variables" (
+  held: HeldList,
+  is_kept: [Bool; 3],
+  is_reversed: Bool,
+) {
+  set_time_limit(120s)
+  texts = held.map(one => one.text())
+  var line = trial("Skacz: {texts.join(", ")}"), kept = List<Text>()
+  for at, text in texts {
+    line.list(Target.all[at], ["Q", "○", "B"][at], text)
+    if is_kept[at] { kept.push(text) }
+  }
+
+  if is_reversed { kept.reverse() }
+  line.approve(:pc, "Hop: {kept.join(", ")}")
+  expect (line.to(:pc).final is not none) == (kept == texts)
+}

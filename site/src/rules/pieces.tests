@@ -132,3 +132,9 @@ test "any other escape is of one letter" {
   (text, escape) = each((`\u00a`, `\u`), (`\u00aż`, `\u`), (`\u+0a0`, `\u`), (`\n00a0`, `\n`))
   expect found(text) == [escape]
 }
+
+test "a line's variables are found in order, inside its tags too" {
+  line = `{hero}: <b>%d</b> 50% \n<color={0}>$imię [icon:%PAD%] {n, plural, other {${hp}.}} &nbsp;`
+  expect placeholders.variables_in(line)
+    == [`{hero}`, "%d", `{0}`, "$imię", "%PAD%", `{n, plural, other {`, `${hp}`, `}}`]
+}

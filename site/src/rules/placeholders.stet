@@ -6,6 +6,7 @@ const letters = ascii_set_where(c => c is 'a'..='z' | 'A'..='Z' | '@')
 const digits = ascii_set("0123456789")
 const printf_options = ascii_set("0123456789$.+-#lh")
 const braces = ascii_set(`{}`)
+const variable_signs = ascii_set(`{}%$`)
 
 // Returns the size of the placeholder that the text starts with, if it does. `symbols` are those of
 // the controls, since "[A]" is a picture of a button, where "[name]" is a variable.
@@ -21,6 +22,20 @@ pub fn size_at_start(text: Str, symbols: [Text]) -> Int? {
     '\\' => escape(text)
     else => none
   }
+}
+
+// Returns what the game fills in, inside a tag too, and the syntax of each ICU choice. This goes by
+// the text alone, so nothing that she lists can hide a variable.
+pub fn variables_in(text: Str) -> List<Text> {
+  var variables = List<Text>(), rest = text
+  while rest.bytes.find_in(variable_signs) is some(start) {
+    rest = rest[start..]
+    size = size_at_start(rest, [])
+    if size is some(end) { variables.push(rest[..end]) }
+    rest = rest[(size else 1)..]
+  }
+
+  variables
 }
 
 fn balanced_braces(text: Str) -> Int? { balanced(text, '{', '}') }

@@ -7,6 +7,7 @@ import ./mentions { Scan }
 import ./neighbors
 import ./pictures
 import ./pieces { Signs, placeholders_in }
+import ./placeholders { variables_in }
 import ./promises
 import ./readings { Gap, Meaning, Reading }
 import ./rewriting { Slot }
@@ -65,6 +66,9 @@ pub fn port_line(
   claim if result.final is some(text) {
     placeholders_in(text, lexicon.signs) == placeholders_in(line.text, lexicon.signs)
   }
+
+  // Her lists say which tags are pictures, but have no say in its variables.
+  claim if result.final is some(text) { variables_in(text) == variables_in(line.text) }
 
   // No mention that was found is passed over.
   claim every mention in scan.mentions { result.slots.has(mention.at) }

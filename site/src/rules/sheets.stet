@@ -3,6 +3,7 @@ import ./glossary { Glossary }
 import ./lexicon { Lexicon }
 import ./mentions { Scan }
 import ./pieces { placeholders_in }
+import ./placeholders { variables_in }
 import ./porting { Decisions, Line, Ported }
 import ./promises
 import ./setup { Id, Platform, Setup }
@@ -43,6 +44,11 @@ pub fn port_all(
     if result[at].final is some(text) {
       placeholders_in(text, lexicon.signs) == placeholders_in(lines[at].text, lexicon.signs)
     }
+  }
+
+  // A finished line has the old one's variables, whatever she has listed, saved or reworded.
+  claim every at, line in lines {
+    if result[at].final is some(text) { variables_in(text) == variables_in(line.text) }
   }
 
   // No line with a doubt is finished, and so exported, unless she has approved or reworded it.
