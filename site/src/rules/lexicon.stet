@@ -93,7 +93,7 @@ fn all_symbols(setup: Setup) -> List<Text> {
 }
 
 fn written_as(form: Form, platform: Platform) -> List<Text> {
-  platform.controls.filter_map(control => control.forms.get(form))
+  platform.controls.filter_map(control => control.usable_form(form))
 }
 
 pub spec fn Lexicon.lists(self, sense: Sense) -> Bool { is_listed(sense, @names, @signs) }

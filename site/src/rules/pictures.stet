@@ -9,11 +9,12 @@ import ./placeholders
 import ./setup { Id, Platform }
 
 // Why a text can't be a control's picture.
-pub type Refusal = taken(control_name: Text) | symbol | not_markup
+pub type Refusal = variable | taken(control_name: Text) | symbol | not_markup
 
 // A blank text is no picture, and is never refused.
 pub fn refusal(picture: Str, control: Id, platform: Platform, symbols: [Text]) -> Refusal? {
   if picture.is_empty() { return none }
+  if placeholders.has_variable(picture) { return Refusal.variable }
   if platform.controls.first_where(
     other => other.id != control and other.forms.get(:picture) == picture
   ) is some(owner) {
@@ -33,8 +34,7 @@ pub fn refusal(picture: Str, control: Id, platform: Platform, symbols: [Text]) -
   if is_usable { none } else { Refusal.not_markup }
 }
 
-// A variable that's filled in by its place, such as "%s" or "{0}", isn't always the same button.
-// Nor is a space, a closing tag or the syntax of a plural.
+// A space or a closing tag draws no button.
 fn can_draw(piece: Piece) -> Bool {
   text = piece.text
   if piece.kind == :mark {
@@ -44,9 +44,6 @@ fn can_draw(piece: Piece) -> Bool {
   if piece.kind != :placeholder { return false }
   match text[0] {
     '<' | '[' => text[1] != '/'
-    '{' => text.ends_with("}") and text[1] is not '0'..='9' | '}' | ':'
-    '$' => not text[1].is_digit()
-    '%' => text.size > 2 and text.ends_with("%")
     '\\' => placeholders.escaped_char(text)?.is_space() == false
     else => text.starts_with("&#")
   }

@@ -70,7 +70,7 @@ test "a picture with no label in it is found once it's listed" {
 }
 
 test "swapped pictures are each replaced once, even if only their capitals differ" {
-  (one, other) = each(("<i=1>", "<i=2>"), ("<pad>", "<PAD>"), ("$PAD_L", "$PAD_LT"))
+  (one, other) = each(("<i=1>", "<i=2>"), ("<pad>", "<PAD>"), ("<i=1>", "<i=1><j=2>"))
   var line = trial("{one} Skok {other} Unik {one}")
   for platform in [none, some(Target.switch)] {
     line.list(platform, "A", one)
@@ -219,10 +219,9 @@ test "a new control's picture in an old line waits on every platform, and she ma
 test "a picture that a placeholder has taken stays as it is, and waits" {
   (picture, text) = each(
     ("<sprite=12>", `{hint:<sprite=12>} Cel`),
-    (`{PAD}`, `<icon={PAD}> Cel`),
-    (`{PAD}`, `${PAD} Cel`),
-    ("%PAD%", "Cel 10%%PAD%"),
-    ("$PAD", "$PAD$PAD"),
+    ("[pad]", "<icon=[pad]> Cel"),
+    (`\uE001`, `${\uE001} Cel`),
+    ("&#xE001;", "Cel %(&#xE001;)s"),
   )
   var line = pictured(text)
   (platform, symbol) = each((none, "LT"), (some(Target.pc), "Q"))
@@ -232,8 +231,8 @@ test "a picture that a placeholder has taken stays as it is, and waits" {
     and line.to(:pc).draft.join("") == text
 }
 
-test "a longer variable that starts like a picture is another one" {
-  var line = pictured(each("Masz $PAD_LT.", "Masz [$PAD_L2]."))
+test "a variable that was saved as a picture isn't found, nor in a longer one" {
+  var line = pictured(each("Masz $PAD_L.", "Masz $PAD_LT.", "Masz [$PAD_L2]."))
   line.list(none, "LT", "$PAD_L")
   expect line.scan().pieces == trial(line.line.text).scan().pieces
   expect status(line, :pc) == :unchanged
@@ -252,9 +251,9 @@ test "a name or a symbol that's spelled like a listed picture waits" {
 }
 
 test "a new picture that would run into the text after it waits" {
-  var line = pictured(`<sprite name="xbox_a">2`)
-  line.list(Target.pc, "Spacja", "$KEY")
-  line.list(Target.pc, "Q", "$KEY2")
+  var line = pictured(`<sprite name="xbox_a"><i=2>`)
+  line.list(Target.pc, "Spacja", "<key>")
+  line.list(Target.pc, "Q", "<key><i=2>")
   expect line.to(:pc).doubts == [Doubt.misread_picture] and line.to(:pc).final is none
 }
 
@@ -278,7 +277,7 @@ test "whatever stands round them, a ready line has just the new pictures of the 
 ) {
   set_time_limit(120s)
   signs = ["[", "]", "<", ">", `{`, `}`, "%", "$", "\\", "&", "=", " ", "x", "<b>", "</b>", "Puść "]
-  pictures = ["<i=1>", `{PAD}`, "[pad]", "%PAD%", "<j=2>"]
+  pictures = ["<i=1>", "&#xE001;", "[pad]", "\u{e002}", "<j=2>"]
   var line = trial(""), wanted = List<Int>()
   for at, symbol in ["A", "B", "X", "Y"] {
     line.list(none, symbol, pictures[at])
@@ -312,10 +311,9 @@ test "each kind of picture is accepted, and is ported to each other kind" {
   kinds: List<Text> = [
     `<img src="a.png"/>`,
     "[pad_a]",
-    `{BUTTON_A}`,
-    "%PAD_A%",
-    "$pad_a",
-    "$PAD$",
+    "<sprite=12>",
+    `<sprite name="xbox_b">`,
+    "<size=150%><sprite=1></size>",
     `\uE001`,
     "&#xE001;",
     "\u{e001}",
@@ -332,7 +330,7 @@ test "each kind of picture is accepted, and is ported to each other kind" {
   }
 }
 
-test "prose, broken markup and a variable that goes by its place are refused" {
+test "prose, broken markup and a space are refused" {
   text = each(
     "xbox_a",
     "przycisk A",
@@ -343,18 +341,10 @@ test "prose, broken markup and a variable that goes by its place are refused" {
     "[dwa słowa]",
     "[LT+RT]",
     "</b>",
-    "%s",
-    "%%",
-    "%1",
-    "$1",
-    `{0}`,
-    `{}`,
-    `}`,
-    `{n, plural, one {`,
     `\n`,
     `\u00a0`,
     "&nbsp;",
-    "<b>%s</b>",
+    "<b>&nbsp;</b>",
   )
   expect refusal_for_a(text) == Refusal.not_markup
 }
@@ -374,10 +364,20 @@ test "a picture that is or holds a variable is refused, on any platform" {
     `<sprite={0}>`,
     "<sprite=%d>",
     `<sprite name="{icon}">`,
+    "$PAD$",
+    "%s",
+    "%%",
+    "%1",
+    "$1",
+    `{0}`,
+    `{}`,
+    `}`,
+    `{n, plural, one {`,
+    "<b>%s</b>",
   )
   platform = each(sample.game.source, sample.game.targets[0])
   symbols = Lexicon(sample.game).signs.symbols
-  expect refusal(text, platform.controls[0].id, platform, symbols) is not none
+  expect refusal(text, platform.controls[0].id, platform, symbols) == Refusal.variable
 }
 
 test "a variable that was saved as a picture stays in its line" {

@@ -48,7 +48,7 @@ fn measure_first(text: Str, signs: Signs) -> (Int, Kind) {
   (size, kind) = measure_unlisted(text, signs.symbols)
   if kind is :word | :space { return (size, kind) }
 
-  // The longest wins, so the picture "$PAD_L" isn't found in "$PAD_LT".
+  // The longest wins, so the picture "<pad>" isn't found in a listed "<pad><hold>".
   var longest = 0
   for picture in signs.pictures {
     invariant longest == 0
@@ -64,7 +64,7 @@ fn measure_first(text: Str, signs: Signs) -> (Int, Kind) {
   if is_prose { (1, :mark) } else { (size, kind) }
 }
 
-// Whether a picture is anywhere in a text, other than as the start of a longer variable's name.
+// Whether a picture is anywhere in a text, other than as the start of a longer word.
 pub fn has_picture(text: Str, picture: Str) -> Bool {
   if not text.contains(picture) { return false }
   may_run_on = picture.char_list().last().map(is_in_word) == true

@@ -38,6 +38,8 @@ pub fn variables_in(text: Str) -> List<Text> {
   variables
 }
 
+pub fn has_variable(text: Str) -> Bool { not variables_in(text).is_empty() }
+
 fn balanced_braces(text: Str) -> Int? { balanced(text, '{', '}') }
 
 // Returns where the first pair of these signs ends, past any that are inside it.

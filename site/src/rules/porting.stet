@@ -206,7 +206,9 @@ fn read_slots(
 }
 
 pub fn keeps_placeholders(text: Str, old_text: Str, signs: Signs) -> Bool {
-  text == old_text or placeholders_in(text, signs) == placeholders_in(old_text, signs)
+  if text == old_text { return true }
+  placeholders_in(text, signs) == placeholders_in(old_text, signs)
+    and variables_in(text) == variables_in(old_text)
 }
 
 pub fn Ported.gaps(self) -> List<Gap> {

@@ -6,6 +6,7 @@ import ./mentions { Mention, Scan }
 import ./neighbors
 import ./pictures
 import ./pieces { Signs, placeholders_in }
+import ./placeholders { variables_in }
 import ./porting { Approval, Decisions, Line, Ported }
 import ./readings { Meaning, Reading, Role }
 import ./rewriting { Slot }
@@ -106,15 +107,19 @@ pub spec fn has_reason_to_wait(
   target: Platform,
   signs: Signs,
 ) -> Bool {
-  wanted = placeholders_in(line.text, signs)
   if approval is some(given) {
-    return not ported.is_approved or placeholders_in(given.text, signs) != wanted
+    return not ported.is_approved or changes_a_placeholder(given.text, line.text, signs)
   }
 
   clashes.has_clash(ported.slots, target)
     or not ported.doubts.is_empty()
     or (any _, slot in ported.slots { slot.wording() is none })
-    or placeholders_in(draft_text(ported), signs) != wanted
+    or changes_a_placeholder(draft_text(ported), line.text, signs)
+}
+
+spec fn changes_a_placeholder(text: Str, old_text: Str, signs: Signs) -> Bool {
+  placeholders_in(text, signs) != placeholders_in(old_text, signs)
+    or variables_in(text) != variables_in(old_text)
 }
 
 // This isn't a spec function, since what those join has no limit, and can't be passed to code.

@@ -217,7 +217,7 @@ fn word(role: Role, setup: Setup, target: Platform) -> Wording {
 }
 
 fn form_of(control: Control, form: Form) -> Text {
-  control.forms.get(form) else fail Gap.no_form(control.id, form)
+  control.usable_form(form) else fail Gap.no_form(control.id, form)
 }
 
 // Gives the new words the capitals of the old ones.

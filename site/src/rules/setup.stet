@@ -4,6 +4,7 @@ import unicode
 import ./capitals
 import ./declension
 import ./grammar { Case, Form, Gesture, VerbForm }
+import ./placeholders { has_variable }
 
 // An id is never used twice, so a reference to something that was removed finds nothing.
 pub type Id = Int
@@ -63,6 +64,12 @@ pub fn Verb.name(self) -> Text { @forms.get(:command) else "unnamed verb" }
 
 pub fn Control.name(self) -> Text {
   @forms.get(:nominative) else (@forms.get(:symbol) else "unnamed control")
+}
+
+// A saved project may have a picture that is or holds a variable. That counts as none.
+pub fn Control.usable_form(self, form: Form) -> Text? {
+  text = try @forms.get(form)
+  if form == :picture and has_variable(text) { none } else { text }
 }
 
 pub fn OtherName.name(self) -> Text { @forms.get(:nominative) else "unnamed" }

@@ -84,11 +84,26 @@ pub view ControlEditor(platform: Platform, control: Control) {
   </article>
 }
 
+// Says which of a saved project's pictures don't count, on any platform.
+pub view UnusablePictures() {
+  for platform in [workspace.setup.source] + workspace.setup.targets {
+    for control in platform.controls {
+      if control.forms.get(:picture) is some(text) and control.usable_form(:picture) is none {
+        whose = "„{control.name()}” on {platform.name}"
+        <p class="alert warning unusable" role="status">
+          "„{text}” no longer counts as the picture of {whose}. {explain(:variable)}"
+        </p>
+      }
+    }
+  }
+}
+
 fn explain(refusal: Refusal) -> Text {
   match refusal {
+    :variable => "It is or holds a variable, and a line's variables have to survive exactly."
     :taken(name) => "„{name}” already has it."
     :symbol => "It's a control's symbol, and is ported as one."
-    :not_markup => `The page can find only whole tags, a named variable or one character of an icon font, such as <sprite=12>, [img]a.png[/img] or {BUTTON_A}.`
+    :not_markup => `The page can find only whole tags or one character of an icon font, such as <sprite=12>, [img]a.png[/img] or \uE001.`
   }
 }
 

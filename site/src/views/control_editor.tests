@@ -78,6 +78,7 @@ test "a picture is optional, and one that can't be used is refused with the reas
   for (text, reason) in [
     ("<b_pad>", "„przycisk B” already has it."),
     ("[A]", "It's a control's symbol"),
+    (`<sprite={0}>`, "It is or holds a variable"),
     ("xbox_a", "The page can find only whole tags"),
   ] {
     fill(tab, "Picture", text)

@@ -1,4 +1,5 @@
 import test_tabs { css, open_tab, role }
+import ../rules/helpers as rule_helpers { Target, trial }
 import ./helpers { add_lead_in, add_phrase, list_picture, open_with, progress, uses }
 
 with test_tabs
@@ -155,4 +156,39 @@ test "a project from before there were pictures opens with none, and with her de
   ]
   tab.click("Words")
   expect uses(tab) == ["1 mention", "1 mention"] and tab.value("Picture") == ""
+}
+
+test "a variable that a project has as a picture doesn't count, and Words says why" {
+  set_time_limit(120s)
+  var saved = trial(`Naciśnij przycisk B, {hero}.`, id: "TUT_1")
+  saved.list(none, "A", `{name}`)
+  saved.list(Target.pc, "Spacja", "<sprite=1>")
+  saved.list(Target.switch, "B", `{hero}`)
+  saved.approve(:pc, "Naciśnij klawisz Shift.")
+  var project = Project {
+    strings: "TUT_1={saved.line.text}\nTUT_2=Witaj, \{name\}!",
+    setup: saved.setup,
+  }
+
+  project.decisions[saved.line] = saved.decisions
+  tab = open_tab("/")
+  tab.add_file("earlier.json", "application/json", json.encode(project).bytes)
+  tab.type(css("input[type=file]"), "earlier.json")
+  for (platform, first) in [
+    ("PC", "Needs a look"), ("PlayStation", "Rewritten"), ("Switch", "Rewritten"),
+  ] {
+    tab.click(platform)
+    expect tab.texts(css("td .badge")) == [first, "Unchanged"]
+  }
+
+  for step in ["Words", "PC", "spacja"] { tab.click(step) }
+  expect tab.value("Picture") == "<sprite=1>"
+  why = "It is or holds a variable, and a line's variables have to survive exactly."
+  expect tab.texts(css(".unusable")) == [
+    "„\{name\}” no longer counts as the picture of „przycisk A” on Xbox. {why}",
+    "„\{hero\}” no longer counts as the picture of „przycisk B” on Switch. {why}",
+  ]
+  list_picture(tab, "Xbox (old)", "przycisk A", "")
+  list_picture(tab, "Switch", "przycisk B", "<sprite=41>")
+  expect tab.count(css(".unusable")) == 0
 }

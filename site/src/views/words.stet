@@ -5,7 +5,7 @@ import widgets/menus
 import ../rules/presets { Preset }
 import ../rules/setup { Id, Platform, blank_cases, unused_name }
 import ../workspace
-import ./control_editor { ControlEditor, MissingCases }
+import ./control_editor { ControlEditor, MissingCases, UnusablePictures }
 import ./entries { Entries }
 import ./text_cell { TextCell }
 import ./verbs { Verbs }
@@ -31,6 +31,7 @@ pub view Words() {
       "The old controller's forms are what the page looks for. A new platform's are what it writes."
     </p>
   </hgroup>
+  <UnusablePictures/>
   <div class="row">
     <div class="segmented" role="group" aria-label="Platform">
       <button aria-pressed={@shown.id == workspace.setup.source.id} on.click={@chosen = none}>
