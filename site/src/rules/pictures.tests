@@ -453,3 +453,18 @@ test "whatever is saved as a picture, her wording is ready just if it has the sa
   line.approve(:pc, "Hop: {kept.join(", ")}")
   expect (line.to(:pc).final is not none) == (kept == texts)
 }
+
+// A game in which the old B's picture is spelled like a bold tag.
+fn tagged(text: Str) -> Trial {
+  var line = trial(text, id: "TUT_1")
+  line.list(none, "A", "<sprite=12>")
+  line.list(none, "B", "<B>")
+  line.list(Target.pc, "Spacja", "<sprite=1>")
+  line.list(Target.pc, "Shift", "<sprite=2>")
+  line
+}
+
+test "a tag that's closed stays, though it's spelled like a listed picture" {
+  expect status(tagged("<B>Uwaga</B>"), each(Target.all)) == :unchanged
+  expect tagged("<B> Unik <B>teraz</B>").to(:pc).final == "<sprite=2> Unik <B>teraz</B>"
+}
