@@ -468,3 +468,66 @@ test "a tag that's closed stays, though it's spelled like a listed picture" {
   expect status(tagged("<B>Uwaga</B>"), each(Target.all)) == :unchanged
   expect tagged("<B> Unik <B>teraz</B>").to(:pc).final == "<sprite=2> Unik <B>teraz</B>"
 }
+
+// In each of these, "@" is a picture, and "(" and ")" are a tag that's spelled like it and its
+// closing tag.
+const stretches: List<Text> = [
+  "@ Unik",
+  "(teraz)",
+  "((już) teraz)",
+  "(raz) @",
+  "<i>@</i>",
+  "<i>(teraz)</i>",
+  "[Naciśnij @]",
+  `{n, plural, other {(raz) @}}`,
+]
+
+table Pair  | opening: Str  | closing: Str {
+  angled    | "<B>"         | "</B>"
+  lower     | "<B>"         | "</b>"
+  valued    | "<color=red>" | "</color>"
+  squared   | "[pad]"       | "[/pad]"
+  with_size | "[img=16]"    | "[/img]"
+}
+
+type Stretch = Int where 0 <= it < 8
+type Stretches = List<Stretch> where it.size <= 4
+
+test "in any run of pictures and tagged text, just the tags that nothing closes are ported" (
+  pair: Pair,
+  drawn: Stretches,
+) {
+  set_time_limit(120s)
+  text =
+    drawn.map(at => stretches[at]).join(". ").replace("(", pair.opening).replace(")", pair.closing)
+  var line = tagged(text.replace("@", pair.opening))
+  line.list(none, "B", pair.opening)
+  expect line.to(:pc).final == text.replace("@", "<sprite=2>")
+}
+
+test "a picture of several tags is ported just if it has both or neither of each pair" {
+  parts: List<Text> = ["<i>", "<u>", "<pad>", "</u>", "</i>"]
+  from = each(0..=2)
+  to = each(3..=5)
+  var line = tagged(parts.join(""))
+  line.list(none, "B", parts[from..to].join(""))
+  if from + to == parts.size {
+    expect line.to(:pc).final == "{parts[..from].join("")}<sprite=2>{parts[to..].join("")}"
+  } else {
+    expect line.doubted_on() == Target.all and line.to(:pc).draft.join("") == line.line.text
+  }
+}
+
+test "a closed tag stays inside square brackets too" {
+  expect tagged("[<sprite=12><B>Dalej</B>]").to(:pc).final == "[<sprite=1><B>Dalej</B>]"
+}
+
+test "neither a new picture nor her wording can take a closed tag's place" {
+  var line = tagged("<B>Skok: <sprite=12></B>")
+  line.list(Target.pc, "Spacja", "<B=2>")
+  expect line.to(:pc).final is none
+  line.approve(:pc, "Skok: <sprite=2></B>")
+  expect line.to(:pc).final is none
+  line.approve(:pc, "<B>Skok:</B> <B=2>")
+  expect status(line, :pc) == :approved
+}
