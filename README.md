@@ -164,6 +164,9 @@ control starts with none, in earlier projects too.
   one that starts with `%` or `$`, inside a tag too. `[pad_a]` is a tag, and can be listed.
 - Such a picture in a saved project counts as none, and Words says why until she changes it. So a
   line with `{BUTTON_A}` keeps that on every platform, and a rewording that dropped it waits.
+- A tag that a closing tag closes stays, unless the listed picture includes both. So with `<B>` listed,
+  only the first `<B>` in `<B> Unik <B>teraz</B>` is a picture. The other is a placeholder, and doesn't
+  hold its line back.
 
 Where those rules left room, the page does this:
 
@@ -176,6 +179,8 @@ Where those rules left room, the page does this:
 - A line needs a look on every platform if it has a new control's picture that's no old control's,
   since that stands for no known action. So does one with a listed picture inside a placeholder, as
   in `{hint:<sprite=12>}`, which her wording has to keep.
+- `</b>` closes a listed `<B>` only if no `<b>` is open. A picture of several tags that has just one of
+  a pair, as `<i><pad>` has in `<i><pad></i>`, stays as it is, and its line needs a look.
 - A line needs a look where a new name or symbol is spelled like a listed picture, or a new picture
   would run into the text beside it.
 - If her wording has a picture that she added, the line waits again once that's no longer listed.

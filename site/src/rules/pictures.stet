@@ -82,11 +82,12 @@ pub fn is_picture(parts: [Piece], at: Int, lexicon: Lexicon) -> Bool {
 fn is_tag(piece: Piece) -> Bool { piece.kind == :placeholder and piece.text[0] is '<' | '[' }
 
 // Finds the listed pictures that a placeholder has taken some or all of, as in
-// "{hint:<sprite=12>}".
+// "{hint:<sprite=12>}". A whole piece that's spelled like one is either that picture, or a tag
+// that's closed, and neither is buried.
 pub fn buried(parts: [Piece], signs: Signs) -> List<Doubt> {
   var doubts = List<Doubt>()
   if signs.pictures.is_empty() or parts.all(piece => piece.kind != :placeholder) { return doubts }
-  rest = parts.map(piece => if signs.is_picture(piece) { "\n" } else { piece.text }).join("")
+  rest = parts.map(piece => if signs.pictures.has(piece.text) { "\n" } else { piece.text }).join("")
   for picture in signs.pictures {
     doubt = Doubt.buried_picture(picture)
     if pieces.has_picture(rest, picture) and not doubts.has(doubt) { doubts.push(doubt) }

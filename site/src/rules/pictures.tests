@@ -522,6 +522,10 @@ test "a closed tag stays inside square brackets too" {
   expect tagged("[<sprite=12><B>Dalej</B>]").to(:pc).final == "[<sprite=1><B>Dalej</B>]"
 }
 
+test "a picture is still found inside a tag that has its name in other capitals" {
+  expect tagged("<b><B></b>").to(:pc).draft.join("") == "<b><sprite=2></b>"
+}
+
 test "neither a new picture nor her wording can take a closed tag's place" {
   var line = tagged("<B>Skok: <sprite=12></B>")
   line.list(Target.pc, "Spacja", "<B=2>")

@@ -13,6 +13,9 @@ pub data Piece { text: Text, kind: Kind }
 // What she has listed, on any platform, that decides how a line is cut.
 pub data Signs { symbols: List<Text>, pictures: List<Text> = [] }
 
+// The offsets in a line of a tag, and of the closing tag that closes it.
+data TagPair { opening: Int, closing: Int }
+
 pub spec fn joined(pieces: [Piece]) -> [u8] { pieces.flat_map(piece => piece.text.bytes) }
 
 // An old control's picture is still one once it has become a name.
@@ -30,9 +33,10 @@ pub fn split(line: Str, signs: Signs) -> List<Piece> {
     if piece.kind == :picture { signs.pictures.has(piece.text) }
   }
 
+  pairs: List<TagPair> = if signs.pictures.is_empty() { [] } else { tag_pairs(line) }
   var pieces = List<Piece>(), rest = line
   while not rest.is_empty() {
-    (size, kind) = measure_first(rest, signs)
+    (size, kind) = measure_first(rest, line.size - rest.size, signs, pairs)
     pieces.push(Piece { text: rest[..size], kind })
     rest = rest[size..]
   }
@@ -40,7 +44,31 @@ pub fn split(line: Str, signs: Signs) -> List<Piece> {
   pieces
 }
 
-fn measure_first(text: Str, signs: Signs) -> (Int, Kind) {
+// Tags inside square brackets count too, since those may turn out to be prose.
+fn tag_pairs(line: Str) -> List<TagPair> {
+  var pairs = List<TagPair>(), open = List<(Int, Str)>()
+  if not line.contains("</") and not line.contains("[/") { return pairs }
+  for offset, byte in line.bytes {
+    if byte is not '<' | '[' or placeholders.size_at_start(line[offset..], []) is none { continue }
+    name = placeholders.tag_name(line[offset..])
+    if name.get(1) != '/' {
+      open.push((offset, name))
+      continue
+    }
+
+    // Other capitals come second, since "<b><B></b>" may be a picture in bold.
+    wanted = "{name[..1]}{name[2..]}"
+    at = open.find_last_where(tag => tag.1 == wanted)
+      else open.find_last_where(tag => plain(tag.1) == plain(wanted))
+      else continue
+    pairs.push(TagPair { opening: open.remove(at).0, closing: offset })
+  }
+
+  pairs
+}
+
+// `text` is the rest of a line, from `offset` on.
+fn measure_first(text: Str, offset: Int, signs: Signs, pairs: [TagPair]) -> (Int, Kind) {
   claim if result.1 == :picture {
     any picture in signs.pictures { picture.size == result.0 and text.starts_with(picture) }
   }
@@ -48,20 +76,30 @@ fn measure_first(text: Str, signs: Signs) -> (Int, Kind) {
   (size, kind) = measure_unlisted(text, signs.symbols)
   if kind is :word | :space { return (size, kind) }
 
-  // The longest wins, so the picture "<pad>" isn't found in a listed "<pad><hold>".
+  longest = longest_picture(text, offset, signs, pairs)
+  if longest > 0 and longest >= size { return (longest, :picture) }
+
+  // Brackets round a picture are prose, as they are round "[A]".
+  is_prose = text[0] == '[' and signs.pictures.any(picture => has_picture(text[1..size], picture))
+  if is_prose { (1, :mark) } else { (size, kind) }
+}
+
+// The longest wins, so the picture "<pad>" isn't found in a listed "<pad><hold>". A picture has
+// both tags of a pair or neither, so "<B>" isn't found in "<B>Uwaga</B>".
+fn longest_picture(text: [u8], offset: Int, signs: Signs, pairs: [TagPair]) -> Int {
   var longest = 0
   for picture in signs.pictures {
     invariant longest == 0
       or any found in signs.pictures { found.size == longest and text.starts_with(found) }
 
-    if picture.size > longest and text.starts_with(picture) { longest = picture.size }
+    if picture.size <= longest or not text.starts_with(picture) { continue }
+    end = offset + picture.size
+    if pairs.all(pair => (offset <= pair.opening < end) == (offset <= pair.closing < end)) {
+      longest = picture.size
+    }
   }
 
-  if longest > 0 and longest >= size { return (longest, :picture) }
-
-  // Brackets round a picture are prose, as they are round "[A]".
-  is_prose = text[0] == '[' and signs.pictures.any(picture => has_picture(text[..size], picture))
-  if is_prose { (1, :mark) } else { (size, kind) }
+  longest
 }
 
 // Whether a picture is anywhere in a text, other than as the start of a longer word.

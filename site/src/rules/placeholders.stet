@@ -145,7 +145,7 @@ pub fn is_closed(opening: Str, later: [Text]) -> Bool {
 }
 
 // Returns a tag up to the end of its name, as in "[color" and "</b".
-fn tag_name(text: Str) -> Str {
+pub fn tag_name(text: Str) -> Str {
   unicode.split_prefix_where(text, c => not c.is_space() and c is not '=' | '>' | ']').0
 }
 
