@@ -535,3 +535,15 @@ test "neither a new picture nor her wording can take a closed tag's place" {
   line.approve(:pc, "<B>Skok:</B> <B=2>")
   expect status(line, :pc) == :approved
 }
+
+test "a tag in square brackets with a listed picture in it needs a look, and stays as it was" {
+  var line = tagged("[hint icon=<sprite=12> button=RT]")
+  expect line.doubted_on() == Target.all
+  target = each(Target.all)
+  line.approve(target, line.to(target).draft.join(""))
+  expect line.to(target).final == "[hint icon=<sprite=12> button=RT]"
+}
+
+test "an equals sign in the picture itself doesn't make a tag of its brackets" {
+  expect tagged("[Naciśnij <sprite=12>]").to(:pc).final == "[Naciśnij <sprite=1>]"
+}
