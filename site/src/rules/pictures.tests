@@ -547,3 +547,39 @@ test "a tag in square brackets with a listed picture in it needs a look, and sta
 test "an equals sign in the picture itself doesn't make a tag of its brackets" {
   expect tagged("[Naciśnij <sprite=12>]").to(:pc).final == "[Naciśnij <sprite=1>]"
 }
+
+// What may stand in square brackets beside a picture, and whether it gives them an "=" of their
+// own.
+table Content | text: Str      | ported: Str    | has_value: Bool {
+  word        | "Dalej"        | "Dalej"        | false
+  symbol      | "RT"           | "LPM"          | false
+  picture     | "<B>"          | "<sprite=2>"   | false
+  button      | "[RT]"         | "[LPM]"        | false
+  inner_tags  | "[color=red]!" | "[color=red]!" | false
+  value       | "button=RT"    | ""             | true
+  list        | "keys=[RT]"    | ""             | true
+  angled_tag  | "<color=red>"  | ""             | true
+}
+
+type Contents = List<(Content, Bool)> where it.size <= 3
+
+test "square brackets round any picture stay, and wait, just if they have an equals sign outside it" (
+  contents: Contents,
+) {
+  set_time_limit(120s)
+  picture = each(`<sprite name="a">`, "[pad]", "[img=16]a.png[/img]", `\uE001`, "<i=1><sprite=12>")
+  var inside: Text = picture, ported = "<sprite=3>"
+  for (content, is_before) in contents {
+    inside = if is_before { "{content.text} {inside}" } else { "{inside} {content.text}" }
+    ported = if is_before { "{content.ported} {ported}" } else { "{ported} {content.ported}" }
+  }
+
+  var line = tagged("[hint {inside}] 2=2")
+  line.list(none, "X", picture)
+  line.list(Target.pc, "E", "<sprite=3>")
+  if contents.any(((content, _)) => content.has_value) {
+    expect line.doubted_on() == Target.all and line.to(:pc).draft.join("") == line.line.text
+  } else {
+    expect line.to(:pc).final == "[hint {ported}] 2=2"
+  }
+}
