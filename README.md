@@ -43,7 +43,7 @@ be exported, and until then it *waits*. The localizer's *approval* includes her 
 | No old name is passed over. | Every form of every old control is looked for, including its picture and its other names. Each one that stands as whole words outside a placeholder, just as she typed it, is part of a mention. A row is only skipped as a header if no name is found in its text. | Which rows and column are read, where a word starts and ends, and finding a name with other capitals, spaces or accents. |
 | A swap never replaces a mention twice. | A line that's ready without her approval is the old line with each mention replaced once. Nothing else changes but a mention's verb. | That a verb changes when it should. |
 | Variables survive exactly. | Every ready line, her own wording too, is checked on every call for the old line's variables, in order. That check reads only the two texts, so nothing that she has listed or saved affects it. | What counts as a variable, and that a picture with one is refused and doesn't count. |
-| So do other placeholders. | Porting never changes a placeholder. Every ready line, her own wording too, is also checked on every call for the old line's placeholders, in order. A listed picture isn't one. | What counts as a placeholder. Anything else is prose, and isn't protected. That includes a tag in square brackets with a listed picture in it. |
+| So do other placeholders. | Porting never changes a placeholder. Every ready line, her own wording too, is also checked on every call for the old line's placeholders, in order. A listed picture isn't one. | What counts as a placeholder. Anything else is prose, and isn't protected. So are square brackets round a listed picture, unless they have an "=" outside it. Also that a closed tag isn't taken for a picture. |
 | Identifiers survive exactly. | This is checked on every call: a table is only exported if the page reads it back with the same identifiers, in order, each with its new text. | That the page reads a table as the game does, that the check passes a good table and refuses a bad one, and that the spaces round an identifier stay. |
 | An unclear form waits. | A name with no verb before it has a reading for each form that's spelled that way, with each of its actions. Only her answer about that mention, a lead-in or a phrase rules one out. If those that are left call for different words, the line isn't ready without her approval. No table is exported while a line waits. | Which forms a verb rules out, and that a blank case may be spelled like any other. |
 | A lead-in or a phrase never overrides her answer, or gives a name a case that it can't be in. | Neither touches a mention that she has answered, or a picture. A lead-in applies only to a name that can be in its case and isn't a verb's object. It rules out just that name's other cases, and never chooses between actions. | Which of them apply to a mention, the exceptions for a phrase (a word for "button" among them), the counts, and what the page proposes. |
@@ -167,6 +167,10 @@ control starts with none, in earlier projects too.
 - A tag that a closing tag closes stays, unless the listed picture includes both. So with `<B>` listed,
   only the first `<B>` in `<B> Unik <B>teraz</B>` is a picture. The other is a placeholder, and doesn't
   hold its line back.
+- Square brackets round a listed picture are prose, so `[Naciśnij <sprite=12>]` is ported. With an "="
+  outside any listed picture they're still a tag, so `[hint icon=<sprite=12> button=RT]` stays as it
+  is, and needs a look on every platform. An "=" in other square brackets inside them doesn't count.
+  Angle brackets round a tag are never a tag themselves, so what's in them is ported.
 
 Where those rules left room, the page does this:
 
@@ -174,8 +178,7 @@ Where those rules left room, the page does this:
   (`\uE001`, `&#xE001;`) or one private-use character of an icon font. Anything else is refused with
   the reason, such as a bare word. So is a control's symbol, bare or in brackets, and a picture that
   another control of the same platform has.
-- The longest wins, so `<pad>` isn't found in a listed `<pad><hold>`. Square brackets round a listed picture are
-  prose, so `[Naciśnij <sprite=12>]` is ported.
+- The longest wins, so `<pad>` isn't found in a listed `<pad><hold>`.
 - A line needs a look on every platform if it has a new control's picture that's no old control's,
   since that stands for no known action. So does one with a listed picture inside a placeholder, as
   in `{hint:<sprite=12>}`, which her wording has to keep.

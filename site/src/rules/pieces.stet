@@ -79,9 +79,26 @@ fn measure_first(text: Str, offset: Int, signs: Signs, pairs: [TagPair]) -> (Int
   longest = longest_picture(text, offset, signs, pairs)
   if longest > 0 and longest >= size { return (longest, :picture) }
 
-  // Brackets round a picture are prose, as they are round "[A]".
-  is_prose = text[0] == '[' and signs.pictures.any(picture => has_picture(text[1..size], picture))
-  if is_prose { (1, :mark) } else { (size, kind) }
+  measure_round_picture(text, offset, signs, pairs) else (size, kind)
+}
+
+// Square brackets round a picture are prose, as they are round "[A]". But an "=" of their own,
+// outside any picture, makes them a tag.
+fn measure_round_picture(text: Str, offset: Int, signs: Signs, pairs: [TagPair]) -> (Int, Kind)? {
+  if text[0] != '[' or not signs.pictures.any(picture => text.contains(picture)) { return none }
+  var size = 1, depth = 1, has_value = false
+  while depth > 0 {
+    byte = try text.get(size)
+    skipped = longest_picture(text.bytes[size..], offset + size, signs, pairs)
+    size += max(skipped, 1)
+    if skipped > 0 { continue }
+    if byte == '[' { depth += 1 }
+    if byte == ']' { depth -= 1 }
+    if byte == '=' and depth == 1 { has_value = true }
+  }
+
+  if not signs.pictures.any(picture => has_picture(text[1..size], picture)) { return none }
+  if has_value { (size, :placeholder) } else { (1, :mark) }
 }
 
 // The longest wins, so the picture "<pad>" isn't found in a listed "<pad><hold>". A picture has
