@@ -1,3 +1,4 @@
+import ./helpers { pictured }
 import ./sample
 
 fn port(strings: StringTable, target: Int) -> List<Ported> {
@@ -54,4 +55,29 @@ test "another language's heading may be spelled like a button" {
 test "a first row with a picture isn't passed over as a header" {
   strings = read_strings("KEY,Naciśnij <A>\nTWO,Nic", none, none, Lexicon(sample.game))
   expect strings.lines.size == 2 and finished_table(strings, port(strings, 2)) is none
+}
+
+// Returns the table for PC, in a game that has a picture for przycisk A.
+fn pc_table(text: Str) -> Text? {
+  game = pictured("").setup
+  lexicon = Lexicon(game)
+  strings = read_strings(text, none, none, lexicon)
+  scans = strings.lines.map(line => mentions.scan(line.text, lexicon))
+  finished_table(strings, port_all(strings.lines, scans, Map(), game, game.targets[0], lexicon))
+}
+
+test "a stray quote in one cell doesn't hide a prompt in another that has two lines" {
+  (top, first_note, second_note) = each(("\tnote", "\tnazwa", "\tunik"), ("", "", ""))
+  first = each(`Karczma "Pod Dębem"`, `Naciśnij <sprite name="xbox_a">.`)
+  text =
+    "id\tpl{top}\nTUT_1\t{first}{first_note}\nTUT_2\t\"Uwaga!\nNaciśnij przycisk B.\"{second_note}"
+  expect string_table.read(text).lines.map(line => line.id) == ["TUT_1", "TUT_2"]
+  expect pc_table(text)
+    == text.replace("przycisk B", "klawisz Shift").replace("xbox_a", "key_space")
+}
+
+test "a quotation that runs over two rows of tabs is still two lines" {
+  text = "DLG_1\t\"Idź tam,\nDLG_2\tnaciśnij przycisk A.\"\nDLG_3\tKarczma \"Pod Dębem\""
+  expect string_table.read(text).lines.map(line => line.id) == ["DLG_1", "DLG_2", "DLG_3"]
+  expect pc_table(text) == text.replace("przycisk A", "spację")
 }
