@@ -213,3 +213,52 @@ test "an identifier may start with brackets" {
   expect lines_of("[menu]OK=Tak; nie\nONE=Nic") == ["[menu]OK:Tak; nie", "ONE:Nic"]
   expect lines_of("[menu] a, b=Tak\nONE=Nic") == ["[menu] a, b:Tak", "ONE:Nic"]
 }
+
+// A cell as a spreadsheet copies it, and the text that's in it.
+table Cell      | written: Str                   | text: Str {
+  empty         | ""                             | ""
+  word          | "Nic"                          | "Nic"
+  inner_quotes  | `Karczma "Pod Dębem"`          | `Karczma "Pod Dębem"`
+  whole_quote   | `"Stój"`                       | `"Stój"`
+  opening_quote | `"Idź tam,`                    | `"Idź tam,`
+  closing_quote | `i wróć."`                     | `i wróć."`
+  two_lines     | "\"Raz\nDwa\""                 | "Raz\nDwa"
+  crlf          | "\"Raz\r\n\r\n# Trzy\""        | "Raz\r\n\r\n# Trzy"
+  own_quotes    | "\"\"\"Raz\"\"\n\"\"Dwa\"\"\"" | "\"Raz\"\n\"Dwa\""
+  last_break    | "\"Raz\n\""                    | "Raz\n"
+}
+
+data TabRow { text: Cell, note: Cell, is_crlf: Bool }
+
+// The header has a stray quote, whatever the other rows have.
+fn table_of_tabs(rows: [TabRow], has_notes: Bool, text_of: fn(TabRow) -> Text) -> Text {
+  var text = if has_notes { "id\tpl\t5\" ekran" } else { "id\t5\" ekran" }
+  for number, row in rows {
+    text.add("{if row.is_crlf { "\r\n" } else { "\n" }}ROW_{number}\t{text_of(row)}")
+    if has_notes { text.add("\t{row.note.written}") }
+  }
+
+  text
+}
+
+test "whatever quotes a table of tabs has, each cell is read whole, and written back in its place" (
+  rows: List<TabRow>,
+  has_notes: Bool,
+) {
+  end = each("", "\n", "\r\n")
+  strings = read(table_of_tabs(rows, has_notes, row => row.text.written) + end)
+  expect strings.lines
+    == List.filled_by(rows.size, at => Line { id: "ROW_{at}", text: rows[at].text.text })
+  expect strings.with_texts(rows.map(row => row.text.text.replace("a", "ąę")))
+    == table_of_tabs(rows, has_notes, row => row.text.written.replace("a", "ąę")) + end
+}
+
+test "a quote that doesn't make a cell of several lines leaves its next line as a row" {
+  cell =
+    each("\"Raz\nDwa", "\"Raz\nDwa\" i", "\"Raz \"i\"\nDwa\"", " \"Raz\nDwa\"", "\"Raz\nDwa\"\"")
+  expect read("ONE\t5\"\nTWO\t{cell}") fails Unreadable.too_few_cells(3)
+}
+
+test "a damaged row is reported by its line, after a cell of several" {
+  expect read("ONE\t5\"\nTWO\t\"Raz\nDwa\"\nTHREE") fails Unreadable.too_few_cells(4)
+}
