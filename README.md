@@ -267,6 +267,14 @@ instrumental is blank.
 - The identifiers are in the first column, and a file has to be UTF-8. A row with no text cell, or
   with more cells than the first row, stops the table from being read. The sign that ends the first
   identifier is the separator, unless that row has a tab.
+- In a table of tabs, a cell of several lines is one cell, whatever quotes the others have. It opens
+  with a quote, has no tab inside, doubles its own quotes, and closes right before a tab or a row's
+  end. Where any cell has a stray quote, a cell of one line is read and written just as it stands,
+  quotes and all. Her wording can't add a break to such a cell, and a cell that she rewords to one
+  line loses its quotes.
+- A table of tabs with no stray quote is read as a spreadsheet would read it, so a quoted cell may
+  have a tab too. There, a quotation that opens one row's text and closes a later row's makes one
+  cell of those rows, and the identifiers inside it are ported as text.
 - A row with no separator is skipped if it's a comment, or is in square brackets with at most a
   comment after them, as `[menu] ; główne` is. `[A] Skok` stops the table from being read.
 - If an old control's name, in any of its six cases, is in a column that's neither the identifiers

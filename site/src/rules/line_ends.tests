@@ -83,3 +83,8 @@ test "another table that's pasted into the emptied field has LF" {
 test "a new row doesn't end as a blank line did, in a cell that she has removed" {
   expect after_edit("A,x\n\n", "A,x\r\n", "A,x\r\nB,\"Raz\n\nDwa\"\r\n") == "A,x\r\n\r\n"
 }
+
+test "beside a stray quote, a new break in a cell of several lines is LF, and a new row ends as others do" {
+  expect edited("A\t\"x\ny\"\r\nB\t5\"\r\n", "A\t\"x\nz\ny\"\nB\t5\"\nC\tw\n")
+    == "A\t\"x\nz\ny\"\r\nB\t5\"\r\nC\tw\r\n"
+}

@@ -5,7 +5,8 @@ import ./line_ends
 import ./placeholders
 import ./porting { Line }
 
-// `quoted` is what a spreadsheet writes. The other two have no quoting, so a quote is just text.
+// `quoted` is what a spreadsheet saves. In the other two a quote is just text, though `plain_tabs`
+// has quotes round a cell of several lines.
 pub type Layout = quoted(csv.Separator) | plain_tabs | key_value
 
 pub type Unreadable = bad_quotes(line: Int) | too_few_cells(line: Int) | too_many_cells(line: Int)
@@ -26,6 +27,7 @@ pub type StringTable {
 }
 
 const separators = ascii_set("\t,;|=")
+const cell_ends = ascii_set("\t\n")
 
 const id_headings: List<Text> = [
   "id", "key", "keys", "name", "string_id", "string id", "identifier", "klucz",
@@ -186,17 +188,58 @@ fn quoted_rows(text: Str, separator: csv.Separator) -> List<Row> {
 }
 
 fn plain_rows(text: Str, layout: Layout) -> List<Row> {
-  var rows = List<Row>()
-  for number, line in text.split_inclusive('\n') {
-    content = line.trim_suffix("\n").trim_suffix("\r")
-    rows.push(Row { number, line: number + 1, cells: plain_cells(content, layout) })
+  var rows = List<Row>(), line = 1
+  for number, written in cut_rows(text, layout) {
+    content = written.trim_suffix("\n").trim_suffix("\r")
+    rows.push(Row { number, line, cells: plain_cells(content, layout) })
+    line += written.count("\n")
   }
 
   rows
 }
 
+// Returns each row of a plain layout as it's written, with its line end.
+fn cut_rows(text: Str, layout: Layout) -> List<Str> {
+  if layout != :plain_tabs { return text.split_inclusive('\n') }
+  var rows = List<Str>(), start = 0, at = 0
+  loop {
+    if tall_cell_size(text[at..]) is some(size) { at += size }
+    end = at + (text[at..].bytes.find_in(cell_ends) else break)
+    at = end + 1
+    if text[end] == '\n' {
+      rows.push(text[start..at])
+      start = at
+    }
+  }
+
+  if start < text.size { rows.push(text[start..]) }
+  rows
+}
+
+// Returns the size of the cell of several lines that a text starts with, if it does. That opens
+// with a quote, has no tab inside, doubles its own quotes, and closes right before a tab or a row's
+// end.
+fn tall_cell_size(text: Str) -> Int? {
+  inside = (try text.strip_prefix("\"")).cut('\t').0
+  var end = try inside.find('"')
+  while inside.get(end + 1) == '"' { end += 2 + try inside[end + 2..].find('"') }
+  ends_cell = inside.get(end + 1) is none | some('\n' | '\r')
+  if ends_cell and is_tall(inside[..end]) { end + 2 } else { none }
+}
+
+fn is_tall(text: Str) -> Bool { text.has('\n') }
+
+// These two are for `plain_tabs`, where a cell of one line is written just as it is.
+fn unquote_if_tall(cell: Str) -> Text {
+  if is_tall(cell) { cell[1..cell.size - 1].replace(`""`, `"`) } else { cell }
+}
+
+fn quote_if_tall(text: Str) -> Text {
+  if is_tall(text) { "\"{text.replace(`"`, `""`)}\"" } else { text }
+}
+
 fn plain_cells(line: Str, layout: Layout) -> List<Text> {
-  if layout == :plain_tabs { return line.split('\t').list().map(cell => "{cell}") }
+  if layout == :plain_tabs { return line.split('\t').list().map(unquote_if_tall) }
   (id, some(value)) = line.cut('=') else return ["{line}"]
   ["{id}", "{value.trim_start()}"]
 }
@@ -237,12 +280,14 @@ fn StringTable.write_quoted(self, texts: [Text], separator: csv.Separator) -> Te
 }
 
 fn StringTable.write_plain(self, texts: [Text]) -> Text {
-  var written = @text.split_inclusive('\n').map(line => "{line}")
+  var written = cut_rows(@text, @layout).map(line => "{line}")
   for at, row in @rows {
     line = written[row.number]
-    later_cells = row.cells[@text_column + 1..].sum(cell => cell.size + 1)
+    later_cells = row.cells[@text_column + 1..].sum(cell => quote_if_tall(cell).size + 1)
     end = line.trim_suffix("\n").trim_suffix("\r").size - later_cells
-    written[row.number] = "{line[..end - @lines[at].text.size]}{texts[at]}{line[end..]}"
+    old_text = @lines[at].text
+    cell = if is_tall(old_text) { quote_if_tall(texts[at]) } else { texts[at] }
+    written[row.number] = "{line[..end - quote_if_tall(old_text).size]}{cell}{line[end..]}"
   }
 
   written.join("")
@@ -251,15 +296,27 @@ fn StringTable.write_plain(self, texts: [Text]) -> Text {
 // Returns a table's text after an edit in a field. `at_first` is its text when she began to type.
 pub fn after_edit(typed: Str, before: Str, at_first: Str) -> Text {
   if not before.has('\r') and not at_first.has('\r') { return typed }
-  in_cells = breaks_in_cells(line_ends.as_shown(typed))
+  shown = line_ends.as_shown(typed)
+  in_cells = breaks_in_cells(shown, guess_layout(shown))
   line_ends.restore(typed, before, at_first, at => not in_cells.has(at))
 }
 
 // Returns the lines that end inside a quoted cell. A table that she's typing may not be readable
 // yet, so this doesn't go by its rows.
-fn breaks_in_cells(text: Str) -> Set<Int> {
+fn breaks_in_cells(text: Str, layout: Layout) -> Set<Int> {
+  if layout is :quoted(separator) { return breaks_in_quotes(text, separator) }
+  var found = Set<Int>(), line = 0
+  for row in cut_rows(text, layout) {
+    breaks = row.trim_suffix("\n").count("\n")
+    for inside in line..line + breaks { found.add(inside) }
+    line += breaks + 1
+  }
+
+  found
+}
+
+fn breaks_in_quotes(text: Str, separator: csv.Separator) -> Set<Int> {
   var found = Set<Int>(), line = 0, is_quoted = false, may_open = true
-  :quoted(separator) = guess_layout(text) else return found
   for byte in text.trim_prefix("\u{feff}").bytes {
     if byte == '"' and (is_quoted or may_open) {
       is_quoted = not is_quoted
@@ -277,12 +334,12 @@ fn breaks_in_cells(text: Str) -> Set<Int> {
   found
 }
 
-// Without quoting, a text has to keep to its own line and cell.
-pub fn Layout.can_hold(self, text: Str) -> Bool {
+// Without quoting, a text has to keep to its own line and cell. A cell of several lines has quotes.
+pub fn Layout.can_hold(self, text: Str, old_text: Str) -> Bool {
   is_one_line = not text.has('\n') and not text.has('\r')
   match self {
     :quoted(_) => true
-    :plain_tabs => is_one_line and not text.has('\t')
+    :plain_tabs => (is_one_line or (is_tall(text) and is_tall(old_text))) and not text.has('\t')
     :key_value => is_one_line and text.trim_start() == text
   }
 }

@@ -49,9 +49,13 @@ test "a new text is quoted if it needs to be" {
 test "a text that a layout can hold is always written" (picks: List<u8>) {
   signs = ["\t", "\n", "\r", "\"", ",", "=", " ", "ż", "#"]
   text = picks.map(pick => signs[Int(pick) % signs.size]).join("")
-  for source in ["id,pl\nA,x\nB,y", "A\tx\nB\ty", "A\t5\"\nB\ty", "A=x\nB=y"] {
+  for source in [
+    "id,pl\nA,x\nB,y", "A\tx\nB\ty", "A\t5\"\nB\ty", "A\t\"x\nx\"\nB\t5\"", "A=x\nB=y",
+  ] {
     strings = read(source)
-    if strings.layout.can_hold(text) { expect strings.with_texts([copy text, "y"]) is not none }
+    if strings.layout.can_hold(text, strings.lines[0].text) {
+      expect strings.with_texts([copy text, "y"]) is not none
+    }
   }
 }
 
@@ -261,4 +265,11 @@ test "a quote that doesn't make a cell of several lines leaves its next line as 
 
 test "a damaged row is reported by its line, after a cell of several" {
   expect read("ONE\t5\"\nTWO\t\"Raz\nDwa\"\nTHREE") fails Unreadable.too_few_cells(4)
+}
+
+test "beside a stray quote, a cell keeps its quotes while it has several lines, and never gains them" {
+  strings = read("A\t5\"\nB\t\"Raz\nDwa\"")
+  expect strings.with_texts(["\"x\"", "\"y\"\nz"]) == "A\t\"x\"\nB\t\"\"\"y\"\"\nz\""
+  expect strings.with_texts(["x", "y \"z\""]) == "A\tx\nB\ty \"z\""
+  expect strings.with_texts(["x\ny", "z"]) is none
 }

@@ -77,7 +77,7 @@ fn why_held(strings: StringTable, sheet: [Ported]) -> Text {
   }
 
   for at, ported in sheet {
-    if ported.final is some(text) and not strings.layout.can_hold(text) {
+    if ported.final is some(text) and not strings.layout.can_hold(text, strings.lines[at].text) {
       return "This table has no quoting, so it can't hold the new text of {strings.lines[at].id}"
     }
   }

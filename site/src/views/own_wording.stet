@@ -93,7 +93,7 @@ fn objection(text: Str, line: Line) -> Text? {
     return "{hint}Keep exactly these placeholders, in this order: {wanted.join(" ")}"
   }
 
-  if workspace.strings?.layout.can_hold(text) == false {
+  if workspace.strings?.layout.can_hold(text, line.text) == false {
     return "This table has no quoting, so it can't hold that line break, tab or leading space."
   }
 

@@ -163,3 +163,18 @@ test "she can reword two pictures as one, though not as an unlisted one, and it'
   for step in ["Export", "Download strings.pc.txt"] { tab.click(step) }
   expect tab.downloads()[0].text() == `TUT_1=Naciśnij <sprite name="key_e">.`
 }
+
+test "beside a stray quote, she can reword a cell of several lines with a break, but no other" {
+  set_time_limit(120s)
+  tab = open_with("TUT_1\tKarczma \"Pod Dębem\"\nTUT_2\t\"Uwaga!\nNaciśnij przycisk B.\"")
+  for line in ["TUT_1", "TUT_2"] {
+    for step in [line, "Reword"] { tab.click(step) }
+    tab.type("Your wording", "")
+    tab.paste("Your wording", "\"Unik\":\nShift")
+    expect tab.is_disabled("Use this wording") == (line == "TUT_1")
+  }
+
+  for step in ["Use this wording", "Export", "Download strings.pc.tsv"] { tab.click(step) }
+  expect tab.downloads()[0].text()
+    == "TUT_1\tKarczma \"Pod Dębem\"\nTUT_2\t\"\"\"Unik\"\":\nShift\""
+}
