@@ -216,6 +216,12 @@ verbs, are meant to reach no further than this says.
   controls the old platform lists. A variable such as `{krzyżak}` doesn't count, but a tag of several
   words does, such as `<Użyj krzyżaka>`. It misses other nouns, such as "joystick" and "D-pad",
   unless she lists them as controls.
+- **The other side.** Where an old name begins with a form of "lewy" or "prawy", and its sentence has
+  any form of the other word outside every name and placeholder, the line waits on every platform, as
+  "Steruj lewą gałką, a celuj prawą" does. "Lewo" and "prawo" don't count, and **Not a button** doesn't
+  release it. It holds some good lines ("Naciśnij prawy spust, aby użyć lewej ręki"). It misses a word
+  in another sentence or past an abbreviation's full stop, a word beside a symbol or a picture ("lewy +
+  RT"), and other controls that share a noun ("przycisk Widok lub Menu").
 - **An adjective.** Where the new name has another gender, the line waits if the word right before
   or after the name ends like an adjective of the old gender and case. Masculine, feminine, neuter
   and plural are four genders. Tags, variables, numbers and adverbs such as "lekko" don't part the

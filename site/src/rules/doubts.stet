@@ -13,6 +13,8 @@ pub type Doubt =
   | unknown_button(label: Text)
   // As in "gałka", which doesn't say which stick.
   | partial_name(word: Text)
+  // As in "lewy + prawy spust", where "lewy" may be a second control with the same noun.
+  | other_side(word: Text)
   // As in "krzyżak", if no old control is called that.
   | unlisted_control(word: Text)
   // A placeholder has a name inside it, or is a picture of a button, and can't be changed.

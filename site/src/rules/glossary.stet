@@ -1,7 +1,7 @@
 // Finds the entry that answers for a mention, where the localizer hasn't answered herself.
 import unicode
 import ./grammar { Case }
-import ./mentions { Mention, Scan }
+import ./mentions { Mention, Scan, sentence_start }
 import ./near_misses { has_line_break }
 import ./pieces { Piece, Signs }
 import ./readings { Meaning }
@@ -166,16 +166,6 @@ fn is_in_brackets(parts: [Piece], at: Int) -> Bool {
 fn follows_a_verb(scan: Scan, at: Int) -> Bool {
   verb = scan.verbs.last_where(found => found.at < at) else return false
   verb.at >= sentence_start(scan.pieces, at)
-}
-
-fn sentence_start(parts: [Piece], at: Int) -> Int {
-  for earlier in reverse 0..at {
-    if mentions.ends_sentence(parts[earlier]) and not pieces.is_decimal_mark(parts, earlier) {
-      return earlier + 1
-    }
-  }
-
-  0
 }
 
 fn Glossary.starts_with(self, parts: [Piece], keys: [Key]) -> Bool {

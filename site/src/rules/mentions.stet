@@ -154,6 +154,27 @@ fn is_sentence_start(before: [Piece]) -> Bool {
 
 pub fn ends_sentence(piece: Piece) -> Bool { piece.text is "." | "!" | "?" }
 
+// These two return the bounds of the sentence that a piece is in.
+pub fn sentence_start(parts: [Piece], at: Int) -> Int {
+  for earlier in reverse 0..at {
+    if parts_sentences(parts, earlier) { return earlier + 1 }
+  }
+
+  0
+}
+
+pub fn sentence_end(parts: [Piece], at: Int) -> Int {
+  for later in at..parts.size {
+    if parts_sentences(parts, later) { return later }
+  }
+
+  parts.size
+}
+
+fn parts_sentences(parts: [Piece], at: Int) -> Bool {
+  ends_sentence(parts[at]) and not pieces.is_decimal_mark(parts, at)
+}
+
 fn ends_clause(piece: Piece) -> Bool {
   ends_sentence(piece) or piece.text is "," | ";" | ":" | "–" | "—"
 }

@@ -4,6 +4,7 @@ import ./capitals
 import ./declension
 import ./doubts { Doubt }
 import ./lexicon { Lexicon }
+import ./mentions { sentence_end, sentence_start }
 import ./pictures { is_picture }
 import ./pieces { Piece }
 import ./placeholders
@@ -18,6 +19,11 @@ const controller_words: Set<Text> = Set.of(
     "bumper bumpera bumperowi bumperem bumperze bumpery bumperów bumperom bumperami bumperach",
   ].flat_map(cases => cases.words().list().map(word => "{word}"))
 )
+
+type Side = left | right
+
+// Every form of "lewy" and "prawy" has one of these. The directions "lewo" and "prawo" don't.
+const side_endings: List<Text> = ["y", "a", "e", "i", "ego", "ej", "emu", "ą", "ym", "ymi", "ych"]
 
 pub fn find(parts: [Piece], lexicon: Lexicon) -> List<Doubt> {
   // Every unlisted picture is quoted.
@@ -47,6 +53,8 @@ pub fn find(parts: [Piece], lexicon: Lexicon) -> List<Doubt> {
       doubts.push(:unknown_button(label))
     } else if is_partial_name(piece, parts[at + 1..], lexicon) {
       doubts.push(:partial_name(piece.text))
+    } else if is_other_side(parts, at, lexicon) {
+      doubts.push(:other_side(piece.text))
     } else if is_controller_word(piece) {
       doubts.push(:unlisted_control(piece.text))
     } else if hides_a_name(piece, lexicon) {
@@ -85,6 +93,24 @@ fn is_partial_name(piece: Piece, after: [Piece], lexicon: Lexicon) -> Bool {
     and is_conjunction(conjunction)
     and next.kind == :name
     and not lexicon.signs.is_picture(next)
+}
+
+// In "steruj lewą gałką, a celuj prawą", the last word is a control that borrows the name's noun.
+fn is_other_side(parts: [Piece], at: Int, lexicon: Lexicon) -> Bool {
+  side = side_of(parts[at]) else return false
+  parts[sentence_start(parts, at)..sentence_end(parts, at)].any(
+    piece => piece.kind == :name
+      and side_of(pieces.split(piece.text, lexicon.signs)[0]) is some(named)
+      and named != side
+  )
+}
+
+fn side_of(piece: Piece) -> Side? {
+  if piece.kind != :word { return none }
+  word = piece.plain()
+  if word.strip_prefix("lew") is some(ending) and side_endings.has(ending) { return Side.left }
+  if word.strip_prefix("praw") is some(ending) and side_endings.has(ending) { return Side.right }
+  none
 }
 
 // A variable may well be called "{kwadrat}", but "<Naciśnij kwadrat>" is likelier to be a prompt.

@@ -75,7 +75,7 @@ test "a word is quoted just if it's the other side's adjective, loose in the sen
       word = capitals.apply("{stem}{ending.text}")
       line = trial(placing.text.replace("NAME", name).replace("WORD", word))
       if stem == control.other_stem and ending.is_adjective and placing.counts {
-        expect line.scan().doubts.size == 1 and line.to(target).final is none
+        expect line.scan().doubts == [Doubt.other_side(word)] and line.to(target).final is none
       } else {
         expect line.scan().doubts.is_empty()
       }

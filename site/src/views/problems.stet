@@ -88,6 +88,8 @@ fn explain_doubt(doubt: Doubt) -> Text {
   match doubt {
     :unknown_button(label) => "„{label}” looks like a button, but isn't one of the old controls. Add it under Words, or approve the line."
     :partial_name(word) => "„{word}” is only part of a control's name, so it hasn't been rewritten."
+    :other_side(word) =>
+      "„{word}” may be a second control that shares the other's noun, and it hasn't been rewritten."
     :unlisted_control(word) =>
       "„{word}” seems to name a control that isn't listed, so it hasn't been rewritten."
     :stale_adjective(word) => "„{word}” may have to change, since the new name has another gender."

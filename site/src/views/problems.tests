@@ -148,3 +148,16 @@ test "a name with a line break in it waits, and she can put the break back" {
   expect tab.downloads()[0].text() == "id,pl\nTUT_JUMP,\"Naciśnij\nspację, aby skoczyć.\""
   expect tab.count(css(".held")) == 2
 }
+
+test "the word for a second control is quoted, and its line is exported once she rewords it" {
+  tab = open_with("TUT_1=Steruj lewą gałką, a celuj prawą.")
+  expect status(tab) == "Needs a look"
+  expect tab.texts(css("#inspector .alert")) == [
+    "„prawą” may be a second control that shares the other's noun, and it hasn't been rewritten.",
+  ]
+  tab.click("Reword")
+  tab.type("Your wording", "Steruj klawiszami WASD, a celuj myszą.")
+  for step in ["Use this wording", "Export", "Download strings.pc.txt"] { tab.click(step) }
+  expect tab.downloads()[0].text() == "TUT_1=Steruj klawiszami WASD, a celuj myszą."
+  expect tab.count(css(".held")) == 2
+}
