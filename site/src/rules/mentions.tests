@@ -1,4 +1,6 @@
+import ./helpers { Target, Trial, pc_trial, trial }
 import ./presets
+import ./sample
 
 fn scanned(line: Str) -> Scan { scan(line, Lexicon(presets.new_setup(:xbox))) }
 
@@ -80,4 +82,53 @@ test "a lone letter among other words may be one of them, in brackets or not" {
 
 test "a closing tag or a path isn't a list of buttons" {
   expect scanned(each("[B]Uwaga[/B]", "[img=icons/RT]", "[input/RT]")).mentions.is_empty()
+}
+
+// A game from PC with more keys. On PlayStation, E is kwadrat, W is kółko and the others are
+// trójkąt.
+fn with_keys(text: Str) -> Trial {
+  var line = pc_trial(text)
+  line.setup.actions.retain(action => action.name != "Interact")
+  for letter in ["I", "O", "U", "W", "Z", "X", "A"] {
+    control = presets.new_control(edit line.setup, "klawisz {letter}")
+    line.setup.source.controls.push(control)
+    line.setup.add_action([control.id])
+    action = line.setup.last_id
+    edit target = line.setup.targets[Int(Target.playstation)]
+    target.bind(action, sample.with_symbol(target, if letter == "W" { "○" } else { "△" }))
+  }
+
+  line
+}
+
+test "she's asked about a one-letter word after a verb, and may say that it's no button" {
+  (text, letter, wanted) = each(
+    ("NACIŚNIJ I PRZYTRZYMAJ KLAWISZ E", "I", "NACIŚNIJ I PRZYTRZYMAJ KWADRAT"),
+    ("PRZYTRZYMAJ W POWIETRZU KLAWISZ E", "W", "PRZYTRZYMAJ W POWIETRZU KWADRAT"),
+  )
+  var line = with_keys(text)
+  expect line.to(:playstation).status(line.line) == :question
+  line.choose(:playstation, letter)
+  expect line.to(:playstation).final == wanted
+}
+
+test "so is she about an X after a number, on every platform" {
+  (text, wanted) = each(
+    ("NACIŚNIJ 2 X PRZYCISK B", "NACIŚNIJ 2 X KLAWISZ SHIFT"),
+    ("Naciśnij 2 X przycisk B", "Naciśnij 2 X klawisz Shift"),
+  )
+  var line = trial(text)
+  for target in Target.all { expect line.to(target).status(line.line) == :question }
+  line.choose(:pc, "X")
+  expect line.to(:pc).final == wanted
+}
+
+test "any other letter after a verb is still a button" {
+  (text, wanted) = each(
+    ("NACIŚNIJ I, ABY OTWORZYĆ", "NACIŚNIJ △, ABY OTWORZYĆ"),
+    ("NACIŚNIJ [I] TERAZ", "NACIŚNIJ [△] TERAZ"),
+    ("Przytrzymaj W podczas biegu.", "Przytrzymaj ○ podczas biegu."),
+  )
+  expect with_keys(text).to(:playstation).final == wanted
+  expect trial("NACIŚNIJ A ABY SKOCZYĆ").to(:playstation).final == "NACIŚNIJ ✕ ABY SKOCZYĆ"
 }
