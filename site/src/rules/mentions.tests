@@ -132,3 +132,67 @@ test "any other letter after a verb is still a button" {
   expect with_keys(text).to(:playstation).final == wanted
   expect trial("NACIŚNIJ A ABY SKOCZYĆ").to(:playstation).final == "NACIŚNIJ ✕ ABY SKOCZYĆ"
 }
+
+// What stands between a letter and its neighbor, and whether they're then still side by side.
+table Between   | text: Str             | is_close: Bool {
+  space         | " "                   | true
+  spaces        | "\u{a0} \t"           | true
+  line_break    | "\n"                  | true
+  entity        | "&nbsp;"              | true
+  escaped_space | `\u00a0`              | true
+  tags          | "</i> [color=red]<u>" | true
+  variable      | ` {n} `               | false
+  quote         | " „"                  | false
+  adverb        | " razy "              | false
+}
+
+table Before | text: Str | is_number: Bool {
+  digit      | "2"       | true
+  digits     | "10"      | true
+  adverb     | "SZYBKO"  | false
+  spelled    | "DWA"     | false
+}
+
+table After        | text: Str     | is_capitals: Bool {
+  capitals         | "POWIETRZU"   | true
+  polish           | "ŻÓŁĆ"        | true
+  name             | "KLAWISZEM E" | true
+  lower_case       | "podczas"     | false
+  capitalized      | "Żółć"        | false
+  lower_case_name  | "klawiszem E" | false
+  number           | "3"           | false
+  bracketed_button | "[E]"         | false
+  nothing          | ""            | false
+}
+
+test "after a verb, a bare letter is in doubt just if it may be a word there, and no other mention is" (
+  before: Before,
+  first_gap: Between,
+  second_gap: Between,
+  after: After,
+) {
+  set_time_limit(120s)
+  lexicon = Lexicon(with_keys("").setup)
+  for letter in ["I", "O", "U", "W", "Z", "X", "A", "E"] {
+    may_be_word = match letter {
+      "X" => before.is_number and first_gap.is_close
+      "A" | "E" => false
+      else => after.is_capitals and second_gap.is_close
+    }
+
+    for written in ["{letter}", "[{letter}]", "KLAWISZ {letter}"] {
+      line = "NACIŚNIJ {before.text}{first_gap.text}{written}{second_gap.text}{after.text}"
+      mention = scan(line, lexicon).mentions[0]
+      if mention.verb is none { continue }
+      expect mention.may_be_ordinary == (may_be_word and written == letter)
+    }
+  }
+}
+
+test "a letter is in doubt in a prompt that's in brackets, and however she typed its symbol" {
+  var line = with_keys(each("NACIŚNIJ I PRZYTRZYMAJ", "[NACIŚNIJ I PRZYTRZYMAJ]"))
+  key = sample.with_symbol(line.setup.source, "I")
+  symbol = each("I", "i")
+  line.setup.source.change_control(key, control => control.set_form(:symbol, symbol))
+  expect line.to(:playstation).status(line.line) == :question
+}
