@@ -263,6 +263,13 @@ instrumental is blank.
   waits if it's in brackets or has no verb before it.
 - Those last checks go by patterns, and miss things, so read the preview. A "kwadrat" that's just a
   square needs **Not a button**.
+- Even after a verb, the page asks whether these bare symbols are buttons: an X right after a number in
+  digits ("naciśnij 2 X przycisk B"), and an I, O, U, W or Z right before a word in capitals ("NACIŚNIJ
+  I PRZYTRZYMAJ"). Only spaces and tags may stand between. A real line break counts as a space here,
+  and so do `&nbsp;` and `\u00a0`, but a typed `\n` doesn't. A whole name isn't asked about, nor is a
+  symbol in square brackets that hold only buttons, nor any other letter ("NACIŚNIJ A ABY SKOCZYĆ").
+  Once she has said that it's no button, the verb before it still counts as having an object. So
+  that verb may be missed as one that stands apart, or presses a stick, as in "WCIŚNIJ 2 X LS".
 - Placeholders are `{name}`, `%s`, `%NAME%`, `$name`, `<tags>`, `[tags]`, `\n`, `\u00a0`, `&nbsp;`
   and the syntax of an ICU plural or select, unless she has listed one as a picture. `[A]` and
   `[LT+RT]` are buttons if controls have those symbols, and brackets round several words are prose.

@@ -1,10 +1,12 @@
 // Works out how each name sits in its sentence: which verb comes before it, and whether that's
 // negated.
+import ./capitals
 import ./doubts { Doubt }
 import ./lexicon { Lexicon, Sense, VerbSense }
 import ./near_misses
 import ./pictures
-import ./pieces { Piece }
+import ./pieces { Piece, Signs }
+import ./placeholders
 import ./setup { Id }
 import ./sticks
 
@@ -92,13 +94,20 @@ fn read_mention(parts: [Piece], at: Int, earlier_verbs: [FoundVerb], lexicon: Le
   }
 
   senses = lexicon.senses(parts[at].text)
-  may_be_ordinary = could_be_ordinary(parts, at, senses, verb is not none)
+  may_be_ordinary = could_be_ordinary(parts, at, senses, verb is not none, lexicon.signs)
   Mention { at, senses, verb, starts_sentence: is_sentence_start(parts[..at]), may_be_ordinary }
 }
 
-fn could_be_ordinary(parts: [Piece], at: Int, senses: [Sense], has_verb: Bool) -> Bool {
+fn could_be_ordinary(
+  parts: [Piece],
+  at: Int,
+  senses: [Sense],
+  has_verb: Bool,
+  signs: Signs,
+) -> Bool {
   text = parts[at].text
   is_bracketed = is_among_bracketed_names(parts, at)
+  if text.size == 1 and not is_bracketed and reads_as_a_word(parts, at, signs) { return true }
 
   // If she typed "Start", then "START" may be just a word, and "[START]" may be a variable.
   if senses.any(sense => sense.form == :symbol and sense.spelling != text) {
@@ -108,6 +117,32 @@ fn could_be_ordinary(parts: [Piece], at: Int, senses: [Sense], has_verb: Bool) -
   // A lone letter is as likely to be the one in "plan B" or "A teraz", unless something marks it
   // out.
   text.size == 1 and not has_verb and not is_bracketed
+}
+
+// Not even a verb marks out the letter in "naciśnij 2 X przycisk B" or "NACIŚNIJ I PRZYTRZYMAJ".
+fn reads_as_a_word(parts: [Piece], at: Int, signs: Signs) -> Bool {
+  match parts[at].plain() {
+    "x" => {
+      before = parts[..at].last_where(piece => not is_space_or_tag(piece)) else return false
+      before.text.bytes.all(byte => byte.is_digit())
+    }
+    "i" | "o" | "u" | "w" | "z" => {
+      after = parts[at + 1..].first_where(piece => not is_space_or_tag(piece)) else return false
+
+      // That may be a name, whose first word is the one that counts.
+      first = pieces.split(after.text, signs)[0]
+      first.kind == :word and capitals.is_all_upper(first.text)
+    }
+    else => false
+  }
+}
+
+// A one-letter word is often tied to the next by a space that's written as a code.
+fn is_space_or_tag(piece: Piece) -> Bool {
+  piece.kind == :space
+    or piece.is_tag()
+    or piece.plain() is "&nbsp;" | "&#160;" | "&#xa0;"
+    or placeholders.escaped_char(piece.text)?.is_space() == true
 }
 
 // As in "[A]" and "[A + B]", but not in "[A niech to!]".

@@ -26,9 +26,9 @@ pub fn refusal(picture: Str, control: Id, platform: Platform, symbols: [Text]) -
   if symbols.has(picture) or symbols.has(inside) { return Refusal.symbol }
   is_usable = match parts {
     [only] => can_draw(only)
-    else => is_tag(parts[0])
-      and is_tag(parts[parts.size - 1])
-      and parts.all(part => part.kind != :placeholder or is_tag(part))
+    else => parts[0].is_tag()
+      and parts[parts.size - 1].is_tag()
+      and parts.all(part => part.kind != :placeholder or part.is_tag())
   }
 
   if is_usable { none } else { Refusal.not_markup }
@@ -69,17 +69,15 @@ pub fn labels_of(platform: Platform) -> Set<Text> {
 // Whether a piece is an unlisted tag that's never closed, and has an old control's label in it.
 pub fn is_picture(parts: [Piece], at: Int, lexicon: Lexicon) -> Bool {
   tag = parts[at]
-  if not is_tag(tag) or tag.text[1] == '/' { return false }
+  if not tag.is_tag() or tag.text[1] == '/' { return false }
   runs(tag.text).any(run => lexicon.picture_labels.has(run))
     and not placeholders.is_closed(
       tag.plain(),
       parts[at + 1..]
-        .filter(later => is_tag(later) or lexicon.signs.is_picture(later))
+        .filter(later => later.is_tag() or lexicon.signs.is_picture(later))
         .map(later => later.plain()),
     )
 }
-
-fn is_tag(piece: Piece) -> Bool { piece.kind == :placeholder and piece.text[0] is '<' | '[' }
 
 // Finds the listed pictures that a placeholder has taken some or all of, as in
 // "{hint:<sprite=12>}". A whole piece that's spelled like one is either that picture, or a tag

@@ -166,6 +166,8 @@ pub fn text_of(pieces: [Piece]) -> Text {
   text
 }
 
+pub fn Piece.is_tag(self) -> Bool { @kind == :placeholder and @text[0] is '<' | '[' }
+
 pub fn Piece.is_markup(self) -> Bool { @kind is :placeholder | :picture }
 
 // These may come between a verb and its object, as in "naciśnij szybko dwa razy przycisk A".

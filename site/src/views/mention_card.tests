@@ -38,3 +38,11 @@ test "a mention shows each of its phrases, and she can say that it's a button af
   tab.click("Words")
   expect uses(tab) == ["0 mentions", "0 mentions"]
 }
+
+test "she's asked about an X after a number, though a verb comes before it" {
+  tab = open_with("TUT_1=NACIŚNIJ 2 X PRZYCISK B")
+  expect status(tab) == "Needs a choice" and prompt(tab) == "NACIŚNIJ 2 E / X KLAWISZ SHIFT"
+  expect tab.has_text("Choose X", "Not a button")
+  for step in ["Choose X", "Export", "Download strings.pc.txt"] { tab.click(step) }
+  expect tab.downloads()[0].text() == "TUT_1=NACIŚNIJ 2 X KLAWISZ SHIFT"
+}
