@@ -1,4 +1,4 @@
-import test_tabs { css, open_tab }
+import test_tabs { BrowserTab, css, open_tab }
 import ./helpers { open_with, progress, prompt, status }
 
 with test_tabs
@@ -167,4 +167,33 @@ test "rewording a line leaves the line breaks that it had" {
   for key in ["ctrl+home", "x", "y"] { tab.press(key) }
   for step in ["Use this wording", "Export", "Download strings.pc.csv"] { tab.click(step) }
   expect tab.downloads()[0].body == "id,pl\r\nONE,\"xyRaz\r\nDwa\"\r\n".bytes
+}
+
+fn open_rows(separator: Str, end: Str) -> BrowserTab {
+  tab = open_tab("/")
+  tab.click("Strings")
+  file = "TUT_1=Witaj|MENU_1=Naciśnij przycisk A.|HUD.RT=Strzał|"
+    .replace("=", separator)
+    .replace("|", end)
+  tab.add_file("game.txt", "text/plain", file.bytes)
+  tab.type(css("main input[type=file]"), "game.txt")
+  tab
+}
+
+test "a file whose rows end in a CR alone is refused for its line ends, in every layout" {
+  tab = open_rows(each("=", ",", "\t"), "\r")
+  expect tab.texts(css(".alert")) == [
+    "Line 1 ends in a CR alone, so the table can't be read. Save the file with LF or CRLF line ends, and open it again.",
+  ]
+  tab.click("Export")
+  expect tab.count(css(".empty")) == 1 and tab.count(css("article")) == 0
+}
+
+test "the same rows with CRLF are three lines, and keep their identifiers and ends" {
+  (separator, ending) = each(("=", "txt"), (",", "csv"), ("\t", "tsv"))
+  tab = open_rows(separator, "\r\n")
+  expect tab.texts(css(".stats dd"))[0] == "3"
+  for step in ["Export", "Download strings.pc.{ending}"] { tab.click(step) }
+  wanted = "TUT_1=Witaj\r\nMENU_1=Naciśnij klawisz Enter.\r\nHUD.RT=Strzał\r\n"
+  expect tab.downloads()[0].body == wanted.replace("=", separator).bytes
 }
