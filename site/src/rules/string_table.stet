@@ -9,7 +9,11 @@ import ./porting { Line }
 // has quotes round a cell of several lines.
 pub type Layout = quoted(csv.Separator) | plain_tabs | key_value
 
-pub type Unreadable = bad_quotes(line: Int) | too_few_cells(line: Int) | too_many_cells(line: Int)
+pub type Unreadable =
+  | lone_cr(line: Int)
+  | bad_quotes(line: Int)
+  | too_few_cells(line: Int)
+  | too_many_cells(line: Int)
 
 // `number` counts rows as the layout's writer does, and `line` counts lines as a person does.
 data Row { number: Size, line: Int, cells: List<Text> }

@@ -273,3 +273,61 @@ test "beside a stray quote, a cell keeps its quotes while it has several lines, 
   expect strings.with_texts(["x", "y \"z\""]) == "A\tx\nB\ty \"z\""
   expect strings.with_texts(["x\ny", "z"]) is none
 }
+
+table RowEnd | text: Str {
+  lf         | "\n"
+  crlf       | "\r\n"
+  cr         | "\r"
+  cr_crlf    | "\r\r\n"
+}
+
+data EndedRow { end: RowEnd, break_in_cell: RowEnd? }
+
+test "in any layout, a table has just its rows' identifiers, or is refused at the first that ends in a lone CR" (
+  style: Style,
+  top_end: RowEnd,
+  rows: List<EndedRow>,
+) {
+  var text = "{style.top}{top_end.text}", refused_at: Int? = none
+  var ids: List<Text> = if style == :key_value { ["FIRST"] } else { [] }
+  if top_end is :cr | :cr_crlf { refused_at = style.top.lines().size }
+  for number, row in rows {
+    cell = if style != :key_value and row.break_in_cell is some(inside) {
+      "\"Raz{inside.text}Dwa\""
+    } else {
+      "Nic"
+    }
+
+    ids.push("HUD.RT{number}")
+    text.add("HUD.RT{number}{style.joint}{cell}{style.after}")
+    if refused_at is none and row.end is :cr | :cr_crlf {
+      refused_at = line_ends.as_shown(text).lines().size
+    }
+
+    text.add(row.end.text)
+  }
+
+  if refused_at is some(line) {
+    expect read(text) fails Unreadable.lone_cr(line)
+  } else {
+    expect read(text).lines.map(line => line.id) == ids
+  }
+}
+
+test "a quote shields a CR only if it opens a quoted cell" {
+  text = each(
+    "A=\"x\ry\"\n",
+    "A,5\" x\rB,5\" y\n",
+    "A\t5\"\rB\t\"x\"\n",
+    "A\t\"x\rB\ty\"\nC\t5\"",
+    "# \"x\rA=y\"",
+  )
+  expect read(text) fails Unreadable.lone_cr(1)
+}
+
+test "any run of signs is refused, or is written back as it was" (picks: List<u8>) {
+  signs = ["\t", "\n", "\r", "\r\n", "\"", "\"", ",", "=", "ż"]
+  text = each("", "id\t5\"\nA\t") + picks.map(pick => signs[Int(pick) % signs.size]).join("")
+  strings = read(text) catch _ { return }
+  expect strings.with_texts(strings.lines.map(line => line.text)) == text
+}

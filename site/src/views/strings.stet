@@ -96,6 +96,7 @@ fn lines_by_control(scans: [Scan], source: Platform) -> List<(Text, Int)> {
 
 fn explain(problem: Unreadable) -> Text {
   match problem {
+    :lone_cr(line) => "Line {line} ends in a CR alone, so the table can't be read. Save the file with LF or CRLF line ends, and open it again."
     :bad_quotes(line) => "Line {line} has a quote that's out of place or never closed."
     :too_few_cells(line) => "Line {line} has no text after its identifier. Is a separator missing?"
     :too_many_cells(line) =>
