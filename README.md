@@ -288,6 +288,10 @@ instrumental is blank.
 - A table of tabs with no stray quote is read as a spreadsheet would read it, so a quoted cell may
   have a tab too. There, a quotation that opens one row's text and closes a later row's makes one
   cell of those rows, and the identifiers inside it are ported as text.
+- A CR with no LF right after it, outside a quoted cell, stops the table from being read, in every
+  layout, and Strings gives the line. That includes the first CR of CR CR LF, and one at the file's
+  end. Lines of `key=value` have no quoted cells. The field shows such a CR as any other break, and
+  keeps it on a row that she hasn't edited, so the file has to be saved with other line ends.
 - A row with no separator is skipped if it's a comment, or is in square brackets with at most a
   comment after them, as `[menu] ; główne` is. `[A] Skok` stops the table from being read.
 - If an old control's name, in any of its six cases, is in a column that's neither the identifiers

@@ -10,8 +10,8 @@ pub fn as_shown(text: Str) -> Text { text.replace("\r\n", "\n").replace("\r", "\
 pub fn restore(typed: Str, before: Str, at_first: Str, ends_row: fn(Int) -> Bool) -> Text {
   shown = as_shown(typed)
   lines = shown.split_inclusive('\n')
-  var ends = kept_ends(at_first, lines, is_latest: false)
-  for at, kept in kept_ends(before, lines, is_latest: true) { ends[at] = kept }
+  var ends = kept_ends(at_first, lines, ends_row, is_latest: false)
+  for at, kept in kept_ends(before, lines, ends_row, is_latest: true) { ends[at] = kept }
 
   var row_end: Str = "\n"
   for at in 0..shown.count("\n") {
@@ -36,8 +36,14 @@ pub fn restore(typed: Str, before: Str, at_first: Str, ends_row: fn(Int) -> Bool
 }
 
 // Returns the old end of each line that's still there, under its new place. If the old text is the
-// latest, a run of edited lines keeps its last break too, since that comes after her edit.
-fn kept_ends(old_text: Str, lines: [Str], is_latest: Bool) -> Map<Int, Str> {
+// latest, a run of edited lines keeps its last break too, since that comes after her edit. But
+// no row that she writes ends in a lone CR, which would stop her table from being read.
+fn kept_ends(
+  old_text: Str,
+  lines: [Str],
+  ends_row: fn(Int) -> Bool,
+  is_latest: Bool,
+) -> Map<Int, Str> {
   old_ends = ends_in(old_text)
   shown = as_shown(old_text)
   old_lines = shown.split_inclusive('\n')
@@ -46,7 +52,9 @@ fn kept_ends(old_text: Str, lines: [Str], is_latest: Bool) -> Map<Int, Str> {
   var kept = Map<Int, Str>(), last = (-1, -1)
   for (from, to) in same + [(old_lines.size, lines.size)] {
     follows_edit = from > last.0 + 1 and to > last.1 + 1
-    if is_latest and follows_edit and old_ends.get(from - 1) is some(end) { kept[to - 1] = end }
+    if is_latest and follows_edit and old_ends.get(from - 1) is some(end) {
+      if end != "\r" or not ends_row(to - 1) { kept[to - 1] = end }
+    }
 
     // Each new row starts out blank, and isn't some blank line that she removed earlier.
     may_be_new = not is_latest and old_lines.get(from) == "\n" and from > last.0 + 1
@@ -57,7 +65,7 @@ fn kept_ends(old_text: Str, lines: [Str], is_latest: Bool) -> Map<Int, Str> {
   kept
 }
 
-fn ends_in(text: Str) -> List<Str> {
+pub fn ends_in(text: Str) -> List<Str> {
   var ends = List<Str>()
   for at, byte in text.bytes {
     if byte == '\r' {

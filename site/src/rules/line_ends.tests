@@ -88,3 +88,8 @@ test "beside a stray quote, a new break in a cell of several lines is LF, and a 
   expect edited("A\t\"x\ny\"\r\nB\t5\"\r\n", "A\t\"x\nz\ny\"\nB\t5\"\nC\tw\n")
     == "A\t\"x\nz\ny\"\r\nB\t5\"\r\nC\tw\r\n"
 }
+
+test "another table that's pasted over one with lone CRs has none, but an edited cell keeps its own" {
+  expect edited("A=x\rB=y\r", "C=z\nD=w\n") == "C=z\nD=w\n"
+  expect edited("A,\"x\ry\"\n", "A,\"xx\ny\"\n") == "A,\"xx\ry\"\n"
+}

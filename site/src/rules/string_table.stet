@@ -97,6 +97,7 @@ fn heads_section(line: Str) -> Bool {
 }
 
 fn read_as(text: Str, layout: Layout, chosen_column: Size?, chosen_heading: Text?) -> StringTable {
+  if first_lone_cr(text, layout) is some(line) { fail Unreadable.lone_cr(line) }
   var rows = if layout is :quoted(separator) {
     quoted_rows(text, separator)
   } else {
@@ -127,6 +128,18 @@ fn read_as(text: Str, layout: Layout, chosen_column: Size?, chosen_heading: Text
 
   lines = rows.map(row => row.to_line(text_column))
   StringTable { text, header, rows, layout, column_names, text_column, lines }
+}
+
+// A game may or may not end a row at a CR that has no LF, so nothing says where its identifiers
+// are. Returns the first line that ends in one, outside a quoted cell.
+fn first_lone_cr(text: Str, layout: Layout) -> Int? {
+  if text.count("\r") == text.count("\r\n") { return none }
+  in_cells = breaks_in_cells(line_ends.as_shown(text), layout)
+  for at, end in line_ends.ends_in(text) {
+    if end == "\r" and not in_cells.has(at) { return at + 1 }
+  }
+
+  none
 }
 
 pub fn unnamed_column(at: Int) -> Text { "Column {at + 1}" }
@@ -231,7 +244,7 @@ fn tall_cell_size(text: Str) -> Int? {
   if ends_cell and is_tall(inside[..end]) { end + 2 } else { none }
 }
 
-fn is_tall(text: Str) -> Bool { text.has('\n') }
+fn is_tall(text: Str) -> Bool { text.has('\n') or text.has('\r') }
 
 // These two are for `plain_tabs`, where a cell of one line is written just as it is.
 fn unquote_if_tall(cell: Str) -> Text {
@@ -340,11 +353,10 @@ fn breaks_in_quotes(text: Str, separator: csv.Separator) -> Set<Int> {
 
 // Without quoting, a text has to keep to its own line and cell. A cell of several lines has quotes.
 pub fn Layout.can_hold(self, text: Str, old_text: Str) -> Bool {
-  is_one_line = not text.has('\n') and not text.has('\r')
   match self {
     :quoted(_) => true
-    :plain_tabs => (is_one_line or (is_tall(text) and is_tall(old_text))) and not text.has('\t')
-    :key_value => is_one_line and text.trim_start() == text
+    :plain_tabs => (not is_tall(text) or is_tall(old_text)) and not text.has('\t')
+    :key_value => not is_tall(text) and text.trim_start() == text
   }
 }
 

@@ -331,3 +331,9 @@ test "any run of signs is refused, or is written back as it was" (picks: List<u8
   strings = read(text) catch _ { return }
   expect strings.with_texts(strings.lines.map(line => line.text)) == text
 }
+
+test "a CR inside a quoted cell is part of its text" {
+  text = "id,pl\nA,\"Raz\rDwa\"\nB,Nic\n"
+  expect lines_of(text) == ["A:Raz\rDwa", "B:Nic"]
+  expect read(text).with_texts(["Trzy\rDwa", "Nic"]) == text.replace("Raz", "Trzy")
+}
