@@ -106,7 +106,8 @@ fn is_other_side(parts: [Piece], at: Int, lexicon: Lexicon) -> Bool {
 }
 
 fn side_of(piece: Piece) -> Side? {
-  if piece.kind != :word { return none }
+  // Every word of the table comes here, and its first letter rules most of them out cheaply.
+  if piece.kind != :word or piece.text[0] is not 'l' | 'L' | 'p' | 'P' { return none }
   word = piece.plain()
   if word.strip_prefix("lew") is some(ending) and side_endings.has(ending) { return Side.left }
   if word.strip_prefix("praw") is some(ending) and side_endings.has(ending) { return Side.right }

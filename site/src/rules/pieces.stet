@@ -76,7 +76,7 @@ fn measure_first(text: Str, offset: Int, signs: Signs, pairs: [TagPair]) -> (Int
   (size, kind) = measure_unlisted(text, signs.symbols)
   if kind is :word | :space { return (size, kind) }
 
-  longest = longest_picture(text, offset, signs, pairs)
+  longest = longest_picture(text, offset, signs.pictures, pairs)
   if longest > 0 and longest >= size { return (longest, :picture) }
 
   measure_round_picture(text, offset, signs, pairs) else (size, kind)
@@ -85,11 +85,13 @@ fn measure_first(text: Str, offset: Int, signs: Signs, pairs: [TagPair]) -> (Int
 // Square brackets round a picture are prose, as they are round "[A]". But an "=" of their own,
 // outside any picture, makes them a tag.
 fn measure_round_picture(text: Str, offset: Int, signs: Signs, pairs: [TagPair]) -> (Int, Kind)? {
-  if text[0] != '[' or not signs.pictures.any(picture => text.contains(picture)) { return none }
+  if text[0] != '[' { return none }
+  present = signs.pictures.filter(picture => text.contains(picture))
+  if present.is_empty() { return none }
   var size = 1, depth = 1, has_value = false
   while depth > 0 {
     byte = try text.get(size)
-    skipped = longest_picture(text.bytes[size..], offset + size, signs, pairs)
+    skipped = longest_picture(text.bytes[size..], offset + size, present, pairs)
     size += max(skipped, 1)
     if skipped > 0 { continue }
     if byte == '[' { depth += 1 }
@@ -97,17 +99,17 @@ fn measure_round_picture(text: Str, offset: Int, signs: Signs, pairs: [TagPair])
     if byte == '=' and depth == 1 { has_value = true }
   }
 
-  if not signs.pictures.any(picture => has_picture(text[1..size], picture)) { return none }
+  if not present.any(picture => has_picture(text[1..size], picture)) { return none }
   if has_value { (size, :placeholder) } else { (1, :mark) }
 }
 
 // The longest wins, so the picture "<pad>" isn't found in a listed "<pad><hold>". A picture has
 // both tags of a pair or neither, so "<B>" isn't found in "<B>Uwaga</B>".
-fn longest_picture(text: [u8], offset: Int, signs: Signs, pairs: [TagPair]) -> Int {
+fn longest_picture(text: [u8], offset: Int, pictures: [Text], pairs: [TagPair]) -> Int {
   var longest = 0
-  for picture in signs.pictures {
+  for picture in pictures {
     invariant longest == 0
-      or any found in signs.pictures { found.size == longest and text.starts_with(found) }
+      or any found in pictures { found.size == longest and text.starts_with(found) }
 
     if picture.size <= longest or not text.starts_with(picture) { continue }
     end = offset + picture.size
