@@ -84,20 +84,6 @@ pub view ControlEditor(platform: Platform, control: Control) {
   </article>
 }
 
-// Says which of a saved project's pictures don't count, on any platform.
-pub view UnusablePictures() {
-  for platform in [workspace.setup.source] + workspace.setup.targets {
-    for control in platform.controls {
-      if control.forms.get(:picture) is some(text) and control.usable_form(:picture) is none {
-        whose = "„{control.name()}” on {platform.name}"
-        <p class="alert warning unusable" role="status">
-          "„{text}” no longer counts as the picture of {whose}. {explain(:variable)}"
-        </p>
-      }
-    }
-  }
-}
-
 fn explain(refusal: Refusal) -> Text {
   match refusal {
     :variable => "It is or holds a variable, and a line's variables have to survive exactly."

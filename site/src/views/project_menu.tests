@@ -183,11 +183,9 @@ test "a variable that a project has as a picture doesn't count, and Words says w
 
   for step in ["Words", "PC", "spacja"] { tab.click(step) }
   expect tab.value("Picture") == "<sprite=1>"
-  why = "It is or holds a variable, and a line's variables have to survive exactly."
-  expect tab.texts(css(".unusable")) == [
-    "„\{name\}” no longer counts as the picture of „przycisk A” on Xbox. {why}",
-    "„\{hero\}” no longer counts as the picture of „przycisk B” on Switch. {why}",
-  ]
+  expect tab.has_text(css(".unusable"), "no longer count as pictures. Each is or holds a variable")
+  expect tab.texts(css(".unusable li"))
+    == [`{name}, for „przycisk A” on Xbox`, `{hero}, for „przycisk B” on Switch`]
   list_picture(tab, "Xbox (old)", "przycisk A", "")
   list_picture(tab, "Switch", "przycisk B", "<sprite=41>")
   expect tab.count(css(".unusable")) == 0

@@ -5,9 +5,10 @@ import widgets/menus
 import ../rules/presets { Preset }
 import ../rules/setup { Id, Platform, blank_cases, unused_name }
 import ../workspace
-import ./control_editor { ControlEditor, MissingCases, UnusablePictures }
+import ./control_editor { ControlEditor, MissingCases }
 import ./entries { Entries }
 import ./text_cell { TextCell }
+import ./unusable_pictures { UnusablePictures }
 import ./verbs { Verbs }
 
 pub view Words() {
