@@ -43,7 +43,7 @@ be exported, and until then it *waits*. The localizer's *approval* includes her 
 | No old name is passed over. | Every form of every old control is looked for, including its picture and its other names. Each one that stands as whole words outside a placeholder, just as she typed it, is part of a mention. A row is only skipped as a header if no name is found in its text. | Which rows and column are read, where a word starts and ends, and finding a name with other capitals, spaces or accents. |
 | A swap never replaces a mention twice. | A line that's ready without her approval is the old line with each mention replaced once. Nothing else changes but a mention's verb. | That a verb changes when it should. |
 | Variables survive exactly. | Every ready line, her own wording too, is checked on every call for the old line's variables, in order. That check reads only the two texts, so nothing that she has listed or saved affects it. | What counts as a variable, and that a picture with one is refused and doesn't count. |
-| So do other placeholders. | Porting never changes a placeholder. Every ready line, her own wording too, is also checked on every call for the old line's placeholders, in order. A listed picture isn't one. | What counts as a placeholder. Anything else is prose, and isn't protected. So are square brackets round a listed picture, unless they have an "=" outside it. Also that a closed tag isn't taken for a picture. |
+| So do other placeholders. | Porting never changes a placeholder. Every ready line, her own wording too, is also checked on every call for the old line's placeholders, in order. A listed picture isn't one. | What counts as a placeholder, including a closed tag that's spelled like a listed picture, and square brackets with an "=" outside one. Anything else is prose, and isn't protected. |
 | Identifiers survive exactly. | This is checked on every call: a table is only exported if the page reads it back with the same identifiers, in order, each with its new text. | That the page reads a table as the game does, that the check passes a good table and refuses a bad one, and that the spaces round an identifier stay. |
 | An unclear form waits. | A name with no verb before it has a reading for each form that's spelled that way, with each of its actions. Only her answer about that mention, a lead-in or a phrase rules one out. If those that are left call for different words, the line isn't ready without her approval. No table is exported while a line waits. | Which forms a verb rules out, and that a blank case may be spelled like any other. |
 | A lead-in or a phrase never overrides her answer, or gives a name a case that it can't be in. | Neither touches a mention that she has answered, or a picture. A lead-in applies only to a name that can be in its case and isn't a verb's object. It rules out just that name's other cases, and never chooses between actions. | Which of them apply to a mention, the exceptions for a phrase (a word for "button" among them), the counts, and what the page proposes. |
@@ -161,7 +161,8 @@ control starts with none, in earlier projects too.
   it, or has said that it's no button.
 - A picture that is or holds a variable is refused with the reason, on any platform, as
   `{BUTTON_A}`, `%PAD_A%`, `$pad_a` and `<sprite={0}>` are. A variable is a placeholder in braces, or
-  one that starts with `%` or `$`, inside a tag too. `[pad_a]` is a tag, and can be listed.
+  one that starts with `%` or `$`, inside a tag too. `[pad_a]` and `[name]` are tags, which can be
+  listed, and are then ported even if the game fills them in.
 - Such a picture in a saved project counts as none, and Words says why until she changes it. So a
   line with `{BUTTON_A}` keeps that on every platform, and a rewording that dropped it waits.
 - A tag that a closing tag closes stays, unless the listed picture includes both. So with `<B>` listed,
@@ -193,8 +194,8 @@ Where those rules left room, the page does this:
 The page doesn't guess the wording of these lines. Each shows **Needs a look**, unless it waits for
 another reason too, and quotes the word at fault, until the localizer approves or rewords it.
 Capitals don't matter to any of these rules, though "PUŚĆ GO" also waits everywhere, since GO looks
-like a button's label. The checks of gender and of a pressed stick, and the lists of nouns and
-verbs, are meant to reach no further than this says.
+like a button's label. The checks of gender, of a pressed stick and of the other side, and the lists of
+nouns and verbs, are meant to reach no further than this says.
 
 - **An unlisted picture.** A placeholder in angle or square brackets is a picture if no closing tag
   in its line closes it, and some whole run of letters and digits in it is an old control's symbol,
@@ -269,10 +270,10 @@ instrumental is blank.
   and so do `&nbsp;` and `\u00a0`, but a typed `\n` doesn't. A whole name isn't asked about, nor is a
   symbol in square brackets that hold only buttons, nor any other letter ("NACIŚNIJ A ABY SKOCZYĆ").
   Once she has said that it's no button, the verb before it still counts as having an object. So
-  that verb may be missed as one that stands apart, or presses a stick, as in "WCIŚNIJ 2 X LS".
+  the page may miss that it goes with a later name, or presses a stick, as in "WCIŚNIJ 2 X LS".
 - Placeholders are `{name}`, `%s`, `%NAME%`, `$name`, `<tags>`, `[tags]`, `\n`, `\u00a0`, `&nbsp;`
-  and the syntax of an ICU plural or select, unless she has listed one as a picture. `[A]` and
-  `[LT+RT]` are buttons if controls have those symbols, and brackets round several words are prose.
+  and the syntax of an ICU plural or select, unless she has listed a tag or a code as a picture. `[A]`
+  and `[LT+RT]` are buttons if controls have those symbols, and brackets round several words are prose.
   A name with a placeholder for its space, as in `przycisk\u00a0A`, is read a word at a time, so its
   lone letter or half a name waits, unless a phrase frees it.
 - A closing tag closes only the nearest open one of its name before it, so the first `[B]` in
@@ -283,8 +284,8 @@ instrumental is blank.
 - In a table of tabs, a cell of several lines is one cell, whatever quotes the others have. It opens
   with a quote, has no tab inside, doubles its own quotes, and closes right before a tab or a row's
   end. Where any cell has a stray quote, a cell of one line is read and written just as it stands,
-  quotes and all. Her wording can't add a break to such a cell, and a cell that she rewords to one
-  line loses its quotes.
+  quotes and all. Her wording can't add a break to such a cell, and a cell of several lines that she
+  rewords as one loses the quotes round it.
 - A table of tabs with no stray quote is read as a spreadsheet would read it, so a quoted cell may
   have a tab too. There, a quotation that opens one row's text and closes a later row's makes one
   cell of those rows, and the identifiers inside it are ported as text.

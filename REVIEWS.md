@@ -1,5 +1,8 @@
 # Reviews
 
+Bugs 1, 3 and 13 have since been fixed. So have bug 11, apart from "przycisk Widok lub Menu", and the
+gap "A tag that has a listed picture in it is no longer protected". The other findings are open.
+
 ## 2027-01-08, at ce84a3f
 
 I tried the page in Chromium with the sample game's words, and with a new game from PC. That covered
