@@ -18,7 +18,9 @@ fn bind_last_word(words: Str) -> Text {
 
 pub fn has_lower_case(text: Str) -> Bool { text.char_list().any(unicode.is_lower) }
 
-pub fn is_all_upper(text: Str) -> Bool { text.char_list().any(unicode.is_upper) and not has_lower_case(text) }
+pub fn is_all_upper(text: Str) -> Bool {
+  text.char_list().any(unicode.is_upper) and not has_lower_case(text)
+}
 
 pub fn starts_upper(text: Str) -> Bool { text.first_chars(1).char_list().any(unicode.is_upper) }
 
