@@ -110,7 +110,7 @@ test "a control that isn't listed waits on every platform" {
 
 test "a variable may be named after a control" {
   line = trial(`Wynik: {krzyżak}`)
-  expect line.to(each(Target.all)).status(line.line) == :unchanged
+  expect line.status(each(Target.all)) == :unchanged
 }
 
 table ControlNoun | singular: Str | plurals: Str {
@@ -147,9 +147,8 @@ test "a control's noun waits in every case, whichever controls are listed" (
   singulars = declension.decline(noun.singular) else panic("it's a known noun")
   for word in capitals.apply("{singulars.values().join(" ")} {noun.plurals}").words() {
     line.line.text = "{setting.before}{word}{setting.after}"
-    ported = line.to(target)
-    expect ported.status(line.line) == if setting.is_own_word { :doubt } else { :unchanged }
-    expect ported.draft.join("").contains(word)
+    expect line.status(target) == if setting.is_own_word { :doubt } else { :unchanged }
+    expect line.to(target).draft.join("").contains(word)
   }
 }
 
@@ -258,7 +257,7 @@ test "a game's other tags and variables aren't pictures" {
     each(`<b>Uwaga</b>, [name]! Masz {A} <sprite name="coin">.`, "[B]Uwaga[/B]"),
     id: "TUT_COIN",
   )
-  expect line.to(each(Target.all)).status(line.line) == :unchanged
+  expect line.status(each(Target.all)) == :unchanged
   expect trial("Naciśnij [A], aby skoczyć.", id: "TUT_JUMP").to(:switch).final
     == "Naciśnij [B], aby skoczyć."
 }
@@ -311,7 +310,7 @@ test "a line waits, and quotes a tag, just if that isn't closed and has an old b
   line = trial("{surroundings.before}{tag}{surroundings.after}".replace("LABEL", spelled))
   ported = line.to(target)
   if label.is_old_button and frame.is_tag {
-    expect ported.doubts == [Doubt.hidden_name(tag)] and ported.status(line.line) == :doubt
+    expect ported.doubts == [Doubt.hidden_name(tag)] and line.status(target) == :doubt
   } else {
     expect ported.final is not none
   }
@@ -354,11 +353,10 @@ test "a line break holds its line back if it's inside a name, and otherwise surv
     ("Skacz przyciskiem A|teraz.", false),
   )
   line = trial(capitals.apply(text).replace("|", line_break.text))
-  ported = line.to(target)
   if is_inside {
-    expect ported.status(line.line) == :doubt
+    expect line.status(target) == :doubt
   } else {
-    expect ported.final?.contains(line_break.text) == true
+    expect line.to(target).final?.contains(line_break.text) == true
   }
 }
 

@@ -1,6 +1,5 @@
 import ./grammar { Form }
 import ./helpers { Capitals, Markup, Target, Trial, pc_trial, trial }
-import ./porting { Status }
 
 // A line of the sample game, in which each of these is a lead-in to the genitive.
 fn led(text: Str, lead_ins: [Text]) -> Trial {
@@ -9,8 +8,6 @@ fn led(text: Str, lead_ins: [Text]) -> Trial {
   line
 }
 
-fn status(line: Trial, target: Target) -> Status { line.to(target).status(line.line) }
-
 test "a lead-in settles the case of the name after it, on every platform" {
   line = led("Użyj <b>przycisku B</b>.", ["użyj", "z"])
   expect line.to(:pc).final == "Użyj <b>klawisza Shift</b>."
@@ -18,7 +15,7 @@ test "a lead-in settles the case of the name after it, on every platform" {
 }
 
 test "a lead-in is a whole word" {
-  expect status(led("Nadużyj przycisku B.", ["użyj", "z"]), each(Target.pc, :playstation))
+  expect led("Nadużyj przycisku B.", ["użyj", "z"]).status(each(Target.pc, :playstation))
     == :question
 }
 
@@ -30,13 +27,13 @@ test "a lead-in doesn't give a name a case that it can't be in" {
 test "a lead-in's words don't change, so one that no longer suits needs a look" {
   line = led("Skorzystaj z przycisku A.", ["użyj", "z"])
   expect line.to(:playstation).final == "Skorzystaj z krzyżyka."
-  expect status(line, :pc) == :doubt and line.to(:pc).draft.join("") == "Skorzystaj z spacji."
+  expect line.status(:pc) == :doubt and line.to(:pc).draft.join("") == "Skorzystaj z spacji."
 }
 
 test "a lead-in doesn't release a shared button" {
   line = led("Użyj przycisku X albo użyj przycisku Y.", ["użyj", "z"])
   expect line.to(:playstation).final == "Użyj kwadratu albo użyj trójkąta."
-  expect status(line, :pc) == :clash
+  expect line.status(:pc) == :clash
 }
 
 test "the lead-in with the most words counts, unless another as long has another case" {
@@ -44,13 +41,13 @@ test "the lead-in with the most words counts, unless another as long has another
   line.setup.add_lead_in("pomocą", :locative)
   expect line.to(:playstation).final == "ZA POMOCĄ KWADRATU"
   line.setup.add_lead_in("za pomocą", :locative)
-  expect status(line, :playstation) == :question
+  expect line.status(:playstation) == :question
 }
 
 test "a shorter lead-in doesn't count where a longer one has a case that the name can't be in" {
   var line = led("Za pomocą przycisku X", ["pomocą"])
   line.setup.add_lead_in("za pomocą", :dative)
-  expect status(line, :playstation) == :question
+  expect line.status(:playstation) == :question
 }
 
 test "a lead-in doesn't apply to a symbol or a verb's object" {
@@ -92,7 +89,7 @@ test "her own answer outranks a lead-in, even once it no longer fits" {
   expect line.to(:playstation).final == "Użyj trójkącie."
   line.setup.actions[5].old_controls = []
   line.setup.actions[4].old_controls.push(line.setup.source.controls[3].id)
-  expect status(line, :playstation) == :question
+  expect line.status(:playstation) == :question
 }
 
 test "an approval holds when a lead-in narrows it, and lapses if a reading that she didn't see opens" {
@@ -100,7 +97,7 @@ test "an approval holds when a lead-in narrows it, and lapses if a reading that 
   first.approve(:playstation, "Zrób unik kółkiem.")
   first.setup = second.setup
   second.approve(:playstation, "Przeładuj kwadratem.")
-  expect status(first, :playstation) == :approved and status(second, :playstation) == :approved
+  expect first.status(:playstation) == :approved and second.status(:playstation) == :approved
   first.setup.lead_ins.clear()
   second.setup.lead_ins.clear()
   expect first.to(:playstation).final == "Zrób unik kółkiem."
@@ -157,9 +154,9 @@ fn phrased(text: Str, id: Str = "DLG_1") -> Trial {
 test "a phrase frees a mention in the lines whose identifier fits" {
   text = "A teraz naciśnij przycisk B."
   expect phrased(text).to(:switch).final == "A teraz naciśnij przycisk A."
-  expect status(phrased(text, id: each("TUT_1", "dlg_1", "X_DLG_1")), :switch) == :question
-  expect status(phrased("Odwróć oś Y", id: each("TUT_1", "DLG_2")), :switch) == :unchanged
-  expect status(phrased("Odwróć oś X"), :switch) == :question
+  expect phrased(text, id: each("TUT_1", "dlg_1", "X_DLG_1")).status(:switch) == :question
+  expect phrased("Odwróć oś Y", id: each("TUT_1", "DLG_2")).status(:switch) == :unchanged
+  expect phrased("Odwróć oś X").status(:switch) == :question
 }
 
 test "a phrase doesn't free a longer name, or a symbol in brackets" {
@@ -168,7 +165,7 @@ test "a phrase doesn't free a longer name, or a symbol in brackets" {
 }
 
 test "a letter after a listed verb or a lead-in still waits" {
-  expect status(phrased(each("Naciśnij B lub A.", "Użyj A.")), :switch) == :question
+  expect phrased(each("Naciśnij B lub A.", "Użyj A.")).status(:switch) == :question
 }
 
 // The phrases "A", for dialogue, and "przycisk Y w windzie", with no lead-in.
@@ -186,7 +183,7 @@ test "a letter waits after a word for button, even one that's part of another na
     "Użyj klawisza A.",
     "Skacz przyciskiem B lub A.",
   )
-  expect status(in_dialogue(text), each(Target.all)) == :question
+  expect in_dialogue(text).status(each(Target.all)) == :question
 }
 
 test "a word for button doesn't stop a phrase that it's inside, after, or a sentence away from" {
@@ -196,7 +193,7 @@ test "a word for button doesn't stop a phrase that it's inside, after, or a sent
     "Przycisk Y w windzie nie działa.",
     "A – Dalej",
   )
-  expect status(in_dialogue(text), each(Target.all)) == :unchanged
+  expect in_dialogue(text).status(each(Target.all)) == :unchanged
 }
 
 test "every case of przycisk and klawisz stops a phrase, and no other word does" {
@@ -211,7 +208,7 @@ test "every case of przycisk and klawisz stops a phrase, and no other word does"
   capitals = each(Capitals.all)
   for ending in endings.split('|') {
     line = in_dialogue(capitals.apply("Oto {stem}{ending}, za 1.5 s A"))
-    expect status(line, :switch) == if stops { :question } else { :unchanged }
+    expect line.status(:switch) == if stops { :question } else { :unchanged }
   }
 }
 
@@ -274,7 +271,7 @@ test "a phrase frees each name that's wholly inside it, and no other" {
 test "a phrase has only spaces inside it" (inside: Between, in_entry: Capitals) {
   var line = trial("Odwróć oś{inside.text}Y")
   line.setup.add_phrase(in_entry.apply("oś Y"), "")
-  expect status(line, :switch) == if inside.joins_words { :unchanged } else { :question }
+  expect line.status(:switch) == if inside.joins_words { :unchanged } else { :question }
 }
 
 test "her own answer outranks a phrase" {
@@ -286,9 +283,9 @@ test "her own answer outranks a phrase" {
 
 test "a phrase releases a shared button, but not a pressed stick" {
   var line = trial("Oś X i oś Y")
-  expect status(line, :pc) == :clash
+  expect line.status(:pc) == :clash
   for words in ["oś X", "oś Y", "lewą gałkę"] { line.setup.add_phrase(words, "") }
-  expect status(line, :pc) == :unchanged
+  expect line.status(:pc) == :unchanged
   line.line.text = "Lewą gałkę wciśnij"
   expect line.doubted_on() == Target.all
 }

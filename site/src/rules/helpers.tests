@@ -2,7 +2,7 @@ import unicode
 import ./grammar { Form }
 import ./lexicon { Lexicon }
 import ./mentions { Scan }
-import ./porting { Approval, Decisions, Line, Ported, port_line }
+import ./porting { Approval, Decisions, Line, Ported, Status, port_line }
 import ./sample
 import ./setup { OtherName, Setup }
 
@@ -86,6 +86,8 @@ pub fn Trial.to(self, target: Target) -> Ported {
   port_line(@line, scan, @decisions, @setup, @setup.targets[Int(target)], lexicon)
 }
 
+pub fn Trial.status(self, target: Target) -> Status { @to(target).status(@line) }
+
 // Answers the first open question by picking this wording.
 pub fn Trial.choose(edit self, target: Target, name: Str) {
   ported = @to(target)
@@ -105,7 +107,7 @@ pub fn Trial.approve(edit self, target: Target, text: Str) {
 
 // The platforms on which the line shows "Needs a look".
 pub fn Trial.doubted_on(self) -> List<Target> {
-  Target.all.filter(target => @to(target).status(@line) == :doubt)
+  Target.all.filter(target => @status(target) == :doubt)
 }
 
 // Ways to set a word off, none of which changes what its line means.

@@ -89,7 +89,7 @@ test "an other name's blank cases are its own" {
 test "a name that two controls have is left to her" {
   var line = trial("Steruj drążkiem.")
   for symbol in ["LS", "RS"] { line.add_name(symbol, "drążek") }
-  expect line.to(each(Target.all)).status(line.line) == :question
+  expect line.status(each(Target.all)) == :question
 }
 
 test "the word after przycisk in an other name makes a tag a picture" {

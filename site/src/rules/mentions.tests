@@ -107,7 +107,7 @@ test "she's asked about a one-letter word after a verb, and may say that it's no
     ("PRZYTRZYMAJ W POWIETRZU KLAWISZ E", "W", "PRZYTRZYMAJ W POWIETRZU KWADRAT"),
   )
   var line = with_keys(text)
-  expect line.to(:playstation).status(line.line) == :question
+  expect line.status(:playstation) == :question
   line.choose(:playstation, letter)
   expect line.to(:playstation).final == wanted
 }
@@ -118,7 +118,7 @@ test "so is she about an X after a number, on every platform" {
     ("Naciśnij 2 X przycisk B", "Naciśnij 2 X klawisz Shift"),
   )
   var line = trial(text)
-  for target in Target.all { expect line.to(target).status(line.line) == :question }
+  for target in Target.all { expect line.status(target) == :question }
   line.choose(:pc, "X")
   expect line.to(:pc).final == wanted
 }
@@ -194,5 +194,5 @@ test "a letter is in doubt in a prompt that's in brackets, and however she typed
   key = sample.with_symbol(line.setup.source, "I")
   symbol = each("I", "i")
   line.setup.source.change_control(key, control => control.set_form(:symbol, symbol))
-  expect line.to(:playstation).status(line.line) == :question
+  expect line.status(:playstation) == :question
 }

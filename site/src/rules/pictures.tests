@@ -2,19 +2,16 @@ import ./doubts { Doubt }
 import ./grammar { Form }
 import ./helpers { Target, Trial, drawn_game, old_name, pc_trial, pictured, sprite, trial }
 import ./lexicon { Lexicon }
-import ./porting { Status }
 import ./proposals { propose }
 import ./readings { Gap }
 import ./sample
 import ./setup { Platform }
 
-fn status(line: Trial, target: Target) -> Status { line.to(target).status(line.line) }
-
 test "a picture becomes the new control's, and waits where that has none" {
   var line = pictured(`Naciśnij <sprite name="xbox_a">, aby skoczyć.`)
   expect line.to(:pc).final == `Naciśnij <sprite name="key_space">, aby skoczyć.`
   expect line.to(:playstation).final == `Naciśnij <sprite name="ps_cross">, aby skoczyć.`
-  expect status(line, :switch) == :gap
+  expect line.status(:switch) == :gap
   expect line.to(:switch).gaps()
     == [Gap.no_form(sample.with_symbol(line.setup.targets[2], "B"), :picture)]
   line.list(Target.switch, "B", "<sprite=41>")
@@ -38,32 +35,32 @@ test "a name or a symbol doesn't become a picture" {
 test "a picture's verb changes with it, and a pressed stick needs a look" {
   expect pictured(`Wychyl <sprite name="xbox_rs">, aby się rozejrzeć.`).to(:pc).final
     == `Porusz <sprite name="mouse">, aby się rozejrzeć.`
-  expect status(pictured(`Wciśnij <sprite name="xbox_rs">.`), :pc) == :doubt
+  expect pictured(`Wciśnij <sprite name="xbox_rs">.`).status(:pc) == :doubt
 }
 
 test "a picture can share a button with a name or a picture, and she can then drop one" {
   mixed = pictured(`Naciśnij <sprite name="xbox_x"> lub przycisk Y.`)
   expect mixed.to(:playstation).final == `Naciśnij <sprite name="ps_square"> lub trójkąt.`
-  expect status(mixed, :pc) == :clash
+  expect mixed.status(:pc) == :clash
   var line = pictured(`Naciśnij <sprite name="xbox_x"> lub <sprite name="xbox_y">.`)
-  expect status(line, :pc) == :clash
+  expect line.status(:pc) == :clash
   line.approve(:pc, `Naciśnij <sprite name="key_e">.`)
-  expect status(line, :pc) == :approved and line.to(:pc).final == `Naciśnij <sprite name="key_e">.`
+  expect line.status(:pc) == :approved and line.to(:pc).final == `Naciśnij <sprite name="key_e">.`
 }
 
 test "an unlisted picture needs a look, and its approval lapses once it's listed" {
-  expect status(pictured(`Naciśnij <sprite name="XBOX_A">.`), :pc) == :doubt
+  expect pictured(`Naciśnij <sprite name="XBOX_A">.`).status(:pc) == :doubt
   var line = pictured(`Naciśnij <sprite name="xbox_b">.`)
-  expect status(line, :pc) == :doubt
+  expect line.status(:pc) == :doubt
   line.approve(:pc, copy line.line.text)
-  expect status(line, :pc) == :approved
+  expect line.status(:pc) == :approved
   line.list(none, "B", sprite("xbox_b"))
   expect line.to(:pc).final is none
 }
 
 test "a picture with no label in it is found once it's listed" {
   var line = pictured("Naciśnij <sprite=12>.")
-  expect status(line, :playstation) == :unchanged
+  expect line.status(:playstation) == :unchanged
   line.list(none, "LT", "<sprite=12>")
   line.list(Target.playstation, "L2", "<sprite=30>")
   expect line.to(:playstation).final == "Naciśnij <sprite=30>."
@@ -85,7 +82,7 @@ test "her wording may add a listed picture, but no other placeholder, and lapses
   line.approve(:pc, each(`Skacz <sprite name="key_q">, %s.`, `Skacz <sprite name="key_space">.`))
   expect line.to(:pc).final is none
   line.approve(:pc, `Skacz <sprite name="key_space">, %s.`)
-  expect status(line, :pc) == :approved
+  expect line.status(:pc) == :approved
   line.list(Target.pc, "Spacja", "<sprite=1>")
   expect line.to(:pc).final is none
 }
@@ -198,7 +195,7 @@ test "a picture from a PC game takes a second object as its symbol does" {
 test "only she can say that a picture is no button, and no phrase is offered for it" {
   var line = pictured(`<sprite name="xbox_a"> to logo`)
   line.decisions.answers[0] = [:ordinary_word]
-  expect status(line, each(Target.all)) == :unchanged
+  expect line.status(each(Target.all)) == :unchanged
   slot = line.to(:pc).slots[0]
   expect propose(slot, 0, line.scan(), line.line.id, line.setup, Lexicon(line.setup)) is none
 }
@@ -213,7 +210,7 @@ test "a new control's picture in an old line waits on every platform, and she ma
   expect line.doubted_on() == Target.all
   expect line.to(:pc).doubts == [Doubt.new_picture(sprite("ps_cross"))]
   line.approve(:pc, `Naciśnij <sprite name="key_space">.`)
-  expect status(line, :pc) == :approved
+  expect line.status(:pc) == :approved
 }
 
 test "a picture that a placeholder has taken stays as it is, and waits" {
@@ -235,7 +232,7 @@ test "a variable that was saved as a picture isn't found, nor in a longer one" {
   var line = pictured(each("Masz $PAD_L.", "Masz $PAD_LT.", "Masz [$PAD_L2]."))
   line.list(none, "LT", "$PAD_L")
   expect line.scan().pieces == trial(line.line.text).scan().pieces
-  expect status(line, :pc) == :unchanged
+  expect line.status(:pc) == :unchanged
 }
 
 test "a name or a symbol that's spelled like a listed picture waits" {
@@ -267,7 +264,7 @@ test "a picture in square brackets is still found once a control has that symbol
 test "a picture that two old controls have is left to her" {
   var line = pictured(`<sprite name="xbox_a"> Dalej`)
   line.list(none, "X", sprite("xbox_a"))
-  expect status(line, :pc) == :question
+  expect line.status(:pc) == :question
 }
 
 type Scraps = List<(u8, Bool)> where it.size <= 8
@@ -465,7 +462,7 @@ fn tagged(text: Str) -> Trial {
 }
 
 test "a tag that's closed stays, though it's spelled like a listed picture" {
-  expect status(tagged("<B>Uwaga</B>"), each(Target.all)) == :unchanged
+  expect tagged("<B>Uwaga</B>").status(each(Target.all)) == :unchanged
   expect tagged("<B> Unik <B>teraz</B>").to(:pc).final == "<sprite=2> Unik <B>teraz</B>"
 }
 
@@ -533,7 +530,7 @@ test "neither a new picture nor her wording can take a closed tag's place" {
   line.approve(:pc, "Skok: <sprite=2></B>")
   expect line.to(:pc).final is none
   line.approve(:pc, "<B>Skok:</B> <B=2>")
-  expect status(line, :pc) == :approved
+  expect line.status(:pc) == :approved
 }
 
 test "a tag in square brackets with a listed picture in it needs a look, and stays as it was" {

@@ -154,10 +154,10 @@ test "names that have a verb each don't trouble each other" {
 
 test "her own wording finishes a line, on its platform alone" {
   var line = trial("[X] Przeładuj [Y] Otwórz")
-  expect line.to(:pc).status(line.line) == :clash
+  expect line.status(:pc) == :clash
   line.approve(:pc, "[E] Przeładuj lub otwórz")
   expect line.to(:pc).final == "[E] Przeładuj lub otwórz"
-  expect line.to(:pc).status(line.line) == :approved
+  expect line.status(:pc) == :approved
   expect line.to(:switch).final == "[Y] Przeładuj [X] Otwórz"
 }
 
@@ -271,7 +271,7 @@ test "a key is found in a line of capitals" {
 
 test "with no verb, a key in capitals may be a variable or a word, so she's asked" {
   var line = pc_trial("[SHIFT] Unik")
-  expect line.to(:switch).status(line.line) == :question
+  expect line.status(:switch) == :question
   line.choose(:switch, "A")
   expect line.to(:switch).final == "[A] Unik"
 }
@@ -303,7 +303,7 @@ test "a name with an escaped space in it waits, and other escapes are left alone
   text = each(`Naciśnij przycisk\u00a0A.`, `Pociągnij prawy\u00a0spust.`)
   expect trial(text, id: "TUT_JUMP").to(target).final is none
   coins = trial(`Masz 5\u00a0monet.`, id: "TUT_COIN")
-  expect coins.to(target).status(coins.line) == :unchanged
+  expect coins.status(target) == :unchanged
 }
 
 table Prompt       | text: Str {

@@ -39,7 +39,7 @@ test "a stick that's pressed under another name waits, and so does half of that 
 test "a pronoun goes by the stick's name in its line" {
   line = trial("Wychyl prawy drążek i przytrzymaj go.")
   expect line.doubted_on() == [Target.pc]
-  expect line.to(:playstation).status(line.line) == :unchanged
+  expect line.status(:playstation) == :unchanged
 }
 
 test "two names of one stick aren't a shared button" {
