@@ -203,10 +203,13 @@ test "a stick is pressed wherever it stands in its verb's clause" {
   text = each(
     "Wciśnij też LS, aby biec.",
     "Wciśnij na chwilę lewą gałkę, aby biec.",
-    "Aby biec, wciśnij: LS",
     "Lewą gałkę wciśnij, aby biec.",
   )
   expect trial(text).doubted_on() == Target.all
+}
+
+test "a colon or a dash doesn't part a verb from its stick" {
+  expect trial(each("Aby biec, wciśnij: LS", "Wciśnij też – LS")).doubted_on() == Target.all
 }
 
 // Where a verb that presses stands apart from a stick, and whether the stick may be its object.
@@ -329,6 +332,11 @@ test "the pictures are those of whichever old controls are listed" {
 test "a tag is closed only by one of its own name and brackets, that follows it" {
   text = each("<B> Unik <b>teraz</b>", "</b><B>", "<B>[/B]", "<B></br>", "<Bold><B></>")
   expect trial(text).scan().doubts == [Doubt.hidden_name("<B>")]
+}
+
+test "a closing tag may have other capitals, but needs a name" {
+  expect trial("<B>Uwaga</b>").status(each(Target.all)) == :unchanged
+  expect trial("<B>Uwaga</>").doubted_on() == Target.all
 }
 
 table Break      | text: Str {

@@ -212,6 +212,13 @@ test "every case of przycisk and klawisz stops a phrase, and no other word does"
   }
 }
 
+test "przyciskać doesn't stop a phrase as przyciski does, though a label after it needs a look" {
+  target = each(Target.all)
+  expect in_dialogue("Przestań przyciskać, A potem odejdź.").status(target) == :unchanged
+  expect in_dialogue("Zostaw te przyciski, A potem odejdź.").status(target) == :question
+  expect in_dialogue("Zacznij przyciskać L3.").status(target) == :doubt
+}
+
 test "only a word for button that's inside this very phrase is let off" {
   (text, words, is_freed) = each(
     ("Ten klawisz to A", "klawisz to A", true),

@@ -26,6 +26,10 @@ test "a negation is only certain right before the verb" {
   expect first_mention("Nie czekaj, naciśnij RT").verb?.negations == [false]
 }
 
+test "a negation doesn't reach past a colon" {
+  expect trial("Nie zwlekaj: naciśnij przycisk A.").to(:pc).final == "Nie zwlekaj: naciśnij spację."
+}
+
 test "a lone letter may not be a button" {
   expect first_mention(each("A teraz uciekaj", "Czas na plan B")).may_be_ordinary
 }
@@ -121,6 +125,12 @@ test "so is she about an X after a number, on every platform" {
   for target in Target.all { expect line.status(target) == :question }
   line.choose(:pc, "X")
   expect line.to(:pc).final == wanted
+}
+
+test "a word or a bracket parts an X from its number, but a space's code doesn't" {
+  expect trial("Naciśnij 2 razy X.").to(:playstation).final == "Naciśnij 2 razy □."
+  expect trial("Naciśnij 2 (X).").to(:playstation).final == "Naciśnij 2 (□)."
+  expect trial("Naciśnij 2&nbsp;X przycisk B.").status(:playstation) == :question
 }
 
 test "any other letter after a verb is still a button" {

@@ -20,6 +20,12 @@ test "a second name, a direction or another sentence doesn't hold a line back" {
     == "Steruj lewym drążkiem. Skręć w prawą uliczkę."
 }
 
+test "the other side's word counts past a semicolon, but not past an exclamation mark" {
+  expect trial("Steruj lewą gałką; celuj prawą.").doubted_on() == Target.all
+  expect trial("Steruj lewą gałką! Skręć w prawą uliczkę.").to(:pc).final
+    == "Steruj klawiszami WASD! Skręć w prawą uliczkę."
+}
+
 table Ending  | text: Str  | is_adjective: Bool {
   y           | "y"        | true
   a           | "a"        | true

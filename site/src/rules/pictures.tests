@@ -545,6 +545,15 @@ test "an equals sign in the picture itself doesn't make a tag of its brackets" {
   expect tagged("[Naciśnij <sprite=12>]").to(:pc).final == "[Naciśnij <sprite=1>]"
 }
 
+test "a tag round a picture makes a tag of their brackets just if it has an equals sign" {
+  expect tagged("[Naciśnij <b><sprite=12></b>]").to(:pc).final == "[Naciśnij <b><sprite=1></b>]"
+  expect tagged("[Naciśnij <color=red><sprite=12></color>]").status(:pc) == :doubt
+}
+
+test "percent signs round a picture aren't a variable" {
+  expect tagged("Zdrowie 50% <sprite=12> 100%").to(:pc).final == "Zdrowie 50% <sprite=1> 100%"
+}
+
 // What may stand in square brackets beside a picture, and whether it gives them an "=" of their
 // own.
 table Content | text: Str      | ported: Str    | has_value: Bool {

@@ -89,6 +89,17 @@ test "half a name, a name in a placeholder and a verb that stands apart are each
   ]
 }
 
+test "a line's warnings are about its pieces, then a pressed stick, and then its draft" {
+  tab = open_with("TUT_1=Wciśnij lewą gałkę i przytrzymaj ją, gdy widzisz <A> lub krzyżak.")
+  expect status(tab) == "Needs a look"
+  expect tab.texts(css("#inspector .alert")) == [
+    "<A> names a control, but it's a placeholder, so it stays as it is.",
+    "„krzyżak” seems to name a control that isn't listed, so it hasn't been rewritten.",
+    "„Wciśnij” with „lewą gałkę” means clicking the stick in, which is a different button from tilting it.",
+    "„ją” may stand for the old name, and the new one has another gender.",
+  ]
+}
+
 test "a draft that has gained a placeholder says so, and can't be approved" {
   tab = open_with("ONE=Skacz przyciskiem A")
   for step in ["Words", "PC"] { tab.click(step) }

@@ -3,6 +3,12 @@ import ./helpers { open_with, progress, prompt, status }
 
 with test_tabs
 
+// Strings has to be the open stage.
+fn open_file(tab: BrowserTab, text: Str) {
+  tab.add_file("game.txt", "text/plain", text.bytes)
+  tab.type(css("main input[type=file]"), "game.txt")
+}
+
 test "a pasted table is counted" {
   tab = open_with("ONE=[B] %s, [B] %d, <b>RT</b>\nTWO=RT %s\nTHREE=Nic")
   tab.click("Strings")
@@ -65,8 +71,7 @@ test "an opened file picks its own column, and is exported with its mark and lin
   tab = open_with("id,source,target\nONE,Fire,Ognia: RT")
   tab.click("Strings")
   tab.type("Column with the Polish text", "target")
-  tab.add_file("game.csv", "text/csv", "\u{feff}id;pl;en\r\nONE;Ognia: RT;Fire: RT\r\n".bytes)
-  tab.type(css("main input[type=file]"), "game.csv")
+  open_file(tab, "\u{feff}id;pl;en\r\nONE;Ognia: RT;Fire: RT\r\n")
   for step in ["Export", "Download strings.pc.csv"] { tab.click(step) }
   expect tab.downloads()[0].body == "\u{feff}id;pl;en\r\nONE;Ognia: LPM;Fire: RT\r\n".bytes
 }
@@ -124,8 +129,7 @@ test "a row that's added in the page leaves the file's line ends, and ends as th
   tab = open_tab("/")
   tab.click("Strings")
   file = "id,pl\r\nTUT_A,Naciśnij przycisk A.\r\nTUT_B,\"Raz\nDwa\"\r\n"
-  tab.add_file("game.csv", "text/csv", file.bytes)
-  tab.type(css("main input[type=file]"), "game.csv")
+  open_file(tab, file)
   tab.press_in("String table", "ctrl+end")
   tab.paste("String table", "TUT_C,Trzy")
   tab.press("enter")
@@ -149,8 +153,7 @@ test "whatever she does in the field, the rest of her file keeps its bytes" {
   file = "\u{feff}id,pl\r\nONE,Nic\nTWO,\"Raz\r\nDwa\rTrzy\"\r\nEND,Koniec\n"
   tab = open_tab("/")
   tab.click("Strings")
-  tab.add_file("game.csv", "text/csv", file.bytes)
-  tab.type(css("main input[type=file]"), "game.csv")
+  open_file(tab, file)
   tab.focus("String table")
   for key in "ctrl+home down {keys.pressed}".words() { tab.press(key) }
   for step in ["Export", "Download strings.pc.csv"] { tab.click(step) }
@@ -160,8 +163,7 @@ test "whatever she does in the field, the rest of her file keeps its bytes" {
 test "rewording a line leaves the line breaks that it had" {
   tab = open_tab("/")
   tab.click("Strings")
-  tab.add_file("game.csv", "text/csv", "id,pl\r\nONE,\"Raz\r\nDwa\"\r\n".bytes)
-  tab.type(css("main input[type=file]"), "game.csv")
+  open_file(tab, "id,pl\r\nONE,\"Raz\r\nDwa\"\r\n")
   for step in ["Review", "Reword"] { tab.click(step) }
   tab.focus("Your wording")
   for key in ["ctrl+home", "x", "y"] { tab.press(key) }
@@ -175,8 +177,7 @@ fn open_rows(separator: Str, end: Str) -> BrowserTab {
   file = "TUT_1=Witaj|MENU_1=Naciśnij przycisk A.|HUD.RT=Strzał|"
     .replace("=", separator)
     .replace("|", end)
-  tab.add_file("game.txt", "text/plain", file.bytes)
-  tab.type(css("main input[type=file]"), "game.txt")
+  open_file(tab, file)
   tab
 }
 
@@ -196,4 +197,26 @@ test "the same rows with CRLF are three lines, and keep their identifiers and en
   for step in ["Export", "Download strings.pc.{ending}"] { tab.click(step) }
   wanted = "TUT_1=Witaj\r\nMENU_1=Naciśnij klawisz Enter.\r\nHUD.RT=Strzał\r\n"
   expect tab.downloads()[0].body == wanted.replace("=", separator).bytes
+}
+
+test "a file of tabs with a stray quote and cells of two lines is exported byte for byte" {
+  file = "id\tpl\tnote\r\nTUT_1\tKarczma \"Pod Dębem\"\tx\r\n"
+    + "TUT_2\t\"Uwaga, \"\"Rysiu\"\"!\nNaciśnij przycisk B.\"\t\"unik\n\"\"szybki\"\"\""
+  tab = open_tab("/")
+  tab.click("Strings")
+  open_file(tab, file)
+  for step in ["Export", "Download strings.pc.tsv"] { tab.click(step) }
+  expect tab.downloads()[0].body == file.replace("przycisk B", "klawisz Shift").bytes
+}
+
+test "the line that ends in a CR alone is counted past a cell of two lines" {
+  tab = open_tab("/")
+  tab.click("Strings")
+  open_file(
+    tab,
+    "TUT_1\tKarczma \"Pod Dębem\"\nTUT_2\t\"Uwaga!\nWitaj\"\nTUT_3\tWitaj\rTUT_4\tWitaj\n",
+  )
+  expect tab.texts(css(".alert")) == [
+    "Line 4 ends in a CR alone, so the table can't be read. Save the file with LF or CRLF line ends, and open it again.",
+  ]
 }
