@@ -6,9 +6,9 @@ import ./lexicon { Sense }
 import ./mentions { Scan }
 import ./near_misses { is_conjunction }
 import ./pieces { Piece }
-import ./placeholders
 import ./rewriting { Slot }
 import ./setup { Platform, Setup }
+import ./tags
 
 // Each of these starts a phrase or a clause of its own, so it's nobody's object.
 const linking_words: List<Text> = [
@@ -45,7 +45,7 @@ pub fn find(scan: Scan, slots: Map<Int, Slot>, setup: Setup, target: Platform) -
 fn becomes_tag(parts: [Piece], at: Int, new_name: Str) -> Bool {
   if parts[..at].last()?.text != "[" or parts.get(at + 1)?.text != "]" { return false }
   later = parts[at..].filter(piece => piece.kind == :placeholder).map(piece => piece.text)
-  placeholders.is_closed("[{new_name}]", later)
+  tags.is_closed_exactly("[{new_name}]", later)
 }
 
 // It's "z przycisku", but "ze spacji". A symbol or a picture isn't said as it's spelled, so it

@@ -7,6 +7,7 @@ import ./lexicon { Lexicon }
 import ./pieces { Piece, Signs, plain }
 import ./placeholders
 import ./setup { Id, Platform }
+import ./tags
 
 // Why a text can't be a control's picture.
 pub type Refusal = variable | taken(control_name: Text) | symbol | not_markup
@@ -71,11 +72,9 @@ pub fn is_picture(parts: [Piece], at: Int, lexicon: Lexicon) -> Bool {
   tag = parts[at]
   if not tag.is_tag() or tag.text[1] == '/' { return false }
   runs(tag.text).any(run => lexicon.picture_labels.has(run))
-    and not placeholders.is_closed(
-      tag.plain(),
-      parts[at + 1..]
-        .filter(later => later.is_tag() or lexicon.signs.is_picture(later))
-        .map(later => later.plain()),
+    and not tags.is_closed_in_any_capitals(
+      tag,
+      parts[at + 1..].filter(later => later.is_tag() or lexicon.signs.is_picture(later)),
     )
 }
 

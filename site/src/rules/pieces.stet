@@ -2,6 +2,7 @@
 // output, which is why swapping two buttons can't replace a mention twice.
 import unicode
 import ./placeholders
+import ./tags
 
 // A `mark` is one character, such as a comma. A `name` is a control's, and may be several words.
 // A `picture` is one that she has listed. An old control's then becomes a `name`, as its symbol
@@ -12,9 +13,6 @@ pub data Piece { text: Text, kind: Kind }
 
 // What she has listed, on any platform, that decides how a line is cut.
 pub data Signs { symbols: List<Text>, pictures: List<Text> = [] }
-
-// The offsets in a line of a tag, and of the closing tag that closes it.
-data TagPair { opening: Int, closing: Int }
 
 pub spec fn joined(pieces: [Piece]) -> [u8] { pieces.flat_map(piece => piece.text.bytes) }
 
@@ -33,7 +31,7 @@ pub fn split(line: Str, signs: Signs) -> List<Piece> {
     if piece.kind == :picture { signs.pictures.has(piece.text) }
   }
 
-  pairs: List<TagPair> = if signs.pictures.is_empty() { [] } else { tag_pairs(line) }
+  pairs: List<tags.Pair> = if signs.pictures.is_empty() { [] } else { tags.pairs_in(line) }
   var pieces = List<Piece>(), rest = line
   while not rest.is_empty() {
     (size, kind) = measure_first(rest, line.size - rest.size, signs, pairs)
@@ -44,31 +42,8 @@ pub fn split(line: Str, signs: Signs) -> List<Piece> {
   pieces
 }
 
-// Tags inside square brackets count too, since those may turn out to be prose.
-fn tag_pairs(line: Str) -> List<TagPair> {
-  var pairs = List<TagPair>(), open = List<(Int, Str)>()
-  if not line.contains("</") and not line.contains("[/") { return pairs }
-  for offset, byte in line.bytes {
-    if byte is not '<' | '[' or placeholders.size_at_start(line[offset..], []) is none { continue }
-    name = placeholders.tag_name(line[offset..])
-    if name.get(1) != '/' {
-      open.push((offset, name))
-      continue
-    }
-
-    // Other capitals come second, since "<b><B></b>" may be a picture in bold.
-    wanted = "{name[..1]}{name[2..]}"
-    at = open.find_last_where(tag => tag.1 == wanted)
-      else open.find_last_where(tag => plain(tag.1) == plain(wanted))
-      else continue
-    pairs.push(TagPair { opening: open.remove(at).0, closing: offset })
-  }
-
-  pairs
-}
-
 // `text` is the rest of a line, from `offset` on.
-fn measure_first(text: Str, offset: Int, signs: Signs, pairs: [TagPair]) -> (Int, Kind) {
+fn measure_first(text: Str, offset: Int, signs: Signs, pairs: [tags.Pair]) -> (Int, Kind) {
   claim if result.1 == :picture {
     any picture in signs.pictures { picture.size == result.0 and text.starts_with(picture) }
   }
@@ -84,7 +59,7 @@ fn measure_first(text: Str, offset: Int, signs: Signs, pairs: [TagPair]) -> (Int
 
 // Square brackets round a picture are prose, as they are round "[A]". But an "=" of their own,
 // outside any picture, makes them a tag.
-fn measure_round_picture(text: Str, offset: Int, signs: Signs, pairs: [TagPair]) -> (Int, Kind)? {
+fn measure_round_picture(text: Str, offset: Int, signs: Signs, pairs: [tags.Pair]) -> (Int, Kind)? {
   if text[0] != '[' { return none }
   present = signs.pictures.filter(picture => text.contains(picture))
   if present.is_empty() { return none }
@@ -105,7 +80,7 @@ fn measure_round_picture(text: Str, offset: Int, signs: Signs, pairs: [TagPair])
 
 // The longest wins, so the picture "<pad>" isn't found in a listed "<pad><hold>". A picture has
 // both tags of a pair or neither, so "<B>" isn't found in "<B>Uwaga</B>".
-fn longest_picture(text: [u8], offset: Int, pictures: [Text], pairs: [TagPair]) -> Int {
+fn longest_picture(text: [u8], offset: Int, pictures: [Text], pairs: [tags.Pair]) -> Int {
   var longest = 0
   for picture in pictures {
     invariant longest == 0

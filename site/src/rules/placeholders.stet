@@ -1,5 +1,6 @@
 // Recognizes what a game fills in or interprets as it runs: variables, markup and escapes.
 import unicode
+import ./tags
 
 const name_bytes = ascii_set_where(c => c is 'a'..='z' | 'A'..='Z' | '0'..='9' | '_')
 const letters = ascii_set_where(c => c is 'a'..='z' | 'A'..='Z' | '@')
@@ -9,7 +10,7 @@ const braces = ascii_set(`{}`)
 const variable_signs = ascii_set(`{}%$`)
 
 // Returns the size of the placeholder that the text starts with, if it does. `symbols` are those of
-// the controls, since "[A]" is a picture of a button, where "[name]" is a variable.
+// the controls, since "[A]" is a button's symbol in brackets, where "[name]" is a tag.
 pub fn size_at_start(text: Str, symbols: [Text]) -> Int? {
   match try text.get(0) {
     '{' => choice_opening(text) else balanced_braces(text)
@@ -118,35 +119,9 @@ fn bracketed(text: Str, symbols: [Text]) -> Int? {
   (inside, some(rest)) = text[1..].cut(']') else return none
 
   // In "[B]bold[/B]", the B is markup, whatever the controller has.
-  is_button = shows_buttons(inside, symbols) and not is_closed_in(inside, rest)
+  is_button = shows_buttons(inside, symbols) and not tags.is_closed_in_text(inside, rest)
   is_prose = has_space(inside) and not inside.has('=')
   if is_button or is_prose or inside.has('[') { none } else { inside.size + 2 }
-}
-
-fn is_closed_in(inside: Str, rest: Str) -> Bool {
-  if not rest.contains("[/{inside}]") { return false }
-  later = rest.split('[').list()[1..].filter_map(part => "[{part[..try part.find(']')]}]")
-  is_closed("[{inside}]", later)
-}
-
-// Whether one of the later tags closes this one. A closing tag closes only the nearest open one of
-// its name before it.
-pub fn is_closed(opening: Str, later: [Text]) -> Bool {
-  name = tag_name(opening)
-  closing = "{name[..1]}/{name[1..]}"
-  var still_open = 1
-  for other in later {
-    if tag_name(other) == name { still_open += 1 }
-    if tag_name(other) == closing { still_open -= 1 }
-    if still_open == 0 { return true }
-  }
-
-  false
-}
-
-// Returns a tag up to the end of its name, as in "[color" and "</b".
-pub fn tag_name(text: Str) -> Str {
-  unicode.split_prefix_where(text, c => not c.is_space() and c is not '=' | '>' | ']').0
 }
 
 // Brackets may hold one symbol, or several, as in "[LT+RT]" and "[LB/RB]".
