@@ -82,7 +82,7 @@ pub fn Glossary.ruling(
   // Only she can say that a picture is no button.
   claim result is none or every sense in mention.senses { sense.form != :picture }
 
-  if not answer.is_empty() or mention.is_picture() { return none }
+  if not answer.is_empty() or mention.is_listed_picture() { return none }
   met = @lead_ins_meeting(scan.pieces[..mention.at])
   if not met.is_empty() { return by_lead_ins(met, mention, setup) }
   round = @phrases_round(scan.pieces, mention.at, line_id)

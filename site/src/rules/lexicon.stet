@@ -1,8 +1,8 @@
 // Finds the old controls' names in a line, and says which forms each could be.
 import unicode
+import ./checks/unlisted_pictures
 import ./glossary { Glossary }
 import ./grammar { Form, VerbForm }
-import ./pictures
 import ./pieces { Piece, Signs }
 import ./setup { Control, Id, Platform, Setup, blank_cases }
 
@@ -48,7 +48,7 @@ pub fn Lexicon.new(setup: Setup) -> Lexicon {
 
   var lexicon = Lexicon {
     signs: signs_of(setup),
-    picture_labels: pictures.labels_of(setup.source),
+    picture_labels: unlisted_pictures.labels_of(setup.source),
     glossary: Glossary(setup, signs_of(setup)),
   }
 

@@ -91,10 +91,3 @@ test "a name that two controls have is left to her" {
   for symbol in ["LS", "RS"] { line.add_name(symbol, "drążek") }
   expect line.status(each(Target.all)) == :question
 }
-
-test "the word after przycisk in an other name makes a tag a picture" {
-  var line = trial("Naciśnij <sprite=start>.")
-  expect line.doubted_on().is_empty()
-  line.add_name("☰", "przycisk Start")
-  expect line.doubted_on() == Target.all
-}

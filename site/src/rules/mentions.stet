@@ -1,10 +1,10 @@
 // Works out how each name sits in its sentence: which verb comes before it, and whether that's
 // negated.
 import ./capitals
+import ./checks/unlisted_pictures { is_unlisted_picture }
 import ./doubts { Doubt }
 import ./lexicon { Lexicon, Sense, VerbSense }
 import ./near_misses
-import ./pictures
 import ./pieces { Piece, Signs }
 import ./placeholders
 import ./setup { Id }
@@ -22,7 +22,7 @@ pub data Mention {
   may_be_ordinary: Bool,
 }
 
-pub fn Mention.is_picture(self) -> Bool { @senses.any(sense => sense.form == :picture) }
+pub fn Mention.is_listed_picture(self) -> Bool { @senses.any(sense => sense.form == :picture) }
 
 // A line as it was read, which is the same for every new platform.
 pub type Scan {
@@ -60,7 +60,7 @@ pub fn scan(line: Str, lexicon: Lexicon) -> Scan {
 
   // So a line with an unlisted picture has a doubt, and that holds it back.
   claim every at in 0..result.pieces.size {
-    if pictures.is_picture(result.pieces, at, lexicon) { not result.doubts.is_empty() }
+    if is_unlisted_picture(result.pieces, at, lexicon) { not result.doubts.is_empty() }
   }
 
   // So has a line with a listed picture that hasn't become a mention.

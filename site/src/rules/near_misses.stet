@@ -1,11 +1,12 @@
 // Finds what looks like a button, but isn't any of the old controls, and so wouldn't be rewritten.
 // It also finds a name that can't be rewritten without losing a line break.
 import ./capitals
+import ./checks/unlisted_pictures { is_unlisted_picture }
 import ./declension
 import ./doubts { Doubt }
 import ./lexicon { Lexicon }
 import ./mentions { sentence_end, sentence_start }
-import ./pictures { is_picture }
+import ./pictures
 import ./pieces { Piece }
 import ./placeholders
 
@@ -28,7 +29,7 @@ const side_endings: List<Text> = ["y", "a", "e", "i", "ego", "ej", "emu", "ą", 
 pub fn find(parts: [Piece], lexicon: Lexicon) -> List<Doubt> {
   // Every unlisted picture is quoted.
   claim every at, piece in parts {
-    if is_picture(parts, at, lexicon) { result.has(:hidden_name(piece.text)) }
+    if is_unlisted_picture(parts, at, lexicon) { result.has(:hidden_name(piece.text)) }
   }
 
   // So is every listed picture that isn't an old control's.
@@ -43,7 +44,7 @@ pub fn find(parts: [Piece], lexicon: Lexicon) -> List<Doubt> {
 
   var doubts = pictures.buried(parts, lexicon.signs)
   for at, piece in parts {
-    if is_picture(parts, at, lexicon) {
+    if is_unlisted_picture(parts, at, lexicon) {
       doubts.push(:hidden_name(piece.text))
     } else if piece.kind == :picture {
       doubts.push(:new_picture(piece.text))
@@ -92,7 +93,7 @@ fn is_partial_name(piece: Piece, after: [Piece], lexicon: Lexicon) -> Bool {
   piece.text.size > 1
     and is_conjunction(conjunction)
     and next.kind == :name
-    and not lexicon.signs.is_picture(next)
+    and not lexicon.signs.is_listed_picture(next)
 }
 
 // In "steruj lewą gałką, a celuj prawą", the last word is a control that borrows the name's noun.

@@ -1,13 +1,10 @@
-// A game may draw a button from a tag, as in "<sprite=A>". Unless she has listed it, that's a
-// placeholder and stays as it is, so its line needs a person. So does a listed picture that can't
-// be ported.
+// Says which texts she may list as pictures, and finds the listed ones that can't be ported.
 import unicode
 import ./doubts { Doubt }
 import ./lexicon { Lexicon }
 import ./pieces { Piece, Signs, plain }
 import ./placeholders
 import ./setup { Id, Platform }
-import ./tags
 
 // Why a text can't be a control's picture.
 pub type Refusal = variable | taken(control_name: Text) | symbol | not_markup
@@ -50,34 +47,6 @@ fn can_draw(piece: Piece) -> Bool {
   }
 }
 
-// Returns what a tag may call these controls: each one's symbol, and the word after "przycisk" in
-// any of its names.
-pub fn labels_of(platform: Platform) -> Set<Text> {
-  var labels = Set<Text>()
-  for control in platform.controls {
-    if control.forms.get(:symbol) is some(symbol) { labels.add(plain(symbol)) }
-    for name in control.names() {
-      words = runs(name)
-      for at in 1..words.size {
-        if words[at - 1] == "przycisk" { labels.add(words[at]) }
-      }
-    }
-  }
-
-  labels
-}
-
-// Whether a piece is an unlisted tag that's never closed, and has an old control's label in it.
-pub fn is_picture(parts: [Piece], at: Int, lexicon: Lexicon) -> Bool {
-  tag = parts[at]
-  if not tag.is_tag() or tag.text[1] == '/' { return false }
-  runs(tag.text).any(run => lexicon.picture_labels.has(run))
-    and not tags.is_closed_in_any_capitals(
-      tag,
-      parts[at + 1..].filter(later => later.is_tag() or lexicon.signs.is_picture(later)),
-    )
-}
-
 // Finds the listed pictures that a placeholder has taken some or all of, as in
 // "{hint:<sprite=12>}". A whole piece that's spelled like one is either that picture, or a tag
 // that's closed, and neither is buried.
@@ -98,16 +67,8 @@ pub fn misread(parts: [Piece], draft: [Text], signs: Signs) -> List<Doubt> {
   if signs.pictures.is_empty() { return [] }
   var wanted = List<Text>()
   for at, piece in parts {
-    if signs.is_picture(piece) { wanted.push(draft[at]) }
+    if signs.is_listed_picture(piece) { wanted.push(draft[at]) }
   }
 
   if pieces.pictures_in(draft.join(""), signs) == wanted { [] } else { [:misread_picture] }
-}
-
-// Returns each whole run of letters and digits, in lower case.
-fn runs(text: Str) -> List<Text> {
-  unicode
-    .split_where(text, c => not unicode.is_word_char(c))
-    .filter(run => not run.is_empty())
-    .map(plain)
 }

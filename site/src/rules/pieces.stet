@@ -17,7 +17,7 @@ pub data Signs { symbols: List<Text>, pictures: List<Text> = [] }
 pub spec fn joined(pieces: [Piece]) -> [u8] { pieces.flat_map(piece => piece.text.bytes) }
 
 // An old control's picture is still one once it has become a name.
-pub fn Signs.is_picture(self, piece: Piece) -> Bool {
+pub fn Signs.is_listed_picture(self, piece: Piece) -> Bool {
   piece.kind is :picture | :name and @pictures.has(piece.text)
 }
 

@@ -29,12 +29,6 @@ test "swapping twice gives back the line" (picks: Picks) {
   expect trial(swapped).to(:switch).final == text
 }
 
-test "a bold tag that's never closed may be a picture of B, so its swapped line waits" {
-  ported = trial("<b> [B]").to(:switch)
-  expect ported.doubts == [Doubt.hidden_name("<b>")] and ported.final is none
-  expect ported.draft.join("") == "<b> [A]"
-}
-
 test "a line's identifier decides which action a button is" {
   expect trial("Naciśnij przycisk A").to(:pc).final == "Naciśnij spację"
   expect trial("Naciśnij przycisk A", id: "MENU_OK").to(:pc).final == "Naciśnij klawisz Enter"

@@ -25,7 +25,7 @@ pub fn propose(
 ) -> Proposal? {
   verdict = try verdict_of(slot)
   mention = scan.mention_at(at)
-  if mention.is_picture() { return none }
+  if mention.is_listed_picture() { return none }
   ruling = lexicon.glossary.ruling(mention, scan, line_id, [], setup)
   if ruling?.verdict == verdict { return none }
   words = match verdict {
