@@ -1,12 +1,12 @@
 // Finds what looks like a button, but isn't any of the old controls, and so wouldn't be rewritten.
 // It also finds a name that can't be rewritten without losing a line break.
 import ./capitals
+import ./checks/listed_pictures
 import ./checks/unlisted_pictures { is_unlisted_picture }
 import ./declension
 import ./doubts { Doubt }
 import ./lexicon { Lexicon }
 import ./mentions { sentence_end, sentence_start }
-import ./pictures
 import ./pieces { Piece }
 import ./placeholders
 
@@ -42,7 +42,7 @@ pub fn find(parts: [Piece], lexicon: Lexicon) -> List<Doubt> {
     if piece.kind == :name and piece.text.has('\n') { result.has(:broken_name(piece.text)) }
   }
 
-  var doubts = pictures.buried(parts, lexicon.signs)
+  var doubts = listed_pictures.buried(parts, lexicon.signs)
   for at, piece in parts {
     if is_unlisted_picture(parts, at, lexicon) {
       doubts.push(:hidden_name(piece.text))

@@ -1,12 +1,12 @@
 // Cuts a line into pieces, once. A rewrite then works a piece at a time and never reads its own
 // output, which is why swapping two buttons can't replace a mention twice.
 import unicode
+import ./pictures { Finder }
 import ./placeholders
-import ./tags
 
 // A `mark` is one character, such as a comma. A `name` is a control's, and may be several words.
-// A `picture` is one that she has listed. An old control's then becomes a `name`, as its symbol
-// does.
+// A `picture` is one that she has listed, and any other is a `placeholder`. An old control's
+// picture then becomes a `name`, as its symbol does.
 pub type Kind = word | space | mark | placeholder | picture | name
 
 pub data Piece { text: Text, kind: Kind }
@@ -31,10 +31,10 @@ pub fn split(line: Str, signs: Signs) -> List<Piece> {
     if piece.kind == :picture { signs.pictures.has(piece.text) }
   }
 
-  pairs: List<tags.Pair> = if signs.pictures.is_empty() { [] } else { tags.pairs_in(line) }
+  finder = Finder(line, signs.pictures)
   var pieces = List<Piece>(), rest = line
   while not rest.is_empty() {
-    (size, kind) = measure_first(rest, line.size - rest.size, signs, pairs)
+    (size, kind) = measure_first(rest, signs.symbols, finder)
     pieces.push(Piece { text: rest[..size], kind })
     rest = rest[size..]
   }
@@ -42,73 +42,25 @@ pub fn split(line: Str, signs: Signs) -> List<Piece> {
   pieces
 }
 
-// `text` is the rest of a line, from `offset` on.
-fn measure_first(text: Str, offset: Int, signs: Signs, pairs: [tags.Pair]) -> (Int, Kind) {
+fn measure_first(rest: Str, symbols: [Text], finder: Finder) -> (Int, Kind) {
   claim if result.1 == :picture {
-    any picture in signs.pictures { picture.size == result.0 and text.starts_with(picture) }
+    any picture in finder.listed { picture.size == result.0 and rest.starts_with(picture) }
   }
 
-  (size, kind) = measure_unlisted(text, signs.symbols)
+  (size, kind) = measure_without_pictures(rest, symbols)
   if kind is :word | :space { return (size, kind) }
 
-  longest = longest_picture(text, offset, signs.pictures, pairs)
-  if longest > 0 and longest >= size { return (longest, :picture) }
+  picture_size = finder.size_at_start(rest)
+  if picture_size > 0 and picture_size >= size { return (picture_size, :picture) }
 
-  measure_round_picture(text, offset, signs, pairs) else (size, kind)
-}
-
-// Square brackets round a picture are prose, as they are round "[A]". But an "=" of their own,
-// outside any picture, makes them a tag.
-fn measure_round_picture(text: Str, offset: Int, signs: Signs, pairs: [tags.Pair]) -> (Int, Kind)? {
-  if text[0] != '[' { return none }
-  present = signs.pictures.filter(picture => text.contains(picture))
-  if present.is_empty() { return none }
-  var size = 1, depth = 1, has_value = false
-  while depth > 0 {
-    byte = try text.get(size)
-    skipped = longest_picture(text.bytes[size..], offset + size, present, pairs)
-    size += max(skipped, 1)
-    if skipped > 0 { continue }
-    if byte == '[' { depth += 1 }
-    if byte == ']' { depth -= 1 }
-    if byte == '=' and depth == 1 { has_value = true }
+  match finder.brackets_at_start(rest) {
+    some(:prose) => (1, :mark)
+    some(:tag(tag_size)) => (tag_size, :placeholder)
+    none => (size, kind)
   }
-
-  if not present.any(picture => has_picture(text[1..size], picture)) { return none }
-  if has_value { (size, :placeholder) } else { (1, :mark) }
 }
 
-// The longest wins, so the picture "<pad>" isn't found in a listed "<pad><hold>". A picture has
-// both tags of a pair or neither, so "<B>" isn't found in "<B>Uwaga</B>".
-fn longest_picture(text: [u8], offset: Int, pictures: [Text], pairs: [tags.Pair]) -> Int {
-  var longest = 0
-  for picture in pictures {
-    invariant longest == 0
-      or any found in pictures { found.size == longest and text.starts_with(found) }
-
-    if picture.size <= longest or not text.starts_with(picture) { continue }
-    end = offset + picture.size
-    if pairs.all(pair => (offset <= pair.opening < end) == (offset <= pair.closing < end)) {
-      longest = picture.size
-    }
-  }
-
-  longest
-}
-
-// Whether a picture is anywhere in a text, other than as the start of a longer word.
-pub fn has_picture(text: Str, picture: Str) -> Bool {
-  if not text.contains(picture) { return false }
-  may_run_on = picture.char_list().last().map(is_in_word) == true
-  not may_run_on
-    or text.split_text(picture)
-      .list()[1..]
-      .any(after => not after.first_chars(1).char_list().any(is_in_word))
-}
-
-fn is_in_word(c: Char) -> Bool { unicode.is_word_char(c) or c == '_' }
-
-fn measure_unlisted(text: Str, symbols: [Text]) -> (Int, Kind) {
+fn measure_without_pictures(text: Str, symbols: [Text]) -> (Int, Kind) {
   claim result.1 != :picture
 
   if placeholders.size_at_start(text, symbols) is some(size) { return (size, :placeholder) }
@@ -119,12 +71,10 @@ fn measure_unlisted(text: Str, symbols: [Text]) -> (Int, Kind) {
   (text.first_chars(1).size, :mark)
 }
 
+pub fn is_in_word(c: Char) -> Bool { unicode.is_word_char(c) or c == '_' }
+
 pub fn placeholders_in(line: Str, signs: Signs) -> List<Text> {
   split(line, signs).filter(piece => piece.kind == :placeholder).map(piece => piece.text)
-}
-
-pub fn pictures_in(line: Str, signs: Signs) -> List<Text> {
-  split(line, signs).filter(piece => piece.kind == :picture).map(piece => piece.text)
 }
 
 // Returns what a piece is compared by. That ignores capitals, how an accent is encoded, and which

@@ -1,11 +1,11 @@
 // Ports one line to one platform, and decides whether it's ready or has to wait.
 import json { Json }
+import ./checks/listed_pictures
 import ./clashes { Clash }
 import ./doubts { Doubt, loose_verbs, stale_adjectives, stale_pronouns }
 import ./lexicon { Lexicon }
 import ./mentions { Scan }
 import ./neighbors
-import ./pictures
 import ./pieces { Signs, placeholders_in }
 import ./placeholders { variables_in }
 import ./promises
@@ -135,7 +135,7 @@ pub fn port_line(
     + stale_adjectives(scan, slots, setup, target)
     + stale_pronouns(scan, slots, setup, target)
     + neighbors.find(scan, slots, setup, target)
-    + pictures.misread(scan.pieces, draft, lexicon.signs)
+    + listed_pictures.misread(scan.pieces, draft, lexicon.signs)
   is_clear =
     clash is none and doubtful.is_empty() and slots.all((_, slot) => slot.wording() is not none)
 

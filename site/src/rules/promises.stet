@@ -1,10 +1,10 @@
 // What the localizer is promised about each ported line. Only claims use these.
+import ./checks/listed_pictures
 import ./clashes
 import ./doubts { Doubt }
 import ./lexicon { Lexicon }
 import ./mentions { Mention, Scan }
 import ./neighbors
-import ./pictures
 import ./pieces { Signs, placeholders_in }
 import ./placeholders { variables_in }
 import ./porting { Approval, Decisions, Line, Ported }
@@ -97,7 +97,7 @@ pub spec fn doubts_about(
     + doubts.stale_adjectives(scan, ported.slots, setup, target)
     + doubts.stale_pronouns(scan, ported.slots, setup, target)
     + neighbors.find(scan, ported.slots, setup, target)
-    + pictures.misread(scan.pieces, ported.draft, signs)
+    + listed_pictures.misread(scan.pieces, ported.draft, signs)
 }
 
 pub spec fn has_reason_to_wait(
