@@ -6,6 +6,7 @@ import ./mentions { FoundVerb, Mention, Scan }
 import ./pieces { Piece }
 import ./readings { Reading, Role }
 import ./rewriting { Slot }
+import ./sentences { sentence_end, words_beside }
 import ./setup { Control, Platform, Setup }
 
 pub type Doubt =
@@ -77,9 +78,7 @@ pub fn loose_verbs(
 
 fn may_reach(verb: FoundVerb, mention: Mention, scan: Scan) -> Bool {
   between = scan.pieces[min(verb.at, mention.at)..max(verb.at, mention.at)]
-  for at, piece in between {
-    if mentions.ends_sentence(piece) and not pieces.is_decimal_mark(between, at) { return false }
-  }
+  if sentence_end(between, 0) < between.size { return false }
 
   // A verb that has an object can only share it with later names that have no verb of their own.
   has_object = scan.mentions.any(other => other.verb?.at == verb.at)
@@ -127,7 +126,7 @@ pub fn stale_adjectives(
 // Returns the words on each side of a name, unless they're known to be something else.
 fn possible_adjectives(scan: Scan, name_at: Int) -> List<Piece> {
   var words = List<Piece>()
-  for at in pieces.words_beside(scan.pieces, name_at) {
+  for at in words_beside(scan.pieces, name_at) {
     // These prepositions are spelled like endings, as in "przycisk A we właściwej chwili".
     starts_phrase = at > name_at and scan.pieces[at].plain() is "we" | "na"
     if not starts_phrase and scan.verbs.all(verb => verb.at != at) { words.push(scan.pieces[at]) }
@@ -146,9 +145,8 @@ pub fn stale_pronouns(
   for name_at, slot in slots {
     // Most prompts have no verb after the name, and so need no search.
     if scan.verbs.all(verb => verb.at < name_at) { continue }
-    for at in name_at + 1..scan.pieces.size {
+    for at in name_at + 1..sentence_end(scan.pieces, name_at + 1) {
       piece = scan.pieces[at]
-      if mentions.ends_sentence(piece) and not pieces.is_decimal_mark(scan.pieces, at) { break }
       if piece.kind != :word or not agreement.is_pronoun(piece.plain()) { continue }
       cases = cases_as_object(scan, at)
       is_stale = any_renaming(
@@ -173,7 +171,7 @@ pub fn stale_pronouns(
 
 // Returns each case that a listed verb right beside a word may call for.
 fn cases_as_object(scan: Scan, at: Int) -> List<Form> {
-  beside = pieces.words_beside(scan.pieces, at)
+  beside = words_beside(scan.pieces, at)
   var cases = List<Form>()
   for verb in scan.verbs {
     if not beside.has(verb.at) { continue }

@@ -1,10 +1,10 @@
 // Finds the entry that answers for a mention, where the localizer hasn't answered herself.
 import unicode
 import ./grammar { Case }
-import ./mentions { Mention, Scan, sentence_start }
-import ./near_misses { has_line_break }
-import ./pieces { Piece, Signs }
+import ./mentions { Mention, Scan }
+import ./pieces { Piece, Signs, has_line_break }
 import ./readings { Meaning }
+import ./sentences { is_button_noun, is_filler, sentence_start }
 import ./setup { Id, Setup }
 
 pub type Verdict = in_case(Case) | ordinary
@@ -19,15 +19,6 @@ data KeyedLeadIn { id: Id, keys: List<Key>, word_count: Int, form: Case }
 
 // A phrase, cut in two where a name in it might start.
 data KeyedPhrase { id: Id, before: List<Key>, rest: List<Key>, scope: Text }
-
-// Every case of "przycisk" and "klawisz". Other words with those stems, such as "przyciskać", don't
-// count.
-const button_words: Set<Key> = Set.of(
-  [
-    "przycisk przycisku przyciskowi przyciskiem przyciski przycisków przyciskom przyciskami przyciskach",
-    "klawisz klawisza klawiszowi klawiszem klawiszu klawisze klawiszy klawiszów klawiszom klawiszami klawiszach",
-  ].flat_map(cases => cases.words().list().map(word => "{word}"))
-)
 
 // The entries, arranged for looking up. A lead-in is listed under its last piece, and a phrase
 // under each of its pieces.
@@ -119,7 +110,7 @@ fn Glossary.lead_ins_meeting(self, before: [Piece]) -> List<KeyedLeadIn> {
       }
     }
 
-    if not piece.is_filler() { break }
+    if not is_filler(piece) { break }
   }
 
   met
@@ -149,7 +140,7 @@ fn Glossary.follows_a_button_word(self, parts: [Piece], at: Int, phrase: KeyedPh
 
   // The phrase may have begun in an earlier sentence.
   outside = max(earlier.size - phrase.before.size, 0)
-  earlier[..outside].any(key => button_words.has(key))
+  earlier[..outside].any(key => is_button_noun(key))
 }
 
 // Any pair of square brackets counts, whatever else is in it.

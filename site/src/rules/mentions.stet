@@ -6,7 +6,9 @@ import ./doubts { Doubt }
 import ./lexicon { Lexicon, Sense, VerbSense }
 import ./near_misses
 import ./pieces { Piece, Signs }
-import ./placeholders
+import ./sentences {
+  ends_clause_for_negation, ends_sentence, is_filler, is_sentence_start, is_space_or_tag,
+}
 import ./setup { Id }
 import ./sticks
 
@@ -89,7 +91,7 @@ pub fn scan(line: Str, lexicon: Lexicon) -> Scan {
 
 fn read_mention(parts: [Piece], at: Int, earlier_verbs: [FoundVerb], lexicon: Lexicon) -> Mention {
   var verb: FoundVerb? = none
-  if earlier_verbs.last() is some(last) and parts[last.at + 1..at].all(piece => piece.is_filler()) {
+  if earlier_verbs.last() is some(last) and parts[last.at + 1..at].all(piece => is_filler(piece)) {
     verb = last
   }
 
@@ -137,14 +139,6 @@ fn reads_as_a_word(parts: [Piece], at: Int, signs: Signs) -> Bool {
   }
 }
 
-// A one-letter word is often tied to the next by a space that's written as a code.
-fn is_space_or_tag(piece: Piece) -> Bool {
-  piece.kind == :space
-    or piece.is_tag()
-    or piece.plain() is "&nbsp;" | "&#160;" | "&#xa0;"
-    or placeholders.escaped_char(piece.text)?.is_space() == true
-}
-
 // As in "[A]" and "[A + B]", but not in "[A niech to!]".
 fn is_among_bracketed_names(parts: [Piece], at: Int) -> Bool {
   parts[..at].last_where(ends_list_of_names)?.text == "["
@@ -156,7 +150,7 @@ fn ends_list_of_names(piece: Piece) -> Bool {
 }
 
 fn negations_after(before: [Piece], senses: [VerbSense]) -> List<Bool> {
-  clause = words_since(before, ends_clause)
+  clause = words_since(before, ends_clause_for_negation)
   if clause.last() == "nie" { return [true] }
 
   // Only an infinitive can be negated from past a comma, as in "nie wolno, pamiętaj, naciskać".
@@ -166,52 +160,9 @@ fn negations_after(before: [Piece], senses: [VerbSense]) -> List<Bool> {
 }
 
 // Returns the words that follow the last break.
-fn words_since(before: [Piece], is_break: fn(Piece) -> Bool) -> List<Text> {
-  var start = 0
-  for at, piece in reverse before {
-    if is_break(piece) and not pieces.is_decimal_mark(before, at) {
-      start = at + 1
-      break
-    }
-  }
-
+fn words_since(before: [Piece], is_break: fn([Piece], Int) -> Bool) -> List<Text> {
+  start = sentences.start_of(before, before.size, is_break)
   before[start..].filter(piece => piece.kind == :word).map(piece => piece.plain())
-}
-
-fn is_sentence_start(before: [Piece]) -> Bool {
-  for piece in reverse before {
-    if ends_sentence(piece) { return true }
-    if piece.kind is :word | :name { return false }
-  }
-
-  true
-}
-
-pub fn ends_sentence(piece: Piece) -> Bool { piece.text is "." | "!" | "?" }
-
-// These two return the bounds of the sentence that a piece is in.
-pub fn sentence_start(parts: [Piece], at: Int) -> Int {
-  for earlier in reverse 0..at {
-    if parts_sentences(parts, earlier) { return earlier + 1 }
-  }
-
-  0
-}
-
-pub fn sentence_end(parts: [Piece], at: Int) -> Int {
-  for later in at..parts.size {
-    if parts_sentences(parts, later) { return later }
-  }
-
-  parts.size
-}
-
-fn parts_sentences(parts: [Piece], at: Int) -> Bool {
-  ends_sentence(parts[at]) and not pieces.is_decimal_mark(parts, at)
-}
-
-fn ends_clause(piece: Piece) -> Bool {
-  ends_sentence(piece) or piece.text is "," | ";" | ":" | "–" | "—"
 }
 
 // Returns the offset in the line at which a piece starts.

@@ -6,9 +6,9 @@ import ./checks/unlisted_pictures { is_unlisted_picture }
 import ./declension
 import ./doubts { Doubt }
 import ./lexicon { Lexicon }
-import ./mentions { sentence_end, sentence_start }
-import ./pieces { Piece }
+import ./pieces { Piece, has_line_break }
 import ./placeholders
+import ./sentences { has_button_stem, is_conjunction, is_filler, sentence_end, sentence_start }
 
 // Every case of the nouns that mean a control even if the old platform lists none by that name.
 const controller_words: Set<Text> = Set.of(
@@ -66,17 +66,12 @@ pub fn find(parts: [Piece], lexicon: Lexicon) -> List<Doubt> {
   doubts
 }
 
-pub fn has_line_break(text: Str) -> Bool {
-  text.has('\n')
-    or text.char_list().any(c => c is '\r' | '\u{b}' | '\u{c}' | '\u{85}' | '\u{2028}' | '\u{2029}')
-}
-
 // A label follows a verb or a word for "button", and has a capital letter.
 fn unknown_label(piece: Piece, before: [Piece], lexicon: Lexicon) -> Text? {
   label = piece.text.trim_prefix("[").trim_suffix("]")
   if piece.kind is not :word | :placeholder or not capitals.starts_upper(label) { return none }
-  lead = try before.last_where(earlier => not earlier.is_filler())
-  if not is_word_for_button(lead) and lexicon.verb_senses(lead).is_empty() { return none }
+  lead = try before.last_where(earlier => not is_filler(earlier))
+  if not has_button_stem(lead) and lexicon.verb_senses(lead).is_empty() { return none }
 
   // A capital says little in a variable or in a line that's all capitals, unless the word is short.
   stands_out = piece.kind == :word and capitals.has_lower_case(lead.text)
@@ -85,7 +80,7 @@ fn unknown_label(piece: Piece, before: [Piece], lexicon: Lexicon) -> Text? {
 }
 
 fn is_partial_name(piece: Piece, after: [Piece], lexicon: Lexicon) -> Bool {
-  if not lexicon.is_in_a_name(piece) or is_word_for_button(piece) { return false }
+  if not lexicon.is_in_a_name(piece) or has_button_stem(piece) { return false }
   if declension.is_control_noun(piece.plain()) { return true }
 
   // In "lewą i prawą gałkę", the first adjective has no noun of its own.
@@ -133,10 +128,3 @@ fn may_list_buttons(placeholder: Str) -> Bool {
 fn is_controller_word(piece: Piece) -> Bool {
   piece.kind == :word and controller_words.has(piece.plain())
 }
-
-pub fn is_word_for_button(piece: Piece) -> Bool {
-  piece.kind == :word
-    and (piece.plain().starts_with("przycisk") or piece.plain().starts_with("klawisz"))
-}
-
-pub fn is_conjunction(piece: Piece) -> Bool { piece.plain() is "i" | "lub" | "albo" | "oraz" }

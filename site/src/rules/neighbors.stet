@@ -4,24 +4,17 @@ import ./agreement
 import ./doubts { Doubt, any_renaming }
 import ./lexicon { Sense }
 import ./mentions { Scan }
-import ./near_misses { is_conjunction }
 import ./pieces { Piece }
 import ./rewriting { Slot }
+import ./sentences { is_conjunction, is_linking_word, words_beside }
 import ./setup { Platform, Setup }
 import ./tags
-
-// Each of these starts a phrase or a clause of its own, so it's nobody's object.
-const linking_words: List<Text> = [
-  "a", "aby", "aż", "bez", "by", "dla", "do", "gdy", "jeśli", "kiedy", "ku", "między", "na", "nad",
-  "o", "obok", "od", "po", "pod", "podczas", "poza", "przed", "przez", "przy", "w", "we", "wokół",
-  "z", "za", "ze", "żeby",
-]
 
 pub fn find(scan: Scan, slots: Map<Int, Slot>, setup: Setup, target: Platform) -> List<Doubt> {
   var found = List<Doubt>()
   for name_at, slot in slots {
     senses = scan.senses_at(name_at)
-    for at in pieces.words_beside(scan.pieces, name_at) {
+    for at in words_beside(scan.pieces, name_at) {
       word = scan.pieces[at]
       if at < name_at and is_stale_preposition(word, slot) {
         found.push(:stale_preposition(word.text))
@@ -90,9 +83,7 @@ fn may_be_stale_verb(
 
 fn may_be_object(scan: Scan, at: Int) -> Bool {
   word = scan.pieces[at]
-  not is_conjunction(word)
-    and not linking_words.has(word.plain())
-    and scan.verbs.all(verb => verb.at != at)
+  not is_conjunction(word) and not is_linking_word(word) and scan.verbs.all(verb => verb.at != at)
 }
 
 // In "kliknij lewym przyciskiem myszy wroga", the name only says what to click with. "Naciśnij"

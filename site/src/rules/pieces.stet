@@ -85,6 +85,11 @@ pub fn Piece.plain(self) -> Text {
 
 pub fn plain(word: Str) -> Text { unicode.lower_simple(unicode.nfc(word)) }
 
+pub fn has_line_break(text: Str) -> Bool {
+  text.has('\n')
+    or text.char_list().any(c => c is '\r' | '\u{b}' | '\u{c}' | '\u{85}' | '\u{2028}' | '\u{2029}')
+}
+
 pub fn text_of(pieces: [Piece]) -> Text {
   claim result.bytes == joined(pieces)
 
@@ -96,44 +101,3 @@ pub fn text_of(pieces: [Piece]) -> Text {
 pub fn Piece.is_tag(self) -> Bool { @kind == :placeholder and @text[0] is '<' | '[' }
 
 pub fn Piece.is_markup(self) -> Bool { @kind is :placeholder | :picture }
-
-// These may come between a verb and its object, as in "naciśnij szybko dwa razy przycisk A".
-const adverbs: List<Text> = [
-  "szybko", "krótko", "długo", "lekko", "mocno", "powoli", "delikatnie", "teraz", "ponownie",
-  "znowu", "jeszcze", "jednocześnie", "dwukrotnie", "trzykrotnie", "wielokrotnie", "raz", "dwa",
-  "trzy", "razy",
-]
-
-// Whether a piece can stand between a verb and its object.
-pub fn Piece.is_filler(self) -> Bool {
-  match @kind {
-    :space => not @text.has('\n')
-    :placeholder if placeholders.escaped_char(@text) is some(c) =>
-      (c.is_space() and c != '\n') or is_opening_mark("{c}")
-    :placeholder => @text[0] is not '\\' | '}'
-    :picture => true
-    :mark => is_opening_mark(@text)
-    :word => adverbs.has(@plain()) or @text.to_int() is not none
-    :name => false
-  }
-}
-
-fn is_opening_mark(text: Str) -> Bool { text is "[" | "(" | "\"" | "„" | "«" | "*" }
-
-pub fn Piece.is_closing_mark(self) -> Bool { @text is "]" | ")" | "”" | "»" }
-
-// The mark in "1.5" or "1,5" ends neither a sentence nor a clause.
-pub fn is_decimal_mark(parts: [Piece], at: Int) -> Bool {
-  parts[at].text is "." | "," and parts.get(at + 1)?.text[0].is_digit() == true
-}
-
-// Returns the places of the words right before and after a piece, looking past fillers and the
-// marks that enclose it. Any other mark, such as a comma, leaves that side with no word.
-pub fn words_beside(parts: [Piece], at: Int) -> List<Int> {
-  before = parts[..at].find_last_where(piece => not piece.is_filler())
-  gap = parts[at + 1..].find_where(piece => not piece.is_filler() and not piece.is_closing_mark())
-  var places = List<Int>()
-  if before is some(place) { places.push(place) }
-  if gap is some(size) { places.push(at + 1 + size) }
-  places.filter(place => parts[place].kind == :word)
-}

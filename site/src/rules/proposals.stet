@@ -7,6 +7,7 @@ import ./mentions { Scan }
 import ./pieces { Piece, Signs }
 import ./porting { Decisions, Line }
 import ./rewriting { Slot }
+import ./sentences { is_filler }
 import ./setup { Setup }
 import ./sheets
 
@@ -53,7 +54,7 @@ fn verdict_of(slot: Slot) -> Verdict? {
 
 // An adverb says little about the case, so it's only taken if no other word is in reach.
 fn word_before(before: [Piece]) -> Text? {
-  start = before.find_last_where(piece => not piece.is_filler()) else 0
+  start = before.find_last_where(piece => not is_filler(piece)) else 0
   word = try before[start..].first_where(piece => piece.kind is :word | :name)
   pieces.plain(try unicode.words(word.text).last())
 }

@@ -3,9 +3,11 @@
 import ./doubts { Doubt }
 import ./grammar { Form }
 import ./lexicon { Lexicon }
-import ./mentions { FoundVerb, ends_sentence }
-import ./near_misses { is_conjunction, is_word_for_button }
-import ./pieces { Piece, is_decimal_mark }
+import ./mentions { FoundVerb }
+import ./pieces { Piece }
+import ./sentences {
+  ends_clause_for_object, has_button_stem, is_closing_mark, is_conjunction, is_filler,
+}
 
 pub fn find_pressed(parts: [Piece], verbs: [FoundVerb], lexicon: Lexicon) -> List<Doubt> {
   var doubts = List<Doubt>()
@@ -38,7 +40,7 @@ fn past_paired_verbs(after: [Piece], lexicon: Lexicon) -> [Piece] {
     } else if joins(piece) or piece.text == "," {
       is_in_list = true
       is_joined = joins(piece)
-    } else if not piece.is_filler() or (may_show_a_button(piece) and not is_in_list) {
+    } else if not is_filler(piece) or (may_show_a_button(piece) and not is_in_list) {
       break
     }
   }
@@ -51,7 +53,7 @@ fn past_paired_verbs(after: [Piece], lexicon: Lexicon) -> [Piece] {
 fn objects(after: [Piece]) -> List<Piece> {
   var found = List<Piece>(), is_expected = true
   for piece in after {
-    if piece.is_filler() or piece.is_closing_mark() or is_word_for_button(piece) { continue }
+    if is_filler(piece) or is_closing_mark(piece) or has_button_stem(piece) { continue }
     if is_expected { found.push(piece) }
     is_expected = joins(piece)
     if not is_expected and piece.kind != :name and piece.text != "," { break }
@@ -63,29 +65,17 @@ fn objects(after: [Piece]) -> List<Piece> {
 // Returns the names that have no verb of their own, in the clause round `from..to`. Any of them may
 // be its verb's object, as in "wciśnij też LS" and "lewą gałkę wciśnij".
 fn loose_names(parts: [Piece], from: Int, to: Int, lexicon: Lexicon) -> List<Piece> {
-  var start = from, end = to
-  while start > 0 and not parts_clauses(parts, start - 1) { start -= 1 }
-  while end < parts.size and not parts_clauses(parts, end) { end += 1 }
-
+  start = sentences.start_of(parts, from, ends_clause_for_object)
+  end = sentences.end_of(parts, to, ends_clause_for_object)
   var names = List<Piece>()
   for at in start..end {
     if parts[at].kind != :name { continue }
-    lead = parts[..at].last_where(piece => not piece.is_filler())
+    lead = parts[..at].last_where(piece => not is_filler(piece))
     has_verb = lead is some(word) and not lexicon.verb_senses(word).is_empty()
     if not has_verb { names.push(parts[at]) }
   }
 
   names
-}
-
-fn parts_clauses(parts: [Piece], at: Int) -> Bool {
-  piece = parts[at]
-  match piece.kind {
-    :mark => (ends_sentence(piece) or piece.text is "," | ";") and not is_decimal_mark(parts, at)
-    :word => is_conjunction(piece)
-    :space | :placeholder | :picture => not piece.is_filler()
-    :name => false
-  }
 }
 
 // Whether a piece names a stick, in a case that an object can have. "Kliknij" is listed with the
