@@ -1,16 +1,16 @@
 // Works out how each name sits in its sentence: which verb comes before it, and whether that's
 // negated.
 import ./capitals
+import ./checks/near_misses
+import ./checks/sticks
 import ./checks/unlisted_pictures { is_unlisted_picture }
 import ./doubts { Doubt }
 import ./lexicon { Lexicon, Sense, VerbSense }
-import ./near_misses
 import ./pieces { Piece, Signs }
 import ./sentences {
   ends_clause_for_negation, ends_sentence, is_filler, is_sentence_start, is_space_or_tag,
 }
 import ./setup { Id }
-import ./sticks
 
 // `negations` has both answers when it isn't clear whether an earlier "nie" reaches the verb.
 pub data FoundVerb { at: Int, senses: List<VerbSense>, negations: List<Bool> }

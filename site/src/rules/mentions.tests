@@ -30,6 +30,12 @@ test "a negation doesn't reach past a colon" {
   expect trial("Nie zwlekaj: naciśnij przycisk A.").to(:pc).final == "Nie zwlekaj: naciśnij spację."
 }
 
+test "a decimal number doesn't part a verb from its negation" {
+  number = each("2", "1.5", "1,5")
+  expect trial("Nie musisz przez {number} s pociągać prawego spustu").to(:pc).final
+    == "Nie musisz przez {number} s klikać lewym przyciskiem myszy"
+}
+
 test "a lone letter may not be a button" {
   expect first_mention(each("A teraz uciekaj", "Czas na plan B")).may_be_ordinary
 }

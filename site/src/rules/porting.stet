@@ -1,11 +1,11 @@
 // Ports one line to one platform, and decides whether it's ready or has to wait.
 import json { Json }
 import ./checks/listed_pictures
+import ./checks/neighbors
 import ./clashes { Clash }
 import ./doubts { Doubt, loose_verbs, stale_adjectives, stale_pronouns }
 import ./lexicon { Lexicon }
 import ./mentions { Scan }
-import ./neighbors
 import ./pieces { Signs, placeholders_in }
 import ./placeholders { variables_in }
 import ./promises

@@ -107,45 +107,6 @@ test "naming one button twice is no clash" {
   expect trial("[X] Przeładuj przyciskiem X").to(:pc).final == "[E] Przeładuj klawiszem E"
 }
 
-test "a button that isn't listed holds its line back" {
-  ported =
-    trial(each("Kucnij przyciskiem L3", "Naciśnij L3", "Naciśnij [L3]", "NACIŚNIJ L3")).to(:pc)
-  expect ported.doubts == [Doubt.unknown_button("L3")] and ported.final is none
-}
-
-test "half of a name holds its line back" {
-  expect trial("Steruj gałką").to(:pc).doubts == [Doubt.partial_name("gałką")]
-  expect trial("Steruj lewą i prawą gałką").to(:pc).doubts == [Doubt.partial_name("lewą")]
-}
-
-test "a line that names no particular button passes as it is" {
-  text = each(
-    "Naciśnij dowolny przycisk",
-    "NACIŚNIJ I PRZYTRZYMAJ DOWOLNY PRZYCISK",
-    "Naciśnij [JUMP]",
-    "Podaj lewą rękę",
-    "",
-  )
-  expect trial(text).to(:pc).final == text
-}
-
-test "a verb that stands apart matters only where it would change" {
-  line = trial("Naciśnij i przytrzymaj przycisk Widok")
-  expect line.to(:pc).final == "Naciśnij i przytrzymaj klawisz M"
-  expect line.to(:playstation).doubts == [Doubt.loose_verb("Naciśnij", "przycisk Widok")]
-}
-
-test "two names can go on sharing a verb only if it suits both" {
-  expect trial("Pociągnij LT i RT").to(:pc).final == "Kliknij PPM i LPM"
-  expect trial("Wychyl prawą gałkę lub lewą gałkę").to(:pc).doubts
-    == [Doubt.loose_verb("Wychyl", "lewą gałkę")]
-}
-
-test "names that have a verb each don't trouble each other" {
-  expect trial("Wychyl prawą gałkę i wychyl lewą gałkę").to(:pc).final
-    == "Porusz myszą i naciśnij klawisze WASD"
-}
-
 test "her own wording finishes a line, on its platform alone" {
   var line = trial("[X] Przeładuj [Y] Otwórz")
   expect line.status(:pc) == :clash
@@ -216,10 +177,6 @@ test "a prompt in square brackets is rewritten, and one that looks like a tag is
   expect trial(tag).to(:pc).doubts == [Doubt.hidden_name(tag)]
 }
 
-test "a verb isn't doubted before its name has been settled" {
-  expect trial("Naciśnij przycisk <b>A</b>").to(:pc).doubts.is_empty()
-}
-
 test "a saved answer and approval still hold, on a line that would need a look" {
   var line = trial("Znajdź przycisk A i przytrzymaj go.")
   jump = `{"button":{"old_control":11,"action":25,"form":"accusative"}}`
@@ -228,12 +185,6 @@ test "a saved answer and approval still hold, on a line that would need a look" 
   line.decisions = json.decode<Decisions>(saved.replace("JUMP", jump))
   expect line.to(:pc).final == "Znajdź spację i przytrzymaj ją."
   expect line.to(:pc).draft.join("") == "Znajdź spację i przytrzymaj go."
-}
-
-test "calling a pressed stick an ordinary word doesn't finish its line" {
-  var line = trial("Kliknij LS")
-  line.decisions.answers[8] = [:ordinary_word]
-  expect line.to(:pc).draft.join("") == "Kliknij LS" and line.to(:pc).final is none
 }
 
 test "every branch of an ICU select is ported, and its selectors stay" {

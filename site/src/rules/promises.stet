@@ -1,10 +1,10 @@
 // What the localizer is promised about each ported line. Only claims use these.
 import ./checks/listed_pictures
+import ./checks/neighbors
 import ./clashes
 import ./doubts { Doubt }
 import ./lexicon { Lexicon }
 import ./mentions { Mention, Scan }
-import ./neighbors
 import ./pieces { Signs, placeholders_in }
 import ./placeholders { variables_in }
 import ./porting { Approval, Decisions, Line, Ported }

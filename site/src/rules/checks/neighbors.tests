@@ -1,4 +1,4 @@
-import ./helpers { Capitals, Markup, Trial, pc_trial, trial }
+import ../helpers { Capitals, Markup, Trial, pc_trial, trial }
 
 // The forms of "z" and "w" that go before a name, as a dictionary gives them.
 table Name  | words: Str          | z: Str | w: Str {

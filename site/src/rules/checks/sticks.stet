@@ -1,11 +1,11 @@
 // Clicking a stick in is another button than tilting it, though both go by the stick's name. An
 // action only says what tilting becomes, so a line that presses a stick needs a person.
-import ./doubts { Doubt }
-import ./grammar { Form }
-import ./lexicon { Lexicon }
-import ./mentions { FoundVerb }
-import ./pieces { Piece }
-import ./sentences {
+import ../doubts { Doubt }
+import ../grammar { Form }
+import ../lexicon { Lexicon }
+import ../mentions { FoundVerb }
+import ../pieces { Piece }
+import ../sentences {
   ends_clause_for_object, has_button_stem, is_closing_mark, is_conjunction, is_filler,
 }
 

@@ -1,14 +1,14 @@
 // Spots what stands beside a name that suited the old name, and doesn't suit the new one.
 // Adjectives and pronouns are in `doubts`.
-import ./agreement
-import ./doubts { Doubt, any_renaming }
-import ./lexicon { Sense }
-import ./mentions { Scan }
-import ./pieces { Piece }
-import ./rewriting { Slot }
-import ./sentences { is_conjunction, is_linking_word, words_beside }
-import ./setup { Platform, Setup }
-import ./tags
+import ../agreement
+import ../doubts { Doubt, any_renaming }
+import ../lexicon { Sense }
+import ../mentions { Scan }
+import ../pieces { Piece }
+import ../rewriting { Slot }
+import ../sentences { is_conjunction, is_linking_word, words_beside }
+import ../setup { Platform, Setup }
+import ../tags
 
 pub fn find(scan: Scan, slots: Map<Int, Slot>, setup: Setup, target: Platform) -> List<Doubt> {
   var found = List<Doubt>()

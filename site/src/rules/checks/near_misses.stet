@@ -1,14 +1,14 @@
 // Finds what looks like a button, but isn't any of the old controls, and so wouldn't be rewritten.
 // It also finds a name that can't be rewritten without losing a line break.
-import ./capitals
-import ./checks/listed_pictures
-import ./checks/unlisted_pictures { is_unlisted_picture }
-import ./declension
-import ./doubts { Doubt }
-import ./lexicon { Lexicon }
-import ./pieces { Piece, has_line_break }
-import ./placeholders
-import ./sentences { has_button_stem, is_conjunction, is_filler, sentence_end, sentence_start }
+import ../capitals
+import ../declension
+import ../doubts { Doubt }
+import ../lexicon { Lexicon }
+import ../pieces { Piece, has_line_break }
+import ../placeholders
+import ../sentences { has_button_stem, is_conjunction, is_filler, sentence_end, sentence_start }
+import ./listed_pictures
+import ./unlisted_pictures { is_unlisted_picture }
 
 // Every case of the nouns that mean a control even if the old platform lists none by that name.
 const controller_words: Set<Text> = Set.of(
