@@ -1,12 +1,11 @@
 // Works out how each name sits in its sentence: which verb comes before it, and whether that's
 // negated.
 import ./capitals
-import ./checks/near_misses
-import ./checks/sticks
 import ./checks/unlisted_pictures { is_unlisted_picture }
 import ./doubts { Doubt }
 import ./lexicon { Lexicon, Sense, VerbSense }
 import ./pieces { Piece, Signs }
+import ./promises
 import ./sentences {
   ends_clause_for_negation, ends_sentence, is_filler, is_sentence_start, is_space_or_tag,
 }
@@ -56,9 +55,7 @@ pub fn scan(line: Str, lexicon: Lexicon) -> Scan {
   }
 
   // No doubt about the old line is left out.
-  claim result.doubts
-    == near_misses.find(result.pieces, lexicon)
-      + sticks.find_pressed(result.pieces, result.verbs, lexicon)
+  claim result.doubts == promises.old_line_doubts(result.pieces, result.verbs, lexicon)
 
   // So a line with an unlisted picture has a doubt, and that holds it back.
   claim every at in 0..result.pieces.size {
@@ -85,8 +82,8 @@ pub fn scan(line: Str, lexicon: Lexicon) -> Scan {
     }
   }
 
-  doubts = near_misses.find(parts, lexicon) + sticks.find_pressed(parts, verbs, lexicon)
-  Scan { pieces: parts, mentions, verbs, doubts }
+  doubtful = doubts.in_old_line(parts, verbs, lexicon)
+  Scan { pieces: parts, mentions, verbs, doubts: doubtful }
 }
 
 fn read_mention(parts: [Piece], at: Int, earlier_verbs: [FoundVerb], lexicon: Lexicon) -> Mention {

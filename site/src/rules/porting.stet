@@ -1,9 +1,9 @@
 // Ports one line to one platform, and decides whether it's ready or has to wait.
 import json { Json }
-import ./checks/listed_pictures
+import ./checks/loose_verbs
 import ./checks/neighbors
 import ./clashes { Clash }
-import ./doubts { Doubt, loose_verbs, stale_adjectives, stale_pronouns }
+import ./doubts { Doubt }
 import ./lexicon { Lexicon }
 import ./mentions { Scan }
 import ./pieces { Signs, placeholders_in }
@@ -96,10 +96,10 @@ pub fn port_line(
   // And so does a line with any doubt. Those of the old line hold it back on every platform.
   claim is_left_to_her or (result.doubts.is_empty() and scan.doubts.is_empty())
   claim is_left_to_her
-    or loose_verbs(scan, result.slots, result.draft, line.id, setup, target).is_empty()
-  claim is_left_to_her or stale_adjectives(scan, result.slots, setup, target).is_empty()
-  claim is_left_to_her or stale_pronouns(scan, result.slots, setup, target).is_empty()
-  claim is_left_to_her or neighbors.find(scan, result.slots, setup, target).is_empty()
+    or loose_verbs.find(scan, result.slots, result.draft, line.id, setup, target).is_empty()
+  claim is_left_to_her or neighbors.stale_adjectives(scan, result.slots, setup, target).is_empty()
+  claim is_left_to_her or neighbors.stale_pronouns(scan, result.slots, setup, target).is_empty()
+  claim is_left_to_her or neighbors.other_misfits(scan, result.slots, setup, target).is_empty()
 
   // Those rules give way to her approval, but not once it has lapsed.
   claim promises.heeds_approval(result, scan, decisions.approvals.get(target.id))
@@ -130,12 +130,8 @@ pub fn port_line(
   slots = read_slots(line.id, scan, decisions, setup, target, lexicon)
   draft = rewriting.rewrite(scan.pieces, slots)
   clash = clashes.in_line(slots, target)
-  doubtful = scan.doubts
-    + loose_verbs(scan, slots, draft, line.id, setup, target)
-    + stale_adjectives(scan, slots, setup, target)
-    + stale_pronouns(scan, slots, setup, target)
-    + neighbors.find(scan, slots, setup, target)
-    + listed_pictures.misread(scan.pieces, draft, lexicon.signs)
+  doubtful =
+    scan.doubts + doubts.in_draft(scan, slots, draft, line.id, setup, target, lexicon.signs)
   is_clear =
     clash is none and doubtful.is_empty() and slots.all((_, slot) => slot.wording() is not none)
 

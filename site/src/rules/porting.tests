@@ -163,14 +163,6 @@ test "an approval outlasts an answer that's given on another platform" {
   expect line.to(:switch).final == "Kciuk na drążku"
 }
 
-test "an adjective holds its line back where the new name has another gender" {
-  line = trial("Skacz zielonym przyciskiem A")
-  expect line.to(:pc).doubts == [Doubt.stale_adjective("zielonym")]
-  expect line.to(:playstation).final == "Skacz zielonym krzyżykiem"
-  expect trial("Steruj samą <b>lewą gałką</b>").to(:switch).doubts
-    == [Doubt.stale_adjective("samą")]
-}
-
 test "a prompt in square brackets is rewritten, and one that looks like a tag is held back" {
   expect trial("[Wciśnij przycisk A, aby pominąć]").to(:pc).final == "[Wciśnij spację, aby pominąć]"
   tag = each("<Naciśnij przycisk A>", `<sprite name="RT">`)
@@ -234,13 +226,6 @@ test "a button before bold text is ported" {
   expect line.to(:pc).final == "[Shift] Unik [B]teraz[/B]"
   expect line.to(:playstation).final == "[○] Unik [B]teraz[/B]"
   expect line.to(:switch).final == "[A] Unik [B]teraz[/B]"
-}
-
-test "a new symbol waits just where it would take another's closing tag" {
-  line = trial("[B]Naciśnij [A][/B]")
-  expect line.to(:switch).doubts == [Doubt.new_tag("B")] and line.to(:switch).final is none
-  expect line.to(:playstation).final == "[B]Naciśnij [✕][/B]"
-  expect trial("[A] Skok [B]teraz[/B]").to(:switch).final == "[B] Skok [B]teraz[/B]"
 }
 
 test "a name with an escaped space in it waits, and other escapes are left alone" {

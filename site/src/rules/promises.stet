@@ -1,11 +1,14 @@
 // What the localizer is promised about each ported line. Only claims use these.
 import ./checks/listed_pictures
+import ./checks/loose_verbs
+import ./checks/near_misses
 import ./checks/neighbors
+import ./checks/sticks
 import ./clashes
 import ./doubts { Doubt }
 import ./lexicon { Lexicon }
-import ./mentions { Mention, Scan }
-import ./pieces { Signs, placeholders_in }
+import ./mentions { FoundVerb, Mention, Scan }
+import ./pieces { Piece, Signs, placeholders_in }
 import ./placeholders { variables_in }
 import ./porting { Approval, Decisions, Line, Ported }
 import ./readings { Meaning, Reading, Role }
@@ -83,6 +86,13 @@ pub spec fn is_current(approval: Approval, scan: Scan, slots: Map<Int, Slot>) ->
   }
 }
 
+// These two name each check themselves, so that one that's dropped from `doubts` breaks a proof.
+pub spec fn old_line_doubts(parts: [Piece], verbs: [FoundVerb], lexicon: Lexicon) -> [Doubt] {
+  listed_pictures.buried(parts, lexicon.signs)
+    + near_misses.find(parts, lexicon)
+    + sticks.find_pressed(parts, verbs, lexicon)
+}
+
 // All that the checks find, in the old line and in the new one.
 pub spec fn doubts_about(
   ported: Ported,
@@ -93,10 +103,10 @@ pub spec fn doubts_about(
   signs: Signs,
 ) -> [Doubt] {
   scan.doubts
-    + doubts.loose_verbs(scan, ported.slots, ported.draft, line_id, setup, target)
-    + doubts.stale_adjectives(scan, ported.slots, setup, target)
-    + doubts.stale_pronouns(scan, ported.slots, setup, target)
-    + neighbors.find(scan, ported.slots, setup, target)
+    + loose_verbs.find(scan, ported.slots, ported.draft, line_id, setup, target)
+    + neighbors.stale_adjectives(scan, ported.slots, setup, target)
+    + neighbors.stale_pronouns(scan, ported.slots, setup, target)
+    + neighbors.other_misfits(scan, ported.slots, setup, target)
     + listed_pictures.misread(scan.pieces, ported.draft, signs)
 }
 

@@ -7,7 +7,6 @@ import ../lexicon { Lexicon }
 import ../pieces { Piece, has_line_break }
 import ../placeholders
 import ../sentences { has_button_stem, is_conjunction, is_filler, sentence_end, sentence_start }
-import ./listed_pictures
 import ./unlisted_pictures { is_unlisted_picture }
 
 // Every case of the nouns that mean a control even if the old platform lists none by that name.
@@ -42,7 +41,7 @@ pub fn find(parts: [Piece], lexicon: Lexicon) -> List<Doubt> {
     if piece.kind == :name and piece.text.has('\n') { result.has(:broken_name(piece.text)) }
   }
 
-  var doubts = listed_pictures.buried(parts, lexicon.signs)
+  var doubts = List<Doubt>()
   for at, piece in parts {
     if is_unlisted_picture(parts, at, lexicon) {
       doubts.push(:hidden_name(piece.text))

@@ -1,16 +1,113 @@
-// Spots what stands beside a name that suited the old name, and doesn't suit the new one.
-// Adjectives and pronouns are in `doubts`.
+// Spots the words round a name that suited the old name, and don't suit the new one: an adjective,
+// a pronoun, a preposition, its verb if it's a subject, a second object, or a closing tag.
 import ../agreement
-import ../doubts { Doubt, any_renaming }
+import ../doubts { Doubt }
+import ../grammar { Form }
 import ../lexicon { Sense }
 import ../mentions { Scan }
 import ../pieces { Piece }
+import ../readings { Role }
 import ../rewriting { Slot }
-import ../sentences { is_conjunction, is_linking_word, words_beside }
-import ../setup { Platform, Setup }
+import ../sentences { is_conjunction, is_linking_word, sentence_end, words_beside }
+import ../setup { Control, Platform, Setup }
 import ../tags
 
-pub fn find(scan: Scan, slots: Map<Int, Slot>, setup: Setup, target: Platform) -> List<Doubt> {
+pub fn stale_adjectives(
+  scan: Scan,
+  slots: Map<Int, Slot>,
+  setup: Setup,
+  target: Platform,
+) -> List<Doubt> {
+  var doubts = List<Doubt>()
+  for at, slot in slots {
+    for word in possible_adjectives(scan, at) {
+      is_stale = any_renaming(
+        scan.senses_at(at),
+        slot,
+        setup,
+        target,
+        (role, old_control, new_control) => {
+          agreement.may_break_adjective(word.plain(), role.form, old_control, new_control)
+        },
+      )
+
+      if is_stale { doubts.push(:stale_adjective(word.text)) }
+    }
+  }
+
+  doubts
+}
+
+// Returns the words on each side of a name, unless they're known to be something else.
+fn possible_adjectives(scan: Scan, name_at: Int) -> List<Piece> {
+  var words = List<Piece>()
+  for at in words_beside(scan.pieces, name_at) {
+    // These prepositions are spelled like endings, as in "przycisk A we właściwej chwili".
+    starts_phrase = at > name_at and scan.pieces[at].plain() is "we" | "na"
+    if not starts_phrase and scan.verbs.all(verb => verb.at != at) { words.push(scan.pieces[at]) }
+  }
+
+  words
+}
+
+pub fn stale_pronouns(
+  scan: Scan,
+  slots: Map<Int, Slot>,
+  setup: Setup,
+  target: Platform,
+) -> List<Doubt> {
+  var doubts = List<Doubt>()
+  for name_at, slot in slots {
+    // Most prompts have no verb after the name, and so need no search.
+    if scan.verbs.all(verb => verb.at < name_at) { continue }
+    for at in name_at + 1..sentence_end(scan.pieces, name_at + 1) {
+      piece = scan.pieces[at]
+      if piece.kind != :word or not agreement.is_pronoun(piece.plain()) { continue }
+      cases = cases_as_object(scan, at)
+      is_stale = any_renaming(
+        scan.senses_at(name_at),
+        slot,
+        setup,
+        target,
+        (_, old_control, new_control) => {
+          cases.any(
+            form => agreement.may_break_pronoun(piece.plain(), form, old_control, new_control)
+          )
+        },
+      )
+
+      doubt = Doubt.stale_pronoun(piece.text)
+      if is_stale and not doubts.has(doubt) { doubts.push(doubt) }
+    }
+  }
+
+  doubts
+}
+
+// Returns each case that a listed verb right beside a word may call for.
+fn cases_as_object(scan: Scan, at: Int) -> List<Form> {
+  beside = words_beside(scan.pieces, at)
+  var cases = List<Form>()
+  for verb in scan.verbs {
+    if not beside.has(verb.at) { continue }
+    for sense in verb.senses {
+      for is_negated in verb.negations {
+        cases.push(grammar.object_case(sense.takes, sense.form, is_negated))
+      }
+    }
+  }
+
+  cases
+}
+
+// A word beside a name is quoted once for it, as the first of these that it may be: a preposition,
+// a subject's verb, or a second object.
+pub fn other_misfits(
+  scan: Scan,
+  slots: Map<Int, Slot>,
+  setup: Setup,
+  target: Platform,
+) -> List<Doubt> {
   var found = List<Doubt>()
   for name_at, slot in slots {
     senses = scan.senses_at(name_at)
@@ -94,5 +191,25 @@ fn becomes_object(senses: [Sense], slot: Slot, setup: Setup, target: Platform) -
     role.form is :instrumental | :symbol | :picture
       and setup.verb_for(old_control, gesture)?.takes == :instrumental
       and setup.verb_for(new_control, gesture)?.takes != :instrumental
+  })
+}
+
+// Tests the role, the old control and the new one, of each reading that's still open. The old
+// control goes by the name that was found, since that's what the line's other words agree with.
+fn any_renaming(
+  senses: [Sense],
+  slot: Slot,
+  setup: Setup,
+  target: Platform,
+  passes: fn(Role, Control, Control) -> Bool,
+) -> Bool {
+  slot.roles().any(role => {
+    old_control = setup.source.control(role.old_control) else return false
+    new_control = target.control_for(role.action else return false) else return false
+    senses.any(sense => {
+      if sense.control != role.old_control or sense.form != role.form { return false }
+      other_name = sense.other_name else return passes(role, old_control, new_control)
+      passes(role, old_control.under_name(other_name), new_control)
+    })
   })
 }

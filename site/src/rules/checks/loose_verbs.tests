@@ -1,5 +1,5 @@
-import ./helpers { Target, trial }
-import ./sample
+import ../helpers { Target, trial }
+import ../sample
 
 // Where a verb stands apart from a name, and whether it may still go with it.
 table Apart     | text: Str                           | reaches: Bool {

@@ -1,0 +1,58 @@
+// Only the verb right before a name is rewritten. This tries each other verb that might go with the
+// name, as in "pociągnij i przytrzymaj spust", and reports it if the draft would then be different.
+import ../doubts { Doubt }
+import ../mentions { FoundVerb, Mention, Scan }
+import ../readings { Reading }
+import ../rewriting { Slot }
+import ../sentences { sentence_end }
+import ../setup { Platform, Setup }
+
+pub fn find(
+  scan: Scan,
+  slots: Map<Int, Slot>,
+  draft: [Text],
+  line_id: Str,
+  setup: Setup,
+  target: Platform,
+) -> List<Doubt> {
+  var doubts = List<Doubt>()
+  for mention in scan.mentions {
+    slot = slots.get(mention.at) else panic("every mention has a slot")
+    if slot.wording() is none { continue }
+    for verb in scan.verbs {
+      if not may_reach(verb, mention, scan) { continue }
+      supposed =
+        readings.read_all(Mention { ..copy mention, verb }, scan.pieces, line_id, setup, target)
+      old_verb = scan.pieces[verb.at].text
+      if supposed.any(
+        reading => is_own_verb(reading, slot)
+          and not gives(reading, old_verb, draft[verb.at], draft[mention.at])
+      ) {
+        doubts.push(:loose_verb(old_verb, scan.pieces[mention.at].text))
+      }
+    }
+  }
+
+  doubts
+}
+
+fn may_reach(verb: FoundVerb, mention: Mention, scan: Scan) -> Bool {
+  between = scan.pieces[min(verb.at, mention.at)..max(verb.at, mention.at)]
+  if sentence_end(between, 0) < between.size { return false }
+
+  // A verb that has an object can only share it with later names that have no verb of their own.
+  has_object = scan.mentions.any(other => other.verb?.at == verb.at)
+  not has_object or (mention.verb is none and verb.at < mention.at)
+}
+
+// Whether a reading has one of its control's verbs, and an action and a form that are still open.
+fn is_own_verb(reading: Reading, slot: Slot) -> Bool {
+  :button(role) = reading.meaning else return false
+  role.governor?.gesture is not none
+    and slot.roles().any(open => open.action == role.action and open.form == role.form)
+}
+
+fn gives(reading: Reading, old_verb: Str, new_verb: Str, new_name: Str) -> Bool {
+  :worded(wording) = reading.outcome else return false
+  wording.name == new_name and (wording.verb else old_verb) == new_verb
+}
