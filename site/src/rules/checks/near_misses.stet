@@ -1,5 +1,6 @@
-// Finds what looks like a button, but isn't any of the old controls, and so wouldn't be rewritten.
-// It also finds a name that can't be rewritten without losing a line break.
+// Finds the pieces of an old line that seem to be about a button, and wouldn't be ported as one: a
+// word that's no old control's name, a placeholder that's an unlisted picture or has a name inside,
+// a new control's picture, and a name that would lose its line break. Each gets one doubt at most.
 import ../capitals
 import ../declension
 import ../doubts { Doubt }
@@ -43,32 +44,46 @@ pub fn find(parts: [Piece], lexicon: Lexicon) -> List<Doubt> {
 
   var doubts = List<Doubt>()
   for at, piece in parts {
-    if is_unlisted_picture(parts, at, lexicon) {
-      doubts.push(:hidden_name(piece.text))
-    } else if piece.kind == :picture {
-      doubts.push(:new_picture(piece.text))
-    } else if piece.kind == :name and has_line_break(piece.text) {
-      doubts.push(:broken_name(piece.text))
-    } else if unknown_label(piece, parts[..at], lexicon) is some(label) {
-      doubts.push(:unknown_button(label))
-    } else if is_partial_name(piece, parts[at + 1..], lexicon) {
-      doubts.push(:partial_name(piece.text))
-    } else if is_other_side(parts, at, lexicon) {
-      doubts.push(:other_side(piece.text))
-    } else if is_controller_word(piece) {
-      doubts.push(:unlisted_control(piece.text))
-    } else if hides_a_name(piece, lexicon) {
-      doubts.push(:hidden_name(piece.text))
+    doubt: Doubt? = match piece.kind {
+      :word => about_word(parts, at, lexicon)
+      :placeholder => about_placeholder(parts, at, lexicon)
+      :picture => :new_picture(piece.text)
+      :name if has_line_break(piece.text) => :broken_name(piece.text)
+      :name | :space | :mark => none
     }
+
+    if doubt is some(found) { doubts.push(found) }
   }
 
   doubts
 }
 
+// A word may fail several checks, and the first one gives its warning:
+//
+// - A label comes first, so "Naciśnij Krzyżak" tells her to add that button.
+// - Half a name comes before the two wider guesses. So the "lewą" of "lewą i prawą gałką" isn't
+//   called the other side, and the "gałką" of a listed stick isn't called an unlisted control.
+fn about_word(parts: [Piece], at: Int, lexicon: Lexicon) -> Doubt? {
+  word = parts[at]
+  if unknown_label(word, parts[..at], lexicon) is some(label) { return :unknown_button(label) }
+  if is_partial_name(word, parts[at + 1..], lexicon) { return :partial_name(word.text) }
+  if is_other_side(parts, at, lexicon) { return :other_side(word.text) }
+  if is_controller_word(word) { :unlisted_control(word.text) } else { none }
+}
+
+// The first check wins here too. An unlisted picture comes before a label, so "Naciśnij [Rt]"
+// doesn't tell her to add a button that she already has.
+fn about_placeholder(parts: [Piece], at: Int, lexicon: Lexicon) -> Doubt? {
+  piece = parts[at]
+  if is_unlisted_picture(parts, at, lexicon) { return :hidden_name(piece.text) }
+  if unknown_label(piece, parts[..at], lexicon) is some(label) { return :unknown_button(label) }
+  if hides_a_name(piece, lexicon) { :hidden_name(piece.text) } else { none }
+}
+
 // A label follows a verb or a word for "button", and has a capital letter.
 fn unknown_label(piece: Piece, before: [Piece], lexicon: Lexicon) -> Text? {
   label = piece.text.trim_prefix("[").trim_suffix("]")
-  if piece.kind is not :word | :placeholder or not capitals.starts_upper(label) { return none }
+  if not capitals.starts_upper(label) { return none }
   lead = try before.last_where(earlier => not is_filler(earlier))
   if not has_button_stem(lead) and lexicon.verb_senses(lead).is_empty() { return none }
 
@@ -111,7 +126,6 @@ fn side_of(piece: Piece) -> Side? {
 
 // A variable may well be called "{kwadrat}", but "<Naciśnij kwadrat>" is likelier to be a prompt.
 fn hides_a_name(piece: Piece, lexicon: Lexicon) -> Bool {
-  if piece.kind != :placeholder { return false }
   if not placeholders.has_space(piece.text) and not may_list_buttons(piece.text) { return false }
   inside = lexicon.join_names(pieces.split(piece.text[1..], lexicon.signs))
   is_tag = piece.text[0] is '<' | '['

@@ -113,6 +113,18 @@ test "half of a name holds its line back" {
   expect trial("Steruj lewą i prawą gałką").to(:pc).doubts == [Doubt.partial_name("lewą")]
 }
 
+test "a piece that fails several checks is quoted once, for the first of them" {
+  (text, wanted) = each(
+    ("Naciśnij Krzyżak", Doubt.unknown_button("Krzyżak")),
+    ("Naciśnij Gałkę", Doubt.unknown_button("Gałkę")),
+    ("Lewy spust, a potem naciśnij Prawy", Doubt.unknown_button("Prawy")),
+    ("Steruj lewą i prawą gałką", Doubt.partial_name("lewą")),
+    ("Steruj gałką", Doubt.partial_name("gałką")),
+    ("Naciśnij [Rt]", Doubt.hidden_name("[Rt]")),
+  )
+  expect trial(text).scan().doubts == [wanted]
+}
+
 test "a line that names no particular button passes as it is" {
   text = each(
     "Naciśnij dowolny przycisk",
