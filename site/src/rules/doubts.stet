@@ -54,8 +54,8 @@ pub fn in_old_line(parts: [Piece], verbs: [FoundVerb], lexicon: Lexicon) -> List
     + sticks.find_pressed(parts, verbs, lexicon)
 }
 
-// These are about one platform's new words, and come after the old line's.
-pub fn in_draft(
+// Returns the old line's doubts, and then those about this platform's draft.
+pub fn on_platform(
   scan: Scan,
   slots: Map<Int, Slot>,
   draft: [Text],
@@ -64,7 +64,8 @@ pub fn in_draft(
   target: Platform,
   signs: Signs,
 ) -> List<Doubt> {
-  loose_verbs.find(scan, slots, draft, line_id, setup, target)
+  scan.doubts
+    + loose_verbs.find(scan, slots, draft, line_id, setup, target)
     + neighbors.stale_adjectives(scan, slots, setup, target)
     + neighbors.stale_pronouns(scan, slots, setup, target)
     + neighbors.other_misfits(scan, slots, setup, target)

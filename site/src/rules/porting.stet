@@ -1,7 +1,5 @@
 // Ports one line to one platform, and decides whether it's ready or has to wait.
 import json { Json }
-import ./checks/loose_verbs
-import ./checks/neighbors
 import ./clashes { Clash }
 import ./doubts { Doubt }
 import ./lexicon { Lexicon }
@@ -70,10 +68,8 @@ pub fn port_line(
   // Her lists say which tags are pictures, but have no say in its variables.
   claim if result.final is some(text) { variables_in(text) == variables_in(line.text) }
 
-  // No mention that was found is passed over.
-  claim every mention in scan.mentions { result.slots.has(mention.at) }
-
-  // Nor is any reading that her answer, or else her entries, leave open.
+  // No mention that was found is passed over, nor any reading that her answer, or else her entries,
+  // leave open.
   claim promises.has_every_reading(result.slots, line.id, scan, decisions, setup, target, lexicon)
 
   // If a mention could still call for two different things, the line waits for the localizer.
@@ -95,11 +91,9 @@ pub fn port_line(
 
   // And so does a line with any doubt. Those of the old line hold it back on every platform.
   claim is_left_to_her or (result.doubts.is_empty() and scan.doubts.is_empty())
-  claim is_left_to_her
-    or loose_verbs.find(scan, result.slots, result.draft, line.id, setup, target).is_empty()
-  claim is_left_to_her or neighbors.stale_adjectives(scan, result.slots, setup, target).is_empty()
-  claim is_left_to_her or neighbors.stale_pronouns(scan, result.slots, setup, target).is_empty()
-  claim is_left_to_her or neighbors.other_misfits(scan, result.slots, setup, target).is_empty()
+
+  // Its doubts are all that the checks find, and no more.
+  claim result.doubts == promises.doubts_about(result, line.id, scan, setup, target, lexicon.signs)
 
   // Those rules give way to her approval, but not once it has lapsed.
   claim promises.heeds_approval(result, scan, decisions.approvals.get(target.id))
@@ -113,7 +107,6 @@ pub fn port_line(
       target,
       lexicon.signs,
     )
-  claim result.doubts == promises.doubts_about(result, line.id, scan, setup, target, lexicon.signs)
 
   // A doubt changes no words: with or without one, the draft is the same pass over the old pieces.
   claim result.draft == rewriting.rewrite(scan.pieces, result.slots)
@@ -130,8 +123,7 @@ pub fn port_line(
   slots = read_slots(line.id, scan, decisions, setup, target, lexicon)
   draft = rewriting.rewrite(scan.pieces, slots)
   clash = clashes.in_line(slots, target)
-  doubtful =
-    scan.doubts + doubts.in_draft(scan, slots, draft, line.id, setup, target, lexicon.signs)
+  doubtful = doubts.on_platform(scan, slots, draft, line.id, setup, target, lexicon.signs)
   is_clear =
     clash is none and doubtful.is_empty() and slots.all((_, slot) => slot.wording() is not none)
 
