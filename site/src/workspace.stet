@@ -3,11 +3,11 @@ import storage
 import extra/undo { History }
 import ./rules/lexicon { Lexicon }
 import ./rules/mentions
-import ./rules/other_columns { Warning }
 import ./rules/porting { Decisions, Line }
 import ./rules/project { Project, example }
 import ./rules/sheets { port_all, read_strings, uses_of_entries }
-import ./rules/string_table { StringTable, Unreadable }
+import ./rules/tables/other_columns { Warning }
+import ./rules/tables/string_table { StringTable, Unreadable }
 
 var history = History<Project>.new(max_steps: 100)
 

@@ -7,7 +7,7 @@ import ./placeholders { variables_in }
 import ./porting { Decisions, Line, Ported }
 import ./promises
 import ./setup { Id, Platform, Setup }
-import ./string_table { StringTable }
+import ./tables/string_table { StringTable }
 
 // Fails with an `Unreadable`.
 pub fn read_strings(

@@ -1,5 +1,5 @@
 // Says which columns have prompts that won't be ported.
-import ../rules/other_columns { Warning }
+import ../rules/tables/other_columns { Warning }
 import ../workspace
 
 pub view ColumnWarning() {

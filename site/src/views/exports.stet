@@ -8,7 +8,7 @@ import ../navigation
 import ../rules/porting { Line, Ported, Status }
 import ../rules/setup { Platform }
 import ../rules/sheets
-import ../rules/string_table { StringTable }
+import ../rules/tables/string_table { StringTable }
 import ../workspace
 import ./column_warning { ColumnWarning }
 

@@ -1,10 +1,10 @@
 // Lets the localizer approve a line as it's drafted, or word it herself.
 import icons { Icon }
-import ../rules/line_ends
 import ../rules/mentions { Scan }
 import ../rules/pieces
 import ../rules/porting { Approval, Line, Ported }
 import ../rules/setup { Id }
+import ../rules/tables/line_ends
 import ../workspace
 
 pub view OwnWording(line: Line, scan: Scan, ported: Ported, target: Id) {

@@ -2,10 +2,10 @@
 import icons { Icon }
 import uploads
 import widgets/toasts
-import ../rules/line_ends
 import ../rules/mentions { Scan }
 import ../rules/setup { Platform }
-import ../rules/string_table { StringTable, Unreadable }
+import ../rules/tables/line_ends
+import ../rules/tables/string_table { StringTable, Unreadable }
 import ../workspace
 import ./column_warning { ColumnWarning }
 

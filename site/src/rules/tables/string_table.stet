@@ -1,13 +1,10 @@
 // Reads a pasted string table, and writes it back with new text and nothing else changed.
 import csv
 import unicode
+import ../porting { Line }
+import ./headers { is_header, unnamed_column }
+import ./layouts { Layout }
 import ./line_ends
-import ./placeholders
-import ./porting { Line }
-
-// `quoted` is what a spreadsheet saves. In the other two a quote is just text, though `plain_tabs`
-// has quotes round a cell of several lines.
-pub type Layout = quoted(csv.Separator) | plain_tabs | key_value
 
 pub type Unreadable =
   | lone_cr(line: Int)
@@ -30,70 +27,11 @@ pub type StringTable {
   pub readonly lines: List<Line>,
 }
 
-const separators = ascii_set("\t,;|=")
 const cell_ends = ascii_set("\t\n")
 
-const id_headings: List<Text> = [
-  "id", "key", "keys", "name", "string_id", "string id", "identifier", "klucz",
-]
-
-// The likeliest come first.
-const text_headings: List<Text> = [
-  "pl", "pl-pl", "pl_pl", "polish", "polish(pl)", "polski", "tekst", "text",
-]
-
-// Fails with an `Unreadable`. A `text_column` may have been chosen in an earlier table, where it
-// had the `text_heading`. If this table has no such column, the likeliest is picked.
+// Fails with an `Unreadable`. She may have chosen a `text_column`, which had the `text_heading`.
 pub fn read(text: Str, text_column: Size? = none, text_heading: Text? = none) -> StringTable {
-  read_as(text, guess_layout(text), text_column, text_heading)
-}
-
-// It goes by what ends the first identifier, since the texts may have any sign in them.
-fn guess_layout(text: Str) -> Layout {
-  var rows = text.lines().filter(line => not is_comment(line) and not opens_with_bracket(line))
-
-  // An identifier may start as a comment does, as in "#STR_JUMP".
-  if rows.is_empty() {
-    rows = text.lines().filter(line => sign_after_id(line) is not none)
-  }
-
-  first = rows.first() else return :plain_tabs
-
-  // A spreadsheet's first cell may have other signs in it, but tabs may also line up "=" signs.
-  if first.has('\t') and not rows.all(row => sign_after_id(row) == '=') {
-    _ = csv.rows(text, '\t') catch _ { return :plain_tabs }
-    return :quoted('\t')
-  }
-
-  match sign_after_id(first) {
-    some('=') => :key_value
-    some(';') => :quoted(';')
-    some('|') => :quoted('|')
-    else => :quoted(',')
-  }
-}
-
-// Returns a row's first separator, past any quotes round its identifier and tabs before an "=".
-fn sign_after_id(row: Str) -> u8? {
-  trimmed = unicode.trim(row)
-  rest = if trimmed.starts_with("\"") { trimmed[1..].cut('"').1 else trimmed } else { trimmed }
-  at = try rest.bytes.find_in(separators)
-  if rest[at..].trim_start().starts_with("=") { '=' } else { rest[at] }
-}
-
-// A blank line counts too.
-fn is_comment(line: Str) -> Bool {
-  trimmed = unicode.trim(line)
-  trimmed.is_empty() or trimmed[0] is '#' | ';' or trimmed.starts_with("//")
-}
-
-fn opens_with_bracket(line: Str) -> Bool { unicode.trim(line).starts_with("[") }
-
-// "[menu] ; główne" heads a section, but "[A] Skok" is text that has lost its identifier.
-fn heads_section(line: Str) -> Bool {
-  if not opens_with_bracket(line) { return false }
-  end = placeholders.balanced(line, '[', ']') else line.size
-  is_comment(line[end..])
+  read_as(text, layouts.guess(text), text_column, text_heading)
 }
 
 fn read_as(text: Str, layout: Layout, chosen_column: Size?, chosen_heading: Text?) -> StringTable {
@@ -104,21 +42,13 @@ fn read_as(text: Str, layout: Layout, chosen_column: Size?, chosen_heading: Text
     plain_rows(text, layout)
   }
 
-  rows.retain(
-    row => row.cells.size > 1 or not (is_comment(row.cells[0]) or heads_section(row.cells[0]))
-  )
+  rows.retain(row => row.cells.size > 1 or not layouts.is_skipped(row.cells[0]))
 
   width = rows.first()?.cells.size else 2
   has_header = layout != :key_value and rows.first() is some(first) and is_header(first.cells)
   header = if has_header { some(rows.remove(0)) } else { none }
   column_names = header?.cells else List.filled_by(width, unnamed_column)
-
-  wanted = follow_column(chosen_column, chosen_heading, column_names)
-  text_column = if wanted is some(column) and 0 < column < width {
-    column
-  } else {
-    guess_column(column_names)
-  }
+  text_column = headers.text_column(column_names, chosen_column, chosen_heading)
 
   // A row of the wrong size has lost a separator or gained one, so its text can't be trusted.
   for row in rows {
@@ -141,8 +71,6 @@ fn first_lone_cr(text: Str, layout: Layout) -> Int? {
 
   none
 }
-
-pub fn unnamed_column(at: Int) -> Text { "Column {at + 1}" }
 
 fn Row.to_line(self, text_column: Size) -> Line {
   Line { id: unicode.trim(@cells[0]), text: @cells[text_column] }
@@ -171,28 +99,6 @@ pub fn StringTable.cells_in(self, column: Size) -> List<Line> {
   }
 
   cells
-}
-
-fn is_header(cells: [Text]) -> Bool {
-  id_headings.has(heading(cells[0])) or cells.any(cell => text_headings.has(heading(cell)))
-}
-
-fn heading(cell: Str) -> Text { unicode.trim(cell).lower_ascii() }
-
-// Returns where a chosen column is now.
-fn follow_column(column: Size?, old_name: Text?, names: [Text]) -> Size? {
-  name = old_name else return column
-  if names.get(try column) == name { column } else { names.find(name) }
-}
-
-fn guess_column(names: [Text]) -> Size {
-  for wanted in text_headings {
-    if names.find_where(name => heading(name) == wanted) is some(column) and column > 0 {
-      return column
-    }
-  }
-
-  1
 }
 
 fn quoted_rows(text: Str, separator: csv.Separator) -> List<Row> {
@@ -244,7 +150,7 @@ fn tall_cell_size(text: Str) -> Int? {
   if ends_cell and is_tall(inside[..end]) { end + 2 } else { none }
 }
 
-fn is_tall(text: Str) -> Bool { text.has('\n') or text.has('\r') }
+pub fn is_tall(text: Str) -> Bool { text.has('\n') or text.has('\r') }
 
 // These two are for `plain_tabs`, where a cell of one line is written just as it is.
 fn unquote_if_tall(cell: Str) -> Text {
@@ -314,7 +220,7 @@ fn StringTable.write_plain(self, texts: [Text]) -> Text {
 pub fn after_edit(typed: Str, before: Str, at_first: Str) -> Text {
   if not before.has('\r') and not at_first.has('\r') { return typed }
   shown = line_ends.as_shown(typed)
-  in_cells = breaks_in_cells(shown, guess_layout(shown))
+  in_cells = breaks_in_cells(shown, layouts.guess(shown))
   line_ends.restore(typed, before, at_first, at => not in_cells.has(at))
 }
 
@@ -349,21 +255,4 @@ fn breaks_in_quotes(text: Str, separator: csv.Separator) -> Set<Int> {
   }
 
   found
-}
-
-// Without quoting, a text has to keep to its own line and cell. A cell of several lines has quotes.
-pub fn Layout.can_hold(self, text: Str, old_text: Str) -> Bool {
-  match self {
-    :quoted(_) => true
-    :plain_tabs => (not is_tall(text) or is_tall(old_text)) and not text.has('\t')
-    :key_value => not is_tall(text) and text.trim_start() == text
-  }
-}
-
-pub fn Layout.file_ending(self) -> Str {
-  match self {
-    :quoted('\t') | :plain_tabs => "tsv"
-    :quoted(_) => "csv"
-    :key_value => "txt"
-  }
 }

@@ -1,7 +1,7 @@
-import ./grammar { Form }
-import ./helpers { Capitals, Markup, drawn_game, old_name, pc_trial, trial }
-import ./sample
-import ./sheets { read_strings }
+import ../grammar { Form }
+import ../helpers { Capitals, Markup, drawn_game, old_name, pc_trial, trial }
+import ../sample
+import ../sheets { read_strings }
 
 fn warned(text: Str, lexicon: Lexicon = Lexicon(sample.game)) -> List<(Text, List<Text>)> {
   find(read_strings(text, none, none, lexicon), lexicon).map(found => (found.heading, found.ids))

@@ -1,8 +1,9 @@
 // Only one column is ported, so a prompt in any other is exported with its old button. This finds
 // those, to warn her.
-import ./lexicon { Lexicon }
-import ./pieces
-import ./placeholders
+import ../lexicon { Lexicon }
+import ../pieces
+import ../placeholders
+import ./headers { unnamed_column }
 import ./string_table { StringTable }
 
 // `ids` has the identifier of each row that names a control in this column.
@@ -18,7 +19,7 @@ pub fn find(strings: StringTable, lexicon: Lexicon) -> List<Warning> {
       .map(cell => cell.id)
     if ids.is_empty() { continue }
     name = strings.column_names[column]
-    heading = if name.is_blank() { string_table.unnamed_column(column) } else { name }
+    heading = if name.is_blank() { unnamed_column(column) } else { name }
     warnings.push(Warning { column, heading, ids })
   }
 
