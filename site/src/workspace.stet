@@ -6,6 +6,7 @@ import ./rules/mentions
 import ./rules/porting { Decisions, Line }
 import ./rules/project { Project, example }
 import ./rules/sheets { port_all, read_strings, uses_of_entries }
+import ./rules/tables/line_ends
 import ./rules/tables/other_columns { Warning }
 import ./rules/tables/string_table { StringTable, Unreadable }
 
@@ -84,7 +85,7 @@ pub fn step_forward() {
 // Keys that are typed one after another make a single step of Undo.
 pub fn type_strings(typed: Str) {
   at_first: Text = copy (@typed_over else @current.strings)
-  text = string_table.after_edit(typed, @current.strings, at_first)
+  text = line_ends.after_edit(typed, @current.strings, at_first)
   if @typed_over is not none {
     save(Project { ..@current, strings: text })
   } else {

@@ -2,7 +2,7 @@
 import csv
 import unicode
 import ../placeholders
-import ./string_table { is_tall }
+import ./quoted_cells { is_tall }
 
 // `quoted` is what a spreadsheet saves. In the other two a quote is just text, though `plain_tabs`
 // has quotes round a cell of several lines.

@@ -1,8 +1,19 @@
-// A browser's text field makes every line end an LF. This puts back the ones that a text had.
+// A browser's text field makes every line end an LF. This puts back the ones that a text had, and
+// finds a row that ends in a CR alone.
 import diff
+import ./layouts { Layout }
+import ./quoted_cells { breaks_in_cells }
 
 // Returns a text as a field holds it.
 pub fn as_shown(text: Str) -> Text { text.replace("\r\n", "\n").replace("\r", "\n") }
+
+// Returns a table's text after an edit in a field. `at_first` is its text when she began to type.
+pub fn after_edit(typed: Str, before: Str, at_first: Str) -> Text {
+  if not before.has('\r') and not at_first.has('\r') { return typed }
+  shown = as_shown(typed)
+  in_cells = breaks_in_cells(shown, layouts.guess(shown))
+  restore(typed, before, at_first, at => not in_cells.has(at))
+}
 
 // Returns a field's text, with the line ends that it had `before` this edit. A line that was there
 // `at_first` gets its end back too, as when she undoes a deletion. A new break that `ends_row` is
@@ -65,7 +76,7 @@ fn kept_ends(
   kept
 }
 
-pub fn ends_in(text: Str) -> List<Str> {
+fn ends_in(text: Str) -> List<Str> {
   var ends = List<Str>()
   for at, byte in text.bytes {
     if byte == '\r' {
@@ -76,4 +87,16 @@ pub fn ends_in(text: Str) -> List<Str> {
   }
 
   ends
+}
+
+// A game may or may not end a row at a CR that has no LF, so nothing says where its identifiers
+// are. Returns the first line that ends in one, outside a quoted cell.
+pub fn first_lone_cr(text: Str, layout: Layout) -> Int? {
+  if text.count("\r") == text.count("\r\n") { return none }
+  in_cells = breaks_in_cells(as_shown(text), layout)
+  for at, end in ends_in(text) {
+    if end == "\r" and not in_cells.has(at) { return at + 1 }
+  }
+
+  none
 }

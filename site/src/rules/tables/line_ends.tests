@@ -1,4 +1,5 @@
-import ./string_table { after_edit }
+import ./helpers { Style, lines_of }
+import ./string_table { Unreadable, read }
 
 table End | text: Str {
   lf      | "\n"
@@ -92,4 +93,59 @@ test "beside a stray quote, a new break in a cell of several lines is LF, and a 
 test "another table that's pasted over one with lone CRs has none, but an edited cell keeps its own" {
   expect edited("A=x\rB=y\r", "C=z\nD=w\n") == "C=z\nD=w\n"
   expect edited("A,\"x\ry\"\n", "A,\"xx\ny\"\n") == "A,\"xx\ry\"\n"
+}
+
+table RowEnd | text: Str {
+  lf         | "\n"
+  crlf       | "\r\n"
+  cr         | "\r"
+  cr_crlf    | "\r\r\n"
+}
+
+data EndedRow { end: RowEnd, break_in_cell: RowEnd? }
+
+test "in any layout, a table has just its rows' identifiers, or is refused at the first that ends in a lone CR" (
+  style: Style,
+  top_end: RowEnd,
+  rows: List<EndedRow>,
+) {
+  var text = "{style.top}{top_end.text}", refused_at: Int? = none
+  var ids: List<Text> = if style == :key_value { ["FIRST"] } else { [] }
+  if top_end is :cr | :cr_crlf { refused_at = style.top.lines().size }
+  for number, row in rows {
+    cell = if style != :key_value and row.break_in_cell is some(inside) {
+      "\"Raz{inside.text}Dwa\""
+    } else {
+      "Nic"
+    }
+
+    ids.push("HUD.RT{number}")
+    text.add("HUD.RT{number}{style.joint}{cell}{style.after}")
+    if refused_at is none and row.end is :cr | :cr_crlf { refused_at = as_shown(text).lines().size }
+
+    text.add(row.end.text)
+  }
+
+  if refused_at is some(line) {
+    expect read(text) fails Unreadable.lone_cr(line)
+  } else {
+    expect read(text).lines.map(line => line.id) == ids
+  }
+}
+
+test "a quote shields a CR only if it opens a quoted cell" {
+  text = each(
+    "A=\"x\ry\"\n",
+    "A,5\" x\rB,5\" y\n",
+    "A\t5\"\rB\t\"x\"\n",
+    "A\t\"x\rB\ty\"\nC\t5\"",
+    "# \"x\rA=y\"",
+  )
+  expect read(text) fails Unreadable.lone_cr(1)
+}
+
+test "a CR inside a quoted cell is part of its text" {
+  text = "id,pl\nA,\"Raz\rDwa\"\nB,Nic\n"
+  expect lines_of(text) == ["A:Raz\rDwa", "B:Nic"]
+  expect read(text).with_texts(["Trzy\rDwa", "Nic"]) == text.replace("Raz", "Trzy")
 }

@@ -5,6 +5,7 @@ import ../porting { Line }
 import ./headers { is_header, unnamed_column }
 import ./layouts { Layout }
 import ./line_ends
+import ./quoted_cells { cut_plain_rows, is_tall, quote_if_tall, unquote_if_tall }
 
 pub type Unreadable =
   | lone_cr(line: Int)
@@ -27,15 +28,13 @@ pub type StringTable {
   pub readonly lines: List<Line>,
 }
 
-const cell_ends = ascii_set("\t\n")
-
 // Fails with an `Unreadable`. She may have chosen a `text_column`, which had the `text_heading`.
 pub fn read(text: Str, text_column: Size? = none, text_heading: Text? = none) -> StringTable {
   read_as(text, layouts.guess(text), text_column, text_heading)
 }
 
 fn read_as(text: Str, layout: Layout, chosen_column: Size?, chosen_heading: Text?) -> StringTable {
-  if first_lone_cr(text, layout) is some(line) { fail Unreadable.lone_cr(line) }
+  if line_ends.first_lone_cr(text, layout) is some(line) { fail Unreadable.lone_cr(line) }
   var rows = if layout is :quoted(separator) {
     quoted_rows(text, separator)
   } else {
@@ -58,18 +57,6 @@ fn read_as(text: Str, layout: Layout, chosen_column: Size?, chosen_heading: Text
 
   lines = rows.map(row => row.to_line(text_column))
   StringTable { text, header, rows, layout, column_names, text_column, lines }
-}
-
-// A game may or may not end a row at a CR that has no LF, so nothing says where its identifiers
-// are. Returns the first line that ends in one, outside a quoted cell.
-fn first_lone_cr(text: Str, layout: Layout) -> Int? {
-  if text.count("\r") == text.count("\r\n") { return none }
-  in_cells = breaks_in_cells(line_ends.as_shown(text), layout)
-  for at, end in line_ends.ends_in(text) {
-    if end == "\r" and not in_cells.has(at) { return at + 1 }
-  }
-
-  none
 }
 
 fn Row.to_line(self, text_column: Size) -> Line {
@@ -112,53 +99,13 @@ fn quoted_rows(text: Str, separator: csv.Separator) -> List<Row> {
 
 fn plain_rows(text: Str, layout: Layout) -> List<Row> {
   var rows = List<Row>(), line = 1
-  for number, written in cut_rows(text, layout) {
+  for number, written in cut_plain_rows(text, layout) {
     content = written.trim_suffix("\n").trim_suffix("\r")
     rows.push(Row { number, line, cells: plain_cells(content, layout) })
     line += written.count("\n")
   }
 
   rows
-}
-
-// Returns each row of a plain layout as it's written, with its line end.
-fn cut_rows(text: Str, layout: Layout) -> List<Str> {
-  if layout != :plain_tabs { return text.split_inclusive('\n') }
-  var rows = List<Str>(), start = 0, at = 0
-  loop {
-    if tall_cell_size(text[at..]) is some(size) { at += size }
-    end = at + (text[at..].bytes.find_in(cell_ends) else break)
-    at = end + 1
-    if text[end] == '\n' {
-      rows.push(text[start..at])
-      start = at
-    }
-  }
-
-  if start < text.size { rows.push(text[start..]) }
-  rows
-}
-
-// Returns the size of the cell of several lines that a text starts with, if it does. That opens
-// with a quote, has no tab inside, doubles its own quotes, and closes right before a tab or a row's
-// end.
-fn tall_cell_size(text: Str) -> Int? {
-  inside = (try text.strip_prefix("\"")).cut('\t').0
-  var end = try inside.find('"')
-  while inside.get(end + 1) == '"' { end += 2 + try inside[end + 2..].find('"') }
-  ends_cell = inside.get(end + 1) is none | some('\n' | '\r')
-  if ends_cell and is_tall(inside[..end]) { end + 2 } else { none }
-}
-
-pub fn is_tall(text: Str) -> Bool { text.has('\n') or text.has('\r') }
-
-// These two are for `plain_tabs`, where a cell of one line is written just as it is.
-fn unquote_if_tall(cell: Str) -> Text {
-  if is_tall(cell) { cell[1..cell.size - 1].replace(`""`, `"`) } else { cell }
-}
-
-fn quote_if_tall(text: Str) -> Text {
-  if is_tall(text) { "\"{text.replace(`"`, `""`)}\"" } else { text }
 }
 
 fn plain_cells(line: Str, layout: Layout) -> List<Text> {
@@ -203,7 +150,7 @@ fn StringTable.write_quoted(self, texts: [Text], separator: csv.Separator) -> Te
 }
 
 fn StringTable.write_plain(self, texts: [Text]) -> Text {
-  var written = cut_rows(@text, @layout).map(line => "{line}")
+  var written = cut_plain_rows(@text, @layout).map(line => "{line}")
   for at, row in @rows {
     line = written[row.number]
     later_cells = row.cells[@text_column + 1..].sum(cell => quote_if_tall(cell).size + 1)
@@ -214,45 +161,4 @@ fn StringTable.write_plain(self, texts: [Text]) -> Text {
   }
 
   written.join("")
-}
-
-// Returns a table's text after an edit in a field. `at_first` is its text when she began to type.
-pub fn after_edit(typed: Str, before: Str, at_first: Str) -> Text {
-  if not before.has('\r') and not at_first.has('\r') { return typed }
-  shown = line_ends.as_shown(typed)
-  in_cells = breaks_in_cells(shown, layouts.guess(shown))
-  line_ends.restore(typed, before, at_first, at => not in_cells.has(at))
-}
-
-// Returns the lines that end inside a quoted cell. A table that she's typing may not be readable
-// yet, so this doesn't go by its rows.
-fn breaks_in_cells(text: Str, layout: Layout) -> Set<Int> {
-  if layout is :quoted(separator) { return breaks_in_quotes(text, separator) }
-  var found = Set<Int>(), line = 0
-  for row in cut_rows(text, layout) {
-    breaks = row.trim_suffix("\n").count("\n")
-    for inside in line..line + breaks { found.add(inside) }
-    line += breaks + 1
-  }
-
-  found
-}
-
-fn breaks_in_quotes(text: Str, separator: csv.Separator) -> Set<Int> {
-  var found = Set<Int>(), line = 0, is_quoted = false, may_open = true
-  for byte in text.trim_prefix("\u{feff}").bytes {
-    if byte == '"' and (is_quoted or may_open) {
-      is_quoted = not is_quoted
-      may_open = true
-      continue
-    }
-
-    may_open = byte == separator or byte == '\n'
-    if byte == '\n' {
-      if is_quoted { found.add(line) }
-      line += 1
-    }
-  }
-
-  found
 }

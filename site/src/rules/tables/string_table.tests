@@ -72,122 +72,9 @@ test "the check before an export refuses any other identifiers or texts" {
   expect not strings.reads_back(damaged, ["new", "y"])
 }
 
-// A cell as a spreadsheet copies it, and the text that's in it.
-table Cell      | written: Str                   | text: Str {
-  empty         | ""                             | ""
-  word          | "Nic"                          | "Nic"
-  inner_quotes  | `Karczma "Pod Dębem"`          | `Karczma "Pod Dębem"`
-  whole_quote   | `"Stój"`                       | `"Stój"`
-  opening_quote | `"Idź tam,`                    | `"Idź tam,`
-  closing_quote | `i wróć."`                     | `i wróć."`
-  two_lines     | "\"Raz\nDwa\""                 | "Raz\nDwa"
-  crlf          | "\"Raz\r\n\r\n# Trzy\""        | "Raz\r\n\r\n# Trzy"
-  own_quotes    | "\"\"\"Raz\"\"\n\"\"Dwa\"\"\"" | "\"Raz\"\n\"Dwa\""
-  last_break    | "\"Raz\n\""                    | "Raz\n"
-}
-
-data TabRow { text: Cell, note: Cell, is_crlf: Bool }
-
-// The header has a stray quote, whatever the other rows have.
-fn table_of_tabs(rows: [TabRow], has_notes: Bool, text_of: fn(TabRow) -> Text) -> Text {
-  var text = if has_notes { "id\tpl\t5\" ekran" } else { "id\t5\" ekran" }
-  for number, row in rows {
-    text.add("{if row.is_crlf { "\r\n" } else { "\n" }}ROW_{number}\t{text_of(row)}")
-    if has_notes { text.add("\t{row.note.written}") }
-  }
-
-  text
-}
-
-test "whatever quotes a table of tabs has, each cell is read whole, and written back in its place" (
-  rows: List<TabRow>,
-  has_notes: Bool,
-) {
-  end = each("", "\n", "\r\n")
-  strings = read(table_of_tabs(rows, has_notes, row => row.text.written) + end)
-  expect strings.lines
-    == List.filled_by(rows.size, at => Line { id: "ROW_{at}", text: rows[at].text.text })
-  expect strings.with_texts(rows.map(row => row.text.text.replace("a", "ąę")))
-    == table_of_tabs(rows, has_notes, row => row.text.written.replace("a", "ąę")) + end
-}
-
-test "a quote that doesn't make a cell of several lines leaves its next line as a row" {
-  cell =
-    each("\"Raz\nDwa", "\"Raz\nDwa\" i", "\"Raz \"i\"\nDwa\"", " \"Raz\nDwa\"", "\"Raz\nDwa\"\"")
-  expect read("ONE\t5\"\nTWO\t{cell}") fails Unreadable.too_few_cells(3)
-}
-
-test "a damaged row is reported by its line, after a cell of several" {
-  expect read("ONE\t5\"\nTWO\t\"Raz\nDwa\"\nTHREE") fails Unreadable.too_few_cells(4)
-}
-
-test "beside a stray quote, a cell keeps its quotes while it has several lines, and never gains them" {
-  strings = read("A\t5\"\nB\t\"Raz\nDwa\"")
-  expect strings.with_texts(["\"x\"", "\"y\"\nz"]) == "A\t\"x\"\nB\t\"\"\"y\"\"\nz\""
-  expect strings.with_texts(["x", "y \"z\""]) == "A\tx\nB\ty \"z\""
-  expect strings.with_texts(["x\ny", "z"]) is none
-}
-
-table RowEnd | text: Str {
-  lf         | "\n"
-  crlf       | "\r\n"
-  cr         | "\r"
-  cr_crlf    | "\r\r\n"
-}
-
-data EndedRow { end: RowEnd, break_in_cell: RowEnd? }
-
-test "in any layout, a table has just its rows' identifiers, or is refused at the first that ends in a lone CR" (
-  style: Style,
-  top_end: RowEnd,
-  rows: List<EndedRow>,
-) {
-  var text = "{style.top}{top_end.text}", refused_at: Int? = none
-  var ids: List<Text> = if style == :key_value { ["FIRST"] } else { [] }
-  if top_end is :cr | :cr_crlf { refused_at = style.top.lines().size }
-  for number, row in rows {
-    cell = if style != :key_value and row.break_in_cell is some(inside) {
-      "\"Raz{inside.text}Dwa\""
-    } else {
-      "Nic"
-    }
-
-    ids.push("HUD.RT{number}")
-    text.add("HUD.RT{number}{style.joint}{cell}{style.after}")
-    if refused_at is none and row.end is :cr | :cr_crlf {
-      refused_at = line_ends.as_shown(text).lines().size
-    }
-
-    text.add(row.end.text)
-  }
-
-  if refused_at is some(line) {
-    expect read(text) fails Unreadable.lone_cr(line)
-  } else {
-    expect read(text).lines.map(line => line.id) == ids
-  }
-}
-
-test "a quote shields a CR only if it opens a quoted cell" {
-  text = each(
-    "A=\"x\ry\"\n",
-    "A,5\" x\rB,5\" y\n",
-    "A\t5\"\rB\t\"x\"\n",
-    "A\t\"x\rB\ty\"\nC\t5\"",
-    "# \"x\rA=y\"",
-  )
-  expect read(text) fails Unreadable.lone_cr(1)
-}
-
 test "any run of signs is refused, or is written back as it was" (picks: List<u8>) {
   signs = ["\t", "\n", "\r", "\r\n", "\"", "\"", ",", "=", "ż"]
   text = each("", "id\t5\"\nA\t") + picks.map(pick => signs[Int(pick) % signs.size]).join("")
   strings = read(text) catch _ { return }
   expect strings.with_texts(strings.lines.map(line => line.text)) == text
-}
-
-test "a CR inside a quoted cell is part of its text" {
-  text = "id,pl\nA,\"Raz\rDwa\"\nB,Nic\n"
-  expect lines_of(text) == ["A:Raz\rDwa", "B:Nic"]
-  expect read(text).with_texts(["Trzy\rDwa", "Nic"]) == text.replace("Raz", "Trzy")
 }
