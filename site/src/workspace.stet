@@ -8,7 +8,8 @@ import ./rules/project { Project, example }
 import ./rules/sheets { port_all, read_strings, uses_of_entries }
 import ./rules/tables/line_ends
 import ./rules/tables/other_columns { Warning }
-import ./rules/tables/string_table { StringTable, Unreadable }
+import ./rules/tables/rows { Unreadable }
+import ./rules/tables/string_table { StringTable }
 
 var history = History<Project>.new(max_steps: 100)
 

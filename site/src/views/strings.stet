@@ -5,7 +5,8 @@ import widgets/toasts
 import ../rules/mentions { Scan }
 import ../rules/setup { Platform }
 import ../rules/tables/line_ends
-import ../rules/tables/string_table { StringTable, Unreadable }
+import ../rules/tables/rows { Unreadable }
+import ../rules/tables/string_table { StringTable }
 import ../workspace
 import ./column_warning { ColumnWarning }
 

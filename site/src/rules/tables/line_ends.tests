@@ -1,5 +1,6 @@
 import ./helpers { Style, lines_of }
-import ./string_table { Unreadable, read }
+import ./rows { Unreadable }
+import ./string_table { read }
 
 table End | text: Str {
   lf      | "\n"

@@ -1,5 +1,6 @@
 import ../porting { Line }
-import ./string_table { Unreadable, read }
+import ./rows { Unreadable }
+import ./string_table { read }
 
 // A cell as a spreadsheet copies it, and the text that's in it.
 table Cell      | written: Str                   | text: Str {
