@@ -1,3 +1,4 @@
+import ./helpers { trial }
 import ./sample
 
 fn pairs(setup: Setup, target: Platform) -> List<Text> {
@@ -22,4 +23,14 @@ test "two controls with one name are one button" {
   var setup = sample.game
   setup.targets[1].controls[3].forms[:nominative] = "Kwadrat"
   expect pairs(setup, setup.targets[1]) == ["Reload/Interact", "Interact/Reload"]
+}
+
+test "a line waits where two of its buttons have become one" {
+  line = trial("Przeładuj przyciskiem X, otwórz przyciskiem Y")
+  expect line.to(:pc).clash is not none and line.to(:pc).final is none
+  expect line.to(:playstation).final == "Przeładuj kwadratem, otwórz trójkątem"
+}
+
+test "naming one button twice is no clash" {
+  expect trial("[X] Przeładuj przyciskiem X").to(:pc).final == "[E] Przeładuj klawiszem E"
 }

@@ -94,6 +94,29 @@ test "a closing tag or a path isn't a list of buttons" {
   expect scanned(each("[B]Uwaga[/B]", "[img=icons/RT]", "[input/RT]")).mentions.is_empty()
 }
 
+test "buttons that share a pair of brackets are ported" {
+  expect trial("[LT/RT] Zmień zakładkę").to(:playstation).final == "[L2/R2] Zmień zakładkę"
+  expect trial("Naciśnij [A+B]").to(:pc).final == "Naciśnij [Spacja+Shift]"
+}
+
+test "a word that opens a remark in brackets isn't taken for a button" {
+  var line = trial("[A co z nagrodą?]")
+  expect line.to(:pc).final is none
+  line.choose(:pc, "A")
+  expect line.to(:pc).final == "[A co z nagrodą?]"
+}
+
+test "a key is found in a line of capitals" {
+  expect pc_trial("PRZYTRZYMAJ SHIFT, ABY BIEC").to(:switch).final == "PRZYTRZYMAJ A, ABY BIEC"
+}
+
+test "with no verb, a key in capitals may be a variable or a word, so she's asked" {
+  var line = pc_trial("[SHIFT] Unik")
+  expect line.status(:switch) == :question
+  line.choose(:switch, "A")
+  expect line.to(:switch).final == "[A] Unik"
+}
+
 // A game from PC with more keys. On PlayStation, E is kwadrat, W is kółko and the others are
 // trójkąt.
 fn with_keys(text: Str) -> Trial {

@@ -1,3 +1,4 @@
+import ./helpers { Target, trial }
 import ./pieces { Signs, placeholders_in, split, text_of }
 
 fn found(line: Str) -> List<Text> { placeholders_in(line, Signs { symbols: ["A", "B"] }) }
@@ -127,4 +128,56 @@ test "a line's variables are found in order, inside its tags too" {
   line = `{hero}: <b>%d</b> 50% \n<color={0}>$imię [icon:%PAD%] {n, plural, other {${hp}.}} &nbsp;`
   expect variables_in(line)
     == [`{hero}`, "%d", `{0}`, "$imię", "%PAD%", `{n, plural, other {`, `${hp}`, `}}`]
+}
+
+test "every branch of an ICU select is ported, and its selectors stay" {
+  expect trial(`{g, select, Male {[A]} Female {[A]} other {[A]}}`).to(:pc).final
+    == `{g, select, Male {[Spacja]} Female {[Spacja]} other {[Spacja]}}`
+  expect trial(`{side, select, none {[A]} RT {[A]}}`).to(:pc).draft.join("")
+    == `{side, select, none {[Spacja]} RT {[Spacja]}}`
+}
+
+test "a variable with a dotted name stays as it is" {
+  expect trial("Klawisz: %input.RT%").to(:pc).final == "Klawisz: %input.RT%"
+}
+
+test "a name with an escaped space in it waits, and other escapes are left alone" {
+  target = each(Target.all)
+  text = each(`Naciśnij przycisk\u00a0A.`, `Pociągnij prawy\u00a0spust.`)
+  expect trial(text, id: "TUT_JUMP").to(target).final is none
+  coins = trial(`Masz 5\u00a0monet.`, id: "TUT_COIN")
+  expect coins.status(target) == :unchanged
+}
+
+table Prompt       | text: Str {
+  verb_and_name    | "Naciśnij przycisk A, aby skoczyć."
+  verb_and_symbol  | "Nie pociągaj teraz RT"
+  two_nouns        | "Wychyl prawą gałkę"
+  unknown_button   | "Kucnij przyciskiem L3"
+  unlisted_control | "Użyj teraz krzyżaka"
+  pressed_stick    | "Wciśnij LS, aby biec."
+  adjective        | "Skacz zielonym przyciskiem A"
+  preposition      | "Skacz z przyciskiem A"
+}
+
+test "whichever of its spaces are escaped, a line is ported as it is with entities" (
+  prompt: Prompt,
+  gaps: [Bool; 4],
+  target: Target,
+) {
+  set_time_limit(120s)
+  var text = ""
+  for at, word in prompt.text.words().list() {
+    if at > 0 {
+      text.add(if gaps[at - 1] { "&nbsp;" } else { " " })
+    }
+
+    text.add(word)
+  }
+
+  escape = each(`\u00a0`, `\u202F`)
+  wanted = trial(text).to(target)
+  ported = trial(text.replace("&nbsp;", escape)).to(target)
+  expect ported.final == wanted.final?.replace("&nbsp;", escape)
+  expect ported.doubts == wanted.doubts
 }

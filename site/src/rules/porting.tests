@@ -1,4 +1,4 @@
-import ./helpers { Target, pc_trial, trial }
+import ./helpers { Target, trial }
 import ./sample
 
 test "swapped buttons are each replaced once" {
@@ -97,16 +97,6 @@ test "any mention can be declared an ordinary word" {
   expect line.to(:pc).final == "Przycisk A w windzie"
 }
 
-test "a line waits where two of its buttons have become one" {
-  line = trial("Przeładuj przyciskiem X, otwórz przyciskiem Y")
-  expect line.to(:pc).clash is not none and line.to(:pc).final is none
-  expect line.to(:playstation).final == "Przeładuj kwadratem, otwórz trójkątem"
-}
-
-test "naming one button twice is no clash" {
-  expect trial("[X] Przeładuj przyciskiem X").to(:pc).final == "[E] Przeładuj klawiszem E"
-}
-
 test "her own wording finishes a line, on its platform alone" {
   var line = trial("[X] Przeładuj [Y] Otwórz")
   expect line.status(:pc) == :clash
@@ -163,12 +153,6 @@ test "an approval outlasts an answer that's given on another platform" {
   expect line.to(:switch).final == "Kciuk na drążku"
 }
 
-test "a prompt in square brackets is rewritten, and one that looks like a tag is held back" {
-  expect trial("[Wciśnij przycisk A, aby pominąć]").to(:pc).final == "[Wciśnij spację, aby pominąć]"
-  tag = each("<Naciśnij przycisk A>", `<sprite name="RT">`)
-  expect trial(tag).to(:pc).doubts == [Doubt.hidden_name(tag)]
-}
-
 test "a saved answer and approval still hold, on a line that would need a look" {
   var line = trial("Znajdź przycisk A i przytrzymaj go.")
   jump = `{"button":{"old_control":11,"action":25,"form":"accusative"}}`
@@ -177,102 +161,6 @@ test "a saved answer and approval still hold, on a line that would need a look" 
   line.decisions = json.decode<Decisions>(saved.replace("JUMP", jump))
   expect line.to(:pc).final == "Znajdź spację i przytrzymaj ją."
   expect line.to(:pc).draft.join("") == "Znajdź spację i przytrzymaj go."
-}
-
-test "every branch of an ICU select is ported, and its selectors stay" {
-  expect trial(`{g, select, Male {[A]} Female {[A]} other {[A]}}`).to(:pc).final
-    == `{g, select, Male {[Spacja]} Female {[Spacja]} other {[Spacja]}}`
-  expect trial(`{side, select, none {[A]} RT {[A]}}`).to(:pc).draft.join("")
-    == `{side, select, none {[Spacja]} RT {[Spacja]}}`
-}
-
-test "a variable with a dotted name stays as it is" {
-  expect trial("Klawisz: %input.RT%").to(:pc).final == "Klawisz: %input.RT%"
-}
-
-test "buttons that share a pair of brackets are ported" {
-  expect trial("[LT/RT] Zmień zakładkę").to(:playstation).final == "[L2/R2] Zmień zakładkę"
-  expect trial("Naciśnij [A+B]").to(:pc).final == "Naciśnij [Spacja+Shift]"
-}
-
-test "a word that opens a remark in brackets isn't taken for a button" {
-  var line = trial("[A co z nagrodą?]")
-  expect line.to(:pc).final is none
-  line.choose(:pc, "A")
-  expect line.to(:pc).final == "[A co z nagrodą?]"
-}
-
-test "a key is found in a line of capitals" {
-  expect pc_trial("PRZYTRZYMAJ SHIFT, ABY BIEC").to(:switch).final == "PRZYTRZYMAJ A, ABY BIEC"
-}
-
-test "with no verb, a key in capitals may be a variable or a word, so she's asked" {
-  var line = pc_trial("[SHIFT] Unik")
-  expect line.status(:switch) == :question
-  line.choose(:switch, "A")
-  expect line.to(:switch).final == "[A] Unik"
-}
-
-test "a verb changes with its name, in whichever case a writer puts its object" {
-  expect pc_trial("Kliknij lewy przycisk myszy, aby strzelić.").to(:playstation).final
-    == "Naciśnij przycisk R2, aby strzelić."
-  expect pc_trial("Kliknij i przytrzymaj lewy przycisk myszy.").to(:playstation).final is none
-  expect trial("Nie wolno, pod żadnym pozorem, pociągać prawego spustu.").to(:pc).final
-    == "Nie wolno, pod żadnym pozorem, klikać lewym przyciskiem myszy."
-}
-
-test "a button before bold text is ported" {
-  line = trial("[B] Unik [B]teraz[/B]", id: "TUT_DODGE")
-  expect line.to(:pc).final == "[Shift] Unik [B]teraz[/B]"
-  expect line.to(:playstation).final == "[○] Unik [B]teraz[/B]"
-  expect line.to(:switch).final == "[A] Unik [B]teraz[/B]"
-}
-
-test "a name with an escaped space in it waits, and other escapes are left alone" {
-  target = each(Target.all)
-  text = each(`Naciśnij przycisk\u00a0A.`, `Pociągnij prawy\u00a0spust.`)
-  expect trial(text, id: "TUT_JUMP").to(target).final is none
-  coins = trial(`Masz 5\u00a0monet.`, id: "TUT_COIN")
-  expect coins.status(target) == :unchanged
-}
-
-table Prompt       | text: Str {
-  verb_and_name    | "Naciśnij przycisk A, aby skoczyć."
-  verb_and_symbol  | "Nie pociągaj teraz RT"
-  two_nouns        | "Wychyl prawą gałkę"
-  unknown_button   | "Kucnij przyciskiem L3"
-  unlisted_control | "Użyj teraz krzyżaka"
-  pressed_stick    | "Wciśnij LS, aby biec."
-  adjective        | "Skacz zielonym przyciskiem A"
-  preposition      | "Skacz z przyciskiem A"
-}
-
-test "whichever of its spaces are escaped, a line is ported as it is with entities" (
-  prompt: Prompt,
-  gaps: [Bool; 4],
-  target: Target,
-) {
-  set_time_limit(120s)
-  var text = ""
-  for at, word in prompt.text.words().list() {
-    if at > 0 {
-      text.add(if gaps[at - 1] { "&nbsp;" } else { " " })
-    }
-
-    text.add(word)
-  }
-
-  escape = each(`\u00a0`, `\u202F`)
-  wanted = trial(text).to(target)
-  ported = trial(text.replace("&nbsp;", escape)).to(target)
-  expect ported.final == wanted.final?.replace("&nbsp;", escape)
-  expect ported.doubts == wanted.doubts
-}
-
-test "an escape parts a verb from a name just if its character would" {
-  (escape, character) = each((`\u000a`, "\n"), (`\u2026`, "…"), (`\u201e`, "„"), (`\u0009`, "\t"))
-  expect trial("Puść{escape}przycisk A").to(:pc).final?.replace(escape, character)
-    == trial("Puść{character}przycisk A").to(:pc).final
 }
 
 test "a saved approval still holds, on a line with a picture and a line break in a name" {

@@ -91,3 +91,11 @@ test "a control's own verb goes with it, if it's in the verb's case or in an obj
     }
   }
 }
+
+test "a verb changes with its name, in whichever case a writer puts its object" {
+  expect pc_trial("Kliknij lewy przycisk myszy, aby strzelić.").to(:playstation).final
+    == "Naciśnij przycisk R2, aby strzelić."
+  expect pc_trial("Kliknij i przytrzymaj lewy przycisk myszy.").to(:playstation).final is none
+  expect trial("Nie wolno, pod żadnym pozorem, pociągać prawego spustu.").to(:pc).final
+    == "Nie wolno, pod żadnym pozorem, klikać lewym przyciskiem myszy."
+}

@@ -1,3 +1,4 @@
+import ./helpers { trial }
 import ./pieces { Signs }
 
 fn cut(text: Str) -> List<Piece> { pieces.split(text, Signs { symbols: [] }) }
@@ -32,4 +33,10 @@ test "every noun for button has the stem, but not every word with the stem is th
   for word in button_cases { expect has_button_stem(cut(word)[0]) }
   other = each("przyciskać", "klawiszowy")
   expect has_button_stem(cut(other)[0]) and not is_button_noun(other)
+}
+
+test "an escape parts a verb from a name just if its character would" {
+  (escape, character) = each((`\u000a`, "\n"), (`\u2026`, "…"), (`\u201e`, "„"), (`\u0009`, "\t"))
+  expect trial("Puść{escape}przycisk A").to(:pc).final?.replace(escape, character)
+    == trial("Puść{character}przycisk A").to(:pc).final
 }

@@ -1,3 +1,5 @@
+import ./helpers { trial }
+
 // Returns whether the tag at this place is closed: exactly, in any capitals, and by `pairs_in`.
 fn answers(line: [Text], at: Int) -> (Bool, Bool, Bool) {
   parts = line.map(text => Piece { text, kind: :placeholder })
@@ -35,4 +37,11 @@ test "in lower case, the three rules agree about every tag" (drawn: List<Tag>) {
     (exactly, in_any_capitals, is_paired) = answers(line, at)
     expect exactly == in_any_capitals and exactly == is_paired
   }
+}
+
+test "a button before bold text is ported" {
+  line = trial("[B] Unik [B]teraz[/B]", id: "TUT_DODGE")
+  expect line.to(:pc).final == "[Shift] Unik [B]teraz[/B]"
+  expect line.to(:playstation).final == "[○] Unik [B]teraz[/B]"
+  expect line.to(:switch).final == "[A] Unik [B]teraz[/B]"
 }

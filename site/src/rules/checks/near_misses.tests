@@ -136,6 +136,12 @@ test "a line that names no particular button passes as it is" {
   expect trial(text).to(:pc).final == text
 }
 
+test "a prompt in square brackets is rewritten, and one that looks like a tag is held back" {
+  expect trial("[Wciśnij przycisk A, aby pominąć]").to(:pc).final == "[Wciśnij spację, aby pominąć]"
+  tag = each("<Naciśnij przycisk A>", `<sprite name="RT">`)
+  expect trial(tag).to(:pc).doubts == [Doubt.hidden_name(tag)]
+}
+
 test "a control that isn't listed waits on every platform" {
   text = each("Wychyl lewy drążek, aby iść.", "Użyj krzyżaka, aby wybrać broń.", "UŻYJ KRZYŻAKA!")
   expect main_names_trial(text).doubted_on() == Target.all
