@@ -97,35 +97,39 @@ test "an approval lapses when the picture that it was given for changes" {
 }
 
 // Words that some rule looks for, round a button that's written as "@".
-const frames: List<Text> = [
-  "@",
-  "Naciśnij @",
-  "NIE POCIĄGAJ @",
-  "wychyl <b>@</b>",
-  "wciśnij przycisk @",
-  "wciśnij też @",
-  "kliknij @ wroga",
-  "naciśnij i przytrzymaj @",
-  "@ i przytrzymaj ją",
-  "@ i puść go",
-  "zielony @ służy",
-  "z @",
-  "użyj @",
-  "w lewą i @",
-  "naciśnij @ Skok",
-  "@ + LS",
-  "@ lub przycisk Y",
-  "[@]",
-  "[Naciśnij @, aby pominąć]",
-  "[LT+@]",
-  "(@)",
-  "„@”",
-  "A @",
-  `{n, plural, other {@}}`,
-]
+table Frame         | text: Str {
+  alone             | "@"
+  object            | "Naciśnij @"
+  negated_object    | "NIE POCIĄGAJ @"
+  bold_object       | "wychyl <b>@</b>"
+  past_a_noun       | "wciśnij przycisk @"
+  past_a_word       | "wciśnij też @"
+  second_object     | "kliknij @ wroga"
+  paired_verbs      | "naciśnij i przytrzymaj @"
+  feminine_pronoun  | "@ i przytrzymaj ją"
+  masculine_pronoun | "@ i puść go"
+  adjective         | "zielony @ służy"
+  preposition       | "z @"
+  lead_in           | "użyj @"
+  half_a_name       | "w lewą i @"
+  before_a_label    | "naciśnij @ Skok"
+  chord             | "@ + LS"
+  beside_a_name     | "@ lub przycisk Y"
+  bracketed         | "[@]"
+  bracketed_prose   | "[Naciśnij @, aby pominąć]"
+  bracketed_chord   | "[LT+@]"
+  in_parentheses    | "(@)"
+  quoted            | "„@”"
+  after_a_letter    | "A @"
+  in_a_branch       | `{n, plural, other {@}}`
+}
 
-type Frame = Int where 0 <= it < 24
-type Joint = Int where 0 <= it < 4
+table Joint   | text: Str {
+  space       | " "
+  comma       | ", "
+  full_stop   | ". "
+  conjunction | " i "
+}
 
 // The place of a control that has an action, among the old ones.
 type Button = Int where 0 <= it < 11 and it is not 4 | 5
@@ -162,10 +166,10 @@ fn expect_same_as_symbols(text: Str, target: Target) {
 
 test "in each frame, a picture is treated as its symbol in square brackets is" {
   set_time_limit(120s)
-  frame = each(frames)
+  frame = each(Frame.all)
   target = each(Target.all)
   for symbol in ["A", "RT", "RS"] {
-    expect_same_as_symbols(frame.replace("@", old_name(symbol, :picture)), target)
+    expect_same_as_symbols(frame.text.replace("@", old_name(symbol, :picture)), target)
   }
 }
 
@@ -173,8 +177,8 @@ test "so is each picture in a line of several" (clauses: Clauses, target: Target
   set_time_limit(120s)
   var text = ""
   for (frame, button, joint) in clauses {
-    text.add(frames[frame].replace("@", drawn_game.source.controls[button].forms[:picture]))
-    text.add([" ", ", ", ". ", " i "][joint])
+    text.add(frame.text.replace("@", drawn_game.source.controls[button].forms[:picture]))
+    text.add(joint.text)
   }
 
   expect_same_as_symbols(text, target)
@@ -241,8 +245,9 @@ test "whatever stands round them, a ready line has just the new pictures of the 
 
   // Switch swaps A with B, and X with Y. The last picture is no old control's.
   for (pick, is_picture) in scraps {
-    line.line.text.add(if is_picture { pictures[Int(pick) % 5] } else { signs[Int(pick) % 16] })
-    if is_picture { wanted.push([2, 1, 4, 3, -1][Int(pick) % 5]) }
+    drawn = Int(pick) % pictures.size
+    line.line.text.add(if is_picture { pictures[drawn] } else { signs[Int(pick) % signs.size] })
+    if is_picture { wanted.push([2, 1, 4, 3, -1][drawn]) }
   }
 
   ready = line.to(:switch).final else return
@@ -426,16 +431,16 @@ test "a tag that's closed stays, though it's spelled like a listed picture" {
 
 // In each of these, "@" is a picture, and "(" and ")" are a tag that's spelled like it and its
 // closing tag.
-const stretches: List<Text> = [
-  "@ Unik",
-  "(teraz)",
-  "((już) teraz)",
-  "(raz) @",
-  "<i>@</i>",
-  "<i>(teraz)</i>",
-  "[Naciśnij @]",
-  `{n, plural, other {(raz) @}}`,
-]
+table Stretch    | text: Str {
+  picture        | "@ Unik"
+  tagged_text    | "(teraz)"
+  nested_tags    | "((już) teraz)"
+  after_tags     | "(raz) @"
+  italic_picture | "<i>@</i>"
+  italic_tags    | "<i>(teraz)</i>"
+  bracketed      | "[Naciśnij @]"
+  in_a_branch    | `{n, plural, other {(raz) @}}`
+}
 
 table Pair  | opening: Str  | closing: Str {
   angled    | "<B>"         | "</B>"
@@ -445,7 +450,6 @@ table Pair  | opening: Str  | closing: Str {
   with_size | "[img=16]"    | "[/img]"
 }
 
-type Stretch = Int where 0 <= it < 8
 type Stretches = List<Stretch> where it.size <= 4
 
 test "in any run of pictures and tagged text, just the tags that nothing closes are ported" (
@@ -453,8 +457,11 @@ test "in any run of pictures and tagged text, just the tags that nothing closes 
   drawn: Stretches,
 ) {
   set_time_limit(120s)
-  text =
-    drawn.map(at => stretches[at]).join(". ").replace("(", pair.opening).replace(")", pair.closing)
+  text = drawn
+    .map(stretch => stretch.text)
+    .join(". ")
+    .replace("(", pair.opening)
+    .replace(")", pair.closing)
   var line = tagged(text.replace("@", pair.opening))
   line.list(none, "B", pair.opening)
   expect line.to(:pc).final == text.replace("@", "<sprite=2>")
