@@ -1,8 +1,40 @@
-import test_tabs { css, open_tab, role }
+import test_tabs { BrowserTab, css, open_tab, role }
 import ../rules/helpers as rule_helpers { Target, trial }
 import ./helpers { add_lead_in, add_phrase, list_picture, open_with, progress, uses }
 
 with test_tabs
+
+// Where a saved project comes from: the browser's own storage, or a copy that she opens.
+type Source = storage | file
+
+fn open_file(tab: BrowserTab, name: Str, contents: [u8]) {
+  tab.add_file(name, "application/json", contents)
+  tab.type(css("input[type=file]"), name)
+}
+
+fn open_saved(saved: Str, source: Source) -> BrowserTab {
+  tab = open_tab("/")
+  match source {
+    :storage => {
+      tab.store(:local, "project", saved)
+      tab.reload()
+    }
+    :file => open_file(tab, "saved.json", saved.bytes)
+  }
+
+  tab
+}
+
+// Opens the tab's own project again. Its first download has to be the copy that she saved.
+fn reopen(tab: BrowserTab, source: Source) {
+  match source {
+    :storage => tab.reload()
+    :file => {
+      for step in ["New", "The sample game", "Replace"] { tab.click(step) }
+      open_file(tab, "copy.json", tab.downloads()[0].body)
+    }
+  }
+}
 
 test "a game is ported from nothing, with two buttons swapped" {
   set_time_limit(120s)
@@ -32,23 +64,19 @@ test "her work is only replaced if she agrees, and a saved copy brings it back" 
   expect progress(tab) == "16 of 18 lines ready"
   for step in ["New", "The sample game", "Replace"] { tab.click(step) }
   expect progress(tab) == "15 of 18 lines ready"
-  tab.add_file("copy.json", "application/json", tab.downloads()[0].body)
-  tab.type(css("input[type=file]"), "copy.json")
+  open_file(tab, "copy.json", tab.downloads()[0].body)
   expect progress(tab) == "16 of 18 lines ready"
 }
 
 test "a file that isn't a project changes nothing" {
   tab = open_tab("/")
-  tab.add_file("other.json", "application/json", `{}`.bytes)
-  tab.type(css("input[type=file]"), "other.json")
+  open_file(tab, "other.json", `{}`.bytes)
   expect tab.is_visible("other.json isn't a saved project. A string table opens under Strings.")
   expect tab.is_disabled("Undo")
 }
 
 test "she's told if her saved project is damaged" {
-  tab = open_tab("/")
-  tab.store(:local, "project", "[")
-  tab.reload()
+  tab = open_saved("[", :storage)
   expect tab.is_visible("Your saved project couldn't be read, so this is the sample game.")
 }
 
@@ -67,14 +95,7 @@ test "a project with all three kinds of entry exports the same tables once it's 
   tab.click("prawy spust")
   tab.type("What else the game calls it", "przycisk RT")
   for step in ["Add the name", "Save a copy"] { tab.click(step) }
-  if each(true, false) {
-    tab.reload()
-  } else {
-    for step in ["New", "The sample game", "Replace"] { tab.click(step) }
-    tab.add_file("copy.json", "application/json", tab.downloads()[0].body)
-    tab.type(css("input[type=file]"), "copy.json")
-  }
-
+  reopen(tab, each(Source.all))
   tab.click("Export")
   for (platform, wanted) in [
     ("pc", "lewego przycisku myszy i użyj klawisza Shift"),
@@ -87,19 +108,11 @@ test "a project with all three kinds of entry exports the same tables once it's 
 }
 
 // "Save a copy" wrote this before the page had entries.
-const earlier_project: Str = embed "earlier_project.json"
+const project_before_entries: Str = embed "project_before_entries.json"
 
 test "a project from before there were entries opens with none, and with every line as it was" {
   set_time_limit(120s)
-  tab = open_tab("/")
-  if each(true, false) {
-    tab.store(:local, "project", earlier_project)
-    tab.reload()
-  } else {
-    tab.add_file("earlier.json", "application/json", earlier_project.bytes)
-    tab.type(css("input[type=file]"), "earlier.json")
-  }
-
+  tab = open_saved(project_before_entries, each(Source.all))
   expect tab.texts(css("td .badge"))
     == ["Rewritten", "Approved", "Needs a look", "Needs a choice", "Unchanged"]
   expect tab.texts(css("td .new-text")) == [
@@ -121,14 +134,7 @@ test "a project with pictures exports the same table once it's opened again" {
   for step in ["Save a copy", "Export", "Download strings.playstation.csv"] { tab.click(step) }
   wanted = "id,pl\n" + `TUT_1,"Naciśnij <sprite name=""ps_cross"">."`
   expect tab.downloads()[1].text() == wanted
-  if each(true, false) {
-    tab.reload()
-  } else {
-    for step in ["New", "The sample game", "Replace"] { tab.click(step) }
-    tab.add_file("copy.json", "application/json", tab.downloads()[0].body)
-    tab.type(css("input[type=file]"), "copy.json")
-  }
-
+  reopen(tab, each(Source.all))
   for step in ["Export", "Download strings.playstation.csv"] { tab.click(step) }
   expect tab.downloads().last()?.text() == wanted
 }
@@ -138,15 +144,7 @@ const project_before_pictures: Str = embed "project_before_pictures.json"
 
 test "a project from before there were pictures opens with none, and with her decisions and entries" {
   set_time_limit(120s)
-  tab = open_tab("/")
-  if each(true, false) {
-    tab.store(:local, "project", project_before_pictures)
-    tab.reload()
-  } else {
-    tab.add_file("earlier.json", "application/json", project_before_pictures.bytes)
-    tab.type(css("input[type=file]"), "earlier.json")
-  }
-
+  tab = open_saved(project_before_pictures, each(Source.all))
   expect tab.texts(css("td .badge")) == ["Rewritten", "Approved", "Rewritten", "Unchanged"]
   expect tab.texts(css("td .new-text")) == [
     "Użyj kwadratu.",
@@ -171,9 +169,7 @@ test "a variable that a project has as a picture doesn't count, and Words says w
   }
 
   project.decisions[saved.line] = saved.decisions
-  tab = open_tab("/")
-  tab.add_file("earlier.json", "application/json", json.encode(project).bytes)
-  tab.type(css("input[type=file]"), "earlier.json")
+  tab = open_saved(json.encode(project), :file)
   for (platform, first) in [
     ("PC", "Needs a look"), ("PlayStation", "Rewritten"), ("Switch", "Rewritten"),
   ] {
