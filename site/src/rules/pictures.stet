@@ -46,15 +46,15 @@ pub fn Finder.brackets_at_start(self, rest: Str) -> Brackets? {
   if rest[0] != '[' { return none }
   present = @listed.filter(picture => rest.contains(picture))
   if present.is_empty() or not rest.has(']') { return none }
-  (size, inside) = try @read_brackets(rest, present)
+  (size, marks) = try @read_brackets(rest, present)
   if not present.any(picture => occurs_in(rest[1..size], picture)) { return none }
-  if has_own_equals(inside) { Brackets.tag(size) } else { Brackets.prose }
+  if has_own_equals(marks) { Brackets.tag(size) } else { Brackets.prose }
 }
 
-// Returns the size of the brackets that start here, and what's inside them apart from pictures. A
-// picture may have brackets or an "=" in it, and those don't count.
+// Returns the size of the brackets that start here, and each "[", "]" and "=" inside them. Those
+// that are part of a picture don't count.
 fn Finder.read_brackets(self, rest: [u8], present: [Text]) -> (Int, List<u8>)? {
-  var inside = List<u8>(), size = 1, depth = 1
+  var marks = List<u8>(), size = 1, depth = 1
   loop {
     picture_size = @longest(rest[size..], present)
     size += picture_size
@@ -62,16 +62,17 @@ fn Finder.read_brackets(self, rest: [u8], present: [Text]) -> (Int, List<u8>)? {
 
     byte = try rest.get(size)
     size += 1
+    if byte is not '[' | ']' | '=' { continue }
     depth += depth_change(byte)
-    if depth == 0 { return (size, inside) }
-    inside.push(byte)
+    if depth == 0 { return (size, marks) }
+    marks.push(byte)
   }
 }
 
 // An "=" inside a further pair of square brackets belongs to those.
-fn has_own_equals(inside: [u8]) -> Bool {
+fn has_own_equals(marks: [u8]) -> Bool {
   var depth = 0
-  for byte in inside {
+  for byte in marks {
     if byte == '=' and depth == 0 { return true }
     depth += depth_change(byte)
   }

@@ -138,6 +138,7 @@ pub fn is_button_noun(plain_word: Str) -> Bool { button_cases.has(plain_word) }
 // The checks use this one, which takes any word with either stem. So they expect a button after
 // "przyciskać" too, as in "zacznij przyciskać L3".
 pub fn has_button_stem(piece: Piece) -> Bool {
-  piece.kind == :word
-    and (piece.plain().starts_with("przycisk") or piece.plain().starts_with("klawisz"))
+  if piece.kind != :word { return false }
+  word = piece.plain()
+  word.starts_with("przycisk") or word.starts_with("klawisz")
 }

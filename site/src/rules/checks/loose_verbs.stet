@@ -37,12 +37,12 @@ pub fn find(
 }
 
 fn may_reach(verb: FoundVerb, mention: Mention, scan: Scan) -> Bool {
-  between = scan.pieces[min(verb.at, mention.at)..max(verb.at, mention.at)]
-  if sentence_end(between, 0) < between.size { return false }
-
   // A verb that has an object can only share it with later names that have no verb of their own.
-  has_object = scan.mentions.any(other => other.verb?.at == verb.at)
-  not has_object or (mention.verb is none and verb.at < mention.at)
+  may_share = mention.verb is none and verb.at < mention.at
+  if not may_share and scan.mentions.any(other => other.verb?.at == verb.at) { return false }
+
+  between = scan.pieces[min(verb.at, mention.at)..max(verb.at, mention.at)]
+  sentence_end(between, 0) == between.size
 }
 
 // Whether a reading has one of its control's verbs, and an action and a form that are still open.

@@ -8,7 +8,7 @@ import ../mentions { Scan }
 import ../pieces { Piece }
 import ../readings { Role }
 import ../rewriting { Slot }
-import ../sentences { is_conjunction, is_linking_word, sentence_end, words_beside }
+import ../sentences { ends_sentence, is_conjunction, is_linking_word, words_beside }
 import ../setup { Control, Platform, Setup }
 import ../tags
 
@@ -60,7 +60,8 @@ pub fn stale_pronouns(
   for name_at, slot in slots {
     // Most prompts have no verb after the name, and so need no search.
     if scan.verbs.all(verb => verb.at < name_at) { continue }
-    for at in name_at + 1..sentence_end(scan.pieces, name_at + 1) {
+    for at in name_at + 1..scan.pieces.size {
+      if ends_sentence(scan.pieces, at) { break }
       piece = scan.pieces[at]
       if piece.kind != :word or not agreement.is_pronoun(piece.plain()) { continue }
       cases = cases_as_object(scan, at)

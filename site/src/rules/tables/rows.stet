@@ -64,24 +64,25 @@ pub fn write(text: Str, layout: Layout, column: Size, changes: [Change]) -> Text
   var rows = cut_plain_rows(text, layout).map(row => "{row}")
   for change in changes {
     row = rows[change.number]
-    (start, end) = cell_bounds(without_end(row), layout, column)
-    cell = if is_tall(row[start..end]) { quote_if_tall(change.text) } else { "{change.text}" }
-    rows[change.number] = "{row[..start]}{cell}{row[end..]}"
+    content = without_end(row)
+    end = row.trim_prefix(content)
+    rows[change.number] = "{with_cell(content, layout, column, change.text)}{end}"
   }
 
   rows.join("")
 }
 
-// Returns where a cell is written in its row, with any quotes. It cuts where `plain_cells` does.
-fn cell_bounds(row: Str, layout: Layout, column: Size) -> (Int, Int) {
+// This cuts a row where `plain_cells` does, and leaves its other cells just as they're written.
+fn with_cell(row: Str, layout: Layout, column: Size, text: Str) -> Text {
   if layout == :key_value {
     value = row.cut('=').1 else panic("this row has been read with a text")
-    return (row.size - value.trim_start().size, row.size)
+    return "{row.trim_suffix(value.trim_start())}{text}"
   }
 
-  cells = row.split('\t').list()
-  start = cells[..column].sum(cell => cell.size + 1)
-  (start, start + cells[column].size)
+  var cells = row.split('\t').list()
+  cell: Text = if is_tall(cells[column]) { quote_if_tall(text) } else { text }
+  cells[column] = cell
+  cells.join("\t")
 }
 
 // The game reads this file, so a cell isn't guarded against a spreadsheet's formulas.
