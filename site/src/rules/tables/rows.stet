@@ -64,25 +64,25 @@ pub fn write(text: Str, layout: Layout, column: Size, changes: [Change]) -> Text
   var rows = cut_plain_rows(text, layout).map(row => "{row}")
   for change in changes {
     row = rows[change.number]
-    content = without_end(row)
-    end = row.trim_prefix(content)
-    rows[change.number] = "{with_cell(content, layout, column, change.text)}{end}"
+    (start, end) = cell_bounds(without_end(row), layout, column)
+    cell: Text = if is_tall(row[start..end]) { quote_if_tall(change.text) } else { change.text }
+    rows[change.number] = "{row[..start]}{cell}{row[end..]}"
   }
 
   rows.join("")
 }
 
-// This cuts a row where `plain_cells` does, and leaves its other cells just as they're written.
-fn with_cell(row: Str, layout: Layout, column: Size, text: Str) -> Text {
-  if layout == :key_value {
-    value = row.cut('=').1 else panic("this row has been read with a text")
-    return "{row.trim_suffix(value.trim_start())}{text}"
+// Returns where a cell is written in its row, with any quotes. It cuts where `plain_cells` does.
+fn cell_bounds(row: Str, layout: Layout, column: Size) -> (Int, Int) {
+  separator: u8 = if layout == :key_value { '=' } else { '\t' }
+  var rest = row
+  for _ in 0..column {
+    rest = rest.cut(separator).1 else panic("this cell has been read")
   }
 
-  var cells = row.split('\t').list()
-  cell: Text = if is_tall(cells[column]) { quote_if_tall(text) } else { text }
-  cells[column] = cell
-  cells.join("\t")
+  if layout == :key_value { return (row.size - rest.trim_start().size, row.size) }
+  start = row.size - rest.size
+  (start, start + (rest.find('\t') else rest.size))
 }
 
 // The game reads this file, so a cell isn't guarded against a spreadsheet's formulas.
