@@ -3,6 +3,22 @@ import ./views/helpers { list_picture, open_with, progress }
 
 with test_tabs
 
+test "the example in README.md runs as shown" {
+  set_time_limit(120s)
+  tab = open_with(
+    "TUT_JUMP=Naciśnij przycisk A, aby skoczyć.\nTUT_LOOK=Wychyl prawą gałkę, \{hero\}.\n"
+      + "TUT_CLIMB=Przycisk A służy do wspinaczki."
+  )
+  expect tab.texts(css("td .badge")) == ["Rewritten", "Rewritten", "Needs a choice"]
+  expect tab.is_visible("Choose Spację")
+  for step in ["Choose Spacja", "Export", "Download strings.pc.txt"] { tab.click(step) }
+  expect tab.downloads()[0].text().lines() == [
+    "TUT_JUMP=Naciśnij spację, aby skoczyć.",
+    `TUT_LOOK=Porusz myszą, {hero}.`,
+    "TUT_CLIMB=Spacja służy do wspinaczki.",
+  ]
+}
+
 test "every stage fits a phone" {
   set_time_limit(120s)
   tab = open_tab("/")
