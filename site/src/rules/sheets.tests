@@ -1,4 +1,5 @@
-import ./helpers { pictured }
+import runtime
+import ./helpers { Target, pictured, trial }
 import ./sample
 
 fn port(strings: StringTable, target: Int) -> List<Ported> {
@@ -80,4 +81,67 @@ test "a quotation that runs over two rows of tabs is still two lines" {
   text = "DLG_1\t\"Idź tam,\nDLG_2\tnaciśnij przycisk A.\"\nDLG_3\tKarczma \"Pod Dębem\""
   expect string_table.read(text).lines.map(line => line.id) == ["DLG_1", "DLG_2", "DLG_3"]
   expect pc_table(text) == text.replace("przycisk A", "spację")
+}
+
+fn steps_so_far() -> Int {
+  runtime.read(:test_steps) else panic("a test counts its steps")
+}
+
+// Ports a table to every platform, as the page does. Returns PC's export, and the work that it all
+// took. That's counted in steps, which don't depend on how fast or busy the machine is.
+fn port_and_count(text: Str) -> (Text?, Int) {
+  start = steps_so_far()
+  game = sample.game
+  lexicon = Lexicon(game)
+  strings = read_strings(text, none, none, lexicon)
+  scans = strings.lines.map(line => mentions.scan(line.text, lexicon))
+  ported = game.targets.map(target => port_all(strings.lines, scans, Map(), game, target, lexicon))
+  (finished_table(strings, ported[0]), steps_so_far() - start)
+}
+
+fn repeated(words: Text, times: Int) -> Text { List.filled(times, words).join(" ") }
+
+fn table_of(text: Str, lines: Int) -> Text {
+  List.filled_by(lines, at => "TUT_{at + 1}={text}").join("\n")
+}
+
+table Prompt  | text: Str                              | on_pc: Str? {
+  two_buttons | "Przytrzymaj RT i naciśnij przycisk B" | "Przytrzymaj LPM i naciśnij klawisz Shift"
+  one_button  | "Naciśnij przycisk A, aby skoczyć"     | "Naciśnij spację, aby skoczyć"
+  loose_verb  | "Pociągnij i przytrzymaj RT"           | none
+  pronoun     | "Naciśnij przycisk A i przytrzymaj go" | none
+  stick       | "Wciśnij też LS"                       | none
+}
+
+// Each limit is what the table took at commit 324df86, in millions of steps. A prompt that's ended
+// by a comma or by nothing runs on into the next, and so makes one long sentence.
+table Load      | prompt: Prompt | end: Str | times: Int | lines: Int | limit: Int {
+  two_buttons   | :two_buttons   | "."      | 600        | 1          | 1184
+  half_as_long  | :two_buttons   | "."      | 300        | 1          | 308
+  twenty_lines  | :two_buttons   | "."      | 100        | 20         | 794
+  one_button    | :one_button    | "."      | 600        | 1          | 272
+  loose_verbs   | :loose_verb    | "."      | 600        | 1          | 297
+  pronouns      | :pronoun       | "."      | 600        | 1          | 497
+  sticks        | :stick         | "."      | 600        | 1          | 215
+  long_sentence | :two_buttons   | ","      | 100        | 1          | 516
+  long_clause   | :stick         | ""       | 100        | 1          | 144
+  short_lines   | :one_button    | "."      | 1          | 10000      | 550
+}
+
+test "a table of many prompts is ported within its limit on work" {
+  set_time_limit(120s)
+  load = each(Load.all)
+  (exported, steps) =
+    port_and_count(table_of(repeated("{load.prompt.text}{load.end}", load.times), load.lines))
+  expect exported
+    == load.prompt.on_pc.map(new => table_of(repeated("{new}{load.end}", load.times), load.lines))
+  expect steps <= load.limit * 1_000_000
+}
+
+test "the last sentences of a long line are checked as the first are" {
+  set_time_limit(120s)
+  start = repeated("Naciśnij przycisk A, aby skoczyć.", 300)
+  expect trial("{start} Pociągnij i przytrzymaj RT.", id: "TUT_1").doubted_on() == Target.all
+  expect trial("{start} Pociągnij. Przytrzymaj RT.", id: "TUT_1").to(:pc).final
+    == "{repeated("Naciśnij spację, aby skoczyć.", 300)} Pociągnij. Przytrzymaj LPM."
 }
