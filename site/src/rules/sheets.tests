@@ -1,5 +1,5 @@
 import runtime
-import ./helpers { Target, pictured, trial }
+import ./helpers { Target, drawn_game, old_name, pictured, trial }
 import ./sample
 
 fn port(strings: StringTable, target: Int) -> List<Ported> {
@@ -89,9 +89,8 @@ fn steps_so_far() -> Int {
 
 // Ports a table to every platform, as the page does. Returns PC's export, and the work that it all
 // took. That's counted in steps, which don't depend on how fast or busy the machine is.
-fn port_and_count(text: Str) -> (Text?, Int) {
+fn port_and_count(text: Str, game: Setup) -> (Text?, Int) {
   start = steps_so_far()
-  game = sample.game
   lexicon = Lexicon(game)
   strings = read_strings(text, none, none, lexicon)
   scans = strings.lines.map(line => mentions.scan(line.text, lexicon))
@@ -131,8 +130,8 @@ table Load      | prompt: Prompt | end: Str | times: Int | lines: Int | limit: I
 test "a table of many prompts is ported within its limit on work" {
   set_time_limit(120s)
   load = each(Load.all)
-  (exported, steps) =
-    port_and_count(table_of(repeated("{load.prompt.text}{load.end}", load.times), load.lines))
+  text = repeated("{load.prompt.text}{load.end}", load.times)
+  (exported, steps) = port_and_count(table_of(text, load.lines), sample.game)
   expect exported
     == load.prompt.on_pc.map(new => table_of(repeated("{new}{load.end}", load.times), load.lines))
   expect steps <= load.limit * 1_000_000
@@ -144,4 +143,46 @@ test "the last sentences of a long line are checked as the first are" {
   expect trial("{start} Pociągnij i przytrzymaj RT.", id: "TUT_1").doubted_on() == Target.all
   expect trial("{start} Pociągnij. Przytrzymaj RT.", id: "TUT_1").to(:pc).final
     == "{repeated("Naciśnij spację, aby skoczyć.", 300)} Pociągnij. Przytrzymaj LPM."
+}
+
+// Between them, these give each rule and each check something to look for.
+table Clause  | text: Str {
+  with_verb   | "naciśnij przycisk A"
+  lone_verb   | "pociągnij"
+  lone_name   | "prawy spust"
+  negated     | "nie wolno naciskać przycisku B"
+  pronoun     | "naciśnij przycisk A i przytrzymaj go"
+  adjective   | "skacz zielonym przyciskiem A"
+  stick       | "wciśnij też LS"
+  other_side  | "steruj lewą gałką, a celuj prawą"
+  label       | "naciśnij L3"
+  tagged      | "<b>[Y]</b> <A> \{hero\}"
+  picture     | "puść <i>[PICTURE]</i>"
+  led_in      | "za pomocą lewej gałki"
+  in_a_phrase | "plan B"
+}
+
+table Ending | text: Str {
+  full_stop  | "."
+  comma      | ","
+  joined     | " i"
+  nothing    | ""
+}
+
+type Passage = List<(Clause, Ending)> where 1 <= it.size <= 4
+
+// A rule may compare each of a line's prompts with each other one, which takes four times the work
+// if the line is twice as long. One that searches the line again for each pair takes eight times.
+test "doubling a line takes less than five times the work, whatever its prompts" (
+  passage: Passage,
+) {
+  set_time_limit(120s)
+  var game = drawn_game
+  game.add_lead_in("za pomocą", :genitive)
+  game.add_phrase("plan B", "")
+  words = passage.map(((clause, ending)) => "{clause.text}{ending.text}").join(" ")
+  text = repeated(words.replace("PICTURE", old_name("X", :picture)), 120 / passage.size)
+  (_, once) = port_and_count(table_of(text, 1), game)
+  (_, twice) = port_and_count(table_of(repeated(text, 2), 1), game)
+  expect twice < 5 * once
 }
