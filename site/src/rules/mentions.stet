@@ -12,11 +12,13 @@ import ./sentences {
 import ./setup { Id }
 
 // `negations` has both answers when it isn't clear whether an earlier "nie" reaches the verb.
-pub data FoundVerb { at: Int, senses: List<VerbSense>, negations: List<Bool> }
+pub data FoundVerb { at: Int, sentence: Int, senses: List<VerbSense>, negations: List<Bool> }
 
-// `at` is the name's place among the line's pieces.
+// `at` is the name's place among the line's pieces, and `sentence` counts the sentences that have
+// ended before it. A verb has both too.
 pub data Mention {
   at: Int,
+  sentence: Int,
   senses: List<Sense>,
   verb: FoundVerb?,
   starts_sentence: Bool,
@@ -41,6 +43,10 @@ pub type Scan {
   claim every mention in @mentions { @pieces.get(mention.at)?.kind == :name }
   claim every later in 0..@mentions.size {
     every earlier in 0..later { @mentions[earlier].at < @mentions[later].at }
+  }
+  // The verbs are in order too, so one can be found by halving.
+  claim every later in 0..@verbs.size {
+    every earlier in 0..later { @verbs[earlier].at < @verbs[later].at }
   }
 
 pub fn scan(line: Str, lexicon: Lexicon) -> Scan {
@@ -73,20 +79,39 @@ pub fn scan(line: Str, lexicon: Lexicon) -> Scan {
   }
 
   parts = lexicon.join_names(pieces.split(line, lexicon.signs))
-  var mentions = List<Mention>(), verbs = List<FoundVerb>()
+  var mentions = List<Mention>(), verbs = List<FoundVerb>(), sentence = 0
   for at, piece in parts {
-    if piece.kind == :name { mentions.push(read_mention(parts, at, verbs, lexicon)) }
+    invariant every mention in mentions { mention.at < at }
+    invariant every verb in verbs { verb.at < at }
+
+    if piece.kind == :name {
+      mentions.push(read_mention(parts, at, sentence, verbs, lexicon))
+    }
+
     senses = lexicon.verb_senses(piece)
     if not senses.is_empty() {
-      verbs.push(FoundVerb { at, senses, negations: negations_after(parts[..at], senses) })
+      verbs.push(FoundVerb {
+        at,
+        sentence,
+        senses,
+        negations: negations_after(parts[..at], senses),
+      })
     }
+
+    if ends_sentence(parts, at) { sentence += 1 }
   }
 
   doubtful = doubts.in_old_line(parts, verbs, lexicon)
   Scan { pieces: parts, mentions, verbs, doubts: doubtful }
 }
 
-fn read_mention(parts: [Piece], at: Int, earlier_verbs: [FoundVerb], lexicon: Lexicon) -> Mention {
+fn read_mention(
+  parts: [Piece],
+  at: Int,
+  sentence: Int,
+  earlier_verbs: [FoundVerb],
+  lexicon: Lexicon,
+) -> Mention {
   var verb: FoundVerb? = none
   if earlier_verbs.last() is some(last) and parts[last.at + 1..at].all(piece => is_filler(piece)) {
     verb = last
@@ -94,7 +119,8 @@ fn read_mention(parts: [Piece], at: Int, earlier_verbs: [FoundVerb], lexicon: Le
 
   senses = lexicon.senses(parts[at].text)
   may_be_ordinary = could_be_ordinary(parts, at, senses, verb is not none, lexicon.signs)
-  Mention { at, senses, verb, starts_sentence: is_sentence_start(parts[..at]), may_be_ordinary }
+  starts_sentence = is_sentence_start(parts[..at])
+  Mention { at, sentence, senses, verb, starts_sentence, may_be_ordinary }
 }
 
 fn could_be_ordinary(
@@ -175,6 +201,14 @@ pub fn Scan.mention_at(self, at: Int) -> read Mention {
 }
 
 pub fn Scan.senses_at(self, at: Int) -> [Sense] { @mention_at(at).senses }
+
+pub fn Scan.verb_at(self, at: Int) -> read FoundVerb? {
+  claim (result is none) == @verbs.all(verb => verb.at != at)
+  claim if result is some(verb) { verb.at == at and @verbs.has(verb) }
+
+  verb = try @verbs.get(@verbs.partition_point(earlier => earlier.at < at))
+  if verb.at == at { verb } else { none }
+}
 
 // Whether the line has a button in it, or seems to.
 pub fn Scan.is_prompt(self) -> Bool { not @mentions.is_empty() or not @doubts.is_empty() }

@@ -178,6 +178,7 @@ test "doubling a line takes less than five times the work, whatever its prompts"
 ) {
   set_time_limit(120s)
   var game = drawn_game
+  game.targets.truncate(1)  // One platform shows the growth, in a third of the time.
   game.add_lead_in("za pomocą", :genitive)
   game.add_phrase("plan B", "")
   words = passage.map(((clause, ending)) => "{clause.text}{ending.text}").join(" ")

@@ -25,6 +25,21 @@ test "a verb that stands apart waits just where it may go with a name that needs
   }
 }
 
+test "a full stop parts a verb from a name that starts with a digit, though not from later ones" {
+  (text, names): (Str, List<Text>) = each(
+    ("Pociągnij też 1", ["1"]),
+    ("Pociągnij.1", []),
+    ("Pociągnij.1 lub LT", ["LT"]),
+    ("Pociągnij. 1 lub LT", []),
+  )
+  var line = trial(text)
+  id = sample.with_symbol(line.setup.source, "RT")
+  line.setup.source.change_control(id, control => control.set_form(:symbol, "1"))
+  line.decisions.answers[text.find('1') else panic("it has the name")] =
+    line.to(:pc).slots.values()[0].button_meanings()
+  expect line.to(:pc).doubts == names.map(name => Doubt.loose_verb("Pociągnij", name))
+}
+
 test "a verb that stands apart waits if the new control has no verb for it" {
   var line = trial("Naciśnij i przytrzymaj przycisk A")
   line.setup.targets[0].controls[0].set_verb(:press, none)

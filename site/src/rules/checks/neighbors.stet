@@ -44,7 +44,7 @@ fn possible_adjectives(scan: Scan, name_at: Int) -> List<Piece> {
   for at in words_beside(scan.pieces, name_at) {
     // These prepositions are spelled like endings, as in "przycisk A we właściwej chwili".
     starts_phrase = at > name_at and scan.pieces[at].plain() is "we" | "na"
-    if not starts_phrase and scan.verbs.all(verb => verb.at != at) { words.push(scan.pieces[at]) }
+    if not starts_phrase and scan.verb_at(at) is none { words.push(scan.pieces[at]) }
   }
 
   words
@@ -87,10 +87,9 @@ pub fn stale_pronouns(
 
 // Returns each case that a listed verb right beside a word may call for.
 fn cases_as_object(scan: Scan, at: Int) -> List<Form> {
-  beside = words_beside(scan.pieces, at)
   var cases = List<Form>()
-  for verb in scan.verbs {
-    if not beside.has(verb.at) { continue }
+  for beside in words_beside(scan.pieces, at) {
+    verb = scan.verb_at(beside) else continue
     for sense in verb.senses {
       for is_negated in verb.negations {
         cases.push(grammar.object_case(sense.takes, sense.form, is_negated))
@@ -181,7 +180,7 @@ fn may_be_stale_verb(
 
 fn may_be_object(scan: Scan, at: Int) -> Bool {
   word = scan.pieces[at]
-  not is_conjunction(word) and not is_linking_word(word) and scan.verbs.all(verb => verb.at != at)
+  not is_conjunction(word) and not is_linking_word(word) and scan.verb_at(at) is none
 }
 
 // In "kliknij lewym przyciskiem myszy wroga", the name only says what to click with. "Naciśnij"
