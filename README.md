@@ -102,6 +102,10 @@ end at `port_all` and `finished_table`, so what the page passes to those, saves,
 is only tested. So are the Polish grammar, that an export keeps the table's other bytes, and every
 other rule below. `stet test` also compares generated lines and tables with plain models.
 
+Speed is only tested too. `site/src/rules/sheets.tests` counts the work of porting, and limits it
+for lines of many sentences, for one long sentence and for 10,000 short lines. It also checks that
+doubling a generated line takes less than five times the work.
+
 ## The rules
 
 ### Tables
@@ -375,6 +379,8 @@ otherwise. Each `\n` is typed as two characters.
 - Some good lines need a look, such as "Naciśnij prawy spust, aby użyć lewej ręki" and "Naciśnij
   przycisk A drugi raz".
 - With 10,000 lines and three platforms, each paste, edit or answer takes a second or two.
+- A line may be of any length, but one with twice the prompts takes up to about four times as long.
+  With 600 sentences of two prompts each, porting it takes under a second.
 
 ## Stet's parts
 
